@@ -1,0 +1,37 @@
+# Notes
+
+## Open questions
+The brief leaves these open. Each has the answer that the app gives today.
+
+- **When a zone's latest reading is withdrawn, does the one before it count again?** Yes, for what's left of its own 20 minutes. A slip of the thumb shouldn't wipe out a colleague's good reading.
+- **Can a reading be withdrawn once the log is closed?** Yes, and the closing figures change with it. A reading that its checker knows is wrong shouldn't hold up a finding.
+- **Who is an outsider?** Anyone whom an editor hasn't let in. One server is one newsroom, and its whole team sees every event.
+- **Which zone would "narrow it most", when nobody knows what a check will find?** The one that's sure to narrow it most, whatever is found. That's the largest zone with no recent reading.
+
+## Rules that always hold
+### Who may see and do what
+- A visitor sees only the sign-in form. Someone who has joined and is waiting sees only their own account. Neither learns anything about an event.
+- A checker sees every event, with its zones, its log and its range. They record readings, and withdraw their own.
+- An editor does all that a checker does. Only an editor sets up events and zones, opens and closes a log, lets people in and sees their email addresses.
+
+### The log
+- A reading is in the name of whoever recorded it, and has the server's time.
+- Only its own checker can withdraw a reading. Not even an editor can.
+- No reading is ever removed or rewritten. A withdrawn one stays in the log, struck through, and stays withdrawn.
+- A reading is only taken while the log is open, and only for one of that event's zones.
+- A zone that has readings is never removed.
+- While a log is closed, its claim and its zones don't change.
+
+### The count
+- Only a zone's latest reading counts, so two visits never add its people twice.
+- A withdrawn reading never counts.
+- A zone with no recent reading counts as anything from empty to packed, so waiting never narrows the range.
+- The claim is marked implausible only when it lies outside the whole range. A claim on either end is plausible.
+- If the readings are right, a true claim is never marked implausible.
+- The page names the zone whose checking would narrow the range most.
+
+## Other rules
+- A reading is recent for 20 minutes. At exactly 20 it's stale.
+- The bands, in people to a square meter, are Empty 0–0.2, Sparse 0.2–1, Loose 1–2, Dense 2–3, Tight 3–4 and Packed 4–5.
+- Each zone's low end is rounded down and its high end up, and the range is their sum.
+- There's no verdict until the editor opens the log, or if there are no zones, since half a square would make an honest claim look too high.
