@@ -1,0 +1,9 @@
+// What an editor says about an event. A form shows the message that follows each `where`.
+
+pub type Name = Text
+  where not it.is_blank() and it.char_count() <= 80, "Enter a name of up to 80 characters."
+
+pub type Attendance = Int where 1 <= it <= 100_000_000, "Enter a number from 1 to 100,000,000."
+
+// `claimant` says that `claimed` people are at `place`.
+pub data EventDetails { title: Name, place: Name, claimant: Name, claimed: Attendance }
