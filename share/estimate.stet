@@ -1,0 +1,29 @@
+// From zones and their readings to a plausible headcount. The page runs this too, so its bar goes
+// on widening when a crowd has swamped the phone network.
+import ./headcount { Headcount }
+import ./reading { Reading, known_density }
+import ./zone { Zone }
+
+pub fn in_zone(zone: Zone, log: [Reading], now: Moment) -> Headcount {
+  Headcount.for_area(zone.details.area, known_density(log, zone.id, now))
+}
+
+pub fn total(zones: [Zone], log: [Reading], now: Moment) -> Headcount {
+  Headcount {
+    low: zones.sum(zone => in_zone(zone, log, now).low),
+    high: zones.sum(zone => in_zone(zone, log, now).high),
+  }
+}
+
+// The zone whose checking is sure to narrow the range most, or the first of them in a tie. It's
+// none if every zone has a recent reading.
+pub fn best_to_check(zones: [Zone], log: [Reading], now: Moment) -> Zone? {
+  unknown = zones.filter(zone => known_density(log, zone.id, now) is none)
+  unknown.max_by(zone => zone.details.area)
+}
+
+// The least that a new reading of this zone would take off the range's width, whatever it found.
+// No band is wider than the last.
+pub fn sure_gain(zone: Zone, log: [Reading], now: Moment) -> Int {
+  in_zone(zone, log, now).width() - Headcount.for_area(zone.details.area, :packed).width()
+}
