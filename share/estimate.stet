@@ -1,5 +1,8 @@
 // From zones and their readings to a plausible headcount. The page runs this too, so its bar goes
 // on widening when a crowd has swamped the phone network.
+part estimate_claims
+
+import ./density { Density }
 import ./headcount { Headcount }
 import ./reading { Reading, known_density }
 import ./zone { Zone }
@@ -18,12 +21,27 @@ pub fn total(zones: [Zone], log: [Reading], now: Moment) -> Headcount {
 // The zone whose checking is sure to narrow the range most, or the first of them in a tie. It's
 // none if every zone has a recent reading.
 pub fn best_to_check(zones: [Zone], log: [Reading], now: Moment) -> Zone? {
+  claim (result is none) == every zone in zones { known_density(log, zone.id, now) is not none }
+  claim if result is some(best) {
+    zones.has(best)
+      and every other in zones { sure_gain(other, log, now) <= sure_gain(best, log, now) }
+  }
+
   unknown = zones.filter(zone => known_density(log, zone.id, now) is none)
   unknown.max_by(zone => zone.details.area)
 }
 
 // The least that a new reading of this zone would take off the range's width, whatever it found.
-// No band is wider than the last.
 pub fn sure_gain(zone: Zone, log: [Reading], now: Moment) -> Int {
+  spec before = in_zone(zone, log, now).width()
+  claim every found: Density {
+    before - Headcount.for_area(zone.details.area, found).width() >= result
+  }
+
+  claim any found: Density {
+    before - Headcount.for_area(zone.details.area, found).width() == result
+  }
+
+  // No band is wider than the last.
   in_zone(zone, log, now).width() - Headcount.for_area(zone.details.area, :packed).width()
 }

@@ -1,4 +1,3 @@
-import ./density { Density }
 import ./zone { Area, ZoneDetails }
 
 pub fn minute(number: Int) -> Moment { Moment.epoch() + 1m * number }
