@@ -35,3 +35,5 @@ The brief leaves these open. Each has the answer that the app gives today.
 - The bands, in people to a square meter, are Empty 0–0.2, Sparse 0.2–1, Loose 1–2, Dense 2–3, Tight 3–4 and Packed 4–5.
 - Each zone's low end is rounded down and its high end up, and the range is their sum.
 - There's no verdict until the editor opens the log, or if there are no zones, since half a square would make an honest claim look too high.
+- Two zones of one event can't have the same name, whatever its case.
+- Closing a log stops its clock, so its figures stay as they were then. An editor can reopen it, and its readings then have their real age.

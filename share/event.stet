@@ -7,3 +7,6 @@ pub type Attendance = Int where 1 <= it <= 100_000_000, "Enter a number from 1 t
 
 // `claimant` says that `claimed` people are at `place`.
 pub data EventDetails { title: Name, place: Name, claimant: Name, claimed: Attendance }
+
+// Readings are taken while a log is open. Closing it stops its clock, which keeps its finding.
+pub type Stage = setting_up | open | closed(at: Moment)

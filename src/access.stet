@@ -30,3 +30,25 @@ pub fn Editor.new(user: User) -> Editor {
 pub fn State.all_events(self, _: Teammate) -> List<(Text, Event)> {
   @events.all().reversed().to_list()
 }
+
+pub fn State.event(self, _: Teammate, id: Str) -> Event {
+  @events.get(id) else fail calls.not_found("There's no such event.")
+}
+
+// An event's zones and their ids, in the order that they were added.
+pub fn State.zones_of(self, _: Teammate, event_id: Str) -> List<(Text, Zone)> {
+  @zones.all().under(event_id).map(row => (row.key().1, row.value()))
+}
+
+pub fn State.zone(self, _: Teammate, event_id: Str, id: Str) -> Zone {
+  @zones.get((event_id, id)) else fail calls.not_found("That zone is no longer part of this event.")
+}
+
+fn State.event_to_set_up(self, editor: Editor, id: Str) -> Event {
+  saved = @event(editor.teammate, id)
+  if saved.stage is :closed(_) {
+    fail calls.invalid("This log is closed. Reopen it to change that.")
+  }
+
+  saved
+}

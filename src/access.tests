@@ -13,6 +13,7 @@ test "each route keeps users apart" with scenarios {
     :shared("/_calls/account/join"),
     :shared("/_calls/reset/*"),
     :shared("/_calls/events/*"),
+    :shared("/_calls/zones/*"),
   ])
 }
 
@@ -44,8 +45,8 @@ fn set_up_users(name: Str) -> Customer {
     staff_only: ["/_calls/people/*"],
     refused: [
       (signed_out, "/_calls/account/my_name"),
-      (outsider, "/_calls/events/*"),
-      (checker, "/_calls/events/* except /_calls/events/list"),
+      (outsider, "/_calls/events/* /_calls/zones/*"),
+      (checker, "/_calls/events/* /_calls/zones/* except /_calls/events/list /_calls/events/one"),
     ],
     leavers: [(leaver, editor.new_call(Server.people.set_disabled(leaver_id, true)))],
   }

@@ -1,6 +1,9 @@
 // The events whose attendance the team is checking.
-import server/backend { Tx, User }
-import ../share/event { EventDetails }
+import calls { Edit, Seen }
+import server/backend { Now, Tx, User }
+import ../share/event { EventDetails, Stage }
+import ../share/field_log { FieldLog }
+import ../share/zone { Zone }
 import ./state { Editor, State, Teammate }
 
 pub data Summary { key id: Text, details: EventDetails }
@@ -9,8 +12,53 @@ export query list(user: User, db: State) -> List<Summary> {
   db.all_events(Teammate(user)).map(((id, saved)) => Summary { id, details: saved.details })
 }
 
+export query one(user: User, db: State, id: Text) -> FieldLog {
+  field_log_of(db, Teammate(user), id)
+}
+
+fn field_log_of(db: State, viewer: Teammate, id: Str) -> FieldLog {
+  saved = db.event(viewer, id)
+  FieldLog {
+    id,
+    details: saved.details,
+    stage: saved.stage,
+    zones: db.zones_of(viewer, id)
+      .map(((zone_id, row)) => Zone { id: zone_id, details: row.details }),
+  }
+}
+
 export mutation add(user: User, edit db: State, edit tx: Tx, details: EventDetails) -> Text {
   id = tx.new_id()
   db.add_event(Editor(user), id, details)
   id
+}
+
+export mutation update(
+  user: User,
+  edit db: State,
+  id: Text,
+  change: Edit<EventDetails>,
+) -> EventDetails {
+  editor = Editor(user)
+  details = change.over(db.event(editor.teammate, id).details)
+  db.set_details(editor, id, details)
+  details
+}
+
+// This also reopens a log, so `seen` keeps a screen that's behind from undoing a colleague's close.
+export mutation open(user: User, edit db: State, id: Text, seen: Seen<Stage>) {
+  editor = Editor(user)
+  seen.check_unchanged(db.event(editor.teammate, id).stage)
+  if db.zones_of(editor.teammate, id).is_empty() {
+    fail calls.invalid("Add the zones before you open the log.")
+  }
+
+  db.set_stage(editor, id, :open)
+}
+
+// Closing it a second time mustn't move the time of its finding.
+export mutation close(user: User, edit db: State, now: Now, id: Text) {
+  editor = Editor(user)
+  if db.event(editor.teammate, id).stage is not :open { fail calls.invalid("This log isn't open.") }
+  db.set_stage(editor, id, :closed(now))
 }

@@ -1,10 +1,9 @@
-import test_tabs { css }
+import test_tabs { css, wait }
 import server/scenarios { anonymous }
 import ./account { joined, signed_in }
 import ./main { play }
 import ./people { invited }
-
-const rally = EventDetails { title: "Rally", place: "Square", claimant: "Union", claimed: 9_000 }
+import ./scene { Scene, rally }
 
 test "the team sees an editor's event, and outsiders don't" with scenarios, test_tabs {
   play(() => {
@@ -14,5 +13,33 @@ test "the team sees an editor's event, and outsiders don't" with scenarios, test
     expect ann.send(Server.events.add(rally)) fails e and e.message == "Only an editor can do that."
     expect joined("mal").send(Server.events.list()) fails e and e.kind is :forbidden
     expect anonymous().send(Server.events.list()) fails e and e.kind is :signed_out
+  })
+}
+
+test "a log with no zones can't be opened" with scenarios {
+  play(() => {
+    editor = signed_in("editor")
+    id = editor.send(Server.events.add(rally))
+    expect editor.send(Server.events.open(id, Seen.of(Stage.setting_up))) fails e
+      and e.message == "Add the zones before you open the log."
+  })
+}
+
+test "a closed log keeps its time, and a screen that's behind can't reopen it"
+    with scenarios, test_tabs {
+  play(() => {
+    Scene { editor, id, .. } = Scene()
+    editor.send(Server.events.close(id))
+    closed = editor.send(Server.events.one(id)).stage
+    wait(5m)
+    expect editor.send(Server.events.close(id)) fails e and e.message == "This log isn't open."
+    expect editor.send(Server.events.open(id, Seen.of(Stage.setting_up))) fails e
+      and e.code == "changed_elsewhere"
+    smaller = Server.events.update(id, Edit.of(rally, EventDetails { ..rally, claimed: 5 }))
+    expect editor.send(smaller) fails e and e.message.starts_with("This log is closed.")
+    expect editor.send(Server.events.one(id)).stage == closed
+
+    editor.send(Server.events.open(id, Seen.of(closed)))
+    expect editor.send(smaller).claimed == 5
   })
 }

@@ -9,18 +9,21 @@ import server/backend { User }
 import server/members
 import server/saved_state { Tx }
 import server/store
-import ../share/event { EventDetails }
+import ../share/event { EventDetails, Stage }
+import ../share/zone { ZoneDetails }
 import ./roles { Role }
 
 pub type UserName = Text
   where not it.is_blank() and it.char_count() <= 100, "Enter a name of up to 100 characters."
 
-pub data Event { details: EventDetails }
+pub data Event { details: EventDetails, stage: Stage = :setting_up }
+pub data Zone { details: ZoneDetails }
 
 pub type State {
   // By account id. Colleagues see these, and not email addresses.
   pub names: store.Table<Text, UserName> = store.Table(),
   events: store.Table<Text, Event> = store.Table(),
+  zones: store.Table<(Text, Text), Zone> = store.Table(),  // by event and id
 }
 
 pub State is store.Tables

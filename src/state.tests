@@ -3,9 +3,14 @@
 
 const rally = EventDetails { title: "Rally", place: "Square", claimant: "Union", claimed: 900 }
 
+const lawn = Zone { details: ZoneDetails { name: "Lawn", area: 100 } }
+
+// The rally is open, and the vigil is closed.
 fn sample_state() -> State {
   var sample = State {}
-  sample.events.insert("rally", Event { details: rally })
+  sample.events.insert("rally", Event { details: rally, stage: :open })
+  sample.events.insert("vigil", Event { details: rally, stage: :closed(Moment.epoch()) })
+  for event_id in ["rally", "vigil"] { sample.zones.insert((event_id, "lawn"), lawn) }
   sample
 }
 
@@ -33,4 +38,18 @@ test "only an editor sets up an event" {
   (user, id) = (each("edna", "ann", "mal"), each("rally", "new"))
   larger = Event { details: EventDetails { ..rally, claimed: 9_000 } }
   expect is_allowed(user, db => db.events.put(id, larger)) == (user == "edna")
+}
+
+test "only an editor sets up zones" {
+  user = each("edna", "ann", "mal")
+  expect is_allowed(user, db => db.zones.put(("rally", "new"), lawn)) == (user == "edna")
+  expect is_allowed(user, db => db.zones.remove(("rally", "lawn"))) == (user == "edna")
+}
+
+test "a closed log's claim and zones don't change, though it can be reopened" {
+  larger = EventDetails { ..rally, claimed: 9_000 }
+  expect not is_allowed("edna", db => db.events.put("vigil", Event { details: larger }))
+  expect not is_allowed("edna", db => db.zones.put(("vigil", "new"), lawn))
+  expect not is_allowed("edna", db => db.zones.remove(("vigil", "lawn")))
+  expect is_allowed("edna", db => db.events.put("vigil", Event { details: rally, stage: :open }))
 }

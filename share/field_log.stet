@@ -1,0 +1,35 @@
+// All that the team can see of one event.
+import ./estimate
+import ./event { EventDetails, Stage }
+import ./headcount { Headcount, Verdict }
+import ./reading { Reading }
+import ./zone { Zone }
+
+pub data FieldLog {
+  id: Text,
+  details: EventDetails,
+  stage: Stage,
+  zones: List<Zone>,
+  readings: List<Reading> = [],
+}
+
+// `verdict` is none until the zones cover the whole place.
+pub data Finding { range: Headcount, claimed: Int, verdict: Verdict? }
+
+// The time by the log's own clock, which stops while it's closed.
+pub fn FieldLog.time(self, now: Moment) -> Moment {
+  if @stage is :closed(closed_at) { closed_at } else { now }
+}
+
+pub fn FieldLog.finding(self, at: Moment) -> Finding {
+  claim result.range == estimate.total(@zones, @readings, at) and result.claimed == @details.claimed
+  claim (result.verdict is none) == (@stage is :setting_up or @zones.is_empty())
+  claim if result.verdict is some(verdict) {
+    (verdict is :plausible) == (result.range.low <= @details.claimed <= result.range.high)
+  }
+
+  range = estimate.total(@zones, @readings, at)
+  is_ready = @stage is not :setting_up and not @zones.is_empty()
+  claimed = @details.claimed
+  Finding { range, claimed, verdict: if is_ready { range.judge(claimed) } else { none } }
+}

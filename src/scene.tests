@@ -1,0 +1,30 @@
+// The event that most scenes start from.
+import calls { Seen }
+import server/scenarios { TestClient }
+import ../share/event { EventDetails, Stage }
+import ../share/zone { ZoneDetails }
+import ./account { signed_in }
+import ./events
+import ./zones
+
+pub const rally = EventDetails {
+  title: "Rally",
+  place: "Square",
+  claimant: "Union",
+  claimed: 9_000,
+}
+
+pub const steps_details = ZoneDetails { name: "Steps", area: 300 }
+
+// An open log with 2,000 square meters in all, which hold 10,000 people when packed.
+pub data Scene { editor: TestClient, id: Text, steps: Text, lawn: Text, gate: Text }
+
+pub fn Scene.new() -> Scene {
+  editor = signed_in("editor")
+  id = editor.send(Server.events.add(rally))
+  steps = editor.send(Server.zones.add(id, steps_details))
+  lawn = editor.send(Server.zones.add(id, ZoneDetails { name: "Lawn", area: 1_000 }))
+  gate = editor.send(Server.zones.add(id, ZoneDetails { name: "Gate", area: 700 }))
+  editor.send(Server.events.open(id, Seen.of(Stage.setting_up)))
+  Scene { editor, id, steps, lawn, gate }
+}

@@ -1,0 +1,50 @@
+import tasks
+import server/scenarios
+import ./main { play }
+import ./people { invited }
+import ./scene { Scene, steps_details }
+import ./events
+
+with scenarios
+
+test "two editors who add the same zone at once add it only once" {
+  play(() => {
+    Scene { editor, id, .. } = Scene()
+    editors = [editor, invited("eve", :editor).0]
+    ponds = [ZoneDetails { name: "Pond", area: 50 }, ZoneDetails { name: " POND ", area: 50 }]
+    simulate(only: [], () => {
+      replies = tasks.map_index(2, i => editors[i].post_call(Server.zones.add(id, ponds[i])))
+      expect replies.count(reply => reply.contains("already a zone with that name")) == 1
+    })
+
+    expect editors[0].send(Server.events.one(id)).zones.size == 4
+  })
+}
+
+test "a screen that's behind can't overwrite or remove a zone that has been remeasured" {
+  play(() => {
+    Scene { editor, id, steps, .. } = Scene()
+    remeasured = ZoneDetails { ..steps_details, area: 350 }
+    _ = editor.send(Server.zones.update(id, steps, Edit.of(steps_details, remeasured)))
+
+    renaming = Edit.of(steps_details, ZoneDetails { ..steps_details, name: "Stairs" })
+    expect editor.send(Server.zones.update(id, steps, renaming)) fails e
+      and e.code == "changed_elsewhere"
+    expect editor.send(Server.zones.remove(id, steps, Seen.of(steps_details))) fails e
+      and e.code == "changed_elsewhere"
+    editor.send(Server.zones.remove(id, steps, Seen.of(remeasured)))
+    expect editor.send(Server.events.one(id)).zones.map(it => it.details.area) == [1_000, 700]
+  })
+}
+
+test "no zone is added to a closed log, or to an event that doesn't exist" {
+  play(() => {
+    Scene { editor, id, .. } = Scene()
+    editor.send(Server.events.close(id))
+    pond = ZoneDetails { name: "Pond", area: 50 }
+    expect editor.send(Server.zones.add(id, pond)) fails e
+      and e.message.starts_with("This log is closed.")
+    expect editor.send(Server.zones.add("gone", pond)) fails e
+      and e.message == "There's no such event."
+  })
+}
