@@ -37,3 +37,4 @@ The brief leaves these open. Each has the answer that the app gives today.
 - There's no verdict until the editor opens the log, or if there are no zones, since half a square would make an honest claim look too high.
 - Two zones of one event can't have the same name, whatever its case.
 - Closing a log stops its clock, so its figures stay as they were then. An editor can reopen it, and its readings then have their real age.
+- A zone's latest reading is the last that the server took. One that's dated over a minute in the future, as after the server's clock is put back, isn't recent.

@@ -52,3 +52,19 @@ fn State.event_to_set_up(self, editor: Editor, id: Str) -> Event {
 
   saved
 }
+
+// An event's readings and their ids, oldest first.
+pub fn State.readings_of(self, _: Teammate, event_id: Str) -> List<(Text, Reading)> {
+  @readings.all().under(event_id).map(row => (row.key().1, row.value()))
+}
+
+pub fn Teammate.owns(self, reading: Reading) -> Bool { reading.checker_id == @id }
+
+fn State.own_reading(self, checker: Teammate, event_id: Str, id: Str) -> Reading {
+  reading = @readings.get((event_id, id)) else fail calls.not_found("There's no such reading.")
+  if not checker.owns(reading) {
+    fail calls.forbidden("Only the checker who took a reading can withdraw it.")
+  }
+
+  reading
+}

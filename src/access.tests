@@ -4,6 +4,8 @@ import server/two_worlds
 import ./account { joined, signed_in }
 import ./main { play }
 import ./people { invited }
+import ./scene { Scene }
+import ./readings
 
 // This finds each export by itself, and fails if someone can use one that their role doesn't allow.
 // The whole team works on the same events, so those routes are shared.
@@ -14,6 +16,7 @@ test "each route keeps users apart" with scenarios {
     :shared("/_calls/reset/*"),
     :shared("/_calls/events/*"),
     :shared("/_calls/zones/*"),
+    :shared("/_calls/readings/*"),
   ])
 }
 
@@ -32,6 +35,28 @@ test "only an editor can tell what a member's email address is" with scenarios {
   })
 }
 
+// Signing in is left out, since the test would try the editor's real password, and each world would
+// answer with its own random token.
+test "outsiders can't tell that there's an event, or what's in its log" with scenarios {
+  set_time_limit(5m)
+  two_worlds.run(
+    play,
+    worlds => {
+      (editor, mal) = (signed_in("editor"), joined("mal"))
+      var recording = Server.readings.record("no-event", "no-zone", :dense)
+      _ = worlds.secretly(owner: editor, outsiders: [copy mal, anonymous()], () => {
+        Scene { id, lawn, .. } = Scene.set_up_by(editor)
+        recording = Server.readings.record(id, lawn, :dense, "By the oak")
+        editor.post_call(recording)
+      })
+
+      _ = mal.post_call(recording)
+      _ = anonymous().post_call(recording)
+    },
+    except: ["POST /_calls/account/sign_in"],
+  )
+}
+
 // This is called for each of two users, on one server. If the test can't make an export work, it
 // prints a line to add here, and a release waits for that.
 fn set_up_users(name: Str) -> Customer {
@@ -45,7 +70,7 @@ fn set_up_users(name: Str) -> Customer {
     staff_only: ["/_calls/people/*"],
     refused: [
       (signed_out, "/_calls/account/my_name"),
-      (outsider, "/_calls/events/* /_calls/zones/*"),
+      (outsider, "/_calls/events/* /_calls/zones/* /_calls/readings/*"),
       (checker, "/_calls/events/* /_calls/zones/* except /_calls/events/list /_calls/events/one"),
     ],
     leavers: [(leaver, editor.new_call(Server.people.set_disabled(leaver_id, true)))],

@@ -20,5 +20,32 @@ pub fn State.put_zone(edit self, editor: Editor, event_id: Str, id: Str, saved: 
 
 pub fn State.remove_zone(edit self, editor: Editor, event_id: Str, id: Str) {
   _ = @event_to_set_up(editor, event_id)
+  if @has_readings((event_id, id)) {
+    fail calls.invalid("This zone has readings in the log, so it has to stay.")
+  }
+
   @zones.remove((event_id, id))
+}
+
+fn State.has_readings(self, zone_key: (Text, Text)) -> Bool {
+  @readings.count_by(it => it.zone, zone_key) > 0
+}
+
+pub fn State.add_reading(edit self, checker: Teammate, event_id: Str, id: Str, reading: Reading) {
+  match @event(checker, event_id).stage {
+    :setting_up => fail calls.invalid("This log isn't open yet, so your reading wasn't saved.")
+    :closed(_) => fail calls.invalid("This log has been closed, so your reading wasn't saved.")
+    :open => {}
+  }
+
+  _ = @zone(checker, event_id, reading.zone_id)
+  @readings.insert((event_id, id), reading)
+}
+
+// This works in a closed log too, so that a mistake can always be corrected.
+pub fn State.withdraw_reading(edit self, checker: Teammate, event_id: Str, id: Str, now: Moment) {
+  reading = @own_reading(checker, event_id, id)
+  if reading.withdrawn_at is none {
+    @readings.put((event_id, id), Reading { ..reading, withdrawn_at: now })
+  }
 }

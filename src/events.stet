@@ -3,7 +3,9 @@ import calls { Edit, Seen }
 import server/backend { Now, Tx, User }
 import ../share/event { EventDetails, Stage }
 import ../share/field_log { FieldLog }
+import ../share/reading { Reading }
 import ../share/zone { Zone }
+import ./account
 import ./state { Editor, State, Teammate }
 
 pub data Summary { key id: Text, details: EventDetails }
@@ -24,6 +26,20 @@ fn field_log_of(db: State, viewer: Teammate, id: Str) -> FieldLog {
     stage: saved.stage,
     zones: db.zones_of(viewer, id)
       .map(((zone_id, row)) => Zone { id: zone_id, details: row.details }),
+    readings: db.readings_of(viewer, id).map(((key, row)) => shown_reading(db, viewer, key, row)),
+  }
+}
+
+fn shown_reading(db: State, viewer: Teammate, id: Str, saved: state.Reading) -> Reading {
+  Reading {
+    id,
+    zone_id: saved.zone_id,
+    density: saved.density,
+    taken_at: saved.taken_at,
+    checker: account.name_of(db, saved.checker_id),
+    note: saved.note,
+    withdrawn_at: saved.withdrawn_at,
+    may_withdraw: viewer.owns(saved) and saved.withdrawn_at is none,
   }
 }
 

@@ -8,7 +8,7 @@ pub State is saved_state.Stored {
   staff_role = Role.editor.rank()  // The lowest rank for an export that takes `Staff`.
 
   fn rules(before: State, after: State, edit tx: Tx) {
-    State { names, events, zones } = after
+    State { names, events, zones, readings } = after
     is_editor = tx.role >= Role.editor.rank()
 
     only_own_name = names.all_changes(before.names, (id, _, _) => id == tx.user_id)
@@ -24,6 +24,29 @@ pub State is saved_state.Stored {
       leaves_closed_logs_alone(before, after),
     )
     proved require kept_closed
+
+    are_genuine = readings.all_changes(before.readings, (key, was, now) => {
+      was is not none or (now is some(added) and is_genuine(before, key.0, added, tx))
+    })
+
+    kept_genuine =
+      tx.keeps_rule("a new reading is its checker's own, of a zone in an open log", are_genuine)
+    proved require kept_genuine
+
+    only_withdrawn = readings.all_changes(before.readings, (_, was, now) => {
+      previous = was else return true
+      is_own_withdrawal(previous, now, tx)
+    })
+
+    kept_log = tx.keeps_rule("a reading only changes when its checker withdraws it", only_withdrawn)
+    proved require kept_log
+
+    read_zones_stay = zones.all_changes(before.zones, (key, _, now) => {
+      now is not none or not after.has_readings(key)
+    })
+
+    kept_zones = tx.keeps_rule("a zone that has readings is never removed", read_zones_stay)
+    proved require kept_zones
   }
 }
 
@@ -34,4 +57,22 @@ fn leaves_closed_logs_alone(before: State, after: State) -> Bool {
     and after.zones.all_changes(before.zones, (key, _, _) => {
       before.events.get(key.0)?.stage is not some(:closed(_))
     })
+}
+
+fn is_genuine(before: State, event_id: Str, added: Reading, tx: Tx) -> Bool {
+  is_by_its_checker(added, tx)
+    and added.taken_at == tx.now
+    and added.withdrawn_at is none
+    and before.events.get(event_id)?.stage is some(:open)
+    and before.zones.has((event_id, added.zone_id))
+}
+
+fn is_own_withdrawal(was: Reading, now: Reading?, tx: Tx) -> Bool {
+  is_by_its_checker(was, tx)
+    and was.withdrawn_at is none
+    and now == Reading { ..was, withdrawn_at: tx.now }
+}
+
+fn is_by_its_checker(reading: Reading, tx: Tx) -> Bool {
+  reading.checker_id == tx.user_id and tx.role >= Role.checker.rank()
 }

@@ -19,8 +19,9 @@ pub const steps_details = ZoneDetails { name: "Steps", area: 300 }
 // An open log with 2,000 square meters in all, which hold 10,000 people when packed.
 pub data Scene { editor: TestClient, id: Text, steps: Text, lawn: Text, gate: Text }
 
-pub fn Scene.new() -> Scene {
-  editor = signed_in("editor")
+pub fn Scene.new() -> Scene { Scene.set_up_by(signed_in("editor")) }
+
+pub fn Scene.set_up_by(editor: TestClient) -> Scene {
   id = editor.send(Server.events.add(rally))
   steps = editor.send(Server.zones.add(id, steps_details))
   lawn = editor.send(Server.zones.add(id, ZoneDetails { name: "Lawn", area: 1_000 }))

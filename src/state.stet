@@ -9,8 +9,9 @@ import server/backend { User }
 import server/members
 import server/saved_state { Tx }
 import server/store
+import ../share/density { Density }
 import ../share/event { EventDetails, Stage }
-import ../share/zone { ZoneDetails }
+import ../share/zone { Remark, ZoneDetails }
 import ./roles { Role }
 
 pub type UserName = Text
@@ -19,11 +20,31 @@ pub type UserName = Text
 pub data Event { details: EventDetails, stage: Stage = :setting_up }
 pub data Zone { details: ZoneDetails }
 
+pub data Reading {
+  zone_id: Text,
+  density: Density,
+  note: Remark,
+  checker_id: Text,
+  taken_at: Moment,
+  withdrawn_at: Moment? = none,
+}
+
+pub data ReadingIndexes { zone: store.Index<(Text, Text)> }
+
+pub ReadingIndexes is store.Indexes<(Text, Text), Reading> {
+  fn add_keys(edit self, key: (Text, Text), reading: Reading) {
+    @zone.add((key.0, reading.zone_id))
+  }
+}
+
 pub type State {
   // By account id. Colleagues see these, and not email addresses.
   pub names: store.Table<Text, UserName> = store.Table(),
   events: store.Table<Text, Event> = store.Table(),
   zones: store.Table<(Text, Text), Zone> = store.Table(),  // by event and id
+
+  // By event and id. Each id sorts after the earlier ones, so a walk gives the log in order.
+  readings: store.Table<(Text, Text), Reading, store.InMemory, ReadingIndexes> = store.Table(),
 }
 
 pub State is store.Tables

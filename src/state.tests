@@ -3,14 +3,27 @@
 
 const rally = EventDetails { title: "Rally", place: "Square", claimant: "Union", claimed: 900 }
 
-const lawn = Zone { details: ZoneDetails { name: "Lawn", area: 100 } }
+const a_zone = Zone { details: ZoneDetails { name: "Lawn", area: 100 } }
 
-// The rally is open, and the vigil is closed.
+const anns = Reading {
+  zone_id: "lawn",
+  density: :dense,
+  note: "",
+  checker_id: "ann",
+  taken_at: Moment.epoch(),
+}
+
+const withdrawn = Reading { ..anns, withdrawn_at: Moment.epoch() }
+
+// The rally is open, with two readings by Ann, and the vigil is closed.
 fn sample_state() -> State {
   var sample = State {}
   sample.events.insert("rally", Event { details: rally, stage: :open })
   sample.events.insert("vigil", Event { details: rally, stage: :closed(Moment.epoch()) })
-  for event_id in ["rally", "vigil"] { sample.zones.insert((event_id, "lawn"), lawn) }
+  for event_id in ["rally", "vigil"] { sample.zones.insert((event_id, "lawn"), a_zone) }
+  sample.zones.insert(("rally", "unread"), a_zone)
+  sample.readings.insert(("rally", "1"), anns)
+  sample.readings.insert(("rally", "2"), withdrawn)
   sample
 }
 
@@ -42,14 +55,40 @@ test "only an editor sets up an event" {
 
 test "only an editor sets up zones" {
   user = each("edna", "ann", "mal")
-  expect is_allowed(user, db => db.zones.put(("rally", "new"), lawn)) == (user == "edna")
-  expect is_allowed(user, db => db.zones.remove(("rally", "lawn"))) == (user == "edna")
+  expect is_allowed(user, db => db.zones.put(("rally", "new"), a_zone)) == (user == "edna")
+  expect is_allowed(user, db => db.zones.remove(("rally", "unread"))) == (user == "edna")
 }
 
 test "a closed log's claim and zones don't change, though it can be reopened" {
   larger = EventDetails { ..rally, claimed: 9_000 }
   expect not is_allowed("edna", db => db.events.put("vigil", Event { details: larger }))
-  expect not is_allowed("edna", db => db.zones.put(("vigil", "new"), lawn))
+  expect not is_allowed("edna", db => db.zones.put(("vigil", "new"), a_zone))
   expect not is_allowed("edna", db => db.zones.remove(("vigil", "lawn")))
   expect is_allowed("edna", db => db.events.put("vigil", Event { details: rally, stage: :open }))
+}
+
+fn may_save(user_id: Str, id: Str, reading: Reading) -> Bool {
+  is_allowed(user_id, db => db.readings.put(("rally", id), reading))
+}
+
+test "a new reading is its checker's own, of a zone in an open log" {
+  expect may_save("ann", "new", anns)
+  expect not may_save(each("bo", "edna"), "new", anns)
+  expect not may_save("mal", "new", Reading { ..anns, checker_id: "mal" })
+  expect not may_save("ann", "new", Reading { ..anns, taken_at: Moment.epoch() + 1s })
+  expect not may_save("ann", "new", Reading { ..anns, zone_id: "nowhere" })
+  expect not may_save("ann", "new", withdrawn)
+  expect not is_allowed("ann", db => db.readings.put(("vigil", "new"), anns))
+}
+
+test "a reading only changes when its checker withdraws it" {
+  expect may_save("ann", "1", withdrawn)
+  expect not may_save(each("bo", "edna"), "1", withdrawn)
+  expect not may_save("ann", "1", Reading { ..withdrawn, density: :empty })
+  expect not may_save("ann", "2", anns)
+  expect not is_allowed("ann", db => db.readings.remove(("rally", "1")))
+}
+
+test "a zone that has readings is never removed" {
+  expect not is_allowed("edna", db => db.zones.remove(("rally", "lawn")))
 }
