@@ -16,6 +16,8 @@ pub data FieldLog {
 // `verdict` is none until the zones cover the whole place.
 pub data Finding { range: Headcount, claimed: Int, verdict: Verdict? }
 
+pub fn FieldLog.area(self) -> Int { @zones.sum(it => it.details.area) }
+
 // The time by the log's own clock, which stops while it's closed.
 pub fn FieldLog.time(self, now: Moment) -> Moment {
   if @stage is :closed(closed_at) { closed_at } else { now }

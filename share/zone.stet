@@ -10,3 +10,9 @@ pub type Remark = Text where it.char_count() <= 200, "Keep this to 200 character
 pub data ZoneDetails { name: Name, area: Area, landmarks: Remark = "" }
 
 pub data Zone { key id: Text, details: ZoneDetails }
+
+// As in "1,200 m² · By the fountain".
+pub fn Zone.description(self) -> Text {
+  area: Text = "{@details.area.with_commas()} m²"
+  if @details.landmarks.is_blank() { area } else { "{area} · {@details.landmarks}" }
+}

@@ -1,14 +1,42 @@
 // The first screen, which lists the events.
-import ../../src/events
+import icons { Icon }
+import ../../src/account
+import ../../src/events { Summary }
+import ./event_forms { NewEventDialog }
 import ./layout { Shell }
 
 view EventsScreen() at "/" in Shell {
   live summaries = await Server.events.list()
+  live is_editor = await Server.account.is_editor()
+  var is_adding = false
 
+  <title>"Events"</title>
   <main class="flow">
-    <h1>"Events"</h1>
-    <ul class="list">
-      for summary in @summaries { <li><h2>{summary.details.title}</h2></li> }
+    <header>
+      <h1>"Events"</h1>
+      if @is_editor {
+        <button class="primary" on.click={@is_adding = true}>
+          <Icon name={icons.plus}/>"New event"
+        </button>
+      }
+    </header>
+    if @summaries.is_empty() {
+      <div class="empty">
+        <h2>"No claims to check yet"</h2>
+        <p>"An event appears here as soon as an editor sets it up."</p>
+      </div>
+    }
+    <ul class="events">
+      for summary in @summaries { <EventCard summary={summary}/> }
     </ul>
+    if @is_adding { <NewEventDialog on.close={@is_adding = false}/> }
   </main>
+}
+
+view EventCard(summary: Summary) {
+  <li>
+    <a href="/events/{summary.id}/set-up" aria-label={summary.details.title}>
+      <hgroup><h2>{summary.details.title}</h2><p>{summary.details.place}</p></hgroup>
+    </a>
+  </li>
 }

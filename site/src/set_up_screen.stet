@@ -1,0 +1,129 @@
+// Where an editor states the claim, divides the place into zones, and opens or closes the log.
+import calls
+import icons { Icon }
+import widgets/dialog
+import ../../share/field_log { FieldLog }
+import ../../share/zone { Zone }
+import ../../src/account
+import ../../src/events
+import ../../src/zones
+import ./event_forms { EditEventDialog }
+import ./event_layout { EventLayout }
+import ./zone_forms { EditZoneDialog, NewZoneForm }
+
+view SetUpScreen(id: Text) at "/events/{id}/set-up" in EventLayout {
+  live log = await Server.events.one(id)
+  live is_editor = await Server.account.is_editor()
+
+  if @is_editor {
+    <div class="columns"><ClaimCard log={@log}/><StageCard log={@log}/></div>
+    <div class="columns">
+      <section class="stack">
+        <hgroup>
+          <h2>"Zones"</h2>
+          <p>
+            "{@log.zones.size.with_noun("zone", "zones")}, {@log.area().with_commas()} m² in all"
+          </p>
+        </hgroup>
+        <ul class="list" tabindex="-1">
+          for zone in @log.zones {
+            <ZoneRow
+              event_id={id}
+              zone={zone}
+              has_readings={@log.readings.any(it => it.zone_id == zone.id)}
+            />
+          }
+        </ul>
+        <NewZoneForm event_id={id}/>
+      </section>
+    </div>
+  } else {
+    <p class="empty">"Only an editor can set up an event."</p>
+  }
+}
+
+view ClaimCard(log: FieldLog) {
+  var is_editing = false
+
+  <div class="card stack">
+    <h2>"The claim"</h2>
+    <p>"{log.details.claimed.with_commas()} people, according to {log.details.claimant}."</p>
+    <div><button on.click={@is_editing = true}>"Edit the event"</button></div>
+    if @is_editing {
+      <EditEventDialog id={log.id} details={log.details} on.close={@is_editing = false}/>
+    }
+  </div>
+}
+
+view StageCard(log: FieldLog) {
+  live decision = calls.deciding_on(log.stage)
+
+  action reopen() {
+    skip if running
+
+    detail = "Its clock starts again, so the closing figures are replaced by live ones."
+    if await dialog.confirm("Reopen this log?", detail: detail, accept: "Reopen") {
+      await Server.events.open(log.id, @decision.seen)
+    }
+  }
+
+  action close() {
+    skip if running
+
+    detail = "Checkers won't be able to record any more readings."
+    if await dialog.confirm("Close this log?", detail: detail, accept: "Close it") {
+      await Server.events.close(log.id)
+    }
+  }
+
+  <div class="card stack">
+    <h2>"The log"</h2>
+    match log.stage {
+      :setting_up => {
+        <p>"Open it once the zones cover the whole place, with no overlaps."</p>
+        <div>
+          <button class="primary" on.click={await Server.events.open(log.id, @decision.seen)}>
+            "Open the log"
+          </button>
+        </div>
+      }
+      :open => {
+        <p>"Close it while the readings are recent, to keep the finding."</p>
+        <div><button on.click={close()}>"Close the log"</button></div>
+      }
+      :closed(_) => {
+        <p>"It's closed, so its claim and its zones can't change."</p>
+        <div><button on.click={reopen()}>"Reopen the log"</button></div>
+      }
+    }
+  </div>
+}
+
+view ZoneRow(event_id: Text, zone: Zone, has_readings: Bool) {
+  live name = zone.details.name
+  live decision = calls.deciding_on(zone.details)
+  var is_editing = false
+
+  action remove() {
+    skip if running
+
+    if await dialog.confirm("Remove {@name}?", accept: "Remove", is_destructive: true) {
+      await Server.zones.remove(event_id, zone.id, @decision.seen)
+    }
+  }
+
+  <li>
+    <div><strong>{@name}</strong><small>{zone.description()}</small></div>
+    if not has_readings {
+      <button class="ghost icon" aria-label="Remove {@name}" on.click={remove()}>
+        <Icon name={icons.trash}/>
+      </button>
+    }
+    <button class="ghost icon" aria-label="Edit {@name}" on.click={@is_editing = true}>
+      <Icon name={icons.pencil}/>
+    </button>
+    if @is_editing {
+      <EditZoneDialog event_id={event_id} zone={zone} on.close={@is_editing = false}/>
+    }
+  </li>
+}
