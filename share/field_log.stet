@@ -13,8 +13,8 @@ pub data FieldLog {
   readings: List<Reading> = [],
 }
 
-// `verdict` is none until the zones cover the whole place.
-pub data Finding { range: Headcount, claimed: Int, verdict: Verdict? }
+// `capacity` is how many the zones hold when packed. `verdict` is none until they cover the place.
+pub data Finding { range: Headcount, capacity: Int, claimed: Int, verdict: Verdict? }
 
 pub fn FieldLog.area(self) -> Int { @zones.sum(it => it.details.area) }
 
@@ -33,5 +33,6 @@ pub fn FieldLog.finding(self, at: Moment) -> Finding {
   range = estimate.total(@zones, @readings, at)
   is_ready = @stage is not :setting_up and not @zones.is_empty()
   claimed = @details.claimed
-  Finding { range, claimed, verdict: if is_ready { range.judge(claimed) } else { none } }
+  capacity = estimate.total(@zones, [], at).high
+  Finding { range, capacity, claimed, verdict: if is_ready { range.judge(claimed) } else { none } }
 }

@@ -26,10 +26,8 @@ pub fn Editor.new(user: User) -> Editor {
   Editor { teammate }
 }
 
-// Every event and its id, newest first.
-pub fn State.all_events(self, _: Teammate) -> List<(Text, Event)> {
-  @events.all().reversed().to_list()
-}
+// The newest is first.
+pub fn State.event_ids(self, _: Teammate) -> List<Text> { @events.all().reversed().keys() }
 
 pub fn State.event(self, _: Teammate, id: Str) -> Event {
   @events.get(id) else fail calls.not_found("There's no such event.")

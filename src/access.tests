@@ -57,6 +57,12 @@ test "outsiders can't tell that there's an event, or what's in its log" with sce
   )
 }
 
+// What a checker may use is listed after `except`, so that a route that's added later is refused
+// too.
+const only_for_editors = """
+  /_calls/events/* /_calls/zones/* except /_calls/events/list /_calls/events/one /_calls/events/time
+  """
+
 // This is called for each of two users, on one server. If the test can't make an export work, it
 // prints a line to add here, and a release waits for that.
 fn set_up_users(name: Str) -> Customer {
@@ -71,7 +77,7 @@ fn set_up_users(name: Str) -> Customer {
     refused: [
       (signed_out, "/_calls/account/my_name"),
       (outsider, "/_calls/events/* /_calls/zones/* /_calls/readings/*"),
-      (checker, "/_calls/events/* /_calls/zones/* except /_calls/events/list /_calls/events/one"),
+      (checker, only_for_editors),
     ],
     leavers: [(leaver, editor.new_call(Server.people.set_disabled(leaver_id, true)))],
   }

@@ -2,16 +2,27 @@
 import calls { Edit, Seen }
 import server/backend { Now, Tx, User }
 import ../share/event { EventDetails, Stage }
-import ../share/field_log { FieldLog }
+import ../share/field_log { FieldLog, Finding }
 import ../share/reading { Reading }
 import ../share/zone { Zone }
 import ./account
 import ./state { Editor, State, Teammate }
 
-pub data Summary { key id: Text, details: EventDetails }
+pub data Summary { key id: Text, details: EventDetails, stage: Stage, finding: Finding }
 
-export query list(user: User, db: State) -> List<Summary> {
-  db.all_events(Teammate(user)).map(((id, saved)) => Summary { id, details: saved.details })
+export query list(user: User, db: State, now: Now) -> List<Summary> {
+  viewer = Teammate(user)
+  db.event_ids(viewer).map(id => {
+    log = field_log_of(db, viewer, id)
+    Summary { id, details: log.details, stage: log.stage, finding: log.finding(log.time(now)) }
+  })
+}
+
+// The page sets its clock by this. It's a query of its own, so that a log is only sent again when
+// it has changed.
+export query time(user: User, now: Now) -> Moment {
+  _ = Teammate(user)
+  now
 }
 
 export query one(user: User, db: State, id: Text) -> FieldLog {

@@ -1,10 +1,12 @@
 // The event that most scenes start from.
 import calls { Seen }
 import server/scenarios { TestClient }
+import ../share/density { Density }
 import ../share/event { EventDetails, Stage }
 import ../share/zone { ZoneDetails }
 import ./account { signed_in }
 import ./events
+import ./readings
 import ./zones
 
 pub const rally = EventDetails {
@@ -28,4 +30,8 @@ pub fn Scene.set_up_by(editor: TestClient) -> Scene {
   gate = editor.send(Server.zones.add(id, ZoneDetails { name: "Gate", area: 700 }))
   editor.send(Server.events.open(id, Seen.of(Stage.setting_up)))
   Scene { editor, id, steps, lawn, gate }
+}
+
+pub fn Scene.record(self, zone_id: Str, density: Density) {
+  _ = @editor.send(Server.readings.record(@id, zone_id, density))
 }

@@ -5,6 +5,7 @@ import site
 import ./layout { Layout }
 import ./account_screen
 import ./events_screen
+import ./field_screen
 import ./people_screen
 import ./reset_screens
 import ./set_up_screen

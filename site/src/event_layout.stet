@@ -19,6 +19,9 @@ pub view EventLayout(id: Text, children: view()) at "/events/{id}" in Shell {
         <p class="row">{@log.details.place} <StageBadge stage={@log.stage}/></p>
       </hgroup>
       <nav aria-label="This event">
+        <a href="/events/{id}" aria-current={if @screen == "" { "page" }}>
+          "Field"
+        </a>
         if @is_editor {
           <a href="/events/{id}/set-up" aria-current={if @screen == "set-up" { "page" }}>
             "Set up"

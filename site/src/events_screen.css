@@ -1,6 +1,8 @@
 .events { display: grid; gap: 1rem; padding: 0; list-style: none }
 
 .events a {
+  --bar-height: 1.75rem;
+  --range-size: 1.75rem;
   display: grid;
   gap: .75rem;
   padding: 1.25rem;

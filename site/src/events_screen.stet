@@ -3,7 +3,9 @@ import icons { Icon }
 import ../../src/account
 import ../../src/events { Summary }
 import ./event_forms { NewEventDialog }
+import ./event_layout { StageBadge }
 import ./layout { Shell }
+import ./range_bar { RangeBar }
 
 view EventsScreen() at "/" in Shell {
   live summaries = await Server.events.list()
@@ -35,8 +37,12 @@ view EventsScreen() at "/" in Shell {
 
 view EventCard(summary: Summary) {
   <li>
-    <a href="/events/{summary.id}/set-up" aria-label={summary.details.title}>
-      <hgroup><h2>{summary.details.title}</h2><p>{summary.details.place}</p></hgroup>
+    <a href="/events/{summary.id}" aria-label={summary.details.title}>
+      <hgroup>
+        <h2>{summary.details.title}</h2>
+        <p class="row">{summary.details.place} <StageBadge stage={summary.stage}/></p>
+      </hgroup>
+      <RangeBar finding={summary.finding}/>
     </a>
   </li>
 }

@@ -1,0 +1,103 @@
+// What the bar shows. The scene has Steps of 300 m², a Lawn of 1,000 and a Gate of 700, and the
+// claim is 9,000.
+import calls { Edit }
+import test_tabs { BrowserTab, css, wait }
+import server/scenarios
+import ../share/event { EventDetails }
+import ./events
+import ./main { play }
+import ./people { invited }
+import ./scene { Scene, rally, steps_details }
+import ./zones
+
+with scenarios, test_tabs
+
+pub fn range_on(tab: BrowserTab) -> Text { tab.texts(css(".range")).join(" | ") }
+fn verdict_on(tab: BrowserTab) -> Text { tab.texts(css(".verdict")).join(" | ") }
+
+test "a colleague's readings narrow the range, and it widens again as each goes stale" {
+  play(() => {
+    scene = Scene()
+    tab = invited("ann").0.open_tab("/events/{scene.id}")
+    expect range_on(tab) == "0–10,000"
+      and verdict_on(tab) == "Plausible. But no zone has a recent reading."
+
+    scene.record(scene.lawn, :loose)
+    wait(2m)
+    expect range_on(tab) == "1,000–7,000"
+    scene.record(scene.steps, :packed)
+    wait(17m + 55s)
+    expect range_on(tab) == "2,200–7,000"
+      and verdict_on(tab) == "Implausible. The claim is 2,000 above the range."
+    wait(10s)
+    expect range_on(tab) == "1,200–10,000"
+      and verdict_on(tab) == "Plausible. The claim lies inside the range."
+    wait(2m)
+    expect range_on(tab) == "0–10,000"
+  })
+}
+
+test "a phone that has lost its signal doesn't keep a stale verdict" {
+  play(() => {
+    scene = Scene()
+    scene.record(scene.lawn, :loose)
+    tab = scene.editor.open_tab("/events/{scene.id}")
+    expect range_on(tab) == "1,000–7,000"
+    tab.set_network(:offline)
+    wait(20m + 5s)
+    expect range_on(tab) == "0–10,000"
+  })
+}
+
+test "a claim is only implausible outside the range, on either side" {
+  play(() => {
+    scene = Scene()
+    scene.record(scene.lawn, :loose)
+    tab = scene.editor.open_tab("/events/{scene.id}")
+    var details = copy rally, verdicts = List<Text>()
+    for claimed in [999, 1_000, 7_000, 7_001] {
+      change = Edit.of(details, EventDetails { ..rally, claimed })
+      details = scene.editor.send(Server.events.update(scene.id, change))
+      wait(3s)
+      verdicts.push(verdict_on(tab))
+    }
+
+    expect verdicts == [
+      "Implausible. The claim is 1 below the range.",
+      "Plausible. The claim lies inside the range.",
+      "Plausible. The claim lies inside the range.",
+      "Implausible. The claim is 1 above the range.",
+    ]
+  })
+}
+
+test "a closed log keeps its finding, and one that's being set up has no verdict" {
+  play(() => {
+    scene = Scene()
+    scene.record(scene.lawn, :loose)
+    scene.editor.send(Server.events.close(scene.id))
+    _ = scene.editor.send(
+      Server.zones.add(scene.editor.send(Server.events.add(rally)), steps_details)
+    )
+    wait(48h)
+    tab = scene.editor.open_tab("/")
+    expect range_on(tab) == "0–1,500 | 1,000–7,000"
+    expect tab.texts(css(".verdict strong")) == ["No verdict yet.", "Implausible."]
+    tab.visit("/events/{scene.id}")
+    expect range_on(tab) == "1,000–7,000"
+  })
+}
+
+test "the bar and the claim are drawn where the scale says" {
+  play(() => {
+    scene = Scene()
+    scene.record(scene.lawn, :loose)
+    tab = scene.editor.open_tab("/events/{scene.id}")
+    expect tab.texts(css(".tick")) == ["0", "2,000", "4,000", "6,000", "8,000", "10,000"]
+    (track, bar) = (tab.bounding_box(css(".track")), tab.bounding_box(css(".bar")))
+    (mark, tick) = (tab.bounding_box(css(".claim")), tab.bounding_box(css(".tick", text: "6,000")))
+    places = [bar.x, bar.x + bar.width, mark.x + mark.width / 2.0, tick.x + tick.width / 2.0]
+    hundreds = places.map(x => ((x - track.x) / track.width * 120.0).round())
+    expect hundreds == [10.0, 70.0, 90.0, 60.0]
+  })
+}
