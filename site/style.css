@@ -15,6 +15,7 @@
   --evidence: #17497d;
   --evidence-tint: #e4edf7;
   --alarm: #a61b12;
+  --hatching: repeating-linear-gradient(135deg, white 0 7px, #b5afa3 7px 8.5px);
 }
 
 h1, h2 { font-family: var(--font-heading); overflow-wrap: anywhere }

@@ -7,6 +7,7 @@ import ./account_screen
 import ./events_screen
 import ./field_screen
 import ./people_screen
+import ./record_screen
 import ./reset_screens
 import ./set_up_screen
 import ./sign_in { SignInForm }

@@ -3,6 +3,7 @@ import ../../src/events
 import ./clock { server_clock }
 import ./event_layout { EventLayout }
 import ./range_bar { RangeBar }
+import ./zone_tiles { ZoneTiles }
 
 view FieldScreen(id: Text) at "/events/{id}" in EventLayout {
   live log = await Server.events.one(id)
@@ -11,4 +12,12 @@ view FieldScreen(id: Text) at "/events/{id}" in EventLayout {
   live now = @log.time(@clock.now)
 
   <RangeBar finding={@log.finding(@now)}/>
+  <div class="columns">
+    <section class="stack">
+      <h2>
+        if @log.stage is :open { "Pick a zone to record" } else { "Zones" }
+      </h2>
+      <ZoneTiles log={@log} now={@now}/>
+    </section>
+  </div>
 }

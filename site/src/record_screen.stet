@@ -1,0 +1,73 @@
+// Where a checker taps the pattern that matches a zone. It doesn't show the zone's last reading, or
+// the claim, since either could sway them.
+import icons { Icon }
+import router
+import widgets/toasts
+import ../../share/density { Density }
+import ../../share/zone { Remark, Zone }
+import ../../src/events
+import ../../src/readings
+import ./dot_pattern { DotPattern }
+import ./layout { Field, Shell }
+
+view RecordScreen(id: Text, zone_id: Text) at "/events/{id}/zones/{zone_id}" in Shell {
+  live log = await Server.events.one(id)
+  live found = @log.zones.first_where(it => it.id == zone_id)
+
+  <title>"Record a reading"</title>
+  <main class="flow narrow">
+    <div class="heading">
+      <a class="button icon" href="/events/{id}" aria-label="Back to the zones">
+        <Icon name={icons.arrow_left}/>
+      </a>
+      <hgroup>
+        <h1>{@found?.details.name else "That zone is no longer part of this event."}</h1>
+        <p>{@found?.description() else ""}</p>
+      </hgroup>
+    </div>
+    if @log.stage is not :open {
+      <p class="empty">"This log isn't open, so it takes no readings."</p>
+    } else if @found is some(zone) {
+      <Patterns event_id={id} zone={zone}/>
+    }
+  </main>
+}
+
+view Patterns(event_id: Text, zone: Zone) {
+  var note: Remark = ""
+
+  action record(density: Density) {
+    skip if running
+
+    id = await Server.readings.record(event_id, zone.id, density, @note)
+    offer_undo(event_id, id, "{zone.details.name} recorded as {density.label}.")
+    router.return_to("/events/{event_id}")
+  }
+
+  <div class="patterns" role="group" aria-label="How tightly are people standing?">
+    for density in Density.all {
+      <button
+        class="plain"
+        aria-label="{density.label}: {density.hint}"
+        disabled={record.running}
+        on.click={record(density)}
+      >
+        <DotPattern density={density}/>
+        <strong>{density.label}</strong>
+        <small>{density.hint}</small>
+      </button>
+    }
+  </div>
+  <p class="muted">
+    "Tap the closest match for the whole zone. Each dot is a person, in a patch of 3 by 3 meters."
+  </p>
+  <Field label="A note, before you tap (optional)" value={edit @note} maxlength="200"/>
+}
+
+action offer_undo(event_id: Text, id: Text, news: Text) {
+  overlap if running
+
+  if await toasts.show_with_button(news, "Withdraw") {
+    await Server.readings.withdraw(event_id, id)
+  }
+}

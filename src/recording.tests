@@ -1,0 +1,100 @@
+// A checker's work, through the page.
+import test_tabs { BrowserTab, css, wait }
+import server/scenarios
+import ./events
+import ./main { play }
+import ./people { invited }
+import ./range { range_on }
+import ./scene { Scene }
+
+with scenarios, test_tabs
+
+pub fn tap_pattern(tab: BrowserTab, label: Str) { tab.click(css(".patterns strong", text: label)) }
+
+fn check_zone(tab: BrowserTab, name: Str, label: Str) {
+  tab.click(css(".zones strong", text: name))
+  tap_pattern(tab, label)
+}
+
+test "a checker picks a zone and taps a pattern, and a second visit replaces the first" {
+  play(() => {
+    scene = Scene()
+    tab = invited("ann").0.open_tab("/events/{scene.id}")
+    check_zone(tab, "Steps", "Packed")
+    wait(15m)
+    check_zone(tab, "Lawn", "Tight")
+    expect range_on(tab) == "4,200–9,000"
+    wait(1m)
+    check_zone(tab, "Lawn", "Sparse")
+    expect range_on(tab) == "1,400–6,000"
+
+    wait(5m + 5s)
+    expect tab.texts(css(".zones .people")) == ["0–1,500", "200–1,000", "0–3,500"]
+    expect tab.texts(css(".zones .evidence"))
+      == ["Stale · was Packed 21 min ago", "Sparse · ann, 5 min ago", "No reading"]
+    expect tab.attribute(css(".life"), "aria-label") == "Counts for 15 more min"
+  })
+}
+
+test "each pattern has as many dots as its band puts in nine square meters" {
+  play(() => {
+    Scene { editor, id, lawn, .. } = Scene()
+    tab = editor.open_tab("/events/{id}/zones/{lawn}")
+    counts = List.filled_by(6, i => tab.count(css(".patterns button:nth-child({i + 1}) circle")))
+    expect counts == [1, 6, 14, 23, 32, 41]
+  })
+}
+
+test "a slip of the thumb can be withdrawn at once, and the colleague's reading counts again" {
+  play(() => {
+    scene = Scene()
+    scene.record(scene.lawn, :loose)
+    tab = invited("ann").0.open_tab("/events/{scene.id}")
+    check_zone(tab, "Lawn", "Packed")
+    expect tab.is_visible("Lawn recorded as Packed.") and range_on(tab) == "4,000–10,000"
+    wait(1s)
+    tab.click("Withdraw")
+    expect range_on(tab) == "1,000–7,000"
+  })
+}
+
+test "a reading and its note are saved once, whatever the network does" {
+  play(() => {
+    Scene { editor, id, lawn, .. } = Scene()
+    tab = editor.open_tab("/events/{id}/zones/{lawn}")
+    tab.type("A note, before you tap (optional)", "By the oak")
+    tab.set_network(each(:lost_request(1), :lost_reply(1), :repeat(5s)))
+    tap_pattern(tab, "Dense")
+    wait(45s)
+    expect editor.send(Server.events.one(id)).readings.map(it => it.note) == ["By the oak"]
+    check_zone(tab, "Lawn", "Loose")
+    expect editor.send(Server.events.one(id)).readings.map(it => it.note) == ["By the oak", ""]
+  })
+}
+
+test "with no signal, the checker is told, and the reading doesn't turn up later as a fresh one" {
+  play(() => {
+    Scene { editor, id, lawn, .. } = Scene()
+    tab = editor.open_tab("/events/{id}/zones/{lawn}")
+    tab.set_network(:offline)
+    tap_pattern(tab, "Dense")
+    wait(1m)
+    expect tab.has_text(css("body"), "The server can't be reached")
+    tab.set_network(:ok)
+    wait(1m)
+    expect editor.send(Server.events.one(id)).readings.is_empty()
+  })
+}
+
+test "a checker whose tap is overtaken by the log's closing is told so" {
+  play(() => {
+    Scene { editor, id, lawn, .. } = Scene()
+    tab = invited("ann").0.open_tab("/events/{id}/zones/{lawn}")
+    tab.set_network(:late_request(1s))
+    tap_pattern(tab, "Dense")
+    editor.send(Server.events.close(id))
+    wait(5s)
+    expect tab.has_text(css("body"), "This log has been closed, so your reading wasn't saved.")
+    expect tab.count(css(".patterns")) == 0
+  })
+}
