@@ -38,3 +38,5 @@ The brief leaves these open. Each has the answer that the app gives today.
 - Two zones of one event can't have the same name, whatever its case.
 - Closing a log stops its clock, so its figures stay as they were then. An editor can reopen it, and its readings then have their real age.
 - A zone's latest reading is the last that the server took. One that's dated over a minute in the future, as after the server's clock is put back, isn't recent.
+- Of two unknown zones of the same size, the page names the one that was added first. When every zone has a recent reading, it names the one that goes stale first.
+- A reading that can't reach the server within 30 seconds is dropped, and its checker is told. Sending it later would pass off an old sighting as new.

@@ -1,5 +1,6 @@
 // The screen that the team keeps open in the field.
 import ../../src/events
+import ./check_next { CheckNext }
 import ./clock { server_clock }
 import ./event_layout { EventLayout }
 import ./range_bar { RangeBar }
@@ -12,6 +13,7 @@ view FieldScreen(id: Text) at "/events/{id}" in EventLayout {
   live now = @log.time(@clock.now)
 
   <RangeBar finding={@log.finding(@now)}/>
+  if @log.stage is :open { <CheckNext log={@log} now={@now}/> }
   <div class="columns">
     <section class="stack">
       <h2>
