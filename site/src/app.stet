@@ -6,6 +6,7 @@ import ./layout { Layout }
 import ./account_screen
 import ./events_screen
 import ./field_screen
+import ./log_screen
 import ./people_screen
 import ./record_screen
 import ./reset_screens

@@ -3,14 +3,19 @@ import ../../src/events
 import ./check_next { CheckNext }
 import ./clock { server_clock }
 import ./event_layout { EventLayout }
+import ./log_entries { LogEntries }
+import ./log_rows { rows_of }
 import ./range_bar { RangeBar }
 import ./zone_tiles { ZoneTiles }
+
+const entries_shown = 6
 
 view FieldScreen(id: Text) at "/events/{id}" in EventLayout {
   live log = await Server.events.one(id)
   live reported = await Server.events.time()
   live clock = server_clock(@reported)
   live now = @log.time(@clock.now)
+  live rows = rows_of(@log, @now)
 
   <RangeBar finding={@log.finding(@now)}/>
   if @log.stage is :open { <CheckNext log={@log} now={@now}/> }
@@ -20,6 +25,13 @@ view FieldScreen(id: Text) at "/events/{id}" in EventLayout {
         if @log.stage is :open { "Pick a zone to record" } else { "Zones" }
       </h2>
       <ZoneTiles log={@log} now={@now}/>
+    </section>
+    <section class="stack">
+      <h2>"Latest readings"</h2>
+      <LogEntries event_id={id} rows={@rows[..min(@rows.size, entries_shown)]}/>
+      if @rows.size > entries_shown {
+        <a class="button" href="/events/{id}/log">"See all {@rows.size.with_commas()} readings"</a>
+      }
     </section>
   </div>
 }

@@ -1,0 +1,61 @@
+// What the log shows.
+import test_tabs { BrowserTab, css, wait }
+import server/scenarios
+import ./main { play }
+import ./people { invited }
+import ./range { range_on }
+import ./readings
+import ./scene { Scene }
+
+with scenarios, test_tabs
+
+fn column_on(tab: BrowserTab, number: Int) -> List<Text> {
+  tab.texts(css("tbody tr > :nth-child({number})"))
+}
+
+test "the log lists readings newest first, and says which of them count" {
+  play(() => {
+    scene = Scene()
+    scene.record(scene.gate, :empty)
+    wait(21m)
+    scene.record(scene.lawn, :loose)
+    _ = invited("ann").0.send(Server.readings.record(scene.id, scene.lawn, :tight, "=By the oak"))
+    tab = scene.editor.open_tab("/events/{scene.id}/log")
+    expect column_on(tab, 1) == ["Lawn", "Lawn", "Gate"]
+    expect column_on(tab, 2) == ["Mar 1, 9:21 AM", "Mar 1, 9:21 AM", "Mar 1, 9:00 AM"]
+    expect column_on(tab, 3) == ["Tight, 3–4 per m²", "Loose, 1–2 per m²", "Empty, 0–0.2 per m²"]
+    expect column_on(tab, 4) == ["ann", "Editor", "Editor"]
+    expect column_on(tab, 6) == ["Counting", "Replaced", "Stale"]
+
+    tab.click("Download all")
+    lines =
+      tab.downloads()[0].text().lines().map(line => (line.cut(',').1 else "").replace(`"`, ""))
+    expect lines[1..] == [
+      "Lawn,Tight,3–4,ann,'=By the oak,Counting",
+      "Lawn,Loose,1–2,Editor,,Replaced",
+      "Gate,Empty,0–0.2,Editor,,Stale",
+    ]
+  })
+}
+
+test "a checker withdraws their own reading, and everyone sees it struck through" {
+  play(() => {
+    (scene, ann) = (Scene(), invited("ann").0)
+    scene.record(scene.steps, :packed)
+    _ = ann.send(Server.readings.record(scene.id, scene.lawn, :loose))
+    (phone, desk) =
+      (ann.open_tab("/events/{scene.id}"), scene.editor.open_tab("/events/{scene.id}/log"))
+    expect phone.is_visible("Withdraw your Loose reading of Lawn")
+      and phone.count(css(".entries button")) == 1
+    expect desk.is_visible("Withdraw your Packed reading of Steps")
+      and desk.count(css("tbody button")) == 1
+
+    phone.click("Withdraw your Loose reading of Lawn")
+    phone.click("Withdraw it")
+    wait(3s)
+    expect phone.texts(css(".entries strong")) == ["Lawn: Loose", "Steps: Packed"]
+    expect phone.texts(css("del")) == ["Lawn: Loose"] and range_on(phone) == "1,200–10,000"
+    expect desk.texts(css("tbody tr > :first-child del")) == ["Lawn"]
+    expect column_on(desk, 6) == ["Withdrawn", "Counting"]
+  })
+}
