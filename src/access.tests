@@ -16,6 +16,7 @@ test "each route keeps users apart" with scenarios {
     :shared("/_calls/reset/*"),
     :shared("/_calls/events/*"),
     :shared("/_calls/zones/*"),
+    :shared("/_calls/sample/*"),
     :shared("/_calls/readings/*"),
   ])
 }
@@ -60,7 +61,8 @@ test "outsiders can't tell that there's an event, or what's in its log" with sce
 // What a checker may use is listed after `except`, so that a route that's added later is refused
 // too.
 const only_for_editors = """
-  /_calls/events/* /_calls/zones/* except /_calls/events/list /_calls/events/one /_calls/events/time
+  /_calls/events/* /_calls/zones/* /_calls/sample/*
+  except /_calls/events/list /_calls/events/one /_calls/events/time
   """
 
 // This is called for each of two users, on one server. If the test can't make an export work, it
@@ -76,7 +78,7 @@ fn set_up_users(name: Str) -> Customer {
     staff_only: ["/_calls/people/*"],
     refused: [
       (signed_out, "/_calls/account/my_name"),
-      (outsider, "/_calls/events/* /_calls/zones/* /_calls/readings/*"),
+      (outsider, "/_calls/events/* /_calls/zones/* /_calls/sample/* /_calls/readings/*"),
       (checker, only_for_editors),
     ],
     leavers: [(leaver, editor.new_call(Server.people.set_disabled(leaver_id, true)))],

@@ -26,7 +26,7 @@ pub State is saved_state.Stored {
     proved require kept_closed
 
     are_genuine = readings.all_changes(before.readings, (key, was, now) => {
-      was is not none or (now is some(added) and is_genuine(before, key.0, added, tx))
+      was is not none or (now is some(added) and is_genuine(after, key.0, added, tx))
     })
 
     kept_genuine =
@@ -59,12 +59,12 @@ fn leaves_closed_logs_alone(before: State, after: State) -> Bool {
     })
 }
 
-fn is_genuine(before: State, event_id: Str, added: Reading, tx: Tx) -> Bool {
+fn is_genuine(after: State, event_id: Str, added: Reading, tx: Tx) -> Bool {
   is_by_its_checker(added, tx)
     and added.taken_at == tx.now
     and added.withdrawn_at is none
-    and before.events.get(event_id)?.stage is some(:open)
-    and before.zones.has((event_id, added.zone_id))
+    and after.events.get(event_id)?.stage is some(:open)
+    and after.zones.has((event_id, added.zone_id))
 }
 
 fn is_own_withdrawal(was: Reading, now: Reading?, tx: Tx) -> Bool {

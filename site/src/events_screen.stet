@@ -1,7 +1,9 @@
 // The first screen, which lists the events.
 import icons { Icon }
+import router
 import ../../src/account
 import ../../src/events { Summary }
+import ../../src/sample
 import ./event_forms { NewEventDialog }
 import ./event_layout { StageBadge }
 import ./layout { Shell }
@@ -17,6 +19,14 @@ view EventsScreen() at "/" in Shell {
     <header>
       <h1>"Events"</h1>
       if @is_editor {
+        <button
+          on.click={
+            id = await Server.sample.load()
+            router.push("/events/{id}")
+          }
+        >
+          "Load a practice event"
+        </button>
         <button class="primary" on.click={@is_adding = true}>
           <Icon name={icons.plus}/>"New event"
         </button>

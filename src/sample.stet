@@ -1,0 +1,42 @@
+// An invented rally, for a team to practice on. Its readings are in the name of the editor who
+// loads it, since nobody may record one for someone else.
+import server/backend { Tx, User }
+import ../share/density { Density }
+import ../share/event { EventDetails, Name }
+import ../share/zone { Area, Remark, ZoneDetails }
+import ./state { Editor, Reading, State, Zone }
+
+const rally = EventDetails {
+  title: "Save the Night Trams (practice)",
+  place: "Harbor Square, Port Alder",
+  claimant: "the Riders' Alliance",
+  claimed: 20_000,
+}
+
+// The claim starts out plausible. If the South Lawn turns out loose or thinner, it no longer is.
+table Part | title: Name   | area: Area | landmarks: Remark                    | density: Density? {
+  steps    | "Hall Steps"  | 400        | "Behind the stage, up to the doors"  | :packed
+  stage    | "Stage Front" | 900        | "From the barrier to the sound desk" | :tight
+  fountain | "Fountain"    | 1_300      | "The paving around the basin"        | :dense
+  arcade   | "West Arcade" | 600        | "Under and along the arches"         | :loose
+  market   | "Market Side" | 1_000      | "Between the stalls and the lamps"   | :loose
+  lawn     | "South Lawn"  | 1_800      | "The grass, down to the quay"        | none
+  tram     | "Tram Stop"   | 700        | "Both platforms and the tracks"      | none
+}
+
+export mutation load(user: User, edit db: State, edit tx: Tx) -> Text {
+  (editor, event_id) = (Editor(user), tx.new_id())
+  db.add_event(editor, event_id, rally)
+  db.set_stage(editor, event_id, :open)
+  for part in Part.all {
+    zone_id = tx.new_id()
+    details = ZoneDetails { name: part.title, area: part.area, landmarks: part.landmarks }
+    db.put_zone(editor, event_id, zone_id, Zone { details })
+
+    density = part.density else continue
+    reading = Reading { zone_id, density, note: "Invented", checker_id: user.id, taken_at: tx.now }
+    db.add_reading(editor.teammate, event_id, tx.new_id(), reading)
+  }
+
+  event_id
+}
