@@ -3,6 +3,7 @@ import ./estimate
 import ./event { EventDetails, Stage }
 import ./headcount { Headcount, Verdict }
 import ./reading { Reading }
+import ./trip { Trip }
 import ./zone { Zone }
 
 pub data FieldLog {
@@ -10,7 +11,8 @@ pub data FieldLog {
   details: EventDetails,
   stage: Stage,
   zones: List<Zone>,
-  readings: List<Reading> = [],
+  readings: List<Reading>,
+  trips: List<Trip>,
 }
 
 // `capacity` is how many the zones hold when packed. `verdict` is none until they cover the place.

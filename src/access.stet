@@ -66,3 +66,8 @@ fn State.own_reading(self, checker: Teammate, event_id: Str, id: Str) -> Reading
 
   reading
 }
+
+// Each checker's id, and where they last said that they were heading.
+pub fn State.trips_of(self, _: Teammate, event_id: Str) -> List<(Text, Trip)> {
+  @trips.all().under(event_id).map(row => (row.key().1, row.value()))
+}

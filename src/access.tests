@@ -18,6 +18,7 @@ test "each route keeps users apart" with scenarios {
     :shared("/_calls/zones/*"),
     :shared("/_calls/sample/*"),
     :shared("/_calls/readings/*"),
+    :shared("/_calls/trips/*"),
   ])
 }
 
@@ -78,7 +79,10 @@ fn set_up_users(name: Str) -> Customer {
     staff_only: ["/_calls/people/*"],
     refused: [
       (signed_out, "/_calls/account/my_name"),
-      (outsider, "/_calls/events/* /_calls/zones/* /_calls/sample/* /_calls/readings/*"),
+      (
+        outsider,
+        "/_calls/events/* /_calls/zones/* /_calls/sample/* /_calls/readings/* /_calls/trips/*",
+      ),
       (checker, only_for_editors),
     ],
     leavers: [(leaver, editor.new_call(Server.people.set_disabled(leaver_id, true)))],

@@ -40,6 +40,7 @@ pub fn State.add_reading(edit self, checker: Teammate, event_id: Str, id: Str, r
 
   _ = @zone(checker, event_id, reading.zone_id)
   @readings.insert((event_id, id), reading)
+  if @trips.get((event_id, checker.id))?.zone_id == reading.zone_id { @end_trip(checker, event_id) }
 }
 
 // This works in a closed log too, so that a mistake can always be corrected.
@@ -48,4 +49,14 @@ pub fn State.withdraw_reading(edit self, checker: Teammate, event_id: Str, id: S
   if reading.withdrawn_at is none {
     @readings.put((event_id, id), Reading { ..reading, withdrawn_at: now })
   }
+}
+
+pub fn State.start_trip(edit self, checker: Teammate, event_id: Str, trip: Trip) {
+  if @event(checker, event_id).stage is not :open { fail calls.invalid("This log isn't open.") }
+  _ = @zone(checker, event_id, trip.zone_id)
+  @trips.put((event_id, checker.id), trip)
+}
+
+pub fn State.end_trip(edit self, checker: Teammate, event_id: Str) {
+  @trips.remove((event_id, checker.id))
 }

@@ -3,8 +3,10 @@ import test_tabs { BrowserTab, css, wait }
 import server/scenarios
 import ./events
 import ./main { play }
+import ./people { invited }
 import ./recording { tap_pattern }
 import ./scene { Scene }
+import ./trips
 
 with scenarios, test_tabs
 
@@ -33,5 +35,36 @@ test "the page names the largest unknown zone, and then the one that goes stale 
     scene.editor.send(Server.events.close(scene.id))
     wait(3s)
     expect advice_on(tab).is_empty() and tab.count(css(".zones a")) == 0
+  })
+}
+
+test "while one checker heads for the best zone, the others are sent to the next best" {
+  play(() => {
+    Scene { id, .. } = Scene()
+    (ann, bo) =
+      (invited("ann").0.open_tab("/events/{id}"), invited("bo").0.open_tab("/events/{id}"))
+    ann.click("I'll go")
+    wait(3s)
+    expect ann.texts(css(".suggestion h2")) == ["Check next: Lawn"]
+    expect bo.texts(css(".suggestion h2")) == ["Check next: Lawn", "Best for you: Gate"]
+    expect bo.is_visible("On the way: ann")
+
+    if each(true, false) { ann.click("On my way") } else { wait(10m) }
+    wait(3s)
+    expect bo.texts(css(".suggestion h2")) == ["Check next: Lawn"] and ann.is_visible("I'll go")
+  })
+}
+
+test "a trip ends with its zone's reading, and can't start in a closed log" {
+  play(() => {
+    scene = Scene()
+    Scene { editor, id, lawn, gate, .. } = scene
+    editor.send(Server.trips.start(id, lawn))
+    scene.record(gate, :loose)
+    expect editor.send(Server.events.one(id)).trips.size == 1
+    scene.record(lawn, :loose)
+    expect editor.send(Server.events.one(id)).trips.is_empty()
+    editor.send(Server.events.close(id))
+    expect editor.send(Server.trips.start(id, lawn)) fails e and e.message == "This log isn't open."
   })
 }

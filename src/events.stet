@@ -4,6 +4,7 @@ import server/backend { Now, Tx, User }
 import ../share/event { EventDetails, Stage }
 import ../share/field_log { FieldLog, Finding }
 import ../share/reading { Reading }
+import ../share/trip { Trip }
 import ../share/zone { Zone }
 import ./account
 import ./state { Editor, State, Teammate }
@@ -38,6 +39,12 @@ fn field_log_of(db: State, viewer: Teammate, id: Str) -> FieldLog {
     zones: db.zones_of(viewer, id)
       .map(((zone_id, row)) => Zone { id: zone_id, details: row.details }),
     readings: db.readings_of(viewer, id).map(((key, row)) => shown_reading(db, viewer, key, row)),
+    trips: db.trips_of(viewer, id).map(((checker_id, row)) => Trip {
+      zone_id: row.zone_id,
+      started_at: row.started_at,
+      checker: account.name_of(db, checker_id),
+      is_mine: checker_id == viewer.id,
+    }),
   }
 }
 

@@ -8,7 +8,7 @@ pub State is saved_state.Stored {
   staff_role = Role.editor.rank()  // The lowest rank for an export that takes `Staff`.
 
   fn rules(before: State, after: State, edit tx: Tx) {
-    State { names, events, zones, readings } = after
+    State { names, events, zones, readings, trips } = after
     is_editor = tx.role >= Role.editor.rank()
 
     only_own_name = names.all_changes(before.names, (id, _, _) => id == tx.user_id)
@@ -47,6 +47,11 @@ pub State is saved_state.Stored {
 
     kept_zones = tx.keeps_rule("a zone that has readings is never removed", read_zones_stay)
     proved require kept_zones
+
+    only_own_trip = trips.all_changes(before.trips, (key, _, _) => is_made_by(tx, key.1))
+    kept_trips =
+      tx.keeps_rule("a checker only says where they themselves are heading", only_own_trip)
+    proved require kept_trips
   }
 }
 
@@ -60,7 +65,7 @@ fn leaves_closed_logs_alone(before: State, after: State) -> Bool {
 }
 
 fn is_genuine(after: State, event_id: Str, added: Reading, tx: Tx) -> Bool {
-  is_by_its_checker(added, tx)
+  is_made_by(tx, added.checker_id)
     and added.taken_at == tx.now
     and added.withdrawn_at is none
     and after.events.get(event_id)?.stage is some(:open)
@@ -68,11 +73,11 @@ fn is_genuine(after: State, event_id: Str, added: Reading, tx: Tx) -> Bool {
 }
 
 fn is_own_withdrawal(was: Reading, now: Reading?, tx: Tx) -> Bool {
-  is_by_its_checker(was, tx)
+  is_made_by(tx, was.checker_id)
     and was.withdrawn_at is none
     and now == Reading { ..was, withdrawn_at: tx.now }
 }
 
-fn is_by_its_checker(reading: Reading, tx: Tx) -> Bool {
-  reading.checker_id == tx.user_id and tx.role >= Role.checker.rank()
+fn is_made_by(tx: Tx, checker_id: Str) -> Bool {
+  checker_id == tx.user_id and tx.role >= Role.checker.rank()
 }

@@ -37,6 +37,8 @@ pub ReadingIndexes is store.Indexes<(Text, Text), Reading> {
   }
 }
 
+pub data Trip { zone_id: Text, started_at: Moment }
+
 pub type State {
   // By account id. Colleagues see these, and not email addresses.
   pub names: store.Table<Text, UserName> = store.Table(),
@@ -45,6 +47,7 @@ pub type State {
 
   // By event and id. Each id sorts after the earlier ones, so a walk gives the log in order.
   readings: store.Table<(Text, Text), Reading, store.InMemory, ReadingIndexes> = store.Table(),
+  trips: store.Table<(Text, Text), Trip> = store.Table(),  // by event and checker
 }
 
 pub State is store.Tables

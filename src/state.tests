@@ -92,3 +92,8 @@ test "a reading only changes when its checker withdraws it" {
 test "a zone that has readings is never removed" {
   expect not is_allowed("edna", db => db.zones.remove(("rally", "lawn")))
 }
+
+test "a checker only says where they themselves are heading" {
+  (user, trip) = (each("ann", "bo", "edna"), Trip { zone_id: "lawn", started_at: Moment.epoch() })
+  expect is_allowed(user, db => db.trips.put(("rally", "ann"), trip)) == (user == "ann")
+}
