@@ -41,3 +41,4 @@ The brief leaves these open. Each has the answer that the app gives today.
 - Of two unknown zones of the same size, the page names the one that was added first. When every zone has a recent reading, it names the one that goes stale first.
 - A reading that can't reach the server within 30 seconds is dropped, and its checker is told. Sending it later would pass off an old sighting as new.
 - "I'll go" tells colleagues where a checker is heading, until that checker records the zone, cancels, or 10 minutes pass. It never changes the count, or stops anyone from recording.
+- The sketch is optional and not to scale. Zones can't overlap on it, and it never affects the count.

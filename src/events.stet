@@ -37,7 +37,7 @@ fn field_log_of(db: State, viewer: Teammate, id: Str) -> FieldLog {
     details: saved.details,
     stage: saved.stage,
     zones: db.zones_of(viewer, id)
-      .map(((zone_id, row)) => Zone { id: zone_id, details: row.details }),
+      .map(((zone_id, row)) => Zone { id: zone_id, details: row.details, plot: row.plot }),
     readings: db.readings_of(viewer, id).map(((key, row)) => shown_reading(db, viewer, key, row)),
     trips: db.trips_of(viewer, id).map(((checker_id, row)) => Trip {
       zone_id: row.zone_id,

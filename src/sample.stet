@@ -3,6 +3,7 @@
 import server/backend { Tx, User }
 import ../share/density { Density }
 import ../share/event { EventDetails, Name }
+import ../share/plot { Plot }
 import ../share/zone { Area, Remark, ZoneDetails }
 import ./state { Editor, Reading, State, Zone }
 
@@ -24,6 +25,16 @@ table Part | title: Name   | area: Area | landmarks: Remark                    |
   tram     | "Tram Stop"   | 700        | "Both platforms and the tracks"      | none
 }
 
+table plot_of(part: Part) -> Plot {
+  :steps    => Plot { left: 2, top: 0, right: 6, bottom: 1 }
+  :stage    => Plot { left: 2, top: 2, right: 6, bottom: 3 }
+  :fountain => Plot { left: 2, top: 4, right: 6, bottom: 6 }
+  :arcade   => Plot { left: 0, top: 1, right: 1, bottom: 6 }
+  :market   => Plot { left: 7, top: 1, right: 9, bottom: 5 }
+  :lawn     => Plot { left: 0, top: 7, right: 6, bottom: 9 }
+  :tram     => Plot { left: 7, top: 6, right: 9, bottom: 8 }
+}
+
 export mutation load(user: User, edit db: State, edit tx: Tx) -> Text {
   (editor, event_id) = (Editor(user), tx.new_id())
   db.add_event(editor, event_id, rally)
@@ -31,7 +42,7 @@ export mutation load(user: User, edit db: State, edit tx: Tx) -> Text {
   for part in Part.all {
     zone_id = tx.new_id()
     details = ZoneDetails { name: part.title, area: part.area, landmarks: part.landmarks }
-    db.put_zone(editor, event_id, zone_id, Zone { details })
+    db.put_zone(editor, event_id, zone_id, Zone { details, plot: plot_of(part) })
 
     density = part.density else continue
     reading = Reading { zone_id, density, note: "Invented", checker_id: user.id, taken_at: tx.now }

@@ -11,6 +11,7 @@ import server/saved_state { Tx }
 import server/store
 import ../share/density { Density }
 import ../share/event { EventDetails, Stage }
+import ../share/plot { Plot }
 import ../share/zone { Remark, ZoneDetails }
 import ./roles { Role }
 
@@ -18,7 +19,7 @@ pub type UserName = Text
   where not it.is_blank() and it.char_count() <= 100, "Enter a name of up to 100 characters."
 
 pub data Event { details: EventDetails, stage: Stage = :setting_up }
-pub data Zone { details: ZoneDetails }
+pub data Zone { details: ZoneDetails, plot: Plot? = none }
 
 pub data Reading {
   zone_id: Text,

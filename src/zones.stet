@@ -2,6 +2,7 @@
 import calls { Edit, Seen }
 import unicode
 import server/backend { Tx, User }
+import ../share/plot { Plot }
 import ../share/zone { ZoneDetails }
 import ./state { Editor, State }
 
@@ -43,6 +44,19 @@ export mutation remove(
   editor = Editor(user)
   seen.check_unchanged(db.zone(editor.teammate, event_id, id).details)
   db.remove_zone(editor, event_id, id)
+}
+
+// Draws a zone on the sketch, or rubs it out if `plot` is none.
+export mutation place(user: User, edit db: State, event_id: Text, id: Text, plot: Plot?) {
+  editor = Editor(user)
+  saved = db.zone(editor.teammate, event_id, id)
+  for (other_id, other) in db.zones_of(editor.teammate, event_id) {
+    if other_id != id and plot is some(wanted) and other.plot?.overlaps(wanted) == true {
+      fail calls.invalid("That would cover part of {other.details.name}.")
+    }
+  }
+
+  db.put_zone(editor, event_id, id, state.Zone { ..saved, plot })
 }
 
 // A zone that was entered twice would have its people counted twice.

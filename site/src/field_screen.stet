@@ -6,6 +6,7 @@ import ./event_layout { EventLayout }
 import ./log_entries { LogEntries }
 import ./log_rows { rows_of }
 import ./range_bar { RangeBar }
+import ./sketch { Sketch }
 import ./zone_tiles { ZoneTiles }
 
 const entries_shown = 6
@@ -19,19 +20,20 @@ view FieldScreen(id: Text) at "/events/{id}" in EventLayout {
 
   <RangeBar finding={@log.finding(@now)}/>
   if @log.stage is :open { <CheckNext log={@log} now={@now}/> }
-  <div class="columns">
-    <section class="stack">
-      <h2>
-        if @log.stage is :open { "Pick a zone to record" } else { "Zones" }
-      </h2>
-      <ZoneTiles log={@log} now={@now}/>
-    </section>
-    <section class="stack">
-      <h2>"Latest readings"</h2>
-      <LogEntries event_id={id} rows={@rows[..min(@rows.size, entries_shown)]}/>
-      if @rows.size > entries_shown {
-        <a class="button" href="/events/{id}/log">"See all {@rows.size.with_commas()} readings"</a>
-      }
-    </section>
-  </div>
+  <section class="stack">
+    <h2>
+      if @log.stage is :open { "Pick a zone to record" } else { "Zones" }
+    </h2>
+    <div class="columns">
+      if @log.zones.any(it => it.plot is not none) { <div><Sketch log={@log} now={@now}/></div> }
+      <div><ZoneTiles log={@log} now={@now}/></div>
+    </div>
+  </section>
+  <section class="stack">
+    <h2>"Latest readings"</h2>
+    <LogEntries event_id={id} rows={@rows[..min(@rows.size, entries_shown)]}/>
+    if @rows.size > entries_shown {
+      <a class="button" href="/events/{id}/log">"See all {@rows.size.with_commas()} readings"</a>
+    }
+  </section>
 }

@@ -9,6 +9,7 @@ import ../../src/events
 import ../../src/zones
 import ./event_forms { EditEventDialog }
 import ./event_layout { EventLayout }
+import ./sketch { SketchEditor }
 import ./zone_forms { EditZoneDialog, NewZoneForm }
 
 view SetUpScreen(id: Text) at "/events/{id}/set-up" in EventLayout {
@@ -35,6 +36,12 @@ view SetUpScreen(id: Text) at "/events/{id}/set-up" in EventLayout {
           }
         </ul>
         <NewZoneForm event_id={id}/>
+      </section>
+      <section class="stack">
+        <hgroup>
+          <h2>"Sketch"</h2><p>"It helps checkers find their way, and doesn't affect the count."</p>
+        </hgroup>
+        <SketchEditor log={@log}/>
       </section>
     </div>
   } else {
