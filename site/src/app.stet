@@ -9,6 +9,7 @@ import ./field_screen
 import ./log_screen
 import ./people_screen
 import ./record_screen
+import ./report_screen
 import ./reset_screens
 import ./set_up_screen
 import ./sign_in { SignInForm }

@@ -25,6 +25,9 @@ pub view EventLayout(id: Text, children: view()) at "/events/{id}" in Shell {
         <a href="/events/{id}/log" aria-current={if @screen == "log" { "page" }}>
           "Log"
         </a>
+        <a href="/events/{id}/report" aria-current={if @screen == "report" { "page" }}>
+          "Report"
+        </a>
         if @is_editor {
           <a href="/events/{id}/set-up" aria-current={if @screen == "set-up" { "page" }}>
             "Set up"

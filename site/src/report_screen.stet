@@ -1,0 +1,86 @@
+// What the desk publishes: the finding at a chosen time, with its workings and its method.
+import icons { Icon }
+import locale
+import widgets/toasts
+import ../../share/density { Density }
+import ../../share/field_log { FieldLog }
+import ../../share/reading { recent_minutes }
+import ../../src/events
+import ./clock { server_clock }
+import ./dot_pattern { DotPattern }
+import ./event_layout { EventLayout }
+import ./history
+import ./scale { Scale }
+import ./statement { statement }
+import ./timeline { Timeline }
+import ./workings { Workings }
+
+view ReportScreen(id: Text) at "/events/{id}/report" in EventLayout {
+  live log = await Server.events.one(id)
+  live reported = await Server.events.time()
+  live clock = server_clock(@reported)
+  live points = history.points(@log, @log.time(@clock.now))
+
+  // With no time picked, the report follows the latest.
+  var picked: Moment? = none
+  live chosen = @points.find_last_where(it => it.at <= (@picked else it.at)) else 0
+
+  if @points.get(@chosen) is some(point) {
+    then = FieldLog { ..@log, readings: history.readings_until(@log.readings, point.at) }
+    <Statement log={then} at={point.at}/>
+    <section class="stack">
+      <hgroup>
+        <h2>"The range over time"</h2>
+        <p>"It's red where the claim lay outside it. Slide to report on an earlier time."</p>
+      </hgroup>
+      <Timeline
+        points={@points}
+        scale={Scale(then.finding(point.at))}
+        claimed={@log.details.claimed}
+        chosen={@chosen}
+        on.choose={@picked = if value < @points.size - 1 { @points[value].at } else { none }}
+      />
+    </section>
+    <section class="stack">
+      <h2>"Workings at {locale.moment_time(point.at)}"</h2>
+      <Workings log={then} at={point.at}/>
+    </section>
+  } else {
+    <p class="empty">"The report begins with the first reading."</p>
+  }
+  <Method/>
+}
+
+view Statement(log: FieldLog, at: Moment) {
+  live words = statement(log, at)
+
+  action copy_words() {
+    skip if running
+
+    is_copied = await Clipboard.write(@words)
+    toasts.show(if is_copied { "Copied." } else { "This browser wouldn't copy it." })
+  }
+
+  <div class="statement">
+    <p>{@words}</p>
+    <button on.click={copy_words()}><Icon name={icons.clipboard}/>"Copy the finding"</button>
+  </div>
+}
+
+view Method() {
+  <section class="stack">
+    <h2>"Method"</h2>
+    <p>
+      "Each zone's area is multiplied by the band that a checker last matched to it, in people to a square meter. A reading counts for {recent_minutes} minutes, and a zone without one counts as anything from empty to packed. Withdrawn readings are left out throughout."
+    </p>
+    <ul class="bands">
+      for density in Density.all {
+        <li>
+          <DotPattern density={density}/>
+          <strong>{density.label}</strong>
+          "{density.band_text()} per m²"
+        </li>
+      }
+    </ul>
+  </section>
+}

@@ -1,0 +1,44 @@
+// The range over time, as a band that the claim's line runs through or past.
+import locale
+import ./history { Point }
+import ./scale { Scale }
+
+// Each point is a column that's one unit wide. `chosen` is the position of the one that's marked.
+pub view Timeline(points: [Point], scale: Scale, claimed: Int, chosen: Int, on.choose: Int) {
+  <div class="timeline">
+    <div class="chart" role="img" aria-label="The range over time, against the claim">
+      for tick in scale.ticks() {
+        <div class="level" style.bottom="{scale.percent(tick)}%">
+          <span>{tick.with_commas()}</span>
+        </div>
+      }
+      <svg viewBox="0 0 {points.size} 100" preserveAspectRatio="none">
+        for i, point in points key i {
+          <rect
+            class.implausible={point.range.judge(claimed) is not :plausible}
+            x={i}
+            y={100.0 - scale.percent(point.range.high)}
+            width="1"
+            height={scale.percent(point.range.width())}
+          />
+        }
+      </svg>
+      <div class="claim" style.bottom="{scale.percent(claimed)}%"><span>"Claim"</span></div>
+      <div class="cursor" style.left="{(F64(chosen) + 0.5) * 100.0 / F64(points.size)}%"></div>
+    </div>
+    <input
+      type="range"
+      aria-label="Time of the finding"
+      aria-valuetext={time_of(points.get(chosen))}
+      min="0"
+      max={points.size - 1}
+      value={chosen}
+      on.input={on.choose(value)}
+    />
+    <div class="ends">
+      <span>{time_of(points.first())}</span><span>{time_of(points.last())}</span>
+    </div>
+  </div>
+}
+
+fn time_of(point: Point?) -> Text { point.map(it => locale.moment_time(it.at)) else "" }
