@@ -3,6 +3,7 @@
 //
 // Nothing here sets a password or an address, since whoever can do that can sign in as anyone, and
 // read what's private to them. People choose their own passwords, by a link that's mailed to them.
+import calls
 import server/backend { After, Staff, Tx }
 import server/members
 import server/password_reset
@@ -88,4 +89,11 @@ export mutation set_disabled(
   } else {
     members.enable(edit tx, id, members.as_staff(staff), database)
   }
+}
+
+// Only an editor can change a name, so that no checker can pass their readings off as a
+// colleague's.
+export mutation rename(_: Staff, edit db: State, id: Text, name: UserName) {
+  if not db.names.has(id) { fail calls.not_found("That account has been removed.") }
+  db.names.put(id, name)
 }

@@ -1,10 +1,11 @@
-import test_tabs { open_tab }
+import test_tabs { css, open_tab, wait }
 import server/scenarios { TestClient, anonymous, checkpoint }
-import ./account { mailed_code, signed_in }
+import ./account { join_by_form, mailed_code, signed_in }
 import ./main { play }
 import ./people
 import ./reset
 import ./roles { Role }
+import ./scene { Scene }
 
 // Returns someone whom the editor has invited, and their account's id.
 pub fn invited(name: Str, role: Role = :checker) -> (TestClient, Text) {
@@ -31,9 +32,11 @@ test "an editor invites another, demotes them, and disables them" with scenarios
 
     ann = signed_in("ann")
     expect ann.send(Server.people.list()).size == 2
-    office.click("Make ann@example.com checker")
+    office.click("Change ann@example.com")
+    office.click("Make checker")
     expect ann.send(Server.people.list()) fails e and e.kind is :forbidden
-    office.click("Disable ann@example.com")
+    office.click("Change ann@example.com")
+    office.click("Disable")
     expect ann.send(Server.people.list()) fails e and e.kind is :signed_out
   })
 }
@@ -44,6 +47,7 @@ test "a checker can't invite anyone, promote themselves or disable a colleague" 
     inviting = Server.people.invite("cy", "cy@example.com", :checker)
     expect ann.send(inviting) fails e and e.kind is :forbidden
     expect ann.send(Server.people.set_role(ann_id, :editor)) fails e and e.kind is :forbidden
+    expect ann.send(Server.people.rename(ann_id, "bo")) fails e and e.kind is :forbidden
     expect ann.send(Server.people.set_disabled(bo_id, true)) fails e and e.kind is :forbidden
   })
 }
@@ -54,5 +58,39 @@ test "an editor can disable another, even the first, but not themselves" with sc
     ann.send(Server.people.set_disabled(id_of(ann, "editor"), true))
     expect first.send(Server.people.list()) fails e and e.kind is :signed_out
     expect ann.send(Server.people.set_disabled(ann_id, true)) fails e and e.kind is :forbidden
+  })
+}
+
+test "a newcomer sees an event only while they're on the team" with scenarios, test_tabs {
+  play(() => {
+    scene = Scene()
+    tab = open_tab("/events/{scene.id}")
+    join_by_form(tab, "ann")
+    expect tab.is_visible("An editor has to let you in before you can see the log.")
+    expect not tab.received_text().contains("Rally")
+
+    office = scene.editor.open_tab("/people")
+    office.click("Let ann@example.com in")
+    wait(5s)
+    expect tab.texts(css("h1")) == ["Rally"] and tab.received_text().contains("Rally")
+
+    office.click("Change ann@example.com")
+    office.click("Take off the team")
+    wait(5s)
+    expect not tab.screen().contains("Rally") and not tab.title().contains("Rally")
+  })
+}
+
+test "the first editor puts her own name to her readings" with scenarios, test_tabs {
+  play(() => {
+    scene = Scene()
+    scene.record(scene.lawn, :dense)
+    tab = scene.editor.open_tab("/people")
+    tab.click("Change editor@example.com")
+    tab.click("Rename")
+    tab.type("The name to show for editor@example.com", "Maren")
+    tab.click("Save")
+    tab.visit("/events/{scene.id}")
+    expect tab.is_visible("Dense · Maren, just now")
   })
 }

@@ -1,6 +1,6 @@
-// The page. Each screen is a view with an address. To add one, write it in a file of its own and
-// import that file here.
+// The page. Each screen is a view with an address. Its file has to be imported here.
 import calls { CallError }
+import router
 import site
 import ./layout { Layout }
 import ./account_screen
@@ -12,7 +12,7 @@ import ./record_screen
 import ./report_screen
 import ./reset_screens
 import ./set_up_screen
-import ./sign_in { SignInForm }
+import ./welcome { Welcome }
 
 // The page's settings, which an ordinary app leaves as they are.
 const config = site.Config {}
@@ -22,11 +22,13 @@ const config = site.Config {}
 view ErrorPage(error: CallError) at else in Layout {
   // If a session has just ended, the layout is already offering a sign-in.
   if error.kind is :signed_out and not Server.session_ended {
-    <SignInForm/>
+    <Welcome/>
   } else {
     <main class="flow narrow">
-      <h1>{error.message}</h1>
-      <p><a href="/">"Go to the events"</a></p>
+      <div class="empty">
+        <h1>{error.message}</h1>
+        if not router.segments().is_empty() { <a href="/">"Go to the events"</a> }
+      </div>
     </main>
   }
 }

@@ -1,73 +1,109 @@
 // The editors' list of accounts. For anyone else the query is refused, and they get the error page.
+import avatar { Avatar }
+import icons { Icon }
+import widgets/dialog { Dialog }
+import widgets/menus { Menu, MenuItem }
 import ../../src/people { Person }
 import ../../src/roles { Role }
-import ./layout { Field, Shell }
+import ./layout { DialogButtons, Field, Shell }
 
 view PeopleScreen() at "/people" in Shell {
   live everyone = await Server.people.list()
 
   <title>"People"</title>
-  <main class="flow narrow">
-    <h1>"People"</h1>
-    <ul class="list">
-      for person in @everyone { <PersonRow person={person}/> }
-    </ul>
-    <h2>"Invite someone"</h2>
-    <form
-      class="card"
-      on.submit={
-        await Server.people.invite(form)
-        form.reset()
-      }
-    >
-      <Field label="Their name" name="name" required autocomplete="off"/>
-      <Field label="Their email" name="email" type="email" required autocomplete="off"/>
-      <label>
-        "Their role"
-        <select name="role">
-          for role in Role.all.filter(it => it is not :waiting) key role {
-            <option value={role}>{role.name}</option>
-          }
-        </select>
-      </label>
-      <button class="primary">"Invite"</button>
-    </form>
+  <main class="flow">
+    <hgroup>
+      <h1>"People"</h1>
+      <p>"Anyone can create an account, but they see nothing until you let them in."</p>
+    </hgroup>
+    <div class="columns">
+      <section class="wide">
+        <h2>"Accounts"</h2>
+        <ul class="list">
+          for person in @everyone { <PersonRow person={person}/> }
+        </ul>
+      </section>
+      <section class="stack"><h2>"Invite a colleague"</h2><InvitationForm/></section>
+    </div>
   </main>
 }
 
+view InvitationForm() {
+  <form
+    on.submit={
+      await Server.people.invite(form)
+      form.reset()
+    }
+  >
+    <Field label="Their name" name="name" required autocomplete="off"/>
+    <Field label="Their email" name="email" type="email" required autocomplete="off"/>
+    <label>
+      "Their role"
+      <select name="role">
+        for role in [Role.checker, Role.editor] key role {
+          <option value={role}>{role.name}</option>
+        }
+      </select>
+    </label>
+    <p class="muted">"An editor can demote or disable any other, including you."</p>
+    <button class="primary">"Invite"</button>
+  </form>
+}
+
 view PersonRow(person: Person) {
+  var is_renaming = false
+
   <li tabindex="-1">
-    <div>
-      "{person.name} ({person.email})"
-      <small>
-        {person.role.name}
-        if person.is_invited { ", invited" }
-      </small>
-    </div>
-    if person.may_change {
-      for role in Role.all.filter(it => it != person.role) key role {
-        <button
-          aria-label="Make {person.email} {role.name}"
-          on.click={await Server.people.set_role(person.id, role)}
-        >
-          "Make {role.name}"
-        </button>
-      }
-      verb = if person.is_disabled { "Enable" } else { "Disable" }
+    <Avatar name={person.name}/>
+    <div><strong>{person.name}</strong><small>"{standing(person)} · {person.email}"</small></div>
+    if person.role is :waiting and not person.is_disabled {
       <button
-        aria-label="{verb} {person.email}"
-        on.click={await Server.people.set_disabled(person.id, not person.is_disabled)}
+        aria-label="Let {person.email} in"
+        on.click={await Server.people.set_role(person.id, :checker)}
       >
-        {verb}
+        "Let in"
       </button>
-      if person.is_invited {
-        <button
-          aria-label="Delete {person.email}"
-          on.click={await Server.people.withdraw(person.id)}
-        >
-          "Delete"
-        </button>
-      }
+    }
+    <Menu class="ghost icon" aria-label="Change {person.email}">
+      view label() { <Icon name={icons.ellipsis}/> }
+      <MenuItem on.click={@is_renaming = true}>"Rename"</MenuItem>
+      if person.may_change { <AccessItems person={person}/> }
+    </Menu>
+    if @is_renaming {
+      <RenameDialog person={person} on.close={@is_renaming = false}/>
     }
   </li>
+}
+
+fn standing(person: Person) -> Text {
+  if person.is_disabled { return "disabled" }
+  if person.is_invited { "{person.role.name}, invited" } else { person.role.name }
+}
+
+view AccessItems(person: Person) {
+  for role in Role.all.filter(it => it != person.role) key role {
+    <MenuItem on.click={await Server.people.set_role(person.id, role)}>
+      if role is :waiting { "Take off the team" } else { "Make {role.name}" }
+    </MenuItem>
+  }
+  <MenuItem on.click={await Server.people.set_disabled(person.id, not person.is_disabled)}>
+    if person.is_disabled { "Enable" } else { "Disable" }
+  </MenuItem>
+  if person.is_invited {
+    <MenuItem on.click={await Server.people.withdraw(person.id)}>"Cancel the invitation"</MenuItem>
+  }
+}
+
+view RenameDialog(person: Person, on.close) {
+  <Dialog aria-label="Rename {person.email}" on.close={on.close()}>
+    <form
+      on.submit={
+        await Server.people.rename(person.id, form)
+        on.close()
+      }
+    >
+      <Field label="The name to show for {person.email}" name="name" required autofocus/>
+      <DialogButtons accept="Save" on.close={on.close()}/>
+    </form>
+  </Dialog>
 }
