@@ -9,6 +9,7 @@
   --radius: 10px;
   --spacing: 4.5px;
   --muted-foreground: light-dark(#4d4943, #c4bfb5);
+  --primary-text: light-dark(#17497d, #9cc4f0);
   --ink: #1b1916;
   --paper: #f5f2ea;
   --line: #8c867b;
@@ -19,8 +20,18 @@
 }
 
 h1, h2 { font-family: var(--font-heading); overflow-wrap: anywhere }
-h1 { font-size: 1.75rem }
-h2 { font-size: 1.35rem }
+h1 { font-size: clamp(1.45rem, 4vw, 1.9rem) }
+h2 { font-size: 1.3rem }
+
+::placeholder { color: #77726a; font-style: italic }
+.badge { font-weight: 600 }
+.list small { overflow-wrap: anywhere; white-space: normal }
+
+/* Outdoors, a button has to be big enough for a jostled thumb, and glare washes out a gray fill. */
+@media (width < 40rem), (pointer: coarse) {
+  :where(main, dialog, .toast) :where(button:not(.plain), .button, input, select) { min-height: 48px }
+  :where(main, dialog) :where(button:not(.plain, .ghost), .button) { box-shadow: inset 0 0 0 1.5px var(--ink) }
+}
 
 .sign-in { width: 100%; max-width: 24rem; margin-inline: auto }
 .signed-out { visibility: hidden }

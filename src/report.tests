@@ -29,10 +29,11 @@ test "the report gives the finding, its history and its workings, for any minute
     wait(2m)
     tab.click("Copy the finding")
     expect tab.copied()
-      == "At 9:03 AM on Mar 1, 2027, our checkers put the crowd at Square between 1,000 and 7,000 people. The figure of 9,000 given by Union lies above that whole range, so it's implausible. We allowed for anything from empty to packed in 2 of 3 zones, which had no reading in the previous 20 minutes."
+      == "At 9:03 AM on Mar 1, 2027, our checkers put the crowd at Square between 1,000 and 7,000 people. The figure of 9,000 given by Union lies above that whole range, so it's implausible for that time. We allowed for anything from empty to packed in 2 of 3 zones, which had no reading in the previous 20 minutes."
     expect tab.texts(css("tbody tr > :nth-child(2)"))[1] == "Loose (1–2 per m²), Editor at 9:00 AM"
     expect tab.texts(css("tbody tr > :nth-child(4)")) == ["0", "1,000", "0"]
     expect tab.texts(css("tbody tr > :nth-child(5)")) == ["1,500", "2,000", "3,500"]
+    expect tab.is_visible("In all, 2,000 m² and 1,000–7,000 people")
   })
 }
 

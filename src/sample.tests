@@ -1,4 +1,4 @@
-import test_tabs
+import test_tabs { css }
 import server/scenarios
 import ./account { signed_in }
 import ./main { play }
@@ -13,5 +13,24 @@ test "one more reading settles the practice rally's claim" with scenarios, test_
     tab.click("Record South Lawn")
     tap_pattern(tab, "Loose")
     expect range_on(tab) == "10,300–19,800" and tab.is_visible("Implausible.")
+  })
+}
+
+test "every screen fits a phone, which shows all six patterns at once" with scenarios, test_tabs {
+  set_time_limit(2m)
+  play(() => {
+    editor = signed_in("editor")
+    id = editor.send(Server.sample.load())
+    tab = editor.open_tab("/events/{id}")
+    tab.resize(360, 680)
+    for screen in ["Log", "Report", "Set up", "Field"] {
+      tab.click(screen)
+      expect not tab.overflows_horizontally(css("html"))
+    }
+
+    tab.click("Record South Lawn")
+    bottom_bar = tab.bounding_box(css(".shell > header nav"))
+    buttons = tab.bounding_boxes(css(".patterns button"))
+    expect buttons.count(it => it.height >= 100.0 and it.y + it.height <= bottom_bar.y) == 6
   })
 }

@@ -8,7 +8,7 @@ const golden_ratio = 1.618034
 pub view DotPattern(density: Density?) {
   <svg viewBox="0 0 300 300" class.unknown={density is none} aria-hidden="true">
     if density is some(band) {
-      for i, dot in dots(band) key i { <circle cx={dot.0} cy={dot.1} r="16"/> }
+      for i, dot in dots(band) key i { <circle cx={dot.0} cy={dot.1} r="18"/> }
     }
   </svg>
 }

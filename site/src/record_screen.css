@@ -20,5 +20,5 @@
 
 /* All six fit a phone's screen, so nobody has to scroll with a thumb that might record one. */
 @media (width < 40rem) {
-  .patterns { --pattern-size: clamp(4rem, 33dvh - 170px, 8rem); grid-template-columns: 1fr 1fr }
+  .patterns { --pattern-size: clamp(4rem, 33dvh - 155px, 8rem); grid-template-columns: 1fr 1fr }
 }

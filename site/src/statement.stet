@@ -19,8 +19,8 @@ pub fn statement(log: FieldLog, at: Moment) -> Text {
 
 table conclusion(verdict: Verdict) -> Str {
   :plausible => "lies inside that range, so it can't be ruled out"
-  :too_high  => "lies above that whole range, so it's implausible"
-  :too_low   => "lies below that whole range, so it's implausible"
+  :too_high  => "lies above that whole range, so it's implausible for that time"
+  :too_low   => "lies below that whole range, so it's implausible for that time"
 }
 
 fn coverage(log: FieldLog, at: Moment) -> Text {

@@ -14,11 +14,11 @@ Line is fields.Fields
 pub view Workings(log: FieldLog, at: Moment) {
   live lines = log.zones.map(zone => line_for(zone, log, at))
   live columns = [
-    column("zone", "Zone"),
-    column("evidence", "Reading", sortable: false),
-    column("area", "Area, m²"),
-    column("low", "At least"),
-    column("high", "At most"),
+    column("zone", "Zone", width: 220, cell_class: "wrap"),
+    column("evidence", "Reading", sortable: false, cell_class: "wrap"),
+    column("area", "Area, m²", width: 120),
+    column("low", "At least", width: 120),
+    column("high", "At most", width: 120),
   ]
   live table = data_table.table(@lines, line => line.id, @columns, is_paged: false)
 
@@ -32,6 +32,11 @@ pub view Workings(log: FieldLog, at: Moment) {
       }
     }
   </data_table.Table>
+  <p>
+    <strong>
+      "In all, {log.area().with_commas()} m² and {log.finding(at).range.range_text()} people"
+    </strong>
+  </p>
 }
 
 fn line_for(zone: Zone, log: FieldLog, at: Moment) -> Line {
