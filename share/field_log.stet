@@ -18,6 +18,7 @@ pub data FieldLog {
 // `capacity` is how many the zones hold when packed. `verdict` is none until they cover the place.
 pub data Finding { range: Headcount, capacity: Int, claimed: Int, verdict: Verdict? }
 
+pub fn FieldLog.is_closed(self) -> Bool { @stage is :closed(_) }
 pub fn FieldLog.area(self) -> Int { @zones.sum(it => it.details.area) }
 
 // The time by the log's own clock, which stops while it's closed.

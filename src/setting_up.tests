@@ -64,8 +64,11 @@ test "an editor corrects an area and the claim, and then closes and reopens the 
     tab.click("Close the log")
     tab.click("Close it")
     expect tab.has_text(css(".badge"), "Closed Mar 1, 2027")
+    controls: List<Text> = ["Edit the event", "Edit Steps", "Remove Steps", "Add zone"]
+    expect not controls.any(label => tab.is_visible(label))
     tab.click("Reopen the log")
     tab.click("Reopen")
+    expect controls.all(label => tab.is_visible(label))
     expect tab.texts(css(".badge")) == ["Open"]
   })
 }

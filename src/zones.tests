@@ -37,11 +37,15 @@ test "a screen that's behind can't overwrite or remove a zone that has been reme
   })
 }
 
-test "no zone is added to a closed log, or to an event that doesn't exist" {
+test "a closed log's zones can't change, and none is added to an event that doesn't exist" {
   play(() => {
-    Scene { editor, id, .. } = Scene()
+    Scene { editor, id, steps, .. } = Scene()
     editor.send(Server.events.close(id))
     pond = ZoneDetails { name: "Pond", area: 50 }
+    expect editor.send(Server.zones.update(id, steps, Edit.of(steps_details, pond))) fails e
+      and e.message.starts_with("This log is closed.")
+    expect editor.send(Server.zones.remove(id, steps, Seen.of(steps_details))) fails e
+      and e.message.starts_with("This log is closed.")
     expect editor.send(Server.zones.add(id, pond)) fails e
       and e.message.starts_with("This log is closed.")
     expect editor.send(Server.zones.add("gone", pond)) fails e

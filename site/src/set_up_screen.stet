@@ -19,30 +19,16 @@ view SetUpScreen(id: Text) at "/events/{id}/set-up" in EventLayout {
   if @is_editor {
     <div class="columns"><ClaimCard log={@log}/><StageCard log={@log}/></div>
     <div class="columns">
-      <section class="stack">
-        <hgroup>
-          <h2>"Zones"</h2>
-          <p>
-            "{@log.zones.size.with_noun("zone", "zones")}, {@log.area().with_commas()} m² in all"
-          </p>
-        </hgroup>
-        <ul class="list" tabindex="-1">
-          for zone in @log.zones {
-            <ZoneRow
-              event_id={id}
-              zone={zone}
-              has_readings={@log.readings.any(it => it.zone_id == zone.id)}
-            />
-          }
-        </ul>
-        <NewZoneForm event_id={id}/>
-      </section>
-      <section class="stack">
-        <hgroup>
-          <h2>"Sketch"</h2><p>"It helps checkers find their way, and doesn't affect the count."</p>
-        </hgroup>
-        <SketchEditor log={@log}/>
-      </section>
+      <ZoneList log={@log}/>
+      if not @log.is_closed() and not @log.zones.is_empty() {
+        <section class="stack">
+          <hgroup>
+            <h2>"Sketch"</h2>
+            <p>"It helps checkers find their way, and doesn't affect the count."</p>
+          </hgroup>
+          <SketchEditor log={@log}/>
+        </section>
+      }
     </div>
   } else {
     <p class="empty">"Only an editor can set up an event."</p>
@@ -55,7 +41,9 @@ view ClaimCard(log: FieldLog) {
   <div class="card stack">
     <h2>"The claim"</h2>
     <p>"{log.details.claimed.with_commas()} people, according to {log.details.claimant}."</p>
-    <div><button on.click={@is_editing = true}>"Edit the event"</button></div>
+    if not log.is_closed() {
+      <div><button on.click={@is_editing = true}>"Edit the event"</button></div>
+    }
     if @is_editing {
       <EditEventDialog id={log.id} details={log.details} on.close={@is_editing = false}/>
     }
@@ -106,7 +94,20 @@ view StageCard(log: FieldLog) {
   </div>
 }
 
-view ZoneRow(event_id: Text, zone: Zone, has_readings: Bool) {
+view ZoneList(log: FieldLog) {
+  <section class="stack">
+    <hgroup>
+      <h2>"Zones"</h2>
+      <p>"{log.zones.size.with_noun("zone", "zones")}, {log.area().with_commas()} m² in all"</p>
+    </hgroup>
+    <ul class="list" tabindex="-1">
+      for zone in log.zones { <ZoneRow log={log} zone={zone}/> }
+    </ul>
+    if not log.is_closed() { <NewZoneForm event_id={log.id}/> }
+  </section>
+}
+
+view ZoneRow(log: FieldLog, zone: Zone) {
   live name = zone.details.name
   live decision = calls.deciding_on(zone.details)
   var is_editing = false
@@ -115,22 +116,24 @@ view ZoneRow(event_id: Text, zone: Zone, has_readings: Bool) {
     skip if running
 
     if await dialog.confirm("Remove {@name}?", accept: "Remove", is_destructive: true) {
-      await Server.zones.remove(event_id, zone.id, @decision.seen)
+      await Server.zones.remove(log.id, zone.id, @decision.seen)
     }
   }
 
   <li>
     <div><strong>{@name}</strong><small>{zone.description()}</small></div>
-    if not has_readings {
+    if not log.is_closed() and not log.readings.any(it => it.zone_id == zone.id) {
       <button class="ghost icon" aria-label="Remove {@name}" on.click={remove()}>
         <Icon name={icons.trash}/>
       </button>
     }
-    <button class="ghost icon" aria-label="Edit {@name}" on.click={@is_editing = true}>
-      <Icon name={icons.pencil}/>
-    </button>
+    if not log.is_closed() {
+      <button class="ghost icon" aria-label="Edit {@name}" on.click={@is_editing = true}>
+        <Icon name={icons.pencil}/>
+      </button>
+    }
     if @is_editing {
-      <EditZoneDialog event_id={event_id} zone={zone} on.close={@is_editing = false}/>
+      <EditZoneDialog event_id={log.id} zone={zone} on.close={@is_editing = false}/>
     }
   </li>
 }
