@@ -26,8 +26,10 @@ pub fn Editor.new(user: User) -> Editor {
   Editor { teammate }
 }
 
-// The newest is first.
-pub fn State.event_ids(self, _: Teammate) -> List<Text> { @events.all().reversed().keys() }
+// One page of the events' ids, newest first.
+pub fn State.event_ids(self, _: Teammate, cursor: Str, limit: Int) -> store.Page<Text> {
+  @events.all().reversed().page(cursor, limit, (id, _) => some(copy id))
+}
 
 pub fn State.event(self, _: Teammate, id: Str) -> Event {
   @events.get(id) else fail calls.not_found("There's no such event.")

@@ -11,12 +11,20 @@ import ./state { Editor, State, Teammate }
 
 pub data Summary { key id: Text, details: EventDetails, stage: Stage, finding: Finding }
 
-export query list(user: User, db: State, now: Now) -> List<Summary> {
+// `next` is what to pass as `before` for the following page, if there is one.
+pub data EventPage { summaries: List<Summary>, next: Text? }
+
+const page_size = 10
+
+export query list(user: User, db: State, now: Now, before: Text? = none) -> EventPage {
   viewer = Teammate(user)
-  db.event_ids(viewer).map(id => {
+  page = db.event_ids(viewer, before else "", page_size)
+  summaries = page.items.map(id => {
     log = field_log_of(db, viewer, id)
     Summary { id, details: log.details, stage: log.stage, finding: log.finding(log.time(now)) }
   })
+
+  EventPage { summaries, next: page.next }
 }
 
 // The page sets its clock by this. It's a query of its own, so that a log is only sent again when

@@ -43,3 +43,17 @@ test "a closed log keeps its time, and a screen that's behind can't reopen it"
     expect editor.send(smaller).claimed == 5
   })
 }
+
+test "the events are listed ten at a time, newest first" with scenarios, test_tabs {
+  play(() => {
+    editor = signed_in("editor")
+    for claimed in 1..=12 {
+      _ = editor.send(Server.events.add(EventDetails { ..rally, claimed }))
+    }
+
+    tab = editor.open_tab("/")
+    expect tab.texts(css(".claim-label")) == List.filled_by(10, i => Text("Claim {12 - i}"))
+    tab.click("Older events")
+    expect tab.texts(css(".claim-label")) == ["Claim 2", "Claim 1"]
+  })
+}

@@ -9,8 +9,8 @@ import ./event_layout { StageBadge }
 import ./layout { Shell }
 import ./range_bar { RangeBar }
 
-view EventsScreen() at "/" in Shell {
-  live summaries = await Server.events.list()
+view EventsScreen(before: Text? = none) at "/" in Shell {
+  live page = await Server.events.list(before)
   live is_editor = await Server.account.is_editor()
   var is_adding = false
 
@@ -32,15 +32,21 @@ view EventsScreen() at "/" in Shell {
         </button>
       }
     </header>
-    if @summaries.is_empty() {
+    if @page.summaries.is_empty() {
       <div class="empty">
         <h2>"No claims to check yet"</h2>
         <p>"An event appears here as soon as an editor sets it up."</p>
       </div>
     }
     <ul class="events">
-      for summary in @summaries { <EventCard summary={summary}/> }
+      for summary in @page.summaries { <EventCard summary={summary}/> }
     </ul>
+    <nav class="row" aria-label="More events">
+      if before is not none { <a class="button" href="/">"Newest events"</a> }
+      if @page.next is some(next) {
+        <a class="button end" href="/?before={next}">"Older events"</a>
+      }
+    </nav>
     if @is_adding { <NewEventDialog on.close={@is_adding = false}/> }
   </main>
 }
