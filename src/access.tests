@@ -6,6 +6,7 @@ import ./main { play }
 import ./people { invited }
 import ./scene { Scene }
 import ./readings
+import ./trips
 
 // This finds each export by itself, and fails if someone can use one that their role doesn't allow.
 // The whole team works on the same events, so those routes are shared.
@@ -28,6 +29,9 @@ test "only an editor can tell what a member's email address is" with scenarios {
   set_time_limit(5m)
   two_worlds.run(play, worlds => {
     (editor, (bo, _)) = (signed_in("editor"), invited("bo"))
+    Scene { id, lawn, .. } = Scene.set_up_by(editor)
+    bo.send(Server.trips.start(id, lawn))
+    bo.send(Server.readings.withdraw(id, bo.send(Server.readings.record(id, lawn, :dense))))
     _ = worlds.secretly_either(
       owner: editor,
       outsiders: [bo, anonymous()],
@@ -73,6 +77,8 @@ fn set_up_users(name: Str) -> Customer {
   expect signed_out.post("/_calls/sign_out", "").status() == 204
   (checker, _) = invited("checker-{name}")
   (leaver, leaver_id) = invited("left-{name}", :editor)
+  Scene { id, lawn, .. } = Scene.set_up_by(editor)
+  _ = checker.send(Server.readings.record(id, lawn, :dense))
   Customer {
     people: [copy checker],
     staff: [copy editor],
