@@ -41,8 +41,9 @@ pub State is saved_state.Stored {
     kept_log = tx.keeps_rule("a reading only changes when its checker withdraws it", only_withdrawn)
     proved require kept_log
 
+    // If this same change adds the reading, `is_genuine` has already found its zone.
     read_zones_stay = zones.all_changes(before.zones, (key, _, now) => {
-      now is not none or not after.has_readings(key)
+      now is not none or not before.has_readings(key)
     })
 
     kept_zones = tx.keeps_rule("a zone that has readings is never removed", read_zones_stay)
