@@ -22,6 +22,7 @@ For every mutation, in src/rules.stet:
 
 For any zones, log and time, in share/:
 - A zone counts by its last reading that isn't withdrawn, if that's under 20 minutes old, and otherwise from empty to packed. A new visit replaces the last, and changes no other zone.
+- The range is the sum of the zones', and is never more than they hold when packed.
 - With no new readings, and none dated in the future, the range never narrows.
 - Once a log has been opened and has zones, its claim is implausible exactly when it lies outside the range.
 - If each recent reading is right, and no zone has over five people to a square meter, the true number in the zones is never called implausible.

@@ -12,6 +12,12 @@ pub fn in_zone(zone: Zone, log: [Reading], now: Moment) -> Headcount {
 }
 
 pub fn total(zones: [Zone], log: [Reading], now: Moment) -> Headcount {
+  claim result.low == zones.sum(zone => in_zone(zone, log, now).low)
+  claim result.high == zones.sum(zone => in_zone(zone, log, now).high)
+
+  // However many visits there have been, it never counts more people than the place can hold.
+  claim 0 <= result.low <= result.high <= zones.sum(zone => 5 * zone.details.area)
+
   Headcount {
     low: zones.sum(zone => in_zone(zone, log, now).low),
     high: zones.sum(zone => in_zone(zone, log, now).high),
