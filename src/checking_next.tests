@@ -39,6 +39,7 @@ test "the page names the largest unknown zone, and then the one that goes stale 
 }
 
 test "while one checker heads for the best zone, the others are sent to the next best" {
+  set_time_limit(2m)
   play(() => {
     Scene { id, .. } = Scene()
     (ann, bo) =

@@ -59,3 +59,17 @@ test "a checker withdraws their own reading, and everyone sees it struck through
     expect column_on(desk, 6) == ["Withdrawn", "Counting"]
   })
 }
+
+test "the field screen has the six newest readings" {
+  play(() => {
+    scene = Scene()
+    scene.record(scene.gate, :empty)
+    for _ in 0..5 { scene.record(scene.lawn, :loose) }
+    scene.record(scene.steps, :tight)
+    tab = scene.editor.open_tab("/events/{scene.id}")
+    expect tab.texts(css(".entries strong")).join(", ")
+      == "Steps: Tight" + ", Lawn: Loose".repeat(5)
+    tab.click("See all 7 readings")
+    expect column_on(tab, 1).last() == "Gate"
+  })
+}

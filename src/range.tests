@@ -85,6 +85,10 @@ test "a closed log keeps its finding, and one that's being set up has no verdict
     expect tab.texts(css(".verdict strong")) == ["No verdict yet.", "Implausible."]
     tab.visit("/events/{scene.id}")
     expect range_on(tab) == "1,000–7,000"
+    tab.click("Log")
+    expect tab.texts(css("tbody .badge")) == ["Counting"]
+    tab.click("Report")
+    expect tab.is_visible("In all, 2,000 m² and 1,000–7,000 people")
   })
 }
 

@@ -32,6 +32,7 @@ test "a checker picks a zone and taps a pattern, and a second visit replaces the
     expect tab.texts(css(".zones .people")) == ["0–1,500", "200–1,000", "0–3,500"]
     expect tab.texts(css(".zones .evidence"))
       == ["Stale · was Packed 21 min ago", "Sparse · ann, 5 min ago", "No reading"]
+    expect tab.count(css(".zones .unknown")) == 2 and tab.count(css(".zones circle")) == 6
     expect tab.attribute(css(".life"), "aria-label") == "Counts for 15 more min"
   })
 }

@@ -24,6 +24,8 @@ test "the report gives the finding, its history and its workings, for any minute
     expect tab.count(css(".chart rect")) == 9 and tab.count(css("rect.implausible")) == 5
     expect tab.attribute(css(".chart rect:first-child"), "height")?.to_float() == 50.0
     expect tab.attribute(css(".chart rect:last-child"), "y")?.to_float() == 25.0
+    (chart, line) = (tab.bounding_box(css(".chart")), tab.bounding_box(css(".chart .claim")))
+    expect ((line.y + line.height - chart.y) / chart.height * 100.0).round() == 25.0
 
     tab.type("Time of the finding", "2")
     wait(2m)
