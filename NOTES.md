@@ -44,3 +44,5 @@ The brief leaves these open. Each has the answer that the app gives today.
 - The sketch is optional and not to scale. Zones can't overlap on it, and it never affects the count.
 - The report's history is worked out afresh from today's zones, claim and standing readings. So correcting an area, adding a zone or withdrawing a reading changes the past too.
 - Only an editor can change someone's name, and the new one shows on that person's earlier readings too.
+- An event is never deleted, not even a practice one. It can be closed.
+- The page is light even on a device that's set to dark, so that it can be read in the sun.

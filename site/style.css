@@ -33,6 +33,9 @@ h2 { font-size: 1.3rem }
   :where(main, dialog) :where(button:not(.plain, .ghost), .button) { box-shadow: inset 0 0 0 1.5px var(--ink) }
 }
 
+/* A toast's Withdraw button mustn't lie over the links along a phone's bottom edge. */
+@media (width < 48rem) { .toasts { --toasts-inset: auto 1rem 4.5rem auto } }
+
 .sign-in { width: 100%; max-width: 24rem; margin-inline: auto }
 .signed-out { visibility: hidden }
 .sign-in-again { width: 26rem; border: 0; background: none; box-shadow: none }

@@ -22,7 +22,11 @@ view FieldScreen(id: Text) at "/events/{id}" in EventLayout {
   if @log.stage is :open { <CheckNext log={@log} now={@now}/> }
   <section class="stack">
     <h2>
-      if @log.stage is :open { "Pick a zone to record" } else { "Zones" }
+      match @log.stage {
+        :setting_up => "Zones"
+        :open => "Pick a zone to record"
+        :closed(_) => "The zones when the log was closed"
+      }
     </h2>
     <div class="columns">
       if @log.zones.any(it => it.plot is not none) { <div><Sketch log={@log} now={@now}/></div> }
