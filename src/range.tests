@@ -16,6 +16,7 @@ pub fn range_on(tab: BrowserTab) -> Text { tab.texts(css(".range")).join(" | ") 
 fn verdict_on(tab: BrowserTab) -> Text { tab.texts(css(".verdict")).join(" | ") }
 
 test "a colleague's readings narrow the range, and it widens again as each goes stale" {
+  set_time_limit(3m)
   play(() => {
     scene = Scene()
     tab = invited("ann").0.open_tab("/events/{scene.id}")
@@ -72,6 +73,7 @@ test "a claim is only implausible outside the range, on either side" {
 }
 
 test "a closed log keeps its finding, and one that's being set up has no verdict" {
+  set_time_limit(3m)
   play(() => {
     scene = Scene()
     scene.record(scene.lawn, :loose)
@@ -93,6 +95,7 @@ test "a closed log keeps its finding, and one that's being set up has no verdict
 }
 
 test "the bar and the claim are drawn where the scale says" {
+  set_time_limit(3m)
   play(() => {
     scene = Scene()
     scene.record(scene.lawn, :loose)

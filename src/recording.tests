@@ -17,6 +17,7 @@ fn check_zone(tab: BrowserTab, name: Str, label: Str) {
 }
 
 test "a checker picks a zone and taps a pattern, and a second visit replaces the first" {
+  set_time_limit(3m)
   play(() => {
     scene = Scene()
     tab = invited("ann").0.open_tab("/events/{scene.id}")

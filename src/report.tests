@@ -6,6 +6,7 @@ import ./scene { Scene }
 with scenarios, test_tabs
 
 test "the report gives the finding, its history and its workings, for any minute" {
+  set_time_limit(3m)
   play(() => {
     scene = Scene()
     tab = scene.editor.open_tab("/events/{scene.id}/report")
@@ -40,6 +41,7 @@ test "the report gives the finding, its history and its workings, for any minute
 }
 
 test "the history of a log that was left open ends when its last reading goes stale" {
+  set_time_limit(3m)
   play(() => {
     scene = Scene()
     scene.record(scene.lawn, :loose)

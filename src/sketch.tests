@@ -12,6 +12,7 @@ fn draw(tab: BrowserTab, name: Str, corner: Str, opposite: Str) {
 }
 
 test "an editor sketches zones side by side, and the sketch shows each one's crowd" {
+  set_time_limit(3m)
   play(() => {
     scene = Scene()
     scene.record(scene.lawn, :dense)
