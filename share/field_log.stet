@@ -2,7 +2,7 @@
 import ./estimate
 import ./event { EventDetails, Stage }
 import ./headcount { Headcount, Verdict }
-import ./reading { Reading }
+import ./reading { Reading, latest }
 import ./trip { Trip }
 import ./zone { Zone }
 
@@ -38,4 +38,17 @@ pub fn FieldLog.finding(self, at: Moment) -> Finding {
   claimed = @details.claimed
   capacity = estimate.total(@zones, [], at).high
   Finding { range, capacity, claimed, verdict: if is_ready { range.judge(claimed) } else { none } }
+}
+
+// The log with only the readings that can still count, so that it doesn't grow with the day.
+pub fn FieldLog.summary(self) -> FieldLog {
+  claim every zone in @zones { latest(result.readings, zone.id) == latest(@readings, zone.id) }
+
+  readings = @zones.filter_map(zone => latest(@readings, zone.id))
+  FieldLog { id: @id, details: @details, stage: @stage, zones: @zones, readings, trips: [] }
+}
+
+// The list of events never disagrees with an event's own screen, however much later it's read.
+pub proof fn a_summary_has_the_same_finding(log: FieldLog, now: Moment) {
+  claim log.summary().finding(log.summary().time(now)) == log.finding(log.time(now))
 }

@@ -2,28 +2,23 @@
 import calls { Edit, Seen }
 import server/backend { Now, Tx, User }
 import ../share/event { EventDetails, Stage }
-import ../share/field_log { FieldLog, Finding }
+import ../share/field_log { FieldLog }
 import ../share/reading { Reading }
 import ../share/trip { Trip }
 import ../share/zone { Zone }
 import ./account
 import ./state { Editor, State, Teammate }
 
-pub data Summary { key id: Text, details: EventDetails, stage: Stage, finding: Finding }
-
 // `next` is what to pass as `before` for the following page, if there is one.
-pub data EventPage { summaries: List<Summary>, next: Text? }
+pub data EventPage { summaries: List<FieldLog>, next: Text? }
 
 const page_size = 10
 
-export query list(user: User, db: State, now: Now, before: Text? = none) -> EventPage {
+// This sends readings and not findings, so that the page can age them when it has no signal.
+export query list(user: User, db: State, before: Text? = none) -> EventPage {
   viewer = Teammate(user)
   page = db.event_ids(viewer, before else "", page_size)
-  summaries = page.items.map(id => {
-    log = field_log_of(db, viewer, id)
-    Summary { id, details: log.details, stage: log.stage, finding: log.finding(log.time(now)) }
-  })
-
+  summaries = page.items.map(id => field_log_of(db, viewer, id).summary())
   EventPage { summaries, next: page.next }
 }
 

@@ -1,4 +1,4 @@
-import test_tabs { css }
+import test_tabs { css, wait }
 import server/scenarios
 import ./account { signed_in }
 import ./main { play }
@@ -13,6 +13,22 @@ test "one more reading settles the practice rally's claim" with scenarios, test_
     tab.click("Record South Lawn")
     tap_pattern(tab, "Loose")
     expect range_on(tab) == "10,300–19,800" and tab.is_visible("Implausible.")
+  })
+}
+
+test "the list of events doesn't keep a stale verdict with no signal" with scenarios, test_tabs {
+  set_time_limit(2m)
+  play(() => {
+    tab = signed_in("editor").open_tab("/")
+    tab.click("Load a practice event")
+    tab.click("Record South Lawn")
+    tap_pattern(tab, "Loose")
+    tab.click("Events")
+    tab.set_network(:offline)
+    wait(19m)
+    expect range_on(tab) == "10,300–19,800" and tab.is_visible("Implausible.")
+    wait(6m)
+    expect range_on(tab) == "0–33,500" and tab.is_visible("Plausible.")
   })
 }
 

@@ -48,7 +48,9 @@ try {
   await Promise.all(Array.from({ length: 40 }, (_, number) => fillZone(id, number)));
 
   const { summaries } = await call("events/list", {});
-  assert.deepEqual(summaries[0].finding.range, { low: 4000, high: 8050 });
+  assert.deepEqual(summaries[0].readings.map((it) => it.density), Array(40).fill("loose"));
+  const firstScreen = await fetch(site, { headers: { cookie, accept: "text/html" } });
+  assert.match(await firstScreen.text(), />4,000–8,050</);
   assert.equal((await call("events/one", { id })).readings.length, 2000);
 } finally {
   server.kill();

@@ -1,9 +1,11 @@
 // The first screen, which lists the events.
 import icons { Icon }
 import router
+import ../../share/field_log { FieldLog }
 import ../../src/account
-import ../../src/events { Summary }
+import ../../src/events
 import ../../src/sample
+import ./clock { server_clock }
 import ./event_forms { NewEventDialog }
 import ./event_layout { StageBadge }
 import ./layout { Shell }
@@ -12,6 +14,8 @@ import ./range_bar { RangeBar }
 view EventsScreen(before: Text? = none) at "/" in Shell {
   live page = await Server.events.list(before)
   live is_editor = await Server.account.is_editor()
+  live reported = await Server.events.time()
+  live clock = server_clock(@reported)
   var is_adding = false
 
   <title>"Events"</title>
@@ -39,7 +43,9 @@ view EventsScreen(before: Text? = none) at "/" in Shell {
       </div>
     }
     <ul class="events">
-      for summary in @page.summaries { <EventCard summary={summary}/> }
+      for summary in @page.summaries key summary.id {
+        <EventCard summary={summary} now={@clock.now}/>
+      }
     </ul>
     <nav class="row" aria-label="More events">
       if before is not none { <a class="button" href="/">"Newest events"</a> }
@@ -51,14 +57,14 @@ view EventsScreen(before: Text? = none) at "/" in Shell {
   </main>
 }
 
-view EventCard(summary: Summary) {
+view EventCard(summary: FieldLog, now: Moment) {
   <li>
     <a href="/events/{summary.id}" aria-label={summary.details.title}>
       <hgroup>
         <h2>{summary.details.title}</h2>
         <p class="row">{summary.details.place} <StageBadge stage={summary.stage}/></p>
       </hgroup>
-      <RangeBar finding={summary.finding}/>
+      <RangeBar finding={summary.finding(summary.time(now))}/>
     </a>
   </li>
 }
