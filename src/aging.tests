@@ -1,0 +1,90 @@
+// Every screen ages a reading by the server's time. `move_clock` only moves the server's clock, so
+// it leaves the phone's wrong by that much.
+import calls { Seen }
+import test_tabs { BrowserTab, css, wait }
+import server/scenarios { move_clock }
+import ./events
+import ./main { play }
+import ./range { range_on }
+import ./scene { Scene }
+
+with scenarios, test_tabs
+
+// What each screen says while the Lawn's reading is recent, and once it's stale.
+table Screen | target: Str    | recent: Str       | stale: Str {
+  list       | ".range"       | "1,000–7,000"     | "0–10,000"
+  field      | ".range"       | "1,000–7,000"     | "0–10,000"
+  log        | "tbody .badge" | "Counting"        | "Stale"
+  report     | ".statement p" | "1,000 and 7,000" | "between 0 and 10,000"
+}
+
+fn open_screen(scene: Scene, screen: Screen) -> BrowserTab {
+  match screen {
+    :list => scene.editor.open_tab("/")
+    :field => scene.editor.open_tab("/events/{scene.id}")
+    :log | :report => scene.editor.open_tab("/events/{scene.id}/{screen.name}")
+  }
+}
+
+test "with no signal and a wrong clock, each screen still counts a reading for twenty minutes" {
+  set_time_limit(5m)
+  (screen, skew) = (each(Screen.list, :field, :log, :report), each(3h, -3h))
+  play(() => {
+    move_clock(skew)
+    scene = Scene()
+    scene.record(scene.lawn, :loose)
+    wait(19m)
+    tab = open_screen(scene, screen)
+    tab.set_network(:offline)
+    wait(55s)
+    expect tab.has_text(css(screen.target), screen.recent)
+    wait(10s)
+    expect tab.has_text(css(screen.target), screen.stale)
+  })
+}
+
+test "an open screen follows the server's clock when that's put right" {
+  play(() => {
+    scene = Scene()
+    scene.record(scene.lawn, :loose)
+    tab = open_screen(scene, :field)
+    move_clock(30m)
+    wait(5s)
+    expect tab.is_visible("Stale · was Loose 30 min ago")
+    move_clock(-20m)
+    wait(5s)
+    expect tab.is_visible("Loose · Editor, 10 min ago")
+  })
+}
+
+test "going Back with no signal doesn't make a reading younger" {
+  set_time_limit(2m)
+  play(() => {
+    scene = Scene()
+    scene.record(scene.lawn, :loose)
+    wait(18m)
+    tab = open_screen(scene, :list)
+    expect range_on(tab) == "1,000–7,000"
+    tab.click("Rally")
+    tab.set_network(:offline)
+    wait(3m)
+    tab.back()
+    expect tab.texts(css("h1")) == ["Events"] and range_on(tab) == "0–10,000"
+  })
+}
+
+test "a closed log's readings stay as old as they were, and have their real age once it reopens" {
+  play(() => {
+    scene = Scene()
+    Scene { editor, id, .. } = scene
+    scene.record(scene.lawn, :loose)
+    wait(7m + 5s)
+    editor.send(Server.events.close(id))
+    wait(1h)
+    tab = open_screen(scene, :field)
+    expect tab.is_visible("Loose · Editor, 7 min ago") and range_on(tab) == "1,000–7,000"
+    editor.send(Server.events.open(id, Seen.of(editor.send(Server.events.one(id)).stage)))
+    wait(3s)
+    expect tab.is_visible("Stale · was Loose 67 min ago") and range_on(tab) == "0–10,000"
+  })
+}
