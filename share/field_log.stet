@@ -42,7 +42,9 @@ pub fn FieldLog.finding(self, at: Moment) -> Finding {
 
 // The log with only the readings that can still count, so that it doesn't grow with the day.
 pub fn FieldLog.summary(self) -> FieldLog {
-  claim every zone in @zones { latest(result.readings, zone.id) == latest(@readings, zone.id) }
+  claim every zone in @zones {
+    latest(result.readings, zone.id) == latest(@readings, zone.id)
+  }
 
   readings = @zones.filter_map(zone => latest(@readings, zone.id))
   FieldLog { id: @id, details: @details, stage: @stage, zones: @zones, readings, trips: [] }

@@ -1,8 +1,8 @@
 // The server's time, as well as the page knows it. Readings age by this, so a phone whose own clock
 // is wrong shows the same range as the rest, and one that has lost its signal goes on aging them.
+import ./time_report { TimeReport }
 
-// How far the server's clock is ahead of this device's.
-var offset: Duration? = none
+var last_report: TimeReport? = none
 
 pub helper server_clock(reported: Moment) {
   pub var now = reported
@@ -12,9 +12,12 @@ pub helper server_clock(reported: Moment) {
     restart on reported
 
     // After Back, a screen starts from a report that may be minutes old.
-    if @offset is none or reported != @first_report { @offset = reported - Clock.now() }
+    if @last_report is none or reported != @first_report {
+      @last_report = TimeReport { server: reported, wall: Clock.now(), steady: Clock.monotonic() }
+    }
+
     loop {
-      @now = Clock.now() + (@offset else 0s)
+      @now = @last_report?.server_time(Clock.now(), Clock.monotonic()) else reported
       await sleep(1s)
     }
   }
