@@ -23,6 +23,11 @@ pub fn FieldLog.area(self) -> Int { @zones.sum(it => it.details.area) }
 
 // The time by the log's own clock, which stops while it's closed.
 pub fn FieldLog.time(self, now: Moment) -> Moment {
+  claim match @stage {
+    :closed(stopped) => result == stopped
+    :setting_up | :open => result == now
+  }
+
   if @stage is :closed(closed_at) { closed_at } else { now }
 }
 
@@ -40,6 +45,17 @@ pub fn FieldLog.finding(self, at: Moment) -> Finding {
   Finding { range, capacity, claimed, verdict: if is_ready { range.judge(claimed) } else { none } }
 }
 
+// What the bar shows.
+pub fn FieldLog.current_finding(self, now: Moment) -> Finding {
+  claim if @stage is :closed(stopped) {
+    result == @finding(stopped)
+  } else {
+    result == @finding(now)
+  }
+
+  @finding(@time(now))
+}
+
 // The log with only the readings that can still count, so that it doesn't grow with the day.
 pub fn FieldLog.summary(self) -> FieldLog {
   claim every zone in @zones {
@@ -52,5 +68,5 @@ pub fn FieldLog.summary(self) -> FieldLog {
 
 // The list of events never disagrees with an event's own screen, however much later it's read.
 pub proof fn a_summary_has_the_same_finding(log: FieldLog, now: Moment) {
-  claim log.summary().finding(log.summary().time(now)) == log.finding(log.time(now))
+  claim log.summary().current_finding(now) == log.current_finding(now)
 }

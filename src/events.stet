@@ -94,8 +94,8 @@ export mutation open(user: User, edit db: State, id: Text, seen: Seen<Stage>) {
 }
 
 // Closing it a second time mustn't move the time of its finding.
-export mutation close(user: User, edit db: State, now: Now, id: Text) {
+export mutation close(user: User, edit db: State, edit tx: Tx, id: Text) {
   editor = Editor(user)
   if db.event(editor.teammate, id).stage is not :open { fail calls.invalid("This log isn't open.") }
-  db.set_stage(editor, id, :closed(now))
+  db.set_stage(editor, id, :closed(tx.now))
 }

@@ -25,6 +25,14 @@ pub State is saved_state.Stored {
     )
     proved require kept_closed
 
+    stages_in_order = events.all_changes(before.events, (_, was, now) => {
+      now is some(event) and may_follow(was?.stage, event.stage, tx)
+    })
+
+    kept_stages =
+      tx.keeps_rule("an event stays, and its clock stops only as it's closed", stages_in_order)
+    proved require kept_stages
+
     are_genuine = readings.all_changes(before.readings, (key, was, now) => {
       was is not none or (now is some(added) and is_genuine(after, key.0, added, tx))
     })
@@ -63,6 +71,14 @@ fn leaves_closed_logs_alone(before: State, after: State) -> Bool {
     and after.zones.all_changes(before.zones, (key, _, _) => {
       before.events.get(key.0)?.stage is not some(:closed(_))
     })
+}
+
+fn may_follow(was: Stage?, now: Stage, tx: Tx) -> Bool {
+  was == now or match now {
+    :setting_up => was is none
+    :open => true
+    :closed(stopped) => was is some(:open) and stopped == tx.now
+  }
 }
 
 fn is_genuine(after: State, event_id: Str, added: Reading, tx: Tx) -> Bool {

@@ -15,6 +15,8 @@ const anns = Reading {
 
 const withdrawn = Reading { ..anns, withdrawn_at: Moment.epoch() }
 
+const five_past = Moment.epoch() + 5m
+
 // The rally is open, with two readings by Ann, and the vigil is closed.
 fn sample_state() -> State {
   var sample = State {}
@@ -33,10 +35,10 @@ table role_of(user_id: Str) -> Role {
   else          => :waiting
 }
 
-fn is_allowed(user_id: Str, make_edit: fn(edit State)) -> Bool {
+fn is_allowed(user_id: Str, make_edit: fn(edit State), now: Moment = Moment.epoch()) -> Bool {
   before = sample_state()
   var after = copy before
-  var tx = saved_state.fake_tx(user_id, Moment.epoch(), role_of(user_id).rank())
+  var tx = saved_state.fake_tx(user_id, now, role_of(user_id).rank())
   make_edit(edit after)
   saved_state.run_rules(before, after, edit tx)
   tx.broken_rule is none
@@ -49,7 +51,7 @@ test "only an editor sets someone else's name" {
 
 test "only an editor sets up an event" {
   (user, id) = (each("edna", "ann", "mal"), each("rally", "new"))
-  larger = Event { details: EventDetails { ..rally, claimed: 9_000 } }
+  larger = Event { details: EventDetails { ..rally, claimed: 9_000 }, stage: :open }
   expect is_allowed(user, db => db.events.put(id, larger)) == (user == "edna")
 }
 
@@ -61,10 +63,23 @@ test "only an editor sets up zones" {
 
 test "a closed log's claim and zones don't change, though it can be reopened" {
   larger = EventDetails { ..rally, claimed: 9_000 }
-  expect not is_allowed("edna", db => db.events.put("vigil", Event { details: larger }))
+  stage = each(Stage.open, Stage.closed(Moment.epoch()))
+  expect not is_allowed("edna", db => db.events.put("vigil", Event { details: larger, stage }))
   expect not is_allowed("edna", db => db.zones.put(("vigil", "new"), a_zone))
   expect not is_allowed("edna", db => db.zones.remove(("vigil", "lawn")))
   expect is_allowed("edna", db => db.events.put("vigil", Event { details: rally, stage: :open }))
+}
+
+fn may_set_stage(id: Str, stage: Stage) -> Bool {
+  is_allowed("edna", db => db.events.put(id, Event { details: rally, stage }), now: five_past)
+}
+
+test "an event stays, and its clock stops only as it's closed" {
+  expect may_set_stage("new", :setting_up) and may_set_stage("rally", :closed(five_past))
+  expect not may_set_stage("rally", :closed(five_past + each(-1s, 1s)))
+  expect not may_set_stage("vigil", :closed(five_past))
+  expect not may_set_stage(each("rally", "vigil"), :setting_up)
+  expect not is_allowed("edna", db => db.events.remove("rally"))
 }
 
 fn may_save(user_id: Str, id: Str, reading: Reading) -> Bool {

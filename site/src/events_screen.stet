@@ -64,7 +64,7 @@ view EventCard(summary: FieldLog, now: Moment) {
         <h2>{summary.details.title}</h2>
         <p class="row">{summary.details.place} <StageBadge stage={summary.stage}/></p>
       </hgroup>
-      <RangeBar finding={summary.finding(summary.time(now))}/>
+      <RangeBar finding={summary.current_finding(now)}/>
     </a>
   </li>
 }

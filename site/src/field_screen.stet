@@ -18,7 +18,7 @@ view FieldScreen(id: Text) at "/events/{id}" in EventLayout {
   live now = @log.time(@clock.now)
   live rows = rows_of(@log, @now)
 
-  <RangeBar finding={@log.finding(@now)}/>
+  <RangeBar finding={@log.current_finding(@clock.now)}/>
   if @log.stage is :open { <CheckNext log={@log} now={@now}/> }
   <section class="stack">
     <h2>
