@@ -37,7 +37,14 @@ pub fn State.event(self, _: Teammate, id: Str) -> Event {
 
 // An event's zones and their ids, in the order that they were added.
 pub fn State.zones_of(self, _: Teammate, event_id: Str) -> List<(Text, Zone)> {
-  @zones.all().under(event_id).map(row => (row.key().1, row.value()))
+  claim every (id, saved) in result { @zones.row((event_id, id)) == saved }
+  claim every id: Text {
+    @zones.row((event_id, id)) is none or any row in result { row.0 == id }
+  }
+
+  claim every i in 1..result.size { result[i - 1].0 < result[i].0 }
+
+  @zones.all().under(event_id).to_list().map(((key, saved)) => (key.1, saved))
 }
 
 pub fn State.zone(self, _: Teammate, event_id: Str, id: Str) -> Zone {
@@ -55,7 +62,14 @@ fn State.event_to_set_up(self, editor: Editor, id: Str) -> Event {
 
 // An event's readings and their ids, oldest first.
 pub fn State.readings_of(self, _: Teammate, event_id: Str) -> List<(Text, Reading)> {
-  @readings.all().under(event_id).map(row => (row.key().1, row.value()))
+  claim every (id, saved) in result { @readings.row((event_id, id)) == saved }
+  claim every id: Text {
+    @readings.row((event_id, id)) is none or any row in result { row.0 == id }
+  }
+
+  claim every i in 1..result.size { result[i - 1].0 < result[i].0 }
+
+  @readings.all().under(event_id).to_list().map(((key, saved)) => (key.1, saved))
 }
 
 pub fn Teammate.owns(self, reading: Reading) -> Bool { reading.checker_id == @id }

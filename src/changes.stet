@@ -31,6 +31,17 @@ fn State.has_readings(self, zone_key: (Text, Text)) -> Bool {
   @readings.count_by(it => it.zone, zone_key) > 0
 }
 
+fn State.would_come_last(self, event_id: Str, id: Str) -> Bool {
+  claim result == every other: Text { @readings.row((event_id, other)) is none or other < id }
+
+  later = @readings.all().under(event_id).from((event_id, id)).keys()
+  prove if later.first() is some(key) {
+    @readings.row((event_id, key.1)) is not none and not (key.1 < id)
+  }
+
+  later.is_empty()
+}
+
 pub fn State.add_reading(edit self, checker: Teammate, event_id: Str, id: Str, reading: Reading) {
   match @event(checker, event_id).stage {
     :setting_up => fail calls.invalid("This log isn't open yet, so your reading wasn't saved.")
@@ -39,6 +50,7 @@ pub fn State.add_reading(edit self, checker: Teammate, event_id: Str, id: Str, r
   }
 
   _ = @zone(checker, event_id, reading.zone_id)
+  if not @would_come_last(event_id, id) { panic("each new id sorts after the earlier ones") }
   @readings.insert((event_id, id), reading)
   if @trips.get((event_id, checker.id))?.zone_id == reading.zone_id { @end_trip(checker, event_id) }
 }

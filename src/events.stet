@@ -34,6 +34,25 @@ export query one(user: User, db: State, id: Text) -> FieldLog {
 }
 
 fn field_log_of(db: State, viewer: Teammate, id: Str) -> FieldLog {
+  // The count is given just what's saved, in its order.
+  spec zones = db.zones_of(viewer, id)
+  spec readings = db.readings_of(viewer, id)
+  claim if succeeds {
+    result.details == db.event(viewer, id).details and result.stage == db.event(viewer, id).stage
+  }
+
+  claim if succeeds {
+    result.zones.size == zones.size and every i in 0..zones.size {
+      result.zones[i].id == zones[i].0 and result.zones[i].details == zones[i].1.details
+    }
+  }
+
+  claim if succeeds {
+    result.readings.size == readings.size and every i in 0..readings.size {
+      result.readings[i].id == readings[i].0 and counts_as(result.readings[i], readings[i].1)
+    }
+  }
+
   saved = db.event(viewer, id)
   FieldLog {
     id,
@@ -49,6 +68,13 @@ fn field_log_of(db: State, viewer: Teammate, id: Str) -> FieldLog {
       is_mine: checker_id == viewer.id,
     }),
   }
+}
+
+spec fn counts_as(shown: Reading, saved: state.Reading) -> Bool {
+  shown.zone_id == saved.zone_id
+    and shown.density == saved.density
+    and shown.taken_at == saved.taken_at
+    and shown.withdrawn_at == saved.withdrawn_at
 }
 
 fn shown_reading(db: State, viewer: Teammate, id: Str, saved: state.Reading) -> Reading {

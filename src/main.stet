@@ -11,6 +11,7 @@ import server/config
 import server/earlier_pages
 import server/http
 import server/saved_state
+import ./log_claims
 import ./people
 import ./routes
 import ./state { database }

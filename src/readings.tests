@@ -1,7 +1,7 @@
 // These call the server directly, as anyone could.
 import calls { Seen }
 import tasks
-import server/scenarios { TestClient, kill, start, wait }
+import server/scenarios { TestClient, kill, move_clock, start, wait }
 import ./account { joined }
 import ./events
 import ./main { play }
@@ -45,6 +45,22 @@ test "withdrawing a reading again changes nothing" {
     wait(1m)
     editor.send(withdrawal)
     expect editor.send(Server.events.one(id)) == first and not first.readings[0].may_withdraw
+  })
+}
+
+test "a new reading is the latest, even after a restart with the clock put back" {
+  play(() => {
+    scene = Scene()
+    scene.record(scene.lawn, :packed)
+    kill()
+    move_clock(each(-30s, -10m, -48h))
+    start([])
+    scene.record(scene.lawn, :loose)
+    log = scene.editor.send(Server.events.one(scene.id))
+    expect log.readings.map(entry => entry.density.name) == ["packed", "loose"]
+    expect log.readings[1].taken_at < log.readings[0].taken_at
+    now = scene.editor.send(Server.events.time())
+    expect log.current_finding(now).range.range_text() == "1,000–7,000"
   })
 }
 

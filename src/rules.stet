@@ -41,6 +41,13 @@ pub State is saved_state.Stored {
       tx.keeps_rule("a new reading is its checker's own, of a zone in an open log", are_genuine)
     proved require kept_genuine
 
+    added_last = readings.all_changes(before.readings, (key, was, _) => {
+      was is not none or before.would_come_last(key.0, key.1)
+    })
+
+    kept_order = tx.keeps_rule("a new reading comes after every earlier one", added_last)
+    proved require kept_order
+
     only_withdrawn = readings.all_changes(before.readings, (_, was, now) => {
       previous = was else return true
       is_own_withdrawal(previous, now, tx)

@@ -96,6 +96,11 @@ test "a new reading is its checker's own, of a zone in an open log" {
   expect not is_allowed("ann", db => db.readings.put(("vigil", "new"), anns))
 }
 
+test "a new reading comes after every earlier one" {
+  expect may_save("ann", "3", anns)
+  expect not may_save("ann", each("0", "15"), anns)
+}
+
 test "a reading only changes when its checker withdraws it" {
   expect may_save("ann", "1", withdrawn)
   expect not may_save(each("bo", "edna"), "1", withdrawn)
