@@ -13,6 +13,7 @@ import server/http
 import server/saved_state
 import ./log_claims
 import ./people
+import ./privacy
 import ./routes
 import ./state { database }
 

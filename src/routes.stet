@@ -21,14 +21,22 @@ pub fn config() -> http.Config {
 
 // A file's add_routes serves its queries and mutations.
 pub fn add(edit router: backend.Router) {
-  account.add_routes(edit router)
+  add_account_routes(edit router)
   events.add_routes(edit router)
-  people.add_routes(edit router)
   readings.add_routes(edit router)
-  reset.add_routes(edit router)
   sample.add_routes(edit router)
   trips.add_routes(edit router)
   zones.add_routes(edit router)
+}
+
+// Outsiders can use some of these, or be sent their mail.
+fn add_account_routes(edit router: backend.Router) {
+  // Reading anything of an event takes a Teammate.
+  claim never uses state.Teammate.new
+
+  account.add_routes(edit router)
+  people.add_routes(edit router)
+  reset.add_routes(edit router)
   backend.add_sign_out(edit router, database)
   router.background(() => account_mail.send_codes(database))
   router.background(() => account_mail.send_links(database))
