@@ -1,11 +1,12 @@
 import server/access_test { Customer }
-import server/scenarios { anonymous }
+import server/scenarios { TestClient, anonymous, checkpoint }
 import server/two_worlds
-import ./account { joined, signed_in }
+import ./account { joined, mailed_code, signed_in }
 import ./main { play }
 import ./people { invited }
 import ./scene { Scene }
 import ./readings
+import ./reset
 import ./trips
 
 // This finds each export by itself, and fails if someone can use one that their role doesn't allow.
@@ -41,26 +42,36 @@ test "only an editor can tell what a member's email address is" with scenarios {
   })
 }
 
-// Signing in is left out, since the test would try the editor's real password, and each world would
-// answer with its own random token.
 test "outsiders can't tell that there's an event, or what's in its log" with scenarios {
   set_time_limit(5m)
-  two_worlds.run(
-    play,
-    worlds => {
-      (editor, mal) = (signed_in("editor"), joined("mal"))
-      var recording = Server.readings.record("no-event", "no-zone", :dense)
-      _ = worlds.secretly(owner: editor, outsiders: [copy mal, anonymous()], () => {
-        Scene { id, lawn, .. } = Scene.set_up_by(editor)
-        recording = Server.readings.record(id, lawn, :dense, "By the oak")
-        editor.post_call(recording)
-      })
+  two_worlds.run(play, worlds => {
+    (editor, mal) = (signed_in("editor"), joined("mal"))
+    _ = (joined("moe"), joined("meg"))
+    var recording = Server.readings.record("no-event", "no-zone", :dense)
+    _ = worlds.secretly(owner: editor, outsiders: [copy mal, anonymous()], () => {
+      Scene { id, lawn, .. } = Scene.set_up_by(editor)
+      recording = Server.readings.record(id, lawn, :dense, "By the oak")
+      editor.post_call(recording)
+    })
 
-      _ = mal.post_call(recording)
-      _ = anonymous().post_call(recording)
-    },
-    except: ["POST /_calls/account/sign_in"],
-  )
+    _ = mal.post_call(recording)
+    _ = anonymous().post_call(recording)
+
+    // These are spare accounts, since a new password would sign Mal out.
+    reset_and_sign_in(mal, "moe")
+    reset_and_sign_in(anonymous(), "meg")
+  })
+}
+
+// The test can't make up a mailed code by itself.
+fn reset_and_sign_in(outsider: TestClient, name: Str) {
+  since = checkpoint()
+  outsider.send(Server.reset.send_link("{name}@example.com"))
+  choosing = Server.reset.set_password(mailed_code(name, since), "another-password")
+  outsider.send(choosing)
+  expect outsider.send(choosing) fails _
+  expect outsider.send(Server.account.sign_in("editor@example.com", "a-wrong-one")) fails _
+  outsider.send(Server.account.sign_in("{name}@example.com", "another-password"))
 }
 
 // What a checker may use is listed after `except`, so that a route that's added later is refused
