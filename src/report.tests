@@ -1,7 +1,12 @@
-import test_tabs { css, wait }
-import server/scenarios
+import calls { Edit }
+import test_tabs { BrowserTab, css, wait }
+import server/scenarios { move_clock }
+import ../share/event { EventDetails }
+import ./events
 import ./main { play }
-import ./scene { Scene }
+import ./range { range_on }
+import ./readings
+import ./scene { Scene, rally }
 
 with scenarios, test_tabs
 
@@ -48,5 +53,83 @@ test "the history of a log that was left open ends when its last reading goes st
     wait(72h)
     tab = scene.editor.open_tab("/events/{scene.id}/report")
     expect tab.texts(css(".ends span")) == ["9:01 AM", "9:20 AM"]
+    expect tab.has_text(css(".statement p"), "in 3 of 3 zones")
+    expect tab.texts(css("tbody tr > :nth-child(2)"))[1] == "None recent (0–5 per m²)"
+  })
+}
+
+// Each column's height, in hundredths of the scale.
+fn heights_on(tab: BrowserTab) -> List<F64> {
+  List.filled_by(tab.count(css(".chart rect")), i => {
+    height = tab.attribute(css(".chart rect:nth-child({i + 1})"), "height")
+    height?.to_float() else panic("each column has a height")
+  })
+}
+
+test "a withdrawn reading is left out of the chart, the finding and the workings" {
+  set_time_limit(3m)
+  play(() => {
+    scene = Scene()
+    Scene { editor, id, lawn, .. } = scene
+    scene.record(lawn, :loose)
+    wait(1m + 5s)
+    slip = editor.send(Server.readings.record(id, lawn, :packed))
+    stray = editor.send(Server.readings.record(id, scene.gate, :packed))
+    wait(2m)
+    for mistake in [slip, stray] { editor.send(Server.readings.withdraw(id, mistake)) }
+    wait(1m)
+
+    tab = editor.open_tab("/events/{id}/report")
+    expect heights_on(tab) == List.filled(5, 50.0) and tab.count(css("rect.implausible")) == 5
+
+    // At 9:02, they hadn't been withdrawn yet.
+    for (position, time) in [("4", "9:04"), ("1", "9:02")] {
+      tab.type("Time of the finding", position)
+      expect tab.has_text(css(".statement p"), "At {time} AM")
+      expect tab.has_text(css(".statement p"), "between 1,000 and 7,000 people")
+      expect tab.has_text(css(".statement p"), "in 2 of 3 zones")
+      expect tab.texts(css("tbody tr > :nth-child(2)")) == [
+        "None recent (0–5 per m²)",
+        "Loose (1–2 per m²), Editor at 9:00 AM",
+        "None recent (0–5 per m²)",
+      ]
+    }
+  })
+}
+
+test "the finding says which side of the range a claim is on, and the chart is red on both" {
+  set_time_limit(3m)
+  play(() => {
+    scene = Scene()
+    scene.record(scene.lawn, :loose)
+    tab = scene.editor.open_tab("/events/{scene.id}/report")
+    var details = copy rally
+    for (claimed, words, red_columns) in [
+      (999, "999 given by Union lies below that whole range, so it's implausible", 1),
+      (1_000, "1,000 given by Union lies inside that range, so it can't be ruled out", 0),
+      (7_000, "7,000 given by Union lies inside that range, so it can't be ruled out", 0),
+      (7_001, "7,001 given by Union lies above that whole range, so it's implausible", 1),
+    ] {
+      change = Edit.of(details, EventDetails { ..rally, claimed })
+      details = scene.editor.send(Server.events.update(scene.id, change))
+      wait(3s)
+      expect tab.has_text(css(".statement p"), words)
+      expect tab.count(css("rect.implausible")) == red_columns
+    }
+  })
+}
+
+test "the report agrees with the bar after the server's clock is put back" {
+  set_time_limit(3m)
+  play(() => {
+    scene = Scene()
+    scene.record(scene.lawn, :loose)
+    move_clock(2h)
+    scene.record(scene.lawn, :packed)
+    move_clock(-2h)
+    tab = scene.editor.open_tab("/events/{scene.id}")
+    expect range_on(tab) == "0–10,000"
+    tab.click("Report")
+    expect tab.has_text(css(".statement p"), "between 0 and 10,000 people")
   })
 }

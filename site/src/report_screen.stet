@@ -19,14 +19,15 @@ view ReportScreen(id: Text) at "/events/{id}/report" in EventLayout {
   live log = await Server.events.one(id)
   live reported = await Server.events.time()
   live clock = server_clock(@reported)
-  live points = history.points(@log, @log.time(@clock.now))
+  live now = @log.time(@clock.now)
+  live points = history.points(@log, @now)
 
   // With no time picked, the report follows the latest.
   var picked: Moment? = none
   live chosen = @points.find_last_where(it => it.at <= (@picked else it.at)) else 0
 
   if @points.get(@chosen) is some(point) {
-    then = FieldLog { ..@log, readings: history.readings_until(@log.readings, point.at) }
+    then = FieldLog { ..@log, readings: history.readings_until(@log.readings, point.at, @now) }
     <Statement log={then} at={point.at}/>
     <section class="stack">
       <hgroup>
