@@ -36,7 +36,10 @@ pub fn FieldLog.finding(self, at: Moment) -> Finding {
   claim (result.verdict is none) == (@stage is :setting_up or @zones.is_empty())
   claim if result.verdict is some(verdict) {
     (verdict is :plausible) == (result.range.low <= @details.claimed <= result.range.high)
+      and (verdict is :too_high) == (@details.claimed > result.range.high)
   }
+
+  claim result.capacity == @zones.sum(zone => 5 * zone.details.area)
 
   range = estimate.total(@zones, @readings, at)
   is_ready = @stage is not :setting_up and not @zones.is_empty()
@@ -69,4 +72,12 @@ pub fn FieldLog.summary(self) -> FieldLog {
 // The list of events never disagrees with an event's own screen, however much later it's read.
 pub proof fn a_summary_has_the_same_finding(log: FieldLog, now: Moment) {
   claim log.summary().current_finding(now) == log.current_finding(now)
+
+  spec at = log.time(now)
+  spec kept = log.summary().readings
+  prove every zone in log.zones {
+    estimate.in_zone(zone, kept, at) == estimate.in_zone(zone, log.readings, at)
+  }
+
+  prove estimate.total(log.zones, kept, at) == estimate.total(log.zones, log.readings, at)
 }

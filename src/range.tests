@@ -61,6 +61,7 @@ test "a claim is only implausible outside the range, on either side" {
       details = scene.editor.send(Server.events.update(scene.id, change))
       wait(3s)
       verdicts.push(verdict_on(tab))
+      expect tab.is_visible(css(".finding.implausible")) == (claimed is 999 | 7_001)
     }
 
     expect verdicts == [
@@ -106,5 +107,19 @@ test "the bar and the claim are drawn where the scale says" {
     places = [bar.x, bar.x + bar.width, mark.x + mark.width / 2.0, tick.x + tick.width / 2.0]
     hundreds = places.map(x => ((x - track.x) / track.width * 120.0).round())
     expect hundreds == [10.0, 70.0, 90.0, 60.0]
+  })
+}
+
+test "the scale makes room for a claim that's more than the place can hold" {
+  set_time_limit(3m)
+  play(() => {
+    scene = Scene()
+    boast = Edit.of(rally, EventDetails { ..rally, claimed: 45_000 })
+    _ = scene.editor.send(Server.events.update(scene.id, boast))
+    tab = scene.editor.open_tab("/events/{scene.id}")
+    expect verdict_on(tab) == "Implausible. The claim is 35,000 above the range."
+    expect tab.texts(css(".tick")) == ["0", "10,000", "20,000", "30,000", "40,000"]
+    (track, mark) = (tab.bounding_box(css(".track")), tab.bounding_box(css(".claim")))
+    expect ((mark.x + mark.width / 2.0 - track.x) / track.width * 50.0).round() == 45.0
   })
 }
