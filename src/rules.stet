@@ -11,8 +11,12 @@ pub State is saved_state.Stored {
     State { names, events, zones, readings, trips } = after
     is_editor = tx.role >= Role.editor.rank()
 
-    only_own_name = names.all_changes(before.names, (id, _, _) => id == tx.user_id)
-    tx.guard_rule("only an editor sets someone else's name", only_own_name or is_editor)
+    is_joining = names.all_changes(before.names, (id, was, _) => id == tx.user_id and was is none)
+    kept_names = tx.keeps_rule(
+      "once someone has joined, only an editor changes their name",
+      is_joining or is_editor,
+    )
+    proved require kept_names
 
     same_set_up = events.all_changes(before.events, (_, _, _) => false)
       and zones.all_changes(before.zones, (_, _, _) => false)

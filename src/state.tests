@@ -20,6 +20,7 @@ const five_past = Moment.epoch() + 5m
 // The rally is open, with two readings by Ann, and the vigil is closed.
 fn sample_state() -> State {
   var sample = State {}
+  sample.names.insert("bo", "Bo")
   sample.events.insert("rally", Event { details: rally, stage: :open })
   sample.events.insert("vigil", Event { details: rally, stage: :closed(Moment.epoch()) })
   for event_id in ["rally", "vigil"] { sample.zones.insert((event_id, "lawn"), a_zone) }
@@ -47,6 +48,12 @@ fn is_allowed(user_id: Str, make_edit: fn(edit State), now: Moment = Moment.epoc
 test "only an editor sets someone else's name" {
   expect is_allowed(each("ann", "edna"), db => db.names.put("ann", "Ann"))
   expect not is_allowed("bo", db => db.names.put("ann", "Ann"))
+}
+
+test "a checker can't rename themselves, and so pass their readings off as a colleague's" {
+  user = each("bo", "edna")
+  expect is_allowed(user, db => db.names.put("bo", "Ann")) == (user == "edna")
+  expect is_allowed(user, db => db.names.remove("bo")) == (user == "edna")
 }
 
 test "only an editor sets up an event" {
