@@ -21,5 +21,10 @@ pub fn Plot.between(a: Cell, b: Cell) -> Plot {
 }
 
 pub fn Plot.overlaps(self, other: Plot) -> Bool {
+  // They have a column and a row in common.
+  claim result
+    == (max(@left, other.left) <= min(@right, other.right)
+      and max(@top, other.top) <= min(@bottom, other.bottom))
+
   @left <= other.right and other.left <= @right and @top <= other.bottom and other.top <= @bottom
 }

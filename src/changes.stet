@@ -15,7 +15,49 @@ pub fn State.set_stage(edit self, editor: Editor, id: Str, stage: Stage) {
 
 pub fn State.put_zone(edit self, editor: Editor, event_id: Str, id: Str, saved: Zone) {
   _ = @event_to_set_up(editor, event_id)
+  if @is_name_taken((event_id, id), saved.details.name) {
+    fail calls.invalid("There's already a zone with that name.", field: "name")
+  }
+
+  if saved.plot is some(drawn) and @zone_under((event_id, id), drawn) is some(other) {
+    fail calls.invalid("That would cover part of {other.details.name}.")
+  }
+
   @zones.put((event_id, id), saved)
+}
+
+// A zone that was entered twice would have its people counted twice.
+fn State.is_name_taken(self, key: (Text, Text), name: Str) -> Bool {
+  claim result == any id: Text {
+    id != key.1
+      and @zones.row((key.0, id)) is some(other)
+      and unicode.name_key(other.details.name) == unicode.name_key(name)
+  }
+
+  wanted = unicode.name_key(name)
+  @other_zones(key).any(other => unicode.name_key(other.details.name) == wanted)
+}
+
+fn State.zone_under(self, key: (Text, Text), drawn: Plot) -> Zone? {
+  claim (result is not none) == any id: Text {
+    id != key.1 and @zones.row((key.0, id))?.plot is some(other) and other.overlaps(drawn)
+  }
+
+  @other_zones(key).first_where(other => other.plot?.overlaps(drawn) == true)
+}
+
+// The rest of that event's zones.
+fn State.other_zones(self, key: (Text, Text)) -> List<Zone> {
+  claim every other in result {
+    any id: Text { id != key.1 and @zones.row((key.0, id)) == other }
+  }
+
+  rows = @zones.all().under(key.0).to_list().filter(row => row.0 != key)
+  prove every (other_key, other) in rows {
+    other_key.1 != key.1 and @zones.row((key.0, other_key.1)) == other
+  }
+
+  rows.map(row => row.1)
 }
 
 pub fn State.remove_zone(edit self, editor: Editor, event_id: Str, id: Str) {

@@ -37,6 +37,22 @@ pub State is saved_state.Stored {
       tx.keeps_rule("an event stays, and its clock stops only as it's closed", stages_in_order)
     proved require kept_stages
 
+    names_differ = zones.all_changes(before.zones, (key, was, now) => {
+      zone = now else return true
+      was?.details.name == zone.details.name or not after.is_name_taken(key, zone.details.name)
+    })
+
+    kept_zone_names = tx.keeps_rule("no zone takes another's name", names_differ)
+    proved require kept_zone_names
+
+    are_apart = zones.all_changes(before.zones, (key, was, now) => {
+      drawn = now?.plot else return true
+      was?.plot == drawn or after.zone_under(key, drawn) is none
+    })
+
+    kept_apart = tx.keeps_rule("no zone is drawn over another", are_apart)
+    proved require kept_apart
+
     are_genuine = readings.all_changes(before.readings, (key, was, now) => {
       was is not none or (now is some(added) and is_genuine(after, key.0, added, tx))
     })

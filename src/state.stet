@@ -5,6 +5,7 @@ part changes
 part rules
 
 import calls
+import unicode
 import server/backend { User }
 import server/members
 import server/saved_state { Tx }

@@ -5,6 +5,10 @@ const rally = EventDetails { title: "Rally", place: "Square", claimant: "Union",
 
 const a_zone = Zone { details: ZoneDetails { name: "Lawn", area: 100 } }
 
+const corner = Plot { left: 0, top: 0, right: 1, bottom: 1 }
+const pond = Zone { details: ZoneDetails { name: "Pond", area: 50 }, plot: corner }
+const gate = Zone { details: ZoneDetails { name: "Gate", area: 70 } }
+
 const anns = Reading {
   zone_id: "lawn",
   density: :dense,
@@ -24,7 +28,7 @@ fn sample_state() -> State {
   sample.events.insert("rally", Event { details: rally, stage: :open })
   sample.events.insert("vigil", Event { details: rally, stage: :closed(Moment.epoch()) })
   for event_id in ["rally", "vigil"] { sample.zones.insert((event_id, "lawn"), a_zone) }
-  sample.zones.insert(("rally", "unread"), a_zone)
+  sample.zones.insert(("rally", "unread"), pond)
   sample.readings.insert(("rally", "1"), anns)
   sample.readings.insert(("rally", "2"), withdrawn)
   sample
@@ -64,7 +68,7 @@ test "only an editor sets up an event" {
 
 test "only an editor sets up zones" {
   user = each("edna", "ann", "mal")
-  expect is_allowed(user, db => db.zones.put(("rally", "new"), a_zone)) == (user == "edna")
+  expect is_allowed(user, db => db.zones.put(("rally", "new"), gate)) == (user == "edna")
   expect is_allowed(user, db => db.zones.remove(("rally", "unread"))) == (user == "edna")
 }
 
@@ -72,7 +76,7 @@ test "a closed log's claim and zones don't change, though it can be reopened" {
   larger = EventDetails { ..rally, claimed: 9_000 }
   stage = each(Stage.open, Stage.closed(Moment.epoch()))
   expect not is_allowed("edna", db => db.events.put("vigil", Event { details: larger, stage }))
-  expect not is_allowed("edna", db => db.zones.put(("vigil", "new"), a_zone))
+  expect not is_allowed("edna", db => db.zones.put(("vigil", "new"), gate))
   expect not is_allowed("edna", db => db.zones.remove(("vigil", "lawn")))
   expect is_allowed("edna", db => db.events.put("vigil", Event { details: rally, stage: :open }))
 }
@@ -87,6 +91,22 @@ test "an event stays, and its clock stops only as it's closed" {
   expect not may_set_stage("vigil", :closed(five_past))
   expect not may_set_stage(each("rally", "vigil"), :setting_up)
   expect not is_allowed("edna", db => db.events.remove("rally"))
+}
+
+fn may_put_zone(id: Str, zone: Zone) -> Bool {
+  is_allowed("edna", db => db.zones.put(("rally", id), zone))
+}
+
+test "no zone takes another's name" {
+  shouted = Zone { details: ZoneDetails { name: "LAWN", area: 5 } }
+  id = each("new", "unread", "lawn")
+  expect may_put_zone(id, shouted) == (id == "lawn")
+}
+
+test "no zone is drawn over another" {
+  (id, left) = (each("new", "lawn", "unread"), each(1, 2))
+  drawn = Zone { ..gate, plot: Plot { left, top: 1, right: 3, bottom: 3 } }
+  expect may_put_zone(id, drawn) == (left == 2 or id == "unread")
 }
 
 fn may_save(user_id: Str, id: Str, reading: Reading) -> Bool {

@@ -52,3 +52,13 @@ test "a closed log's zones can't change, and none is added to an event that does
       and e.message == "There's no such event."
   })
 }
+
+test "a zone can't be renamed as another, though a different event's can have its name" {
+  play(() => {
+    Scene { editor, id, steps, .. } = Scene()
+    renaming = Edit.of(steps_details, ZoneDetails { ..steps_details, name: "lawn" })
+    expect editor.send(Server.zones.update(id, steps, renaming)) fails e
+      and e.message == "There's already a zone with that name."
+    expect editor.send(Server.events.one(Scene().id)).zones.size == 3
+  })
+}
