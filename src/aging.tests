@@ -1,10 +1,9 @@
-// Every screen ages a reading by the server's time. `move_clock` only moves the server's clock, so
-// it leaves the phone's wrong by that much.
+// Every screen ages a reading by the server's time.
 import calls { Seen }
 import test_tabs { BrowserTab, css, wait }
 import server/scenarios { move_clock }
 import ./events
-import ./main { play }
+import ./main { play, play_with_skew }
 import ./range { range_on }
 import ./scene { Scene }
 
@@ -29,9 +28,9 @@ fn open_screen(scene: Scene, screen: Screen) -> BrowserTab {
 test "with no signal and a wrong clock, each screen still counts a reading for twenty minutes" {
   set_time_limit(5m)
   (screen, skew) = (each(Screen.list, :field, :log, :report), each(3h, -3h))
-  play(() => {
-    move_clock(skew)
+  play_with_skew(skew, () => {
     scene = Scene()
+    expect skew - 1s < scene.editor.send(Server.events.time()) - Clock.now() <= skew
     scene.record(scene.lawn, :loose)
     wait(19m)
     tab = open_screen(scene, screen)
@@ -40,6 +39,22 @@ test "with no signal and a wrong clock, each screen still counts a reading for t
     expect tab.has_text(css(screen.target), screen.recent)
     wait(10s)
     expect tab.has_text(css(screen.target), screen.stale)
+  })
+}
+
+test "putting a phone's clock back while it has no signal doesn't keep a reading young" {
+  set_time_limit(2m)
+  play(() => {
+    scene = Scene()
+    scene.record(scene.lawn, :loose)
+    wait(19m)
+    tab = open_screen(scene, :field)
+    tab.set_network(:offline)
+    move_clock(-10m)
+    wait(55s)
+    expect tab.is_visible("Loose · Editor, 19 min ago")
+    wait(10s)
+    expect range_on(tab) == "0–10,000"
   })
 }
 

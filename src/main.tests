@@ -2,8 +2,8 @@
 import server/scenarios
 import ./account { joined }  // so that stet eval has it
 
-// Starts the server and runs a scene. Put any settings that the server needs here, as in "LIMIT=5".
-pub fn play(scene: fn()) {
+// Put any settings that the server needs here, as in "LIMIT=5".
+fn run_server(server: concurrent fn() -> u8, scene: fn()) {
   settings: [Str] = [
     "ADMIN_EMAIL=editor@example.com",
     "ADMIN_PASSWORD=a-password",
@@ -12,5 +12,21 @@ pub fn play(scene: fn()) {
     "SITE_URL=https://app.example",
   ]
 
-  scenarios.run(main, settings: settings, scene)
+  scenarios.run(server, settings: settings, scene)
+}
+
+// Starts the server and runs a scene.
+pub fn play(scene: fn()) { run_server(main, scene) }
+
+// The same, with the server's clock this far ahead of each tab's. `move_clock` would move both.
+pub fn play_with_skew(skew: Duration, scene: fn()) {
+  run_server(() => with Clock = SkewedClock { skew } { main() }, scene)
+}
+
+type SkewedClock { skew: Duration }
+
+SkewedClock is Clock {
+  fn now(self) -> Moment { Clock.now() + @skew }
+
+  forward monotonic, monotonic_micros
 }
