@@ -2,10 +2,13 @@
 import calls { Seen }
 import test_tabs { BrowserTab, css, wait }
 import server/scenarios { move_clock }
+import ./account { signed_in }
 import ./events
 import ./main { play, play_with_skew }
 import ./range { range_on }
+import ./sample
 import ./scene { Scene }
+import ./readings
 
 with scenarios, test_tabs
 
@@ -101,5 +104,23 @@ test "a closed log's readings stay as old as they were, and have their real age 
     editor.send(Server.events.open(id, Seen.of(editor.send(Server.events.one(id)).stage)))
     wait(3s)
     expect tab.is_visible("Stale · was Loose 67 min ago") and range_on(tab) == "0–10,000"
+  })
+}
+
+test "with no signal, the sketch, the tiles and the advice go stale along with the bar" {
+  set_time_limit(2m)
+  play(() => {
+    editor = signed_in("editor")
+    id = editor.send(Server.sample.load())
+    lawn = editor.send(Server.events.one(id)).zones[5].id
+    _ = editor.send(Server.readings.record(id, lawn, :loose))
+    wait(19m)
+    tab = editor.open_tab("/events/{id}")
+    tab.set_network(:offline)
+    expect tab.count(css(".crowd-unknown")) == 1 and tab.is_visible("Check next: Tram Stop")
+    wait(65s)
+    expect tab.count(css(".crowd-unknown")) == 7 and tab.is_visible("Check next: South Lawn")
+    expect tab.count(css(".zones .unknown")) == 7
+    expect tab.texts(css(".entries .badge")) == List.filled(6, Text("Stale"))
   })
 }

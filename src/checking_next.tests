@@ -49,8 +49,16 @@ test "while one checker heads for the best zone, the others are sent to the next
     expect ann.texts(css(".suggestion h2")) == ["Check next: Lawn"]
     expect bo.texts(css(".suggestion h2")) == ["Check next: Lawn", "Best for you: Gate"]
     expect bo.is_visible("On the way: ann")
+    expect advice_on(bo).last() == "A reading would narrow the range by at least 2,800."
 
-    if each(true, false) { ann.click("On my way") } else { wait(10m) }
+    if each(true, false) {
+      ann.click("On my way")
+    } else {
+      wait(9m + 50s)
+      expect bo.is_visible("On the way: ann")
+      wait(10s)
+    }
+
     wait(3s)
     expect bo.texts(css(".suggestion h2")) == ["Check next: Lawn"] and ann.is_visible("I'll go")
   })

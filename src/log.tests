@@ -13,6 +13,12 @@ fn column_on(tab: BrowserTab, number: Int) -> List<Text> {
   tab.texts(css("tbody tr > :nth-child({number})"))
 }
 
+// The spreadsheet's rows, without their times.
+fn download(tab: BrowserTab) -> List<Text> {
+  tab.click("Download all")
+  tab.downloads()[0].text().lines()[1..].map(line => (line.cut(',').1 else "").replace(`"`, ""))
+}
+
 test "the log lists readings newest first, and says which of them count" {
   play(() => {
     scene = Scene()
@@ -27,10 +33,7 @@ test "the log lists readings newest first, and says which of them count" {
     expect column_on(tab, 4) == ["ann", "Editor", "Editor"]
     expect column_on(tab, 6) == ["Counting", "Replaced", "Stale"]
 
-    tab.click("Download all")
-    lines =
-      tab.downloads()[0].text().lines().map(line => (line.cut(',').1 else "").replace(`"`, ""))
-    expect lines[1..] == [
+    expect download(tab) == [
       "Lawn,Tight,3–4,ann,'=By the oak,Counting",
       "Lawn,Loose,1–2,Editor,,Replaced",
       "Gate,Empty,0–0.2,Editor,,Stale",
@@ -57,6 +60,19 @@ test "a checker withdraws their own reading, and everyone sees it struck through
     expect phone.texts(css("del")) == ["Lawn: Loose"] and range_on(phone) == "1,200–10,000"
     expect desk.texts(css("tbody tr > :first-child del")) == ["Lawn"]
     expect column_on(desk, 6) == ["Withdrawn", "Counting"]
+  })
+}
+
+test "a withdrawn reading stays in the download, and the one before it is marked as counting" {
+  play(() => {
+    scene = Scene()
+    Scene { editor, id, lawn, .. } = scene
+    scene.record(lawn, :loose)
+    slip = editor.send(Server.readings.record(id, lawn, :packed))
+    editor.send(Server.readings.withdraw(id, slip))
+    tab = editor.open_tab("/events/{id}/log")
+    expect column_on(tab, 6) == ["Withdrawn", "Counting"]
+    expect download(tab) == ["Lawn,Packed,4–5,Editor,,Withdrawn", "Lawn,Loose,1–2,Editor,,Counting"]
   })
 }
 

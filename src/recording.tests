@@ -100,3 +100,13 @@ test "a checker whose tap is overtaken by the log's closing is told so" {
     expect tab.count(css(".patterns")) == 0
   })
 }
+
+// A test can't read a page's colors, so this looks for the class that sets them.
+test "the page asks for the light look on a phone that's set to dark" {
+  play(() => {
+    Scene { editor, id, lawn, .. } = Scene()
+    tab = editor.open_tab("/events/{id}/zones/{lawn}")
+    tab.set_dark_mode(true)
+    expect tab.is_visible(css(".light .patterns"))
+  })
+}
