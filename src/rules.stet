@@ -125,3 +125,30 @@ fn is_own_withdrawal(was: Reading, now: Reading?, tx: Tx) -> Bool {
 fn is_made_by(tx: Tx, checker_id: Str) -> Bool {
   checker_id == tx.user_id and tx.role >= Role.checker.rank()
 }
+
+// The rest are invariants, for a change that adds rows in a loop.
+
+pub spec fn State.has_new_zones_apart(self, before: State) -> Bool {
+  every key: (Text, Text) {
+    if @zones.row(key) is some(zone) and before.zones.row(key) != zone {
+      every id: Text {
+        if id != key.1 and @zones.row((key.0, id)) is some(other) {
+          unicode.name_key(other.details.name) != unicode.name_key(zone.details.name)
+            and not (zone.plot is some(drawn)
+              and other.plot is some(there)
+              and there.overlaps(drawn))
+        }
+      }
+    }
+  }
+}
+
+pub spec fn State.has_new_readings_last(self, before: State) -> Bool {
+  every key: (Text, Text) {
+    if before.readings.row(key) is not none {
+      @readings.row(key) is not none
+    } else if @readings.row(key) is not none {
+      every id: Text { before.readings.row((key.0, id)) is none or id < key.1 }
+    }
+  }
+}

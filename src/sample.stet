@@ -40,6 +40,9 @@ export mutation load(user: User, edit db: State, edit tx: Tx) -> Text {
   db.add_event(editor, event_id, rally)
   db.set_stage(editor, event_id, :open)
   for part in Part.all {
+    invariant db.has_new_zones_apart(old db)
+    invariant db.has_new_readings_last(old db)
+
     zone_id = tx.new_id()
     details = ZoneDetails { name: part.title, area: part.area, landmarks: part.landmarks }
     db.put_zone(editor, event_id, zone_id, Zone { details, plot: plot_of(part) })
