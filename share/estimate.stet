@@ -8,6 +8,12 @@ import ./reading { Reading, known_density }
 import ./zone { Zone }
 
 pub fn in_zone(zone: Zone, log: [Reading], now: Moment) -> Headcount {
+  spec area = zone.details.area
+  claim match known_density(log, zone.id, now) {
+    some(band) => result.low == area * band.low / 10 and result.high == (area * band.high + 9) / 10
+    none => result.low == 0 and result.high == 5 * area
+  }
+
   Headcount.for_area(zone.details.area, known_density(log, zone.id, now))
 }
 

@@ -17,7 +17,11 @@ pub const recent_minutes = 20
 // A page's clock can be slightly behind a reading that has just arrived.
 const clock_slack = 1m
 
-pub fn Reading.stale_at(self) -> Moment { @taken_at + 1m * recent_minutes }
+pub fn Reading.stale_at(self) -> Moment {
+  claim result == @taken_at + 20m
+
+  @taken_at + 1m * recent_minutes
+}
 
 // A reading from further in the future was dated by a wrong clock, so its age isn't known.
 pub fn Reading.is_recent(self, now: Moment) -> Bool {
