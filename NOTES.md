@@ -5,6 +5,7 @@ The brief leaves these open. Each has the answer that the app gives today.
 
 - **When a zone's latest reading is withdrawn, does the one before it count again?** Yes, for what's left of its own 20 minutes. A slip of the thumb shouldn't wipe out a colleague's good reading.
 - **Can a reading be withdrawn once the log is closed?** Yes, and the closing figures change with it. A reading that its checker knows is wrong shouldn't hold up a finding.
+- **If the server's clock is put back, should a reading that it dated in the future count when that time comes round?** It does, for 20 minutes, unless the zone has been checked again or the reading withdrawn. That's the one way that waiting can narrow the range. Stopping it would take a saved record of each time that the clock was moved.
 - **Who is an outsider?** Anyone whom an editor hasn't let in. One server is one newsroom, and its whole team sees every event.
 - **Which zone would "narrow it most", when nobody knows what a check will find?** The one that's sure to narrow it most, whatever is found. That's the largest zone with no recent reading.
 
@@ -16,16 +17,18 @@ The brief leaves these open. Each has the answer that the app gives today.
 
 ### The log
 - A reading is in the name of whoever recorded it, and has the server's time.
+- A new reading comes after every earlier one, whatever their times.
 - Only its own checker can withdraw a reading. Not even an editor can.
 - No reading is ever removed or rewritten. A withdrawn one stays in the log, struck through, and stays withdrawn.
 - A reading is only taken while the log is open, and only for one of that event's zones.
 - A zone that has readings is never removed.
-- While a log is closed, its claim and its zones don't change.
+- While a log is closed, its claim, its zones and its clock don't change.
 
 ### The count
 - Only a zone's latest reading counts, so two visits never add its people twice.
 - A withdrawn reading never counts.
 - A zone with no recent reading counts as anything from empty to packed, so waiting never narrows the range.
+- Every screen ages readings by the server's time, even with no signal or on a phone whose clock is wrong.
 - The claim is marked implausible only when it lies outside the whole range. A claim on either end is plausible.
 - If the readings are right, a true claim is never marked implausible.
 - The page names the zone whose checking would narrow the range most.
@@ -38,6 +41,7 @@ The brief leaves these open. Each has the answer that the app gives today.
 - Two zones of one event can't have the same name, whatever its case.
 - Closing a log stops its clock, so its figures stay as they were then. An editor can reopen it, and its readings then have their real age.
 - A zone's latest reading is the last that the server took. One that's dated over a minute in the future, as after the server's clock is put back, isn't recent.
+- If a phone's clock is put forward while it has no signal, its readings look that much older until it reconnects, since it can't tell that from having been asleep.
 - Of two unknown zones of the same size, the page names the one that was added first. When every zone has a recent reading, it names the one that goes stale first.
 - A reading that can't reach the server within 30 seconds is dropped, and its checker is told. Sending it later would pass off an old sighting as new.
 - "I'll go" tells colleagues where a checker is heading, until that checker records the zone, cancels, or 10 minutes pass. It never changes the count, or stops anyone from recording.

@@ -13,27 +13,54 @@ Open http://127.0.0.1:8081, sign in with those as the editor, and press **Load a
 It needs Node 22.15 or later. To check it, run `stet prove --thorough` and `stet test --thorough --scripts`, which needs Chromium.
 
 ## What's proved
-For every mutation, in src/rules.stet:
-- Only an editor changes an event or its zones, and a closed log's claim and zones don't change.
+The proofs trust Stet's store, and its word for who is calling and what their role is. They don't cover a call that panics.
+
+**Outsiders see nothing,** in src/privacy.stet and src/routes.stet:
+- Whatever is saved and whatever they send, someone who is waiting gets one fixed refusal from each route for events, zones, readings and trips, and changes nothing. A test fails if a route is missing from that proof.
+- The two queries about their own account tell them only their name, and that they aren't an editor.
+- The routes and mail for accounts, such as signing in and choosing a password, never make a `Teammate`, which every way of reading an event takes today. A new way that took none would only be caught by the tests.
+- None of this covers how long a reply takes.
+
+**Every mutation** keeps these, in src/rules.stet. They're also checked as each change is saved. They say nothing of rows that another release saved.
+- Only an editor changes an event or its zones, or someone's name once they've joined. An event is never removed.
+- A closed log's claim and zones don't change. Its clock stops at the server's time, and stays there unless it's reopened.
+- No zone takes the name of another in its event, or is drawn over one.
 - A new reading is by someone on the team, in their own name, at the server's time, and of a zone in an open log.
 - A reading is never removed. Its only change is that its own checker withdraws it, once.
 - A zone that has readings is never removed.
 - A checker can only say where they themselves are heading.
 
-For any zones, log and time, in share/:
-- A zone counts by its last reading that isn't withdrawn, if that's under 20 minutes old, and otherwise from empty to packed. A new visit replaces the last, and changes no other zone.
+**From a call to the count,** in src/log_claims.stet, src/events.stet and src/access.stet:
+- An event's log is sent with its saved claim and stage, and with all of its zones and readings and no others, in the order of their ids.
+- A checker's reading of a zone in an open log isn't refused. It's then last in every colleague's log, and the zone counts by it, whatever times the earlier ones have. That rests on the run-time check below.
+- A withdrawal that a checker is offered isn't refused. The reading stays in the log, marked as withdrawn, and is no zone's latest.
+
+**The count,** for any zones, log and time, in share/:
+- A zone counts by its last reading that isn't withdrawn, if that's under 20 minutes old and not dated over a minute ahead, and otherwise from empty to packed. A new visit replaces the last, and changes no other zone.
 - The range is the sum of the zones', and is never more than they hold when packed.
 - With no new readings, and none dated in the future, the range never narrows.
-- Once a log has been opened and has zones, its claim is implausible exactly when it lies outside the range.
+- Once a log has been opened and has zones, its claim is too high exactly when it lies above the range, and too low exactly when it lies below.
+- A closed log's finding is worked out for the time that it was closed, however late it's read.
 - If each recent reading is right, and no zone has over five people to a square meter, the true number in the zones is never called implausible.
 - While any zone lacks a recent reading, one is named, and checking no other is sure to narrow the range by more.
+- The shortened log that the list of events uses has the same finding as the whole one, at every time.
+
+**The page's figures,** in site/src/history.stet, scale.stet and time_report.stet:
+- Each point of the report's chart is that same count, of the log as it then stood, so it leaves out withdrawn readings. Until the newest reading is stale, the last point is the bar's range.
+- The scale has room for the claim, the range and a packed place.
+- The time is the server's last report, plus however far the device's wall clock or its steady one has moved since, whichever is more.
+
+## What's checked at run time
+- That a new reading's id sorts after every earlier one's. The store promises that, and it's checked on every call. It's proved that no mutation saves a reading that fails the check.
 
 ## What's only tested
-- That outsiders see nothing. The tables are private, and reading one takes a `Teammate`, which is proved to be refused to anyone below a checker. That no reply gives an event away is tested, by comparing an outsider's replies with an event and without one.
+- That a visitor is refused, and that only an editor can use People or see an email address.
+- That no reply to a visitor or to someone who is waiting differs with an event and without one. That includes signing in and choosing a password.
 - That an allowed call is saved, once and as it was sent, through lost replies, races and crashes.
-- That the count is given the right zones, readings and time.
-- All that the page shows, including the report's history, "Best for you" and "Refresh next".
-- Accounts, roles and names.
+- That each screen gives the count the right log and time, with no signal, and on a phone whose clock is wrong. The compiler lets only site/src/clock.stet read the device's date and time.
+- All that the page draws or words from those figures, including the finding to quote, "Best for you" and "Refresh next".
+- Which events are listed, and which times the chart has.
+- Accounts and roles.
 
 ## Reading the code
 Start with share/estimate.stet, the count that both the server and the page run. The server is in src/, where state.stet has the data and access.stet says who may see it. The page starts in site/src/app.stet.
