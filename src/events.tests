@@ -4,6 +4,7 @@ import ./account { joined, signed_in }
 import ./main { play }
 import ./people { invited }
 import ./scene { Scene, rally }
+import ./zones
 
 test "the team sees an editor's event, and outsiders don't" with scenarios, test_tabs {
   play(() => {
@@ -41,6 +42,22 @@ test "a closed log keeps its time, and a screen that's behind can't reopen it"
 
     editor.send(Server.events.open(id, Seen.of(closed)))
     expect editor.send(smaller).claimed == 5
+  })
+}
+
+test "a log that was closed with no zones left can be reopened, and given some" with scenarios {
+  play(() => {
+    Scene { editor, id, .. } = Scene()
+    removed = editor.send(Server.events.one(id)).zones
+    for zone in removed {
+      editor.send(Server.zones.remove(id, zone.id, Seen.of(zone.details)))
+    }
+
+    editor.send(Server.events.close(id))
+
+    editor.send(Server.events.open(id, Seen.of(editor.send(Server.events.one(id)).stage)))
+    _ = editor.send(Server.zones.add(id, removed[0].details))
+    expect editor.send(Server.events.one(id)).area() == 300
   })
 }
 
