@@ -34,6 +34,7 @@ The proofs trust Stet's store, and its word for who is calling and what their ro
 - An event's log is sent with its saved claim and stage, and with all of its zones and readings and no others, in the order of their ids.
 - A checker's reading of a zone in an open log isn't refused. It's then last in every colleague's log, and the zone counts by it, whatever times the earlier ones have. That rests on the run-time check below.
 - A withdrawal that a checker is offered isn't refused. The reading stays in the log, marked as withdrawn, and is no zone's latest.
+- An editor can reopen any closed log.
 
 **The count,** for any zones, log and time, in share/:
 - A zone counts by its last reading that isn't withdrawn, if that's under 20 minutes old and not dated over a minute ahead, and otherwise from empty to packed. A new visit replaces the last, and changes no other zone.

@@ -111,8 +111,9 @@ export mutation update(
 // This also reopens a log, so `seen` keeps a screen that's behind from undoing a colleague's close.
 export mutation open(user: User, edit db: State, id: Text, seen: Seen<Stage>) {
   editor = Editor(user)
-  seen.check_unchanged(db.event(editor.teammate, id).stage)
-  if db.zones_of(editor.teammate, id).is_empty() {
+  stage = db.event(editor.teammate, id).stage
+  seen.check_unchanged(stage)
+  if stage is :setting_up and db.zones_of(editor.teammate, id).is_empty() {
     fail calls.invalid("Add the zones before you open the log.")
   }
 
