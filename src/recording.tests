@@ -88,6 +88,20 @@ test "with no signal, the checker is told, and the reading doesn't turn up later
   })
 }
 
+test "a tap that the network holds up for minutes doesn't replace a colleague's newer reading" {
+  play(() => {
+    scene = Scene()
+    tab = invited("ann").0.open_tab("/events/{scene.id}/zones/{scene.lawn}")
+    tab.set_network(:late_request(5m))
+    tap_pattern(tab, "Sparse")
+    tab.set_network(:offline)
+    wait(4m)
+    scene.record(scene.lawn, :packed)
+    wait(2m)
+    expect range_on(scene.editor.open_tab("/events/{scene.id}")) == "4,000–10,000"
+  })
+}
+
 test "a checker whose tap is overtaken by the log's closing is told so" {
   play(() => {
     Scene { editor, id, lawn, .. } = Scene()
