@@ -9,8 +9,9 @@ import ./events
 import ./readings
 import ./state { State }
 
-// A reading of a zone in an open log is accepted, and the zone then counts by it. That holds
-// whatever times the earlier readings have, as after the server's clock is put back.
+// A reading of a zone in an open log is accepted just if it comes within a minute of its tap, and
+// the zone then counts by it. That holds whatever times the earlier readings have, as after the
+// server's clock is put back.
 pub fn a_new_reading_counts(
   edit db: State,
   edit tx: Tx,
@@ -20,17 +21,30 @@ pub fn a_new_reading_counts(
   zone_id: Text,
   density: Density,
   note: Remark,
+  tapped_at: Moment?,
 ) -> Bool fails nothing {
   require checker.role >= 1 and colleague.role >= 1
   claim result
 
   before = events.one(checker, db, event_id) catch _ { return true }
-  id = readings.record(checker, edit db, edit tx, event_id, zone_id, density, note) catch _ {
-    return before.stage is not :open or before.zones.all(zone => zone.id != zone_id)
+  is_late = tapped_at is some(tap) and tx.now.micros() - tap.micros() > 60_000_000
+  id = readings.record(
+    checker,
+    edit db,
+    edit tx,
+    event_id,
+    zone_id,
+    density,
+    note,
+    tapped_at,
+  ) catch _ {
+    return is_late or before.stage is not :open or before.zones.all(zone => zone.id != zone_id)
   }
 
   log = events.one(colleague, db, event_id) catch _ { return false }
-  log.readings.last()?.id == id and known_density(log.readings, zone_id, tx.now) == density
+  not is_late
+    and log.readings.last()?.id == id
+    and known_density(log.readings, zone_id, tx.now) == density
 }
 
 // A withdrawal that the page offers is accepted.

@@ -47,6 +47,7 @@ pub data Arguments {
   plot: Plot?,
   density: Density,
   note: Remark,
+  tapped_at: Moment?,
 }
 
 fn call(route: Route, user: User, edit db: State, edit tx: Tx, sent: Arguments) {
@@ -63,8 +64,8 @@ fn call(route: Route, user: User, edit db: State, edit tx: Tx, sent: Arguments) 
     :zones_update => _ = zones.update(user, edit db, event_id, id, sent.zone_edit)
     :zones_remove => zones.remove(user, edit db, event_id, id, sent.seen_zone)
     :zones_place => zones.place(user, edit db, event_id, id, sent.plot)
-    :readings_record =>
-      _ = readings.record(user, edit db, edit tx, event_id, id, sent.density, sent.note)
+    :readings_record => _ =
+      readings.record(user, edit db, edit tx, event_id, id, sent.density, sent.note, sent.tapped_at)
     :readings_withdraw => readings.withdraw(user, edit db, edit tx, event_id, id)
     :trips_start => trips.start(user, edit db, tx.now, event_id, id)
     :trips_cancel => trips.cancel(user, edit db, event_id)

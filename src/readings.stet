@@ -4,6 +4,7 @@ import ../share/density { Density }
 import ../share/zone { Remark }
 import ./state { State, Teammate }
 
+// `tapped_at` is the server's time at the checker's tap, as well as their page knew it.
 export mutation record(
   user: User,
   edit db: State,
@@ -12,6 +13,7 @@ export mutation record(
   zone_id: Text,
   density: Density,
   note: Remark = "",
+  tapped_at: Moment? = none,
 ) -> Text {
   (checker, id) = (Teammate(user), tx.new_id())
   reading = state.Reading { zone_id, density, note, checker_id: checker.id, taken_at: tx.now }
