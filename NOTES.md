@@ -43,7 +43,7 @@ The brief leaves these open. Each has the answer that the app gives today.
 - A zone's latest reading is the last that the server took. One that's dated over a minute in the future, as after the server's clock is put back, isn't recent.
 - If a phone's clock is put forward while it has no signal, its readings look that much older until it reconnects, since it can't tell that from having been asleep.
 - Of two unknown zones of the same size, the page names the one that was added first. When every zone has a recent reading, it names the one that goes stale first.
-- A reading that can't reach the server within 30 seconds is dropped, and its checker is told. Sending it later would pass off an old sighting as new.
+- A page tries to send a reading for 30 seconds, and the server refuses one that arrives over a minute after its tap. Its checker is told. Taking it later would pass off an old sighting as new.
 - "I'll go" tells colleagues where a checker is heading, until that checker records the zone, cancels, or 10 minutes pass. It never changes the count, or stops anyone from recording.
 - The sketch is optional and not to scale. Zones can't overlap on it, and it never affects the count.
 - The report's history is worked out afresh from today's zones, claim and standing readings. So correcting an area, adding a zone or withdrawing a reading changes the past too.

@@ -32,7 +32,7 @@ The proofs trust Stet's store, and its word for who is calling and what their ro
 
 **From a call to the count,** in src/log_claims.stet, src/events.stet and src/access.stet:
 - An event's log is sent with its saved claim and stage, and with all of its zones and readings and no others, in the order of their ids.
-- A checker's reading of a zone in an open log isn't refused. It's then last in every colleague's log, and the zone counts by it, whatever times the earlier ones have. That rests on the run-time check below.
+- A checker's reading of a zone in an open log is refused exactly when the call says that it was tapped over a minute ago. Otherwise it's last in every colleague's log, and the zone counts by it, whatever times the earlier ones have. That rests on the run-time check below.
 - A withdrawal that a checker is offered isn't refused. The reading stays in the log, marked as withdrawn, and is no zone's latest.
 - An editor can reopen any closed log.
 
@@ -57,6 +57,7 @@ The proofs trust Stet's store, and its word for who is calling and what their ro
 ## What's only tested
 - That a visitor is refused, and that only an editor can use People or see an email address.
 - That no reply to a visitor or to someone who is waiting differs with an event and without one. That includes signing in and choosing a password.
+- That the page sends the time of each tap. A call that leaves it out is taken as just tapped.
 - That an allowed call is saved, once and as it was sent, through lost replies, races and crashes.
 - That each screen gives the count the right log and time, with no signal, and on a phone whose clock is wrong. The compiler lets only site/src/clock.stet read the device's date and time.
 - All that the page draws or words from those figures, including the finding to quote, "Best for you" and "Refresh next".

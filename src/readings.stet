@@ -1,10 +1,15 @@
 // A checker records what they see in a zone, and can take it back.
+import calls
 import server/backend { Tx, User }
 import ../share/density { Density }
 import ../share/zone { Remark }
 import ./state { State, Teammate }
 
-// `tapped_at` is the server's time at the checker's tap, as well as their page knew it.
+// A page tries for 30 seconds, and the rest allows for its clock being behind.
+const longest_delay = 1m
+
+// `tapped_at` is the server's time at the checker's tap, as well as their page knew it. A swamped
+// network can deliver a request long after that, when the page has no signal to cancel it.
 export mutation record(
   user: User,
   edit db: State,
@@ -16,6 +21,10 @@ export mutation record(
   tapped_at: Moment? = none,
 ) -> Text {
   (checker, id) = (Teammate(user), tx.new_id())
+  if tapped_at is some(tap) and tx.now - tap > longest_delay {
+    fail calls.invalid("Your reading took too long to arrive, so it wasn't saved. Look again.")
+  }
+
   reading = state.Reading { zone_id, density, note, checker_id: checker.id, taken_at: tx.now }
   db.add_reading(checker, event_id, id, reading)
   id

@@ -1,8 +1,8 @@
 // A checker's work, through the page.
-import test_tabs { BrowserTab, css, wait }
+import test_tabs { BrowserTab, becomes_true, css, wait }
 import server/scenarios
 import ./events
-import ./main { play }
+import ./main { play, play_with_skew }
 import ./people { invited }
 import ./range { range_on }
 import ./scene { Scene }
@@ -99,6 +99,25 @@ test "a tap that the network holds up for minutes doesn't replace a colleague's 
     scene.record(scene.lawn, :packed)
     wait(2m)
     expect range_on(scene.editor.open_tab("/events/{scene.id}")) == "4,000–10,000"
+  })
+}
+
+test "a tap has a minute to arrive, whatever the phone's clock says, and its checker is told" {
+  set_time_limit(2m)
+  (skew, delay) = (each(3h, -3h), each(55s, 65s))
+  play_with_skew(skew, () => {
+    Scene { editor, id, lawn, .. } = Scene()
+    tab = editor.open_tab("/events/{id}/zones/{lawn}")
+    wait(2m)
+    tab.set_network(:late_request(delay))
+    tap_pattern(tab, "Dense")
+    tab.set_network(:offline)
+    wait(70s)
+    tab.set_network(:ok)
+
+    (saved, news) = if delay < 1m { (1, "Lawn recorded as Dense.") } else { (0, "wasn't saved") }
+    expect becomes_true(30s, () => tab.has_text(css("body"), news))
+    expect editor.send(Server.events.one(id)).readings.size == saved
   })
 }
 

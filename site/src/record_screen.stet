@@ -7,11 +7,14 @@ import ../../share/density { Density }
 import ../../share/zone { Remark, Zone }
 import ../../src/events
 import ../../src/readings
+import ./clock { server_clock }
 import ./dot_pattern { DotPattern }
 import ./layout { Field, Shell }
 
 view RecordScreen(id: Text, zone_id: Text) at "/events/{id}/zones/{zone_id}" in Shell {
   live log = await Server.events.one(id)
+  live reported = await Server.events.time()
+  live clock = server_clock(@reported)
   live found = @log.zones.first_where(it => it.id == zone_id)
 
   <title>"Record a reading"</title>
@@ -28,18 +31,18 @@ view RecordScreen(id: Text, zone_id: Text) at "/events/{id}/zones/{zone_id}" in 
     if @log.stage is not :open {
       <p class="empty">"This log isn't open, so it takes no readings."</p>
     } else if @found is some(zone) {
-      <Patterns event_id={id} zone={zone}/>
+      <Patterns event_id={id} zone={zone} now={@clock.now}/>
     }
   </main>
 }
 
-view Patterns(event_id: Text, zone: Zone) {
+view Patterns(event_id: Text, zone: Zone, now: Moment) {
   var note: Remark = ""
 
   action record(density: Density) {
     skip if running
 
-    id = await Server.readings.record(event_id, zone.id, density, @note)
+    id = await Server.readings.record(event_id, zone.id, density, @note, now)
     offer_undo(event_id, id, "{zone.details.name} recorded as {density.label}.")
     router.return_to("/events/{event_id}")
   }
