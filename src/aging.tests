@@ -75,6 +75,37 @@ test "an open screen follows the server's clock when that's put right" {
   })
 }
 
+test "a late reply doesn't make a stale reading count again" {
+  set_time_limit(2m)
+  play(() => {
+    scene = Scene()
+    scene.record(scene.lawn, :loose)
+    wait(19m + 50s)
+    tab = open_screen(scene, :field)
+    wait(3s)
+    tab.set_network(:late_reply(20s), only: "/_calls/live")
+    wait(10s)
+    for _ in 0..60 {
+      expect range_on(tab) == "0–10,000"
+      wait(500ms)
+    }
+  })
+}
+
+test "a screen that opens after the server's clock is put back goes by the new time" {
+  play(() => {
+    scene = Scene()
+    tab = open_screen(scene, :field)
+    tab.click("Account")
+    move_clock(-30m)
+    scene.record(scene.lawn, :loose)
+    tab.click("Events")
+    tab.set_network(:offline)
+    wait(5s)
+    expect range_on(tab) == "1,000–7,000"
+  })
+}
+
 test "going Back with no signal doesn't make a reading younger" {
   set_time_limit(2m)
   play(() => {
