@@ -12,7 +12,9 @@ pub helper server_clock(reported: Moment) {
     restart on reported
 
     // After Back, a screen starts from a report that may be minutes old.
-    if @last_report is none or reported != @first_report {
+    if edit @last_report is some(report) {
+      if reported != @first_report { report.hear(reported, Clock.now(), Clock.monotonic()) }
+    } else {
       @last_report = TimeReport { server: reported, wall: Clock.now(), steady: Clock.monotonic() }
     }
 

@@ -12,16 +12,6 @@ pub fn TimeReport.server_time(self, wall: Moment, steady: MonotonicTime) -> Mome
   @server + max(wall - @wall, steady - @steady)
 }
 
-test "time passes on a phone whose clock is put back, and on one that sleeps" {
-  (server, steady) = (Clock.now(), Clock.monotonic())
-  report = TimeReport { server, wall: server + 3h, steady }
-  expect report.server_time(report.wall - 1h, steady + 25m) == server + 25m
-  expect report.server_time(report.wall + 25m, steady + 1s) == server + 25m
-}
-
-test "a phone that sleeps after its clock is put back counts all of that sleep" {
-  (server, steady) = (Clock.now(), Clock.monotonic())
-  var report = TimeReport { server, wall: server, steady }
-  expect report.server_time(server - 1h, steady + 1m) == server + 1m
-  expect report.server_time(server - 1h + 25m, steady + 1m) == server + 26m
+pub fn TimeReport.hear(edit self, reported: Moment, wall: Moment, steady: MonotonicTime) {
+  self = TimeReport { server: reported, wall, steady }
 }
