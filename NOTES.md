@@ -42,6 +42,7 @@ The brief leaves these open. Each has the answer that the app gives today.
 - Closing a log stops its clock, so its figures stay as they were then. An editor can reopen it, and its readings then have their real age.
 - A zone's latest reading is the last that the server took. One that's dated over a minute in the future, as after the server's clock is put back, isn't recent.
 - If a phone's clock is put forward while it has no signal, its readings look that much older until it reconnects, since it can't tell that from having been asleep.
+- Until the server is next heard from, readings can look too young in two cases: by as long as a page's first reply took to come, and if a phone both sleeps and has its clock put back while it isn't showing readings.
 - Of two unknown zones of the same size, the page names the one that was added first. When every zone has a recent reading, it names the one that goes stale first.
 - A page tries to send a reading for 30 seconds, and the server refuses one that arrives over a minute after its tap. Its checker is told. Taking it later would pass off an old sighting as new.
 - "I'll go" tells colleagues where a checker is heading, until that checker records the zone, cancels, or 10 minutes pass. It never changes the count, or stops anyone from recording.

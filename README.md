@@ -49,7 +49,7 @@ The proofs trust Stet's store, and its word for who is calling and what their ro
 **The page's figures,** in site/src/history.stet, scale.stet and time_report.stet:
 - Each point of the report's chart is that same count, of the log as it then stood, so it leaves out withdrawn readings. Until the newest reading is stale, the last point is the bar's range.
 - The scale has room for the claim, the range and a packed place.
-- The time is the server's last report, plus however far the device's wall clock or its steady one has moved since, whichever is more.
+- At each tick, the time moves on by as much as the device's wall clock or its steady one has, whichever is more. Asking the server leaves a right time alone, and brings a wrong one to within the wait for the answer.
 
 ## What's checked at run time
 - That a new reading's id sorts after every earlier one's. The store promises that, and it's checked on every call. It's proved that no mutation saves a reading that fails the check.
@@ -59,7 +59,7 @@ The proofs trust Stet's store, and its word for who is calling and what their ro
 - That no reply to a visitor or to someone who is waiting differs with an event and without one. That includes signing in and choosing a password.
 - That the page sends the time of each tap. A call that leaves it out is taken as just tapped.
 - That an allowed call is saved, once and as it was sent, through lost replies, races and crashes.
-- That each screen gives the count the right log and time, with no signal, and on a phone whose clock is wrong. The compiler lets only site/src/clock.stet read the device's date and time.
+- That each screen gives the count the right log and time, with no signal or late replies, and on a phone that sleeps or whose clock is wrong. The compiler lets only site/src/clock.stet read the device's date and time.
 - All that the page draws or words from those figures, including the finding to quote, "Best for you" and "Refresh next".
 - Which events are listed, and which times the chart has.
 - Accounts and roles.

@@ -1,26 +1,41 @@
 // The server's time, as well as the page knows it. Readings age by this, so a phone whose own clock
 // is wrong shows the same range as the rest, and one that has lost its signal goes on aging them.
+import ../../src/events
 import ./time_report { TimeReport }
 
 var last_report: TimeReport? = none
 
 pub helper server_clock(reported: Moment) {
   pub var now = reported
-  var first_report = reported
 
   task tick {
     restart on reported
 
-    // After Back, a screen starts from a report that may be minutes old.
-    if edit @last_report is some(report) {
-      if reported != @first_report { report.hear(reported, Clock.now(), Clock.monotonic()) }
-    } else {
-      @last_report = TimeReport { server: reported, wall: Clock.now(), steady: Clock.monotonic() }
-    }
-
+    hear(reported)
     loop {
-      @now = @last_report?.server_time(Clock.now(), Clock.monotonic()) else reported
+      if edit @last_report is some(report) { @now = report.advance(Clock.now(), Clock.monotonic()) }
       await sleep(1s)
     }
+  }
+}
+
+fn hear(reported: Moment) {
+  (wall, steady) = (Clock.now(), Clock.monotonic())
+  var report = @last_report else TimeReport { server: reported, wall, steady }
+  report.hear(reported, wall, steady)
+  @last_report = report
+  if report.server - reported > 1s { ask_the_time(report) }
+}
+
+// A report that's behind is either late, or from a clock that has been put right. Timing a question
+// of its own lets the page tell which.
+action ask_the_time(asked: TimeReport) {
+  skip if running
+
+  answer = await Server.events.time() catch _ { return }  // The next report will ask again.
+  if edit @last_report is some(report) {
+    (wall, steady) = (Clock.now(), Clock.monotonic())
+    _ = report.advance(wall, steady)
+    report.correct(answer, asked.age(wall, steady))
   }
 }

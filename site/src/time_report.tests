@@ -1,15 +1,16 @@
 test "time passes on a phone whose clock is put back, and on one that sleeps" {
   (server, steady) = (Clock.now(), Clock.monotonic())
-  report = TimeReport { server, wall: server + 3h, steady }
-  expect report.server_time(report.wall - 1h, steady + 25m) == server + 25m
-  expect report.server_time(report.wall + 25m, steady + 1s) == server + 25m
+  wall = server + 3h
+  var put_back = TimeReport { server, wall, steady }, asleep = TimeReport { server, wall, steady }
+  expect put_back.advance(wall - 1h, steady + 25m) == server + 25m
+  expect asleep.advance(wall + 25m, steady + 1s) == server + 25m
 }
 
 test "a phone that sleeps after its clock is put back counts all of that sleep" {
   (server, steady) = (Clock.now(), Clock.monotonic())
   var report = TimeReport { server, wall: server, steady }
-  expect report.server_time(server - 1h, steady + 1m) == server + 1m
-  expect report.server_time(server - 1h + 25m, steady + 1m) == server + 26m
+  expect report.advance(server - 1h, steady + 1m) == server + 1m
+  expect report.advance(server - 1h + 25m, steady + 1m) == server + 26m
 }
 
 type Mishap = no_signal | sleep | clock_put_back | late_report
@@ -29,6 +30,6 @@ test "once a page has the server's time, no run of mishaps loses it" (steps: Lis
       :late_report => report.hear(truth - length, wall, steady)
     }
 
-    expect report.server_time(wall, steady) == truth
+    expect report.advance(wall, steady) == truth
   }
 }
