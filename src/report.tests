@@ -58,6 +58,46 @@ test "the history of a log that was left open ends when its last reading goes st
   })
 }
 
+test "a trial reading from days before doesn't hide the rally from its report" {
+  set_time_limit(3m)
+  play(() => {
+    scene = Scene()
+    Scene { editor, id, gate, lawn, .. } = scene
+    trial = editor.send(Server.readings.record(id, gate, :packed))
+    is_withdrawn = each(false, true)
+    if is_withdrawn { editor.send(Server.readings.withdraw(id, trial)) }
+    wait(120h + 20m)
+    scene.record(lawn, :loose)
+    wait(1h)
+
+    tab = editor.open_tab("/events/{id}/report")
+    expect tab.count(css("rect.implausible")) == 20
+    ends = tab.texts(css(".ends span")).join(" to ")
+    expect ends
+      == if is_withdrawn { "9:21 AM to 9:40 AM" } else { "Mar 1, 9:01 AM to Mar 6, 9:40 AM" }
+  })
+}
+
+test "the finding stays at the time that was picked, as the chart's steps grow" {
+  set_time_limit(3m)
+  play(() => {
+    scene = Scene()
+    scene.record(scene.lawn, :packed)
+    wait(1m + 5s)
+    for _ in 0..12 {
+      scene.record(scene.lawn, :loose)
+      wait(14m + 54s)
+    }
+
+    tab = scene.editor.open_tab("/events/{scene.id}/report")
+    tab.type("Time of the finding", "1")
+    expect tab.has_text(css(".statement p"), "At 9:02 AM") and tab.count(css(".chart rect")) == 180
+    picked = tab.texts(css(".statement p"))
+    wait(70s)
+    expect tab.count(css(".chart rect")) == 92 and tab.texts(css(".statement p")) == picked
+  })
+}
+
 // Each column's height, in hundredths of the scale.
 fn heights_on(tab: BrowserTab) -> List<F64> {
   List.filled_by(tab.count(css(".chart rect")), i => {
