@@ -21,3 +21,28 @@ test "however long a log is, it has at most 181 points, in order, from end to en
   expect times.size <= 181 and times == times.sorted()
   expect times.first() == minute(0) and times.last() == minute(length + 20)
 }
+
+data Visit { is_lawn: Bool, day: u8, minutes: u8, is_withdrawn: Bool }
+
+// The times come in any order, as they can when the server's clock is put back.
+test "the history misses no reading that stands, and a withdrawn one doesn't move it" (
+  visits: List<Visit>,
+  today: u8,
+  minutes: u8,
+) {
+  now = minute(Int(today) * 1_440 + minutes)
+  log = log_with(visits.map(visit => {
+    zone_id = if visit.is_lawn { "lawn" } else { "steps" }
+    entry = seen(zone_id, :dense, Int(visit.day) * 1_440 + visit.minutes)
+    if visit.is_withdrawn { withdrawn(entry) } else { entry }
+  }))
+
+  standing = log.readings.filter(entry => entry.withdrawn_at is none)
+  times = points(log, now).map(point => point.at)
+  for entry in standing.filter(it => it.taken_at <= now) {
+    expect times.any(at => entry.taken_at <= at < entry.taken_at + 20m)
+  }
+
+  expect times == points(log_with(standing), now).map(point => point.at)
+  for i in 1..times.size { expect times[i - 1] < times[i] }
+}
