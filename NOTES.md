@@ -48,6 +48,7 @@ The brief leaves these open. Each has the answer that the app gives today.
 - "I'll go" tells colleagues where a checker is heading, until that checker records the zone, cancels, or 10 minutes pass. It never changes the count, or stops anyone from recording.
 - The sketch is optional and not to scale. Zones can't overlap on it, and it never affects the count.
 - The report's history is worked out afresh from today's zones, claim and standing readings. So correcting an area, adding a zone or withdrawing a reading changes the past too.
+- The report's chart has the minutes in which a standing reading was recent, and one for each lull between them. Past three hours of those, it has every few. A time that's been picked stays picked.
 - Only an editor can change someone's name, and the new one shows on that person's earlier readings too.
 - An event is never deleted, not even a practice one. It can be closed.
 - The page is light even on a device that's set to dark, so that it can be read in the sun.

@@ -47,7 +47,7 @@ The proofs trust Stet's store, and its word for who is calling and what their ro
 - The shortened log that the list of events uses has the same finding as the whole one, at every time.
 
 **The page's figures,** in site/src/history.stet, scale.stet and time_report.stet:
-- Each point of the report's chart is that same count, of the log as it then stood, so it leaves out withdrawn readings. Until the newest reading is stale, the last point is the bar's range.
+- Each point of the report's chart is that same count, of the log as it then stood, so it leaves out withdrawn readings. The last point is the bar's range.
 - The scale has room for the claim, the range and a packed place.
 - At each tick, the time moves on by as much as the device's wall clock or its steady one has, whichever is more. Asking the server leaves a right time alone, and brings a wrong one to within the wait for the answer.
 
@@ -61,7 +61,7 @@ The proofs trust Stet's store, and its word for who is calling and what their ro
 - That an allowed call is saved, once and as it was sent, through lost replies, races and crashes.
 - That each screen gives the count the right log and time, with no signal or late replies, and on a phone that sleeps or whose clock is wrong. The compiler lets only site/src/clock.stet read the device's date and time.
 - All that the page draws or words from those figures, including the finding to quote, "Best for you" and "Refresh next".
-- Which events are listed, and which times the chart has.
+- Which events are listed, and that the chart has a time within each standing reading's 20 minutes.
 - Accounts and roles.
 
 ## Reading the code

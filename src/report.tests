@@ -137,6 +137,15 @@ test "a withdrawn reading is left out of the chart, the finding and the workings
   })
 }
 
+test "there's no finding to quote once every reading has been withdrawn" {
+  play(() => {
+    Scene { editor, id, lawn, .. } = Scene()
+    editor.send(Server.readings.withdraw(id, editor.send(Server.readings.record(id, lawn, :dense))))
+    tab = editor.open_tab("/events/{id}/report")
+    expect tab.is_visible("Every reading has been withdrawn, so there's nothing to report.")
+  })
+}
+
 test "the finding says which side of the range a claim is on, and the chart is red on both" {
   set_time_limit(3m)
   play(() => {

@@ -2,7 +2,7 @@
 import ../../share/estimate
 import ../../share/field_log { FieldLog }
 import ../../share/headcount { Headcount }
-import ../../share/reading { Reading }
+import ../../share/reading { Reading, recent_minutes }
 
 pub data Point { at: Moment, range: Headcount }
 
@@ -23,10 +23,10 @@ pub fn readings_until(log: [Reading], at: Moment, now: Moment) -> [Reading] {
   log[..(log.find_last_where(entry => entry.taken_at <= at) else -1) + 1]
 }
 
-// A point for each minute, or every few in a long event. They run from the first reading until now,
-// or until the last has gone stale.
+// A point for each minute that has evidence, or every few in a long event. They run until now, or
+// until every reading has gone stale.
 pub fn points(log: FieldLog, now: Moment) -> List<Point> {
-  claim result.is_empty() == log.readings.is_empty()
+  claim result.is_empty() == every entry in log.readings { entry.withdrawn_at is not none }
   claim every point in result {
     point.at <= now
       and point.range
@@ -34,23 +34,56 @@ pub fn points(log: FieldLog, now: Moment) -> List<Point> {
   }
 
   // The report doesn't contradict the bar.
-  claim if log.readings.last() is some(newest) and now <= newest.stale_at() {
-    result.last() is some(point) and point.at == now and point.range == log.finding(now).range
+  claim if result.last() is some(point) {
+    point.range == log.finding(now).range and every entry in log.readings {
+      if entry.withdrawn_at is none and now <= entry.stale_at() { point.at == now }
+    }
   }
 
-  first = log.readings.first() else return []
-  last = log.readings.last() else return []
-  (start, end) = (first.taken_at.round_up(1m), min(now, last.stale_at()))
-  step = max(1m, ((end - start) / most_steps).round_up(1m))
+  standing = log.readings.filter(entry => entry.withdrawn_at is none)
+  newest = standing.max_by(entry => entry.taken_at) else return []
+  end = min(now, newest.stale_at())
+  minutes = minutes_with_evidence(standing, end)
 
-  var found = List<Point>(), at = start
-  while at < end {
-    found.push(point_at(log, at, now))
-    at += step
-  }
-
+  // A longer step could pass right over a reading.
+  step = minutes.size.ceil_div(most_steps).clamp(1, recent_minutes)
+  var found = List<Point>()
+  for i in 0..minutes.size by step { found.push(point_at(log, minutes[i], now)) }
   found.push(point_at(log, end, now))
+  prove if end < now { point_at(log, end, now).range == log.finding(now).range } by {
+    if end < now { a_stale_log_stays_the_same(log, end, now) }
+  }
+
   found
+}
+
+proof fn a_stale_log_stays_the_same(log: FieldLog, at: Moment, now: Moment) {
+  require at < now
+  require every entry in log.readings { entry.withdrawn_at is not none or entry.stale_at() <= at }
+  claim point_at(log, at, now).range == log.finding(now).range
+
+  spec then = readings_until(log.readings, at, now)
+  prove every zone in log.zones {
+    estimate.in_zone(zone, then, at) == estimate.in_zone(zone, log.readings, now)
+  }
+}
+
+// Each minute in which a reading is recent. A lull keeps only its first, so that a quiet night
+// doesn't crowd out the event.
+fn minutes_with_evidence(standing: [Reading], end: Moment) -> List<Moment> {
+  claim every at in result { at < end }
+
+  var minutes = List<Moment>()
+  for entry in standing.sorted_by(it => it.taken_at) {
+    var at = entry.taken_at.round_up(1m)
+    if minutes.last() is some(last) { at = max(at, last + 1m) }
+    while at < min(end, entry.stale_at() + 1m) {
+      minutes.push(at)
+      at += 1m
+    }
+  }
+
+  minutes
 }
 
 fn point_at(log: FieldLog, at: Moment, now: Moment) -> Point {

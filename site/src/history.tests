@@ -14,12 +14,19 @@ test "each minute counts the readings that had been taken by then, and still sta
     == ["2,000–4,500", "2,000–4,500", "1,000–3,500", "1,000–3,500"]
 }
 
-test "however long a log is, it has at most 181 points, in order, from end to end" {
+test "however long a lull is, the history has at most 181 points, in order, from end to end" {
   length = each(0, 160, 161, 1_440, 500_000)
   log = log_with([seen("lawn", :dense, 0), seen("lawn", :loose, length)])
   times = points(log, minute(length + 60)).map(point => point.at)
   expect times.size <= 181 and times == times.sorted()
   expect times.first() == minute(0) and times.last() == minute(length + 20)
+}
+
+test "a long event's points are thinned, but never to over twenty minutes apart" {
+  (hours, step) = each((2, 1m), (3, 1m), (12, 4m), (60, 20m), (100, 20m))
+  log = log_with(List.filled_by(hours * 4, i => seen("lawn", :dense, i * 15)))
+  times = points(log, minute(hours * 60)).map(point => point.at)
+  expect times == List.filled_by(1h * hours / step + 1, i => minute(0) + step * i)
 }
 
 data Visit { is_lawn: Bool, day: u8, minutes: u8, is_withdrawn: Bool }

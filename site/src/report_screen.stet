@@ -27,8 +27,9 @@ view ReportScreen(id: Text) at "/events/{id}/report" in EventLayout {
   live chosen = @points.find_last_where(it => it.at <= (@picked else it.at)) else 0
 
   if @points.get(@chosen) is some(point) {
-    then = FieldLog { ..@log, readings: history.readings_until(@log.readings, point.at, @now) }
-    <Statement log={then} at={point.at}/>
+    at = min(@picked else point.at, @now)  // The chart may no longer have a point at that time.
+    then = FieldLog { ..@log, readings: history.readings_until(@log.readings, at, @now) }
+    <Statement log={then} at={at}/>
     <section class="stack">
       <hgroup>
         <h2>"The range over time"</h2>
@@ -36,18 +37,20 @@ view ReportScreen(id: Text) at "/events/{id}/report" in EventLayout {
       </hgroup>
       <Timeline
         points={@points}
-        scale={Scale(then.finding(point.at))}
+        scale={Scale(then.finding(at))}
         claimed={@log.details.claimed}
         chosen={@chosen}
         on.choose={@picked = if value < @points.size - 1 { @points[value].at } else { none }}
       />
     </section>
     <section class="stack">
-      <h2>"Workings at {locale.moment_time(point.at)}"</h2>
-      <Workings log={then} at={point.at}/>
+      <h2>"Workings at {locale.moment_time(at)}"</h2>
+      <Workings log={then} at={at}/>
     </section>
-  } else {
+  } else if @log.readings.is_empty() {
     <p class="empty">"The report begins with the first reading."</p>
+  } else {
+    <p class="empty">"Every reading has been withdrawn, so there's nothing to report."</p>
   }
   <Method/>
 }

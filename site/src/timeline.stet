@@ -5,6 +5,8 @@ import ./scale { Scale }
 
 // Each point is a column that's one unit wide. `chosen` is the position of the one that's marked.
 pub view Timeline(points: [Point], scale: Scale, claimed: Int, chosen: Int, on.choose: Int) {
+  live is_one_day = day_of(points.first()) == day_of(points.last())
+
   <div class="timeline">
     <div class="chart" role="img" aria-label="The range over time, against the claim">
       for tick in scale.ticks() {
@@ -29,16 +31,22 @@ pub view Timeline(points: [Point], scale: Scale, claimed: Int, chosen: Int, on.c
     <input
       type="range"
       aria-label="Time of the finding"
-      aria-valuetext={time_of(points.get(chosen))}
+      aria-valuetext={time_of(points.get(chosen), @is_one_day)}
       min="0"
       max={points.size - 1}
       value={chosen}
       on.input={on.choose(value)}
     />
     <div class="ends">
-      <span>{time_of(points.first())}</span><span>{time_of(points.last())}</span>
+      <span>{time_of(points.first(), @is_one_day)}</span>
+      <span>{time_of(points.last(), @is_one_day)}</span>
     </div>
   </div>
 }
 
-fn time_of(point: Point?) -> Text { point.map(it => locale.moment_time(it.at)) else "" }
+fn day_of(point: Point?) -> Text? { point.map(it => locale.moment_date(it.at)) }
+
+fn time_of(point: Point?, is_one_day: Bool) -> Text {
+  at = point?.at else return ""
+  if is_one_day { locale.moment_time(at) } else { locale.date_time(at, date_style: :month_and_day) }
+}
