@@ -62,3 +62,12 @@ test "a zone can't be renamed as another, though a different event's can have it
     expect editor.send(Server.events.one(Scene().id)).zones.size == 3
   })
 }
+
+test "a zone can't be entered twice by a slip of the space bar" {
+  play(() => {
+    Scene { editor, id, .. } = Scene()
+    _ = editor.send(Server.zones.add(id, ZoneDetails { name: "Tram Stop", area: 700 }))
+    again = Server.zones.add(id, ZoneDetails { name: "Tram  Stop", area: 700 })
+    expect editor.send(again) fails e and e.message == "There's already a zone with that name."
+  })
+}
