@@ -1,5 +1,6 @@
 // These tests break each rule in rules.stet on purpose. The mutations never do, so nothing else
 // would notice if a rule were weakened.
+import ../share/event { Name }
 
 const rally = EventDetails { title: "Rally", place: "Square", claimant: "Union", claimed: 900 }
 
@@ -101,6 +102,29 @@ test "no zone takes another's name" {
   shouted = Zone { details: ZoneDetails { name: "LAWN", area: 5 } }
   id = each("new", "unread", "lawn")
   expect may_put_zone(id, shouted) == (id == "lawn")
+}
+
+table Gap  | text: Str {
+  space    | " "
+  tab      | "\t"
+  no_break | "\u{a0}"
+  narrow   | "\u{202f}"
+}
+
+table Unseen     | text: Str {
+  nothing        | ""
+  zero_width     | "\u{200b}"
+  soft_hyphen    | "\u{ad}"
+  direction_mark | "\u{200e}"
+}
+
+test "two names are the same just if they read the same" (gaps: List<Gap>, mark: Unseen, n: u8) {
+  gap = gaps.map(it => it.text).join(mark.text)
+  name = Name.of("{gap}ga{mark.text}TE{if gaps.is_empty() { " " } else { gap }}{n % 3}") else return
+  expect is_allowed("edna", db => {
+    db.zones.put(("rally", "first"), Zone { details: ZoneDetails { name: "Gate 1", area: 5 } })
+    db.zones.put(("rally", "second"), Zone { details: ZoneDetails { name, area: 5 } })
+  }) == (n % 3 != 1)
 }
 
 test "no zone is drawn over another" {
