@@ -38,7 +38,7 @@ The brief leaves these open. Each has the answer that the app gives today.
 - The bands, in people to a square meter, are Empty 0–0.2, Sparse 0.2–1, Loose 1–2, Dense 2–3, Tight 3–4 and Packed 4–5.
 - Each zone's low end is rounded down and its high end up, and the range is their sum.
 - There's no verdict until the editor opens the log, or if there are no zones, since half a square would make an honest claim look too high.
-- Two zones of one event can't have the same name, whatever its case.
+- Two zones of one event can't have the same name, whatever its case, spacing or invisible marks.
 - Closing a log stops its clock, so its figures stay as they were then. An editor can reopen it, and its readings then have their real age.
 - A zone's latest reading is the last that the server took. One that's dated over a minute in the future, as after the server's clock is put back, isn't recent.
 - If a phone's clock is put forward while it has no signal, its readings look that much older until it reconnects, since it can't tell that from having been asleep.

@@ -24,7 +24,7 @@ The proofs trust Stet's store, and its word for who is calling and what their ro
 **Every mutation** keeps these, in src/rules.stet. They're also checked as each change is saved. They say nothing of rows that another release saved.
 - Only an editor changes an event or its zones, or someone's name once they've joined. An event is never removed.
 - A closed log's claim and zones don't change. Its clock stops at the server's time, and stays there unless it's reopened.
-- No zone takes the name of another in its event, or is drawn over one.
+- No zone takes the name of another in its event, or is drawn over one. Which spellings are the same name is only tested.
 - A new reading is by someone on the team, in their own name, at the server's time, and of a zone in an open log.
 - A reading is never removed. Its only change is that its own checker withdraws it, once.
 - A zone that has readings is never removed.

@@ -26,16 +26,22 @@ pub fn State.put_zone(edit self, editor: Editor, event_id: Str, id: Str, saved: 
   @zones.put((event_id, id), saved)
 }
 
+// Names that read the same have the same key, whatever their case, spacing or invisible marks.
+fn name_key(name: Str) -> Text {
+  visible = unicode.split_where(name, unicode.is_default_ignorable).join("")
+  unicode.name_key(unicode.words(visible).join(" "))
+}
+
 // A zone that was entered twice would have its people counted twice.
 fn State.is_name_taken(self, key: (Text, Text), name: Str) -> Bool {
   claim result == any id: Text {
     id != key.1
       and @zones.row((key.0, id)) is some(other)
-      and unicode.name_key(other.details.name) == unicode.name_key(name)
+      and name_key(other.details.name) == name_key(name)
   }
 
-  wanted = unicode.name_key(name)
-  @other_zones(key).any(other => unicode.name_key(other.details.name) == wanted)
+  wanted = name_key(name)
+  @other_zones(key).any(other => name_key(other.details.name) == wanted)
 }
 
 fn State.zone_under(self, key: (Text, Text), drawn: Plot) -> Zone? {

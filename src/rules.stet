@@ -133,7 +133,7 @@ pub spec fn State.has_new_zones_apart(self, before: State) -> Bool {
     if @zones.row(key) is some(zone) and before.zones.row(key) != zone {
       every id: Text {
         if id != key.1 and @zones.row((key.0, id)) is some(other) {
-          unicode.name_key(other.details.name) != unicode.name_key(zone.details.name)
+          name_key(other.details.name) != name_key(zone.details.name)
             and not (zone.plot is some(drawn)
               and other.plot is some(there)
               and there.overlaps(drawn))
