@@ -1,6 +1,6 @@
 // Where the page sends checkers.
 import test_tabs { BrowserTab, css, wait }
-import server/scenarios
+import server/scenarios { move_clock }
 import ./events
 import ./main { play }
 import ./people { invited }
@@ -75,5 +75,20 @@ test "a trip ends with its zone's reading, and can't start in a closed log" {
     expect editor.send(Server.events.one(id)).trips.is_empty()
     editor.send(Server.events.close(id))
     expect editor.send(Server.trips.start(id, lawn)) fails e and e.message == "This log isn't open."
+  })
+}
+
+test "after the server's clock is put back, an hour-old trip and reading don't pass for new" {
+  play(() => {
+    (scene, ann) = (Scene(), invited("ann").0)
+    move_clock(2h)
+    scene.record(scene.lawn, :loose)
+    ann.send(Server.trips.start(scene.id, scene.lawn))
+    move_clock(-2h)
+    wait(1h)
+    tab = scene.editor.open_tab("/events/{scene.id}")
+    expect advice_on(tab)
+      == ["Check next: Lawn", "A reading would narrow the range by at least 4,000."]
+    expect tab.is_visible("Stale · was Loose at an unknown time")
   })
 }
