@@ -44,6 +44,7 @@ The proofs trust Stet's store, and its word for who is calling and what their ro
 - A closed log's finding is worked out for the time that it was closed, however late it's read.
 - If each recent reading is right, and no zone has over five people to a square meter, the true number in the zones is never called implausible.
 - While any zone lacks a recent reading, one is named, and checking no other is sure to narrow the range by more.
+- However it's dated, a checker's "I'll go" holds for under 11 minutes: its ten, and one for a page whose clock is behind.
 - The shortened log that the list of events uses has the same finding as the whole one, at every time.
 
 **The page's figures,** in site/src/history.stet, scale.stet and time_report.stet:

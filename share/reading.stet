@@ -15,7 +15,7 @@ pub data Reading {
 pub const recent_minutes = 20
 
 // A page's clock can be slightly behind a reading that has just arrived.
-const clock_slack = 1m
+pub const clock_slack = 1m
 
 pub fn Reading.stale_at(self) -> Moment {
   claim result == @taken_at + 20m

@@ -2,7 +2,7 @@
 import locale
 import ../../share/estimate
 import ../../share/field_log { FieldLog }
-import ../../share/reading { Reading, known_density, latest, recent_minutes }
+import ../../share/reading { Reading, clock_slack, known_density, latest, recent_minutes }
 import ../../share/zone { Zone }
 import ./dot_pattern { DotPattern }
 
@@ -50,6 +50,7 @@ fn evidence_text(last: Reading?, now: Moment) -> Text {
 }
 
 fn age_text(entry: Reading, now: Moment) -> Text {
+  if entry.taken_at > now + clock_slack { return "at an unknown time" }
   minutes = age_in_minutes(entry, now)
   match minutes {
     0 => "just now"
