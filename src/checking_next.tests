@@ -64,6 +64,19 @@ test "while one checker heads for the best zone, the others are sent to the next
   })
 }
 
+test "a checker can still cancel once a colleague gives up on a better zone" {
+  play(() => {
+    Scene { editor, id, lawn, .. } = Scene()
+    editor.send(Server.trips.start(id, lawn))
+    tab = invited("ann").0.open_tab("/events/{id}")
+    tab.click("I'll go")
+    editor.send(Server.trips.cancel(id))
+    wait(3s)
+    tab.click("On my way")
+    expect editor.send(Server.events.one(id)).trips.is_empty()
+  })
+}
+
 test "a trip ends with its zone's reading, and can't start in a closed log" {
   play(() => {
     scene = Scene()
