@@ -77,6 +77,26 @@ test "a checker can still cancel once a colleague gives up on a better zone" {
   })
 }
 
+test "wherever a checker is heading, their page says so once, whatever else it advises" {
+  set_time_limit(2m)
+  (heading, read_count, has_rival) = (each(0..3), each(0, 1, 3), each(false, true))
+  play(() => {
+    scene = Scene()
+    zones = [scene.lawn, scene.gate, scene.steps]
+    for zone_id in zones[..read_count] { scene.record(zone_id, :loose) }
+    if has_rival {
+      invited("ann").0.send(Server.trips.start(scene.id, zones[read_count % 3]))
+    }
+
+    scene.editor.send(Server.trips.start(scene.id, zones[heading]))
+
+    tab = scene.editor.open_tab("/events/{scene.id}")
+    marked = tab.texts(css(".suggestion")).filter(it => it.contains("On my way"))
+    names: List<Text> = ["Lawn", "Gate", "Steps"]
+    expect marked.size == 1 and marked[0].contains(names[heading])
+  })
+}
+
 test "a trip ends with its zone's reading, and can't start in a closed log" {
   play(() => {
     scene = Scene()
