@@ -45,7 +45,7 @@ The brief leaves these open. Each has the answer that the app gives today.
 - Until the server is next heard from, readings can look too young in two cases: by as long as a page's first reply took to come, and if a phone both sleeps and has its clock put back while it isn't showing readings.
 - Of two unknown zones of the same size, the page names the one that was added first. When every zone has a recent reading, it names the one that goes stale first.
 - A page tries to send a reading for 30 seconds, and the server refuses one that arrives over a minute after its tap. Its checker is told. Taking it later would pass off an old sighting as new.
-- "I'll go" tells colleagues where a checker is heading, until that checker records the zone, cancels, or 10 minutes pass. It never changes the count, or stops anyone from recording.
+- "I'll go" tells colleagues where a checker is heading, until that checker records the zone, cancels, or 10 minutes pass. Until then it stays on their own screen, even if another zone is named. It never changes the count, or stops anyone from recording.
 - The sketch is optional and not to scale. Zones can't overlap on it, and it never affects the count.
 - The report's history is worked out afresh from today's zones, claim and standing readings. So correcting an area, adding a zone or withdrawing a reading changes the past too.
 - The report's chart has the minutes in which a standing reading was recent, and one for each lull between them. Past three hours of those, it has every few. A time that's been picked stays picked.
