@@ -31,7 +31,8 @@ The proofs trust Stet's store, and its word for who is calling and what their ro
 - A checker can only say where they themselves are heading.
 
 **From a call to the count,** in src/log_claims.stet, src/events.stet and src/access.stet:
-- An event's log is sent with its saved claim and stage, and with all of its zones and readings and no others, in the order of their ids.
+- Anyone on the team who asks for a saved event is sent its log. That has its saved claim and stage, and all of its zones and readings and no others, in the order of their ids. Each event in the list is that same log, shortened.
+- Each reading has its own checker's name and its note. Only that checker is offered its withdrawal, and they are until it's withdrawn.
 - A checker's reading of a zone in an open log is refused exactly when the call says that it was tapped over a minute ago. Otherwise it's last in every colleague's log, and the zone counts by it, whatever times the earlier ones have. That rests on the run-time check below.
 - A withdrawal that a checker is offered isn't refused. The reading stays in the log, marked as withdrawn, and is no zone's latest.
 - An editor can reopen any closed log.

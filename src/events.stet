@@ -16,6 +16,10 @@ const page_size = 10
 
 // This sends readings and not findings, so that the page can age them when it has no signal.
 export query list(user: User, db: State, before: Text? = none) -> EventPage {
+  claim if succeeds {
+    every sent in result.summaries { sent == field_log_of(db, Teammate(user), sent.id).summary() }
+  }
+
   viewer = Teammate(user)
   page = db.event_ids(viewer, before else "", page_size)
   summaries = page.items.map(id => field_log_of(db, viewer, id).summary())
@@ -30,6 +34,9 @@ export query time(user: User, now: Now) -> Moment {
 }
 
 export query one(user: User, db: State, id: Text) -> FieldLog {
+  claim succeeds == (user.role >= 1 and db.saved_event(id) is not none)
+  claim if succeeds { result == field_log_of(db, Teammate(user), id) }
+
   field_log_of(db, Teammate(user), id)
 }
 
@@ -38,7 +45,7 @@ fn field_log_of(db: State, viewer: Teammate, id: Str) -> FieldLog {
   spec zones = db.zones_of(viewer, id)
   spec readings = db.readings_of(viewer, id)
   claim if succeeds {
-    result.details == db.event(viewer, id).details and result.stage == db.event(viewer, id).stage
+    db.saved_event(id) is some(row) and result.details == row.details and result.stage == row.stage
   }
 
   claim if succeeds {
@@ -49,7 +56,9 @@ fn field_log_of(db: State, viewer: Teammate, id: Str) -> FieldLog {
 
   claim if succeeds {
     result.readings.size == readings.size and every i in 0..readings.size {
-      result.readings[i].id == readings[i].0 and counts_as(result.readings[i], readings[i].1)
+      result.readings[i].id == readings[i].0
+        and counts_as(result.readings[i], readings[i].1)
+        and is_credited(result.readings[i], readings[i].1, db, viewer)
     }
   }
 
@@ -75,6 +84,12 @@ spec fn counts_as(shown: Reading, saved: state.Reading) -> Bool {
     and shown.density == saved.density
     and shown.taken_at == saved.taken_at
     and shown.withdrawn_at == saved.withdrawn_at
+}
+
+spec fn is_credited(shown: Reading, saved: state.Reading, db: State, viewer: Teammate) -> Bool {
+  shown.checker == (db.names.get(saved.checker_id) else "")
+    and shown.note == saved.note
+    and shown.may_withdraw == (saved.checker_id == viewer.id and saved.withdrawn_at is none)
 }
 
 fn shown_reading(db: State, viewer: Teammate, id: Str, saved: state.Reading) -> Reading {
