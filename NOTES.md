@@ -4,8 +4,10 @@
 The brief leaves these open. Each has the answer that the app gives today.
 
 - **When a zone's latest reading is withdrawn, does the one before it count again?** Yes, for what's left of its own 20 minutes. A slip of the thumb shouldn't wipe out a colleague's good reading.
-- **Can a reading be withdrawn once the log is closed?** Yes, and the closing figures change with it. A reading that its checker knows is wrong shouldn't hold up a finding.
-- **If the server's clock is put back, should a reading that it dated in the future count when that time comes round?** It does, for 20 minutes, unless the zone has been checked again or the reading withdrawn. That's the one way that waiting can narrow the range. Stopping it would take a saved record of each time that the clock was moved.
+- **Can a reading be withdrawn once the log is closed?** Yes, and the closing figures change with it. A reading that its checker knows is wrong shouldn't hold up a finding. But with the rule above, one checker can turn a closed "Plausible" into "Implausible" days later, and no editor is told. The alternative is that an editor has to reopen it first.
+- **If the server's clock is put back, should a reading that it dated in the future count when that time comes round?** It does, for 20 minutes, unless the zone has been checked again or the reading withdrawn. A two-hour-old reading can then show as "just now", and make a true claim implausible. The alternative is to void such readings for good, but the app can't tell which time was the wrong one, so a server that started with its clock too early would void good logs.
+- **Should changing the zones of an open log suspend its verdict?** It doesn't. So if an editor removes or shrinks a zone in order to split it, everyone can see "Implausible" until she has added the rest. The alternative is no verdict until she says that the zones cover the place again.
+- **Can two people have the same name?** Yes. Someone can join under a colleague's, and if an editor lets them in, the log doesn't tell their readings apart. The alternative is to refuse to let them in until they're renamed.
 - **Who is an outsider?** Anyone whom an editor hasn't let in. One server is one newsroom, and its whole team sees every event.
 - **Which zone would "narrow it most", when nobody knows what a check will find?** The one that's sure to narrow it most, whatever is found. That's the largest zone with no recent reading.
 
@@ -22,15 +24,15 @@ The brief leaves these open. Each has the answer that the app gives today.
 - No reading is ever removed or rewritten. A withdrawn one stays in the log, struck through, and stays withdrawn.
 - A reading is only taken while the log is open, and only for one of that event's zones.
 - A zone that has readings is never removed.
-- While a log is closed, its claim, its zones and its clock don't change.
+- While a log is closed, its claim, its zones and its clock don't change. An editor can always reopen it.
 
 ### The count
 - Only a zone's latest reading counts, so two visits never add its people twice.
 - A withdrawn reading never counts.
-- A zone with no recent reading counts as anything from empty to packed, so waiting never narrows the range.
+- A zone with no recent reading counts as anything from empty to packed, so waiting never narrows the range, unless the server's clock is put back.
 - Every screen ages readings by the server's time, even with no signal or on a phone whose clock is wrong.
 - The claim is marked implausible only when it lies outside the whole range. A claim on either end is plausible.
-- If the readings are right, a true claim is never marked implausible.
+- If the zones cover the place, and the readings and their times are right, a true claim is never marked implausible.
 - The page names the zone whose checking would narrow the range most.
 
 ## Other rules
@@ -51,4 +53,5 @@ The brief leaves these open. Each has the answer that the app gives today.
 - The report's chart has the minutes in which a standing reading was recent, and one for each lull between them. Past three hours of those, it has every few. A time that's been picked stays picked.
 - Only an editor can change someone's name, and the new one shows on that person's earlier readings too.
 - An event is never deleted, not even a practice one. It can be closed.
+- Times are shown in the device's time zone, which the finding to quote doesn't name. The download's are in UTC.
 - The page is light even on a device that's set to dark, so that it can be read in the sun.

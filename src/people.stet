@@ -91,8 +91,7 @@ export mutation set_disabled(
   }
 }
 
-// Only an editor can change a name, so that no checker can pass their readings off as a
-// colleague's.
+// Only an editor can change a name, so that no checker can take a colleague's once they're let in.
 export mutation rename(_: Staff, edit db: State, id: Text, name: UserName) {
   if not db.names.has(id) { fail calls.not_found("That account has been removed.") }
   db.names.put(id, name)
