@@ -103,9 +103,12 @@ pub fn State.add_reading(edit self, checker: Teammate, event_id: Str, id: Str, r
   if @trips.get((event_id, checker.id))?.zone_id == reading.zone_id { @end_trip(checker, event_id) }
 }
 
-// This works in a closed log too, so that a mistake can always be corrected.
 pub fn State.withdraw_reading(edit self, checker: Teammate, event_id: Str, id: Str, now: Moment) {
   reading = @own_reading(checker, event_id, id)
+  if @event(checker, event_id).stage is :closed(_) {
+    fail calls.invalid("This log is closed. Ask an editor to reopen it.")
+  }
+
   if reading.withdrawn_at is none {
     @readings.put((event_id, id), Reading { ..reading, withdrawn_at: now })
   }

@@ -58,7 +58,8 @@ fn field_log_of(db: State, viewer: Teammate, id: Str) -> FieldLog {
     result.readings.size == readings.size and every i in 0..readings.size {
       result.readings[i].id == readings[i].0
         and counts_as(result.readings[i], readings[i].1)
-        and is_credited(result.readings[i], readings[i].1, db, viewer)
+        and is_credited(result.readings[i], readings[i].1, db)
+        and result.readings[i].may_withdraw == is_offered(readings[i].1, viewer, result.stage)
     }
   }
 
@@ -69,7 +70,8 @@ fn field_log_of(db: State, viewer: Teammate, id: Str) -> FieldLog {
     stage: saved.stage,
     zones: db.zones_of(viewer, id)
       .map(((zone_id, row)) => Zone { id: zone_id, details: row.details, plot: row.plot }),
-    readings: db.readings_of(viewer, id).map(((key, row)) => shown_reading(db, viewer, key, row)),
+    readings: db.readings_of(viewer, id)
+      .map(((key, row)) => shown_reading(db, viewer, saved.stage, key, row)),
     trips: db.trips_of(viewer, id).map(((checker_id, row)) => Trip {
       zone_id: row.zone_id,
       started_at: row.started_at,
@@ -86,13 +88,15 @@ spec fn counts_as(shown: Reading, saved: state.Reading) -> Bool {
     and shown.withdrawn_at == saved.withdrawn_at
 }
 
-spec fn is_credited(shown: Reading, saved: state.Reading, db: State, viewer: Teammate) -> Bool {
-  shown.checker == (db.names.get(saved.checker_id) else "")
-    and shown.note == saved.note
-    and shown.may_withdraw == (saved.checker_id == viewer.id and saved.withdrawn_at is none)
+spec fn is_credited(shown: Reading, saved: state.Reading, db: State) -> Bool {
+  shown.checker == (db.names.get(saved.checker_id) else "") and shown.note == saved.note
 }
 
-fn shown_reading(db: State, viewer: Teammate, id: Str, saved: state.Reading) -> Reading {
+spec fn is_offered(saved: state.Reading, viewer: Teammate, stage: Stage) -> Bool {
+  saved.checker_id == viewer.id and saved.withdrawn_at is none and stage is not :closed(_)
+}
+
+fn shown_reading(db: State, viewer: Teammate, stage: Stage, id: Str, saved: state.Reading) -> Reading {
   Reading {
     id,
     zone_id: saved.zone_id,
@@ -101,7 +105,7 @@ fn shown_reading(db: State, viewer: Teammate, id: Str, saved: state.Reading) -> 
     checker: account.name_of(db, saved.checker_id),
     note: saved.note,
     withdrawn_at: saved.withdrawn_at,
-    may_withdraw: viewer.owns(saved) and saved.withdrawn_at is none,
+    may_withdraw: viewer.owns(saved) and saved.withdrawn_at is none and stage is not :closed(_),
   }
 }
 

@@ -47,7 +47,7 @@ pub fn a_new_reading_counts(
     and known_density(log.readings, zone_id, tx.now) == density
 }
 
-// A withdrawal that the page offers is accepted.
+// A withdrawal that the page offers is accepted, and none is in a closed log.
 pub fn a_withdrawn_reading_stays_but_never_counts(
   edit db: State,
   edit tx: Tx,
@@ -66,7 +66,8 @@ pub fn a_withdrawn_reading_stays_but_never_counts(
   }
 
   log = events.one(colleague, db, event_id) catch _ { return false }
-  log.readings.any(entry => entry.id == id and entry.withdrawn_at is not none)
+  not before.is_closed()
+    and log.readings.any(entry => entry.id == id and entry.withdrawn_at is not none)
     and latest(log.readings, zone_id)?.id != id
 }
 

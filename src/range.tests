@@ -14,6 +14,7 @@ with scenarios, test_tabs
 
 pub fn range_on(tab: BrowserTab) -> Text { tab.texts(css(".range")).join(" | ") }
 fn verdict_on(tab: BrowserTab) -> Text { tab.texts(css(".verdict")).join(" | ") }
+pub fn bar_on(tab: BrowserTab) -> Text { "{range_on(tab)} {verdict_on(tab)}" }
 
 test "a colleague's readings narrow the range, and it widens again as each goes stale" {
   set_time_limit(3m)

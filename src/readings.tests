@@ -102,8 +102,9 @@ test "a reading needs an open log, and one of that event's own zones" {
     editor.send(Server.events.close(id))
     expect editor.send(Server.readings.record(id, lawn, :packed)) fails e
       and e.message == "This log has been closed, so your reading wasn't saved."
-    editor.send(Server.readings.withdraw(id, taken))
-    expect log_of(editor, id) == ["Editor dense withdrawn"] and log_of(editor, other).is_empty()
+    expect editor.send(Server.readings.withdraw(id, taken)) fails e
+      and e.message == "This log is closed. Ask an editor to reopen it."
+    expect log_of(editor, id) == ["Editor dense"] and log_of(editor, other).is_empty()
   })
 }
 

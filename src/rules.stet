@@ -24,7 +24,7 @@ pub State is saved_state.Stored {
     proved require kept_set_up
 
     kept_closed = tx.keeps_rule(
-      "a closed log's claim and zones don't change",
+      "a closed log's claim, zones and readings don't change",
       leaves_closed_logs_alone(before, after),
     )
     proved require kept_closed
@@ -95,10 +95,11 @@ fn leaves_closed_logs_alone(before: State, after: State) -> Bool {
   after.events.all_changes(before.events, (_, was, now) => {
     was?.stage is not some(:closed(_)) or was?.details == now?.details
   })
-    and after.zones.all_changes(before.zones, (key, _, _) => {
-      before.events.get(key.0)?.stage is not some(:closed(_))
-    })
+    and after.zones.all_changes(before.zones, (key, _, _) => not before.is_closed(key.0))
+    and after.readings.all_changes(before.readings, (key, _, _) => not before.is_closed(key.0))
 }
+
+fn State.is_closed(self, id: Str) -> Bool { @events.get(id)?.stage is some(:closed(_)) }
 
 fn may_follow(was: Stage?, now: Stage, tx: Tx) -> Bool {
   was == now or match now {

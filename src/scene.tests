@@ -3,10 +3,12 @@ import calls { Seen }
 import server/scenarios { TestClient }
 import ../share/density { Density }
 import ../share/event { EventDetails, Stage }
-import ../share/zone { ZoneDetails }
+import ../share/field_log { FieldLog }
+import ../share/zone { Zone, ZoneDetails }
 import ./account { signed_in }
 import ./events
 import ./readings
+import ./sample
 import ./zones
 
 pub const rally = EventDetails {
@@ -34,4 +36,18 @@ pub fn Scene.set_up_by(editor: TestClient) -> Scene {
 
 pub fn Scene.record(self, zone_id: Str, density: Density) {
   _ = @editor.send(Server.readings.record(@id, zone_id, density))
+}
+
+// The practice event, which shows 8,500–25,200 against a claim of 20,000.
+pub data Practice { editor: TestClient, id: Text }
+
+pub fn Practice.new() -> Practice {
+  editor = signed_in("editor")
+  Practice { id: editor.send(Server.sample.load()), editor }
+}
+
+pub fn Practice.log(self) -> FieldLog { @editor.send(Server.events.one(@id)) }
+
+pub fn Practice.zone(self, name: Str) -> Zone {
+  copy (@log().zones.first_where(it => it.details.name == name) else panic("no such zone"))
 }

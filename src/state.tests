@@ -22,16 +22,20 @@ const withdrawn = Reading { ..anns, withdrawn_at: Moment.epoch() }
 
 const five_past = Moment.epoch() + 5m
 
-// The rally is open, with two readings by Ann, and the vigil is closed.
+// The rally is open, with two readings by Ann, and the vigil is closed, with one.
 fn sample_state() -> State {
   var sample = State {}
   sample.names.insert("bo", "Bo")
   sample.events.insert("rally", Event { details: rally, stage: :open })
   sample.events.insert("vigil", Event { details: rally, stage: :closed(Moment.epoch()) })
-  for event_id in ["rally", "vigil"] { sample.zones.insert((event_id, "lawn"), a_zone) }
-  sample.zones.insert(("rally", "unread"), pond)
+  for event_id in ["rally", "vigil"] {
+    sample.zones.insert((event_id, "lawn"), a_zone)
+    sample.zones.insert((event_id, "unread"), pond)
+  }
+
   sample.readings.insert(("rally", "1"), anns)
   sample.readings.insert(("rally", "2"), withdrawn)
+  sample.readings.insert(("vigil", "1"), anns)
   sample
 }
 
@@ -78,8 +82,12 @@ test "a closed log's claim and zones don't change, though it can be reopened" {
   stage = each(Stage.open, Stage.closed(Moment.epoch()))
   expect not is_allowed("edna", db => db.events.put("vigil", Event { details: larger, stage }))
   expect not is_allowed("edna", db => db.zones.put(("vigil", "new"), gate))
-  expect not is_allowed("edna", db => db.zones.remove(("vigil", "lawn")))
+  expect not is_allowed("edna", db => db.zones.remove(("vigil", "unread")))
   expect is_allowed("edna", db => db.events.put("vigil", Event { details: rally, stage: :open }))
+}
+
+test "a closed log takes no withdrawal" {
+  expect not is_allowed("ann", db => db.readings.put(("vigil", "1"), withdrawn))
 }
 
 fn may_set_stage(id: Str, stage: Stage) -> Bool {

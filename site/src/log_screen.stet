@@ -25,6 +25,9 @@ view LogScreen(id: Text) at "/events/{id}/log" in EventLayout {
   ]
   live table = data_table.table(@rows, row => row.id, @columns)
 
+  if @log.is_closed() {
+    <p class="muted">"This log is closed. Withdrawing a reading needs an editor to reopen it."</p>
+  }
   <DataTable table={@table} label="Readings" empty="Nobody has recorded a reading yet.">
     view cell(row, field) {
       match field {

@@ -1,0 +1,94 @@
+// A closed log takes no withdrawal.
+import calls { Seen }
+import tasks
+import test_tabs { css, wait }
+import server/scenarios
+import ./events
+import ./main { play }
+import ./people { invited }
+import ./range { bar_on }
+import ./readings
+import ./scene { Practice, Scene }
+
+with scenarios, test_tabs
+
+const refusal = "This log is closed. Ask an editor to reopen it."
+
+test "a checker can't change a closed verdict until an editor reopens the log" {
+  set_time_limit(2m)
+  play(() => {
+    (ann, bo, practice) = (invited("ann").0, invited("bo").0, Practice())
+    Practice { editor, id } = practice
+    lawn = practice.zone("South Lawn").id
+    _ = bo.send(Server.readings.record(id, lawn, :loose))
+    anns = ann.send(Server.readings.record(id, lawn, :dense))
+    tab = ann.open_tab("/events/{id}")
+    wait(2m)
+    editor.send(Server.events.close(id))
+    closed = practice.log()
+    expect ann.send(Server.readings.withdraw(id, anns)) fails e and e.message == refusal
+    wait(3m)
+    expect practice.log() == closed and tab.count(css(".entries button")) == 0
+    expect bar_on(tab) == "12,100–21,600 Plausible. The claim lies inside the range."
+
+    editor.send(Server.events.open(id, Seen.of(closed.stage)))
+    wait(3s)
+    tab.click("Withdraw your Dense reading of South Lawn")
+    tab.click("Withdraw it")
+    expect tab.texts(css("del")) == ["South Lawn: Dense"]
+    expect bar_on(tab) == "10,300–19,800 Implausible. The claim is 200 above the range."
+  })
+}
+
+test "a closed log's screen says how to withdraw, and keeps what was withdrawn before" {
+  set_time_limit(2m)
+  play(() => {
+    scene = Scene()
+    Scene { editor, id, lawn, .. } = scene
+    editor.send(Server.readings.withdraw(id, editor.send(Server.readings.record(id, lawn, :dense))))
+    scene.record(scene.gate, :loose)
+    editor.send(Server.events.close(id))
+    tab = editor.open_tab("/events/{id}/log")
+    advice = "This log is closed. Withdrawing a reading needs an editor to reopen it."
+    expect tab.is_visible(advice) and tab.count(css("tbody button")) == 0
+    expect tab.texts(css("tbody .badge")) == ["Counting", "Withdrawn"]
+
+    editor.send(Server.events.open(id, Seen.of(editor.send(Server.events.one(id)).stage)))
+    wait(3s)
+    expect not tab.is_visible(advice) and tab.count(css("tbody button")) == 1
+    expect tab.texts(css("tbody .badge")) == ["Counting", "Withdrawn"]
+  })
+}
+
+test "a checker whose withdrawal is overtaken by the log's closing is told so" {
+  play(() => {
+    (scene, ann) = (Scene(), invited("ann").0)
+    _ = ann.send(Server.readings.record(scene.id, scene.lawn, :dense))
+    tab = ann.open_tab("/events/{scene.id}")
+    tab.set_network(:late_request(1s))
+    tab.click("Withdraw your Dense reading of Lawn")
+    tab.click("Withdraw it")
+    scene.editor.send(Server.events.close(scene.id))
+    wait(5s)
+    expect tab.has_text(css("body"), refusal) and tab.count(css("del")) == 0
+  })
+}
+
+test "a withdrawal that races the closing is either in the closing figures or refused" {
+  play(() => {
+    (scene, ann) = (Scene(), invited("ann").0)
+    Scene { editor, id, lawn, .. } = scene
+    taken = ann.send(Server.readings.record(id, lawn, :dense))
+    simulate(only: [], () => {
+      replies = tasks.map_index(2, i => {
+        if i == 0 { return ann.post_call(Server.readings.withdraw(id, taken)) }
+        _ = editor.post_call(Server.events.close(id))
+        editor.post_call(Server.events.one(id))
+      })
+
+      expect replies[1].body == editor.post_call(Server.events.one(id)).body
+      stands = editor.send(Server.events.one(id)).readings[0].withdrawn_at is none
+      expect stands == replies[0].contains(refusal)
+    })
+  })
+}
