@@ -8,6 +8,7 @@ import ./main { play }
 import ./people { invited }
 import ./range { bar_on }
 import ./readings
+import ./recording { tap_pattern }
 import ./scene { Practice, Scene }
 
 with scenarios, test_tabs
@@ -57,6 +58,34 @@ test "a closed log's screen says how to withdraw, and keeps what was withdrawn b
     wait(3s)
     expect not tab.is_visible(advice) and tab.count(css("tbody button")) == 1
     expect tab.texts(css("tbody .badge")) == ["Counting", "Withdrawn"]
+  })
+}
+
+test "a new reading's toast loses its button when the log is closed, on any screen" {
+  play(() => {
+    Scene { editor, id, lawn, .. } = Scene()
+    tab = invited("ann").0.open_tab("/events/{id}/zones/{lawn}")
+    tap_pattern(tab, "Dense")
+    tab.click(each("Field", "Events", "Account"))
+    expect tab.is_visible("Withdraw")
+    editor.send(Server.events.close(id))
+    wait(2s)
+    expect tab.is_visible("Lawn recorded as Dense.") and not tab.is_visible("Withdraw")
+  })
+}
+
+test "a checker who presses a toast's button on a screen that's behind is told why not" {
+  play(() => {
+    Scene { editor, id, lawn, .. } = Scene()
+    tab = invited("ann").0.open_tab("/events/{id}/zones/{lawn}")
+    tap_pattern(tab, "Dense")
+    tab.set_network(:offline)
+    editor.send(Server.events.close(id))
+    wait(1s)
+    tab.click("Withdraw")
+    tab.set_network(:ok)
+    wait(5s)
+    expect tab.has_text(css("body"), refusal) and tab.count(css("del")) == 0
   })
 }
 

@@ -5,6 +5,7 @@ import widgets/dialog
 import widgets/toasts
 import ../../src/account
 import ./sign_in { SignInAgain }
+import ./undo_offers { UndoOffers }
 
 // Goes around every screen. It's always light, since a dark screen can't be read in the sun.
 pub view Layout(children: view()) {
@@ -17,6 +18,7 @@ pub view Layout(children: view()) {
       children()
       <dialog.ConfirmDialog/>
       <toasts.ToastList/>
+      <UndoOffers/>
     </div>
   </div>
 

@@ -2,7 +2,6 @@
 // the claim, since either could sway them.
 import icons { Icon }
 import router
-import widgets/toasts
 import ../../share/density { Density }
 import ../../share/zone { Remark, Zone }
 import ../../src/events
@@ -10,6 +9,7 @@ import ../../src/readings
 import ./clock { server_clock }
 import ./dot_pattern { DotPattern }
 import ./layout { Field, Shell }
+import ./undo_offers { offer_undo }
 
 view RecordScreen(id: Text, zone_id: Text) at "/events/{id}/zones/{zone_id}" in Shell {
   live log = await Server.events.one(id)
@@ -65,12 +65,4 @@ view Patterns(event_id: Text, zone: Zone, now: Moment) {
     "Tap the closest match for the whole zone. Each dot is a person, in a patch of 3 by 3 meters."
   </p>
   <Field label="A note, before you tap (optional)" value={edit @note} maxlength="200"/>
-}
-
-action offer_undo(event_id: Text, id: Text, news: Text) {
-  overlap if running
-
-  if await toasts.show_with_button(news, "Withdraw") {
-    await Server.readings.withdraw(event_id, id)
-  }
 }
