@@ -10,3 +10,7 @@ pub data EventDetails { title: Name, place: Name, claimant: Name, claimed: Atten
 
 // Readings are taken while a log is open. Closing it stops its clock, which keeps its finding.
 pub type Stage = setting_up | open | closed(at: Moment)
+
+// `revision` goes up whenever a zone is added, removed or resized in the open log. The zones may no
+// longer cover the place, so that pauses the verdict until an editor confirms that they do.
+pub data Zoning { revision: Int = 0, is_paused: Bool = false }

@@ -1,6 +1,6 @@
 // All that the team can see of one event.
 import ./estimate
-import ./event { EventDetails, Stage }
+import ./event { EventDetails, Stage, Zoning }
 import ./headcount { Headcount, Verdict }
 import ./reading { Reading, latest }
 import ./trip { Trip }
@@ -10,13 +10,14 @@ pub data FieldLog {
   id: Text,
   details: EventDetails,
   stage: Stage,
+  zoning: Zoning,
   zones: List<Zone>,
   readings: List<Reading>,
   trips: List<Trip>,
 }
 
 // `capacity` is how many the zones hold when packed. `verdict` is none until they cover the place.
-pub data Finding { range: Headcount, capacity: Int, claimed: Int, verdict: Verdict? }
+pub data Finding { range: Headcount, capacity: Int, claimed: Int, verdict: Verdict?, is_paused: Bool }
 
 pub fn FieldLog.is_closed(self) -> Bool { @stage is :closed(_) }
 pub fn FieldLog.area(self) -> Int { @zones.sum(it => it.details.area) }
@@ -33,7 +34,7 @@ pub fn FieldLog.time(self, now: Moment) -> Moment {
 
 pub fn FieldLog.finding(self, at: Moment) -> Finding {
   claim result.range == estimate.total(@zones, @readings, at) and result.claimed == @details.claimed
-  claim (result.verdict is none) == (@stage is :setting_up or @zones.is_empty())
+  claim (result.verdict is none) == (@stage is :setting_up or @zones.is_empty() or @zoning.is_paused)
   claim if result.verdict is some(verdict) {
     (verdict is :plausible) == (result.range.low <= @details.claimed <= result.range.high)
       and (verdict is :too_high) == (@details.claimed > result.range.high)
@@ -42,10 +43,12 @@ pub fn FieldLog.finding(self, at: Moment) -> Finding {
   claim result.capacity == @zones.sum(zone => 5 * zone.details.area)
 
   range = estimate.total(@zones, @readings, at)
-  is_ready = @stage is not :setting_up and not @zones.is_empty()
+  is_paused = @zoning.is_paused
+  is_ready = @stage is not :setting_up and not @zones.is_empty() and not is_paused
   claimed = @details.claimed
   capacity = estimate.total(@zones, [], at).high
-  Finding { range, capacity, claimed, verdict: if is_ready { range.judge(claimed) } else { none } }
+  verdict: Verdict? = if is_ready { range.judge(claimed) } else { none }
+  Finding { range, capacity, claimed, verdict, is_paused }
 }
 
 // What the bar shows.
@@ -66,7 +69,7 @@ pub fn FieldLog.summary(self) -> FieldLog {
   }
 
   readings = @zones.filter_map(zone => latest(@readings, zone.id))
-  FieldLog { id: @id, details: @details, stage: @stage, zones: @zones, readings, trips: [] }
+  FieldLog { id: @id, details: @details, stage: @stage, zoning: @zoning, zones: @zones, readings, trips: [] }
 }
 
 // The list of events never disagrees with an event's own screen, however much later it's read.

@@ -23,7 +23,22 @@ pub fn State.put_zone(edit self, editor: Editor, event_id: Str, id: Str, saved: 
     fail calls.invalid("That would cover part of {other.details.name}.")
   }
 
+  if @zones.get((event_id, id))?.details.area != saved.details.area { @pause(editor, event_id) }
   @zones.put((event_id, id), saved)
+}
+
+// A log that's being set up has no verdict to pause.
+fn State.pause(edit self, editor: Editor, id: Str) {
+  saved = @event(editor.teammate, id)
+  if saved.stage is not :open { return }
+  zoning = Zoning { revision: saved.zoning.revision + 1, is_paused: true }
+  @events.put(id, Event { ..saved, zoning })
+}
+
+pub fn State.end_pause(edit self, editor: Editor, id: Str) {
+  var saved = @event_to_set_up(editor, id)
+  saved.zoning.is_paused = false
+  @events.put(id, saved)
 }
 
 // Names that read the same have the same key, whatever their case, spacing or invisible marks.
@@ -72,6 +87,7 @@ pub fn State.remove_zone(edit self, editor: Editor, event_id: Str, id: Str) {
     fail calls.invalid("This zone has readings in the log, so it has to stay.")
   }
 
+  @pause(editor, event_id)
   @zones.remove((event_id, id))
 }
 

@@ -45,7 +45,10 @@ fn field_log_of(db: State, viewer: Teammate, id: Str) -> FieldLog {
   spec zones = db.zones_of(viewer, id)
   spec readings = db.readings_of(viewer, id)
   claim if succeeds {
-    db.saved_event(id) is some(row) and result.details == row.details and result.stage == row.stage
+    db.saved_event(id) is some(row)
+      and result.details == row.details
+      and result.stage == row.stage
+      and result.zoning == row.zoning
   }
 
   claim if succeeds {
@@ -68,6 +71,7 @@ fn field_log_of(db: State, viewer: Teammate, id: Str) -> FieldLog {
     id,
     details: saved.details,
     stage: saved.stage,
+    zoning: saved.zoning,
     zones: db.zones_of(viewer, id)
       .map(((zone_id, row)) => Zone { id: zone_id, details: row.details, plot: row.plot }),
     readings: db.readings_of(viewer, id)
@@ -96,7 +100,13 @@ spec fn is_offered(saved: state.Reading, viewer: Teammate, stage: Stage) -> Bool
   saved.checker_id == viewer.id and saved.withdrawn_at is none and stage is not :closed(_)
 }
 
-fn shown_reading(db: State, viewer: Teammate, stage: Stage, id: Str, saved: state.Reading) -> Reading {
+fn shown_reading(
+  db: State,
+  viewer: Teammate,
+  stage: Stage,
+  id: Str,
+  saved: state.Reading,
+) -> Reading {
   Reading {
     id,
     zone_id: saved.zone_id,
@@ -139,9 +149,26 @@ export mutation open(user: User, edit db: State, id: Text, seen: Seen<Stage>) {
   db.set_stage(editor, id, :open)
 }
 
+// An editor says that the zones cover the place. `seen` is their revision on her screen.
+export mutation confirm_zones(user: User, edit db: State, id: Text, seen: Seen<Int>) {
+  editor = Editor(user)
+  revision = db.event(editor.teammate, id).zoning.revision
+  seen.check_unchanged(revision, "The zones have changed. Check them, and confirm again.")
+  if db.zones_of(editor.teammate, id).is_empty() {
+    fail calls.invalid("Add the zones before you confirm them.")
+  }
+
+  db.end_pause(editor, id)
+}
+
 // Closing it a second time mustn't move the time of its finding.
 export mutation close(user: User, edit db: State, edit tx: Tx, id: Text) {
   editor = Editor(user)
-  if db.event(editor.teammate, id).stage is not :open { fail calls.invalid("This log isn't open.") }
+  saved = db.event(editor.teammate, id)
+  if saved.stage is not :open { fail calls.invalid("This log isn't open.") }
+  if saved.zoning.is_paused and not db.zones_of(editor.teammate, id).is_empty() {
+    fail calls.invalid("Confirm the zones first, and then close the log.")
+  }
+
   db.set_stage(editor, id, :closed(tx.now))
 }

@@ -53,9 +53,13 @@ test "a log that was closed with no zones left can be reopened, and given some" 
       editor.send(Server.zones.remove(id, zone.id, Seen.of(zone.details)))
     }
 
+    revision = editor.send(Server.events.one(id)).zoning.revision
+    expect editor.send(Server.events.confirm_zones(id, Seen.of(revision))) fails e
+      and e.message == "Add the zones before you confirm them."
     editor.send(Server.events.close(id))
 
     editor.send(Server.events.open(id, Seen.of(editor.send(Server.events.one(id)).stage)))
+    expect editor.send(Server.events.one(id)).zoning.is_paused
     _ = editor.send(Server.zones.add(id, removed[0].details))
     expect editor.send(Server.events.one(id)).area() == 300
   })

@@ -22,6 +22,7 @@ pub type Route =
   | events_add
   | events_update
   | events_open
+  | events_confirm_zones
   | events_close
   | zones_add
   | zones_update
@@ -41,6 +42,7 @@ pub data Arguments {
   event: EventDetails,
   event_edit: Edit<EventDetails>,
   seen_stage: Seen<Stage>,
+  seen_revision: Seen<Int>,
   zone: ZoneDetails,
   zone_edit: Edit<ZoneDetails>,
   seen_zone: Seen<ZoneDetails>,
@@ -59,6 +61,7 @@ fn call(route: Route, user: User, edit db: State, edit tx: Tx, sent: Arguments) 
     :events_add => _ = events.add(user, edit db, edit tx, sent.event)
     :events_update => _ = events.update(user, edit db, event_id, sent.event_edit)
     :events_open => events.open(user, edit db, event_id, sent.seen_stage)
+    :events_confirm_zones => events.confirm_zones(user, edit db, event_id, sent.seen_revision)
     :events_close => events.close(user, edit db, edit tx, event_id)
     :zones_add => _ = zones.add(user, edit db, edit tx, event_id, sent.zone)
     :zones_update => _ = zones.update(user, edit db, event_id, id, sent.zone_edit)

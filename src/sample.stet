@@ -52,5 +52,6 @@ export mutation load(user: User, edit db: State, edit tx: Tx) -> Text {
     db.add_reading(editor.teammate, event_id, tx.new_id(), reading)
   }
 
+  db.end_pause(editor, event_id)
   event_id
 }

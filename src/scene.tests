@@ -1,10 +1,10 @@
 // The event that most scenes start from.
-import calls { Seen }
+import calls { Edit, Seen }
 import server/scenarios { TestClient }
 import ../share/density { Density }
-import ../share/event { EventDetails, Stage }
+import ../share/event { EventDetails, Name, Stage }
 import ../share/field_log { FieldLog }
-import ../share/zone { Zone, ZoneDetails }
+import ../share/zone { Area, Zone, ZoneDetails }
 import ./account { signed_in }
 import ./events
 import ./readings
@@ -50,4 +50,24 @@ pub fn Practice.log(self) -> FieldLog { @editor.send(Server.events.one(@id)) }
 
 pub fn Practice.zone(self, name: Str) -> Zone {
   copy (@log().zones.first_where(it => it.details.name == name) else panic("no such zone"))
+}
+
+pub fn Practice.add_zone(self, name: Name, area: Area) {
+  _ = @editor.send(Server.zones.add(@id, ZoneDetails { name, area }))
+}
+
+pub fn Practice.edit_zone(self, old_name: Str, name: Name, area: Area) {
+  Zone { id, details, .. } = @zone(old_name)
+  change = Edit.of(details, ZoneDetails { ..details, name, area })
+  _ = @editor.send(Server.zones.update(@id, id, change))
+}
+
+pub fn Practice.remove_zone(self, name: Str) {
+  Zone { id, details, .. } = @zone(name)
+  @editor.send(Server.zones.remove(@id, id, Seen.of(details)))
+}
+
+// Confirms the zones from a screen that shows this log.
+pub fn Practice.confirm(self, shown: FieldLog) {
+  @editor.send(Server.events.confirm_zones(@id, Seen.of(shown.zoning.revision)))
 }

@@ -11,7 +11,7 @@ import server/members
 import server/saved_state { Tx }
 import server/store
 import ../share/density { Density }
-import ../share/event { EventDetails, Stage }
+import ../share/event { EventDetails, Stage, Zoning }
 import ../share/plot { Plot }
 import ../share/zone { Remark, ZoneDetails }
 import ./roles { Role }
@@ -19,7 +19,7 @@ import ./roles { Role }
 pub type UserName = Text
   where not it.is_blank() and it.char_count() <= 100, "Enter a name of up to 100 characters."
 
-pub data Event { details: EventDetails, stage: Stage = :setting_up }
+pub data Event { details: EventDetails, stage: Stage = :setting_up, zoning: Zoning = Zoning {} }
 pub data Zone { details: ZoneDetails, plot: Plot? = none }
 
 pub data Reading {

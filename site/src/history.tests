@@ -1,9 +1,17 @@
 import ../../share/estimate { minute, seen, square, withdrawn }
-import ../../share/event { EventDetails }
+import ../../share/event { EventDetails, Zoning }
 
 fn log_with(readings: [Reading]) -> FieldLog {
   details = EventDetails { title: "Rally", place: "Square", claimant: "Union", claimed: 5_000 }
-  FieldLog { id: "rally", details, stage: :open, zones: square, readings, trips: [] }
+  FieldLog {
+    id: "rally",
+    details,
+    stage: :open,
+    zoning: Zoning {},
+    zones: square,
+    readings,
+    trips: [],
+  }
 }
 
 test "each minute counts the readings that had been taken by then, and still stand" {

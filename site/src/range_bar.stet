@@ -48,6 +48,7 @@ fn headline(finding: Finding) -> Text {
 fn reason(finding: Finding) -> Text {
   Finding { range, claimed, .. } = finding
   match finding.verdict {
+    none if finding.is_paused => "The editor is changing the zones."
     none => "The editor is still setting up the zones."
     some(:plausible) if range.width() == finding.capacity => "But no zone has a recent reading."
     some(:plausible) => "The claim lies inside the range."
