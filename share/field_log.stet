@@ -22,6 +22,11 @@ pub data Finding { range: Headcount, capacity: Int, claimed: Int, verdict: Verdi
 pub fn FieldLog.is_closed(self) -> Bool { @stage is :closed(_) }
 pub fn FieldLog.area(self) -> Int { @zones.sum(it => it.details.area) }
 
+// As in "3 zones, 2,000 m² in all".
+pub fn FieldLog.zones_text(self) -> Text {
+  "{@zones.size.with_noun("zone", "zones")}, {@area().with_commas()} m² in all"
+}
+
 // The time by the log's own clock, which stops while it's closed.
 pub fn FieldLog.time(self, now: Moment) -> Moment {
   claim match @stage {

@@ -11,7 +11,7 @@ with scenarios, test_tabs
 
 pub fn tap_pattern(tab: BrowserTab, label: Str) { tab.click(css(".patterns strong", text: label)) }
 
-fn check_zone(tab: BrowserTab, name: Str, label: Str) {
+pub fn check_zone(tab: BrowserTab, name: Str, label: Str) {
   tab.click(css(".zones strong", text: name))
   tap_pattern(tab, label)
 }

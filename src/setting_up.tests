@@ -61,6 +61,7 @@ test "an editor corrects an area and the claim, and then closes and reopens the 
     expect tab.is_visible("3 zones, 2,150 m² in all")
       and tab.is_visible("12,000 people, according to Union.")
 
+    tab.click("The zones cover the place")
     tab.click("Close the log")
     tab.click("Close it")
     expect tab.has_text(css(".badge"), "Closed Mar 1, 2027")

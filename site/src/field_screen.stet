@@ -1,7 +1,9 @@
 // The screen that the team keeps open in the field.
+import ../../src/account
 import ../../src/events
 import ./check_next { CheckNext }
 import ./clock { server_clock }
+import ./confirm_zones { ConfirmZones }
 import ./event_layout { EventLayout }
 import ./log_entries { LogEntries }
 import ./log_rows { rows_of }
@@ -13,12 +15,14 @@ const entries_shown = 6
 
 view FieldScreen(id: Text) at "/events/{id}" in EventLayout {
   live log = await Server.events.one(id)
+  live is_editor = await Server.account.is_editor()
   live reported = await Server.events.time()
   live clock = server_clock(@reported)
   live now = @log.time(@clock.now)
   live rows = rows_of(@log, @now)
 
   <RangeBar finding={@log.current_finding(@clock.now)}/>
+  if @is_editor { <ConfirmZones log={@log}/> }
   if @log.stage is :open { <CheckNext log={@log} now={@now}/> }
   <section class="stack">
     <h2>

@@ -7,6 +7,7 @@ import ../../share/zone { Zone }
 import ../../src/account
 import ../../src/events
 import ../../src/zones
+import ./confirm_zones { ConfirmZones }
 import ./event_forms { EditEventDialog }
 import ./event_layout { EventLayout }
 import ./sketch { SketchEditor }
@@ -17,6 +18,7 @@ view SetUpScreen(id: Text) at "/events/{id}/set-up" in EventLayout {
   live is_editor = await Server.account.is_editor()
 
   if @is_editor {
+    <ConfirmZones log={@log}/>
     <div class="columns"><ClaimCard log={@log}/><StageCard log={@log}/></div>
     <div class="columns">
       <ZoneList log={@log}/>
@@ -98,7 +100,7 @@ view ZoneList(log: FieldLog) {
   <section class="stack">
     <hgroup>
       <h2>"Zones"</h2>
-      <p>"{log.zones.size.with_noun("zone", "zones")}, {log.area().with_commas()} m² in all"</p>
+      <p>{log.zones_text()}</p>
     </hgroup>
     <ul class="list" tabindex="-1">
       for zone in log.zones { <ZoneRow log={log} zone={zone}/> }

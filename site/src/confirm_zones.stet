@@ -1,0 +1,18 @@
+// How an editor ends the pause that follows a change to the zones.
+import calls { Seen }
+import ../../share/field_log { FieldLog }
+import ../../src/events
+
+pub view ConfirmZones(log: FieldLog) {
+  // Unlike `calls.deciding_on`, this lets her confirm a colleague's change as soon as it's shown.
+  live seen = Seen.of(log.zoning.revision)
+
+  if log.zoning.is_paused and not log.is_closed() {
+    <div class="card row">
+      <p>"The verdict is paused until you confirm {log.zones_text()}."</p>
+      <button class="primary end" on.click={await Server.events.confirm_zones(log.id, @seen)}>
+        "The zones cover the place"
+      </button>
+    </div>
+  }
+}

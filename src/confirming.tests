@@ -1,0 +1,84 @@
+// What the screens show during a pause, and the button that ends it.
+import test_tabs { css, wait }
+import server/scenarios { kill, start }
+import ./main { play }
+import ./people { invited }
+import ./range { bar_on }
+import ./recording { check_zone }
+import ./scene { Practice }
+
+with scenarios, test_tabs
+
+const button = "The zones cover the place"
+const paused = "No verdict yet. The editor is changing the zones."
+
+test "an editor splits a zone while a checker works on, and then confirms from either screen" {
+  set_time_limit(2m)
+  play(() => {
+    practice = Practice()
+    Practice { editor, id } = practice
+    (desk, phone) = (editor.open_tab("/events/{id}"), invited("ann").0.open_tab("/events/{id}"))
+    desk.click(each("Field", "Set up"))
+    expect not desk.is_visible(button)
+    practice.remove_zone("South Lawn")
+    practice.add_zone("Lawn East", 600)
+    wait(3s)
+    expect phone.is_visible("Check next: Tram Stop") and not phone.is_visible(button)
+    check_zone(phone, "Lawn East", "Packed")
+    wait(1s)
+    phone.click("Withdraw")
+    expect bar_on(phone) == "8,500–19,200 {paused}"
+    check_zone(phone, "Lawn East", "Dense")
+    expect bar_on(phone) == "9,700–18,000 {paused}"
+    practice.add_zone("Lawn West", 1_200)
+    wait(3s)
+    expect bar_on(phone) == "9,700–24,000 {paused}" and phone.is_visible("Check next: Lawn West")
+
+    desk.click(button)
+    wait(3s)
+    expect bar_on(phone) == "9,700–24,000 Plausible. The claim lies inside the range."
+    expect not desk.is_visible(button)
+  })
+}
+
+test "no screen gives a paused log a verdict, before or after a restart" {
+  set_time_limit(3m)
+  play(() => {
+    practice = Practice()
+    tab = practice.editor.open_tab("/events/{practice.id}/set-up")
+    tab.click("Remove South Lawn")
+    tab.click("Remove")
+    tab.click("Close the log")
+    tab.click("Close it")
+    expect tab.has_text(css("body"), "Confirm the zones first, and then close the log.")
+    wait(3m)
+    if each(false, true) {
+      kill()
+      start([])
+    }
+
+    for address in [Text("/"), "/events/{practice.id}"] {
+      tab.visit(address)
+      expect bar_on(tab) == "8,500–16,200 {paused}" and tab.count(css(".implausible")) == 0
+    }
+  })
+}
+
+test "an editor can't confirm the zones until her screen shows a colleague's change" {
+  play(() => {
+    practice = Practice()
+    practice.remove_zone("Tram Stop")
+    tab = invited("eve", :editor).0.open_tab("/events/{practice.id}")
+    tab.set_network(each(:offline, :late_request(1s)))
+    tab.click(button)
+    practice.remove_zone("South Lawn")
+    tab.set_network(:ok)
+    wait(5s)
+    expect tab.has_text(css("body"), "The zones have changed. Check them, and confirm again.")
+    expect bar_on(tab) == "8,500–12,700 {paused}"
+    expect tab.has_text(css(".card"), "5 zones, 4,200 m² in all")
+
+    tab.click(button)
+    expect bar_on(tab) == "8,500–12,700 Implausible. The claim is 7,300 above the range."
+  })
+}
