@@ -48,12 +48,15 @@ pub fn FieldLog.finding(self, at: Moment) -> Finding {
   claim result.capacity == @zones.sum(zone => 5 * zone.details.area)
 
   range = estimate.total(@zones, @readings, at)
-  is_paused = @zoning.is_paused
-  is_ready = @stage is not :setting_up and not @zones.is_empty() and not is_paused
   claimed = @details.claimed
   capacity = estimate.total(@zones, [], at).high
-  verdict: Verdict? = if is_ready { range.judge(claimed) } else { none }
-  Finding { range, capacity, claimed, verdict, is_paused }
+  Finding { range, capacity, claimed, verdict: @verdict_on(range), is_paused: @zoning.is_paused }
+}
+
+// What a range says of the claim, if the zones are known to cover the place.
+pub fn FieldLog.verdict_on(self, range: Headcount) -> Verdict? {
+  if @stage is :setting_up or @zones.is_empty() or @zoning.is_paused { return none }
+  range.judge(@details.claimed)
 }
 
 // What the bar shows.

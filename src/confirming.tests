@@ -61,6 +61,20 @@ test "no screen gives a paused log a verdict, before or after a restart" {
       tab.visit(address)
       expect bar_on(tab) == "8,500–16,200 {paused}" and tab.count(css(".implausible")) == 0
     }
+
+    // The chart has a column for each of 9:01 to 9:03, and one for now.
+    tab.click("Report")
+    for position in ["3", "0"] {
+      tab.type("Time of the finding", position)
+      expect tab.texts(css(".statement")) == [paused] and not tab.is_visible("Copy the finding")
+      expect tab.count(css("rect.unjudged")) == 4 and tab.count(css(".implausible")) == 0
+      expect not tab.screen().contains("lausible") and not tab.screen().contains("It's red")
+    }
+
+    practice.confirm(practice.log())
+    wait(3s)
+    expect tab.count(css("rect.unjudged")) == 0 and tab.count(css("rect.implausible")) == 4
+    expect tab.is_visible("Copy the finding") and tab.screen().contains("It's red")
   })
 }
 

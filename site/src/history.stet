@@ -1,10 +1,10 @@
 // The range as it stood at earlier times, worked out again from the readings that still stand.
 import ../../share/estimate
 import ../../share/field_log { FieldLog }
-import ../../share/headcount { Headcount }
+import ../../share/headcount { Headcount, Verdict }
 import ../../share/reading { Reading, recent_minutes }
 
-pub data Point { at: Moment, range: Headcount }
+pub data Point { at: Moment, range: Headcount, verdict: Verdict? }
 
 const most_steps = 180
 
@@ -31,6 +31,11 @@ pub fn points(log: FieldLog, now: Moment) -> List<Point> {
     point.at <= now
       and point.range
         == estimate.total(log.zones, readings_until(log.readings, point.at, now), point.at)
+  }
+
+  // A paused log has no verdict for any time.
+  claim if log.zoning.is_paused {
+    every point in result { point.verdict is none }
   }
 
   // The report doesn't contradict the bar.
@@ -87,5 +92,6 @@ fn minutes_with_evidence(standing: [Reading], end: Moment) -> List<Moment> {
 }
 
 fn point_at(log: FieldLog, at: Moment, now: Moment) -> Point {
-  Point { at, range: estimate.total(log.zones, readings_until(log.readings, at, now), at) }
+  range = estimate.total(log.zones, readings_until(log.readings, at, now), at)
+  Point { at, range, verdict: log.verdict_on(range) }
 }

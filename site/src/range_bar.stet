@@ -37,7 +37,7 @@ pub view RangeBar(finding: Finding) {
   </div>
 }
 
-fn headline(finding: Finding) -> Text {
+pub fn headline(finding: Finding) -> Text {
   match finding.verdict {
     none => "No verdict yet."
     some(:plausible) => "Plausible."
@@ -45,7 +45,7 @@ fn headline(finding: Finding) -> Text {
   }
 }
 
-fn reason(finding: Finding) -> Text {
+pub fn reason(finding: Finding) -> Text {
   Finding { range, claimed, .. } = finding
   match finding.verdict {
     none if finding.is_paused => "The editor is changing the zones."

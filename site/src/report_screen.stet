@@ -10,6 +10,7 @@ import ./clock { server_clock }
 import ./dot_pattern { DotPattern }
 import ./event_layout { EventLayout }
 import ./history
+import ./range_bar
 import ./scale { Scale }
 import ./statement { statement }
 import ./timeline { Timeline }
@@ -29,15 +30,23 @@ view ReportScreen(id: Text) at "/events/{id}/report" in EventLayout {
   if @points.get(@chosen) is some(point) {
     at = min(@picked else point.at, @now)  // The chart may no longer have a point at that time.
     then = FieldLog { ..@log, readings: history.readings_until(@log.readings, at, @now) }
-    <Statement log={then} at={at}/>
+    finding = then.finding(at)
+    if statement(then, at) is some(words) {
+      <Statement words={words}/>
+    } else {
+      <div class="statement"><p>"{range_bar.headline(finding)} {range_bar.reason(finding)}"</p></div>
+    }
     <section class="stack">
       <hgroup>
         <h2>"The range over time"</h2>
-        <p>"It's red where the claim lay outside it. Slide to report on an earlier time."</p>
+        <p>
+          if finding.verdict is not none { "It's red where the claim lay outside it. " }
+          "Slide to report on an earlier time."
+        </p>
       </hgroup>
       <Timeline
         points={@points}
-        scale={Scale(then.finding(at))}
+        scale={Scale(finding)}
         claimed={@log.details.claimed}
         chosen={@chosen}
         on.choose={@picked = if value < @points.size - 1 { @points[value].at } else { none }}
@@ -55,18 +64,16 @@ view ReportScreen(id: Text) at "/events/{id}/report" in EventLayout {
   <Method/>
 }
 
-view Statement(log: FieldLog, at: Moment) {
-  live words = statement(log, at)
-
+view Statement(words: Text) {
   action copy_words() {
     skip if running
 
-    is_copied = await Clipboard.write(@words)
+    is_copied = await Clipboard.write(words)
     toasts.show(if is_copied { "Copied." } else { "This browser wouldn't copy it." })
   }
 
   <div class="statement">
-    <p>{@words}</p>
+    <p>{words}</p>
     <button on.click={copy_words()}><Icon name={icons.clipboard}/>"Copy the finding"</button>
   </div>
 }

@@ -4,9 +4,10 @@ import ../../share/field_log { FieldLog }
 import ../../share/headcount { Verdict }
 import ../../share/reading { known_density, recent_minutes }
 
-pub fn statement(log: FieldLog, at: Moment) -> Text {
+// There's nothing to quote without a verdict.
+pub fn statement(log: FieldLog, at: Moment) -> Text? {
   finding = log.finding(at)
-  verdict = finding.verdict else return "There's no verdict yet."
+  verdict = try finding.verdict
   (low, high) = (finding.range.low.with_commas(), finding.range.high.with_commas())
   sentences: List<Text> = [
     "At {locale.moment_time(at)} on {locale.moment_date(at)}, our checkers put the crowd at {log.details.place} between {low} and {high} people.",

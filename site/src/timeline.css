@@ -5,6 +5,7 @@
 
 svg { width: 100%; height: 100%; fill: var(--evidence); shape-rendering: crispEdges }
 .implausible { fill: var(--alarm) }
+.unjudged { fill: var(--line) }
 
 .level { inset-inline: 0; border-top: 1px solid var(--border) }
 .level span { right: calc(100% + .5rem); translate: 0 -50%; color: var(--muted-foreground) }

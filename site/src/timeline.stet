@@ -17,7 +17,8 @@ pub view Timeline(points: [Point], scale: Scale, claimed: Int, chosen: Int, on.c
       <svg viewBox="0 0 {points.size} 100" preserveAspectRatio="none">
         for i, point in points key i {
           <rect
-            class.implausible={point.range.judge(claimed) is not :plausible}
+            class.implausible={point.verdict is some(:too_high | :too_low)}
+            class.unjudged={point.verdict is none}
             x={i}
             y={100.0 - scale.percent(point.range.high)}
             width="1"
