@@ -1,12 +1,13 @@
 import calls { Edit }
-import test_tabs { BrowserTab, css, wait }
+import test_tabs { BrowserTab, css, open_blank_tab, wait }
 import server/scenarios { move_clock }
 import ../share/event { EventDetails }
+import ./account { sign_in_by_form }
 import ./events
 import ./main { play }
 import ./range { range_on }
 import ./readings
-import ./scene { Scene, rally }
+import ./scene { Practice, Scene, rally }
 
 with scenarios, test_tabs
 
@@ -23,7 +24,7 @@ test "the report gives the finding, its history and its workings, for any minute
     scene.record(scene.gate, :tight)
     wait(3m + 5s)
     expect tab.texts(css(".statement p")) == [
-      "At 9:08 AM on Mar 1, 2027, our checkers put the crowd at Square between 7,000 and 9,000 people. The figure of 9,000 given by Union lies inside that range, so it can't be ruled out. Every zone had been checked in the previous 20 minutes.",
+      "At 9:08 AM (UTC) on Mar 1, 2027, our checkers put the crowd at Square between 7,000 and 9,000 people. The figure of 9,000 given by Union lies inside that range, so it can't be ruled out. Every zone had been checked in the previous 20 minutes.",
     ]
 
     // There's a column for each of 9:01 to 9:08, and one for now. The scale ends at 12,000.
@@ -37,7 +38,7 @@ test "the report gives the finding, its history and its workings, for any minute
     wait(2m)
     tab.click("Copy the finding")
     expect tab.copied()
-      == "At 9:03 AM on Mar 1, 2027, our checkers put the crowd at Square between 1,000 and 7,000 people. The figure of 9,000 given by Union lies above that whole range, so it's implausible for that time. We allowed for anything from empty to packed in 2 of 3 zones, which had no reading in the previous 20 minutes."
+      == "At 9:03 AM (UTC) on Mar 1, 2027, our checkers put the crowd at Square between 1,000 and 7,000 people. The figure of 9,000 given by Union lies above that whole range, so it's implausible for that time. We allowed for anything from empty to packed in 2 of 3 zones, which had no reading in the previous 20 minutes."
     expect tab.texts(css("tbody tr > :nth-child(2)"))[1] == "Loose (1–2 per m²), Editor at 9:00 AM"
     expect tab.texts(css("tbody tr > :nth-child(4)")) == ["0", "1,000", "0"]
     expect tab.texts(css("tbody tr > :nth-child(5)")) == ["1,500", "2,000", "3,500"]
@@ -180,5 +181,30 @@ test "the report agrees with the bar after the server's clock is put back" {
     expect range_on(tab) == "0–10,000"
     tab.click("Report")
     expect tab.has_text(css(".statement p"), "between 0 and 10,000 people")
+  })
+}
+
+// New York's clocks go forward on March 14.
+test "the finding names the device's offset from UTC at the time that it reports on" {
+  set_time_limit(3m)
+  (zone, days_later, opening) = each(
+    ("UTC", 0, "At 9:02 AM (UTC) on Mar 1, 2027,"),
+    ("Asia/Kolkata", 0, "At 2:32 PM (UTC+5:30) on Mar 1, 2027,"),
+    ("Pacific/Honolulu", 0, "At 11:02 PM (UTC-10) on Feb 28, 2027,"),
+    ("America/New_York", 0, "At 4:02 AM (UTC-5) on Mar 1, 2027,"),
+    ("America/New_York", 19, "At 4:02 AM (UTC-5) on Mar 1, 2027,"),
+  )
+  play(() => {
+    Practice { editor, id } = Practice()
+    wait(2m)
+    editor.send(Server.events.close(id))
+    wait(24h * days_later)
+    tab = open_blank_tab()
+    tab.set_time_zone(zone)
+    tab.visit("/events/{id}/report")
+    sign_in_by_form(tab, "editor", "a-password")
+    tab.click("Copy the finding")
+    expect tab.copied()?.cut_text(" our checkers").0 == opening
+    expect tab.has_text(css(".statement p"), opening)
   })
 }
