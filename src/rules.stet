@@ -37,6 +37,22 @@ pub State is saved_state.Stored {
       tx.keeps_rule("an event stays, and its clock stops only as it's closed", stages_in_order)
     proved require kept_stages
 
+    changes_pause = zones.all_changes(before.zones, (key, was, now) => {
+      was?.details.area == now?.details.area or is_paused_afresh(before, after, key.0)
+    })
+
+    kept_pauses =
+      tx.keeps_rule("adding, removing or resizing a zone pauses an open log", changes_pause)
+    proved require kept_pauses
+
+    closed_unpaused = events.all_changes(before.events, (id, _, now) => {
+      is_closing = after.is_closed(id) and not before.is_closed(id)
+      not is_closing or now?.zoning.is_paused == false or zones.count_under(id) == 0
+    })
+
+    kept_open = tx.keeps_rule("a paused log that has zones isn't closed", closed_unpaused)
+    proved require kept_open
+
     names_differ = zones.all_changes(before.zones, (key, was, now) => {
       zone = now else return true
       was?.details.name == zone.details.name or not after.is_name_taken(key, zone.details.name)
@@ -93,13 +109,21 @@ pub State is saved_state.Stored {
 
 fn leaves_closed_logs_alone(before: State, after: State) -> Bool {
   after.events.all_changes(before.events, (_, was, now) => {
-    was?.stage is not some(:closed(_)) or was?.details == now?.details
+    was?.stage is not some(:closed(_))
+      or (was?.details == now?.details and was?.zoning == now?.zoning)
   })
     and after.zones.all_changes(before.zones, (key, _, _) => not before.is_closed(key.0))
     and after.readings.all_changes(before.readings, (key, _, _) => not before.is_closed(key.0))
 }
 
 fn State.is_closed(self, id: Str) -> Bool { @events.get(id)?.stage is some(:closed(_)) }
+
+// The new revision is what stops a screen that's behind from confirming the zones.
+fn is_paused_afresh(before: State, after: State, id: Str) -> Bool {
+  was = before.events.get(id) else return true
+  now = after.events.get(id) else return false
+  was.stage is not :open or (now.zoning.is_paused and now.zoning.revision > was.zoning.revision)
+}
 
 fn may_follow(was: Stage?, now: Stage, tx: Tx) -> Bool {
   was == now or match now {

@@ -20,6 +20,8 @@ const anns = Reading {
 
 const withdrawn = Reading { ..anns, withdrawn_at: Moment.epoch() }
 
+const paused = Zoning { revision: 1, is_paused: true }
+
 const five_past = Moment.epoch() + 5m
 
 // The rally is open, with two readings by Ann, and the vigil is closed, with one.
@@ -54,6 +56,14 @@ fn is_allowed(user_id: Str, make_edit: fn(edit State), now: Moment = Moment.epoc
   tx.broken_rule is none
 }
 
+// The same for a change to the rally's zones, which comes with a pause.
+fn may_rezone(user_id: Str, make_edit: fn(edit State), zoning: Zoning = paused) -> Bool {
+  is_allowed(user_id, db => {
+    make_edit(edit db)
+    db.events.put("rally", Event { details: rally, stage: :open, zoning })
+  })
+}
+
 test "only an editor sets someone else's name" {
   expect is_allowed(each("ann", "edna"), db => db.names.put("ann", "Ann"))
   expect not is_allowed("bo", db => db.names.put("ann", "Ann"))
@@ -73,8 +83,26 @@ test "only an editor sets up an event" {
 
 test "only an editor sets up zones" {
   user = each("edna", "ann", "mal")
-  expect is_allowed(user, db => db.zones.put(("rally", "new"), gate)) == (user == "edna")
-  expect is_allowed(user, db => db.zones.remove(("rally", "unread"))) == (user == "edna")
+  expect may_rezone(user, db => db.zones.put(("rally", "new"), gate)) == (user == "edna")
+  expect may_rezone(user, db => db.zones.remove(("rally", "unread"))) == (user == "edna")
+  rubbed_out = Zone { ..pond, plot: none }
+  expect is_allowed(user, db => db.zones.put(("rally", "unread"), rubbed_out)) == (user == "edna")
+}
+
+test "adding, removing or resizing a zone pauses an open log" {
+  zoning = Zoning { revision: each(0, 1), is_paused: each(false, true) }
+  larger = Zone { details: ZoneDetails { ..a_zone.details, area: 101 } }
+  expect may_rezone("edna", db => db.zones.put(("rally", "new"), gate), zoning: zoning)
+    == (zoning == paused)
+  expect may_rezone("edna", db => db.zones.remove(("rally", "unread")), zoning: zoning)
+    == (zoning == paused)
+  expect may_rezone("edna", db => db.zones.put(("rally", "lawn"), larger), zoning: zoning)
+    == (zoning == paused)
+}
+
+test "a paused log that has zones isn't closed, and a closed one isn't paused" {
+  both = Event { details: rally, stage: :closed(Moment.epoch()), zoning: paused }
+  expect not is_allowed("edna", db => db.events.put(each("rally", "vigil"), both))
 }
 
 test "a closed log's claim and zones don't change, though it can be reopened" {
@@ -103,7 +131,7 @@ test "an event stays, and its clock stops only as it's closed" {
 }
 
 fn may_put_zone(id: Str, zone: Zone) -> Bool {
-  is_allowed("edna", db => db.zones.put(("rally", id), zone))
+  may_rezone("edna", db => db.zones.put(("rally", id), zone))
 }
 
 test "no zone takes another's name" {
@@ -129,7 +157,7 @@ table Unseen     | text: Str {
 test "two names are the same just if they read the same" (gaps: List<Gap>, mark: Unseen, n: u8) {
   gap = gaps.map(it => it.text).join(mark.text)
   name = Name.of("{gap}ga{mark.text}TE{if gaps.is_empty() { " " } else { gap }}{n % 3}") else return
-  expect is_allowed("edna", db => {
+  expect may_rezone("edna", db => {
     db.zones.put(("rally", "first"), Zone { details: ZoneDetails { name: "Gate 1", area: 5 } })
     db.zones.put(("rally", "second"), Zone { details: ZoneDetails { name, area: 5 } })
   }) == (n % 3 != 1)
@@ -169,7 +197,7 @@ test "a reading only changes when its checker withdraws it" {
 }
 
 test "a zone that has readings is never removed" {
-  expect not is_allowed("edna", db => db.zones.remove(("rally", "lawn")))
+  expect not may_rezone("edna", db => db.zones.remove(("rally", "lawn")))
 }
 
 test "a checker only says where they themselves are heading" {
