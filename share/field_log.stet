@@ -17,7 +17,13 @@ pub data FieldLog {
 }
 
 // `capacity` is how many the zones hold when packed. `verdict` is none until they cover the place.
-pub data Finding { range: Headcount, capacity: Int, claimed: Int, verdict: Verdict?, is_paused: Bool }
+pub data Finding {
+  range: Headcount,
+  capacity: Int,
+  claimed: Int,
+  verdict: Verdict?,
+  is_paused: Bool,
+}
 
 pub fn FieldLog.is_closed(self) -> Bool { @stage is :closed(_) }
 pub fn FieldLog.area(self) -> Int { @zones.sum(it => it.details.area) }
@@ -39,7 +45,8 @@ pub fn FieldLog.time(self, now: Moment) -> Moment {
 
 pub fn FieldLog.finding(self, at: Moment) -> Finding {
   claim result.range == estimate.total(@zones, @readings, at) and result.claimed == @details.claimed
-  claim (result.verdict is none) == (@stage is :setting_up or @zones.is_empty() or @zoning.is_paused)
+  claim (result.verdict is none)
+    == (@stage is :setting_up or @zones.is_empty() or @zoning.is_paused)
   claim if result.verdict is some(verdict) {
     (verdict is :plausible) == (result.range.low <= @details.claimed <= result.range.high)
       and (verdict is :too_high) == (@details.claimed > result.range.high)
@@ -77,7 +84,15 @@ pub fn FieldLog.summary(self) -> FieldLog {
   }
 
   readings = @zones.filter_map(zone => latest(@readings, zone.id))
-  FieldLog { id: @id, details: @details, stage: @stage, zoning: @zoning, zones: @zones, readings, trips: [] }
+  FieldLog {
+    id: @id,
+    details: @details,
+    stage: @stage,
+    zoning: @zoning,
+    zones: @zones,
+    readings,
+    trips: [],
+  }
 }
 
 // The list of events never disagrees with an event's own screen, however much later it's read.

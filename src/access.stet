@@ -31,8 +31,10 @@ pub fn State.event_ids(self, _: Teammate, cursor: Str, limit: Int) -> store.Page
   @events.all().reversed().page(cursor, limit, (id, _) => some(copy id))
 }
 
-// This is only for claims, so no code can read an event by it.
+// These are only for claims, so no code can read an event by them.
 pub spec fn State.saved_event(self, id: Str) -> Event? { @events.get(id) }
+pub spec fn State.saved_area(self, key: (Text, Text)) -> Area? { @zones.row(key)?.details.area }
+pub spec fn State.saved_reading(self, key: (Text, Text)) -> Reading? { @readings.get(key) }
 
 pub fn State.event(self, _: Teammate, id: Str) -> Event {
   @events.get(id) else fail calls.not_found("There's no such event.")

@@ -16,6 +16,7 @@ import ./people
 import ./privacy
 import ./routes
 import ./state { database }
+import ./verdict_claims
 
 fn main() {
   system.private_file_modes()  // so that this machine's other users can't read what it saves

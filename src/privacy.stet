@@ -1,5 +1,5 @@
-// Proves that outsiders see nothing. Nothing calls this code, and `stet prove` shows that each pub
-// function is true. An outsider's rank is written out, so a slip in roles.stet can't move the rule.
+// Proves that outsiders see nothing. Nothing calls this code, and `stet prove` shows that each
+// claim is true. An outsider's rank is written out, so a slip in roles.stet can't move the rule.
 import calls { CallError, Edit, Seen }
 import server/backend { Now, Tx, User }
 import ../share/density { Density }
@@ -52,7 +52,7 @@ pub data Arguments {
   tapped_at: Moment?,
 }
 
-fn call(route: Route, user: User, edit db: State, edit tx: Tx, sent: Arguments) {
+pub fn call(route: Route, user: User, edit db: State, edit tx: Tx, sent: Arguments) {
   Arguments { event_id, id, .. } = sent
   match route {
     :events_list => _ = events.list(user, db, sent.before)

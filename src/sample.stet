@@ -42,6 +42,10 @@ export mutation load(user: User, edit db: State, edit tx: Tx) -> Text {
   for part in Part.all {
     invariant db.has_new_zones_apart(old db)
     invariant db.has_new_readings_last(old db)
+    invariant db.saved_event(event_id)?.stage is some(:open)
+    invariant every id: Text {
+      id == event_id or db.saved_event(id) == (old db).saved_event(id)
+    }
 
     zone_id = tx.new_id()
     details = ZoneDetails { name: part.title, area: part.area, landmarks: part.landmarks }

@@ -13,7 +13,7 @@ import server/store
 import ../share/density { Density }
 import ../share/event { EventDetails, Stage, Zoning }
 import ../share/plot { Plot }
-import ../share/zone { Remark, ZoneDetails }
+import ../share/zone { Area, Remark, ZoneDetails }
 import ./roles { Role }
 
 pub type UserName = Text

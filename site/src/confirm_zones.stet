@@ -4,7 +4,7 @@ import ../../share/field_log { FieldLog }
 import ../../src/events
 
 pub view ConfirmZones(log: FieldLog) {
-  // Unlike `calls.deciding_on`, this lets her confirm a colleague's change as soon as it's shown.
+  // allow(unchecked-edit): she may confirm a colleague's change as soon as her screen shows it.
   live seen = Seen.of(log.zoning.revision)
 
   if log.zoning.is_paused and not log.is_closed() {

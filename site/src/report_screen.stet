@@ -34,7 +34,9 @@ view ReportScreen(id: Text) at "/events/{id}/report" in EventLayout {
     if statement(then, at) is some(words) {
       <Statement words={words}/>
     } else {
-      <div class="statement"><p>"{range_bar.headline(finding)} {range_bar.reason(finding)}"</p></div>
+      <div class="statement">
+        <p>"{range_bar.headline(finding)} {range_bar.reason(finding)}"</p>
+      </div>
     }
     <section class="stack">
       <hgroup>
