@@ -1,6 +1,6 @@
 #!/usr/bin/env node
 // Gives the built server a long day in a large square, with 40 zones and 2,000 readings, and checks
-// the range and the log that it then sends.
+// the range, the verdict and the log that it then sends.
 import assert from "node:assert/strict";
 import { spawn } from "node:child_process";
 import { randomUUID } from "node:crypto";
@@ -20,13 +20,17 @@ async function waitUntilReady() {
   assert.fail("The server didn't start.");
 }
 
-async function call(name, args) {
+async function call(name, args, status = 200) {
   const headers = { cookie, "content-type": "application/json", "idempotency-key": randomUUID() };
   const body = JSON.stringify(args);
   const reply = await fetch(`${site}/_calls/${name}`, { method: "POST", headers, body });
-  assert.equal(reply.status, 200, name);
+  assert.equal(reply.status, status, name);
   cookie ||= reply.headers.getSetCookie().map((line) => line.split(";")[0]).join("; ");
   return reply.json();
+}
+
+async function firstScreen() {
+  return (await fetch(site, { headers: { cookie, accept: "text/html" } })).text();
 }
 
 // Only the last of a zone's 50 readings is loose, which puts 100 to 200 people in it.
@@ -49,9 +53,15 @@ try {
 
   const { summaries } = await call("events/list", {});
   assert.deepEqual(summaries[0].readings.map((it) => it.density), Array(40).fill("loose"));
-  const firstScreen = await fetch(site, { headers: { cookie, accept: "text/html" } });
-  assert.match(await firstScreen.text(), />4,000–8,050</);
-  assert.equal((await call("events/one", { id })).readings.length, 2000);
+  assert.match(await firstScreen(), />4,000–8,050<.*>No verdict yet\.</s);
+  const { readings, zoning } = await call("events/one", { id });
+  assert.equal(readings.length, 2000);
+
+  await call("events/close", { id }, 400);
+  await call("events/confirm_zones", { id, seen: zoning.revision });
+  await call("events/close", { id });
+  await call("readings/withdraw", { event_id: id, id: readings.at(-1).id }, 400);
+  assert.match(await firstScreen(), />4,000–8,050<.*>Implausible\.</s);
 } finally {
   server.kill();
 }
