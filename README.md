@@ -1,8 +1,10 @@
 # Crowd Claim Field Log
 
-An organizer says that twenty thousand people are in the square. An editor divides it into zones of known area, and her checkers tap the dot pattern that matches each one. The whole team sees one bar, with the plausible headcount against the claim, and the zone to check next. A reading goes stale after 20 minutes, so the bar widens again, even on a phone that has lost its signal. A report gives the range over time, the workings, and a finding to quote.
+An organizer says that twenty thousand people are in the square. An editor divides it into zones of known area, and her checkers tap the dot pattern that matches each one. The whole team sees one bar, with the plausible headcount against the claim, and the zone to check next. A reading goes stale after 20 minutes, so the bar widens again, even on a phone that has lost its signal. A report gives the range over time, the workings, and a finding to quote, which names its time zone.
 
-NOTES.md has the rules, and the questions that the brief left open.
+Changing an open log's zones pauses its verdict until an editor presses **The zones cover the place**. A closed log takes no readings or withdrawals until an editor reopens it.
+
+NOTES.md has the rules, and the questions that are still open.
 
 ## Starting it
 
@@ -23,16 +25,23 @@ The proofs trust Stet's store, and its word for who is calling and what their ro
 
 **Every mutation** keeps these, in src/rules.stet. They're also checked as each change is saved. They say nothing of rows that another release saved.
 - Only an editor changes an event or its zones, or someone's name once they've joined. An event is never removed.
-- A closed log's claim and zones don't change. Its clock stops at the server's time, and stays there unless it's reopened.
+- A closed log's claim, zones and readings don't change, so it takes no withdrawal. Its clock stops at the server's time, and stays there unless it's reopened.
+- Adding, removing or resizing a zone pauses an open log. A paused log isn't closed while it has zones.
 - No zone takes the name of another in its event, or is drawn over one. Which spellings are the same name is only tested.
 - A new reading is by someone on the team, in their own name, at the server's time, and of a zone in an open log.
 - A reading is never removed. Its only change is that its own checker withdraws it, once.
 - A zone that has readings is never removed.
 - A checker can only say where they themselves are heading.
 
+**The pause,** for each route for events, zones, readings and trips, in src/verdict_claims.stet:
+- Nothing begins a pause but such a change to the zones. A new event isn't paused, and nor is a practice one.
+- Nothing ends it but an editor's confirmation, which has to name the last such change.
+- Neither changes any of the log's readings, and confirming changes no area.
+- If a log is open and her screen is up to date, she's refused only if there are no zones. Otherwise the log that each colleague is sent has a verdict.
+
 **From a call to the count,** in src/log_claims.stet, src/events.stet and src/access.stet:
-- Anyone on the team who asks for a saved event is sent its log. That has its saved claim and stage, and all of its zones and readings and no others, in the order of their ids. Each event in the list is that same log, shortened.
-- Each reading has its own checker's name and its note. Only that checker is offered its withdrawal, and they are until it's withdrawn.
+- Anyone on the team who asks for a saved event is sent its log. That has its saved claim, stage and pause, and all of its zones and readings and no others, in the order of their ids. Each event in the list is that same log, shortened.
+- Each reading has its own checker's name and its note. Only that checker is offered its withdrawal, and they are unless it's withdrawn or the log is closed.
 - A checker's reading of a zone in an open log is refused exactly when the call says that it was tapped over a minute ago. Otherwise it's last in every colleague's log, and the zone counts by it, whatever times the earlier ones have. That rests on the run-time check below.
 - A withdrawal that a checker is offered isn't refused. The reading stays in the log, marked as withdrawn, and is no zone's latest.
 - An editor can reopen any closed log.
@@ -41,7 +50,7 @@ The proofs trust Stet's store, and its word for who is calling and what their ro
 - A zone counts by its last reading that isn't withdrawn, if that's under 20 minutes old and not dated over a minute ahead, and otherwise from empty to packed. A new visit replaces the last, and changes no other zone.
 - The range is the sum of the zones', and is never more than they hold when packed.
 - With no new readings, and none dated in the future, the range never narrows.
-- Once a log has been opened and has zones, its claim is too high exactly when it lies above the range, and too low exactly when it lies below.
+- A log has no verdict exactly when it's being set up, has no zones or is paused. Otherwise its claim is too high exactly when it lies above the range, and too low exactly when it lies below. A pause has no effect on the range.
 - A closed log's finding is worked out for the time that it was closed, however late it's read.
 - If each recent reading is right, and no zone has over five people to a square meter, the true number in the zones is never called implausible.
 - While any zone lacks a recent reading, one is named, and checking no other is sure to narrow the range by more.
@@ -49,7 +58,7 @@ The proofs trust Stet's store, and its word for who is calling and what their ro
 - The shortened log that the list of events uses has the same finding as the whole one, at every time.
 
 **The page's figures,** in site/src/history.stet, scale.stet and time_report.stet:
-- Each point of the report's chart is that same count, of the log as it then stood, so it leaves out withdrawn readings. The last point is the bar's range.
+- Each point of the report's chart is that same count, of the log as it then stood, so it leaves out withdrawn readings. The last point is the bar's range. During a pause, no point has a verdict.
 - The scale has room for the claim, the range and a packed place.
 - At each tick, the time moves on by as much as the device's wall clock or its steady one has, whichever is more. Asking the server leaves a right time alone, and brings a wrong one to within the wait for the answer.
 
@@ -60,9 +69,11 @@ The proofs trust Stet's store, and its word for who is calling and what their ro
 - That a visitor is refused, and that only an editor can use People or see an email address.
 - That no reply to a visitor or to someone who is waiting differs with an event and without one. That includes signing in and choosing a password.
 - That the page sends the time of each tap. A call that leaves it out is taken as just tapped.
+- That the page confirms the zones that it's showing, and that a pause lasts through a restart.
 - That an allowed call is saved, once and as it was sent, through lost replies, races and crashes.
 - That each screen gives the count the right log and time, with no signal or late replies, and on a phone that sleeps or whose clock is wrong. The compiler lets only site/src/clock.stet read the device's date and time.
-- All that the page draws or words from those figures, including the finding to quote, "Best for you" and "Refresh next".
+- All that the page draws or words from those figures, including the chart's colors, the finding to quote and its time zone, "Best for you" and "Refresh next".
+- That a paused report has nothing to copy, and that a new reading's toast stops offering Withdraw when the log is closed.
 - Which events are listed, and that the chart has a time within each standing reading's 20 minutes.
 - Accounts and roles.
 
@@ -76,6 +87,8 @@ The page uses Stet's look, data table, dialogs, toasts, menus, avatars and icons
 
 ## Putting it online
 Stet's pages are experimental.
+
+If you upgrade from a release that had no pause, have everyone reload the page, since a tab that's left open from then still shows a verdict during one. Take a backup first, as that release won't open data in which a log has been paused or a practice event loaded.
 
 For a hosting service, run `stet release --verify --target x86_64-linux-gnu` and then `stet deploy docker`, which adds a Dockerfile and out/backup. Ship everything in out/, and give it these settings. `stet doc DEPLOY BACKUPS` has the rest.
 - HOST=0.0.0.0 serves other machines, and PORT is 8080 by default. HOSTS lists the names that people call it by, separated by commas, such as notes.example.com or a router's nas.lan or nas.fritz.box. The server refuses any other, apart from an address or a local name such as localhost.
