@@ -1,17 +1,14 @@
 # Notes
 
 ## Open questions
-Each has the answer that the app gives today.
-
-- **Does renaming someone count as changing a closed log's readings?** No. The new name shows there too, since renaming is how an editor tells two people apart. No figure or verdict changes.
-- **Is a log that's closed with no zones left still paused?** Yes, and when it's reopened too, since only confirming the zones ends a pause. So its bar goes on saying that the editor is changing the zones.
+There are none.
 
 ## Rules that always hold
 ### Who may see and do what
 - One server is one newsroom. An outsider is anyone whom an editor hasn't let in.
 - A visitor sees only the sign-in form. Someone who has joined and is waiting sees only their own account. Neither learns anything about an event.
 - A checker sees every event, with its zones, its log and its range. They record readings, and withdraw their own.
-- An editor does all that a checker does. Only an editor sets up events and zones, confirms the zones, opens and closes a log, lets people in and sees their email addresses.
+- An editor does all that a checker does. Only an editor sets up events, zones and periods, confirms the zones, opens and closes a log, lets people in and sees their email addresses.
 
 ### The log
 - A reading is in the name of whoever recorded it, and has the server's time.
@@ -20,7 +17,7 @@ Each has the answer that the app gives today.
 - No reading is ever removed or rewritten. A withdrawn one stays in the log, struck through, and stays withdrawn.
 - A reading is only taken while the log is open, and only for one of that event's zones.
 - A zone that has readings is never removed.
-- While a log is closed, nothing that anyone does changes its readings, its range or its verdict, nor its claim, its zones or its clock. So it takes no withdrawal, and offers none. An editor can always reopen it.
+- While a log is closed, nothing that anyone does changes its readings, its range or its verdict, nor its claim, its zones, its period or its clock. So it takes no withdrawal, and offers none. An editor can always reopen it.
 
 ### The count
 - Only a zone's latest reading counts, so two visits never add its people twice.
@@ -36,6 +33,13 @@ Each has the answer that the app gives today.
 - During a pause, no screen calls the claim plausible or implausible, in words or in color, and the report has no finding to copy for any time.
 - A pause never changes a range or loses a reading.
 
+### The peak
+- The peak runs from the highest low end of the range to its highest high end, over every instant of the claim's period. That includes its start but not its end.
+- If the range held the true crowd at every instant of the period, the peak holds the true peak, and a claim equal to that is never marked implausible there.
+- Each end of the peak is that end of the range at one instant in the period, so zones' busiest moments are never added together.
+- Once the period is over, waiting and later readings never change the peak, unless the server's clock is put back. Every screen shows the same peak.
+- The peak has no verdict until the period is over, nor whenever the bar has none.
+
 ## Other rules
 - A reading is recent for 20 minutes. At exactly 20 it's stale.
 - When a zone's latest reading is withdrawn, the one before it counts again, for what's left of its own 20 minutes.
@@ -45,7 +49,14 @@ Each has the answer that the app gives today.
 - Any editor confirms the zones with "The zones cover the place", on Set up or under the Field screen's bar. Opening a log for the first time, or loading a practice event, needs no such press.
 - Confirming is refused if there are no zones, or if one was added, removed or resized since her screen last showed them, even if that has been undone. If a colleague has just confirmed the same zones, it does nothing.
 - A paused log can't be closed, unless it has no zones.
-- During a pause the report's chart is gray, since blue there means that the claim was plausible.
+- A log that's closed with no zones left stays paused, also once it's reopened. So its bar goes on saying that the editor is changing the zones.
+- A bar that has no verdict is gray, and so is the report's chart then, since blue means that the claim is plausible.
+- An event starts with no period. An editor sets, changes or clears it on Set up, as two dates and minutes in her device's time zone, past or future. That doesn't pause the verdict.
+- A period is refused unless its end is after its start, or if a colleague has changed it since her screen showed it, even if that has been undone.
+- Before the period there's no peak, and while it runs there's the peak so far. If the bar has no verdict either, the bar's reason is the one given.
+- Closing a log early cuts its period short there, which may leave no peak. Reopening restores the whole period.
+- The report leads with the peak, and names the earliest time that reaches each end. Field has a line for it. The list of events shows it in place of the live bar once the period is over.
+- The peak's finding counts each zone that lacked a recent reading at any instant of the period. Each end of the period gets its own offset and date if either differs.
 - Two zones of one event can't have the same name, whatever its case, spacing or invisible marks.
 - Closing a log stops its clock, so its figures stay as they were then. An editor can reopen it, and its readings then have their real age.
 - A zone's latest reading is the last that the server took. One that's dated over a minute in the future, as after the server's clock is put back, isn't recent. It counts when its time comes.
@@ -55,9 +66,9 @@ Each has the answer that the app gives today.
 - A page tries to send a reading for 30 seconds, and the server refuses one that arrives over a minute after its tap. Its checker is told. Taking it later would pass off an old sighting as new.
 - "I'll go" tells colleagues where a checker is heading, until that checker records the zone, cancels, or 10 minutes pass. Until then it stays on their own screen, even if another zone is named. It never changes the count, or stops anyone from recording.
 - The sketch is optional and not to scale. Zones can't overlap on it, and it never affects the count.
-- The report's history is worked out afresh from today's zones, claim and standing readings. So correcting an area, adding a zone or withdrawing a reading changes the past too.
+- The report's history and the peak are worked out afresh from today's zones, claim and standing readings. So correcting an area, adding a zone or withdrawing a reading changes the past too.
 - The report's chart has the minutes in which a standing reading was recent, and one for each lull between them. Past three hours of those, it has every few. A time that's been picked stays picked.
-- Two people may share a name. Only an editor can change someone's name, and the new one shows on that person's earlier readings too.
+- Two people may share a name. Only an editor can change someone's name, and the new one shows on that person's earlier readings too, even in a closed log. That doesn't count as changing them.
 - An event is never deleted, not even a practice one. It can be closed. Nothing caps the size of its log.
 - Times are shown in the device's time zone. Only the finding to quote names it, by its offset at the time reported on, as in "(UTC-5)", "(UTC+5:30)" or "(UTC)". The download's times are in UTC.
 - The page is light even on a device that's set to dark, so that it can be read in the sun.
