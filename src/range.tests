@@ -7,7 +7,7 @@ import ../share/event { EventDetails }
 import ./events
 import ./main { play }
 import ./people { invited }
-import ./scene { Scene, rally, steps_details }
+import ./scene { Practice, Scene, rally, steps_details }
 import ./zones
 
 with scenarios, test_tabs
@@ -122,5 +122,17 @@ test "the scale makes room for a claim that's more than the place can hold" {
     expect tab.texts(css(".tick")) == ["0", "10,000", "20,000", "30,000", "40,000"]
     (track, mark) = (tab.bounding_box(css(".track")), tab.bounding_box(css(".claim")))
     expect ((mark.x + mark.width / 2.0 - track.x) / track.width * 50.0).round() == 45.0
+  })
+}
+
+test "a bar that has no verdict is gray, and is blue again once it has one" {
+  play(() => {
+    practice = Practice()
+    practice.remove_zone("Tram Stop")
+    tab = practice.editor.open_tab("/events/{practice.id}")
+    expect tab.count(css(".unjudged .bar")) == 1
+    practice.confirm(practice.log())
+    wait(3s)
+    expect tab.count(css(".bar")) == 1 and tab.count(css(".unjudged")) == 0
   })
 }

@@ -26,6 +26,8 @@
 
 .track > * { position: absolute }
 .bar { inset-block: 0; min-width: 2px; border-radius: 4px; background: var(--evidence) }
+.unjudged .bar { background: var(--line) }
+.unjudged .range { color: var(--muted-foreground) }
 
 .claim {
   inset-block: -.6rem -.25rem;

@@ -34,7 +34,7 @@ view ReportScreen(id: Text) at "/events/{id}/report" in EventLayout {
     if statement(then, at) is some(words) {
       <Statement words={words}/>
     } else {
-      <div class="statement">
+      <div class="statement unjudged">
         <p>"{range_bar.headline(finding)} {range_bar.reason(finding)}"</p>
       </div>
     }
