@@ -2,6 +2,7 @@
 import ./estimate
 import ./event { EventDetails, Stage, Zoning }
 import ./headcount { Headcount, Verdict }
+import ./period { Period }
 import ./reading { Reading, latest }
 import ./trip { Trip }
 import ./zone { Zone }
@@ -11,6 +12,8 @@ pub data FieldLog {
   details: EventDetails,
   stage: Stage,
   zoning: Zoning,
+  period: Period? = none,
+  period_revision: Int = 0,
   zones: List<Zone>,
   readings: List<Reading>,
   trips: List<Trip>,
@@ -89,6 +92,8 @@ pub fn FieldLog.summary(self) -> FieldLog {
     details: @details,
     stage: @stage,
     zoning: @zoning,
+    period: @period,
+    period_revision: @period_revision,
     zones: @zones,
     readings,
     trips: [],

@@ -9,6 +9,12 @@ pub fn State.set_details(edit self, editor: Editor, id: Str, details: EventDetai
   @events.put(id, Event { ..@event_to_set_up(editor, id), details })
 }
 
+pub fn State.set_period(edit self, editor: Editor, id: Str, period: Period?) {
+  saved = @event_to_set_up(editor, id)
+  if saved.period == period { return }
+  @events.put(id, Event { ..saved, period, period_revision: saved.period_revision + 1 })
+}
+
 pub fn State.set_stage(edit self, editor: Editor, id: Str, stage: Stage) {
   @events.put(id, Event { ..@event(editor.teammate, id), stage })
 }

@@ -3,6 +3,7 @@ import calls { Edit, Seen }
 import server/backend { Now, Tx, User }
 import ../share/event { EventDetails, Stage }
 import ../share/field_log { FieldLog }
+import ../share/period { Period }
 import ../share/reading { Reading }
 import ../share/trip { Trip }
 import ../share/zone { Zone }
@@ -49,6 +50,8 @@ fn field_log_of(db: State, viewer: Teammate, id: Str) -> FieldLog {
       and result.details == row.details
       and result.stage == row.stage
       and result.zoning == row.zoning
+      and result.period == row.period
+      and result.period_revision == row.period_revision
   }
 
   claim if succeeds {
@@ -72,6 +75,8 @@ fn field_log_of(db: State, viewer: Teammate, id: Str) -> FieldLog {
     details: saved.details,
     stage: saved.stage,
     zoning: saved.zoning,
+    period: saved.period,
+    period_revision: saved.period_revision,
     zones: db.zones_of(viewer, id)
       .map(((zone_id, row)) => Zone { id: zone_id, details: row.details, plot: row.plot }),
     readings: db.readings_of(viewer, id)
@@ -135,6 +140,14 @@ export mutation update(
   details = change.over(db.event(editor.teammate, id).details)
   db.set_details(editor, id, details)
   details
+}
+
+// Sets the period that the claim is about, or clears it. `seen` is its revision on her screen.
+export mutation set_period(user: User, edit db: State, id: Text, seen: Seen<Int>, period: Period?) {
+  editor = Editor(user)
+  revision = db.event(editor.teammate, id).period_revision
+  seen.check_unchanged(revision, "A colleague has changed the period. Check it, and try again.")
+  db.set_period(editor, id, period)
 }
 
 // This also reopens a log, so `seen` keeps a screen that's behind from undoing a colleague's close.

@@ -4,6 +4,7 @@ import calls { CallError, Edit, Seen }
 import server/backend { Now, Tx, User }
 import ../share/density { Density }
 import ../share/event { EventDetails, Stage }
+import ../share/period { Period }
 import ../share/plot { Plot }
 import ../share/zone { Remark, ZoneDetails }
 import ./account
@@ -21,6 +22,7 @@ pub type Route =
   | events_one
   | events_add
   | events_update
+  | events_set_period
   | events_open
   | events_confirm_zones
   | events_close
@@ -41,6 +43,7 @@ pub data Arguments {
   before: Text?,
   event: EventDetails,
   event_edit: Edit<EventDetails>,
+  period: Period?,
   seen_stage: Seen<Stage>,
   seen_revision: Seen<Int>,
   zone: ZoneDetails,
@@ -60,6 +63,8 @@ pub fn call(route: Route, user: User, edit db: State, edit tx: Tx, sent: Argumen
     :events_one => _ = events.one(user, db, event_id)
     :events_add => _ = events.add(user, edit db, edit tx, sent.event)
     :events_update => _ = events.update(user, edit db, event_id, sent.event_edit)
+    :events_set_period =>
+      events.set_period(user, edit db, event_id, sent.seen_revision, sent.period)
     :events_open => events.open(user, edit db, event_id, sent.seen_stage)
     :events_confirm_zones => events.confirm_zones(user, edit db, event_id, sent.seen_revision)
     :events_close => events.close(user, edit db, edit tx, event_id)

@@ -24,7 +24,7 @@ pub State is saved_state.Stored {
     proved require kept_set_up
 
     kept_closed = tx.keeps_rule(
-      "a closed log's claim, zones and readings don't change",
+      "a closed log's claim, period, zones and readings don't change",
       leaves_closed_logs_alone(before, after),
     )
     proved require kept_closed
@@ -110,7 +110,9 @@ pub State is saved_state.Stored {
 fn leaves_closed_logs_alone(before: State, after: State) -> Bool {
   after.events.all_changes(before.events, (_, was, now) => {
     was?.stage is not some(:closed(_))
-      or (was?.details == now?.details and was?.zoning == now?.zoning)
+      or (was?.details == now?.details
+        and was?.zoning == now?.zoning
+        and was?.period == now?.period)
   })
     and after.zones.all_changes(before.zones, (key, _, _) => not before.is_closed(key.0))
     and after.readings.all_changes(before.readings, (key, _, _) => not before.is_closed(key.0))

@@ -4,6 +4,7 @@ import server/scenarios { TestClient }
 import ../share/density { Density }
 import ../share/event { EventDetails, Name, Stage }
 import ../share/field_log { FieldLog }
+import ../share/period { Period }
 import ../share/zone { Area, Zone, ZoneDetails }
 import ./account { signed_in }
 import ./events
@@ -70,4 +71,20 @@ pub fn Practice.remove_zone(self, name: Str) {
 // Confirms the zones from a screen that shows this log.
 pub fn Practice.confirm(self, shown: FieldLog) {
   @editor.send(Server.events.confirm_zones(@id, Seen.of(shown.zoning.revision)))
+}
+
+// A time on the day that scenes start, in UTC.
+pub fn time_at(hour: Int, minute: Int, second: Int = 0) -> Moment {
+  Moment.from_seconds(1_803_859_200) + 1h * hour + 1m * minute + 1s * second
+}
+
+expect "{time_at(9, 5)}" == "2027-03-01T09:05:00.000Z"
+
+// From one number of minutes past nine to another.
+pub fn past_nine(start: Int, end: Int) -> Period {
+  Period { start: time_at(9, start), end: time_at(9, end) }
+}
+
+pub fn Practice.set_period(self, period: Period?) {
+  @editor.send(Server.events.set_period(@id, Seen.of(@log().period_revision), period))
 }

@@ -12,6 +12,7 @@ import server/saved_state { Tx }
 import server/store
 import ../share/density { Density }
 import ../share/event { EventDetails, Stage, Zoning }
+import ../share/period { Period }
 import ../share/plot { Plot }
 import ../share/zone { Area, Remark, ZoneDetails }
 import ./roles { Role }
@@ -19,7 +20,16 @@ import ./roles { Role }
 pub type UserName = Text
   where not it.is_blank() and it.char_count() <= 100, "Enter a name of up to 100 characters."
 
-pub data Event { details: EventDetails, stage: Stage = :setting_up, zoning: Zoning = Zoning {} }
+pub data Event {
+  details: EventDetails,
+  stage: Stage = :setting_up,
+  zoning: Zoning = Zoning {},
+  period: Period? = none,
+
+  // This goes up with each change to the period, so a screen can't miss one that was undone.
+  period_revision: Int = 0,
+}
+
 pub data Zone { details: ZoneDetails, plot: Plot? = none }
 
 pub data Reading {

@@ -114,6 +114,14 @@ test "a closed log's claim and zones don't change, though it can be reopened" {
   expect is_allowed("edna", db => db.events.put("vigil", Event { details: rally, stage: :open }))
 }
 
+test "only an editor sets the period, and not in a closed log" {
+  (user, id) = (each("edna", "ann"), each("rally", "vigil"))
+  period = Period { start: Moment.epoch(), end: five_past }
+  expect is_allowed(user, db => {
+    _ = db.events.update(id, event => { event.period = period })
+  }) == (user == "edna" and id == "rally")
+}
+
 test "a closed log takes no withdrawal" {
   expect not is_allowed("ann", db => db.readings.put(("vigil", "1"), withdrawn))
 }
