@@ -6,7 +6,11 @@ pub view RangeBar(finding: Finding) {
   live scale = Scale(finding)
   live claim_at = @scale.percent(finding.claimed)
 
-  <div class="finding" class.implausible={finding.verdict is some(:too_high | :too_low)} class.unjudged={finding.verdict is none}>
+  <div
+    class="finding"
+    class.implausible={finding.verdict is some(:too_high | :too_low)}
+    class.unjudged={finding.verdict is none}
+  >
     <div class="words">
       <p><strong class="range">{finding.range.range_text()}</strong>" people"</p>
       <p class="verdict"><strong role="status">{headline(finding)}</strong>" {reason(finding)}"</p>

@@ -1,4 +1,4 @@
-// Where an editor states the claim, divides the place into zones, and opens or closes the log.
+// Where an editor states the claim and its period, adds the zones, and opens or closes the log.
 import calls
 import icons { Icon }
 import widgets/dialog
@@ -10,6 +10,7 @@ import ../../src/zones
 import ./confirm_zones { ConfirmZones }
 import ./event_forms { EditEventDialog }
 import ./event_layout { EventLayout }
+import ./period_card { PeriodCard }
 import ./sketch { SketchEditor }
 import ./zone_forms { EditZoneDialog, NewZoneForm }
 
@@ -20,6 +21,7 @@ view SetUpScreen(id: Text) at "/events/{id}/set-up" in EventLayout {
   if @is_editor {
     <ConfirmZones log={@log}/>
     <div class="columns"><ClaimCard log={@log}/><StageCard log={@log}/></div>
+    <PeriodCard log={@log}/>
     <div class="columns">
       <ZoneList log={@log}/>
       if not @log.is_closed() and not @log.zones.is_empty() {
@@ -89,7 +91,7 @@ view StageCard(log: FieldLog) {
         <div><button on.click={close()}>"Close the log"</button></div>
       }
       :closed(_) => {
-        <p>"It's closed, so its claim and its zones can't change."</p>
+        <p>"It's closed, so its claim, its period and its zones can't change."</p>
         <div><button on.click={reopen()}>"Reopen the log"</button></div>
       }
     }

@@ -1,8 +1,8 @@
 // A finding in words that can go into a story.
-import locale
 import ../../share/field_log { FieldLog }
 import ../../share/headcount { Verdict }
 import ../../share/reading { known_density, recent_minutes }
+import ./times { time_text }
 
 // There's nothing to quote without a verdict.
 pub fn statement(log: FieldLog, at: Moment) -> Text? {
@@ -17,23 +17,6 @@ pub fn statement(log: FieldLog, at: Moment) -> Text? {
 
   sentences.join(" ")
 }
-
-// As in "4:02 AM (UTC-5) on Mar 1, 2027". A device that doesn't know its offset gets UTC's time.
-fn time_text(at: Moment) -> Text {
-  (zone, offset) = if locale.utc_offset(at) is some(known) { ("", known) } else { ("UTC", 0s) }
-  (time, date) = (locale.moment_time(at, zone: zone), locale.moment_date(at, zone: zone))
-  "{time} ({offset_text(offset)}) on {date}"
-}
-
-fn offset_text(offset: Duration) -> Text {
-  minutes = (offset / 1m).abs()
-  if minutes == 0 { return "UTC" }
-  hours: Text = "UTC{if offset < 0s { "-" } else { "+" }}{minutes / 60}"
-  if minutes % 60 == 0 { hours } else { "{hours}:{(minutes % 60).zero_pad(2)}" }
-}
-
-expect [0s, 14h, -10h, 345m, -210m, -30m, 65m].map(offset_text)
-  == ["UTC", "UTC+14", "UTC-10", "UTC+5:45", "UTC-3:30", "UTC-0:30", "UTC+1:05"]
 
 table conclusion(verdict: Verdict) -> Str {
   :plausible => "lies inside that range, so it can't be ruled out"

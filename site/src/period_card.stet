@@ -1,0 +1,57 @@
+// Where an editor sets the period that the claim is about.
+import calls
+import ../../share/field_log { FieldLog }
+import ../../share/period { Period }
+import ../../src/events
+import ./layout { Field }
+import ./times { period_text }
+
+pub view PeriodCard(log: FieldLog) {
+  live decision = calls.deciding_on(log.period_revision)
+
+  fn save(period: Period) {
+    await Server.events.set_period(log.id, @decision.seen, period)
+  }
+
+  <div class="card stack period">
+    <h2>"The period"</h2>
+    if log.period is some(period) {
+      <p>"The claim is about the crowd's peak from {period_text(period)}."</p>
+    } else {
+      <p>"There's no period. With one, the claim is judged against the crowd's peak in it."</p>
+    }
+    if not log.is_closed() {
+      <form
+        on.submit={
+          await save(form)
+          form.reset()
+        }
+      >
+        <div class="columns">
+          <Field
+            label="Start"
+            name="start"
+            type="datetime-local"
+            value={log.period?.start}
+            required
+          />
+          <Field label="End" name="end" type="datetime-local" value={log.period?.end} required/>
+        </div>
+        <footer>
+          if log.period is not none {
+            <button
+              type="button"
+              on.click={
+                await Server.events.set_period(log.id, @decision.seen, none)
+                form.reset()
+              }
+            >
+              "Clear the period"
+            </button>
+          }
+          <button>"Save the period"</button>
+        </footer>
+      </form>
+    }
+  </div>
+}

@@ -1,0 +1,107 @@
+// An editor sets the period on Set up.
+import test_tabs { BrowserTab, css, open_blank_tab, wait }
+import server/scenarios
+import ./account { sign_in_by_form }
+import ./events
+import ./main { play }
+import ./people { invited }
+import ./scene { Practice, past_nine }
+
+with scenarios, test_tabs
+
+pub fn enter_period(tab: BrowserTab, start: Str, end: Str) {
+  tab.type("Start", start)
+  tab.type("End", end)
+  tab.click("Save the period")
+}
+
+pub fn editors_tab(zone: Str, address: Str) -> BrowserTab {
+  tab = open_blank_tab()
+  tab.set_time_zone(zone)
+  tab.visit(address)
+  sign_in_by_form(tab, "editor", "a-password")
+  tab
+}
+
+test "an editor sets the period, moves its end and clears it" {
+  play(() => {
+    practice = Practice()
+    tab = practice.editor.open_tab("/events/{practice.id}/set-up")
+    expect not tab.is_visible("Clear the period")
+    enter_period(tab, "2027-03-01T09:05", "2027-03-01T09:20")
+    expect practice.log().period == past_nine(5, 20)
+    tab.type("End", "2027-03-01T09:21")
+    tab.click("Save the period")
+    expect tab.has_text(css(".period"), "peak from 9:05 AM to 9:21 AM on Mar 1, 2027.")
+    tab.type("End", "2027-03-01T09:22")
+    tab.click("Clear the period")
+    expect practice.log().period is none and tab.value("Start") == "" and tab.value("End") == ""
+  })
+}
+
+test "a period with no end or no length is explained, and a closed log's can't be changed" {
+  play(() => {
+    practice = Practice()
+    practice.set_period(past_nine(5, 15))
+    tab = practice.editor.open_tab("/events/{practice.id}/set-up")
+    enter_period(tab, "2027-03-01T09:15", "2027-03-01T09:15")
+    expect tab.has_text(css(".period"), "The end has to be after the start.")
+    enter_period(tab, "2027-03-01T09:10", "")
+    expect tab.count(css(".period .field-error")) == 1
+    expect practice.log().period == past_nine(5, 15)
+    practice.editor.send(Server.events.close(practice.id))
+    wait(3s)
+    expect tab.count(css(".period :is(button, input)")) == 0
+  })
+}
+
+test "an editor is stopped once by a colleague's change, whether or not it has reached her screen" {
+  play(() => {
+    practice = Practice()
+    practice.set_period(past_nine(5, 15))
+    tab = invited("eve", :editor).0.open_tab("/events/{practice.id}/set-up")
+    (button, is_behind) = (each("Save the period", "Clear the period"), each(false, true))
+    tab.type("End", "2027-03-01T09:30")
+    if is_behind { tab.set_network(:offline) }
+    practice.set_period(past_nine(0, 20))
+    wait(3s)
+    tab.click(button)
+    tab.set_network(:ok)
+    wait(10s)
+    expect practice.log().period == past_nine(0, 20)
+    expect tab.has_text(css(".period"), "from 9:00 AM to 9:20 AM")
+      and tab.screen().contains("changed")
+
+    tab.click(button)
+    expect practice.log().period
+      == if button == "Save the period" { past_nine(0, 30) } else { none }
+  })
+}
+
+// New York's clocks go back on November 7.
+test "the period is entered and shown in the device's time zone" {
+  set_time_limit(3m)
+  (zone, start, end, saved, shown) = each(
+    (
+      "Pacific/Honolulu",
+      "2027-02-28T23:05",
+      "2027-03-01T00:05",
+      "2027-03-01T09:05:00.000Z 2027-03-01T10:05:00.000Z",
+      "11:05 PM on Feb 28, 2027 to 12:05 AM on Mar 1, 2027",
+    ),
+    (
+      "America/New_York",
+      "2027-11-07T01:30",
+      "2027-11-07T02:00",
+      "2027-11-07T05:30:00.000Z 2027-11-07T07:00:00.000Z",
+      "1:30 AM (UTC-4) on Nov 7, 2027 to 2:00 AM (UTC-5) on Nov 7, 2027",
+    ),
+  )
+  play(() => {
+    practice = Practice()
+    tab = editors_tab(zone, "/events/{practice.id}/set-up")
+    enter_period(tab, start, end)
+    expect practice.log().period.map(it => Text("{it.start} {it.end}")) == saved
+    expect tab.has_text(css(".period"), shown) and tab.value("Start") == start
+  })
+}
