@@ -5,6 +5,8 @@ import ./zone { Area }
 // Both ends are included.
 pub data Headcount { low: Int, high: Int }
 
+pub type End = low | high
+
 pub type Verdict = plausible | too_high | too_low
 
 // How many people an area holds at a density, or from empty to packed if that isn't known.
@@ -18,6 +20,10 @@ pub fn Headcount.for_area(area: Area, density: Density?) -> Headcount {
 
   (least, most) = (density else Density.empty, density else Density.packed)
   Headcount { low: area * least.low / 10, high: (area * most.high).ceil_div(10) }
+}
+
+pub fn Headcount.at(self, end: End) -> Int {
+  if end is :low { @low } else { @high }
 }
 
 pub fn Headcount.width(self) -> Int { @high - @low }

@@ -30,6 +30,11 @@ pub fn Reading.is_recent(self, now: Moment) -> Bool {
   -clock_slack <= now - @taken_at < 1m * recent_minutes
 }
 
+// The log as it stood at a time in the past.
+pub fn taken_by(log: [Reading], at: Moment) -> [Reading] {
+  log[..(log.find_last_where(entry => entry.taken_at <= at) else -1) + 1]
+}
+
 // The zone's last reading that hasn't been withdrawn, however old it is.
 pub fn latest(log: [Reading], zone_id: Str) -> Reading? {
   claim (result is none)

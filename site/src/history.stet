@@ -2,7 +2,7 @@
 import ../../share/estimate
 import ../../share/field_log { FieldLog }
 import ../../share/headcount { Headcount, Verdict }
-import ../../share/reading { Reading, recent_minutes }
+import ../../share/reading { Reading, recent_minutes, taken_by }
 
 pub data Point { at: Moment, range: Headcount, verdict: Verdict? }
 
@@ -20,7 +20,7 @@ pub fn readings_until(log: [Reading], at: Moment, now: Moment) -> [Reading] {
   }
 
   if at >= now { return log }
-  log[..(log.find_last_where(entry => entry.taken_at <= at) else -1) + 1]
+  taken_by(log, at)
 }
 
 // A point for each minute that has evidence, or every few in a long event. They run until now, or
