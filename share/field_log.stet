@@ -2,6 +2,7 @@
 import ./estimate
 import ./event { EventDetails, Stage, Zoning }
 import ./headcount { Headcount, Verdict }
+import ./peak { Peak }
 import ./period { Period }
 import ./reading { Reading, latest }
 import ./trip { Trip }
@@ -20,12 +21,14 @@ pub data FieldLog {
 }
 
 // `capacity` is how many the zones hold when packed. `verdict` is none until they cover the place.
+// `awaits_period` marks a peak that lacks a verdict only because its period isn't over.
 pub data Finding {
   range: Headcount,
   capacity: Int,
   claimed: Int,
   verdict: Verdict?,
   is_paused: Bool,
+  awaits_period: Bool = false,
 }
 
 pub fn FieldLog.is_closed(self) -> Bool { @stage is :closed(_) }
@@ -78,6 +81,39 @@ pub fn FieldLog.current_finding(self, now: Moment) -> Finding {
   }
 
   @finding(@time(now))
+}
+
+// The period that the peak is taken over. Closing the log cuts it short, and may leave nothing.
+pub fn FieldLog.peak_period(self) -> Period? {
+  Period { start, end } = try @period
+  cut = if @stage is :closed(closed_at) { min(end, closed_at) } else { end }
+  if start < cut { Period { start, end: cut } } else { none }
+}
+
+pub fn FieldLog.is_period_over(self, now: Moment) -> Bool {
+  @peak_period() is some(whole) and whole.end <= @time(now)
+}
+
+// As much of that period as has come, including the present instant.
+pub fn FieldLog.period_so_far(self, now: Moment) -> Period? {
+  whole = try @peak_period()
+  if @is_period_over(now) { return whole }
+  if whole.has(now) { Period { start: whole.start, end: now + 1us } } else { none }
+}
+
+pub fn FieldLog.peak_in(self, period: Period?) -> Peak? { Peak(@zones, @readings, try period) }
+
+// What the peak's bar shows.
+pub fn FieldLog.peak_finding(self, peak: Peak, now: Moment) -> Finding {
+  (verdict, is_over) = (@verdict_on(peak.range), @is_period_over(now))
+  Finding {
+    range: peak.range,
+    capacity: estimate.total(@zones, [], now).high,
+    claimed: @details.claimed,
+    verdict: if is_over { verdict } else { none },
+    is_paused: @zoning.is_paused,
+    awaits_period: verdict is not none and not is_over,
+  }
 }
 
 // The log with only the readings that can still count, so that it doesn't grow with the day.

@@ -1,13 +1,14 @@
 // The event that most scenes start from.
 import calls { Edit, Seen }
-import server/scenarios { TestClient }
+import server/scenarios { TestClient, wait }
 import ../share/density { Density }
-import ../share/event { EventDetails, Name, Stage }
+import ../share/event { Attendance, EventDetails, Name, Stage }
 import ../share/field_log { FieldLog }
 import ../share/period { Period }
 import ../share/zone { Area, Zone, ZoneDetails }
 import ./account { signed_in }
 import ./events
+import ./people { invited }
 import ./readings
 import ./sample
 import ./zones
@@ -87,4 +88,34 @@ pub fn past_nine(start: Int, end: Int) -> Period {
 
 pub fn Practice.set_period(self, period: Period?) {
   @editor.send(Server.events.set_period(@id, Seen.of(@log().period_revision), period))
+}
+
+// The practice event as it's loaded at 9:00:10. Ann checks its last two zones at 9:04:10, so the
+// bar shows 10,440–17,000. Its period is 9:05 to 9:15.
+pub fn Practice.with_period() -> Practice {
+  (editor, (ann, _)) = (signed_in("editor"), invited("ann"))
+  wait(time_at(9, 0, second: 10) - editor.send(Server.events.time()))
+  practice = Practice { id: editor.send(Server.sample.load()), editor }
+  practice.set_period(past_nine(5, 15))
+  practice.wait_until(4, second: 10)
+  _ = practice.record(ann, "South Lawn", :loose)
+  _ = practice.record(ann, "Tram Stop", :sparse)
+  practice
+}
+
+// Waits until this long past nine.
+pub fn Practice.wait_until(self, minute: Int, second: Int = 0) {
+  wait(time_at(9, minute, second: second) - @editor.send(Server.events.time()))
+}
+
+pub fn Practice.record(self, checker: TestClient, name: Str, density: Density) -> Text {
+  checker.send(Server.readings.record(@id, @zone(name).id, density))
+}
+
+pub fn Practice.close(self) { @editor.send(Server.events.close(@id)) }
+pub fn Practice.reopen(self) { @editor.send(Server.events.open(@id, Seen.of(@log().stage))) }
+
+pub fn Practice.set_claim(self, claimed: Attendance) {
+  details = @log().details
+  _ = @editor.send(Server.events.update(@id, Edit.of(details, EventDetails { ..details, claimed })))
 }

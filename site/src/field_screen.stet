@@ -7,6 +7,7 @@ import ./confirm_zones { ConfirmZones }
 import ./event_layout { EventLayout }
 import ./log_entries { LogEntries }
 import ./log_rows { rows_of }
+import ./peak_line { PeakLine }
 import ./range_bar { RangeBar }
 import ./sketch { Sketch }
 import ./zone_tiles { ZoneTiles }
@@ -22,6 +23,7 @@ view FieldScreen(id: Text) at "/events/{id}" in EventLayout {
   live rows = rows_of(@log, @now)
 
   <RangeBar finding={@log.current_finding(@clock.now)}/>
+  if @log.period is some(period) { <PeakLine log={@log} period={period} now={@now}/> }
   if @is_editor { <ConfirmZones log={@log}/> }
   if @log.stage is :open { <CheckNext log={@log} now={@now}/> }
   <section class="stack">

@@ -52,6 +52,7 @@ pub fn headline(finding: Finding) -> Text {
 pub fn reason(finding: Finding) -> Text {
   Finding { range, claimed, .. } = finding
   match finding.verdict {
+    none if finding.awaits_period => "The period isn't over."
     none if finding.is_paused => "The editor is changing the zones."
     none => "The editor is still setting up the zones."
     some(:plausible) if range.width() == finding.capacity => "But no zone has a recent reading."
