@@ -1,7 +1,5 @@
-// What the desk publishes: the finding at a chosen time, with its workings and its method.
-import icons { Icon }
+// What the desk publishes: the peak, and the finding at a chosen time, with workings and a method.
 import locale
-import widgets/toasts
 import ../../share/density { Density }
 import ../../share/field_log { FieldLog }
 import ../../share/reading { recent_minutes }
@@ -10,7 +8,8 @@ import ./clock { server_clock }
 import ./dot_pattern { DotPattern }
 import ./event_layout { EventLayout }
 import ./history
-import ./range_bar
+import ./peak_report { PeakReport }
+import ./quote { NoQuote, Quote }
 import ./scale { Scale }
 import ./statement { statement }
 import ./timeline { Timeline }
@@ -27,17 +26,20 @@ view ReportScreen(id: Text) at "/events/{id}/report" in EventLayout {
   var picked: Moment? = none
   live chosen = @points.find_last_where(it => it.at <= (@picked else it.at)) else 0
 
+  if @log.period is some(period) {
+    <PeakReport log={@log} period={period} now={@now}/>
+  } else {
+    <p class="muted">
+      "To judge the claim against the crowd's peak, an editor can "
+      if @log.is_closed() { "reopen the log and " }
+      "set its period on Set up."
+    </p>
+  }
   if @points.get(@chosen) is some(point) {
     at = min(@picked else point.at, @now)  // The chart may no longer have a point at that time.
     then = FieldLog { ..@log, readings: history.readings_until(@log.readings, at, @now) }
     finding = then.finding(at)
-    if statement(then, at) is some(words) {
-      <Statement words={words}/>
-    } else {
-      <div class="statement unjudged">
-        <p>"{range_bar.headline(finding)} {range_bar.reason(finding)}"</p>
-      </div>
-    }
+    if @log.period is none { <MinuteFinding log={then} at={at}/> }
     <section class="stack">
       <hgroup>
         <h2>"The range over time"</h2>
@@ -53,6 +55,7 @@ view ReportScreen(id: Text) at "/events/{id}/report" in EventLayout {
         chosen={@chosen}
         on.choose={@picked = if value < @points.size - 1 { @points[value].at } else { none }}
       />
+      if @log.period is not none { <MinuteFinding log={then} at={at}/> }
     </section>
     <section class="stack">
       <h2>"Workings at {locale.moment_time(at)}"</h2>
@@ -66,17 +69,15 @@ view ReportScreen(id: Text) at "/events/{id}/report" in EventLayout {
   <Method/>
 }
 
-view Statement(words: Text) {
-  action copy_words() {
-    skip if running
-
-    is_copied = await Clipboard.write(words)
-    toasts.show(if is_copied { "Copied." } else { "This browser wouldn't copy it." })
-  }
-
-  <div class="statement">
-    <p>{words}</p>
-    <button on.click={copy_words()}><Icon name={icons.clipboard}/>"Copy the finding"</button>
+// `log` is as it stood at that time.
+view MinuteFinding(log: FieldLog, at: Moment) {
+  <div class="minute stack">
+    if statement(log, at) is some(words) {
+      <Quote words={words} button="Copy the finding"/>
+    } else {
+      <NoQuote finding={log.finding(at)}/>
+    }
+    <p class="muted">"One minute may not be the peak."</p>
   </div>
 }
 

@@ -1,32 +1,61 @@
 // A finding in words that can go into a story.
+import ../../share/event { EventDetails }
 import ../../share/field_log { FieldLog }
-import ../../share/headcount { Verdict }
+import ../../share/headcount { Headcount, Verdict }
+import ../../share/peak { Peak }
 import ../../share/reading { known_density, recent_minutes }
-import ./times { time_text }
+import ./times { period_text, time_text }
 
 // There's nothing to quote without a verdict.
 pub fn statement(log: FieldLog, at: Moment) -> Text? {
   finding = log.finding(at)
   verdict = try finding.verdict
-  (low, high) = (finding.range.low.with_commas(), finding.range.high.with_commas())
   sentences: List<Text> = [
-    "At {time_text(at)}, our checkers put the crowd at {log.details.place} between {low} and {high} people.",
-    "The figure of {finding.claimed.with_commas()} given by {log.details.claimant} {conclusion(verdict)}.",
+    "At {time_text(at)}, our checkers put the crowd {estimate_text(log.details, finding.range)}.",
+    conclusion(log.details, verdict, "time"),
     coverage(log, at),
   ]
 
   sentences.join(" ")
 }
 
-table conclusion(verdict: Verdict) -> Str {
-  :plausible => "lies inside that range, so it can't be ruled out"
-  :too_high  => "lies above that whole range, so it's implausible for that time"
-  :too_low   => "lies below that whole range, so it's implausible for that time"
+pub fn peak_statement(log: FieldLog, peak: Peak, now: Moment) -> Text? {
+  verdict = try log.peak_finding(peak, now).verdict
+  times = period_text(peak.period, with_offset: true)
+  sentences: List<Text> = [
+    "From {times}, our checkers put the peak crowd {estimate_text(log.details, peak.range)}.",
+    conclusion(log.details, verdict, "period"),
+    peak_coverage(log, peak),
+  ]
+
+  sentences.join(" ")
+}
+
+fn estimate_text(details: EventDetails, range: Headcount) -> Text {
+  "at {details.place} between {range.low.with_commas()} and {range.high.with_commas()} people"
+}
+
+fn conclusion(details: EventDetails, verdict: Verdict, span: Str) -> Text {
+  figure: Text = "The figure of {details.claimed.with_commas()} given by {details.claimant}"
+  match verdict {
+    :plausible => "{figure} lies inside that range, so it can't be ruled out."
+    :too_high => "{figure} lies above that whole range, so it's implausible for that {span}."
+    :too_low => "{figure} lies below that whole range, so it's implausible for that {span}."
+  }
 }
 
 fn coverage(log: FieldLog, at: Moment) -> Text {
   unknown = log.zones.count(zone => known_density(log.readings, zone.id, at) is none)
   period: Text = "in the previous {recent_minutes} minutes"
   if unknown == 0 { return "Every zone had been checked {period}." }
-  "We allowed for anything from empty to packed in {unknown} of {log.zones.size.with_noun("zone", "zones")}, which had no reading {period}."
+  "{allowance(log, unknown)}, which had no reading {period}."
+}
+
+fn peak_coverage(log: FieldLog, peak: Peak) -> Text {
+  if peak.zones_with_gaps == 0 { return "Every zone had a recent reading throughout." }
+  "{allowance(log, peak.zones_with_gaps)}, at the times when they had no recent reading."
+}
+
+fn allowance(log: FieldLog, unknown: Int) -> Text {
+  "We allowed for anything from empty to packed in {unknown} of {log.zones.size.with_noun("zone", "zones")}"
 }

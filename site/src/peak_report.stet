@@ -1,0 +1,31 @@
+// The top of the report: the peak's bar, and its finding.
+import ../../share/field_log { FieldLog }
+import ../../share/period { Period }
+import ./peak_line { no_peak_reason }
+import ./quote { Quote }
+import ./range_bar { RangeBar }
+import ./statement { peak_statement }
+import ./times { period_text }
+
+pub view PeakReport(log: FieldLog, period: Period, now: Moment) {
+  live so_far = log.period_so_far(now)
+  live peak = log.peak_in(@so_far)
+  live is_running = @so_far is not none and not log.is_period_over(now)
+
+  <div class="peak stack">
+    <hgroup>
+      <h2>
+        if @is_running { "The peak so far" } else { "The peak" }
+      </h2>
+      <p>"From {period_text(log.peak_period() else period)}"</p>
+    </hgroup>
+    if @peak is some(found) {
+      <RangeBar finding={log.peak_finding(found, now)}/>
+      if peak_statement(log, found, now) is some(words) {
+        <Quote words={words} button="Copy the peak's finding"/>
+      }
+    } else {
+      <p>{no_peak_reason(log)}</p>
+    }
+  </div>
+}

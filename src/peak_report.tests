@@ -1,0 +1,134 @@
+// The report's bar and finding for the peak.
+import test_tabs { BrowserTab, css, wait }
+import server/scenarios
+import ./main { play }
+import ./period_form { editors_tab, enter_period }
+import ./range { bar_on, range_on }
+import ./scene { Practice, past_nine }
+
+with scenarios, test_tabs
+
+const copy_button = "Copy the peak's finding"
+
+pub fn open_report(practice: Practice) -> BrowserTab {
+  practice.editor.open_tab("/events/{practice.id}/report")
+}
+
+pub fn copied_finding(tab: BrowserTab) -> Text {
+  tab.click(copy_button)
+  words = tab.copied() else ""
+  expect tab.texts(css(".peak .statement p")) == [copy words]
+  words
+}
+
+test "the report leads with the peak, and has its finding once the period is over" {
+  set_time_limit(3m)
+  play(() => {
+    practice = Practice.with_period()
+    tab = open_report(practice)
+    expect tab.is_visible("The period hasn't begun.") and range_on(tab) == ""
+    practice.wait_until(10)
+    expect bar_on(tab) == "10,440–17,000 No verdict yet. The period isn't over."
+    expect tab.is_visible("The peak so far") and tab.count(css(".unjudged .bar")) == 1
+    expect not tab.is_visible(copy_button) and tab.is_visible("Copy the finding")
+    practice.wait_until(16)
+    expect bar_on(tab) == "10,440–17,000 Implausible. The claim is 3,000 above the range."
+    expect copied_finding(tab)
+      == "From 9:05 AM to 9:15 AM (UTC) on Mar 1, 2027, our checkers put the peak crowd at Harbor Square, Port Alder between 10,440 and 17,000 people. The figure of 20,000 given by the Riders' Alliance lies above that whole range, so it's implausible for that period. Every zone had a recent reading throughout."
+    expect tab.texts(css("h2"))[..2] == ["The peak", "The range over time"]
+    expect tab.has_text(css("section .minute"), "our checkers put the crowd at")
+    expect tab.texts(css(".minute > p")) == ["One minute may not be the peak."]
+  })
+}
+
+test "a gap in a zone's readings allows for packed, and the finding counts those zones" {
+  set_time_limit(3m)
+  play(() => {
+    practice = Practice.with_period()
+    practice.wait_until(22)
+    tab = open_report(practice)
+    practice.set_period(past_nine(5, 20))
+    wait(3s)
+    expect bar_on(tab) == "10,440–17,000 Implausible. The claim is 3,000 above the range."
+    for (period, range, gaps) in [
+      (past_nine(5, 21), "10,440–25,300", 5), (past_nine(4, 15), "10,440–25,200", 2),
+    ] {
+      practice.set_period(period)
+      wait(3s)
+      expect range_on(tab) == range
+      expect copied_finding(tab).ends_with(
+        "lies inside that range, so it can't be ruled out. We allowed for anything from empty to packed in {gaps} of 7 zones, at the times when they had no recent reading."
+      )
+    }
+
+    practice.set_period(none)
+    wait(3s)
+    expect tab.count(css(".peak")) == 0
+    expect tab.is_visible(
+      "To judge the claim against the crowd's peak, an editor can set its period on Set up."
+    )
+  })
+}
+
+test "the finding has the shorter times of a log that was closed early, until it's reopened" {
+  set_time_limit(3m)
+  play(() => {
+    practice = Practice.with_period()
+    practice.set_period(past_nine(5, 30))
+    practice.wait_until(12, second: 10)
+    practice.close()
+    practice.wait_until(40)
+    tab = open_report(practice)
+    expect bar_on(tab).starts_with("10,440–17,000 Implausible.")
+    expect copied_finding(tab).starts_with("From 9:05 AM to 9:12 AM (UTC) on")
+    practice.reopen()
+    wait(3s)
+    expect bar_on(tab) == "10,440–33,500 Plausible. The claim lies inside the range."
+    expect copied_finding(tab).starts_with("From 9:05 AM to 9:30 AM (UTC) on")
+  })
+}
+
+test "a pause takes away the peak's verdict, which then follows the new area and the claim" {
+  set_time_limit(3m)
+  play(() => {
+    practice = Practice.with_period()
+    practice.wait_until(16)
+    practice.edit_zone("Fountain", "Fountain", 1_000)
+    tab = open_report(practice)
+    expect bar_on(tab) == "9,840–16,100 No verdict yet. The editor is changing the zones."
+    expect tab.count(css(".unjudged .bar")) == 1 and tab.count(css(".statement button")) == 0
+    expect not tab.screen().contains("lausible")
+
+    practice.confirm(practice.log())
+    for (claimed, verdict, words) in [
+      (20_000, "Implausible. The claim is 3,900 above the range.", "above that whole range"),
+      (
+        9_000,
+        "Implausible. The claim is 840 below the range.",
+        "below that whole range, so it's implausible for that period.",
+      ),
+      (9_840, "Plausible. The claim lies inside the range.", "inside that range"),
+    ] {
+      practice.set_claim(claimed)
+      wait(3s)
+      expect bar_on(tab) == "9,840–16,100 {verdict}" and copied_finding(tab).contains(words)
+    }
+  })
+}
+
+test "each end of the period gets its own offset and date when either differs" {
+  set_time_limit(3m)
+  play(() => {
+    practice = Practice.with_period()
+    practice.wait_until(70)
+    tab = editors_tab("Pacific/Honolulu", "/events/{practice.id}/set-up")
+    enter_period(tab, "2027-02-28T23:05", "2027-03-01T00:05")
+    tab.click("Report")
+    expect range_on(tab) == "10,440–33,500"
+    expect copied_finding(tab).starts_with(
+      "From 11:05 PM (UTC-10) on Feb 28, 2027 to 12:05 AM (UTC-10) on Mar 1, 2027, our checkers"
+    )
+    expect copied_finding(open_report(practice))
+      .starts_with("From 9:05 AM to 10:05 AM (UTC) on Mar 1, 2027, our checkers")
+  })
+}
