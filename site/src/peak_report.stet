@@ -1,6 +1,7 @@
-// The top of the report: the peak's bar, and its finding.
+// The top of the report: the peak's bar, its finding and where its ends come from.
 import ../../share/field_log { FieldLog }
 import ../../share/period { Period }
+import ./peak_ends { PeakEnds }
 import ./peak_line { no_peak_reason }
 import ./quote { Quote }
 import ./range_bar { RangeBar }
@@ -24,6 +25,7 @@ pub view PeakReport(log: FieldLog, period: Period, now: Moment) {
       if peak_statement(log, found, now) is some(words) {
         <Quote words={words} button="Copy the peak's finding"/>
       }
+      <PeakEnds log={log} peak={found}/>
     } else {
       <p>{no_peak_reason(log)}</p>
     }

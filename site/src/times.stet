@@ -34,6 +34,13 @@ pub fn period_text(period: Period, with_offset: Bool = false) -> Text {
   }
 }
 
+// A time in the period, with its date and offset if it could otherwise be taken for another.
+pub fn time_within(period: Period, at: Moment) -> Text {
+  (start, end, local) = (Local(period.start), Local(period.end), Local(at))
+  if start.offset != end.offset { return time_text(at) }
+  if start.date == end.date { local.time } else { "{local.time} on {local.date}" }
+}
+
 fn offset_text(offset: Duration) -> Text {
   minutes = (offset / 1m).abs()
   if minutes == 0 { return "UTC" }

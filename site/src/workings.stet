@@ -11,7 +11,7 @@ data Line { key id: Text, zone: Text, evidence: Text, area: Int, low: Int, high:
 
 Line is fields.Fields
 
-pub view Workings(log: FieldLog, at: Moment) {
+pub view Workings(log: FieldLog, at: Moment, label: Str = "Workings") {
   live lines = log.zones.map(zone => line_for(zone, log, at))
   live columns = [
     column("zone", "Zone", width: 220, cell_class: "wrap"),
@@ -22,7 +22,7 @@ pub view Workings(log: FieldLog, at: Moment) {
   ]
   live table = data_table.table(@lines, line => line.id, @columns, is_paged: false)
 
-  <data_table.Table table={@table} label="Workings">
+  <data_table.Table table={@table} label={label}>
     view cell(line, field) {
       match field {
         "area" => "{line.area.with_commas()}"

@@ -1,0 +1,39 @@
+// When each end of the peak was first reached, and the workings at that instant.
+import locale
+import ../../share/field_log { FieldLog }
+import ../../share/headcount { End }
+import ../../share/peak { Peak }
+import ../../share/reading { taken_by }
+import ./times { time_within }
+import ./workings { Workings }
+
+pub view PeakEnds(log: FieldLog, peak: Peak) {
+  // This is an end and not a time, so the workings still add up to it if the peak moves.
+  var shown: End? = none
+  live shown_at = @shown.map(end => peak.time_of(end))
+
+  <ul class="list ends-reached">
+    for end in End.all {
+      <li>
+        <div>
+          "The {end.name} end, {peak.range.at(end).with_commas()}, is from {time_within(peak.period, peak.time_of(end))}."
+        </div>
+        <button
+          aria-label="Workings for the {end.name} end"
+          aria-pressed={@shown == end}
+          on.click={@shown = if @shown == end { none } else { end }}
+        >
+          "Workings"
+        </button>
+      </li>
+    }
+  </ul>
+  if @shown_at is some(at) { <WorkingsAt log={log} at={at}/> }
+}
+
+view WorkingsAt(log: FieldLog, at: Moment) {
+  live then = FieldLog { ..log, readings: taken_by(log.readings, at) }
+
+  <h3>"Workings at {locale.moment_time(at, style: :medium)}"</h3>
+  <Workings log={@then} at={at} label="The peak's workings"/>
+}
