@@ -132,3 +132,24 @@ test "each end of the period gets its own offset and date when either differs" {
       .starts_with("From 9:05 AM to 10:05 AM (UTC) on Mar 1, 2027, our checkers")
   })
 }
+
+test "the chart marks the period, and the method explains the peak" {
+  set_time_limit(3m)
+  play(() => {
+    practice = Practice.with_period()
+    practice.wait_until(19, second: 30)
+    tab = open_report(practice)
+    expect tab.screen().contains("doesn't count everyone who came and went")
+    expect tab.is_visible("Dashed lines mark the period, 9:05 AM to 9:15 AM on Mar 1, 2027.")
+
+    // There's a column for each of 9:01 to 9:19, and one for now.
+    (chart, mark) = (tab.bounding_box(css(".chart")), tab.bounding_box(css(".chart .period")))
+    expect [mark.x - chart.x, mark.width].map(it => (it / chart.width * 20.0).round())
+      == [4.0, 10.0]
+
+    practice.set_period(past_nine(30, 40))
+    wait(3s)
+    expect tab.is_visible("The period, 9:30 AM to 9:40 AM on Mar 1, 2027, is off this chart.")
+    expect tab.count(css(".chart .period")) == 0
+  })
+}

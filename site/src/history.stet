@@ -2,6 +2,7 @@
 import ../../share/estimate
 import ../../share/field_log { FieldLog }
 import ../../share/headcount { Headcount, Verdict }
+import ../../share/period { Period }
 import ../../share/reading { Reading, recent_minutes, taken_by }
 
 pub data Point { at: Moment, range: Headcount, verdict: Verdict? }
@@ -94,4 +95,12 @@ fn minutes_with_evidence(standing: [Reading], end: Moment) -> List<Moment> {
 fn point_at(log: FieldLog, at: Moment, now: Moment) -> Point {
   range = estimate.total(log.zones, readings_until(log.readings, at, now), at)
   Point { at, range, verdict: log.verdict_on(range) }
+}
+
+// The positions of the first and last points that cover any of the period, or none if it's off the
+// chart. Each stands for the time until the next, so a period between two points has one too.
+pub fn covering(points: [Point], period: Period) -> (Int, Int)? {
+  if (try points.last()).at < period.start { return none }
+  first = points.find_last_where(point => point.at <= period.start) else 0
+  (first, try points.find_last_where(point => point.at < period.end))
 }

@@ -61,3 +61,17 @@ test "the history misses no reading that stands, and a withdrawn one doesn't mov
   expect times == points(log_with(standing), now).map(point => point.at)
   for i in 1..times.size { expect times[i - 1] < times[i] }
 }
+
+test "a period covers the points that stand for any of its time, even in a lull" {
+  // The points are minutes 0 to 20, and then 100 to 105.
+  chart = points(log_with([seen("lawn", :dense, 0), seen("lawn", :loose, 100)]), minute(105))
+  (start, end, covered) = each(
+    (5, 15, some((5, 14))),
+    (-9, 1, some((0, 0))),
+    (40, 50, some((20, 20))),
+    (105, 900, some((26, 26))),
+    (-9, 0, none),
+    (106, 900, none),
+  )
+  expect covering(chart, Period { start: minute(start), end: minute(end) }) == covered
+}

@@ -52,6 +52,7 @@ view ReportScreen(id: Text) at "/events/{id}/report" in EventLayout {
         points={@points}
         scale={Scale(finding)}
         claimed={@log.details.claimed}
+        period={@log.peak_period()}
         chosen={@chosen}
         on.choose={@picked = if value < @points.size - 1 { @points[value].at } else { none }}
       />
@@ -86,6 +87,9 @@ view Method() {
     <h2>"Method"</h2>
     <p>
       "Each zone's area is multiplied by the band that a checker last matched to it, in people to a square meter. A reading counts for {recent_minutes} minutes, and a zone without one counts as anything from empty to packed. Withdrawn readings are left out throughout."
+    </p>
+    <p>
+      "The peak takes the range at every instant of the claim's period, and runs from the highest of its low ends to the highest of its high ends. So zones' busiest moments are never added together, and any gap in a zone's readings allows for packed. It's the most people who were there at once, and doesn't count everyone who came and went."
     </p>
     <ul class="bands">
       for density in Density.all {

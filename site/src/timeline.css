@@ -7,6 +7,9 @@ svg { width: 100%; height: 100%; fill: var(--evidence); shape-rendering: crispEd
 .implausible { fill: var(--alarm) }
 .unjudged { fill: var(--line) }
 
+.period { z-index: 1; inset-block: -.5rem 0; border: 2px dashed var(--ink); border-bottom: 0 }
+.key { margin: .5rem 0 0; color: var(--muted-foreground) }
+
 .level { inset-inline: 0; border-top: 1px solid var(--border) }
 .level span { right: calc(100% + .5rem); translate: 0 -50%; color: var(--muted-foreground) }
 

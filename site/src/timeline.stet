@@ -1,14 +1,31 @@
 // The range over time, as a band that the claim's line runs through or past.
 import locale
+import ../../share/period { Period }
 import ./history { Point }
 import ./scale { Scale }
+import ./times { period_text }
 
 // Each point is a column that's one unit wide. `chosen` is the position of the one that's marked.
-pub view Timeline(points: [Point], scale: Scale, claimed: Int, chosen: Int, on.choose: Int) {
+pub view Timeline(
+  points: [Point],
+  scale: Scale,
+  claimed: Int,
+  period: Period?,
+  chosen: Int,
+  on.choose: Int,
+) {
   live is_one_day = day_of(points.first()) == day_of(points.last())
+  live covered = if period is some(it) { history.covering(points, it) } else { none }
 
   <div class="timeline">
     <div class="chart" role="img" aria-label="The range over time, against the claim">
+      if @covered is some((first, last)) {
+        <div
+          class="period"
+          style.left="{F64(first) * 100.0 / F64(points.size)}%"
+          style.width="{F64(last + 1 - first) * 100.0 / F64(points.size)}%"
+        ></div>
+      }
       for tick in scale.ticks() {
         <div class="level" style.bottom="{scale.percent(tick)}%">
           <span>{tick.with_commas()}</span>
@@ -42,6 +59,15 @@ pub view Timeline(points: [Point], scale: Scale, claimed: Int, chosen: Int, on.c
       <span>{time_of(points.first(), @is_one_day)}</span>
       <span>{time_of(points.last(), @is_one_day)}</span>
     </div>
+    if period is some(marked) {
+      <p class="key">
+        if @covered is none {
+          "The period, {period_text(marked)}, is off this chart."
+        } else {
+          "Dashed lines mark the period, {period_text(marked)}."
+        }
+      </p>
+    }
   </div>
 }
 
