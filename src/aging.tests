@@ -2,6 +2,7 @@
 import calls { Seen }
 import test_tabs { BrowserTab, css, wait }
 import server/scenarios { move_clock }
+import ../share/period { Period }
 import ./account { signed_in }
 import ./events
 import ./main { play, play_with_skew }
@@ -153,5 +154,29 @@ test "with no signal, the sketch, the tiles and the advice go stale along with t
     expect tab.count(css(".crowd-unknown")) == 7 and tab.is_visible("Check next: South Lawn")
     expect tab.count(css(".zones .unknown")) == 7
     expect tab.texts(css(".entries .badge")) == List.filled(6, Text("Stale"))
+  })
+}
+
+test "with no signal and a wrong clock, each screen judges the peak just as its period ends" {
+  set_time_limit(5m)
+  (screen, skew) = (each(Screen.list, :field, :report), each(3h, -3h))
+  play_with_skew(skew, () => {
+    scene = Scene()
+    scene.record(scene.lawn, :tight)
+    start = scene.editor.send(Server.events.time()).round_up(1m)
+    scene.editor.send(Server.events.set_period(scene.id, Seen.of(0), Period {
+      start,
+      end: start + 5m,
+    }))
+
+    wait(2m)
+    scene.record(scene.lawn, :loose)
+    wait(start + 4m + 50s - scene.editor.send(Server.events.time()))
+    tab = open_screen(scene, screen)
+    tab.set_network(:offline)
+    wait(8s)
+    expect not tab.screen().contains("Plausible.")
+    wait(4s)
+    expect tab.screen().contains("Plausible.") and tab.screen().contains("3,000–9,000")
   })
 }

@@ -3,6 +3,7 @@ import calls { Edit, Seen }
 import server/backend { Now, Tx, User }
 import ../share/event { EventDetails, Stage }
 import ../share/field_log { FieldLog }
+import ../share/peak { Peak }
 import ../share/period { Period }
 import ../share/reading { Reading }
 import ../share/trip { Trip }
@@ -10,8 +11,10 @@ import ../share/zone { Zone }
 import ./account
 import ./state { Editor, State, Teammate }
 
-// `next` is what to pass as `before` for the following page, if there is one.
-pub data EventPage { summaries: List<FieldLog>, next: Text? }
+// A summary has too few readings to work out a peak. So `peaks` has, by event, what that will be at
+// the period's end if nothing more is saved. `next` is what to pass as `before` for the following
+// page, if there is one.
+pub data EventPage { summaries: List<FieldLog>, peaks: Map<Text, Peak>, next: Text? }
 
 const page_size = 10
 
@@ -23,8 +26,14 @@ export query list(user: User, db: State, before: Text? = none) -> EventPage {
 
   viewer = Teammate(user)
   page = db.event_ids(viewer, before else "", page_size)
-  summaries = page.items.map(id => field_log_of(db, viewer, id).summary())
-  EventPage { summaries, next: page.next }
+  var summaries = List<FieldLog>(), peaks = Map<Text, Peak>()
+  for id in page.items {
+    log = field_log_of(db, viewer, id)
+    summaries.push(log.summary())
+    if log.peak_in(log.peak_period()) is some(peak) { peaks[id] = peak }
+  }
+
+  EventPage { summaries, peaks, next: page.next }
 }
 
 // The page sets its clock by this. It's a query of its own, so that a log is only sent again when

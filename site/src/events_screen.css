@@ -13,3 +13,4 @@
 }
 
 .events a:hover { border-color: var(--ink) }
+.peak-label { margin: 0 }

@@ -2,6 +2,7 @@
 import icons { Icon }
 import router
 import ../../share/field_log { FieldLog }
+import ../../share/peak { Peak }
 import ../../src/account
 import ../../src/events
 import ../../src/sample
@@ -10,6 +11,7 @@ import ./event_forms { NewEventDialog }
 import ./event_layout { StageBadge }
 import ./layout { Shell }
 import ./range_bar { RangeBar }
+import ./times { period_text }
 
 view EventsScreen(before: Text? = none) at "/" in Shell {
   live page = await Server.events.list(before)
@@ -44,7 +46,7 @@ view EventsScreen(before: Text? = none) at "/" in Shell {
     }
     <ul class="events">
       for summary in @page.summaries key summary.id {
-        <EventCard summary={summary} now={@clock.now}/>
+        <EventCard summary={summary} peak={@page.peaks.get(summary.id)} now={@clock.now}/>
       }
     </ul>
     <nav class="row" aria-label="More events">
@@ -57,14 +59,19 @@ view EventsScreen(before: Text? = none) at "/" in Shell {
   </main>
 }
 
-view EventCard(summary: FieldLog, now: Moment) {
+view EventCard(summary: FieldLog, peak: Peak?, now: Moment) {
   <li>
     <a href="/events/{summary.id}" aria-label={summary.details.title}>
       <hgroup>
         <h2>{summary.details.title}</h2>
         <p class="row">{summary.details.place} <StageBadge stage={summary.stage}/></p>
       </hgroup>
-      <RangeBar finding={summary.current_finding(now)}/>
+      if peak is some(found) and summary.is_period_over(now) {
+        <p class="peak-label"><strong>"The peak"</strong>", from {period_text(found.period)}"</p>
+        <RangeBar finding={summary.peak_finding(found, now)}/>
+      } else {
+        <RangeBar finding={summary.current_finding(now)}/>
+      }
     </a>
   </li>
 }
