@@ -21,6 +21,7 @@ pub view PeriodCard(log: FieldLog) {
       <p>"There's no period. With one, the claim is judged against the crowd's peak in it."</p>
     }
     if not log.is_closed() {
+      // allow(unchecked-edit): the revision stops her at a colleague's change, even an undone one.
       <form
         on.submit={
           await save(form)
