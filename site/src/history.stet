@@ -53,14 +53,14 @@ pub fn points(log: FieldLog, now: Moment) -> List<Point> {
 
   // A longer step could pass right over a reading.
   step = minutes.size.ceil_div(most_steps).clamp(1, recent_minutes)
-  var found = List<Point>()
-  for i in 0..minutes.size by step { found.push(point_at(log, minutes[i], now)) }
-  found.push(point_at(log, end, now))
+  var times = List<Moment>()
+  for i in 0..minutes.size by step { times.push(minutes[i]) }
+  times.push(end)
   prove if end < now { point_at(log, end, now).range == log.finding(now).range } by {
     if end < now { a_stale_log_stays_the_same(log, end, now) }
   }
 
-  found
+  points_at(log, times, now)
 }
 
 proof fn a_stale_log_stays_the_same(log: FieldLog, at: Moment, now: Moment) {
@@ -92,7 +92,25 @@ fn minutes_with_evidence(standing: [Reading], end: Moment) -> List<Moment> {
   minutes
 }
 
-fn point_at(log: FieldLog, at: Moment, now: Moment) -> Point {
+// The times are in order, so this reads the log once. Searching it for each zone at each time would
+// take seconds in a long event.
+fn points_at(log: FieldLog, times: [Moment], now: Moment) -> List<Point> {
+  var found = List<Point>(), latest_of = Map<Text, Reading>(), done = 0
+  for at in times {
+    then = readings_until(log.readings, at, now)
+    for entry in then[done..] {
+      if entry.withdrawn_at is none { latest_of[entry.zone_id] = entry }
+    }
+
+    done = then.size
+    range = estimate.total(log.zones, log.zones.filter_map(zone => latest_of.get(zone.id)), at)
+    found.push(Point { at, range, verdict: log.verdict_on(range) })
+  }
+
+  found
+}
+
+spec fn point_at(log: FieldLog, at: Moment, now: Moment) -> Point {
   range = estimate.total(log.zones, readings_until(log.readings, at, now), at)
   Point { at, range, verdict: log.verdict_on(range) }
 }

@@ -58,6 +58,11 @@ test "the history misses no reading that stands, and a withdrawn one doesn't mov
     expect times.any(at => entry.taken_at <= at < entry.taken_at + 20m)
   }
 
+  for point in points(log, now) {
+    expect point.range
+      == estimate.total(square, readings_until(log.readings, point.at, now), point.at)
+  }
+
   expect times == points(log_with(standing), now).map(point => point.at)
   for i in 1..times.size { expect times[i - 1] < times[i] }
 }

@@ -32,7 +32,7 @@ pub view PeakEnds(log: FieldLog, peak: Peak) {
 }
 
 view WorkingsAt(log: FieldLog, at: Moment) {
-  live then = FieldLog { ..log, readings: taken_by(log.readings, at) }
+  live then = FieldLog { ..log, readings: taken_by(log.readings, at) }.summary()
 
   <h3>"Workings at {locale.moment_time(at, style: :medium)}"</h3>
   <Workings log={@then} at={at} label="The peak's workings"/>

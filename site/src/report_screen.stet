@@ -37,7 +37,7 @@ view ReportScreen(id: Text) at "/events/{id}/report" in EventLayout {
   }
   if @points.get(@chosen) is some(point) {
     at = min(@picked else point.at, @now)  // The chart may no longer have a point at that time.
-    then = FieldLog { ..@log, readings: history.readings_until(@log.readings, at, @now) }
+    then = FieldLog { ..@log, readings: history.readings_until(@log.readings, at, @now) }.summary()
     finding = then.finding(at)
     if @log.period is none { <MinuteFinding log={then} at={at}/> }
     <section class="stack">
