@@ -43,7 +43,8 @@ test "the peak is one instant's range, and not the sum of each zone's busiest re
       == "The low end, 10,940, is from 9:09 AM. The high end, 17,500, is from 9:09 AM."
     for end in ["low", "high"] {
       tab.click("Workings for the {end} end")
-      expect sum_on(tab) == (10_940, 17_500) and tab.is_visible("Workings at 9:09:10 AM")
+      expect sum_on(tab) == (10_940, 17_500)
+        and tab.is_visible("The {end} end's workings, at 9:09:10 AM")
     }
 
     _ = practice.record(bo, "South Lawn", :packed)

@@ -10,7 +10,6 @@ import ./workings { Workings }
 pub view PeakEnds(log: FieldLog, peak: Peak) {
   // This is an end and not a time, so the workings still add up to it if the peak moves.
   var shown: End? = none
-  live shown_at = @shown.map(end => peak.time_of(end))
 
   <ul class="list ends-reached">
     for end in End.all {
@@ -28,12 +27,14 @@ pub view PeakEnds(log: FieldLog, peak: Peak) {
       </li>
     }
   </ul>
-  if @shown_at is some(at) { <WorkingsAt log={log} at={at}/> }
+  if @shown is some(end) {
+    <WorkingsAt log={log} end={end} at={peak.time_of(end)}/>
+  }
 }
 
-view WorkingsAt(log: FieldLog, at: Moment) {
+view WorkingsAt(log: FieldLog, end: End, at: Moment) {
   live then = FieldLog { ..log, readings: taken_by(log.readings, at) }.summary()
 
-  <h3>"Workings at {locale.moment_time(at, style: :medium)}"</h3>
+  <h3>"The {end.name} end's workings, at {locale.moment_time(at, style: :medium)}"</h3>
   <Workings log={@then} at={at} label="The peak's workings"/>
 }
