@@ -1,10 +1,13 @@
 // The crowd at its largest in a period. Counting afresh at each reading would take too long in a
 // long log, so this finds when each reading starts and stops counting, and keeps a running total.
+part peak_claims
+part peak_steps
+
 import ./density { Density }
 import ./estimate
 import ./headcount { End, Headcount }
 import ./period { Period }
-import ./reading { Reading, clock_slack }
+import ./reading { Reading, clock_slack, known_density, taken_by }
 import ./zone { Area, Zone }
 
 // `low_at` and `high_at` are the earliest times that reach each end of `range`. A zone has a gap if
@@ -18,13 +21,30 @@ pub data Peak {
 }
 
 pub fn Peak.new(zones: [Zone], log: [Reading], period: Period) -> Peak {
+  claim result.period == period
+  claim every end: End { is_highest(zones, log, result, end) }
+  claim result.zones_with_gaps == zones.count(zone => ever_lacks_a_reading(zone, log, period))
+
   stints = stints_by_zone(log, period)
-  changes = zones
-    .flat_map(zone => changes_in(zone.details.area, stints.get(zone.id) else []))
-    .sorted_by(change => change.at)
+  changes = all_changes(zones, stints, period)
+  prove every at: Moment {
+    every end: End {
+      if period.has(at) {
+        end_at(zones, log, end, at) == unread(zones, end) + level_at(changes, end, at)
+      }
+    }
+  } by {
+    if period.has(at) { zones_add_up(zones, log, stints, end, at) }
+  }
+
   (low_at, low) = summit(changes, :low, period)
   (high_at, high) = summit(changes, :high, period)
   capacity = estimate.total(zones, [], period.start).high
+  prove unread(zones, :low) == 0 and unread(zones, :high) == capacity
+  prove every zone in zones {
+    has_gap(stints_of(stints, zone.id), period) == ever_lacks_a_reading(zone, log, period)
+  }
+
   Peak {
     period,
     range: Headcount { low, high: capacity + high },
@@ -43,8 +63,45 @@ data Stint { period: Period, density: Density }
 
 // Each zone's stints within the period, newest first.
 fn stints_by_zone(log: [Reading], period: Period) -> Map<Text, List<Stint>> {
+  claim every id: Text { are_in_order(stints_of(result, id), period) }
+  claim every id: Text {
+    every at: Moment {
+      if period.has(at) {
+        density_in(stints_of(result, id), at) == density_at(log, id, at)
+      }
+    }
+  }
+
   var stints = Map<Text, List<Stint>>(), replaced_at = Map<Text, Moment>(), logged_at = period.end
-  for _, entry in reverse log {
+  for i, entry in reverse log {
+    invariant logged_at <= period.end
+    invariant every at: Moment {
+      if period.has(at) { (logged_at <= at) == (i < taken_by(log, at).size) }
+    }
+
+    invariant every id: Text {
+      logged_at <= (replaced_at.get(id) else period.end) <= period.end
+    }
+
+    invariant every id: Text { are_in_order(stints_of(stints, id), period) }
+    invariant every id: Text {
+      every stint in stints_of(stints, id) {
+        (replaced_at.get(id) else period.end) <= stint.period.start
+      }
+    }
+
+    invariant every id: Text {
+      every at: Moment {
+        if period.has(at) {
+          if (replaced_at.get(id) else period.end) <= at {
+            density_in(stints_of(stints, id), at) == density_at(log, id, at)
+          } else {
+            has_none_from(log, i, id, at)
+          }
+        }
+      }
+    }
+
     // A reading is in the log by the time of any that follows it, even if a wrong clock dated it
     // later.
     logged_at = min(logged_at, entry.taken_at)
@@ -63,23 +120,92 @@ fn stints_by_zone(log: [Reading], period: Period) -> Map<Text, List<Stint>> {
 }
 
 fn has_gap(stints: [Stint], period: Period) -> Bool {
+  proved require are_in_order(stints, period)
+  claim result == any at: Moment { period.has(at) and density_in(stints, at) is none }
+
   var covered_from = period.end
-  for stint in stints {
-    if stint.period.end < covered_from { return true }
+  for i, stint in stints {
+    invariant covered_from == if i == 0 { period.end } else { stints[i - 1].period.start }
+    invariant every at: Moment {
+      if covered_from <= at < period.end { density_in(stints, at) is not none }
+    }
+
+    if stint.period.end < covered_from {
+      prove period.has(stint.period.end) and density_in(stints, stint.period.end) is none
+      return true
+    }
+
     covered_from = stint.period.start
   }
 
+  prove if period.start < covered_from { density_in(stints, period.start) is none }
   period.start < covered_from
 }
 
 // At this time, each end of the range moves by so many people.
 data Change { at: Moment, by: Headcount }
 
+// Every zone's changes, in the order of their times.
+fn all_changes(zones: [Zone], stints: Map<Text, List<Stint>>, period: Period) -> List<Change> {
+  proved require every id: Text { are_in_order(stints_of(stints, id), period) }
+  claim are_sorted(result, period)
+  claim every at: Moment {
+    every end: End {
+      level_at(result, end, at) == zones.sum(zone => narrowed(zone, stints, end, at))
+    }
+  }
+
+  var changes = List<Change>()
+  for i, zone in zones {
+    invariant every change in changes { period.start <= change.at }
+    invariant every at: Moment {
+      every end: End {
+        level_at(changes, end, at) == zones[..i].sum(it => narrowed(it, stints, end, at))
+      }
+    }
+
+    (area, own) = (zone.details.area, stints.get(zone.id) else [])
+    prove every at: Moment {
+      every end: End {
+        own.sum(stint => narrowing(area, stint, end, at)) == narrowed(zone, stints, end, at)
+      }
+    } by {
+      one_stint_counts(area, own, period, end, at)
+    }
+
+    changes.append(changes_in(area, own))
+  }
+
+  spec unsorted = changes
+  changes.sort_by(change => change.at)
+  prove every at: Moment {
+    every end: End { level_at(changes, end, at) == level_at(unsorted, end, at) }
+  }
+
+  changes
+}
+
 // A stint narrows its zone from empty to packed, and its end undoes that.
 fn changes_in(area: Area, stints: [Stint]) -> List<Change> {
+  claim every change in result {
+    any stint in stints { stint.period.start <= change.at }
+  }
+
+  claim every at: Moment {
+    every end: End {
+      level_at(result, end, at) == stints.sum(stint => narrowing(area, stint, end, at))
+    }
+  }
+
   packed = Headcount.for_area(area, none).high
   var changes = List<Change>()
-  for stint in stints {
+  for i, stint in stints {
+    invariant every at: Moment {
+      every end: End {
+        level_at(changes, end, at) == stints[..i].sum(it => narrowing(area, it, end, at))
+      }
+    }
+
     Headcount { low, high } = Headcount.for_area(area, stint.density)
     changes.push(Change { at: stint.period.start, by: Headcount { low, high: high - packed } })
     changes.push(Change { at: stint.period.end, by: Headcount { low: -low, high: packed - high } })
@@ -90,12 +216,30 @@ fn changes_in(area: Area, stints: [Stint]) -> List<Change> {
 
 // The earliest time at which the changes so far add up to the most, and that sum.
 fn summit(changes: [Change], end: End, period: Period) -> (Moment, Int) {
+  proved require are_sorted(changes, period)
+  claim is_summit(changes, end, period.start, period.end, result.0, result.1)
+
   var best_at = period.start, best = 0, level = 0
   for i, change in changes {
+    invariant level == changes[..i].sum(it => it.by.at(end))
+    invariant if period.start < settled_until(changes, i, period) {
+      is_summit(changes, end, period.start, settled_until(changes, i, period), best_at, best)
+    }
+
     level += change.by.at(end)
 
     // Halfway through an instant's changes, the sum is one that never stood.
     if changes.get(i + 1)?.at == change.at { continue }
+    prove every at: Moment {
+      if change.at <= at < settled_until(changes, i + 1, period) {
+        level_at(changes, end, at) == level
+      }
+    } by {
+      if change.at <= at < settled_until(changes, i + 1, period) {
+        level_between(changes, end, i + 1, at)
+      }
+    }
+
     if change.at == period.start or (change.at < period.end and level > best) {
       best_at = change.at
       best = level

@@ -32,6 +32,10 @@ pub fn Reading.is_recent(self, now: Moment) -> Bool {
 
 // The log as it stood at a time in the past.
 pub fn taken_by(log: [Reading], at: Moment) -> [Reading] {
+  claim result.size <= log.size and identical(result, log[..result.size])
+  claim every i in result.size..log.size { log[i].taken_at > at }
+  claim result.size == 0 or log[result.size - 1].taken_at <= at
+
   log[..(log.find_last_where(entry => entry.taken_at <= at) else -1) + 1]
 }
 
