@@ -85,17 +85,32 @@ pub fn FieldLog.current_finding(self, now: Moment) -> Finding {
 
 // The period that the peak is taken over. Closing the log cuts it short, and may leave nothing.
 pub fn FieldLog.peak_period(self) -> Period? {
+  claim every at: Moment {
+    (result is some(kept) and kept.start <= at < kept.end)
+      == (@period is some(set)
+        and set.start <= at < set.end
+        and not (@stage is :closed(stopped) and stopped <= at))
+  }
+
   Period { start, end } = try @period
   cut = if @stage is :closed(closed_at) { min(end, closed_at) } else { end }
   if start < cut { Period { start, end: cut } } else { none }
 }
 
 pub fn FieldLog.is_period_over(self, now: Moment) -> Bool {
+  claim result == (@peak_period() is some(whole) and (@is_closed() or whole.end <= now))
+
   @peak_period() is some(whole) and whole.end <= @time(now)
 }
 
 // As much of that period as has come, including the present instant.
 pub fn FieldLog.period_so_far(self, now: Moment) -> Period? {
+  claim if @is_period_over(now) { result == @peak_period() }
+  claim every at: Moment {
+    (result is some(part) and part.start <= at < part.end)
+      == (@peak_period() is some(whole) and whole.start <= at < whole.end and at <= @time(now))
+  }
+
   whole = try @peak_period()
   if @is_period_over(now) { return whole }
   if whole.has(now) { Period { start: whole.start, end: now + 1us } } else { none }
@@ -105,6 +120,14 @@ pub fn FieldLog.peak_in(self, period: Period?) -> Peak? { Peak(@zones, @readings
 
 // What the peak's bar shows.
 pub fn FieldLog.peak_finding(self, peak: Peak, now: Moment) -> Finding {
+  claim result.range == peak.range and result.claimed == @details.claimed
+  claim (result.verdict is none)
+    == (@stage is :setting_up or @zones.is_empty() or @zoning.is_paused or not @is_period_over(now))
+  claim if result.verdict is some(given) {
+    (given is :plausible) == (peak.range.low <= @details.claimed <= peak.range.high)
+      and (given is :too_high) == (@details.claimed > peak.range.high)
+  }
+
   (verdict, is_over) = (@verdict_on(peak.range), @is_period_over(now))
   Finding {
     range: peak.range,
@@ -147,4 +170,13 @@ pub proof fn a_summary_has_the_same_finding(log: FieldLog, now: Moment) {
   }
 
   prove estimate.total(log.zones, kept, at) == estimate.total(log.zones, log.readings, at)
+}
+
+// Once the period is over, Field and the report take the peak over all of it, as the list does, and
+// the three give it the same finding however long they wait.
+pub proof fn a_finished_peak_stays(log: FieldLog, peak: Peak, now: Moment, later: Moment) {
+  require log.is_period_over(now) and now <= later
+  claim log.period_so_far(later) == log.peak_period() and log.summary().is_period_over(later)
+  claim log.peak_finding(peak, later) == log.peak_finding(peak, now)
+  claim log.summary().peak_finding(peak, later) == log.peak_finding(peak, now)
 }

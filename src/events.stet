@@ -11,10 +11,10 @@ import ../share/zone { Zone }
 import ./account
 import ./state { Editor, State, Teammate }
 
-// A summary has too few readings to work out a peak. So `peaks` has, by event, what that will be at
+// A summary has too few readings to work out a peak. So `peaks` has, for each, what that will be at
 // the period's end if nothing more is saved. `next` is what to pass as `before` for the following
 // page, if there is one.
-pub data EventPage { summaries: List<FieldLog>, peaks: Map<Text, Peak>, next: Text? }
+pub data EventPage { summaries: List<FieldLog>, peaks: List<Peak?>, next: Text? }
 
 const page_size = 10
 
@@ -24,17 +24,33 @@ export query list(user: User, db: State, before: Text? = none) -> EventPage {
     every sent in result.summaries { sent == field_log_of(db, Teammate(user), sent.id).summary() }
   }
 
-  viewer = Teammate(user)
-  page = db.event_ids(viewer, before else "", page_size)
-  var summaries = List<FieldLog>(), peaks = Map<Text, Peak>()
-  for id in page.items {
-    log = field_log_of(db, viewer, id)
-    summaries.push(log.summary())
-    if log.peak_in(log.peak_period()) is some(peak) { peaks[id] = peak }
+  claim if succeeds {
+    result.peaks.size == result.summaries.size and every i in 0..result.peaks.size {
+      result.peaks[i] == whole_peak(field_log_of(db, Teammate(user), result.summaries[i].id))
+    }
   }
 
-  EventPage { summaries, peaks, next: page.next }
+  viewer = Teammate(user)
+  page = db.event_ids(viewer, before else "", page_size)
+  listed = page.items.map(id => listing(db, viewer, id))
+  prove every i in 0..listed.size { is_listing(db, viewer, listed[i].0, listed[i].1) }
+  EventPage { summaries: listed.map(it => it.0), peaks: listed.map(it => it.1), next: page.next }
 }
+
+fn listing(db: State, viewer: Teammate, id: Str) -> (FieldLog, Peak?) {
+  claim if succeeds { is_listing(db, viewer, result.0, result.1) }
+
+  log = field_log_of(db, viewer, id)
+  (log.summary(), whole_peak(log))
+}
+
+spec fn is_listing(db: State, viewer: Teammate, summary: FieldLog, peak: Peak?) -> Bool {
+  field_log_of(db, viewer, summary.id) returns log
+    and summary == log.summary()
+    and peak == whole_peak(log)
+}
+
+fn whole_peak(log: FieldLog) -> Peak? { log.peak_in(log.peak_period()) }
 
 // The page sets its clock by this. It's a query of its own, so that a log is only sent again when
 // it has changed.

@@ -43,6 +43,7 @@ export mutation load(user: User, edit db: State, edit tx: Tx) -> Text {
     invariant db.has_new_zones_apart(old db)
     invariant db.has_new_readings_last(old db)
     invariant db.saved_event(event_id)?.stage is some(:open)
+    invariant db.saved_event(event_id)?.period is none
     invariant every id: Text {
       id == event_id or db.saved_event(id) == (old db).saved_event(id)
     }

@@ -45,8 +45,8 @@ view EventsScreen(before: Text? = none) at "/" in Shell {
       </div>
     }
     <ul class="events">
-      for summary in @page.summaries key summary.id {
-        <EventCard summary={summary} peak={@page.peaks.get(summary.id)} now={@clock.now}/>
+      for i, summary in @page.summaries key summary.id {
+        <EventCard summary={summary} peak={@page.peaks[i]} now={@clock.now}/>
       }
     </ul>
     <nav class="row" aria-label="More events">

@@ -3,7 +3,8 @@ import ../../share/estimate
 import ../../share/field_log { FieldLog }
 import ../../share/headcount { Headcount, Verdict }
 import ../../share/period { Period }
-import ../../share/reading { Reading, recent_minutes, taken_by }
+import ../../share/reading { Reading, latest, recent_minutes, taken_by }
+import ../../share/zone { Zone }
 
 pub data Point { at: Moment, range: Headcount, verdict: Verdict? }
 
@@ -28,11 +29,7 @@ pub fn readings_until(log: [Reading], at: Moment, now: Moment) -> [Reading] {
 // until every reading has gone stale.
 pub fn points(log: FieldLog, now: Moment) -> List<Point> {
   claim result.is_empty() == every entry in log.readings { entry.withdrawn_at is not none }
-  claim every point in result {
-    point.at <= now
-      and point.range
-        == estimate.total(log.zones, readings_until(log.readings, point.at, now), point.at)
-  }
+  claim every point in result { point.at <= now and is_counted(log, point, now) }
 
   // A paused log has no verdict for any time.
   claim if log.zoning.is_paused {
@@ -41,7 +38,7 @@ pub fn points(log: FieldLog, now: Moment) -> List<Point> {
 
   // The report doesn't contradict the bar.
   claim if result.last() is some(point) {
-    point.range == log.finding(now).range and every entry in log.readings {
+    is_total(point.range, log.zones, log.readings, now) and every entry in log.readings {
       if entry.withdrawn_at is none and now <= entry.stale_at() { point.at == now }
     }
   }
@@ -56,8 +53,8 @@ pub fn points(log: FieldLog, now: Moment) -> List<Point> {
   var times = List<Moment>()
   for i in 0..minutes.size by step { times.push(minutes[i]) }
   times.push(end)
-  prove if end < now { point_at(log, end, now).range == log.finding(now).range } by {
-    if end < now { a_stale_log_stays_the_same(log, end, now) }
+  if end < now {
+    proof a_stale_log_stays_the_same(log, end, now)
   }
 
   points_at(log, times, now)
@@ -66,10 +63,9 @@ pub fn points(log: FieldLog, now: Moment) -> List<Point> {
 proof fn a_stale_log_stays_the_same(log: FieldLog, at: Moment, now: Moment) {
   require at < now
   require every entry in log.readings { entry.withdrawn_at is not none or entry.stale_at() <= at }
-  claim point_at(log, at, now).range == log.finding(now).range
 
   spec then = readings_until(log.readings, at, now)
-  prove every zone in log.zones {
+  claim every zone in log.zones {
     estimate.in_zone(zone, then, at) == estimate.in_zone(zone, log.readings, now)
   }
 }
@@ -78,6 +74,7 @@ proof fn a_stale_log_stays_the_same(log: FieldLog, at: Moment, now: Moment) {
 // doesn't crowd out the event.
 fn minutes_with_evidence(standing: [Reading], end: Moment) -> List<Moment> {
   claim every at in result { at < end }
+  claim are_in_order(result)
 
   var minutes = List<Moment>()
   for entry in standing.sorted_by(it => it.taken_at) {
@@ -95,24 +92,54 @@ fn minutes_with_evidence(standing: [Reading], end: Moment) -> List<Moment> {
 // The times are in order, so this reads the log once. Searching it for each zone at each time would
 // take seconds in a long event.
 fn points_at(log: FieldLog, times: [Moment], now: Moment) -> List<Point> {
+  proved require are_in_order(times)
+  claim result.size == times.size
+    and every i in 0..times.size { result[i].at == times[i] and is_counted(log, result[i], now) }
+
   var found = List<Point>(), latest_of = Map<Text, Reading>(), done = 0
-  for at in times {
+  for i, at in times {
+    invariant done == if i == 0 { 0 } else { readings_until(log.readings, times[i - 1], now).size }
+    invariant every id: Text { latest_of.get(id) == latest(log.readings[..done], id) }
+    invariant found.size == i
+      and every j in 0..i { found[j].at == times[j] and is_counted(log, found[j], now) }
+
     then = readings_until(log.readings, at, now)
-    for entry in then[done..] {
+    for position in done..then.size {
+      invariant every id: Text { latest_of.get(id) == latest(log.readings[..position], id) }
+
+      entry = then[position]
       if entry.withdrawn_at is none { latest_of[entry.zone_id] = entry }
     }
 
     done = then.size
-    range = estimate.total(log.zones, log.zones.filter_map(zone => latest_of.get(zone.id)), at)
+    kept = log.zones.filter_map(zone => latest_of.get(zone.id))
+    prove every zone in log.zones { latest(kept, zone.id) == latest(then, zone.id) }
+    prove every zone in log.zones {
+      estimate.in_zone(zone, kept, at) == estimate.in_zone(zone, then, at)
+    }
+
+    range = estimate.total(log.zones, kept, at)
     found.push(Point { at, range, verdict: log.verdict_on(range) })
   }
 
   found
 }
 
-spec fn point_at(log: FieldLog, at: Moment, now: Moment) -> Point {
-  range = estimate.total(log.zones, readings_until(log.readings, at, now), at)
-  Point { at, range, verdict: log.verdict_on(range) }
+spec fn are_in_order(times: [Moment]) -> Bool {
+  every j in 0..times.size {
+    every i in 0..j { times[i] <= times[j] }
+  }
+}
+
+spec fn is_counted(log: FieldLog, point: Point, now: Moment) -> Bool {
+  is_total(point.range, log.zones, readings_until(log.readings, point.at, now), point.at)
+    and point.verdict == log.verdict_on(point.range)
+}
+
+// This is what `estimate.total` claims of its answer, and so of the bar's range.
+spec fn is_total(range: Headcount, zones: [Zone], log: [Reading], at: Moment) -> Bool {
+  range.low == zones.sum(zone => estimate.in_zone(zone, log, at).low)
+    and range.high == zones.sum(zone => estimate.in_zone(zone, log, at).high)
 }
 
 // The positions of the first and last points that cover any of the period, or none if it's off the
