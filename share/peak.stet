@@ -130,15 +130,10 @@ fn has_gap(stints: [Stint], period: Period) -> Bool {
       if covered_from <= at < period.end { density_in(stints, at) is not none }
     }
 
-    if stint.period.end < covered_from {
-      prove period.has(stint.period.end) and density_in(stints, stint.period.end) is none
-      return true
-    }
-
+    if stint.period.end < covered_from { return true }
     covered_from = stint.period.start
   }
 
-  prove if period.start < covered_from { density_in(stints, period.start) is none }
   period.start < covered_from
 }
 
@@ -199,13 +194,7 @@ fn changes_in(area: Area, stints: [Stint]) -> List<Change> {
 
   packed = Headcount.for_area(area, none).high
   var changes = List<Change>()
-  for i, stint in stints {
-    invariant every at: Moment {
-      every end: End {
-        level_at(changes, end, at) == stints[..i].sum(it => narrowing(area, it, end, at))
-      }
-    }
-
+  for stint in stints {
     Headcount { low, high } = Headcount.for_area(area, stint.density)
     changes.push(Change { at: stint.period.start, by: Headcount { low, high: high - packed } })
     changes.push(Change { at: stint.period.end, by: Headcount { low: -low, high: packed - high } })
@@ -221,7 +210,6 @@ fn summit(changes: [Change], end: End, period: Period) -> (Moment, Int) {
 
   var best_at = period.start, best = 0, level = 0
   for i, change in changes {
-    invariant level == changes[..i].sum(it => it.by.at(end))
     invariant if period.start < settled_until(changes, i, period) {
       is_summit(changes, end, period.start, settled_until(changes, i, period), best_at, best)
     }

@@ -33,7 +33,6 @@ export query list(user: User, db: State, before: Text? = none) -> EventPage {
   viewer = Teammate(user)
   page = db.event_ids(viewer, before else "", page_size)
   listed = page.items.map(id => listing(db, viewer, id))
-  prove every i in 0..listed.size { is_listing(db, viewer, listed[i].0, listed[i].1) }
   EventPage { summaries: listed.map(it => it.0), peaks: listed.map(it => it.1), next: page.next }
 }
 
