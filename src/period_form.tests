@@ -78,6 +78,24 @@ test "an editor is stopped once by a colleague's change, whether or not it has r
   })
 }
 
+test "Set up says what closing the log has left of the period" {
+  (start, words) = each(
+    (5, "Closing the log cut that to 9:05 AM to 9:12 AM on Mar 1, 2027."),
+    (20, "The log was closed before the period began."),
+  )
+  play(() => {
+    practice = Practice()
+    practice.set_period(past_nine(start, 30))
+    practice.wait_until(12, second: 10)
+    practice.close()
+    tab = practice.editor.open_tab("/events/{practice.id}/set-up")
+    expect tab.is_visible(words)
+    practice.reopen()
+    wait(3s)
+    expect tab.texts(css(".period p")).size == 1
+  })
+}
+
 // New York's clocks go back on November 7.
 test "the period is entered and shown in the device's time zone" {
   set_time_limit(3m)

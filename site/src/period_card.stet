@@ -4,6 +4,7 @@ import ../../share/field_log { FieldLog }
 import ../../share/period { Period }
 import ../../src/events
 import ./layout { Field }
+import ./peak_line { no_peak_reason }
 import ./times { period_text }
 
 pub view PeriodCard(log: FieldLog) {
@@ -17,6 +18,11 @@ pub view PeriodCard(log: FieldLog) {
     <h2>"The period"</h2>
     if log.period is some(period) {
       <p>"The claim is about the crowd's peak from {period_text(period)}."</p>
+      match log.peak_period() {
+        none => <p>{no_peak_reason(log)}</p>
+        some(kept) if kept != period => <p>"Closing the log cut that to {period_text(kept)}."</p>
+        else => {}
+      }
     } else {
       <p>"There's no period. With one, the claim is judged against the crowd's peak in it."</p>
     }
