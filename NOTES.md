@@ -53,9 +53,11 @@ There are none.
 - A bar that has no verdict is gray, and so is the report's chart then, since blue means that the claim is plausible.
 - An event starts with no period. An editor sets, changes or clears it on Set up, as two dates and minutes in her device's time zone, past or future. That doesn't pause the verdict.
 - A period is refused unless its end is after its start, or if a colleague has changed it since her screen showed it, even if that has been undone.
+- If an editor enters a time that the clocks repeat, it's taken as the first of the two. One that they skip moves forward.
 - Before the period there's no peak, and while it runs there's the peak so far. If the bar has no verdict either, the bar's reason is the one given.
 - Closing a log early cuts its period short there, which may leave no peak. Reopening restores the whole period.
 - The report leads with the peak, and names the earliest time that reaches each end. Field has a line for it. The list of events shows it in place of the live bar once the period is over.
+- The workings for an end of the peak follow that end if it moves. The chart marks whole columns for the period, so a moment that sets the peak may not show on it.
 - The peak's finding counts each zone that lacked a recent reading at any instant of the period. Each end of the period gets its own offset and date if either differs.
 - Two zones of one event can't have the same name, whatever its case, spacing or invisible marks.
 - Closing a log stops its clock, so its figures stay as they were then. An editor can reopen it, and its readings then have their real age.
@@ -70,5 +72,5 @@ There are none.
 - The report's chart has the minutes in which a standing reading was recent, and one for each lull between them. Past three hours of those, it has every few. A time that's been picked stays picked.
 - Two people may share a name. Only an editor can change someone's name, and the new one shows on that person's earlier readings too, even in a closed log. That doesn't count as changing them.
 - An event is never deleted, not even a practice one. It can be closed. Nothing caps the size of its log.
-- Times are shown in the device's time zone. Only the finding to quote names it, by its offset at the time reported on, as in "(UTC-5)", "(UTC+5:30)" or "(UTC)". The download's times are in UTC.
+- Times are shown in the device's time zone. A finding to quote names it, by its offset at the time reported on, as in "(UTC-5)", "(UTC+5:30)" or "(UTC)". Elsewhere it's only named for a period in which the clocks change. The download's times are in UTC.
 - The page is light even on a device that's set to dark, so that it can be read in the sun.

@@ -2,9 +2,11 @@
 
 An organizer says that twenty thousand people are in the square. An editor divides it into zones of known area, and her checkers tap the dot pattern that matches each one. The whole team sees one bar, with the plausible headcount against the claim, and the zone to check next. A reading goes stale after 20 minutes, so the bar widens again, even on a phone that has lost its signal. A report gives the range over time, the workings, and a finding to quote, which names its time zone.
 
+An attendance claim is about the crowd at its largest. So on **Set up** an editor can give the period that it's about, and once that's over the claim is judged against the crowd's peak in it, on Field, in the report and in the list of events.
+
 Changing an open log's zones pauses its verdict until an editor presses **The zones cover the place**. A closed log takes no readings or withdrawals until an editor reopens it.
 
-NOTES.md has the rules, and the questions that are still open.
+NOTES.md has the rules.
 
 ## Starting it
 
@@ -25,7 +27,7 @@ The proofs trust Stet's store, and its word for who is calling and what their ro
 
 **Every mutation** keeps these, in src/rules.stet. They're also checked as each change is saved. They say nothing of rows that another release saved.
 - Only an editor changes an event or its zones, or someone's name once they've joined. An event is never removed.
-- A closed log's claim, zones and readings don't change, so it takes no withdrawal. Its clock stops at the server's time, and stays there unless it's reopened.
+- A closed log's claim, period, zones and readings don't change, so it takes no withdrawal. Its clock stops at the server's time, and stays there unless it's reopened.
 - Adding, removing or resizing a zone pauses an open log. A paused log isn't closed while it has zones.
 - No zone takes the name of another in its event, or is drawn over one. Which spellings are the same name is only tested.
 - A new reading is by someone on the team, in their own name, at the server's time, and of a zone in an open log.
@@ -39,8 +41,13 @@ The proofs trust Stet's store, and its word for who is calling and what their ro
 - Neither changes any of the log's readings, and confirming changes no area.
 - If a log is open and her screen is up to date, she's refused only if there are no zones. Otherwise the log that each colleague is sent has a verdict.
 
+**The period,** for the same routes, in the same file:
+- A new event has none, and nor does a practice one.
+- Only an editor's call changes it, to just what she sent, and she has to name its last change. That doesn't pause the verdict.
+- If her screen is up to date, she's refused only if the log is closed. Otherwise each colleague is sent the new period.
+
 **From a call to the count,** in src/log_claims.stet, src/events.stet and src/access.stet:
-- Anyone on the team who asks for a saved event is sent its log. That has its saved claim, stage and pause, and all of its zones and readings and no others, in the order of their ids. Each event in the list is that same log, shortened.
+- Anyone on the team who asks for a saved event is sent its log. That has its saved claim, period, stage and pause, and all of its zones and readings and no others, in the order of their ids. Each event in the list is that same log, shortened, and comes with the peak of the whole one.
 - Each reading has its own checker's name and its note. Only that checker is offered its withdrawal, and they are unless it's withdrawn or the log is closed.
 - A checker's reading of a zone in an open log is refused exactly when the call says that it was tapped over a minute ago. Otherwise it's last in every colleague's log, and the zone counts by it, whatever times the earlier ones have. That rests on the run-time check below.
 - A withdrawal that a checker is offered isn't refused. The reading stays in the log, marked as withdrawn, and is no zone's latest.
@@ -57,6 +64,14 @@ The proofs trust Stet's store, and its word for who is calling and what their ro
 - However it's dated, a checker's "I'll go" holds for under 11 minutes: its ten, and one for a page whose clock is behind.
 - The shortened log that the list of events uses has the same finding as the whole one, at every time.
 
+**The peak,** for any zones, log and period, in share/peak.stet, peak_claims.stet and field_log.stet:
+- Each end is the highest that the range's gets at any instant of the period, counted from the log as it then stood. Its time is the earliest that reaches it, and the count at that time gives that end.
+- If the range held the true crowd at every instant, the peak holds the true peak, and a claim equal to that is plausible.
+- A zone is counted as having a gap exactly when it lacked a recent reading at some instant.
+- It's taken over the instants of the period that have come, and that were before the log was closed.
+- It has no verdict exactly when the period isn't over or the bar has none. Otherwise it's judged as the bar is.
+- Once the period is over, waiting doesn't change it, and nor do new readings that are dated from its end on. The list's shortened log gives it the same verdict.
+
 **The page's figures,** in site/src/history.stet, scale.stet and time_report.stet:
 - Each point of the report's chart is that same count, of the log as it then stood, so it leaves out withdrawn readings. The last point is the bar's range. During a pause, no point has a verdict.
 - The scale has room for the claim, the range and a packed place.
@@ -70,15 +85,16 @@ The proofs trust Stet's store, and its word for who is calling and what their ro
 - That no reply to a visitor or to someone who is waiting differs with an event and without one. That includes signing in and choosing a password.
 - That the page sends the time of each tap. A call that leaves it out is taken as just tapped.
 - That the page confirms the zones that it's showing, and that a pause lasts through a restart.
+- That the period's form reads its times in the device's zone and names the change that it's showing, that a period has to end after its start, and that it lasts through a restart.
 - That an allowed call is saved, once and as it was sent, through lost replies, races and crashes.
-- That each screen gives the count the right log and time, with no signal or late replies, and on a phone that sleeps or whose clock is wrong. The compiler lets only site/src/clock.stet read the device's date and time.
-- All that the page draws or words from those figures, including the chart's colors, the finding to quote and its time zone, "Best for you" and "Refresh next".
+- That each screen gives the count and the peak the right log and time, with no signal or late replies, and on a phone that sleeps or whose clock is wrong. The compiler lets only site/src/clock.stet read the device's date and time.
+- All that the page draws or words from those figures, including the colors of the bars and the chart, the period's mark, the workings, the findings to quote and their time zones, the reason for having no verdict, "Best for you" and "Refresh next".
 - That a paused report has nothing to copy, and that a new reading's toast stops offering Withdraw when the log is closed.
 - Which events are listed, and that the chart has a time within each standing reading's 20 minutes.
 - Accounts and roles.
 
 ## Reading the code
-Start with share/estimate.stet, the count that both the server and the page run. The server is in src/, where state.stet has the data and access.stet says who may see it. The page starts in site/src/app.stet.
+Start with share/estimate.stet, the count that both the server and the page run, and share/peak.stet, which finds its peak. The server is in src/, where state.stet has the data and access.stet says who may see it. The page starts in site/src/app.stet.
 
 The page uses Stet's look, data table, dialogs, toasts, menus, avatars and icons. It leaves out:
 - `tabs`, since an event's screens are links with addresses of their own.
@@ -88,7 +104,7 @@ The page uses Stet's look, data table, dialogs, toasts, menus, avatars and icons
 ## Putting it online
 Stet's pages are experimental.
 
-If you upgrade from a release that had no pause, have everyone reload the page, since a tab that's left open from then still shows a verdict during one. Take a backup first, as that release won't open data in which a log has been paused or a practice event loaded.
+When you upgrade, have everyone reload the page. A tab that's left open from a release that had no period shows no peak, and one from a release that had no pause still shows a verdict during one. Take a backup first, as those releases won't open data in which a period has been set, and the older one won't if a log has been paused or a practice event loaded.
 
 For a hosting service, run `stet release --verify --target x86_64-linux-gnu` and then `stet deploy docker`, which adds a Dockerfile and out/backup. Ship everything in out/, and give it these settings. `stet doc DEPLOY BACKUPS` has the rest.
 - HOST=0.0.0.0 serves other machines, and PORT is 8080 by default. HOSTS lists the names that people call it by, separated by commas, such as notes.example.com or a router's nas.lan or nas.fritz.box. The server refuses any other, apart from an address or a local name such as localhost.
