@@ -1,7 +1,7 @@
 # Notes
 
 ## Open questions
-There are none.
+- **How should a finding be rounded when that would take in an implausible claim?** With a range of 10,440–17,000 and a claim of 10,000, two figures give "between 10,000 and 17,000 people. The figure of 10,000 … lies below that whole range, so it's implausible". That breaks the rule that a claim is only marked implausible outside the whole range. For now, just that end keeps as few more figures as leave the claim outside, so it's "between 10,400 and 17,000". The other way is to keep two figures and reword the finding.
 
 ## Rules that always hold
 ### Who may see and do what
@@ -40,6 +40,12 @@ There are none.
 - Once the period is over, waiting and later readings never change the peak, unless the server's clock is put back. Every screen shows the same peak.
 - The peak has no verdict until the period is over, nor whenever the bar has none.
 
+### A finding to quote
+- A quoted range includes the whole of the exact one.
+- A finding's words are true of the range that it quotes, so a claim that it calls implausible lies outside that range too.
+- What's copied is just the finding that the report shows.
+- Rounding changes no figure or verdict on any bar.
+
 ## Other rules
 - A reading is recent for 20 minutes. At exactly 20 it's stale.
 - When a zone's latest reading is withdrawn, the one before it counts again, for what's left of its own 20 minutes.
@@ -59,6 +65,10 @@ There are none.
 - The report leads with the peak, and names the earliest time that reaches each end. Field has a line for it. The list of events shows it in place of the live bar once the period is over.
 - The workings for an end of the peak follow that end if it moves. The chart marks whole columns for the period, so a moment that sets the peak may not show on it.
 - The peak's finding counts each zone that lacked a recent reading at any instant of the period. Each end of the period gets its own offset and date if either differs.
+- Both findings to copy round their range to two significant figures, the low end down and the high end up. An end that's already that round stays, as does any under 100. The claim, and every figure outside a finding, is exact.
+- Where that rounding would reach a claim that lies outside the exact range, that end keeps as few more figures as leave the claim outside.
+- If rounding changed either end, a line under the finding gives the exact range. It isn't copied.
+- Set up advises closing an open log while its readings are recent only if it has no period. Otherwise it says that closing cuts the period short, or, from the period's end by the server's time, that it won't change the peak.
 - Two zones of one event can't have the same name, whatever its case, spacing or invisible marks.
 - Closing a log stops its clock, so its figures stay as they were then. An editor can reopen it, and its readings then have their real age.
 - A zone's latest reading is the last that the server took. One that's dated over a minute in the future, as after the server's clock is put back, isn't recent. It counts when its time comes.
