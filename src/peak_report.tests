@@ -34,7 +34,7 @@ test "the report leads with the peak, and has its finding once the period is ove
     practice.wait_until(16)
     expect bar_on(tab) == "10,440–17,000 Implausible. The claim is 3,000 above the range."
     expect copied_finding(tab)
-      == "From 9:05 AM to 9:15 AM (UTC) on Mar 1, 2027, our checkers put the peak crowd at Harbor Square, Port Alder between 10,440 and 17,000 people. The figure of 20,000 given by the Riders' Alliance lies above that whole range, so it's implausible for that period. Every zone had a recent reading throughout."
+      == "From 9:05 AM to 9:15 AM (UTC) on Mar 1, 2027, our checkers put the peak crowd at Harbor Square, Port Alder between 10,000 and 17,000 people. The figure of 20,000 given by the Riders' Alliance lies above that whole range, so it's implausible for that period. Every zone had a recent reading throughout."
     expect tab.texts(css("h2"))[..2] == ["The peak", "The range over time"]
     expect tab.has_text(css("section .minute"), "our checkers put the crowd at")
     expect tab.texts(css(".minute > p")) == ["One minute may not be the peak."]

@@ -91,6 +91,9 @@ view Method() {
     <p>
       "The peak takes the range at every instant of the claim's period, and runs from the highest of its low ends to the highest of its high ends. So zones' busiest moments are never added together, and any gap in a zone's readings allows for packed. It's the most people who were there at once, and doesn't count everyone who came and went."
     </p>
+    <p>
+      "A finding rounds its low end down and its high end up to two significant figures, keeping more only where the range would otherwise reach a claim that lies outside it."
+    </p>
     <ul class="bands">
       for density in Density.all {
         <li>

@@ -4,6 +4,7 @@ import ../../share/field_log { FieldLog }
 import ../../share/headcount { Headcount, Verdict }
 import ../../share/peak { Peak }
 import ../../share/reading { known_density, recent_minutes }
+import ./rounding { quoted_range }
 import ./times { period_text, time_text }
 
 // There's nothing to quote without a verdict.
@@ -31,7 +32,8 @@ pub fn peak_statement(log: FieldLog, peak: Peak, now: Moment) -> Text? {
   sentences.join(" ")
 }
 
-fn estimate_text(details: EventDetails, range: Headcount) -> Text {
+fn estimate_text(details: EventDetails, exact: Headcount) -> Text {
+  range = quoted_range(exact, details.claimed)
   "at {details.place} between {range.low.with_commas()} and {range.high.with_commas()} people"
 }
 

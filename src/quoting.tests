@@ -1,0 +1,137 @@
+// The findings to copy quote round numbers, and everything else stays exact.
+import calls { Seen }
+import test_tabs { BrowserTab, css, wait }
+import server/scenarios
+import ../share/density { Density }
+import ../share/event { Attendance, EventDetails, Stage }
+import ../share/zone { Area, ZoneDetails }
+import ./account { signed_in }
+import ./events
+import ./main { play }
+import ./peak_line { line_on }
+import ./peak_report { copied_finding, open_report }
+import ./people { invited }
+import ./range { bar_on, range_on }
+import ./readings
+import ./scene { Practice, past_nine, rally }
+import ./zones
+
+with scenarios, test_tabs
+
+fn copied_minute(tab: BrowserTab) -> Text {
+  tab.click("Copy the finding")
+  words = tab.copied() else ""
+  expect tab.texts(css(".minute .statement p")) == [copy words]
+  words
+}
+
+// The report on an event with one zone, which has just been recorded.
+fn report_on_one_zone(area: Area, density: Density, claimed: Attendance) -> BrowserTab {
+  editor = signed_in("editor")
+  id = editor.send(Server.events.add(EventDetails { ..rally, claimed }))
+  zone_id = editor.send(Server.zones.add(id, ZoneDetails { name: "Lawn", area }))
+  editor.send(Server.events.open(id, Seen.of(Stage.setting_up)))
+  _ = editor.send(Server.readings.record(id, zone_id, density))
+  editor.open_tab("/events/{id}/report")
+}
+
+test "a minute's finding is rounded, the bar isn't, and the method says how" {
+  set_time_limit(3m)
+  play(() => {
+    practice = Practice()
+    practice.wait_until(2)
+    tab = practice.editor.open_tab("/events/{practice.id}")
+    expect range_on(tab) == "8,500–25,200"
+    tab.click("Report")
+    expect copied_minute(tab)
+      == "At 9:02 AM (UTC) on Mar 1, 2027, our checkers put the crowd at Harbor Square, Port Alder between 8,500 and 26,000 people. The figure of 20,000 given by the Riders' Alliance lies inside that range, so it can't be ruled out. We allowed for anything from empty to packed in 2 of 7 zones, which had no reading in the previous 20 minutes."
+    expect tab.screen().contains("its low end down and its high end up to two significant figures")
+  })
+}
+
+test "each finding rounds its own range, and the peak's bar and the workings stay exact" {
+  set_time_limit(3m)
+  play(() => {
+    practice = Practice.with_period()
+    practice.wait_until(22)
+    tab = open_report(practice)
+    expect bar_on(tab) == "10,440–17,000 Implausible. The claim is 3,000 above the range."
+    expect copied_finding(tab).contains(
+      "between 10,000 and 17,000 people. The figure of 20,000 given by the Riders' Alliance lies above that whole range"
+    )
+    expect copied_minute(tab).contains("between 1,900 and 26,000 people")
+
+    tab.type("Time of the finding", "9")
+    words = copied_minute(tab)
+    expect words.starts_with("At 9:10 AM") and words.contains("between 10,000 and 17,000 people")
+    expect tab.is_visible("In all, 6,700 m² and 10,440–17,000 people")
+  })
+}
+
+test "a closed log's finding is rounded but for its claim, and Field and the list stay exact" {
+  set_time_limit(3m)
+  play(() => {
+    practice = Practice.with_period()
+    (bo, _) = invited("bo")
+    practice.wait_until(8, second: 10)
+    _ = practice.record(bo, "South Lawn", :packed)
+    practice.set_claim(18_750)
+    practice.wait_until(16)
+    practice.close()
+    tab = practice.editor.open_tab("/")
+    expect range_on(tab) == "15,840–22,400"
+    tab.click("Save the Night Trams (practice)")
+    expect line_on(tab).contains("15,840–22,400. Plausible.")
+    tab.click("Report")
+    expect copied_finding(tab).contains(
+      "between 15,000 and 23,000 people. The figure of 18,750 given by the Riders' Alliance lies inside that range"
+    )
+  })
+}
+
+test "ends that are already round stay, also once the reading is stale" {
+  set_time_limit(3m)
+  play(() => {
+    tab = report_on_one_zone(1_000, :loose, 1_500)
+    expect copied_minute(tab).contains("between 1,000 and 2,000 people")
+    tab.set_network(:offline)
+    wait(20m + 5s)
+    expect copied_minute(tab).contains("between 0 and 5,000 people")
+  })
+}
+
+test "a small crowd and a huge one are both quoted to two figures" {
+  set_time_limit(3m)
+  (area, density, claimed, ends, side) = each(
+    (33, Density.dense, 500, "66 and 99", "above"),
+    (33, Density.tight, 500, "99 and 140", "above"),
+    (49_900, Density.loose, 250_000, "49,000 and 100,000", "above"),
+    (617_000, Density.dense, 250_000, "1,200,000 and 1,900,000", "below"),
+  )
+  play(() => {
+    expect copied_minute(report_on_one_zone(area, density, claimed)).contains(
+      "between {ends} people. The figure of {claimed.with_commas()} given by Union lies {side} that whole range"
+    )
+  })
+}
+
+test "neither finding quotes a range that holds a claim which it calls implausible" {
+  set_time_limit(3m)
+  play(() => {
+    practice = Practice.with_period()
+    _ = practice.record(practice.editor, "South Lawn", :packed)
+    practice.wait_until(16)
+    tab = open_report(practice)
+    for (claimed, ends, side, verdict) in [
+      (15_000, "15,800 and 23,000", "below", "Implausible. The claim is 840 below the range."),
+      (15_840, "15,000 and 23,000", "inside", "Plausible. The claim lies inside the range."),
+      (23_000, "15,000 and 22,400", "above", "Implausible. The claim is 600 above the range."),
+    ] {
+      practice.set_claim(claimed)
+      wait(3s)
+      expect bar_on(tab) == "15,840–22,400 {verdict}"
+      words: Text = "between {ends} people. The figure of {claimed.with_commas()} given by the Riders' Alliance lies {side} that"
+      expect copied_finding(tab).contains(words) and copied_minute(tab).contains(words)
+    }
+  })
+}
