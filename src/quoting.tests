@@ -25,6 +25,11 @@ fn copied_minute(tab: BrowserTab) -> Text {
   words
 }
 
+// The line under the finding in that part of the report.
+fn line_under(tab: BrowserTab, part: Str) -> Text {
+  tab.texts(css("{part} .statement small")).join(" | ")
+}
+
 // The report on an event with one zone, which has just been recorded.
 fn report_on_one_zone(area: Area, density: Density, claimed: Attendance) -> BrowserTab {
   editor = signed_in("editor")
@@ -45,6 +50,7 @@ test "a minute's finding is rounded, the bar isn't, and the method says how" {
     tab.click("Report")
     expect copied_minute(tab)
       == "At 9:02 AM (UTC) on Mar 1, 2027, our checkers put the crowd at Harbor Square, Port Alder between 8,500 and 26,000 people. The figure of 20,000 given by the Riders' Alliance lies inside that range, so it can't be ruled out. We allowed for anything from empty to packed in 2 of 7 zones, which had no reading in the previous 20 minutes."
+    expect line_under(tab, ".minute") == "Rounded from 8,500–25,200."
     expect tab.screen().contains("its low end down and its high end up to two significant figures")
   })
 }
@@ -60,10 +66,13 @@ test "each finding rounds its own range, and the peak's bar and the workings sta
       "between 10,000 and 17,000 people. The figure of 20,000 given by the Riders' Alliance lies above that whole range"
     )
     expect copied_minute(tab).contains("between 1,900 and 26,000 people")
+    expect line_under(tab, ".peak") == "Rounded from 10,440–17,000."
+    expect line_under(tab, ".minute") == "Rounded from 1,940–25,300."
 
     tab.type("Time of the finding", "9")
     words = copied_minute(tab)
     expect words.starts_with("At 9:10 AM") and words.contains("between 10,000 and 17,000 people")
+    expect line_under(tab, ".minute") == "Rounded from 10,440–17,000."
     expect tab.is_visible("In all, 6,700 m² and 10,440–17,000 people")
   })
 }
@@ -86,30 +95,42 @@ test "a closed log's finding is rounded but for its claim, and Field and the lis
     expect copied_finding(tab).contains(
       "between 15,000 and 23,000 people. The figure of 18,750 given by the Riders' Alliance lies inside that range"
     )
+    expect line_under(tab, ".peak") == "Rounded from 15,840–22,400."
   })
 }
 
-test "ends that are already round stay, also once the reading is stale" {
+test "ends that are already round stay, with no line about rounding, also once the reading is stale" {
   set_time_limit(3m)
   play(() => {
     tab = report_on_one_zone(1_000, :loose, 1_500)
     expect copied_minute(tab).contains("between 1,000 and 2,000 people")
+    expect not tab.screen().contains("Rounded")
     tab.set_network(:offline)
     wait(20m + 5s)
     expect copied_minute(tab).contains("between 0 and 5,000 people")
+    expect not tab.screen().contains("Rounded")
   })
 }
 
 test "a small crowd and a huge one are both quoted to two figures" {
   set_time_limit(3m)
-  (area, density, claimed, ends, side) = each(
-    (33, Density.dense, 500, "66 and 99", "above"),
-    (33, Density.tight, 500, "99 and 140", "above"),
-    (49_900, Density.loose, 250_000, "49,000 and 100,000", "above"),
-    (617_000, Density.dense, 250_000, "1,200,000 and 1,900,000", "below"),
+  (area, density, claimed, ends, side, line) = each(
+    (33, Density.dense, 500, "66 and 99", "above", ""),
+    (33, Density.tight, 500, "99 and 140", "above", "Rounded from 99–132."),
+    (49_900, Density.loose, 250_000, "49,000 and 100,000", "above", "Rounded from 49,900–99,800."),
+    (
+      617_000,
+      Density.dense,
+      250_000,
+      "1,200,000 and 1,900,000",
+      "below",
+      "Rounded from 1,234,000–1,851,000.",
+    ),
   )
   play(() => {
-    expect copied_minute(report_on_one_zone(area, density, claimed)).contains(
+    tab = report_on_one_zone(area, density, claimed)
+    expect line_under(tab, ".minute") == line
+    expect copied_minute(tab).contains(
       "between {ends} people. The figure of {claimed.with_commas()} given by Union lies {side} that whole range"
     )
   })

@@ -22,8 +22,8 @@ pub view PeakReport(log: FieldLog, period: Period, now: Moment) {
     </hgroup>
     if @peak is some(found) {
       <RangeBar finding={log.peak_finding(found, now)}/>
-      if peak_statement(log, found, now) is some(words) {
-        <Quote words={words} button="Copy the peak's finding"/>
+      if peak_statement(log, found, now) is some(quoted) {
+        <Quote statement={quoted} button="Copy the peak's finding"/>
       }
       <PeakEnds log={log} peak={found}/>
     } else {

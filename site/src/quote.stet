@@ -3,17 +3,19 @@ import icons { Icon }
 import widgets/toasts
 import ../../share/field_log { Finding }
 import ./range_bar { headline, reason }
+import ./statement { Statement }
 
-pub view Quote(words: Text, button: Str) {
+pub view Quote(statement: Statement, button: Str) {
   action copy_words() {
     skip if running
 
-    is_copied = await Clipboard.write(words)
+    is_copied = await Clipboard.write(statement.words)
     toasts.show(if is_copied { "Copied." } else { "This browser wouldn't copy it." })
   }
 
   <div class="statement">
-    <p>{words}</p>
+    <p>{statement.words}</p>
+    if statement.rounded_from is some(exact) { <small>"Rounded from {exact.range_text()}."</small> }
     <button on.click={copy_words()}><Icon name={icons.clipboard}/>{button}</button>
   </div>
 }

@@ -73,8 +73,8 @@ view ReportScreen(id: Text) at "/events/{id}/report" in EventLayout {
 // `log` is as it stood at that time.
 view MinuteFinding(log: FieldLog, at: Moment) {
   <div class="minute stack">
-    if statement(log, at) is some(words) {
-      <Quote words={words} button="Copy the finding"/>
+    if statement(log, at) is some(quoted) {
+      <Quote statement={quoted} button="Copy the finding"/>
     } else {
       <NoQuote finding={log.finding(at)}/>
     }

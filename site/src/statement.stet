@@ -7,33 +7,42 @@ import ../../share/reading { known_density, recent_minutes }
 import ./rounding { quoted_range }
 import ./times { period_text, time_text }
 
+// `rounded_from` is the exact range, if the words quote a different one.
+pub data Statement { words: Text, rounded_from: Headcount? }
+
+fn Statement.new(sentences: [Text], quoted: Headcount, exact: Headcount) -> Statement {
+  Statement { words: sentences.join(" "), rounded_from: if quoted == exact { none } else { exact } }
+}
+
 // There's nothing to quote without a verdict.
-pub fn statement(log: FieldLog, at: Moment) -> Text? {
+pub fn statement(log: FieldLog, at: Moment) -> Statement? {
   finding = log.finding(at)
   verdict = try finding.verdict
+  quoted = quoted_range(finding.range, finding.claimed)
   sentences: List<Text> = [
-    "At {time_text(at)}, our checkers put the crowd {estimate_text(log.details, finding.range)}.",
+    "At {time_text(at)}, our checkers put the crowd {estimate_text(log.details, quoted)}.",
     conclusion(log.details, verdict, "time"),
     coverage(log, at),
   ]
 
-  sentences.join(" ")
+  Statement(sentences, quoted, finding.range)
 }
 
-pub fn peak_statement(log: FieldLog, peak: Peak, now: Moment) -> Text? {
-  verdict = try log.peak_finding(peak, now).verdict
+pub fn peak_statement(log: FieldLog, peak: Peak, now: Moment) -> Statement? {
+  finding = log.peak_finding(peak, now)
+  verdict = try finding.verdict
+  quoted = quoted_range(finding.range, finding.claimed)
   times = period_text(peak.period, with_offset: true)
   sentences: List<Text> = [
-    "From {times}, our checkers put the peak crowd {estimate_text(log.details, peak.range)}.",
+    "From {times}, our checkers put the peak crowd {estimate_text(log.details, quoted)}.",
     conclusion(log.details, verdict, "period"),
     peak_coverage(log, peak),
   ]
 
-  sentences.join(" ")
+  Statement(sentences, quoted, finding.range)
 }
 
-fn estimate_text(details: EventDetails, exact: Headcount) -> Text {
-  range = quoted_range(exact, details.claimed)
+fn estimate_text(details: EventDetails, range: Headcount) -> Text {
   "at {details.place} between {range.low.with_commas()} and {range.high.with_commas()} people"
 }
 
