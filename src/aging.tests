@@ -6,6 +6,7 @@ import ../share/period { Period }
 import ./account { signed_in }
 import ./events
 import ./main { play, play_with_skew }
+import ./period_form { cuts_it_short, keeps_the_peak }
 import ./range { range_on }
 import ./sample
 import ./scene { Scene }
@@ -178,5 +179,20 @@ test "with no signal and a wrong clock, each screen judges the peak just as its 
     expect not tab.screen().contains("Plausible.")
     wait(4s)
     expect tab.screen().contains("Plausible.") and tab.screen().contains("3,000–9,000")
+  })
+}
+
+test "with no signal and a wrong clock, Set up changes its advice just as the period ends" {
+  set_time_limit(3m)
+  play_with_skew(each(3h, -3h), () => {
+    Scene { editor, id, .. } = Scene()
+    start = editor.send(Server.events.time())
+    editor.send(Server.events.set_period(id, Seen.of(0), Period { start, end: start + 1m }))
+    tab = editor.open_tab("/events/{id}/set-up")
+    tab.set_network(:offline)
+    wait(58s)
+    expect tab.is_visible(cuts_it_short)
+    wait(4s)
+    expect tab.is_visible(keeps_the_peak)
   })
 }

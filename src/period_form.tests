@@ -123,3 +123,38 @@ test "the period is entered and shown in the device's time zone" {
     expect tab.has_text(css(".period"), shown) and tab.value("Start") == start
   })
 }
+
+pub const cuts_it_short = "Closing it before the period ends cuts the period short."
+pub const keeps_the_peak = "The period is over, so closing it won't change the peak."
+
+test "Set up's advice on closing follows the period, with no reload" {
+  set_time_limit(3m)
+  play(() => {
+    practice = Practice.with_period()
+    tab = practice.editor.open_tab("/events/{practice.id}/set-up")
+    practice.wait_until(4, second: 30)
+    expect tab.is_visible(cuts_it_short)
+    practice.wait_until(10)
+    expect tab.is_visible(cuts_it_short)
+    practice.wait_until(16)
+    expect tab.is_visible(keeps_the_peak)
+    tab.click("Clear the period")
+    expect tab.is_visible("Close it while the readings are recent, to keep the finding.")
+  })
+}
+
+test "the period's end leaves what she's typing alone, and her question about closing too" {
+  set_time_limit(3m)
+  play(() => {
+    practice = Practice.with_period()
+    practice.wait_until(14, second: 50)
+    tab = practice.editor.open_tab("/events/{practice.id}/set-up")
+    tab.type("End", "2027-03-01T09:30")
+    tab.click("Close the log")
+    practice.wait_until(15, second: 10)
+    tab.click("Cancel")
+    expect tab.is_visible(keeps_the_peak) and tab.value("End") == "2027-03-01T09:30"
+    tab.click("Save the period")
+    expect tab.is_visible(cuts_it_short)
+  })
+}

@@ -7,6 +7,7 @@ import ../../share/zone { Zone }
 import ../../src/account
 import ../../src/events
 import ../../src/zones
+import ./clock { server_clock }
 import ./confirm_zones { ConfirmZones }
 import ./event_forms { EditEventDialog }
 import ./event_layout { EventLayout }
@@ -17,10 +18,12 @@ import ./zone_forms { EditZoneDialog, NewZoneForm }
 view SetUpScreen(id: Text) at "/events/{id}/set-up" in EventLayout {
   live log = await Server.events.one(id)
   live is_editor = await Server.account.is_editor()
+  live reported = await Server.events.time()
+  live clock = server_clock(@reported)
 
   if @is_editor {
     <ConfirmZones log={@log}/>
-    <div class="columns"><ClaimCard log={@log}/><StageCard log={@log}/></div>
+    <div class="columns"><ClaimCard log={@log}/><StageCard log={@log} now={@clock.now}/></div>
     <PeriodCard log={@log}/>
     <div class="columns">
       <ZoneList log={@log}/>
@@ -54,7 +57,7 @@ view ClaimCard(log: FieldLog) {
   </div>
 }
 
-view StageCard(log: FieldLog) {
+view StageCard(log: FieldLog, now: Moment) {
   live decision = calls.deciding_on(log.stage)
 
   action reopen() {
@@ -87,7 +90,7 @@ view StageCard(log: FieldLog) {
         </div>
       }
       :open => {
-        <p>"Close it while the readings are recent, to keep the finding."</p>
+        <p>{closing_advice(log, now)}</p>
         <div><button on.click={close()}>"Close the log"</button></div>
       }
       :closed(_) => {
@@ -96,6 +99,16 @@ view StageCard(log: FieldLog) {
       }
     }
   </div>
+}
+
+fn closing_advice(log: FieldLog, now: Moment) -> Str {
+  if log.period is none {
+    "Close it while the readings are recent, to keep the finding."
+  } else if log.is_period_over(now) {
+    "The period is over, so closing it won't change the peak."
+  } else {
+    "Closing it before the period ends cuts the period short."
+  }
 }
 
 view ZoneList(log: FieldLog) {
