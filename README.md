@@ -1,6 +1,6 @@
 # Crowd Claim Field Log
 
-An organizer says that twenty thousand people are in the square. An editor divides it into zones of known area, and her checkers tap the dot pattern that matches each one. The whole team sees one bar, with the plausible headcount against the claim, and the zone to check next. A reading goes stale after 20 minutes, so the bar widens again, even on a phone that has lost its signal. A report gives the range over time, the workings, and a finding to quote, which names its time zone.
+An organizer says that twenty thousand people are in the square. An editor divides it into zones of known area, and her checkers tap the dot pattern that matches each one. The whole team sees one bar, with the plausible headcount against the claim, and the zone to check next. A reading goes stale after 20 minutes, so the bar widens again, even on a phone that has lost its signal. A report gives the range over time, the workings, and a finding to quote, which names its time zone and rounds its range outward to two significant figures.
 
 An attendance claim is about the crowd at its largest. So on **Set up** an editor can give the period that it's about, and once that's over the claim is judged against the crowd's peak in it, on Field, in the report and in the list of events.
 
@@ -77,6 +77,11 @@ The proofs trust Stet's store, and its word for who is calling and what their ro
 - The scale has room for the claim, the range and a packed place.
 - At each tick, the time moves on by as much as the device's wall clock or its steady one has, whichever is more. Asking the server leaves a right time alone, and brings a wrong one to within the wait for the answer.
 
+**Rounding,** for any range and claim, in site/src/rounding.stet:
+- The rounded range includes the whole of the exact one.
+- The claim lies above it, inside it or below it just as it does the exact one.
+- Each end moves outward to the nearest number that's under 100 or has two significant figures, and stays if it's already one. If that would reach a claim that lies outside the exact range, it stops short of the claim.
+
 ## What's checked at run time
 - That a new reading's id sorts after every earlier one's. The store promises that, and it's checked on every call. It's proved that no mutation saves a reading that fails the check.
 
@@ -89,6 +94,8 @@ The proofs trust Stet's store, and its word for who is calling and what their ro
 - That an allowed call is saved, once and as it was sent, through lost replies, races and crashes.
 - That each screen gives the count and the peak the right log and time, with no signal or late replies, and on a phone that sleeps or whose clock is wrong. The compiler lets only site/src/clock.stet read the device's date and time.
 - All that the page draws or words from those figures, including the colors of the bars and the chart, the period's mark, the workings, the findings to quote and their time zones, the reason for having no verdict, "Best for you" and "Refresh next".
+- That each finding quotes that rounded range and the exact claim, that the line under it has the exact range, and that only the finding is copied. That an end which stops short of the claim keeps as few figures as it can, and that the bars and the other figures aren't rounded.
+- Set up's advice on closing the log.
 - That a paused report has nothing to copy, and that a new reading's toast stops offering Withdraw when the log is closed.
 - Which events are listed, and that the chart has a time within each standing reading's 20 minutes.
 - Accounts and roles.
@@ -104,7 +111,7 @@ The page uses Stet's look, data table, dialogs, toasts, menus, avatars and icons
 ## Putting it online
 Stet's pages are experimental.
 
-When you upgrade, have everyone reload the page. A tab that's left open from a release that had no period shows no peak, and one from a release that had no pause still shows a verdict during one. Take a backup first, as those releases won't open data in which a period has been set, and the older one won't if a log has been paused or a practice event loaded.
+When you upgrade, have everyone reload the page. A tab that's left open from a release that had no period shows no peak, and one from a release that had no pause still shows a verdict during one. Take a backup first, as those releases won't open data in which a period has been set, and the older one won't if a log has been paused or a practice event loaded. A tab from a release that had no rounding quotes exact figures.
 
 For a hosting service, run `stet release --verify --target x86_64-linux-gnu` and then `stet deploy docker`, which adds a Dockerfile and out/backup. Ship everything in out/, and give it these settings. `stet doc DEPLOY BACKUPS` has the rest.
 - HOST=0.0.0.0 serves other machines, and PORT is 8080 by default. HOSTS lists the names that people call it by, separated by commas, such as notes.example.com or a router's nas.lan or nas.fritz.box. The server refuses any other, apart from an address or a local name such as localhost.
