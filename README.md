@@ -19,71 +19,75 @@ It needs Node 22.15 or later. To check it, run `stet prove --thorough` and `stet
 ## What's proved
 The proofs trust Stet's store, and its word for who is calling and what their role is. They don't cover a call that panics.
 
+They're about what the server saves and sends, and about the calculations. **What a screen shows is only tested,** and so is the code that gives the page's calculations their log and time.
+
 **Outsiders see nothing,** in src/privacy.stet and src/routes.stet:
-- Whatever is saved and whatever they send, someone who is waiting gets one fixed refusal from each route for events, zones, readings and trips, and changes nothing. A test fails if a route is missing from that proof.
-- The two queries about their own account tell them only their name, and that they aren't an editor.
-- The routes and mail for accounts, such as signing in and choosing a password, never make a `Teammate`, which every way of reading an event takes today. A new way that took none would only be caught by the tests.
+- Someone who is waiting to be let in gets the same refusal from every call about events, zones, readings and "I'll go", and changes nothing. A test fails if a call is missing from that proof.
+- Asking about their own account tells them only their name, and that they aren't an editor.
+- Signing in, choosing a password and the mail for accounts never use a teammate's access, which is the only way to read an event today. That no other way has been added is only tested.
 - None of this covers how long a reply takes.
 
-**Every mutation** keeps these, in src/rules.stet. They're also checked as each change is saved. They say nothing of rows that another release saved.
+**Every change that's saved** keeps these rules, in src/rules.stet. They're also checked at each save. They say nothing of data that another release saved.
 - Only an editor changes an event or its zones, or someone's name once they've joined. An event is never removed.
-- A closed log's claim, period, zones and readings don't change, so it takes no withdrawal. Its clock stops at the server's time, and stays there unless it's reopened.
+- A closed log's claim, period, zones and readings don't change, so it takes no withdrawal. Its clock stops when it's closed, until it's reopened.
 - Adding, removing or resizing a zone pauses an open log. A paused log isn't closed while it has zones.
 - No zone takes the name of another in its event, or is drawn over one. Which spellings are the same name is only tested.
 - A new reading is by someone on the team, in their own name, at the server's time, and of a zone in an open log.
 - A reading is never removed. Its only change is that its own checker withdraws it, once.
-- A zone that has readings is never removed.
+- A zone that has readings is never removed. Finding out whether it has any is only tested.
 - A checker can only say where they themselves are heading.
 
-**The pause,** for each route for events, zones, readings and trips, in src/verdict_claims.stet:
-- Nothing begins a pause but such a change to the zones. A new event isn't paused, and nor is a practice one.
-- Nothing ends it but an editor's confirmation, which has to name the last such change.
-- Neither changes any of the log's readings, and confirming changes no area.
-- If a log is open and her screen is up to date, she's refused only if there are no zones. Otherwise the log that each colleague is sent has a verdict.
+**The pause,** in src/verdict_claims.stet. These and the period's rules are proved of every call about events, zones, readings and "I'll go".
+- Only adding, removing or resizing a zone begins a pause. A new event isn't paused, and nor is a practice one.
+- Only an editor's confirmation ends it, and only if her screen had the latest change to the zones.
+- Pausing and confirming change no reading, and confirming changes no area.
+- If the log is open and her screen is up to date, she's refused only if there are no zones. Otherwise the whole team has a verdict again.
 
-**The period,** for the same routes, in the same file:
+**The period,** in the same file:
 - A new event has none, and nor does a practice one.
-- Only an editor's call changes it, to just what she sent, and she has to name its last change. That doesn't pause the verdict.
-- If her screen is up to date, she's refused only if the log is closed. Otherwise each colleague is sent the new period.
+- Only an editor changes it, to just what she sent, and only if her screen had its latest change. That doesn't pause the verdict.
+- If her screen is up to date, she's refused only if the log is closed. Otherwise the whole team is sent the new period.
 
-**From a call to the count,** in src/log_claims.stet, src/events.stet and src/access.stet:
-- Anyone on the team who asks for a saved event is sent its log. That has its saved claim, period, stage and pause, and all of its zones and readings and no others, in the order of their ids. Each event in the list is that same log, shortened, and comes with the peak of the whole one.
-- Each reading has its own checker's name and its note. Only that checker is offered its withdrawal, and they are unless it's withdrawn or the log is closed.
-- A checker's reading of a zone in an open log is refused exactly when the call says that it was tapped over a minute ago. Otherwise it's last in every colleague's log, and the zone counts by it, whatever times the earlier ones have. That rests on the run-time check below.
-- A withdrawal that a checker is offered isn't refused. The reading stays in the log, marked as withdrawn, and is no zone's latest.
+**What the team is sent,** in src/log_claims.stet, src/events.stet and src/access.stet:
+- Anyone on the team who asks for an event gets what's saved: its claim, its period, whether it's open or paused, and all of its zones and readings in order, with no others.
+- The list of events has a shortened copy of that log, which gives the same range and verdict at every time.
+- Each reading has its own checker's name and its note. That checker alone is offered Withdraw, unless it's already withdrawn or the log is closed.
+- A checker's reading of a zone in an open log is refused exactly when it arrives over a minute after its tap. Otherwise it becomes the zone's latest for everyone, even if a colleague's was tapped later. That rests on the run-time check below.
+- A withdrawal that a checker is offered isn't refused. The reading stays in the log, marked as withdrawn, and no longer counts.
 - An editor can reopen any closed log.
 
 **The count,** for any zones, log and time, in share/:
-- A zone counts by its last reading that isn't withdrawn, if that's under 20 minutes old and not dated over a minute ahead, and otherwise from empty to packed. A new visit replaces the last, and changes no other zone.
-- The range is the sum of the zones', and is never more than they hold when packed.
-- With no new readings, and none dated in the future, the range never narrows.
-- A log has no verdict exactly when it's being set up, has no zones or is paused. Otherwise its claim is too high exactly when it lies above the range, and too low exactly when it lies below. A pause has no effect on the range.
-- A closed log's finding is worked out for the time that it was closed, however late it's read.
-- If each recent reading is right, and no zone has over five people to a square meter, the true number in the zones is never called implausible.
-- While any zone lacks a recent reading, one is named, and checking no other is sure to narrow the range by more.
-- However it's dated, a checker's "I'll go" holds for under 11 minutes: its ten, and one for a page whose clock is behind.
-- The shortened log that the list of events uses has the same finding as the whole one, at every time.
+- A zone counts by its last reading that isn't withdrawn. If it has none, or that one is 20 minutes old or dated over a minute ahead, it counts from empty to packed.
+- A new visit replaces the last, and changes no other zone.
+- The range is the sum of the zones' ranges, and is never more than they hold when packed.
+- Waiting never narrows the range, unless a reading is dated in the future.
+- A log has no verdict exactly when it's being set up, has no zones or is paused. Otherwise its claim is implausible exactly when it lies above or below the range. A pause has no effect on the range.
+- A closed log's range and verdict are those of the time that it was closed, however late it's read.
+- If each recent reading is still right, and no zone has over five people to a square meter, the true number in the zones is never called implausible.
+- While any zone lacks a recent reading, one is named to check next, and no other is sure to narrow the range by more.
+- A checker's "I'll go" holds for under 11 minutes: its ten, and one for a page whose clock is behind.
 
-**The peak,** for any zones, log and period, in share/peak.stet, peak_claims.stet and field_log.stet:
-- Each end is the highest that the range's gets at any instant of the period, counted from the log as it then stood. Its time is the earliest that reaches it, and the count at that time gives that end.
-- If the range held the true crowd at every instant, the peak holds the true peak, and a claim equal to that is plausible.
+**The peak,** for any zones, log and period, in share/peak.stet, peak_claims.stet and field_log.stet. That it's worked out from the event's whole log and the right period is only tested, for the list of events as well as for Field and the report.
+- Its low end is the highest that the range's low end gets at any instant of the period, and its high end likewise. Each comes with the earliest time that reaches it.
+- The range at a past instant uses today's zones, and the readings that had been taken by then. One that has since been withdrawn is left out.
+- If the range held the true crowd at every instant of the period, the peak holds the crowd's true peak in it, and a claim equal to that is plausible.
 - A zone is counted as having a gap exactly when it lacked a recent reading at some instant.
-- It's taken over the instants of the period that have come, and that were before the log was closed.
-- It has no verdict exactly when the period isn't over or the bar has none. Otherwise it's judged as the bar is.
-- Once the period is over, waiting doesn't change it, and nor do new readings that are dated from its end on. The list's shortened log gives it the same verdict.
+- Only the part of the period that has come, and that was before the log was closed, is used. So after an early close, the verdict says nothing of a larger crowd that came later.
+- The peak has no verdict exactly when the period isn't over or the bar has none. Otherwise it's judged as the bar is, from the whole log or the list's shortened one.
+- Once the period is over, waiting doesn't change the peak, and nor do readings that are dated from its end on. A withdrawal or a change to the zones still can.
 
-**The page's figures,** in site/src/history.stet, scale.stet and time_report.stet:
-- Each point of the report's chart is that same count, of the log as it then stood, so it leaves out withdrawn readings. The last point is the bar's range. During a pause, no point has a verdict.
+**The chart, the scale and the page's clock,** in site/src/history.stet, scale.stet and time_report.stet:
+- Each point of the report's chart is the range at that past instant, worked out as for the peak. The last point is the bar's range. During a pause, no point has a verdict.
 - The scale has room for the claim, the range and a packed place.
-- At each tick, the time moves on by as much as the device's wall clock or its steady one has, whichever is more. Asking the server leaves a right time alone, and brings a wrong one to within the wait for the answer.
+- Between answers from the server, the page's time moves on by the device's clock or its stopwatch, whichever has moved further. Asking the server leaves a right time alone, and brings a wrong one to within the wait for the answer.
 
 **Rounding,** for any range and claim, in site/src/rounding.stet:
 - The rounded range includes the whole of the exact one.
-- The claim lies above it, inside it or below it just as it does the exact one.
+- Rounding never changes whether the claim is above, inside or below the range.
 - Each end moves outward to the nearest number that's under 100 or has two significant figures, and stays if it's already one. If that would reach a claim that lies outside the exact range, it stops short of the claim.
 
 ## What's checked at run time
-- That a new reading's id sorts after every earlier one's. The store promises that, and it's checked on every call. It's proved that no mutation saves a reading that fails the check.
+- That a new reading goes after every earlier one in the log, which is in the order of their ids. The store promises that, and it's checked on every call. It's proved that no mutation saves a reading that fails the check.
 
 ## What's only tested
 - That a visitor is refused, and that only an editor can use People or see an email address.
@@ -98,6 +102,7 @@ The proofs trust Stet's store, and its word for who is calling and what their ro
 - Set up's advice on closing the log.
 - That a paused report has nothing to copy, and that a new reading's toast stops offering Withdraw when the log is closed.
 - Which events are listed, and that the chart has a time within each standing reading's 20 minutes.
+- Each band's people to a square meter.
 - Accounts and roles.
 
 ## Reading the code
