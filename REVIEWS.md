@@ -33,3 +33,44 @@ These follow NOTES.md, or look deliberate, but each could get a wrong "Implausib
 7. **Should a wrong clock be able to give a verdict?**
    - A phone that's put forward an hour while the server isn't answering takes a running period for finished. It offered an "implausible" finding for ten minutes that had barely begun, with no notice yet. It recovered once the server answered.
    - After the server's clock is put back two hours, a reading from before that shows as "just now" two hours later. An Empty one made the claim implausible.
+
+## 2027-01-08, of 4ccd9b4
+A second look, where the first didn't go. Four bugs, of which the first can cost a reading and turn the verdict. I found no panic, and no wrong sum or rounding.
+
+**What I tried,** in scenes and on the built server in Chromium:
+- Touches on six sizes of phone screen, long and Arabic names, nine tabs at once, a page whose scripts take 75 seconds to come, and plain HTTP as on a local network.
+- Upgrading from three older releases with their tabs open, and going back. Each did as README.md says.
+- The Log's search and sorting, odd ways to type a claim, bad addresses, and Set up and People on a slow network.
+- Repeated, canceled and disabled invitations, a changed password, someone else signing in when a session ends, and five values of ADMIN_EMAIL.
+- A second server on the same data, and data files that were cut short, damaged or missing. Wherever readings were lost, the server refused to start or logged a warning.
+
+I didn't try a real phone, another browser, or restoring a backup.
+
+### Bugs
+1. **On a phone, tapping where Packed is can withdraw the last reading.**
+   - Input: on a touch screen of 390 by 664, open a practice event in which a colleague has recorded South Lawn as Loose. Pick South Lawn, tap the word "Packed", and tap the same spot half a second later.
+   - Right answer: the reading stands, and the bar says "15,700–25,200. Plausible." The checker only aimed at Packed, and a withdrawal can't be undone.
+   - What it did: the toast's Withdraw button came up under the finger, and the second tap withdrew the reading, with no question or message. The bar said "10,300–19,800. Implausible."
+   - A gap of 0.4 seconds was safe. On a slow network, where a second tap is likelier, one of 2.5 seconds wasn't. It also happened at 360 by 640, 375 by 667, 390 by 844 and 393 by 659, but not at 412 by 783.
+   - The toast also stays for about ten seconds over the next zone's patterns, where it hides the words "Tight" and "Packed". Record South Lawn as Dense, pick Tram Stop at once, and tap the lower half of Packed. South Lawn's reading is withdrawn, and Tram Stop gets none.
+2. **On a slow network, the sketch gives one zone's rectangle to another.**
+   - Input: with zones Steps, Lawn and Gate, draw Steps while requests take 8 seconds. Before that's answered, choose Lawn, tap row 4, column 4 and row 5, column 5, and then choose Gate.
+   - Right answer: Lawn is drawn there, since it was chosen for both taps.
+   - What it did: Gate was drawn there, and Lawn wasn't drawn. A checker who picks that spot on the sketch would record the wrong zone.
+3. **The Log's search can't find a time that the Log shows.**
+   - Input: in a log with two rows that say "Mar 1, 9:04 AM", search for "9:04" or "9:04 AM".
+   - Right answer: those two rows, as "Mar 1" finds them.
+   - What it did: it found nothing, as if no reading had been taken then. Nor does "4–5" find "Packed, 4–5 per m²".
+4. **A checker's name in Arabic scrambles the figure that follows it.**
+   - Input: a checker named "أحمد" records a zone as Dense. Look at its tile on Field a minute later.
+   - Right answer: from left to right, "Dense", the name, and "1 min ago".
+   - What it did: it drew "Dense", "1", the name, and "min ago". Under "Latest readings", the note "3 buses" is split around the name in the same way.
+
+### For the owner to decide
+I saw each of these. "The rally" is as in the review above.
+
+1. **Should two findings for the same minute be able to disagree?** Record the rally's South Lawn as Packed at 9:10:20, and close the log at 9:10:40. The finding says "At 9:10 AM … it can't be ruled out". One step back on the slider, it says "At 9:10 AM … it's implausible for that time". The peak's finding says "From 9:05 AM to 9:10 AM", though its figures come from after 9:10.
+2. **Should a Close or a "Let in" that the network held up undo a later decision?** A reading is refused after a minute, but these aren't.
+   - Eve closes the rally at 9:06, and that takes two minutes to arrive. A colleague closes it at 9:07, and reopens it at 9:07:30. At 9:08 it closes again, refuses the next reading, and offers an "implausible" peak for 9:05 to 9:08.
+   - Eve's "Let in" for Ann takes two minutes. Meanwhile a colleague lets Ann in, and then takes her off the team. Ann can then read the events again.
+3. **Should disabling an editor cancel the invitations that she sent?** Eve invites a second address of her own as an editor, and is then disabled. The link still works, and makes her an editor again. People does list the invitation, but not who sent it.
