@@ -1,0 +1,95 @@
+// The message that follows a new reading, on a phone.
+import test_tabs { BoundingBox, BrowserTab, css, open_blank_tab, wait }
+import server/scenarios
+import ./account { sign_in_by_form }
+import ./main { play }
+import ./people { invited }
+import ./range { bar_on }
+import ./scene { Practice }
+
+with scenarios, test_tabs
+
+table Phone | width: Int | height: Int {
+  small     | 360        | 640
+  medium    | 375        | 667
+  wide      | 390        | 664
+  tall      | 390        | 844
+}
+
+// Ann's Field screen.
+fn open_phone(practice: Practice, phone: Phone) -> BrowserTab {
+  _ = invited("ann")
+  tab = open_blank_tab(browser: "phone")
+  tab.add_touch_screen()
+  tab.resize(phone.width, phone.height)
+  tab.visit("/events/{practice.id}")
+  sign_in_by_form(tab, "ann", "a-password")
+  tab
+}
+
+fn pick(tab: BrowserTab, zone: Str) { tab.tap(css(".zones strong", text: zone)) }
+fn word(label: Str) -> Text { css(".patterns strong", text: label) }
+
+// Touches whatever is this far down the middle of the box.
+fn touch(tab: BrowserTab, box: BoundingBox, down: F64 = 0.5) {
+  page = tab.bounding_box(css("html"))
+  tab.finger_down(css("html"), box.x + box.width / 2.0 - page.x, box.y + box.height * down - page.y)
+  tab.finger_up()
+}
+
+// Whether no toast or notice lies over any of the six.
+fn are_patterns_clear(tab: BrowserTab) -> Bool {
+  (patterns, messages) = (tab.bounding_boxes(css(".patterns button")), css(".toast, [role=alert]"))
+  tab.texts(messages).is_empty()
+    or tab.bounding_boxes(messages).all(message => patterns.all(it => not it.overlaps(message)))
+}
+
+const question = "Withdraw your Packed reading of South Lawn?"
+const with_packed = "15,700–25,200 Plausible. The claim lies inside the range."
+
+test "a second tap where Packed was doesn't withdraw the reading" {
+  set_time_limit(5m)
+  (phone, gap) = (each(Phone.small, :medium, :wide, :tall), each(500ms, 2500ms))
+  play(() => {
+    practice = Practice()
+    _ = practice.record(invited("bo").0, "South Lawn", :loose)
+    tab = open_phone(practice, phone)
+    pick(tab, "South Lawn")
+    spot = tab.bounding_box(word("Packed"))
+    touch(tab, spot)
+    wait(gap)
+    touch(tab, spot)
+    wait(1s)
+    expect practice.log().readings.all(it => it.withdrawn_at is none)
+    expect bar_on(tab) == with_packed
+
+    if not tab.is_visible(question) { tab.tap("Withdraw") }
+    wait(1s)
+    tab.tap("Cancel")
+    wait(1s)
+    expect bar_on(tab) == with_packed and tab.count(css("del")) == 0
+
+    tab.tap("Withdraw")
+    expect tab.is_visible(question)
+    wait(1s)
+    tab.tap("Withdraw it")
+    expect tab.texts(css("del")) == ["South Lawn: Packed"]
+    expect bar_on(tab) == "10,300–19,800 Implausible. The claim is 200 above the range."
+  })
+}
+
+test "the last reading's message doesn't cover the next zone's patterns" {
+  set_time_limit(3m)
+  phone = each(Phone.small, :medium, :wide, :tall)
+  play(() => {
+    tab = open_phone(Practice(), phone)
+    pick(tab, "South Lawn")
+    tab.tap(word("Dense"))
+    pick(tab, "Tram Stop")
+    expect are_patterns_clear(tab)
+    wait(600ms)
+    touch(tab, tab.bounding_box(css(".patterns button:last-child")), down: 0.75)
+    expect tab.texts(css(".entries strong"))[..2] == ["Tram Stop: Packed", "South Lawn: Dense"]
+    expect bar_on(tab) == "14,900–21,600 Plausible. The claim lies inside the range."
+  })
+}
