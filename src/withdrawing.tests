@@ -93,3 +93,61 @@ test "the last reading's message doesn't cover the next zone's patterns" {
     expect bar_on(tab) == "14,900–21,600 Plausible. The claim lies inside the range."
   })
 }
+
+// All that the page can have to say about a reading.
+type Outcome = saved | saved_twice | saved_then_closed | unsent | too_late | not_withdrawn
+
+test "whatever became of a reading, no message about it covers a pattern" {
+  set_time_limit(5m)
+  outcome =
+    each(Outcome.saved, :saved_twice, :saved_then_closed, :unsent, :too_late, :not_withdrawn)
+  play(() => {
+    practice = Practice()
+    tab = open_phone(practice, :small)
+    pick(tab, "South Lawn")
+    if outcome is :unsent { tab.set_network(:offline) }
+    if outcome is :too_late { tab.set_network(:late_request(65s)) }
+    tab.tap(word("Dense"))
+    wait(1s)
+    match outcome {
+      :saved => {}
+      :saved_twice => {
+        pick(tab, "Fountain")
+        wait(1s)
+        tab.tap(word("Loose"))
+      }
+      :saved_then_closed => {
+        practice.close()
+        wait(1s)
+        practice.reopen()
+      }
+      :unsent | :too_late => {
+        tab.set_network(:offline)
+        wait(70s)
+        tab.set_network(:ok)
+        wait(20s)
+        expect tab.is_visible(css("[role=alert]"))
+      }
+      :not_withdrawn => {
+        tab.tap("Withdraw your Dense reading of South Lawn")
+        wait(1s)
+        tab.set_network(:offline)
+        tab.tap("Withdraw it")
+        wait(1s)
+        tab.tap(css("h1"))
+        wait(40s)
+        tab.set_network(:ok)
+        wait(20s)
+      }
+    }
+
+    wait(1s)
+    if tab.count(css(".patterns")) == 0 { pick(tab, "Tram Stop") }
+    for (width, height) in [
+      (320, 568), (360, 640), (390, 844), (664, 390), (768, 600), (1280, 500),
+    ] {
+      tab.resize(width, height)
+      expect are_patterns_clear(tab)
+    }
+  })
+}

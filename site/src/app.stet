@@ -2,6 +2,7 @@
 import calls { CallError }
 import router
 import site
+import ../../src/readings
 import ./layout { Layout }
 import ./account_screen
 import ./events_screen
@@ -13,6 +14,10 @@ import ./report_screen
 import ./reset_screens
 import ./set_up_screen
 import ./welcome { Welcome }
+import ./withdrawal
+
+// A withdrawal can't be undone, so every screen goes through the function that asks first.
+claim never uses readings.withdraw except [withdrawal.ask_and_withdraw]
 
 // The page's settings, which an ordinary app leaves as they are.
 const config = site.Config {}

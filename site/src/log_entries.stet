@@ -1,8 +1,7 @@
 // How readings are shown, in the full log and on the field screen.
 import locale
-import widgets/dialog
-import ../../src/readings
 import ./log_rows { LogRow, Status }
+import ./withdrawal { ask_and_withdraw, subject_of }
 
 pub view LogEntries(event_id: Text, rows: [LogRow]) {
   if rows.is_empty() { <p class="empty">"Nobody has recorded a reading yet."</p> }
@@ -33,15 +32,12 @@ pub view StatusBadge(status: Status) {
 }
 
 pub view WithdrawButton(event_id: Text, row: LogRow) {
-  live subject: Text = "your {row.density.label} reading of {row.zone}"
+  live subject = subject_of(row.zone, row.density)
 
   action withdraw(id: Text) {
     skip if running
 
-    detail = "It stops counting for good, and stays in the log, struck through."
-    if await dialog.confirm("Withdraw {@subject}?", detail: detail, accept: "Withdraw it") {
-      await Server.readings.withdraw(event_id, id)
-    }
+    _ = await ask_and_withdraw(event_id, id, @subject)
   }
 
   if row.may_withdraw {
