@@ -14,6 +14,8 @@
 - A reading is in the name of whoever recorded it, and has the server's time.
 - A new reading comes after every earlier one, whatever their times.
 - Only its own checker can withdraw a reading. Not even an editor can.
+- The page withdraws a reading only after asking its checker, in a question that names the reading.
+- No message about an earlier reading covers any part of a pattern.
 - No reading is ever removed or rewritten. A withdrawn one stays in the log, struck through, and stays withdrawn.
 - A reading is only taken while the log is open, and only for one of that event's zones.
 - A zone that has readings is never removed.
@@ -49,6 +51,7 @@
 ## Other rules
 - A reading is recent for 20 minutes. At exactly 20 it's stale.
 - When a zone's latest reading is withdrawn, the one before it counts again, for what's left of its own 20 minutes.
+- A new reading's toast offers Withdraw, and comes back if its checker then says no. No toast shows on a zone's screen, where a failed save is reported above the patterns. Notices about the signal stay at the foot of the window.
 - The bands, in people to a square meter, are Empty 0–0.2, Sparse 0.2–1, Loose 1–2, Dense 2–3, Tight 3–4 and Packed 4–5.
 - Each zone's low end is rounded down and its high end up, and the range is their sum.
 - There's no verdict until the editor opens the log, or if there are no zones, since half a square would make an honest claim look too high.

@@ -36,6 +36,10 @@ h2 { font-size: 1.3rem }
 /* A toast's Withdraw button mustn't lie over the links along a phone's bottom edge. */
 @media (width < 48rem) { .toasts { --toasts-inset: auto 1rem 4.5rem auto } }
 
+.reading-notices > * { display: flex; align-items: center; justify-content: space-between; gap: .75rem; font-weight: 600 }
+.reading-notices [role=alert] { color: var(--alarm) }
+.reading-notices button { flex: none }
+
 .sign-in { width: 100%; max-width: 24rem; margin-inline: auto }
 .signed-out { visibility: hidden }
 .sign-in-again { width: 26rem; border: 0; background: none; box-shadow: none }

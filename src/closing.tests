@@ -83,6 +83,7 @@ test "a checker who presses a toast's button on a screen that's behind is told w
     editor.send(Server.events.close(id))
     wait(1s)
     tab.click("Withdraw")
+    tab.click("Withdraw it")
     tab.set_network(:ok)
     wait(5s)
     expect tab.has_text(css("body"), refusal) and tab.count(css("del")) == 0

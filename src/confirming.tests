@@ -27,6 +27,7 @@ test "an editor splits a zone while a checker works on, and then confirms from e
     check_zone(phone, "Lawn East", "Packed")
     wait(1s)
     phone.click("Withdraw")
+    phone.click("Withdraw it")
     expect bar_on(phone) == "8,500–19,200 {paused}"
     check_zone(phone, "Lawn East", "Dense")
     expect bar_on(phone) == "9,700–18,000 {paused}"

@@ -56,6 +56,8 @@ test "a slip of the thumb can be withdrawn at once, and the colleague's reading 
     expect tab.is_visible("Lawn recorded as Packed.") and range_on(tab) == "4,000–10,000"
     wait(1s)
     tab.click("Withdraw")
+    expect tab.is_visible("Withdraw your Packed reading of Lawn?")
+    tab.click("Withdraw it")
     expect range_on(tab) == "1,000–7,000"
   })
 }

@@ -87,7 +87,7 @@ test "the last reading's message doesn't cover the next zone's patterns" {
     tab.tap(word("Dense"))
     pick(tab, "Tram Stop")
     expect are_patterns_clear(tab)
-    wait(600ms)
+    wait(600ms)  // Stet drops a tap that comes sooner after Field's buttons have moved.
     touch(tab, tab.bounding_box(css(".patterns button:last-child")), down: 0.75)
     expect tab.texts(css(".entries strong"))[..2] == ["Tram Stop: Packed", "South Lawn: Dense"]
     expect bar_on(tab) == "14,900–21,600 Plausible. The claim lies inside the range."
@@ -149,5 +149,18 @@ test "whatever became of a reading, no message about it covers a pattern" {
       tab.resize(width, height)
       expect are_patterns_clear(tab)
     }
+  })
+}
+
+test "a checker is told that her reading was saved, even if Field is slow to come" {
+  set_time_limit(2m)
+  play(() => {
+    tab = open_phone(Practice(), :small)
+    pick(tab, "South Lawn")
+    tab.set_network(:lost_request(3), only: "/_calls/account/is_editor")
+    tab.tap(word("Dense"))
+    wait(1s)
+    expect tab.texts(css("h1")) == ["South Lawn"] and tab.count(css(".patterns")) == 0
+    expect tab.is_visible("South Lawn recorded as Dense.")
   })
 }

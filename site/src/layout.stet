@@ -7,6 +7,10 @@ import ../../src/account
 import ./sign_in { SignInAgain }
 import ./undo_offers { UndoOffers }
 
+// The patterns only show while this is true, and toasts only while it isn't, so neither covers the
+// other. It follows the address, which changes at once, however slow the next screen is to come.
+pub live is_recording: Bool = router.segments().get(2) == "zones"
+
 // Goes around every screen. It's always light, since a dark screen can't be read in the sun.
 pub view Layout(children: view()) {
   <title>"Crowd Claim"</title>
@@ -17,7 +21,7 @@ pub view Layout(children: view()) {
     <div class.signed-out={Server.session_ended}>
       children()
       <dialog.ConfirmDialog/>
-      <toasts.ToastList/>
+      if not @is_recording { <toasts.ToastList/> }
       <UndoOffers/>
     </div>
   </div>

@@ -1,14 +1,15 @@
 // The toasts that let a checker withdraw a reading that they've just recorded.
 import widgets/toasts
+import ../../share/density { Density }
 import ../../src/events
-import ../../src/readings
+import ./withdrawal { ask_and_withdraw, subject_of }
 
-data Offer { key reading_id: Text, event_id: Text, news: Text }
+data Offer { key reading_id: Text, event_id: Text, zone: Text, density: Density }
 
 var offers: List<Offer> = []
 
-pub fn offer_undo(event_id: Str, reading_id: Str, news: Str) {
-  @offers.push(Offer { reading_id, event_id, news })
+pub fn offer_undo(event_id: Str, reading_id: Str, zone: Str, density: Density) {
+  @offers.push(Offer { reading_id, event_id, zone, density })
 }
 
 // A toast stays from screen to screen, so each follows its own log to hear if that's closed.
@@ -23,9 +24,10 @@ view UndoOffer(offer: Offer) {
   task show {
     restart on @is_closed
 
+    news = "{offer.zone} recorded as {offer.density.label}."
     if @is_closed {
-      toasts.show(offer.news)
-    } else if await toasts.show_with_button(offer.news, "Withdraw") {
+      toasts.show(news)
+    } else if await toasts.show_with_button(news, "Withdraw") {
       withdraw(offer)
     }
 
@@ -33,8 +35,12 @@ view UndoOffer(offer: Offer) {
   }
 }
 
+// A stray tap can press the button, so saying no brings the toast back.
 action withdraw(offer: Offer) {
   overlap if running
 
-  await Server.readings.withdraw(offer.event_id, offer.reading_id)
+  Offer { reading_id, event_id, zone, density } = offer
+  if not await ask_and_withdraw(event_id, reading_id, subject_of(zone, density)) {
+    offer_undo(event_id, reading_id, zone, density)
+  }
 }
