@@ -19,7 +19,7 @@ It needs Node 22.15 or later. To check it, run `stet prove --thorough` and `stet
 ## What's proved
 The proofs trust Stet's store, and its word for who is calling and what their role is. They don't cover a call that panics.
 
-They're mostly about what the server saves and sends, and about the calculations. **What a screen shows is only tested,** and so is the code that gives the page's calculations their log and time.
+They're about what the server saves and sends, and about the calculations. **What a screen shows is only tested,** and so is the code that gives the page's calculations their log and time.
 
 **Outsiders see nothing,** in src/privacy.stet and src/routes.stet:
 - Someone who is waiting to be let in gets the same refusal from every call about events, zones, readings and "I'll go", and changes nothing. A test fails if a call is missing from that proof.
@@ -55,9 +55,6 @@ They're mostly about what the server saves and sends, and about the calculations
 - A checker's reading of a zone in an open log is refused exactly when it arrives over a minute after its tap. Otherwise it becomes the zone's latest for everyone, even if a colleague's was tapped later. That rests on the run-time check below.
 - A withdrawal that a checker is offered isn't refused. The reading stays in the log, marked as withdrawn, and no longer counts.
 - An editor can reopen any closed log.
-
-**Withdrawing,** in site/src/app.stet and withdrawal.stet:
-- The page sends a withdrawal only after a yes to its question. That the question names that reading is only tested.
 
 **The count,** for any zones, log and time, in share/:
 - A zone counts by its last reading that isn't withdrawn. If it has none, or that one is 20 minutes old or dated over a minute ahead, it counts from empty to packed.
@@ -104,6 +101,7 @@ They're mostly about what the server saves and sends, and about the calculations
 - That each finding quotes that rounded range and the exact claim, that the line under it has the exact range, and that only the finding is copied. That an end which stops short of the claim keeps as few figures as it can, and that the bars and the other figures aren't rounded.
 - Set up's advice on closing the log.
 - That a paused report has nothing to copy, and that a new reading's toast stops offering Withdraw when the log is closed.
+- That the page withdraws a reading only after a yes to a question that names it. The compiler lets only the function that asks, in site/src/withdrawal.stet, send a withdrawal.
 - That no message about an earlier reading covers a pattern, in several sizes of window.
 - Which events are listed, and that the chart has a time within each standing reading's 20 minutes.
 - Each band's people to a square meter.

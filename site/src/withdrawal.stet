@@ -7,8 +7,6 @@ pub fn subject_of(zone: Str, density: Density) -> Text { "your {density.label} r
 
 // Returns false if the checker says no.
 pub fn ask_and_withdraw(event_id: Text, id: Text, subject: Text) -> Bool {
-  claim before Server.readings.withdraw(_, _) { last dialog.confirm returned true }
-
   detail = "It stops counting for good, and stays in the log, struck through."
   is_sure = await dialog.confirm("Withdraw {subject}?", detail: detail, accept: "Withdraw it")
   if is_sure { await Server.readings.withdraw(event_id, id) }
