@@ -1,11 +1,15 @@
 // A page only judges what it has heard from the server.
+import calls { Seen }
+import test_server
 import test_tabs { BrowserTab, css, wait }
-import server/scenarios
+import server/scenarios { move_clock }
+import ../share/period { Period }
+import ./events
 import ./main { play }
 import ./peak_line { line_on }
 import ./people { invited }
 import ./range { bar_on }
-import ./scene { Practice }
+import ./scene { Practice, Scene }
 
 with scenarios, test_tabs
 
@@ -81,5 +85,56 @@ test "a quiet log's peak is judged within five seconds, and stays so with no sig
     practice.wait_until(40)
     expect bar_on(tab) == too_high and tab.is_visible(copy_peak)
     expect tab.texts(css(".minute .statement")) == [waiting]
+  })
+}
+
+// With `log_only`, the page goes on hearing the time, but can't get the log.
+type Outage = offline | silent | log_only | offline_with_fast_clock
+
+fn begin_outage(tab: BrowserTab, screen: PeakScreen, outage: Outage) {
+  match outage {
+    :offline | :offline_with_fast_clock => tab.set_network(:offline)
+    :silent => tab.set_network(:hold_streams)
+    :log_only => {
+      tab.set_network(:cut_streams)
+      query = if screen is :list { "list" } else { "one" }
+      tab.set_network(:lost_request(test_server.every_time), only: "/_calls/events/{query}")
+    }
+  }
+}
+
+// Since the start of a period of 20 seconds.
+type Seconds = Int where 0 <= it <= 30
+
+test "however a page loses touch, a peak that it judges has all of its period's readings" (
+  screen: PeakScreen,
+  outage: Outage,
+  lost: Seconds,
+  taken: Seconds,
+) {
+  set_time_limit(5m)
+  play(() => {
+    scene = Scene()
+    Scene { editor, id, lawn, .. } = scene
+    scene.record(lawn, :loose)
+    start = editor.send(Server.events.time()) + 2s
+    period = Period { start, end: start + 20s }
+    editor.send(Server.events.set_period(id, Seen.of(0), period))
+    tab = editor.open_tab(address_of(screen, id))
+    for second in 0..=30 {
+      wait(start + 1s * second - editor.send(Server.events.time()))
+      if second == lost { begin_outage(tab, screen, outage) }
+      if second == taken { scene.record(lawn, :packed) }
+      if second == lost and outage is :offline_with_fast_clock {
+        move_clock(1h)
+        wait(1s)
+        move_clock(-1h)
+      }
+
+      if second <= 20 { continue }
+      truth = if taken < 20 { "4,000–10,000 Plausible." } else { "1,000–7,000 Implausible." }
+      shown = peak_on(tab, screen)
+      expect shown.starts_with(truth) or (shown.ends_with(waiting) and min(second, lost) < 25)
+    }
   })
 }
