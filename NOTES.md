@@ -39,8 +39,9 @@
 - The peak runs from the highest low end of the range to its highest high end, over every instant of the claim's period. That includes its start but not its end.
 - If the range held the true crowd at every instant of the period, the peak holds the true peak, and a claim equal to that is never marked implausible there.
 - Each end of the peak is that end of the range at one instant in the period, so zones' busiest moments are never added together.
-- Once the period is over, waiting and later readings never change the peak, unless the server's clock is put back. Every screen shows the same peak.
+- Once the period is over, waiting and later readings never change the peak, unless the server's clock is put back. Every screen that has heard from the server shows the same peak.
 - The peak has no verdict until the period is over, nor whenever the bar has none.
+- No page judges a peak while it lacks a reading that the server took during that period. So Field, the report and the list wait until they've had the log as it stood at or after the period's end, whatever the phone's clock says. With signal, that takes five seconds at most. Losing signal later takes no verdict away.
 
 ### A finding to quote
 - A quoted range includes the whole of the exact one.
@@ -64,6 +65,9 @@
 - A period is refused unless its end is after its start, or if a colleague has changed it since her screen showed it, even if that has been undone.
 - If an editor enters a time that the clocks repeat, it's taken as the first of the two. One that they skip moves forward.
 - Before the period there's no peak, and while it runs there's the peak so far. If the bar has no verdict either, the bar's reason is the one given.
+- Until a page can judge a period that seems over, the peak is gray, has no finding, and says "No verdict yet. This page is waiting to hear from the server." Any other reason for having no verdict comes first.
+- Those words also replace the report's finding for any time over a minute after it last heard that its log was current. The live bar and the chart don't wait, and nor does a closed log.
+- A page has to hear from a second past the period's end, since a reading is dated before it's written to the disk. If that writing takes longer, a peak can be judged without the reading until it's done.
 - Closing a log early cuts its period short there, which may leave no peak. Reopening restores the whole period.
 - The report leads with the peak, and names the earliest time that reaches each end. Field has a line for it. The list of events shows it in place of the live bar once the period is over.
 - The workings for an end of the peak follow that end if it moves. The chart marks whole columns for the period, so a moment that sets the peak may not show on it.

@@ -2,7 +2,7 @@
 
 An organizer says that twenty thousand people are in the square. An editor divides it into zones of known area, and her checkers tap the dot pattern that matches each one. The whole team sees one bar, with the plausible headcount against the claim, and the zone to check next. A reading goes stale after 20 minutes, so the bar widens again, even on a phone that has lost its signal. A report gives the range over time, the workings, and a finding to quote, which names its time zone and rounds its range outward to two significant figures.
 
-An attendance claim is about the crowd at its largest. So on **Set up** an editor can give the period that it's about, and once that's over the claim is judged against the crowd's peak in it, on Field, in the report and in the list of events.
+An attendance claim is about the crowd at its largest. So on **Set up** an editor can give the period that it's about, and once that's over the claim is judged against the crowd's peak in it, on Field, in the report and in the list of events. A page that has lost its signal gives no verdict on the peak until it has heard from the server that it has the period's whole log.
 
 Changing an open log's zones pauses its verdict until an editor presses **The zones cover the place**. A closed log takes no readings or withdrawals until an editor reopens it.
 
@@ -35,6 +35,7 @@ They're about what the server saves and sends, and about the calculations. **Wha
 - A new reading is by someone on the team, in their own name, at the server's time, and of a zone in an open log.
 - A reading is never removed. Its only change is that its own checker withdraws it, once.
 - A zone that has readings is never removed. Finding out whether it has any is only tested.
+- A log's revision goes up with each change to its event, zones or readings, and never goes down. A page tells by that whether its copy is current.
 - A checker can only say where they themselves are heading.
 
 **The pause,** in src/verdict_claims.stet. These and the period's rules are proved of every call about events, zones, readings and "I'll go".
@@ -73,7 +74,8 @@ They're about what the server saves and sends, and about the calculations. **Wha
 - If the range held the true crowd at every instant of the period, the peak holds the crowd's true peak in it, and a claim equal to that is plausible.
 - A zone is counted as having a gap exactly when it lacked a recent reading at some instant.
 - Only the part of the period that has come, and that was before the log was closed, is used. So after an early close, the verdict says nothing of a larger crowd that came later.
-- The peak has no verdict exactly when the period isn't over or the bar has none. Otherwise it's judged as the bar is, from the whole log or the list's shortened one.
+- The peak has no verdict exactly when the period isn't over, the bar has none, or the log is open and was last heard of before a second past the period's end. Otherwise it's judged as the bar is, from the whole log or the list's shortened one.
+- The report has no verdict for a time that's over a minute after an open log was last heard of. For any other, hearing makes no difference.
 - Once the period is over, waiting doesn't change the peak, and nor do readings that are dated from its end on. A withdrawal or a change to the zones still can.
 
 **The chart, the scale and the page's clock,** in site/src/history.stet, scale.stet and time_report.stet:
@@ -97,6 +99,7 @@ They're about what the server saves and sends, and about the calculations. **Wha
 - That the period's form reads its times in the device's zone and names the change that it's showing, that a period has to end after its start, and that it lasts through a restart.
 - That an allowed call is saved, once and as it was sent, through lost replies, races and crashes.
 - That each screen gives the count and the peak the right log and time, with no signal or late replies, and on a phone that sleeps or whose clock is wrong. The compiler lets only site/src/clock.stet read the device's date and time.
+- That a page works out when it last heard of a log from the server's time and revision, and judges the peak within five seconds if it has signal. That a second is long enough to save a reading is taken on trust.
 - All that the page draws or words from those figures, including the colors of the bars and the chart, the period's mark, the workings, the findings to quote and their time zones, the reason for having no verdict, "Best for you" and "Refresh next".
 - That each finding quotes that rounded range and the exact claim, that the line under it has the exact range, and that only the finding is copied. That an end which stops short of the claim keeps as few figures as it can, and that the bars and the other figures aren't rounded.
 - Set up's advice on closing the log.

@@ -10,6 +10,7 @@ import ./zone { Zone }
 
 pub data FieldLog {
   id: Text,
+  revision: Int = 0,
   details: EventDetails,
   stage: Stage,
   zoning: Zoning,
@@ -21,7 +22,8 @@ pub data FieldLog {
 }
 
 // `capacity` is how many the zones hold when packed. `verdict` is none until they cover the place.
-// `awaits_period` marks a peak that lacks a verdict only because its period isn't over.
+// `awaits_period` marks a peak that lacks a verdict only because its period isn't over, and
+// `awaits_server` a finding that lacks one only because the page may be missing a reading.
 pub data Finding {
   range: Headcount,
   capacity: Int,
@@ -29,6 +31,7 @@ pub data Finding {
   verdict: Verdict?,
   is_paused: Bool,
   awaits_period: Bool = false,
+  awaits_server: Bool = false,
 }
 
 pub fn FieldLog.is_closed(self) -> Bool { @stage is :closed(_) }
@@ -118,24 +121,58 @@ pub fn FieldLog.period_so_far(self, now: Moment) -> Period? {
 
 pub fn FieldLog.peak_in(self, period: Period?) -> Peak? { Peak(@zones, @readings, try period) }
 
+// A reading is dated before it's written to the disk, and the server only shows it afterward.
+const time_to_save = 1s
+
+// Here and below, `heard` is the last time by which this copy of the log is known to have had
+// everything. A closed one needs no such word, since it has all that was taken before it closed.
+pub fn FieldLog.has_whole_period(self, heard: Moment?) -> Bool {
+  claim result
+    == (@peak_period() is some(whole)
+      and (@is_closed() or (heard is some(at) and whole.end <= at - 1s)))
+
+  whole = @peak_period() else return false
+  @is_closed() or (heard is some(at) and whole.end <= at - time_to_save)
+}
+
+// What the report says of one time.
+pub fn FieldLog.reported_finding(self, at: Moment, heard: Moment?) -> Finding {
+  claim result.range == @finding(at).range and result.claimed == @details.claimed
+  claim if @is_closed() or (heard is some(last) and at - last <= 1m) {
+    result == @finding(at)
+  } else {
+    result.verdict is none and result.awaits_server == (@finding(at).verdict is not none)
+  }
+
+  found = @finding(at)
+  if @is_closed() or (heard is some(last) and at - last <= 1m) { return found }
+  Finding { ..found, verdict: none, awaits_server: found.verdict is not none }
+}
+
 // What the peak's bar shows.
-pub fn FieldLog.peak_finding(self, peak: Peak, now: Moment) -> Finding {
+pub fn FieldLog.peak_finding(self, peak: Peak, now: Moment, heard: Moment?) -> Finding {
   claim result.range == peak.range and result.claimed == @details.claimed
   claim (result.verdict is none)
-    == (@stage is :setting_up or @zones.is_empty() or @zoning.is_paused or not @is_period_over(now))
+    == (@stage is :setting_up
+      or @zones.is_empty()
+      or @zoning.is_paused
+      or not @is_period_over(now)
+      or not @has_whole_period(heard))
   claim if result.verdict is some(given) {
     (given is :plausible) == (peak.range.low <= @details.claimed <= peak.range.high)
       and (given is :too_high) == (@details.claimed > peak.range.high)
   }
 
   (verdict, is_over) = (@verdict_on(peak.range), @is_period_over(now))
+  is_whole = @has_whole_period(heard)
   Finding {
     range: peak.range,
     capacity: estimate.total(@zones, [], now).high,
     claimed: @details.claimed,
-    verdict: if is_over { verdict } else { none },
+    verdict: if is_over and is_whole { verdict } else { none },
     is_paused: @zoning.is_paused,
     awaits_period: verdict is not none and not is_over,
+    awaits_server: verdict is not none and is_over and not is_whole,
   }
 }
 
@@ -148,6 +185,7 @@ pub fn FieldLog.summary(self) -> FieldLog {
   readings = @zones.filter_map(zone => latest(@readings, zone.id))
   FieldLog {
     id: @id,
+    revision: @revision,
     details: @details,
     stage: @stage,
     zoning: @zoning,
@@ -174,9 +212,15 @@ pub proof fn a_summary_has_the_same_finding(log: FieldLog, now: Moment) {
 
 // Once the period is over, Field and the report take the peak over all of it, as the list does, and
 // the three give it the same finding however long they wait.
-pub proof fn a_finished_peak_stays(log: FieldLog, peak: Peak, now: Moment, later: Moment) {
+pub proof fn a_finished_peak_stays(
+  log: FieldLog,
+  peak: Peak,
+  now: Moment,
+  later: Moment,
+  heard: Moment?,
+) {
   require log.is_period_over(now) and now <= later
   claim log.period_so_far(later) == log.peak_period() and log.summary().is_period_over(later)
-  claim log.peak_finding(peak, later) == log.peak_finding(peak, now)
-  claim log.summary().peak_finding(peak, later) == log.peak_finding(peak, now)
+  claim log.peak_finding(peak, later, heard) == log.peak_finding(peak, now, heard)
+  claim log.summary().peak_finding(peak, later, heard) == log.peak_finding(peak, now, heard)
 }

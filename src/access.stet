@@ -40,6 +40,9 @@ pub fn State.event(self, _: Teammate, id: Str) -> Event {
   @events.get(id) else fail calls.not_found("There's no such event.")
 }
 
+pub fn State.revision_of(self, _: Teammate, id: Str) -> Int { @revision(id) }
+fn State.revision(self, id: Str) -> Int { @revisions.get(id) else 0 }
+
 // An event's zones and their ids, in the order that they were added.
 pub fn State.zones_of(self, _: Teammate, event_id: Str) -> List<(Text, Zone)> {
   claim every (id, saved) in result { @zones.row((event_id, id)) == saved }

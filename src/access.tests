@@ -47,6 +47,7 @@ test "outsiders can't tell that there's an event, or what's in its log" with sce
   two_worlds.run(play, worlds => {
     (editor, mal) = (signed_in("editor"), joined("mal"))
     _ = (joined("moe"), joined("meg"))
+    editor.send(Server.people.set_disabled(invited("max").1, true))
     var recording = Server.readings.record("no-event", "no-zone", :dense)
     _ = worlds.secretly(owner: editor, outsiders: [copy mal, anonymous()], () => {
       Scene { id, lawn, .. } = Scene.set_up_by(editor)
@@ -70,7 +71,10 @@ fn reset_and_sign_in(outsider: TestClient, name: Str) {
   choosing = Server.reset.set_password(mailed_code(name, since), "another-password")
   outsider.send(choosing)
   expect outsider.send(choosing) fails _
-  expect outsider.send(Server.account.sign_in("editor@example.com", "a-wrong-one")) fails _
+
+  // Max is disabled. The test goes on guessing at this account, which makes its sign-ins wait, and
+  // a token that's drawn after a wait differs between the worlds, by the server's other draws.
+  expect outsider.send(Server.account.sign_in("max@example.com", "a-wrong-one")) fails _
   outsider.send(Server.account.sign_in("{name}@example.com", "another-password"))
 }
 
@@ -79,6 +83,7 @@ fn reset_and_sign_in(outsider: TestClient, name: Str) {
 const only_for_editors = """
   /_calls/events/* /_calls/zones/* /_calls/sample/*
   except /_calls/events/list /_calls/events/one /_calls/events/time
+  /_calls/events/stamp /_calls/events/page_stamp
   """
 
 // This is called for each of two users, on one server. If the test can't make an export work, it

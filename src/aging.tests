@@ -5,6 +5,7 @@ import server/scenarios { move_clock }
 import ../share/period { Period }
 import ./account { signed_in }
 import ./events
+import ./hearing { waiting }
 import ./main { play, play_with_skew }
 import ./period_form { cuts_it_short, keeps_the_peak }
 import ./range { range_on }
@@ -158,7 +159,7 @@ test "with no signal, the sketch, the tiles and the advice go stale along with t
   })
 }
 
-test "with no signal and a wrong clock, each screen judges the peak just as its period ends" {
+test "with no signal and a wrong clock, each screen knows just when the period ends" {
   set_time_limit(5m)
   (screen, skew) = (each(Screen.list, :field, :report), each(3h, -3h))
   play_with_skew(skew, () => {
@@ -176,8 +177,11 @@ test "with no signal and a wrong clock, each screen judges the peak just as its 
     tab = open_screen(scene, screen)
     tab.set_network(:offline)
     wait(8s)
-    expect not tab.screen().contains("Plausible.")
+    expect not tab.screen().contains("Plausible.") and not tab.screen().contains(waiting)
     wait(4s)
+    expect tab.screen().contains(waiting) and tab.screen().contains("3,000–9,000")
+    tab.set_network(:ok)
+    wait(5s)
     expect tab.screen().contains("Plausible.") and tab.screen().contains("3,000–9,000")
   })
 }

@@ -1,22 +1,30 @@
 // The only ways to change State's private tables.
 part of state
 
+fn State.revise(edit self, id: Str) { @revisions.put(id, @revision(id) + 1) }
+
+fn State.put_event(edit self, id: Str, saved: Event) {
+  @events.put(id, saved)
+  @revise(id)
+}
+
 pub fn State.add_event(edit self, _: Editor, id: Str, details: EventDetails) {
   @events.insert(id, Event { details })
+  @revise(id)
 }
 
 pub fn State.set_details(edit self, editor: Editor, id: Str, details: EventDetails) {
-  @events.put(id, Event { ..@event_to_set_up(editor, id), details })
+  @put_event(id, Event { ..@event_to_set_up(editor, id), details })
 }
 
 pub fn State.set_period(edit self, editor: Editor, id: Str, period: Period?) {
   saved = @event_to_set_up(editor, id)
   if saved.period == period { return }
-  @events.put(id, Event { ..saved, period, period_revision: saved.period_revision + 1 })
+  @put_event(id, Event { ..saved, period, period_revision: saved.period_revision + 1 })
 }
 
 pub fn State.set_stage(edit self, editor: Editor, id: Str, stage: Stage) {
-  @events.put(id, Event { ..@event(editor.teammate, id), stage })
+  @put_event(id, Event { ..@event(editor.teammate, id), stage })
 }
 
 pub fn State.put_zone(edit self, editor: Editor, event_id: Str, id: Str, saved: Zone) {
@@ -31,6 +39,7 @@ pub fn State.put_zone(edit self, editor: Editor, event_id: Str, id: Str, saved: 
 
   if @zones.get((event_id, id))?.details.area != saved.details.area { @pause(editor, event_id) }
   @zones.put((event_id, id), saved)
+  @revise(event_id)
 }
 
 // A log that's being set up has no verdict to pause.
@@ -38,13 +47,13 @@ fn State.pause(edit self, editor: Editor, id: Str) {
   saved = @event(editor.teammate, id)
   if saved.stage is not :open { return }
   zoning = Zoning { revision: saved.zoning.revision + 1, is_paused: true }
-  @events.put(id, Event { ..saved, zoning })
+  @put_event(id, Event { ..saved, zoning })
 }
 
 pub fn State.end_pause(edit self, editor: Editor, id: Str) {
   var saved = @event_to_set_up(editor, id)
   saved.zoning.is_paused = false
-  @events.put(id, saved)
+  @put_event(id, saved)
 }
 
 // Names that read the same have the same key, whatever their case, spacing or invisible marks.
@@ -95,6 +104,7 @@ pub fn State.remove_zone(edit self, editor: Editor, event_id: Str, id: Str) {
 
   @pause(editor, event_id)
   @zones.remove((event_id, id))
+  @revise(event_id)
 }
 
 fn State.has_readings(self, zone_key: (Text, Text)) -> Bool {
@@ -122,6 +132,7 @@ pub fn State.add_reading(edit self, checker: Teammate, event_id: Str, id: Str, r
   _ = @zone(checker, event_id, reading.zone_id)
   if not @would_come_last(event_id, id) { panic("each new id sorts after the earlier ones") }
   @readings.insert((event_id, id), reading)
+  @revise(event_id)
   if @trips.get((event_id, checker.id))?.zone_id == reading.zone_id { @end_trip(checker, event_id) }
 }
 
@@ -133,6 +144,7 @@ pub fn State.withdraw_reading(edit self, checker: Teammate, event_id: Str, id: S
 
   if reading.withdrawn_at is none {
     @readings.put((event_id, id), Reading { ..reading, withdrawn_at: now })
+    @revise(event_id)
   }
 }
 

@@ -6,6 +6,7 @@ import ../share/field_log { FieldLog }
 import ../share/peak { Peak }
 import ../share/period { Period }
 import ../share/reading { Reading }
+import ../share/stamp { Stamp }
 import ../share/trip { Trip }
 import ../share/zone { Zone }
 import ./account
@@ -58,6 +59,24 @@ export query time(user: User, now: Now) -> Moment {
   now
 }
 
+// These tell a page that its copy of a log is still current, without sending that again.
+export query stamp(user: User, db: State, now: Now, id: Text) -> Stamp {
+  claim if succeeds {
+    result.at == now and result.revisions.get(id) == db.revision_of(Teammate(user), id)
+  }
+
+  stamp_of(db, Teammate(user), now, [id])
+}
+
+export query page_stamp(user: User, db: State, now: Now, before: Text? = none) -> Stamp {
+  viewer = Teammate(user)
+  stamp_of(db, viewer, now, db.event_ids(viewer, before else "", page_size).items)
+}
+
+fn stamp_of(db: State, viewer: Teammate, now: Moment, ids: [Text]) -> Stamp {
+  Stamp { at: now, revisions: Map.of(ids, id => (id, db.revision_of(viewer, id))) }
+}
+
 export query one(user: User, db: State, id: Text) -> FieldLog {
   claim succeeds == (user.role >= 1 and db.saved_event(id) is not none)
   claim if succeeds { result == field_log_of(db, Teammate(user), id) }
@@ -71,6 +90,7 @@ fn field_log_of(db: State, viewer: Teammate, id: Str) -> FieldLog {
   spec readings = db.readings_of(viewer, id)
   claim if succeeds {
     db.saved_event(id) is some(row)
+      and result.revision == db.revision_of(viewer, id)
       and result.details == row.details
       and result.stage == row.stage
       and result.zoning == row.zoning
@@ -96,6 +116,7 @@ fn field_log_of(db: State, viewer: Teammate, id: Str) -> FieldLog {
   saved = db.event(viewer, id)
   FieldLog {
     id,
+    revision: db.revision_of(viewer, id),
     details: saved.details,
     stage: saved.stage,
     zoning: saved.zoning,

@@ -1,8 +1,10 @@
 // A page only judges what it has heard from the server.
 import calls { Seen }
+import tasks
 import test_server
 import test_tabs { BrowserTab, css, wait }
-import server/scenarios { move_clock }
+import time
+import server/scenarios { move_clock, set_disk_fault }
 import ../share/period { Period }
 import ./events
 import ./main { play }
@@ -10,6 +12,7 @@ import ./peak_line { line_on }
 import ./people { invited }
 import ./range { bar_on }
 import ./scene { Practice, Scene }
+import ./readings
 
 with scenarios, test_tabs
 
@@ -29,7 +32,7 @@ fn peak_on(tab: BrowserTab, screen: PeakScreen) -> Text {
   (line_on(tab).cut_text("2027: ").1 else "").replace("0. ", "0 ")
 }
 
-const waiting = "No verdict yet. This page is waiting to hear from the server."
+pub const waiting = "No verdict yet. This page is waiting to hear from the server."
 const too_high = "10,440–17,000 Implausible. The claim is 3,000 above the range."
 const copy_peak = "Copy the peak's finding"
 
@@ -88,22 +91,30 @@ test "a quiet log's peak is judged within five seconds, and stays so with no sig
   })
 }
 
-// With `log_only`, the page goes on hearing the time, but can't get the log.
-type Outage = offline | silent | log_only | offline_with_fast_clock
+type Outage = offline | silent | partial | offline_with_fast_clock
 
-fn begin_outage(tab: BrowserTab, screen: PeakScreen, outage: Outage) {
+fn begin_outage(tab: BrowserTab, outage: Outage) {
+  all = test_server.NetworkMode.lost_request(test_server.every_time)
   match outage {
     :offline | :offline_with_fast_clock => tab.set_network(:offline)
-    :silent => tab.set_network(:hold_streams)
-    :log_only => {
-      tab.set_network(:cut_streams)
-      query = if screen is :list { "list" } else { "one" }
-      tab.set_network(:lost_request(test_server.every_time), only: "/_calls/events/{query}")
-    }
+    :silent => tab.set_network(all, only: "/_calls/", optional: true)
+
+    // This loses /live and /list, so the list goes on hearing the time, but can't get its logs.
+    :partial => tab.set_network(all, only: "/li", optional: true)
   }
 }
 
-// Since the start of a period of 20 seconds.
+// A period of 20 seconds that's about to begin. Its peak is 1,000–7,000 if nothing more is
+// recorded.
+fn set_short_period(scene: Scene) -> Period {
+  scene.record(scene.lawn, :loose)
+  start = scene.editor.send(Server.events.time()) + 2s
+  period = Period { start, end: start + 20s }
+  scene.editor.send(Server.events.set_period(scene.id, Seen.of(0), period))
+  period
+}
+
+// Since the start of that period.
 type Seconds = Int where 0 <= it <= 30
 
 test "however a page loses touch, a peak that it judges has all of its period's readings" (
@@ -116,14 +127,11 @@ test "however a page loses touch, a peak that it judges has all of its period's 
   play(() => {
     scene = Scene()
     Scene { editor, id, lawn, .. } = scene
-    scene.record(lawn, :loose)
-    start = editor.send(Server.events.time()) + 2s
-    period = Period { start, end: start + 20s }
-    editor.send(Server.events.set_period(id, Seen.of(0), period))
+    start = set_short_period(scene).start
     tab = editor.open_tab(address_of(screen, id))
     for second in 0..=30 {
       wait(start + 1s * second - editor.send(Server.events.time()))
-      if second == lost { begin_outage(tab, screen, outage) }
+      if second == lost { begin_outage(tab, outage) }
       if second == taken { scene.record(lawn, :packed) }
       if second == lost and outage is :offline_with_fast_clock {
         move_clock(1h)
@@ -136,5 +144,74 @@ test "however a page loses touch, a peak that it judges has all of its period's 
       shown = peak_on(tab, screen)
       expect shown.starts_with(truth) or (shown.ends_with(waiting) and min(second, lost) < 25)
     }
+  })
+}
+
+test "a page that hears the time and not the log keeps the verdict it had, and gains none" {
+  set_time_limit(2m)
+  (lost, words) = each((5s, waiting), (27s, "Implausible. The claim is 2,000 above the range."))
+  play(() => {
+    scene = Scene()
+    _ = set_short_period(scene)
+    tab = scene.editor.open_tab("/")
+    wait(lost)
+    begin_outage(tab, :partial)
+    wait(5s)
+    scene.record(scene.lawn, :packed)
+    wait(30s)
+    expect tab.received_text().contains("{scene.id}\":8") and bar_on(tab) == "1,000–7,000 {words}"
+  })
+}
+
+test "going Back with no signal takes no verdict away" {
+  play(() => {
+    scene = Scene()
+    _ = set_short_period(scene)
+    tab = scene.editor.open_tab(address_of(:field, scene.id))
+    tab.click("Report")
+    wait(30s)
+    tab.set_network(:offline)
+    tab.back()
+    wait(5s)
+    expect peak_on(tab, :field).starts_with("1,000–7,000 Implausible.")
+  })
+}
+
+test "what a page heard while the server's clock was fast doesn't count once that's put right" {
+  play(() => {
+    scene = Scene()
+    _ = set_short_period(scene)
+    tab = scene.editor.open_tab(address_of(:field, scene.id))
+    for jump in [1h, -1h] {
+      move_clock(jump)
+      wait(5s)
+    }
+
+    tab.set_network(:offline)
+    wait(20s)
+    expect peak_on(tab, :field) == "1,000–7,000 {waiting}"
+  })
+}
+
+test "a stamp from while the period's last reading is being written doesn't bring a verdict" {
+  play(() => {
+    scene = Scene()
+    Scene { editor, id, lawn, .. } = scene
+    end = set_short_period(scene).end
+    before = editor.send(Server.events.one(id))
+    wait(end - 100ms - editor.send(Server.events.time()))
+    set_disk_fault(:slow(800ms))
+    replies = tasks.map_index(2, i => {
+      if i == 0 {
+        return editor.post_call(Server.readings.record(id, lawn, :packed))
+      }
+
+      wait(500ms)
+      editor.post_call(Server.events.stamp(id))
+    })
+
+    expect replies[1].int_at("revisions.{id}") == before.revision
+    heard = time.parse(replies[1].text_at("at"))
+    expect heard is some(at) and at > end and not before.has_whole_period(at)
   })
 }

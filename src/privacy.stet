@@ -19,6 +19,8 @@ import ./zones
 pub type Route =
   | events_list
   | events_time
+  | events_stamp
+  | events_page_stamp
   | events_one
   | events_add
   | events_update
@@ -60,6 +62,8 @@ pub fn call(route: Route, user: User, edit db: State, edit tx: Tx, sent: Argumen
   match route {
     :events_list => _ = events.list(user, db, sent.before)
     :events_time => _ = events.time(user, tx.now)
+    :events_stamp => _ = events.stamp(user, db, tx.now, event_id)
+    :events_page_stamp => _ = events.page_stamp(user, db, tx.now, sent.before)
     :events_one => _ = events.one(user, db, event_id)
     :events_add => _ = events.add(user, edit db, edit tx, sent.event)
     :events_update => _ = events.update(user, edit db, event_id, sent.event_edit)

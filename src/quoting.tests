@@ -105,7 +105,6 @@ test "ends that are already round stay, with no line about rounding, also once t
     tab = report_on_one_zone(1_000, :loose, 1_500)
     expect copied_minute(tab).contains("between 1,000 and 2,000 people")
     expect not tab.screen().contains("Rounded")
-    tab.set_network(:offline)
     wait(20m + 5s)
     expect copied_minute(tab).contains("between 0 and 5,000 people")
     expect not tab.screen().contains("Rounded")

@@ -8,7 +8,7 @@ pub State is saved_state.Stored {
   staff_role = Role.editor.rank()  // The lowest rank for an export that takes `Staff`.
 
   fn rules(before: State, after: State, edit tx: Tx) {
-    State { names, events, zones, readings, trips } = after
+    State { names, events, zones, revisions, readings, trips } = after
     is_editor = tx.role >= Role.editor.rank()
 
     is_joining = names.all_changes(before.names, (id, was, _) => id == tx.user_id and was is none)
@@ -100,6 +100,14 @@ pub State is saved_state.Stored {
     kept_zones = tx.keeps_rule("a zone that has readings is never removed", read_zones_stay)
     proved require kept_zones
 
+    are_revised = events.all_changes(before.events, (id, _, _) => after.is_revised(before, id))
+      and zones.all_changes(before.zones, (key, _, _) => after.is_revised(before, key.0))
+      and readings.all_changes(before.readings, (key, _, _) => after.is_revised(before, key.0))
+      and revisions.all_changes(before.revisions, (id, _, _) => after.is_revised(before, id))
+    kept_revisions =
+      tx.keeps_rule("a log's revision goes up with each change, and never down", are_revised)
+    proved require kept_revisions
+
     only_own_trip = trips.all_changes(before.trips, (key, _, _) => is_made_by(tx, key.1))
     kept_trips =
       tx.keeps_rule("a checker only says where they themselves are heading", only_own_trip)
@@ -117,6 +125,8 @@ fn leaves_closed_logs_alone(before: State, after: State) -> Bool {
     and after.zones.all_changes(before.zones, (key, _, _) => not before.is_closed(key.0))
     and after.readings.all_changes(before.readings, (key, _, _) => not before.is_closed(key.0))
 }
+
+fn State.is_revised(self, before: State, id: Str) -> Bool { @revision(id) > before.revision(id) }
 
 fn State.is_closed(self, id: Str) -> Bool { @events.get(id)?.stage is some(:closed(_)) }
 

@@ -57,6 +57,10 @@ pub type State {
   events: store.Table<Text, Event> = store.Table(),
   zones: store.Table<(Text, Text), Zone> = store.Table(),  // by event and id
 
+  // By event. This goes up with each change to it, its zones or its readings, so a page can tell
+  // whether its copy has everything.
+  revisions: store.Table<Text, Int> = store.Table(),
+
   // By event and id. Each id sorts after the earlier ones, so a walk gives the log in order.
   readings: store.Table<(Text, Text), Reading, store.InMemory, ReadingIndexes> = store.Table(),
   trips: store.Table<(Text, Text), Trip> = store.Table(),  // by event and checker

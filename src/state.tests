@@ -35,6 +35,7 @@ fn sample_state() -> State {
     sample.zones.insert((event_id, "unread"), pond)
   }
 
+  sample.revisions.insert("rally", 7)
   sample.readings.insert(("rally", "1"), anns)
   sample.readings.insert(("rally", "2"), withdrawn)
   sample.readings.insert(("vigil", "1"), anns)
@@ -47,9 +48,11 @@ table role_of(user_id: Str) -> Role {
   else          => :waiting
 }
 
+// Each log starts the change with a new revision, as any change to it needs one.
 fn is_allowed(user_id: Str, make_edit: fn(edit State), now: Moment = Moment.epoch()) -> Bool {
   before = sample_state()
   var after = copy before
+  for id in ["rally", "vigil", "new"] { after.revise(id) }
   var tx = saved_state.fake_tx(user_id, now, role_of(user_id).rank())
   make_edit(edit after)
   saved_state.run_rules(before, after, edit tx)
@@ -206,6 +209,20 @@ test "a reading only changes when its checker withdraws it" {
 
 test "a zone that has readings is never removed" {
   expect not may_rezone("edna", db => db.zones.remove(("rally", "lawn")))
+}
+
+test "a log's revision goes up with each change, and never down" {
+  (change, revision) = (each(0..5), each(6, 7, 8))
+  expect is_allowed(if change == 3 { "ann" } else { "edna" }, db => {
+    db.revisions.put("rally", revision)
+    match change {
+      0 => db.events.put("rally", Event { details: rally, stage: :closed(Moment.epoch()) })
+      1 => db.zones.put(("rally", "unread"), Zone { ..pond, plot: none })
+      2 => db.readings.put(("rally", "3"), Reading { ..anns, checker_id: "edna" })
+      3 => db.readings.put(("rally", "1"), withdrawn)
+      else => {}
+    }
+  }) == (revision == 8 or (change == 4 and revision == 7))
 }
 
 test "a checker only says where they themselves are heading" {

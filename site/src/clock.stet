@@ -1,6 +1,7 @@
 // The server's time, as well as the page knows it. Readings age by this, so a phone whose own clock
 // is wrong shows the same range as the rest, and one that has lost its signal goes on aging them.
 import ../../src/events
+import ./hearing { forget_stamps_after }
 import ./time_report { TimeReport }
 
 var last_report: TimeReport? = none
@@ -37,5 +38,6 @@ action ask_the_time(asked: TimeReport) {
     (wall, steady) = (Clock.now(), Clock.monotonic())
     _ = report.advance(wall, steady)
     report.correct(answer, asked.age(wall, steady))
+    forget_stamps_after(report.server)
   }
 }

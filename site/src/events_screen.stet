@@ -9,6 +9,7 @@ import ../../src/sample
 import ./clock { server_clock }
 import ./event_forms { NewEventDialog }
 import ./event_layout { StageBadge }
+import ./hearing { server_stamps }
 import ./layout { Shell }
 import ./range_bar { RangeBar }
 import ./times { period_text }
@@ -16,8 +17,9 @@ import ./times { period_text }
 view EventsScreen(before: Text? = none) at "/" in Shell {
   live page = await Server.events.list(before)
   live is_editor = await Server.account.is_editor()
-  live reported = await Server.events.time()
-  live clock = server_clock(@reported)
+  live stamp = await Server.events.page_stamp(before)
+  live clock = server_clock(@stamp.at)
+  live stamps = server_stamps(@stamp)
   var is_adding = false
 
   <title>"Events"</title>
@@ -46,7 +48,12 @@ view EventsScreen(before: Text? = none) at "/" in Shell {
     }
     <ul class="events">
       for i, summary in @page.summaries key summary.id {
-        <EventCard summary={summary} peak={@page.peaks[i]} now={@clock.now}/>
+        <EventCard
+          summary={summary}
+          peak={@page.peaks[i]}
+          now={@clock.now}
+          heard={@stamps.last_heard(summary)}
+        />
       }
     </ul>
     <nav class="row" aria-label="More events">
@@ -59,7 +66,7 @@ view EventsScreen(before: Text? = none) at "/" in Shell {
   </main>
 }
 
-view EventCard(summary: FieldLog, peak: Peak?, now: Moment) {
+view EventCard(summary: FieldLog, peak: Peak?, now: Moment, heard: Moment?) {
   <li>
     <a href="/events/{summary.id}" aria-label={summary.details.title}>
       <hgroup>
@@ -68,7 +75,7 @@ view EventCard(summary: FieldLog, peak: Peak?, now: Moment) {
       </hgroup>
       if peak is some(found) and summary.is_period_over(now) {
         <p class="peak-label"><strong>"The peak"</strong>", from {period_text(found.period)}"</p>
-        <RangeBar finding={summary.peak_finding(found, now)}/>
+        <RangeBar finding={summary.peak_finding(found, now, heard)}/>
       } else {
         <RangeBar finding={summary.current_finding(now)}/>
       }

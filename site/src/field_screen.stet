@@ -5,6 +5,7 @@ import ./check_next { CheckNext }
 import ./clock { server_clock }
 import ./confirm_zones { ConfirmZones }
 import ./event_layout { EventLayout }
+import ./hearing { server_stamps }
 import ./log_entries { LogEntries }
 import ./log_rows { rows_of }
 import ./peak_line { PeakLine }
@@ -17,13 +18,16 @@ const entries_shown = 6
 view FieldScreen(id: Text) at "/events/{id}" in EventLayout {
   live log = await Server.events.one(id)
   live is_editor = await Server.account.is_editor()
-  live reported = await Server.events.time()
-  live clock = server_clock(@reported)
+  live stamp = await Server.events.stamp(id)
+  live clock = server_clock(@stamp.at)
+  live stamps = server_stamps(@stamp)
   live now = @log.time(@clock.now)
   live rows = rows_of(@log, @now)
 
   <RangeBar finding={@log.current_finding(@clock.now)}/>
-  if @log.period is some(period) { <PeakLine log={@log} period={period} now={@now}/> }
+  if @log.period is some(period) {
+    <PeakLine log={@log} period={period} now={@now} heard={@stamps.last_heard(@log)}/>
+  }
   if @is_editor { <ConfirmZones log={@log}/> }
   if @log.stage is :open { <CheckNext log={@log} now={@now}/> }
   <section class="stack">

@@ -4,7 +4,7 @@ import ../../share/period { Period }
 import ./range_bar { headline, reason }
 import ./times { period_text }
 
-pub view PeakLine(log: FieldLog, period: Period, now: Moment) {
+pub view PeakLine(log: FieldLog, period: Period, now: Moment, heard: Moment?) {
   // This stops changing once the period is over, so the peak isn't then worked out at each tick.
   live so_far = log.period_so_far(now)
   live peak = log.peak_in(@so_far)
@@ -12,7 +12,7 @@ pub view PeakLine(log: FieldLog, period: Period, now: Moment) {
   <p class="peak-line">
     "Peak from {period_text(log.peak_period() else period)}: "
     if @peak is some(found) {
-      finding = log.peak_finding(found, now)
+      finding = log.peak_finding(found, now, heard)
       <strong>
         "{found.range.range_text()}{if log.is_period_over(now) { "" } else { " so far" }}. {headline(finding)}"
       </strong>

@@ -8,7 +8,7 @@ import ./range_bar { RangeBar }
 import ./statement { peak_statement }
 import ./times { period_text }
 
-pub view PeakReport(log: FieldLog, period: Period, now: Moment) {
+pub view PeakReport(log: FieldLog, period: Period, now: Moment, heard: Moment?) {
   live so_far = log.period_so_far(now)
   live peak = log.peak_in(@so_far)
   live is_running = @so_far is not none and not log.is_period_over(now)
@@ -21,8 +21,8 @@ pub view PeakReport(log: FieldLog, period: Period, now: Moment) {
       <p>"From {period_text(log.peak_period() else period)}"</p>
     </hgroup>
     if @peak is some(found) {
-      <RangeBar finding={log.peak_finding(found, now)}/>
-      if peak_statement(log, found, now) is some(quoted) {
+      <RangeBar finding={log.peak_finding(found, now, heard)}/>
+      if peak_statement(log, found, now, heard) is some(quoted) {
         <Quote statement={quoted} button="Copy the peak's finding"/>
       }
       <PeakEnds log={log} peak={found}/>

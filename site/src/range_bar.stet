@@ -53,6 +53,7 @@ pub fn reason(finding: Finding) -> Text {
   Finding { range, claimed, .. } = finding
   match finding.verdict {
     none if finding.awaits_period => "The period isn't over."
+    none if finding.awaits_server => "This page is waiting to hear from the server."
     none if finding.is_paused => "The editor is changing the zones."
     none => "The editor is still setting up the zones."
     some(:plausible) if range.width() == finding.capacity => "But no zone has a recent reading."

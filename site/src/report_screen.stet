@@ -7,6 +7,7 @@ import ../../src/events
 import ./clock { server_clock }
 import ./dot_pattern { DotPattern }
 import ./event_layout { EventLayout }
+import ./hearing { server_stamps }
 import ./history
 import ./peak_report { PeakReport }
 import ./quote { NoQuote, Quote }
@@ -17,8 +18,10 @@ import ./workings { Workings }
 
 view ReportScreen(id: Text) at "/events/{id}/report" in EventLayout {
   live log = await Server.events.one(id)
-  live reported = await Server.events.time()
-  live clock = server_clock(@reported)
+  live stamp = await Server.events.stamp(id)
+  live clock = server_clock(@stamp.at)
+  live stamps = server_stamps(@stamp)
+  live heard = @stamps.last_heard(@log)
   live now = @log.time(@clock.now)
   live points = history.points(@log, @now)
 
@@ -27,7 +30,7 @@ view ReportScreen(id: Text) at "/events/{id}/report" in EventLayout {
   live chosen = @points.find_last_where(it => it.at <= (@picked else it.at)) else 0
 
   if @log.period is some(period) {
-    <PeakReport log={@log} period={period} now={@now}/>
+    <PeakReport log={@log} period={period} now={@now} heard={@heard}/>
   } else {
     <p class="muted">
       "To judge the claim against the crowd's peak, an editor can "
@@ -39,7 +42,7 @@ view ReportScreen(id: Text) at "/events/{id}/report" in EventLayout {
     at = min(@picked else point.at, @now)  // The chart may no longer have a point at that time.
     then = FieldLog { ..@log, readings: history.readings_until(@log.readings, at, @now) }.summary()
     finding = then.finding(at)
-    if @log.period is none { <MinuteFinding log={then} at={at}/> }
+    if @log.period is none { <MinuteFinding log={then} at={at} heard={@heard}/> }
     <section class="stack">
       <hgroup>
         <h2>"The range over time"</h2>
@@ -56,7 +59,7 @@ view ReportScreen(id: Text) at "/events/{id}/report" in EventLayout {
         chosen={@chosen}
         on.choose={@picked = if value < @points.size - 1 { @points[value].at } else { none }}
       />
-      if @log.period is not none { <MinuteFinding log={then} at={at}/> }
+      if @log.period is not none { <MinuteFinding log={then} at={at} heard={@heard}/> }
     </section>
     <section class="stack">
       <h2>"Workings at {locale.moment_time(at)}"</h2>
@@ -71,12 +74,12 @@ view ReportScreen(id: Text) at "/events/{id}/report" in EventLayout {
 }
 
 // `log` is as it stood at that time.
-view MinuteFinding(log: FieldLog, at: Moment) {
+view MinuteFinding(log: FieldLog, at: Moment, heard: Moment?) {
   <div class="minute stack">
-    if statement(log, at) is some(quoted) {
+    if statement(log, at, heard) is some(quoted) {
       <Quote statement={quoted} button="Copy the finding"/>
     } else {
-      <NoQuote finding={log.finding(at)}/>
+      <NoQuote finding={log.reported_finding(at, heard)}/>
     }
     <p class="muted">"One minute may not be the peak."</p>
   </div>

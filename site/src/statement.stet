@@ -15,8 +15,8 @@ fn Statement.new(sentences: [Text], quoted: Headcount, exact: Headcount) -> Stat
 }
 
 // There's nothing to quote without a verdict.
-pub fn statement(log: FieldLog, at: Moment) -> Statement? {
-  finding = log.finding(at)
+pub fn statement(log: FieldLog, at: Moment, heard: Moment?) -> Statement? {
+  finding = log.reported_finding(at, heard)
   verdict = try finding.verdict
   quoted = quoted_range(finding.range, finding.claimed)
   sentences: List<Text> = [
@@ -28,8 +28,8 @@ pub fn statement(log: FieldLog, at: Moment) -> Statement? {
   Statement(sentences, quoted, finding.range)
 }
 
-pub fn peak_statement(log: FieldLog, peak: Peak, now: Moment) -> Statement? {
-  finding = log.peak_finding(peak, now)
+pub fn peak_statement(log: FieldLog, peak: Peak, now: Moment, heard: Moment?) -> Statement? {
+  finding = log.peak_finding(peak, now, heard)
   verdict = try finding.verdict
   quoted = quoted_range(finding.range, finding.claimed)
   times = period_text(peak.period, with_offset: true)
