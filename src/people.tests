@@ -9,10 +9,26 @@ import ./scene { Scene }
 
 // Returns someone whom the editor has invited, and their account's id.
 pub fn invited(name: Str, role: Role = :checker) -> (TestClient, Text) {
-  (editor, since) = (signed_in("editor"), checkpoint())
-  editor.send(Server.people.invite(name, "{name}@example.com", role))
-  anonymous().send(Server.reset.set_password(mailed_code(name, since), "a-password"))
+  editor = signed_in("editor")
+  accept(send_link(editor, name, role))
   (signed_in(name), id_of(editor, name))
+}
+
+// Returns the code in their link.
+pub fn send_link(sender: TestClient, name: Str, role: Role = :checker) -> Text {
+  since = checkpoint()
+  sender.send(Server.people.invite(name, "{name}@example.com", role))
+  mailed_code(name, since)
+}
+
+pub fn accept(code: Str) { anonymous().send(Server.reset.set_password(code, "a-password")) }
+
+pub fn give_role(editor: TestClient, name: Str, role: Role) {
+  editor.send(Server.people.set_role(id_of(editor, name), role))
+}
+
+pub fn disable(editor: TestClient, name: Str, is_disabled: Bool = true) {
+  editor.send(Server.people.set_disabled(id_of(editor, name), is_disabled))
 }
 
 fn id_of(staff: TestClient, name: Str) -> Text {
