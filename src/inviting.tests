@@ -1,9 +1,11 @@
 // An editor's invitations end with her place.
+import tasks
 import test_tabs { css }
 import server/scenarios { kill, start }
 import ./account { signed_in }
 import ./main { play }
 import ./people { accept, disable, give_role, invited, send_link }
+import ./roles { Role }
 
 with scenarios, test_tabs
 
@@ -32,5 +34,87 @@ test "an editor who loses her place can't come back by her own invitation" {
     tab.reload()
     expect tab.texts(css(".list small"))[1..]
       == ["editor · eve@example.com", "checker · cy@example.com", "checker · di@example.com"]
+  })
+}
+
+type Sender = eve | flo
+type Guest = gus | hal
+
+type Step =
+  | invite(Sender, Guest, Role)
+  | accept(Guest)
+  | give_role(Sender, Role)
+  | disable(Sender)
+  | enable(Sender)
+  | restart
+
+type Steps = List<Step> where it.size <= 10
+
+data Link { sender: Sender, code: Text, is_live: Bool = true, is_accepted: Bool = false }
+
+test "a link works just if whoever last sent it has been an editor ever since" (steps: Steps) {
+  set_time_limit(3m)
+  play(() => {
+    editor = signed_in("editor")
+    for sender in Sender.all { _ = invited(sender.name, :editor) }
+    var links = Map<Guest, Link>(), demoted = Set<Sender>(), disabled = Set<Sender>()
+    for step in [Step.invite(:eve, :gus, :editor), :invite(:flo, :hal, :checker)] + steps {
+      match step {
+        :invite(sender, guest, role) => {
+          if demoted.has(sender) or disabled.has(sender) { continue }
+          if links.get(guest)?.is_accepted == true { continue }
+          links[guest] = Link { sender, code: send_link(signed_in(sender.name), guest.name, role) }
+        }
+        :accept(guest) => if edit links.get(guest) is some(link) and link.is_live {
+          accept(link.code)
+          (link.is_live, link.is_accepted) = (false, true)
+        }
+        :give_role(sender, role) => {
+          give_role(editor, sender.name, role)
+          if role is :editor { _ = demoted.swap_remove(sender) } else { demoted.add(sender) }
+        }
+        :disable(sender) => {
+          disable(editor, sender.name)
+          disabled.add(sender)
+        }
+        :enable(sender) => {
+          disable(editor, sender.name, is_disabled: false)
+          _ = disabled.swap_remove(sender)
+        }
+        :restart => {
+          kill()
+          start([])
+        }
+      }
+
+      for _, edit link in links {
+        if demoted.has(link.sender) or disabled.has(link.sender) { link.is_live = false }
+      }
+
+      listed = editor.send(Server.people.list()).map(it => it.name)
+      for guest, link in links {
+        expect listed.has(guest.name) == (link.is_live or link.is_accepted)
+      }
+    }
+
+    for _, link in links {
+      if link.is_live { accept(link.code) } else { expect accept(link.code) fails _ }
+    }
+  })
+}
+
+test "an invitation that races its sender's removal doesn't outlive it" {
+  play(() => {
+    (editor, (eve, eve_id)) = (signed_in("editor"), invited("eve", :editor))
+    removal =
+      each(Server.people.set_disabled(eve_id, true), Server.people.set_role(eve_id, :checker))
+    simulate(only: [], () => {
+      _ = tasks.map_index(2, i => match i {
+        0 => eve.post_call(Server.people.invite("eve2", "eve2@example.com", :editor))
+        else => editor.post_call(removal)
+      })
+    })
+
+    expect editor.send(Server.people.list()).map(it => it.name) == ["Editor", "eve"]
   })
 }
