@@ -9,6 +9,7 @@
 - A visitor sees only the sign-in form. Someone who has joined and is waiting sees only their own account. Neither learns anything about an event.
 - A checker sees every event, with its zones, its log and its range. They record readings, and withdraw their own.
 - An editor does all that a checker does. Only an editor sets up events, zones and periods, confirms the zones, opens and closes a log, lets people in and sees their email addresses.
+- When someone is disabled or stops being an editor, every unaccepted invitation that she was the last to send is canceled. Restoring her doesn't bring them back. Accepted ones stay, and so do any from a release that didn't save their sender.
 
 ### The log
 - A reading is in the name of whoever recorded it, and has the server's time.

@@ -14,6 +14,10 @@ NOTES.md has the rules.
 
 Open http://127.0.0.1:8081, sign in with those as the editor, and press **Load a practice event**. On **People**, invite colleagues, or let in those who have created an account. `stet run` prints the mail that it would send. Any editor can demote or disable another.
 
+Demoting or disabling an editor cancels the unaccepted invitations that she was the last to send. That has two limits, so look through **People** afterward:
+- Anyone who has already accepted stays, even if that's another address of her own.
+- So does an invitation from before the app saved who sent them. Cancel it by hand, or send it again so that it has a sender.
+
 It needs Node 22.15 or later. To check it, run `stet prove --thorough` and `stet test --thorough --scripts`, which needs Chromium.
 
 ## What's proved
@@ -108,7 +112,7 @@ They're about what the server saves and sends, and about the calculations. **Wha
 - That no message about an earlier reading covers a pattern, in several sizes of window.
 - Which events are listed, and that the chart has a time within each standing reading's 20 minutes.
 - Each band's people to a square meter.
-- Accounts and roles.
+- Accounts and roles, including that an editor's invitations are canceled when she loses her place.
 
 ## Reading the code
 Start with share/estimate.stet, the count that both the server and the page run, and share/peak.stet, which finds its peak. The server is in src/, where state.stet has the data and access.stet says who may see it. The page starts in site/src/app.stet.

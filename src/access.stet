@@ -95,3 +95,8 @@ fn State.own_reading(self, checker: Teammate, event_id: Str, id: Str) -> Reading
 pub fn State.trips_of(self, _: Teammate, event_id: Str) -> List<(Text, Trip)> {
   @trips.all().under(event_id).map(row => (row.key().1, row.value()))
 }
+
+// The ids of those whom this editor was the last to invite, whether or not they've accepted.
+pub fn State.invited_by(self, _: Staff, sender_id: Str) -> List<Text> {
+  @senders.all().to_list().filter(row => row.1 == sender_id).map(row => row.0)
+}

@@ -157,3 +157,9 @@ pub fn State.start_trip(edit self, checker: Teammate, event_id: Str, trip: Trip)
 pub fn State.end_trip(edit self, checker: Teammate, event_id: Str) {
   @trips.remove((event_id, checker.id))
 }
+
+pub fn State.set_sender(edit self, sender: Staff, invited_id: Str) {
+  @senders.put(invited_id, sender.id)
+}
+
+pub fn State.forget_sender(edit self, _: Staff, invited_id: Str) { @senders.remove(invited_id) }

@@ -103,6 +103,17 @@ test "a link works just if whoever last sent it has been an editor ever since" (
   })
 }
 
+test "an invitation is canceled even if it has been disabled, and its address is free again" {
+  play(() => {
+    (editor, (eve, _)) = (signed_in("editor"), invited("eve", :editor))
+    _ = send_link(eve, "eve2", :editor)
+    disable(editor, "eve2")
+    disable(editor, "eve")
+    expect editor.send(Server.people.list()).map(it => it.name) == ["Editor", "eve"]
+    accept(send_link(editor, "eve2"))
+  })
+}
+
 test "an invitation that races its sender's removal doesn't outlive it" {
   play(() => {
     (editor, (eve, eve_id)) = (signed_in("editor"), invited("eve", :editor))

@@ -8,7 +8,7 @@ pub State is saved_state.Stored {
   staff_role = Role.editor.rank()  // The lowest rank for an export that takes `Staff`.
 
   fn rules(before: State, after: State, edit tx: Tx) {
-    State { names, events, zones, revisions, readings, trips } = after
+    State { names, senders, events, zones, revisions, readings, trips } = after
     is_editor = tx.role >= Role.editor.rank()
 
     is_joining = names.all_changes(before.names, (id, was, _) => id == tx.user_id and was is none)
@@ -17,6 +17,11 @@ pub State is saved_state.Stored {
       is_joining or is_editor,
     )
     proved require kept_names
+
+    same_senders = senders.all_changes(before.senders, (_, _, _) => false)
+    kept_senders =
+      tx.keeps_rule("only an editor sends or cancels an invitation", same_senders or is_editor)
+    proved require kept_senders
 
     same_set_up = events.all_changes(before.events, (_, _, _) => false)
       and zones.all_changes(before.zones, (_, _, _) => false)

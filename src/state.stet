@@ -6,7 +6,7 @@ part rules
 
 import calls
 import unicode
-import server/backend { User }
+import server/backend { Staff, User }
 import server/members
 import server/saved_state { Tx }
 import server/store
@@ -54,6 +54,9 @@ pub data Trip { zone_id: Text, started_at: Moment }
 pub type State {
   // By account id. Colleagues see these, and not email addresses.
   pub names: store.Table<Text, UserName> = store.Table(),
+
+  // Who last sent each invitation, by the invited account's id. An older release didn't save this.
+  senders: store.Table<Text, Text> = store.Table(),
   events: store.Table<Text, Event> = store.Table(),
   zones: store.Table<(Text, Text), Zone> = store.Table(),  // by event and id
 

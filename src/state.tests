@@ -78,6 +78,11 @@ test "a checker can't rename themselves, and so pass their readings off as a col
   expect is_allowed(user, db => db.names.remove("bo")) == (user == "edna")
 }
 
+test "only an editor sends or cancels an invitation" {
+  user = each("edna", "ann", "mal")
+  expect is_allowed(user, db => db.senders.put("cy", user)) == (user == "edna")
+}
+
 test "only an editor sets up an event" {
   (user, id) = (each("edna", "ann", "mal"), each("rally", "new"))
   larger = Event { details: EventDetails { ..rally, claimed: 9_000 }, stage: :open }
