@@ -31,7 +31,7 @@ pub fn disable(editor: TestClient, name: Str, is_disabled: Bool = true) {
   editor.send(Server.people.set_disabled(id_of(editor, name), is_disabled))
 }
 
-fn id_of(staff: TestClient, name: Str) -> Text {
+pub fn id_of(staff: TestClient, name: Str) -> Text {
   everyone = staff.send(Server.people.list())
   copy (everyone.first_where(it => it.email == "{name}@example.com") else panic("not listed")).id
 }
