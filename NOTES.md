@@ -60,6 +60,7 @@
 - Any editor confirms the zones with "The zones cover the place", on Set up or under the Field screen's bar. Opening a log for the first time, or loading a practice event, needs no such press.
 - Confirming is refused if there are no zones, or if one was added, removed or resized since her screen last showed them, even if that has been undone. If a colleague has just confirmed the same zones, it does nothing.
 - A paused log can't be closed, unless it has no zones.
+- Closing is refused if the log has been closed and reopened since her screen showed it, even while she was being asked. Nothing changes, and she's told that a colleague got there first.
 - A log that's closed with no zones left stays paused, also once it's reopened. So its bar goes on saying that the editor is changing the zones.
 - A bar that has no verdict is gray, and so is the report's chart then, since blue means that the claim is plausible.
 - An event starts with no period. An editor sets, changes or clears it on Set up, as two dates and minutes in her device's time zone, past or future. That doesn't pause the verdict.

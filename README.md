@@ -42,7 +42,7 @@ They're about what the server saves and sends, and about the calculations. **Wha
 - A log's revision goes up with each change to its event, zones or readings, and never goes down. A page tells by that whether its copy is current.
 - A checker can only say where they themselves are heading.
 
-**The pause,** in src/verdict_claims.stet. These and the period's rules are proved of every call about events, zones, readings and "I'll go".
+**The pause,** in src/verdict_claims.stet. These, and the rules for the period and for closing, are proved of every call about events, zones, readings and "I'll go".
 - Only adding, removing or resizing a zone begins a pause. A new event isn't paused, and nor is a practice one.
 - Only an editor's confirmation ends it, and only if her screen had the latest change to the zones.
 - Pausing and confirming change no reading, and confirming changes no area.
@@ -52,6 +52,10 @@ They're about what the server saves and sends, and about the calculations. **Wha
 - A new event has none, and nor does a practice one.
 - Only an editor changes it, to just what she sent, and only if her screen had its latest change. That doesn't pause the verdict.
 - If her screen is up to date, she's refused only if the log is closed. Otherwise the whole team is sent the new period.
+
+**Closing,** in the same file:
+- Each reopening is counted, and an editor closes a log only if her screen had the latest count.
+- If her screen is up to date, she can close any open log that isn't paused.
 
 **What the team is sent,** in src/log_claims.stet, src/events.stet and src/access.stet:
 - Anyone on the team who asks for an event gets what's saved: its claim, its period, whether it's open or paused, and all of its zones and readings in order, with no others.
@@ -100,6 +104,7 @@ They're about what the server saves and sends, and about the calculations. **Wha
 - That no reply to a visitor or to someone who is waiting differs with an event and without one. That includes signing in and choosing a password.
 - That the page sends the time of each tap. A call that leaves it out is taken as just tapped.
 - That the page confirms the zones that it's showing, and that a pause lasts through a restart.
+- That a close names the reopenings that its screen showed, and what its editor is told if it's refused.
 - That the period's form reads its times in the device's zone and names the change that it's showing, that a period has to end after its start, and that it lasts through a restart.
 - That an allowed call is saved, once and as it was sent, through lost replies, races and crashes.
 - That each screen gives the count and the peak the right log and time, with no signal or late replies, and on a phone that sleeps or whose clock is wrong. The compiler lets only site/src/clock.stet read the device's date and time.

@@ -16,6 +16,7 @@ pub data FieldLog {
   zoning: Zoning,
   period: Period? = none,
   period_revision: Int = 0,
+  reopenings: Int = 0,
   zones: List<Zone>,
   readings: List<Reading>,
   trips: List<Trip>,
@@ -191,6 +192,7 @@ pub fn FieldLog.summary(self) -> FieldLog {
     zoning: @zoning,
     period: @period,
     period_revision: @period_revision,
+    reopenings: @reopenings,
     zones: @zones,
     readings,
     trips: [],

@@ -131,7 +131,7 @@ test "a closed log's readings stay as old as they were, and have their real age 
     Scene { editor, id, .. } = scene
     scene.record(scene.lawn, :loose)
     wait(7m + 5s)
-    editor.send(Server.events.close(id))
+    editor.send(Server.events.close(id, Seen.of(0)))
     wait(1h)
     tab = open_screen(scene, :field)
     expect tab.is_visible("Loose · Editor, 7 min ago") and range_on(tab) == "1,000–7,000"

@@ -24,7 +24,9 @@ pub fn State.set_period(edit self, editor: Editor, id: Str, period: Period?) {
 }
 
 pub fn State.set_stage(edit self, editor: Editor, id: Str, stage: Stage) {
-  @put_event(id, Event { ..@event(editor.teammate, id), stage })
+  saved = @event(editor.teammate, id)
+  reopenings = saved.reopenings + (if saved.stage is :closed(_) and stage is :open { 1 } else { 0 })
+  @put_event(id, Event { ..saved, stage, reopenings })
 }
 
 pub fn State.put_zone(edit self, editor: Editor, event_id: Str, id: Str, saved: Zone) {

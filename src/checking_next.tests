@@ -1,4 +1,5 @@
 // Where the page sends checkers.
+import calls { Seen }
 import test_tabs { BrowserTab, css, wait }
 import server/scenarios { move_clock }
 import ./events
@@ -32,7 +33,7 @@ test "the page names the largest unknown zone, and then the one that goes stale 
       "Every zone has a recent reading. This one goes stale first, in 15 min.",
     ]
 
-    scene.editor.send(Server.events.close(scene.id))
+    scene.editor.send(Server.events.close(scene.id, Seen.of(0)))
     wait(3s)
     expect advice_on(tab).is_empty() and tab.count(css(".zones a")) == 0
   })
@@ -106,7 +107,7 @@ test "a trip ends with its zone's reading, and can't start in a closed log" {
     expect editor.send(Server.events.one(id)).trips.size == 1
     scene.record(lawn, :loose)
     expect editor.send(Server.events.one(id)).trips.is_empty()
-    editor.send(Server.events.close(id))
+    editor.send(Server.events.close(id, Seen.of(0)))
     expect editor.send(Server.trips.start(id, lawn)) fails e and e.message == "This log isn't open."
   })
 }

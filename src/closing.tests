@@ -25,7 +25,7 @@ test "a checker can't change a closed verdict until an editor reopens the log" {
     anns = ann.send(Server.readings.record(id, lawn, :dense))
     tab = ann.open_tab("/events/{id}")
     wait(2m)
-    editor.send(Server.events.close(id))
+    editor.send(Server.events.close(id, Seen.of(0)))
     closed = practice.log()
     expect ann.send(Server.readings.withdraw(id, anns)) fails e and e.message == refusal
     wait(3m)
@@ -48,7 +48,7 @@ test "a closed log's screen says how to withdraw, and keeps what was withdrawn b
     Scene { editor, id, lawn, .. } = scene
     editor.send(Server.readings.withdraw(id, editor.send(Server.readings.record(id, lawn, :dense))))
     scene.record(scene.gate, :loose)
-    editor.send(Server.events.close(id))
+    editor.send(Server.events.close(id, Seen.of(0)))
     tab = editor.open_tab("/events/{id}/log")
     advice = "This log is closed. Withdrawing a reading needs an editor to reopen it."
     expect tab.is_visible(advice) and tab.count(css("tbody button")) == 0
@@ -68,7 +68,7 @@ test "a new reading's toast loses its button when the log is closed, on any scre
     tap_pattern(tab, "Dense")
     tab.click(each("Field", "Events", "Account"))
     expect tab.is_visible("Withdraw")
-    editor.send(Server.events.close(id))
+    editor.send(Server.events.close(id, Seen.of(0)))
     wait(2s)
     expect tab.is_visible("Lawn recorded as Dense.") and not tab.is_visible("Withdraw")
   })
@@ -80,7 +80,7 @@ test "a checker who presses a toast's button on a screen that's behind is told w
     tab = invited("ann").0.open_tab("/events/{id}/zones/{lawn}")
     tap_pattern(tab, "Dense")
     tab.set_network(:offline)
-    editor.send(Server.events.close(id))
+    editor.send(Server.events.close(id, Seen.of(0)))
     wait(1s)
     tab.click("Withdraw")
     tab.click("Withdraw it")
@@ -98,7 +98,7 @@ test "a checker whose withdrawal is overtaken by the log's closing is told so" {
     tab.set_network(:late_request(1s))
     tab.click("Withdraw your Dense reading of Lawn")
     tab.click("Withdraw it")
-    scene.editor.send(Server.events.close(scene.id))
+    scene.editor.send(Server.events.close(scene.id, Seen.of(0)))
     wait(5s)
     expect tab.has_text(css("body"), refusal) and tab.count(css("del")) == 0
   })
@@ -112,7 +112,7 @@ test "a withdrawal that races the closing is either in the closing figures or re
     simulate(only: [], () => {
       replies = tasks.map_index(2, i => {
         if i == 0 { return ann.post_call(Server.readings.withdraw(id, taken)) }
-        _ = editor.post_call(Server.events.close(id))
+        _ = editor.post_call(Server.events.close(id, Seen.of(0)))
         editor.post_call(Server.events.one(id))
       })
 

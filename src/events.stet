@@ -3,6 +3,7 @@ import calls { Edit, Seen }
 import server/backend { Now, Tx, User }
 import ../share/event { EventDetails, Stage }
 import ../share/field_log { FieldLog }
+import ../share/overtaken { overtaken }
 import ../share/peak { Peak }
 import ../share/period { Period }
 import ../share/reading { Reading }
@@ -96,6 +97,7 @@ fn field_log_of(db: State, viewer: Teammate, id: Str) -> FieldLog {
       and result.zoning == row.zoning
       and result.period == row.period
       and result.period_revision == row.period_revision
+      and result.reopenings == row.reopenings
   }
 
   claim if succeeds {
@@ -122,6 +124,7 @@ fn field_log_of(db: State, viewer: Teammate, id: Str) -> FieldLog {
     zoning: saved.zoning,
     period: saved.period,
     period_revision: saved.period_revision,
+    reopenings: saved.reopenings,
     zones: db.zones_of(viewer, id)
       .map(((zone_id, row)) => Zone { id: zone_id, details: row.details, plot: row.plot }),
     readings: db.readings_of(viewer, id)
@@ -219,10 +222,12 @@ export mutation confirm_zones(user: User, edit db: State, id: Text, seen: Seen<I
   db.end_pause(editor, id)
 }
 
-// Closing it a second time mustn't move the time of its finding.
-export mutation close(user: User, edit db: State, edit tx: Tx, id: Text) {
+// Closing it a second time mustn't move the time of its finding. `seen` is how often it had been
+// reopened, on her screen.
+export mutation close(user: User, edit db: State, edit tx: Tx, id: Text, seen: Seen<Int>) {
   editor = Editor(user)
   saved = db.event(editor.teammate, id)
+  seen.check_unchanged(saved.reopenings, overtaken)
   if saved.stage is not :open { fail calls.invalid("This log isn't open.") }
   if saved.zoning.is_paused and not db.zones_of(editor.teammate, id).is_empty() {
     fail calls.invalid("Confirm the zones first, and then close the log.")

@@ -30,10 +30,11 @@ test "a closed log keeps its time, and a screen that's behind can't reopen it"
     with scenarios, test_tabs {
   play(() => {
     Scene { editor, id, .. } = Scene()
-    editor.send(Server.events.close(id))
+    editor.send(Server.events.close(id, Seen.of(0)))
     closed = editor.send(Server.events.one(id)).stage
     wait(5m)
-    expect editor.send(Server.events.close(id)) fails e and e.message == "This log isn't open."
+    expect editor.send(Server.events.close(id, Seen.of(0))) fails e
+      and e.message == "This log isn't open."
     expect editor.send(Server.events.open(id, Seen.of(Stage.setting_up))) fails e
       and e.code == "changed_elsewhere"
     smaller = Server.events.update(id, Edit.of(rally, EventDetails { ..rally, claimed: 5 }))
@@ -56,7 +57,7 @@ test "a log that was closed with no zones left can be reopened, and given some" 
     revision = editor.send(Server.events.one(id)).zoning.revision
     expect editor.send(Server.events.confirm_zones(id, Seen.of(revision))) fails e
       and e.message == "Add the zones before you confirm them."
-    editor.send(Server.events.close(id))
+    editor.send(Server.events.close(id, Seen.of(0)))
 
     editor.send(Server.events.open(id, Seen.of(editor.send(Server.events.one(id)).stage)))
     expect editor.send(Server.events.one(id)).zoning.is_paused

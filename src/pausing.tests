@@ -58,7 +58,7 @@ test "a pause outlasts a checker's word, closing, opening, waiting and a restart
     practice.remove_zone("South Lawn")
     confirming = Server.events.confirm_zones(id, Seen.of(practice.log().zoning.revision))
     expect invited("ann").0.send(confirming) fails e and e.message == "Only an editor can do that."
-    expect editor.send(Server.events.close(id)) fails e
+    expect editor.send(Server.events.close(id, Seen.of(0))) fails e
       and e.message == "Confirm the zones first, and then close the log."
     editor.send(Server.events.open(id, Seen.of(Stage.open)))
     wait(48h)
@@ -68,7 +68,7 @@ test "a pause outlasts a checker's word, closing, opening, waiting and a restart
 
     invited("eve", :editor).0.send(confirming)
     editor.send(confirming)
-    editor.send(Server.events.close(id))
+    editor.send(Server.events.close(id, Seen.of(0)))
     expect finding_of(practice) == "0–24,500 plausible"
   })
 }
@@ -110,7 +110,7 @@ test "a removal that races a confirmation and a closing never gives a verdict on
       _ = tasks.map_index(3, i => match i {
         0 => editor.post_call(Server.events.confirm_zones(id, Seen.of(revision)))
         1 => eve.post_call(Server.zones.remove(id, lawn.id, Seen.of(lawn.details)))
-        else => flo.post_call(Server.events.close(id))
+        else => flo.post_call(Server.events.close(id, Seen.of(0)))
       })
     })
 

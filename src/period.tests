@@ -35,7 +35,7 @@ test "only an editor changes the period, and not while the log is closed" {
     expect invited("ann").0.send(change) fails e and e.message == "Only an editor can do that."
     expect joined("mal").send(change) fails e and e.kind is :forbidden
     expect anonymous().send(change) fails e and e.kind is :signed_out
-    editor.send(Server.events.close(id))
+    editor.send(Server.events.close(id, Seen.of(0)))
     expect editor.send(change) fails e
       and e.message == "This log is closed. Reopen it to change that."
     expect practice.log().period == past_nine(5, 15)

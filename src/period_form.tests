@@ -1,4 +1,5 @@
 // An editor sets the period on Set up.
+import calls { Seen }
 import test_tabs { BrowserTab, css, open_blank_tab, wait }
 import server/scenarios
 import ./account { sign_in_by_form }
@@ -49,7 +50,7 @@ test "a period with no end or no length is explained, and a closed log's can't b
     enter_period(tab, "2027-03-01T09:10", "")
     expect tab.count(css(".period .field-error")) == 1
     expect practice.log().period == past_nine(5, 15)
-    practice.editor.send(Server.events.close(practice.id))
+    practice.editor.send(Server.events.close(practice.id, Seen.of(0)))
     wait(3s)
     expect tab.count(css(".period :is(button, input)")) == 0
   })

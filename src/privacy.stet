@@ -71,7 +71,7 @@ pub fn call(route: Route, user: User, edit db: State, edit tx: Tx, sent: Argumen
       events.set_period(user, edit db, event_id, sent.seen_revision, sent.period)
     :events_open => events.open(user, edit db, event_id, sent.seen_stage)
     :events_confirm_zones => events.confirm_zones(user, edit db, event_id, sent.seen_revision)
-    :events_close => events.close(user, edit db, edit tx, event_id)
+    :events_close => events.close(user, edit db, edit tx, event_id, sent.seen_revision)
     :zones_add => _ = zones.add(user, edit db, edit tx, event_id, sent.zone)
     :zones_update => _ = zones.update(user, edit db, event_id, id, sent.zone_edit)
     :zones_remove => zones.remove(user, edit db, event_id, id, sent.seen_zone)

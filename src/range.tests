@@ -1,6 +1,6 @@
 // What the bar shows. The scene has Steps of 300 m², a Lawn of 1,000 and a Gate of 700, and the
 // claim is 9,000.
-import calls { Edit }
+import calls { Edit, Seen }
 import test_tabs { BrowserTab, css, wait }
 import server/scenarios
 import ../share/event { EventDetails }
@@ -79,7 +79,7 @@ test "a closed log keeps its finding, and one that's being set up has no verdict
   play(() => {
     scene = Scene()
     scene.record(scene.lawn, :loose)
-    scene.editor.send(Server.events.close(scene.id))
+    scene.editor.send(Server.events.close(scene.id, Seen.of(0)))
     _ = scene.editor.send(
       Server.zones.add(scene.editor.send(Server.events.add(rally)), steps_details)
     )

@@ -99,7 +99,7 @@ test "a reading needs an open log, and one of that event's own zones" {
       and e.kind is :not_found
 
     taken = editor.send(Server.readings.record(id, lawn, :dense))
-    editor.send(Server.events.close(id))
+    editor.send(Server.events.close(id, Seen.of(0)))
     expect editor.send(Server.readings.record(id, lawn, :packed)) fails e
       and e.message == "This log has been closed, so your reading wasn't saved."
     expect editor.send(Server.readings.withdraw(id, taken)) fails e

@@ -1,4 +1,5 @@
 // A checker's work, through the page.
+import calls { Seen }
 import test_tabs { BrowserTab, becomes_true, css, wait }
 import server/scenarios
 import ./events
@@ -129,7 +130,7 @@ test "a checker whose tap is overtaken by the log's closing is told so" {
     tab = invited("ann").0.open_tab("/events/{id}/zones/{lawn}")
     tab.set_network(:late_request(1s))
     tap_pattern(tab, "Dense")
-    editor.send(Server.events.close(id))
+    editor.send(Server.events.close(id, Seen.of(0)))
     wait(5s)
     expect tab.has_text(css("body"), "This log has been closed, so your reading wasn't saved.")
     expect tab.count(css(".patterns")) == 0

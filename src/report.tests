@@ -1,4 +1,4 @@
-import calls { Edit }
+import calls { Edit, Seen }
 import test_tabs { BrowserTab, css, open_blank_tab, wait }
 import server/scenarios { move_clock }
 import ../share/event { EventDetails }
@@ -197,7 +197,7 @@ test "the finding names the device's offset from UTC at the time that it reports
   play(() => {
     Practice { editor, id } = Practice()
     wait(2m)
-    editor.send(Server.events.close(id))
+    editor.send(Server.events.close(id, Seen.of(0)))
     wait(24h * days_later)
     tab = open_blank_tab()
     tab.set_time_zone(zone)

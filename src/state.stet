@@ -28,6 +28,9 @@ pub data Event {
 
   // This goes up with each change to the period, so a screen can't miss one that was undone.
   period_revision: Int = 0,
+
+  // By this, a close that was pressed before a reopening can't undo it.
+  reopenings: Int = 0,
 }
 
 pub data Zone { details: ZoneDetails, plot: Plot? = none }

@@ -51,6 +51,15 @@ pub fn any_call(route: Route, user: User, edit db: State, edit tx: Tx, sent: Arg
       }
   }
 
+  // Each reopening is counted, and only an editor who has seen the last one closes the log.
+  claim if succeeds and (old db).saved_event(id) is some(was) {
+    db.saved_event(id) is some(now)
+      and now.reopenings == was.reopenings + (if was.stage is :closed(_) and now.stage is :open { 1 } else { 0 })
+      and if was.stage is :open and now.stage is not :open {
+        route is :events_close and user.role >= 5 and sent.seen_revision.value == was.reopenings
+      }
+  }
+
   // A new event isn't paused and has no period, even if it's a practice one.
   claim if succeeds and (old db).saved_event(id) is none {
     db.saved_event(id)?.zoning.is_paused != true and db.saved_event(id)?.period is none
@@ -113,4 +122,16 @@ pub fn any_period_can_be_set(
 
   log = events.one(colleague, db, id) catch _ { return false }
   not shown.is_closed() and log.period == period and log.zoning == shown.zoning
+}
+
+// An editor whose screen is up to date can close any open log that isn't paused.
+pub fn an_open_log_can_be_closed(edit db: State, edit tx: Tx, editor: User, id: Text) -> Bool fails nothing {
+  require editor.role >= 5
+  claim result
+
+  shown = events.one(editor, db, id) catch _ { return true }
+  if shown.stage is not :open or shown.zoning.is_paused { return true }
+  events.close(editor, edit db, edit tx, id, Seen.of(shown.reopenings)) catch _ { return false }
+  log = events.one(editor, db, id) catch _ { return false }
+  log.is_closed()
 }

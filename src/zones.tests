@@ -40,7 +40,7 @@ test "a screen that's behind can't overwrite or remove a zone that has been reme
 test "a closed log's zones can't change, and none is added to an event that doesn't exist" {
   play(() => {
     Scene { editor, id, steps, .. } = Scene()
-    editor.send(Server.events.close(id))
+    editor.send(Server.events.close(id, Seen.of(0)))
     pond = ZoneDetails { name: "Pond", area: 50 }
     expect editor.send(Server.zones.update(id, steps, Edit.of(steps_details, pond))) fails e
       and e.message.starts_with("This log is closed.")

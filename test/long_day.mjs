@@ -69,15 +69,15 @@ try {
   const { readings, zoning } = await call("events/one", { id });
   assert.equal(readings.length, 20000);
 
-  await call("events/close", { id }, 400);
+  await call("events/close", { id, seen: 0 }, 400);
   await call("events/confirm_zones", { id, seen: zoning.revision });
-  await call("events/close", { id });
+  await call("events/close", { id, seen: 0 });
   await call("readings/withdraw", { event_id: id, id: readings.at(-1).id }, 400);
   assert.match(await firstScreen(), />40,000–50,050<.*>Implausible\.<.*10,000 below/s);
 
   await call("events/open", { id, seen: (await call("events/list", {})).summaries[0].stage });
   await call("events/set_period", { id, seen: 1, period: null });
-  await call("events/close", { id });
+  await call("events/close", { id, seen: 1 });
   assert.match(await firstScreen(), />10,000–20,050<.*>Implausible\.<.*9,950 above/s);
 } finally {
   server.kill();

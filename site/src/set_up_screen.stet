@@ -1,5 +1,5 @@
 // Where an editor states the claim and its period, adds the zones, and opens or closes the log.
-import calls
+import calls { Seen }
 import icons { Icon }
 import widgets/dialog
 import ../../share/field_log { FieldLog }
@@ -11,6 +11,7 @@ import ./clock { server_clock }
 import ./confirm_zones { ConfirmZones }
 import ./event_forms { EditEventDialog }
 import ./event_layout { EventLayout }
+import ./late_press { send_press }
 import ./period_card { PeriodCard }
 import ./sketch { SketchEditor }
 import ./zone_forms { EditZoneDialog, NewZoneForm }
@@ -72,9 +73,14 @@ view StageCard(log: FieldLog, now: Moment) {
   action close() {
     skip if running
 
+    // allow(unchecked-edit): she may close a reopened log as soon as her screen shows it.
+    seen = Seen.of(log.reopenings)
     detail = "Checkers won't be able to record any more readings."
     if await dialog.confirm("Close this log?", detail: detail, accept: "Close it") {
-      await Server.events.close(log.id)
+      await send_press(
+        () => await Server.events.close(log.id, seen),
+        () => (await Server.events.one(log.id)).reopenings != seen.value,
+      )
     }
   }
 
