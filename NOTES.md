@@ -9,6 +9,7 @@
 - A visitor sees only the sign-in form. Someone who has joined and is waiting sees only their own account. Neither learns anything about an event.
 - A checker sees every event, with its zones, its log and its range. They record readings, and withdraw their own.
 - An editor does all that a checker does. Only an editor sets up events, zones and periods, confirms the zones, opens and closes a log, lets people in and sees their email addresses.
+- Access that an editor took away never comes back by a press made before that.
 - When someone is disabled or stops being an editor, every unaccepted invitation that she was the last to send is canceled. Restoring her doesn't bring them back. Accepted ones stay, and so do any from a release that didn't save their sender.
 
 ### The log
@@ -89,6 +90,7 @@
 - The sketch is optional and not to scale. Zones can't overlap on it, and it never affects the count.
 - The report's history and the peak are worked out afresh from today's zones, claim and standing readings. So correcting an area, adding a zone or withdrawing a reading changes the past too.
 - The report's chart has the minutes in which a standing reading was recent, and one for each lull between them. Past three hours of those, it has every few. A time that's been picked stays picked.
+- Changing someone's role, or disabling or enabling them, is refused if either has changed since her screen showed them, even if that has been undone. Nothing changes, and she's told that a colleague got there first. So is an invitation, which is also refused if one to that address has been canceled since. The server keeps a canceled invitation's address for that.
 - Two people may share a name. Only an editor can change someone's name, and the new one shows on that person's earlier readings too, even in a closed log. That doesn't count as changing them.
 - An event is never deleted, not even a practice one. It can be closed. Nothing caps the size of its log.
 - Times are shown in the device's time zone. A finding to quote names it, by its offset at the time reported on, as in "(UTC-5)", "(UTC+5:30)" or "(UTC)". Elsewhere it's only named for a period in which the clocks change. The download's times are in UTC.

@@ -40,6 +40,7 @@ They're about what the server saves and sends, and about the calculations. **Wha
 - A reading is never removed. Its only change is that its own checker withdraws it, once.
 - A zone that has readings is never removed. Finding out whether it has any is only tested.
 - A log's revision goes up with each change to its event, zones or readings, and never goes down. A page tells by that whether its copy is current.
+- Only an editor changes the record of who sent an invitation. A change of access that's recorded gets a new number, and is never forgotten.
 - A checker can only say where they themselves are heading.
 
 **The pause,** in src/verdict_claims.stet. These, and the rules for the period and for closing, are proved of every call about events, zones, readings and "I'll go".
@@ -117,7 +118,7 @@ They're about what the server saves and sends, and about the calculations. **Wha
 - That no message about an earlier reading covers a pattern, in several sizes of window.
 - Which events are listed, and that the chart has a time within each standing reading's 20 minutes.
 - Each band's people to a square meter.
-- Accounts and roles, including that an editor's invitations are canceled when she loses her place.
+- Accounts and roles. That includes canceling an editor's invitations when she loses her place, recording each change of access, and refusing a press that such a change has overtaken.
 
 ## Reading the code
 Start with share/estimate.stet, the count that both the server and the page run, and share/peak.stet, which finds its peak. The server is in src/, where state.stet has the data and access.stet says who may see it. The page starts in site/src/app.stet.
@@ -130,7 +131,7 @@ The page uses Stet's look, data table, dialogs, toasts, menus, avatars and icons
 ## Putting it online
 Stet's pages are experimental.
 
-When you upgrade, have everyone reload the page. A tab that's left open from a release that had no period shows no peak, and one from a release that had no pause still shows a verdict during one. Take a backup first, as those releases won't open data in which a period has been set, and the older one won't if a log has been paused or a practice event loaded. A tab from a release that had no rounding quotes exact figures.
+When you upgrade, have everyone reload the page. A tab that's left open from a release that had no period shows no peak, and one from a release that had no pause still shows a verdict during one. Take a backup first, as those releases won't open data in which a period has been set, and the older one won't if a log has been paused or a practice event loaded. A tab from a release that had no rounding quotes exact figures. One from before a page waited to hear from the server can still judge a peak with no signal, and can't close a log or use People until it's reloaded. No release from before that will open the data once this one has saved a change to it.
 
 For a hosting service, run `stet release --verify --target x86_64-linux-gnu` and then `stet deploy docker`, which adds a Dockerfile and out/backup. Ship everything in out/, and give it these settings. `stet doc DEPLOY BACKUPS` has the rest.
 - HOST=0.0.0.0 serves other machines, and PORT is 8080 by default. HOSTS lists the names that people call it by, separated by commas, such as notes.example.com or a router's nas.lan or nas.fritz.box. The server refuses any other, apart from an address or a local name such as localhost.

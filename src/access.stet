@@ -100,3 +100,9 @@ pub fn State.trips_of(self, _: Teammate, event_id: Str) -> List<(Text, Trip)> {
 pub fn State.invited_by(self, _: Staff, sender_id: Str) -> List<Text> {
   @senders.all().to_list().filter(row => row.1 == sender_id).map(row => row.0)
 }
+
+pub fn State.latest_access_change(self, _: Staff) -> Int { @last_access_change }
+
+pub fn State.access_change_of(self, _: Staff, email: Str) -> Int {
+  @access_changes.get(unicode.name_key(email)) else 0
+}

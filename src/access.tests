@@ -3,7 +3,7 @@ import server/scenarios { TestClient, anonymous, checkpoint }
 import server/two_worlds
 import ./account { joined, mailed_code, signed_in }
 import ./main { play }
-import ./people { invited }
+import ./people { disable, invited, last_change }
 import ./scene { Scene }
 import ./readings
 import ./reset
@@ -36,8 +36,8 @@ test "only an editor can tell what a member's email address is" with scenarios {
     _ = worlds.secretly_either(
       owner: editor,
       outsiders: [bo, anonymous()],
-      () => editor.post_call(Server.people.invite("Ann", "ann@example.com", :checker)),
-      () => editor.post_call(Server.people.invite("Ann", "amy@example.com", :checker)),
+      () => editor.post_call(Server.people.invite(0, "Ann", "ann@example.com", :checker)),
+      () => editor.post_call(Server.people.invite(0, "Ann", "amy@example.com", :checker)),
     )
   })
 }
@@ -47,7 +47,8 @@ test "outsiders can't tell that there's an event, or what's in its log" with sce
   two_worlds.run(play, worlds => {
     (editor, mal) = (signed_in("editor"), joined("mal"))
     _ = (joined("moe"), joined("meg"))
-    editor.send(Server.people.set_disabled(invited("max").1, true))
+    _ = invited("max")
+    disable(editor, "max")
     var recording = Server.readings.record("no-event", "no-zone", :dense)
     _ = worlds.secretly(owner: editor, outsiders: [copy mal, anonymous()], () => {
       Scene { id, lawn, .. } = Scene.set_up_by(editor)
@@ -107,6 +108,8 @@ fn set_up_users(name: Str) -> Customer {
       ),
       (checker, only_for_editors),
     ],
-    leavers: [(leaver, editor.new_call(Server.people.set_disabled(leaver_id, true)))],
+    leavers: [
+      (leaver, editor.new_call(Server.people.set_disabled(leaver_id, last_change(editor), true))),
+    ],
   }
 }

@@ -165,3 +165,8 @@ pub fn State.set_sender(edit self, sender: Staff, invited_id: Str) {
 }
 
 pub fn State.forget_sender(edit self, _: Staff, invited_id: Str) { @senders.remove(invited_id) }
+
+pub fn State.count_access_change(edit self, _: Staff, email: Str) {
+  @last_access_change += 1
+  @access_changes.put(unicode.name_key(email), @last_access_change)
+}

@@ -4,7 +4,7 @@ import test_tabs { css }
 import server/scenarios { kill, start }
 import ./account { signed_in }
 import ./main { play }
-import ./people { accept, disable, give_role, invited, send_link }
+import ./people { accept, disable, give_role, invited, last_change, send_link }
 import ./roles { Role }
 
 with scenarios, test_tabs
@@ -91,7 +91,7 @@ test "a link works just if whoever last sent it has been an editor ever since" (
         if demoted.has(link.sender) or disabled.has(link.sender) { link.is_live = false }
       }
 
-      listed = editor.send(Server.people.list()).map(it => it.name)
+      listed = editor.send(Server.people.list()).people.map(it => it.name)
       for guest, link in links {
         expect listed.has(guest.name) == (link.is_live or link.is_accepted)
       }
@@ -109,7 +109,7 @@ test "an invitation is canceled even if it has been disabled, and its address is
     _ = send_link(eve, "eve2", :editor)
     disable(editor, "eve2")
     disable(editor, "eve")
-    expect editor.send(Server.people.list()).map(it => it.name) == ["Editor", "eve"]
+    expect editor.send(Server.people.list()).people.map(it => it.name) == ["Editor", "eve"]
     accept(send_link(editor, "eve2"))
   })
 }
@@ -117,15 +117,18 @@ test "an invitation is canceled even if it has been disabled, and its address is
 test "an invitation that races its sender's removal doesn't outlive it" {
   play(() => {
     (editor, (eve, eve_id)) = (signed_in("editor"), invited("eve", :editor))
-    removal =
-      each(Server.people.set_disabled(eve_id, true), Server.people.set_role(eve_id, :checker))
+    seen = last_change(editor)
+    removal = each(
+      Server.people.set_disabled(eve_id, seen, true),
+      Server.people.set_role(eve_id, seen, :checker),
+    )
     simulate(only: [], () => {
       _ = tasks.map_index(2, i => match i {
-        0 => eve.post_call(Server.people.invite("eve2", "eve2@example.com", :editor))
+        0 => eve.post_call(Server.people.invite(seen, "eve2", "eve2@example.com", :editor))
         else => editor.post_call(removal)
       })
     })
 
-    expect editor.send(Server.people.list()).map(it => it.name) == ["Editor", "eve"]
+    expect editor.send(Server.people.list()).people.map(it => it.name) == ["Editor", "eve"]
   })
 }

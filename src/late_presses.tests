@@ -1,11 +1,11 @@
 // A press that the network holds up doesn't undo a colleague's later decision.
+import tasks
 import test_tabs { BrowserTab, css, wait }
 import server/scenarios { TestClient, kill, start }
 import ./account { joined, signed_in }
-import ./events
 import ./main { play }
 import ./peak_line { line_on }
-import ./people { accept, disable, give_role, id_of, invited, send_link }
+import ./people { accept, disable, give_role, id_of, invited, last_change, send_link }
 import ./roles { Role }
 import ./scene { Practice, Scene }
 
@@ -104,7 +104,7 @@ type FewDecisions = List<Decision> where it.size <= 4
 data Standing { role: Role, is_disabled: Bool, is_invited: Bool }
 
 fn standing_of_ann(editor: TestClient) -> Standing? {
-  ann = try editor.send(Server.people.list()).first_where(it => it.name == "ann")
+  ann = try editor.send(Server.people.list()).people.first_where(it => it.name == "ann")
   Standing { role: ann.role, is_disabled: ann.is_disabled, is_invited: ann.is_invited }
 }
 
@@ -190,4 +190,49 @@ test "a held-up invitation doesn't bring back one that was canceled, or a role t
   earlier: List<Decision> = each([Decision.cancel], [Decision.give_role(:editor)])
   taking_away = each(Decision.cancel, :give_role(:waiting))
   play(() => check_held_up(false, earlier, :invite(:editor), [:invite(:editor), taking_away]))
+}
+
+test "a press that a colleague only just overtakes is told so too" {
+  play(() => {
+    (editor, _) = (signed_in("editor"), send_link(signed_in("editor"), "ann"))
+    tab = invited("eve", :editor).0.open_tab("/people")
+    button = begin(tab, each(Decision.give_role(:editor), :invite(:editor), :disable))
+    tab.set_network(:late_request(1s))
+    tab.click(button)
+    for is_disabled in [true, false] { disable(editor, "ann", is_disabled: is_disabled) }
+    wait(5s)
+    expect tab.has_text(css("body"), "A colleague got there first.")
+    expect standing_of_ann(editor)
+      == Standing { role: :checker, is_disabled: false, is_invited: true }
+  })
+}
+
+test "a press isn't taken for a colleague's when its reply is lost" {
+  play(() => {
+    (editor, press) = (signed_in("editor"), each(Decision.give_role(:editor), :invite(:editor)))
+    _ = send_link(editor, "ann")
+    tab = editor.open_tab("/people")
+    button = begin(tab, press)
+    tab.set_network(:lost_reply(1))
+    tab.click(button)
+    wait(20s)
+    expect standing_of_ann(editor)?.role == :editor and tab.texts(css("[role=alert]")).is_empty()
+  })
+}
+
+test "of two editors who decide at once from the same screen, just one does" {
+  play(() => {
+    ((eve, _), editor, _) = (invited("eve", :editor), signed_in("editor"), invited("ann"))
+    (id, seen) = (id_of(editor, "ann"), last_change(editor))
+    simulate(only: [], () => {
+      replies = tasks.map_index(2, i => match i {
+        0 => eve.post_call(Server.people.set_role(id, seen, :editor))
+        else => editor.post_call(Server.people.set_role(id, seen, :waiting))
+      })
+
+      expect replies.count(it => it.contains("A colleague got there first.")) == 1
+      expect standing_of_ann(editor)?.role
+        == if replies[0].status() == 200 { Role.editor } else { Role.waiting }
+    })
+  })
 }

@@ -5,8 +5,9 @@
 // read what's private to them. People choose their own passwords, by a link that's mailed to them.
 import calls
 import server/backend { After, Staff, Tx }
-import server/members
+import server/members { Member }
 import server/password_reset
+import ../share/overtaken { overtaken }
 import ./account
 import ./account { UserName }
 import ./account_mail
@@ -34,34 +35,50 @@ pub data Person {
   is_invited: Bool,
   is_disabled: Bool,
   may_change: Bool,
+  last_change: Int,
 }
 
-export query list(staff: Staff) -> List<Person> {
-  database.members().list().items.map(member => Person {
+// Changes to people's access are numbered. A press passes the last that its screen had, of that
+// person's or of everyone's, as `seen`.
+pub data Roster { people: List<Person>, last_change: Int }
+
+export query list(staff: Staff) -> Roster {
+  db = database.state()  // This comes first, so that its numbers are never ahead of the members.
+  people = database.members().list().items.map(member => Person {
     id: member.id,
-    name: account.name_of(database.state(), member.id),
+    name: account.name_of(db, member.id),
     email: member.name,
     role: roles.with_rank(member.role),
     is_invited: member.invited,
     is_disabled: member.disabled,
     may_change: member.id != staff.id,
+    last_change: db.access_change_of(staff, member.name),
   })
+
+  Roster { people, last_change: db.latest_access_change(staff) }
 }
 
 // Adds a member, and mails them a link. Until they've used it, inviting them again sends a new one.
 // Checking the mail settings needs a port, which a transaction can't use. So this returns `After`,
 // and Invitation's `save` is the transaction.
-export mutation invite(_: Staff, name: UserName, email: Text, role: Role) -> After<Invitation, ()> {
+export mutation invite(
+  _: Staff,
+  seen: Int,
+  name: UserName,
+  email: Text,
+  role: Role,
+) -> After<Invitation, ()> {
   account_mail.check_can_send()
-  After(Invitation { name, email, role })
+  After(Invitation { seen, name, email, role })
 }
 
-data Invitation { name: UserName, email: Text, role: Role }
+data Invitation { seen: Int, name: UserName, email: Text, role: Role }
 
 Invitation is backend.Change {
   fn save(self, staff: Staff, edit db: State, edit tx: Tx) {
+    check_unchanged(staff, db, @email, @seen)
     member = password_reset.invite(edit tx, @email, members.as_staff(staff), database)
-    members.set_role(edit tx, member.id, @role.rank(), members.as_staff(staff), database)
+    set_role(staff, edit db, edit tx, member.id, @seen, @role)
     db.names.put(member.id, @name)
     db.set_sender(staff, member.id)
   }
@@ -69,24 +86,36 @@ Invitation is backend.Change {
 
 // Removes someone who hasn't accepted, which ends their link and frees their address.
 export mutation withdraw(staff: Staff, edit db: State, edit tx: Tx, id: Text) {
-  cancel_invitation(staff, edit db, edit tx, id)
+  cancel_invitation(staff, edit db, edit tx, member_with(tx, id))
 }
 
-fn cancel_invitation(staff: Staff, edit db: State, edit tx: Tx, id: Str) {
-  members.withdraw_invitation(edit tx, id, members.as_staff(staff), database)
-  db.names.remove(id)
-  db.forget_sender(staff, id)
+fn cancel_invitation(staff: Staff, edit db: State, edit tx: Tx, member: Member) {
+  members.withdraw_invitation(edit tx, member.id, members.as_staff(staff), database)
+  db.names.remove(member.id)
+  db.forget_sender(staff, member.id)
+  db.count_access_change(staff, member.name)
 }
 
 // Otherwise an editor who has lost her place could come back by inviting another address of hers.
 fn cancel_invitations_from(staff: Staff, edit db: State, edit tx: Tx, sender_id: Str) {
   for id in db.invited_by(staff, sender_id) {
-    if tx.members.get(id)?.invited == true { cancel_invitation(staff, edit db, edit tx, id) }
+    member = tx.members.get(id) else continue
+    if member.invited { cancel_invitation(staff, edit db, edit tx, member) }
   }
 }
 
-export mutation set_role(staff: Staff, edit db: State, edit tx: Tx, id: Text, role: Role) {
+export mutation set_role(
+  staff: Staff,
+  edit db: State,
+  edit tx: Tx,
+  id: Text,
+  seen: Int,
+  role: Role,
+) {
+  member = member_with(tx, id)
+  check_unchanged(staff, db, member.name, seen)
   members.set_role(edit tx, id, role.rank(), members.as_staff(staff), database)
+  if member.role != role.rank() { db.count_access_change(staff, member.name) }
   if role is not :editor { cancel_invitations_from(staff, edit db, edit tx, id) }
 }
 
@@ -96,14 +125,27 @@ export mutation set_disabled(
   edit db: State,
   edit tx: Tx,
   id: Text,
+  seen: Int,
   is_disabled: Bool,
 ) {
+  member = member_with(tx, id)
+  check_unchanged(staff, db, member.name, seen)
+  if member.disabled != is_disabled { db.count_access_change(staff, member.name) }
   if is_disabled {
     members.disable(edit tx, id, members.as_staff(staff), database)
     cancel_invitations_from(staff, edit db, edit tx, id)
   } else {
     members.enable(edit tx, id, members.as_staff(staff), database)
   }
+}
+
+fn member_with(tx: Tx, id: Str) -> Member {
+  tx.members.get(id) else fail calls.not_found("That account has been removed.")
+}
+
+// A press that the network held up mustn't undo a later decision, even one that has been undone.
+fn check_unchanged(staff: Staff, db: State, email: Str, seen: Int) {
+  if db.access_change_of(staff, email) > seen { fail calls.invalid(overtaken) }
 }
 
 // Only an editor can change a name, so that no checker can take a colleague's once they're let in.

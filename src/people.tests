@@ -17,22 +17,27 @@ pub fn invited(name: Str, role: Role = :checker) -> (TestClient, Text) {
 // Returns the code in their link.
 pub fn send_link(sender: TestClient, name: Str, role: Role = :checker) -> Text {
   since = checkpoint()
-  sender.send(Server.people.invite(name, "{name}@example.com", role))
+  sender.send(Server.people.invite(last_change(sender), name, "{name}@example.com", role))
   mailed_code(name, since)
 }
 
-pub fn accept(code: Str) { anonymous().send(Server.reset.set_password(code, "a-password")) }
+pub fn accept(code: Str) {
+  anonymous().send(Server.reset.set_password(code, "a-password"))
+}
 
 pub fn give_role(editor: TestClient, name: Str, role: Role) {
-  editor.send(Server.people.set_role(id_of(editor, name), role))
+  editor.send(Server.people.set_role(id_of(editor, name), last_change(editor), role))
 }
 
 pub fn disable(editor: TestClient, name: Str, is_disabled: Bool = true) {
-  editor.send(Server.people.set_disabled(id_of(editor, name), is_disabled))
+  editor.send(Server.people.set_disabled(id_of(editor, name), last_change(editor), is_disabled))
 }
 
+// What a People screen that's up to date would send as `seen`.
+pub fn last_change(editor: TestClient) -> Int { editor.send(Server.people.list()).last_change }
+
 pub fn id_of(staff: TestClient, name: Str) -> Text {
-  everyone = staff.send(Server.people.list())
+  everyone = staff.send(Server.people.list()).people
   copy (everyone.first_where(it => it.email == "{name}@example.com") else panic("not listed")).id
 }
 
@@ -47,7 +52,7 @@ test "an editor invites another, demotes them, and disables them" with scenarios
     anonymous().send(Server.reset.set_password(mailed_code("ann", since), "a-password"))
 
     ann = signed_in("ann")
-    expect ann.send(Server.people.list()).size == 2
+    expect ann.send(Server.people.list()).people.size == 2
     office.click("Change ann@example.com")
     office.click("Make checker")
     expect ann.send(Server.people.list()) fails e and e.kind is :forbidden
@@ -60,20 +65,21 @@ test "an editor invites another, demotes them, and disables them" with scenarios
 test "a checker can't invite anyone, promote themselves or disable a colleague" with scenarios {
   play(() => {
     ((ann, ann_id), (_, bo_id)) = (invited("ann"), invited("bo"))
-    inviting = Server.people.invite("cy", "cy@example.com", :checker)
+    seen = last_change(signed_in("editor"))
+    inviting = Server.people.invite(seen, "cy", "cy@example.com", :checker)
     expect ann.send(inviting) fails e and e.kind is :forbidden
-    expect ann.send(Server.people.set_role(ann_id, :editor)) fails e and e.kind is :forbidden
+    expect ann.send(Server.people.set_role(ann_id, seen, :editor)) fails e and e.kind is :forbidden
     expect ann.send(Server.people.rename(ann_id, "bo")) fails e and e.kind is :forbidden
-    expect ann.send(Server.people.set_disabled(bo_id, true)) fails e and e.kind is :forbidden
+    expect ann.send(Server.people.set_disabled(bo_id, seen, true)) fails e and e.kind is :forbidden
   })
 }
 
 test "an editor can disable another, even the first, but not themselves" with scenarios {
   play(() => {
-    ((ann, ann_id), first) = (invited("ann", :editor), signed_in("editor"))
-    ann.send(Server.people.set_disabled(id_of(ann, "editor"), true))
+    ((ann, _), first) = (invited("ann", :editor), signed_in("editor"))
+    disable(ann, "editor")
     expect first.send(Server.people.list()) fails e and e.kind is :signed_out
-    expect ann.send(Server.people.set_disabled(ann_id, true)) fails e and e.kind is :forbidden
+    expect disable(ann, "ann") fails e and e.kind is :forbidden
   })
 }
 

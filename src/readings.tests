@@ -5,7 +5,7 @@ import server/scenarios { TestClient, kill, move_clock, start, wait }
 import ./account { joined }
 import ./events
 import ./main { play }
-import ./people { invited }
+import ./people { give_role, invited }
 import ./scene { Scene, rally, steps_details }
 import ./zones
 
@@ -122,9 +122,9 @@ test "a zone can't be removed once it has a reading, even a withdrawn one" {
 test "someone who is waiting, or was taken off the team, can't record or withdraw" {
   play(() => {
     Scene { editor, id, lawn, .. } = Scene()
-    (ann, ann_id) = invited("ann")
+    (ann, _) = invited("ann")
     taken = ann.send(Server.readings.record(id, lawn, :dense))
-    editor.send(Server.people.set_role(ann_id, :waiting))
+    give_role(editor, "ann", :waiting)
     for outsider in [ann, joined("mal")] {
       expect outsider.send(Server.events.one(id)) fails e and e.kind is :forbidden
       expect outsider.send(Server.readings.record(id, lawn, :empty)) fails e

@@ -8,7 +8,18 @@ pub State is saved_state.Stored {
   staff_role = Role.editor.rank()  // The lowest rank for an export that takes `Staff`.
 
   fn rules(before: State, after: State, edit tx: Tx) {
-    State { names, senders, events, zones, revisions, readings, trips } = after
+    State {
+      names,
+      senders,
+      last_access_change,
+      access_changes,
+      events,
+      zones,
+      revisions,
+      readings,
+      trips,
+    } = after
+
     is_editor = tx.role >= Role.editor.rank()
 
     is_joining = names.all_changes(before.names, (id, was, _) => id == tx.user_id and was is none)
@@ -22,6 +33,15 @@ pub State is saved_state.Stored {
     kept_senders =
       tx.keeps_rule("only an editor sends or cancels an invitation", same_senders or is_editor)
     proved require kept_senders
+
+    are_numbered = last_access_change >= before.last_access_change
+      and access_changes.all_changes(before.access_changes, (_, _, now) => {
+        now is some(number) and before.last_access_change < number <= last_access_change
+      })
+
+    kept_numbers =
+      tx.keeps_rule("a change of access gets a new number, and is never forgotten", are_numbered)
+    proved require kept_numbers
 
     same_set_up = events.all_changes(before.events, (_, _, _) => false)
       and zones.all_changes(before.zones, (_, _, _) => false)

@@ -112,7 +112,10 @@ pub fn Practice.record(self, checker: TestClient, name: Str, density: Density) -
   checker.send(Server.readings.record(@id, @zone(name).id, density))
 }
 
-pub fn Practice.close(self) { @editor.send(Server.events.close(@id, Seen.of(@log().reopenings))) }
+pub fn Practice.close(self) {
+  @editor.send(Server.events.close(@id, Seen.of(@log().reopenings)))
+}
+
 pub fn Practice.reopen(self) { @editor.send(Server.events.open(@id, Seen.of(@log().stage))) }
 
 pub fn Practice.set_claim(self, claimed: Attendance) {

@@ -60,6 +60,11 @@ pub type State {
 
   // Who last sent each invitation, by the invited account's id. An older release didn't save this.
   senders: store.Table<Text, Text> = store.Table(),
+
+  // Each change to anyone's access gets the next number. The table has each person's latest, by
+  // their address, so that it outlasts a canceled invitation.
+  last_access_change: Int = 0,
+  access_changes: store.Table<Text, Int> = store.Table(),
   events: store.Table<Text, Event> = store.Table(),
   zones: store.Table<(Text, Text), Zone> = store.Table(),  // by event and id
 

@@ -28,6 +28,8 @@ const five_past = Moment.epoch() + 5m
 fn sample_state() -> State {
   var sample = State {}
   sample.names.insert("bo", "Bo")
+  sample.last_access_change = 3
+  sample.access_changes.insert("bo", 3)
   sample.events.insert("rally", Event { details: rally, stage: :open })
   sample.events.insert("vigil", Event { details: rally, stage: :closed(Moment.epoch()) })
   for event_id in ["rally", "vigil"] {
@@ -81,6 +83,17 @@ test "a checker can't rename themselves, and so pass their readings off as a col
 test "only an editor sends or cancels an invitation" {
   user = each("edna", "ann", "mal")
   expect is_allowed(user, db => db.senders.put("cy", user)) == (user == "edna")
+}
+
+test "a change of access gets a new number, and is never forgotten" {
+  (last, number) = (each(2, 3, 4), each(3, 4, 5))
+  expect is_allowed("edna", db => {
+    db.last_access_change = last
+    db.access_changes.put("cy", number)
+  }) == (last == 4 and number == 4)
+
+  expect is_allowed("edna", db => { db.last_access_change = last }) == (last >= 3)
+  expect not is_allowed("edna", db => db.access_changes.remove("bo"))
 }
 
 test "only an editor sets up an event" {

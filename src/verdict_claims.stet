@@ -54,7 +54,8 @@ pub fn any_call(route: Route, user: User, edit db: State, edit tx: Tx, sent: Arg
   // Each reopening is counted, and only an editor who has seen the last one closes the log.
   claim if succeeds and (old db).saved_event(id) is some(was) {
     db.saved_event(id) is some(now)
-      and now.reopenings == was.reopenings + (if was.stage is :closed(_) and now.stage is :open { 1 } else { 0 })
+      and now.reopenings
+        == was.reopenings + (if was.stage is :closed(_) and now.stage is :open { 1 } else { 0 })
       and if was.stage is :open and now.stage is not :open {
         route is :events_close and user.role >= 5 and sent.seen_revision.value == was.reopenings
       }
@@ -125,7 +126,8 @@ pub fn any_period_can_be_set(
 }
 
 // An editor whose screen is up to date can close any open log that isn't paused.
-pub fn an_open_log_can_be_closed(edit db: State, edit tx: Tx, editor: User, id: Text) -> Bool fails nothing {
+pub fn an_open_log_can_be_closed(edit db: State, edit tx: Tx, editor: User, id: Text) -> Bool
+    fails nothing {
   require editor.role >= 5
   claim result
 

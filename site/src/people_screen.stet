@@ -5,10 +5,11 @@ import widgets/dialog { Dialog }
 import widgets/menus { Menu, MenuItem }
 import ../../src/people { Person }
 import ../../src/roles { Role }
+import ./late_press { send_press }
 import ./layout { DialogButtons, Field, Shell }
 
 view PeopleScreen() at "/people" in Shell {
-  live everyone = await Server.people.list()
+  live roster = await Server.people.list()
 
   <title>"People"</title>
   <main class="flow">
@@ -20,18 +21,20 @@ view PeopleScreen() at "/people" in Shell {
       <section class="wide">
         <h2>"Accounts"</h2>
         <ul class="list">
-          for person in @everyone { <PersonRow person={person}/> }
+          for person in @roster.people { <PersonRow person={person}/> }
         </ul>
       </section>
-      <section class="stack"><h2>"Invite a colleague"</h2><InvitationForm/></section>
+      <section class="stack">
+        <h2>"Invite a colleague"</h2><InvitationForm seen={@roster.last_change}/>
+      </section>
     </div>
   </main>
 }
 
-view InvitationForm() {
+view InvitationForm(seen: Int) {
   <form
     on.submit={
-      await Server.people.invite(form)
+      await Server.people.invite(seen, form)
       form.reset()
     }
   >
@@ -57,10 +60,7 @@ view PersonRow(person: Person) {
     <Avatar name={person.name}/>
     <div><strong>{person.name}</strong><small>"{standing(person)} · {person.email}"</small></div>
     if person.role is :waiting and not person.is_disabled {
-      <button
-        aria-label="Let {person.email} in"
-        on.click={await Server.people.set_role(person.id, :checker)}
-      >
+      <button aria-label="Let {person.email} in" on.click={await set_role(person, :checker)}>
         "Let in"
       </button>
     }
@@ -75,6 +75,25 @@ view PersonRow(person: Person) {
   </li>
 }
 
+fn set_role(person: Person, role: Role) {
+  await send_press(
+    () => await Server.people.set_role(person.id, person.last_change, role),
+    () => await has_changed(person),
+  )
+}
+
+fn set_disabled(person: Person, is_disabled: Bool) {
+  await send_press(
+    () => await Server.people.set_disabled(person.id, person.last_change, is_disabled),
+    () => await has_changed(person),
+  )
+}
+
+fn has_changed(shown: Person) -> Bool {
+  roster = await Server.people.list()
+  roster.people.first_where(it => it.id == shown.id)?.last_change != shown.last_change
+}
+
 fn standing(person: Person) -> Text {
   if person.is_disabled { return "disabled" }
   if person.is_invited { "{person.role.name}, invited" } else { person.role.name }
@@ -82,11 +101,11 @@ fn standing(person: Person) -> Text {
 
 view AccessItems(person: Person) {
   for role in Role.all.filter(it => it != person.role) key role {
-    <MenuItem on.click={await Server.people.set_role(person.id, role)}>
+    <MenuItem on.click={await set_role(person, role)}>
       if role is :waiting { "Take off the team" } else { "Make {role.name}" }
     </MenuItem>
   }
-  <MenuItem on.click={await Server.people.set_disabled(person.id, not person.is_disabled)}>
+  <MenuItem on.click={await set_disabled(person, not person.is_disabled)}>
     if person.is_disabled { "Enable" } else { "Disable" }
   </MenuItem>
   if person.is_invited {
