@@ -1,5 +1,7 @@
 import test_tabs { BrowserTab, css, wait }
 import server/scenarios
+import ../share/plot { Plot }
+import ./events
 import ./main { play }
 import ./scene { Scene }
 
@@ -43,5 +45,25 @@ test "rubbing a zone out of the sketch leaves it in the count" {
     expect tab.count(css(".patch")) == 1
     tab.click("Rub it out")
     expect tab.count(css(".patch")) == 0 and tab.is_visible("3 zones, 2,000 m² in all")
+  })
+}
+
+// Those of Steps, Lawn and Gate.
+fn plots_of(scene: Scene) -> List<Plot?> {
+  scene.editor.send(Server.events.one(scene.id)).zones.map(it => it.plot)
+}
+
+fn square(from: Int, to: Int) -> Plot { Plot { left: from, top: from, right: to, bottom: to } }
+
+test "a rectangle that's tapped while another is being saved goes to its own zone" {
+  play(() => {
+    scene = Scene()
+    tab = scene.editor.open_tab("/events/{scene.id}/set-up")
+    tab.set_network(:late_request(8s))
+    draw(tab, "Steps", "Row 1, column 1", "Row 2, column 2")
+    draw(tab, "Lawn", "Row 4, column 4", "Row 5, column 5")
+    tab.type("Zone to draw", "Gate")
+    wait(20s)
+    expect plots_of(scene) == [some(square(0, 1)), some(square(3, 4)), none]
   })
 }
