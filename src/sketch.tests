@@ -67,3 +67,47 @@ test "a rectangle that's tapped while another is being saved goes to its own zon
     expect plots_of(scene) == [some(square(0, 1)), some(square(3, 4)), none]
   })
 }
+
+type Chosen = Int where 0 <= it < 3
+type Step = choose(Chosen) | tap(is_far: Bool) | rub_out | lose_signal | find_signal
+type Steps = List<Step> where it.size <= 16
+
+// Each zone has a stretch of the diagonal to itself, so none is refused for covering another.
+test "whatever the network does, each zone ends up where it was last tapped twice" (steps: Steps) {
+  set_time_limit(3m)
+  play(() => {
+    scene = Scene()
+    tab = scene.editor.open_tab("/events/{scene.id}/set-up")
+    draw(tab, "Gate", "Row 7, column 7", "Row 9, column 9")
+    tab.set_network(:offline)
+    draw(tab, "Steps", "Row 1, column 1", "Row 3, column 3")
+    var drawn: List<Plot?> = [square(0, 2), none, square(6, 8)], chosen = 0, corner: Int? = none
+    for step in steps {
+      match step {
+        :choose(zone) => if zone != chosen {
+          tab.type("Zone to draw", ["Steps", "Lawn", "Gate"][zone])
+          (chosen, corner) = (zone, none)
+        }
+        :tap(is_far) => {
+          line = chosen * 3 + (if is_far { 1 } else { 0 })
+          tab.click("Row {line + 1}, column {line + 1}")
+          if corner is some(first) { drawn[chosen] = square(min(first, line), max(first, line)) }
+          corner = if corner is none { line } else { none }
+        }
+        :rub_out => if tab.is_visible("Rub it out")
+            and tab.attribute("Rub it out", "aria-busy") != "true" {
+          tab.click("Rub it out")
+          drawn[chosen] = none
+        }
+        :lose_signal => tab.set_network(:offline)
+        :find_signal => tab.set_network(:ok)
+      }
+
+      wait(600ms)
+    }
+
+    tab.set_network(:ok)
+    wait(15s)
+    expect plots_of(scene) == drawn
+  })
+}
