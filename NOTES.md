@@ -88,6 +88,7 @@
 - A page tries to send a reading for 30 seconds, and the server refuses one that arrives over a minute after its tap. Its checker is told. Taking it later would pass off an old sighting as new.
 - "I'll go" tells colleagues where a checker is heading, until that checker records the zone, cancels, or 10 minutes pass. Until then it stays on their own screen, even if another zone is named. It never changes the count, or stops anyone from recording.
 - The sketch is optional and not to scale. Zones can't overlap on it, and it never affects the count.
+- A rectangle goes to the zone that was chosen for both its taps. Choosing another between them drops the first corner.
 - The report's history and the peak are worked out afresh from today's zones, claim and standing readings. So correcting an area, adding a zone or withdrawing a reading changes the past too.
 - The report's chart has the minutes in which a standing reading was recent, and one for each lull between them. Past three hours of those, it has every few. A time that's been picked stays picked.
 - Changing someone's role, or disabling or enabling them, is refused if either has changed since her screen showed them, even if that has been undone. Nothing changes, and she's told that a colleague got there first. So is an invitation, which is also refused if one to that address has been canceled since. The server keeps a canceled invitation's address for that.

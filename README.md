@@ -112,7 +112,7 @@ They're about what the server saves and sends, and about the calculations. **Wha
 - That a page works out when it last heard of a log from the server's time and revision, and judges the peak within five seconds if it has signal. That a second is long enough to save a reading is taken on trust.
 - All that the page draws or words from those figures, including the colors of the bars and the chart, the period's mark, the workings, the findings to quote and their time zones, the reason for having no verdict, "Best for you" and "Refresh next".
 - That each finding quotes that rounded range and the exact claim, that the line under it has the exact range, and that only the finding is copied. That an end which stops short of the claim keeps as few figures as it can, and that the bars and the other figures aren't rounded.
-- Set up's advice on closing the log.
+- Set up's advice on closing the log, and that each rectangle on the sketch goes to its own zone on a slow network.
 - That a paused report has nothing to copy, and that a new reading's toast stops offering Withdraw when the log is closed.
 - That the page withdraws a reading only after a yes to a question that names it. The compiler lets only the function that asks, in site/src/withdrawal.stet, send a withdrawal.
 - That no message about an earlier reading covers a pattern, in several sizes of window.

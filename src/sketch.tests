@@ -94,8 +94,7 @@ test "whatever the network does, each zone ends up where it was last tapped twic
           if corner is some(first) { drawn[chosen] = square(min(first, line), max(first, line)) }
           corner = if corner is none { line } else { none }
         }
-        :rub_out => if tab.is_visible("Rub it out")
-            and tab.attribute("Rub it out", "aria-busy") != "true" {
+        :rub_out => if tab.is_visible("Rub it out") {
           tab.click("Rub it out")
           drawn[chosen] = none
         }
@@ -109,5 +108,19 @@ test "whatever the network does, each zone ends up where it was last tapped twic
     tab.set_network(:ok)
     wait(15s)
     expect plots_of(scene) == drawn
+  })
+}
+
+test "rectangles that are waiting their turn are still saved if she leaves the screen" {
+  play(() => {
+    scene = Scene()
+    tab = scene.editor.open_tab("/events/{scene.id}/set-up")
+    tab.set_network(:late_request(8s))
+    draw(tab, "Steps", "Row 1, column 1", "Row 2, column 2")
+    draw(tab, "Lawn", "Row 4, column 4", "Row 5, column 5")
+    draw(tab, "Gate", "Row 7, column 7", "Row 8, column 8")
+    tab.click("Events")
+    wait(20s)
+    expect plots_of(scene) == [some(square(0, 1)), some(square(3, 4)), some(square(6, 7))]
   })
 }

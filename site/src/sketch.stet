@@ -30,16 +30,21 @@ pub view SketchEditor(log: FieldLog) {
   var corner: Cell? = none
   live chosen = log.zones.first_where(it => it.id == @chosen_id)
 
-  action tap(cell: Cell) {
-    queue if running
-
+  fn tap(cell: Cell) {
     first = @corner else {
       @corner = cell
       return
     }
 
     @corner = none
-    await Server.zones.place(log.id, @chosen_id, Plot.between(first, cell))
+    place(@chosen_id, Plot.between(first, cell))
+  }
+
+  // By its turn another zone may have been chosen, so this is told which.
+  action place(zone_id: Text, plot: Plot?) {
+    queue if running
+
+    await Server.zones.place(log.id, zone_id, plot)
   }
 
   <label>
@@ -80,7 +85,7 @@ pub view SketchEditor(log: FieldLog) {
     </div>
   </div>
   if @chosen?.plot is not none {
-    <button on.click={await Server.zones.place(log.id, @chosen_id, none)}>"Rub it out"</button>
+    <button on.click={place(@chosen_id, none)}>"Rub it out"</button>
   }
 }
 
