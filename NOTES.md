@@ -1,7 +1,7 @@
 # Notes
 
 ## Open questions
-- **How should a finding be rounded when that would take in an implausible claim?** With a range of 10,440–17,000 and a claim of 10,000, two figures give "between 10,000 and 17,000 people. The figure of 10,000 … lies below that whole range, so it's implausible". That breaks the rule that a claim is only marked implausible outside the whole range. For now, just that end keeps as few more figures as leave the claim outside, so it's "between 10,400 and 17,000". The other way is to keep two figures and reword the finding.
+None.
 
 ## Rules that always hold
 ### Who may see and do what
@@ -48,6 +48,7 @@
 ### A finding to quote
 - A quoted range includes the whole of the exact one.
 - A finding's words are true of the range that it quotes, so a claim that it calls implausible lies outside that range too.
+- Where rounding would reach a claim that lies outside the exact range, just that end keeps as few more figures as leave the claim outside. So 10,440–17,000 against a claim of 10,000 is "between 10,400 and 17,000".
 - What's copied is just the finding that the report shows.
 - Rounding changes no figure or verdict on any bar.
 
@@ -62,6 +63,7 @@
 - Confirming is refused if there are no zones, or if one was added, removed or resized since her screen last showed them, even if that has been undone. If a colleague has just confirmed the same zones, it does nothing.
 - A paused log can't be closed, unless it has no zones.
 - Closing is refused if the log has been closed and reopened since her screen showed it, even while she was being asked. Nothing changes, and she's told that a colleague got there first.
+- Closing isn't refused because the period has changed since her screen showed it, nor opening because the zones have.
 - A log that's closed with no zones left stays paused, also once it's reopened. So its bar goes on saying that the editor is changing the zones.
 - A bar that has no verdict is gray, and so is the report's chart then, since blue means that the claim is plausible.
 - An event starts with no period. An editor sets, changes or clears it on Set up, as two dates and minutes in her device's time zone, past or future. That doesn't pause the verdict.
@@ -76,12 +78,12 @@
 - The workings for an end of the peak follow that end if it moves. The chart marks whole columns for the period, so a moment that sets the peak may not show on it.
 - The peak's finding counts each zone that lacked a recent reading at any instant of the period. Each end of the period gets its own offset and date if either differs.
 - Both findings to copy round their range to two significant figures, the low end down and the high end up. An end that's already that round stays, as does any under 100. The claim, and every figure outside a finding, is exact.
-- Where that rounding would reach a claim that lies outside the exact range, that end keeps as few more figures as leave the claim outside.
+- A finding names its time to the minute, so two from different moments of one minute can disagree.
 - If rounding changed either end, a line under the finding gives the exact range. It isn't copied.
 - Set up advises closing an open log while its readings are recent only if it has no period. Otherwise it says that closing cuts the period short, or, from the period's end by the server's time, that it won't change the peak.
 - Two zones of one event can't have the same name, whatever its case, spacing or invisible marks.
 - Closing a log stops its clock, so its figures stay as they were then. An editor can reopen it, and its readings then have their real age.
-- A zone's latest reading is the last that the server took. One that's dated over a minute in the future, as after the server's clock is put back, isn't recent. It counts when its time comes.
+- A zone's latest reading is the last that the server took, even if a colleague's was tapped later. One that's dated over a minute in the future, as after the server's clock is put back, isn't recent. It counts when its time comes.
 - If a phone's clock is put forward while it has no signal, its readings look that much older until it reconnects, since it can't tell that from having been asleep.
 - Until the server is next heard from, readings can look too young in two cases: by as long as a page's first reply took to come, and if a phone both sleeps and has its clock put back while it isn't showing readings.
 - Of two unknown zones of the same size, the page names the one that was added first. When every zone has a recent reading, it names the one that goes stale first.
@@ -89,7 +91,7 @@
 - "I'll go" tells colleagues where a checker is heading, until that checker records the zone, cancels, or 10 minutes pass. Until then it stays on their own screen, even if another zone is named. It never changes the count, or stops anyone from recording.
 - The sketch is optional and not to scale. Zones can't overlap on it, and it never affects the count.
 - A rectangle goes to the zone that was chosen for both its taps. Choosing another between them drops the first corner.
-- The report's history and the peak are worked out afresh from today's zones, claim and standing readings. So correcting an area, adding a zone or withdrawing a reading changes the past too.
+- The report's history and the peak are worked out afresh from today's zones, claim and standing readings. So correcting an area, adding a zone or withdrawing a reading changes the past too, and nobody is told when that changes a finished peak.
 - The report's chart has the minutes in which a standing reading was recent, and one for each lull between them. Past three hours of those, it has every few. A time that's been picked stays picked.
 - Changing someone's role, or disabling or enabling them, is refused if either has changed since her screen showed them, even if that has been undone. Nothing changes, and she's told that a colleague got there first. So is an invitation, which is also refused if one to that address has been canceled since. The server keeps a canceled invitation's address for that.
 - Two people may share a name. Only an editor can change someone's name, and the new one shows on that person's earlier readings too, even in a closed log. That doesn't count as changing them.
