@@ -214,3 +214,9 @@ pub spec fn State.has_new_readings_last(self, before: State) -> Bool {
     }
   }
 }
+
+pub spec fn State.has_only_revised(self, before: State, event_id: Text) -> Bool {
+  @is_revised(before, event_id) and every id: Text {
+    id == event_id or @revisions.row(id) == before.revisions.row(id)
+  }
+}

@@ -42,6 +42,7 @@ export mutation load(user: User, edit db: State, edit tx: Tx) -> Text {
   for part in Part.all {
     invariant db.has_new_zones_apart(old db)
     invariant db.has_new_readings_last(old db)
+    invariant db.has_only_revised(old db, event_id)
     invariant db.saved_event(event_id)?.stage is some(:open)
     invariant db.saved_event(event_id)?.period is none
     invariant every id: Text {
