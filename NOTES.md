@@ -1,7 +1,7 @@
 # Notes
 
 ## Open questions
-None.
+- **Is a second long enough to allow for saving a reading?** A reading is dated before it's written to the disk, and pages only get it afterward. If a period's last reading takes over a second to write, a page can judge the peak without it until the page next hears from the server. Allowing longer would use up more of the five seconds that a verdict may take.
 
 ## Rules that always hold
 ### Who may see and do what
@@ -72,7 +72,7 @@ None.
 - Before the period there's no peak, and while it runs there's the peak so far. If the bar has no verdict either, the bar's reason is the one given.
 - Until a page can judge a period that seems over, the peak is gray, has no finding, and says "No verdict yet. This page is waiting to hear from the server." Any other reason for having no verdict comes first.
 - Those words also replace the report's finding for any time over a minute after it last heard that its log was current. The live bar and the chart don't wait, and nor does a closed log.
-- A page has to hear from a second past the period's end, since a reading is dated before it's written to the disk. If that writing takes longer, a peak can be judged without the reading until it's done.
+- A page has to hear from a second past the period's end, which allows for a reading that's still being saved.
 - Closing a log early cuts its period short there, which may leave no peak. Reopening restores the whole period.
 - The report leads with the peak, and names the earliest time that reaches each end. Field has a line for it. The list of events shows it in place of the live bar once the period is over.
 - The workings for an end of the peak follow that end if it moves. The chart marks whole columns for the period, so a moment that sets the peak may not show on it.
@@ -93,7 +93,7 @@ None.
 - A rectangle goes to the zone that was chosen for both its taps. Choosing another between them drops the first corner.
 - The report's history and the peak are worked out afresh from today's zones, claim and standing readings. So correcting an area, adding a zone or withdrawing a reading changes the past too, and nobody is told when that changes a finished peak.
 - The report's chart has the minutes in which a standing reading was recent, and one for each lull between them. Past three hours of those, it has every few. A time that's been picked stays picked.
-- Changing someone's role, or disabling or enabling them, is refused if either has changed since her screen showed them, even if that has been undone. Nothing changes, and she's told that a colleague got there first. So is an invitation, which is also refused if one to that address has been canceled since. The server keeps a canceled invitation's address for that.
+- Changing someone's role, or disabling or enabling them, is refused if either has changed since her screen showed them, even if that has been undone. Nothing changes, and she's told that a colleague got there first. An invitation is refused in the same way, and also if one to that address has been canceled since. The server keeps a canceled invitation's address for that.
 - Two people may share a name. Only an editor can change someone's name, and the new one shows on that person's earlier readings too, even in a closed log. That doesn't count as changing them.
 - An event is never deleted, not even a practice one. It can be closed. Nothing caps the size of its log.
 - Times are shown in the device's time zone. A finding to quote names it, by its offset at the time reported on, as in "(UTC-5)", "(UTC+5:30)" or "(UTC)". Elsewhere it's only named for a period in which the clocks change. The download's times are in UTC.

@@ -84,7 +84,7 @@ They're about what the server saves and sends, and about the calculations. **Wha
 - A zone is counted as having a gap exactly when it lacked a recent reading at some instant.
 - Only the part of the period that has come, and that was before the log was closed, is used. So after an early close, the verdict says nothing of a larger crowd that came later.
 - The peak has no verdict exactly when the period isn't over, the bar has none, or the log is open and was last heard of before a second past the period's end. Otherwise it's judged as the bar is, from the whole log or the list's shortened one.
-- The report has no verdict for a time that's over a minute after an open log was last heard of. For any other, hearing makes no difference.
+- An open log's finding for one time has no verdict unless the log has been heard of since a minute before that time. If it has, or the log is closed, that finding is the bar's for that time.
 - Once the period is over, waiting doesn't change the peak, and nor do readings that are dated from its end on. A withdrawal or a change to the zones still can.
 
 **The chart, the scale and the page's clock,** in site/src/history.stet, scale.stet and time_report.stet:
@@ -131,7 +131,7 @@ The page uses Stet's look, data table, dialogs, toasts, menus, avatars and icons
 ## Putting it online
 Stet's pages are experimental.
 
-When you upgrade, have everyone reload the page. A tab that's left open from a release that had no period shows no peak, and one from a release that had no pause still shows a verdict during one. Take a backup first, as those releases won't open data in which a period has been set, and the older one won't if a log has been paused or a practice event loaded. A tab from a release that had no rounding quotes exact figures. One from before a page waited to hear from the server can still judge a peak with no signal, and can't close a log or use People until it's reloaded. No release from before that will open the data once this one has saved a change to it.
+When you upgrade, have everyone reload the page. A tab that's left open from a release that had no period shows no peak, and one from a release that had no pause still shows a verdict during one. Take a backup first, as those releases won't open data in which a period has been set, and the older one won't if a log has been paused or a practice event loaded. A tab from a release that had no rounding quotes exact figures. One from before a page waited to hear from the server can still judge a peak with no signal, and can't close a log or use People until it's reloaded. No release from before that will open the data once this one has changed a log or anyone's access.
 
 For a hosting service, run `stet release --verify --target x86_64-linux-gnu` and then `stet deploy docker`, which adds a Dockerfile and out/backup. Ship everything in out/, and give it these settings. `stet doc DEPLOY BACKUPS` has the rest.
 - HOST=0.0.0.0 serves other machines, and PORT is 8080 by default. HOSTS lists the names that people call it by, separated by commas, such as notes.example.com or a router's nas.lan or nas.fritz.box. The server refuses any other, apart from an address or a local name such as localhost.

@@ -66,8 +66,9 @@ try {
   const { summaries } = await call("events/list", {});
   assert.deepEqual(summaries[0].readings.map((it) => it.density), Array(100).fill("loose"));
   assert.match(await firstScreen(), />10,000–20,050<.*>No verdict yet\.</s);
-  const { readings, zoning } = await call("events/one", { id });
+  const { readings, zoning, revision } = await call("events/one", { id });
   assert.equal(readings.length, 20000);
+  assert.deepEqual((await call("events/stamp", { id })).revisions, { [id]: revision });
 
   await call("events/close", { id, seen: 0 }, 400);
   await call("events/confirm_zones", { id, seen: zoning.revision });

@@ -11,20 +11,21 @@ pub helper server_stamps(latest: Stamp) {
   task remember {
     restart on latest
 
-    add_to(edit @stamped, latest)
+    for id, revision in latest.revisions {
+      @stamped[(id, revision)] = max(latest.at, @stamped.get((id, revision)) else latest.at)
+    }
   }
 
   // The latest time at which the server is known to have had nothing that this log lacks.
   pub fn last_heard(log: FieldLog) -> Moment? {
-    var known = @stamped.filter((key, _) => key.0 == log.id)
-    add_to(edit known, latest)
-    known.filter((key, _) => key.0 == log.id and key.1 <= log.revision).values().max()
-  }
-}
+    var times = @stamped.filter((key, _) => key.0 == log.id and key.1 <= log.revision).values()
 
-fn add_to(edit times: Map<(Text, Int), Moment>, stamp: Stamp) {
-  for id, revision in stamp.revisions {
-    times[(id, revision)] = max(stamp.at, times.get((id, revision)) else stamp.at)
+    // The task hasn't run when a screen is first drawn.
+    if latest.revisions.get(log.id) is some(revision) and revision <= log.revision {
+      times.push(latest.at)
+    }
+
+    times.max()
   }
 }
 
