@@ -14,11 +14,21 @@ NOTES.md has the rules.
 
 Open http://127.0.0.1:8081, sign in with those as the editor, and press **Load a practice event**. On **People**, invite colleagues, or let in those who have created an account. `stet run` prints the mail that it would send. Any editor can demote or disable another.
 
+It needs Node 22.15 or later. To check it, run `stet prove --thorough` and `stet test --thorough --scripts`, which needs Chromium.
+
+## Known limits
 Demoting or disabling an editor cancels the unaccepted invitations that she was the last to send. That has two limits, so look through **People** afterward:
 - Anyone who has already accepted stays, even if that's another address of her own.
 - So does an invitation from before the app saved who sent them. Cancel it by hand, or send it again so that it has a sender.
 
-It needs Node 22.15 or later. To check it, run `stet prove --thorough` and `stet test --thorough --scripts`, which needs Chromium.
+There are these others:
+- "Taksim Meydanı" and "TAKSİM MEYDANI" are taken as two zones.
+- A peak from nobody to a packed place says "But no zone has a recent reading", even if they all have one.
+- The Log's search doesn't find a time such as "9:04", or a band such as "4–5".
+- A name in Arabic scrambles the figure after it.
+- Notices about the signal can cover a small phone's last row of patterns.
+- A Rename, a sketch drawing or a "Cancel the invitation" that the network holds up can undo a later one.
+- If a period's last reading takes over a second to save, a page can briefly judge the peak without it.
 
 ## What's proved
 The proofs trust Stet's store, and its word for who is calling and what their role is. They don't cover a call that panics.
