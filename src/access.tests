@@ -4,7 +4,7 @@ import server/two_worlds
 import ./account { joined, mailed_code, signed_in }
 import ./main { play }
 import ./people { disable, invited, last_change }
-import ./scene { Scene }
+import ./scene { Practice, Scene }
 import ./readings
 import ./reset
 import ./trips
@@ -77,6 +77,19 @@ fn reset_and_sign_in(outsider: TestClient, name: Str) {
   // a token that's drawn after a wait differs between the worlds, by the server's other draws.
   expect outsider.send(Server.account.sign_in("max@example.com", "a-wrong-one")) fails _
   outsider.send(Server.account.sign_in("{name}@example.com", "another-password"))
+}
+
+// The test above can only guess at a disabled account.
+test "a wrong password for a working account gets the same reply with an event and without one"
+    with scenarios {
+  play(() => {
+    guess = Server.account.sign_in("editor@example.com", "a-wrong-one")
+    before = anonymous().post_call(guess)
+    _ = Practice.with_period()
+    after = anonymous().post_call(guess)
+    expect after.status() == before.status() and after.body == before.body
+    expect after.contains("Those details don't match an account.")
+  })
 }
 
 // What a checker may use is listed after `except`, so that a route that's added later is refused

@@ -9,6 +9,7 @@ import ../share/period { Period }
 import ./events
 import ./main { play }
 import ./peak_line { line_on }
+import ./peak_report { copied_finding }
 import ./people { invited }
 import ./range { bar_on }
 import ./scene { Practice, Scene }
@@ -88,6 +89,43 @@ test "a quiet log's peak is judged within five seconds, and stays so with no sig
     practice.wait_until(40)
     expect bar_on(tab) == too_high and tab.is_visible(copy_peak)
     expect tab.texts(css(".minute .statement")) == [waiting]
+  })
+}
+
+test "a closed log's report never waits, and keeps both findings with no signal" {
+  set_time_limit(3m)
+  play(() => {
+    practice = Practice.with_period()
+    practice.wait_until(12)
+    practice.close()
+    tab = practice.editor.open_tab(address_of(:report, practice.id))
+    tab.set_network(:offline)
+    practice.wait_until(40)
+    expect bar_on(tab) == too_high
+    expect copied_finding(tab).starts_with("From 9:05 AM to 9:12 AM (UTC) on Mar 1, 2027,")
+    tab.click("Copy the finding")
+    expect tab.copied()?.starts_with("At 9:12 AM (UTC) on Mar 1, 2027,") == true
+  })
+}
+
+test "a page with no signal gives a pause as its reason, and not that it's waiting" {
+  set_time_limit(3m)
+  play(() => {
+    practice = Practice.with_period()
+    practice.wait_until(6)
+    practice.edit_zone("Fountain", "Fountain", 1_000)
+    tab = practice.editor.open_tab(address_of(:report, practice.id))
+    practice.wait_until(7)
+    tab.set_network(:offline)
+    practice.wait_until(8)
+    practice.confirm(practice.log())
+    practice.wait_until(16)
+    paused = "No verdict yet. The editor is changing the zones."
+    expect bar_on(tab) == "9,840–16,100 {paused}"
+    expect tab.texts(css(".minute .statement")) == [paused]
+    tab.set_network(:ok)
+    wait(5s)
+    expect bar_on(tab) == "9,840–16,100 Implausible. The claim is 3,900 above the range."
   })
 }
 

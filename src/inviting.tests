@@ -1,8 +1,8 @@
 // An editor's invitations end with her place.
 import tasks
-import test_tabs { css }
-import server/scenarios { kill, start }
-import ./account { signed_in }
+import test_tabs { BrowserTab, css }
+import server/scenarios { checkpoint, kill, start }
+import ./account { mailed_code, signed_in }
 import ./main { play }
 import ./people { accept, disable, give_role, invited, last_change, send_link }
 import ./roles { Role }
@@ -35,6 +35,30 @@ test "an editor who loses her place can't come back by her own invitation" {
     expect tab.texts(css(".list small"))[1..]
       == ["editor · eve@example.com", "checker · cy@example.com", "checker · di@example.com"]
   })
+}
+
+test "an editor cancels an invitation, and sends another from the same screen" {
+  play(() => {
+    (tab, since) = (signed_in("editor").open_tab("/people"), checkpoint())
+    invite_by_form(tab, "cy")
+    first = mailed_code("cy", since)
+    tab.click("Change cy@example.com")
+    tab.click("Cancel the invitation")
+    expect tab.texts(css(".list strong")) == ["Editor"]
+    expect accept(first) fails e and e.code == "bad-link"
+
+    invite_by_form(tab, "cy")
+    expect not tab.has_text(css("body"), "A colleague got there first.")
+    expect tab.texts(css(".list small"))[1..] == ["checker, invited · cy@example.com"]
+    expect accept(first) fails e and e.code == "bad-link"
+  })
+}
+
+fn invite_by_form(tab: BrowserTab, name: Str) {
+  tab.type("Their name", name)
+  tab.type("Their email", "{name}@example.com")
+  tab.type("Their role", "checker")
+  tab.click("Invite")
 }
 
 type Sender = eve | flo

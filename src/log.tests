@@ -3,9 +3,10 @@ import test_tabs { BrowserTab, css, wait }
 import server/scenarios
 import ./main { play }
 import ./people { invited }
+import ./period_form { editors_tab }
 import ./range { range_on }
 import ./readings
-import ./scene { Scene }
+import ./scene { Practice, Scene }
 
 with scenarios, test_tabs
 
@@ -73,6 +74,24 @@ test "a withdrawn reading stays in the download, and the one before it is marked
     tab = editor.open_tab("/events/{id}/log")
     expect column_on(tab, 6) == ["Withdrawn", "Counting"]
     expect download(tab) == ["Lawn,Packed,4–5,Editor,,Withdrawn", "Lawn,Loose,1–2,Editor,,Counting"]
+  })
+}
+
+test "a search narrows the Log, in the device's time zone, and the download has it all in UTC" {
+  set_time_limit(2m)
+  play(() => {
+    practice = Practice.with_period()
+    tab = editors_tab("Asia/Kolkata", "/events/{practice.id}/log")
+    tab.type(css("input[type=search]"), "Packed")
+    wait(1s)
+    expect column_on(tab, 1) == ["Hall Steps"] and column_on(tab, 2) == ["Mar 1, 2:30 PM"]
+
+    tab.click("Download all")
+    file = tab.downloads()[0]
+    lines = file.text().replace(`"`, "").replace("\u{feff}", "").lines().map(line => Text(line))
+    expect file.name == "field-log.csv" and lines.size == 1 + 7
+    expect lines[0] == "Time (UTC),Zone,Density,People per m²,Checker,Note,Status"
+    expect lines[1].starts_with("2027-03-01T09:04") and lines[1].contains(",Tram Stop,")
   })
 }
 

@@ -1,10 +1,11 @@
 // The list of events shows the peak once its period is over.
 import test_tabs { BrowserTab, css, wait }
 import server/scenarios { kill, start }
+import ./events
 import ./main { play }
 import ./peak_line { line_on }
 import ./range { bar_on, range_on }
-import ./scene { Practice, past_nine }
+import ./scene { Practice, past_nine, rally }
 
 with scenarios, test_tabs
 
@@ -60,5 +61,23 @@ test "a log that's closed early shows its shorter times, or else its closing bar
     practice.wait_until(40)
     tab = practice.editor.open_tab("/")
     expect bar_on(tab) == too_high and label_on(tab) == label
+  })
+}
+
+test "an older event's live bar gives way to its peak, with no reload" {
+  set_time_limit(3m)
+  play(() => {
+    practice = Practice.with_period()
+    for _ in 0..10 { _ = practice.editor.send(Server.events.add(rally)) }
+    practice.wait_until(14)
+    tab = practice.editor.open_tab("/")
+    tab.click("Older events")
+    expect tab.texts(css("li h2")) == ["Save the Night Trams (practice)"]
+    expect bar_on(tab) == too_high and label_on(tab) == ""
+    practice.wait_until(15, second: 5)
+    expect label_on(tab) == "The peak, from 9:05 AM to 9:15 AM on Mar 1, 2027"
+    expect bar_on(tab) == too_high
+    tab.click("Newest events")
+    expect tab.texts(css("li h2")) == List.filled(10, Text("Rally"))
   })
 }

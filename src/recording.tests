@@ -5,8 +5,8 @@ import server/scenarios
 import ./events
 import ./main { play, play_with_skew }
 import ./people { invited }
-import ./range { range_on }
-import ./scene { Scene }
+import ./range { bar_on, range_on }
+import ./scene { Practice, Scene }
 
 with scenarios, test_tabs
 
@@ -134,6 +134,38 @@ test "a checker whose tap is overtaken by the log's closing is told so" {
     wait(5s)
     expect tab.has_text(css("body"), "This log has been closed, so your reading wasn't saved.")
     expect tab.count(css(".patterns")) == 0
+  })
+}
+
+test "a zone's patterns go when an editor removes it" {
+  play(() => {
+    practice = Practice()
+    tab = invited("ann").0.open_tab("/events/{practice.id}/zones/{practice.zone("Tram Stop").id}")
+    expect tab.count(css(".patterns button")) == 6
+    practice.remove_zone("Tram Stop")
+    wait(3s)
+    expect tab.count(css(".patterns")) == 0
+    expect tab.texts(css("h1")) == ["That zone is no longer part of this event."]
+    tab.click("Back to the zones")
+    expect bar_on(tab) == "8,500–21,700 No verdict yet. The editor is changing the zones."
+  })
+}
+
+test "a zone's patterns go when an editor closes the log, and the other screens say it's closed" {
+  play(() => {
+    practice = Practice()
+    tab = invited("ann").0.open_tab("/events/{practice.id}/zones/{practice.zone("Tram Stop").id}")
+    expect tab.count(css(".patterns button")) == 6
+    practice.close()
+    wait(3s)
+    expect tab.count(css(".patterns")) == 0
+    expect tab.is_visible("This log isn't open, so it takes no readings.")
+    tab.click("Back to the zones")
+    expect tab.is_visible("The zones when the log was closed")
+    tab.click("Report")
+    expect tab.is_visible(
+      "To judge the claim against the crowd's peak, an editor can reopen the log and set its period on Set up."
+    )
   })
 }
 
