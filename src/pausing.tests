@@ -14,7 +14,7 @@ with scenarios
 
 fn finding_of(practice: Practice) -> Text {
   finding = practice.log().current_finding(practice.editor.send(Server.events.time()))
-  "{finding.range.range_text()} {finding.verdict?.name else "no verdict"}"
+  "{finding.range.range_text()} {finding.verdict()?.name else "no verdict"}"
 }
 
 test "a new area pauses the verdict, even once it's put back, and a new name doesn't" {

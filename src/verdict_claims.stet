@@ -101,7 +101,7 @@ pub fn confirming_brings_back_the_verdict(
   }
 
   log = events.one(colleague, db, id) catch _ { return false }
-  log.current_finding(now).verdict is not none
+  log.current_finding(now).verdict() is not none
 }
 
 // An editor whose screen is up to date can set any period, unless the log is closed. The whole team

@@ -119,7 +119,7 @@ fn points_at(log: FieldLog, times: [Moment], now: Moment) -> List<Point> {
     }
 
     range = estimate.total(log.zones, kept, at)
-    found.push(Point { at, range, verdict: log.verdict_on(range) })
+    found.push(Point { at, range, verdict: log.judge(range).verdict() })
   }
 
   found
@@ -133,7 +133,7 @@ spec fn are_in_order(times: [Moment]) -> Bool {
 
 spec fn is_counted(log: FieldLog, point: Point, now: Moment) -> Bool {
   is_total(point.range, log.zones, readings_until(log.readings, point.at, now), point.at)
-    and point.verdict == log.verdict_on(point.range)
+    and point.verdict == log.judge(point.range).verdict()
 }
 
 // This is what `estimate.total` claims of its answer, and so of the bar's range.

@@ -1,7 +1,7 @@
 // A finding, with a button that copies it.
 import icons { Icon }
 import widgets/toasts
-import ../../share/field_log { Finding }
+import ../../share/finding { Finding }
 import ./range_bar { headline, reason }
 import ./statement { Statement }
 

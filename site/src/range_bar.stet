@@ -1,5 +1,5 @@
 // The plausible headcount against the claim, in words and as one broad bar.
-import ../../share/field_log { Finding }
+import ../../share/finding { Finding }
 import ./scale { Scale }
 
 pub view RangeBar(finding: Finding) {
@@ -8,8 +8,8 @@ pub view RangeBar(finding: Finding) {
 
   <div
     class="finding"
-    class.implausible={finding.verdict is some(:too_high | :too_low)}
-    class.unjudged={finding.verdict is none}
+    class.implausible={finding.outcome is :judged(:too_high | :too_low)}
+    class.unjudged={finding.outcome is :withheld(_)}
   >
     <div class="words">
       <p><strong class="range">{finding.range.range_text()}</strong>" people"</p>
@@ -42,23 +42,23 @@ pub view RangeBar(finding: Finding) {
 }
 
 pub fn headline(finding: Finding) -> Text {
-  match finding.verdict {
-    none => "No verdict yet."
-    some(:plausible) => "Plausible."
-    some(:too_high | :too_low) => "Implausible."
+  match finding.outcome {
+    :withheld(_) => "No verdict yet."
+    :judged(:plausible) => "Plausible."
+    :judged(:too_high | :too_low) => "Implausible."
   }
 }
 
 pub fn reason(finding: Finding) -> Text {
   Finding { range, claimed, .. } = finding
-  match finding.verdict {
-    none if finding.awaits_period => "The period isn't over."
-    none if finding.awaits_server => "This page is waiting to hear from the server."
-    none if finding.is_paused => "The editor is changing the zones."
-    none => "The editor is still setting up the zones."
-    some(:plausible) if range.width() == finding.capacity => "But no zone has a recent reading."
-    some(:plausible) => "The claim lies inside the range."
-    some(:too_high) => "The claim is {(claimed - range.high).with_commas()} above the range."
-    some(:too_low) => "The claim is {(range.low - claimed).with_commas()} below the range."
+  match finding.outcome {
+    :withheld(:paused) => "The editor is changing the zones."
+    :withheld(:setting_up) => "The editor is still setting up the zones."
+    :withheld(:period_not_over) => "The period isn't over."
+    :withheld(:waiting_for_server) => "This page is waiting to hear from the server."
+    :judged(:plausible) if range.width() == finding.capacity => "But no zone has a recent reading."
+    :judged(:plausible) => "The claim lies inside the range."
+    :judged(:too_high) => "The claim is {(claimed - range.high).with_commas()} above the range."
+    :judged(:too_low) => "The claim is {(range.low - claimed).with_commas()} below the range."
   }
 }

@@ -47,7 +47,7 @@ view ReportScreen(id: Text) at "/events/{id}/report" in EventLayout {
       <hgroup>
         <h2>"The range over time"</h2>
         <p>
-          if finding.verdict is not none { "It's red where the claim lay outside it. " }
+          if finding.verdict() is not none { "It's red where the claim lay outside it. " }
           "Slide to report on an earlier time."
         </p>
       </hgroup>

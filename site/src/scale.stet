@@ -1,5 +1,6 @@
 // The axis that headcounts are drawn along.
-import ../../share/field_log { FieldLog, Finding }
+import ../../share/field_log { FieldLog }
+import ../../share/finding { Finding }
 
 pub data Scale { step: Int, end: Int } where 0 < step <= end
 

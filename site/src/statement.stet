@@ -17,7 +17,7 @@ fn Statement.new(sentences: [Text], quoted: Headcount, exact: Headcount) -> Stat
 // There's nothing to quote without a verdict.
 pub fn statement(log: FieldLog, at: Moment, heard: Moment?) -> Statement? {
   finding = log.reported_finding(at, heard)
-  verdict = try finding.verdict
+  verdict = try finding.verdict()
   quoted = quoted_range(finding.range, finding.claimed)
   sentences: List<Text> = [
     "At {time_text(at)}, our checkers put the crowd {estimate_text(log.details, quoted)}.",
@@ -30,7 +30,7 @@ pub fn statement(log: FieldLog, at: Moment, heard: Moment?) -> Statement? {
 
 pub fn peak_statement(log: FieldLog, peak: Peak, now: Moment, heard: Moment?) -> Statement? {
   finding = log.peak_finding(peak, now, heard)
-  verdict = try finding.verdict
+  verdict = try finding.verdict()
   quoted = quoted_range(finding.range, finding.claimed)
   times = period_text(peak.period, with_offset: true)
   sentences: List<Text> = [
