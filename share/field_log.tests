@@ -6,9 +6,10 @@ import ./finding { Reason }
 fn outcomes(log: FieldLog, period_end: Int) -> (Outcome, Outcome) {
   period = Period { start: minute(5), end: minute(period_end) }
   peak = Peak(log.zones, log.readings, period)
+  time = LogTime { now: minute(20), heard: minute(10) }
   (
-    FieldLog { ..log, period }.peak_finding(peak, minute(20), minute(10)).outcome,
-    log.reported_finding(minute(20), minute(10)).outcome,
+    FieldLog { ..log, period }.peak_finding(peak, time).outcome,
+    log.reported_finding(time.now, time.heard).outcome,
   )
 }
 

@@ -60,14 +60,14 @@ pub fn FieldLog.reported_finding(self, at: Moment, heard: Moment?) -> Finding {
 }
 
 // What the peak's bar shows.
-pub fn FieldLog.peak_finding(self, peak: Peak, now: Moment, heard: Moment?) -> Finding {
+pub fn FieldLog.peak_finding(self, peak: Peak, time: LogTime) -> Finding {
   claim result.range == peak.range and result.claimed == @details.claimed
   claim (result.verdict() is none)
     == (@stage is :setting_up
       or @zones.is_empty()
       or @zoning.is_paused
-      or not @is_period_over(now)
-      or not @has_whole_period(heard))
+      or not @is_period_over(time.now)
+      or not @has_whole_period(time.heard))
   claim if result.verdict() is some(given) {
     (given is :plausible) == (peak.range.low <= @details.claimed <= peak.range.high)
       and (given is :too_high) == (@details.claimed > peak.range.high)
@@ -75,10 +75,10 @@ pub fn FieldLog.peak_finding(self, peak: Peak, now: Moment, heard: Moment?) -> F
 
   outcome = @judge(
     peak.range,
-    is_period_unfinished: not @is_period_over(now),
-    may_lack_readings: not @has_whole_period(heard),
+    is_period_unfinished: not @is_period_over(time.now),
+    may_lack_readings: not @has_whole_period(time.heard),
   )
-  capacity = estimate.total(@zones, [], now).high
+  capacity = estimate.total(@zones, [], time.now).high
   Finding { range: peak.range, capacity, claimed: @details.claimed, outcome }
 }
 
@@ -97,15 +97,10 @@ pub proof fn a_summary_has_the_same_finding(log: FieldLog, now: Moment) {
 
 // Once the period is over, Field and the report take the peak over all of it, as the list does, and
 // the three give it the same finding however long they wait.
-pub proof fn a_finished_peak_stays(
-  log: FieldLog,
-  peak: Peak,
-  now: Moment,
-  later: Moment,
-  heard: Moment?,
-) {
-  require log.is_period_over(now) and now <= later
-  claim log.period_so_far(later) == log.peak_period() and log.summary().is_period_over(later)
-  claim log.peak_finding(peak, later, heard) == log.peak_finding(peak, now, heard)
-  claim log.summary().peak_finding(peak, later, heard) == log.peak_finding(peak, now, heard)
+pub proof fn a_finished_peak_stays(log: FieldLog, peak: Peak, time: LogTime, later: LogTime) {
+  require log.is_period_over(time.now) and time.now <= later.now and later.heard == time.heard
+  claim log.period_so_far(later.now) == log.peak_period()
+    and log.summary().is_period_over(later.now)
+  claim log.peak_finding(peak, later) == log.peak_finding(peak, time)
+  claim log.summary().peak_finding(peak, later) == log.peak_finding(peak, time)
 }

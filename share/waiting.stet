@@ -1,7 +1,10 @@
-// Whether a page's copy of a log is recent enough to judge by. `heard` is the last time by which
-// that copy is known to have had everything. A closed log needs no such word, since it has all that
-// was taken before it closed.
+// Whether a page's copy of a log is recent enough to judge by. A closed one always is, since it has
+// all that was taken before it closed.
 part of field_log
+
+// What a page knows of the server's time, for its copy of one log. `now` is by that log's clock.
+// `heard` is the last time at which the server is known to have had nothing that the copy lacks.
+pub data LogTime { now: Moment, heard: Moment? }
 
 // A reading is dated before it's written to the disk, and the server only shows it afterward.
 const time_to_save = 1s

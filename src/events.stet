@@ -53,14 +53,15 @@ spec fn is_listing(db: State, viewer: Teammate, summary: FieldLog, peak: Peak?) 
 
 fn whole_peak(log: FieldLog) -> Peak? { log.peak_in(log.peak_period()) }
 
-// The page sets its clock by this. It's a query of its own, so that a log is only sent again when
-// it has changed.
+// A screen that gives no verdict sets its clock by this, and any screen asks it to check a clock
+// that seems to be ahead. It's a query of its own, so that a log is only sent when it has changed.
 export query time(user: User, now: Now) -> Moment {
   _ = Teammate(user)
   now
 }
 
-// These tell a page that its copy of a log is still current, without sending that again.
+// A screen that gives verdicts sets its clock by one of these. They also tell it that its copy of a
+// log is still current, without sending that again.
 export query stamp(user: User, db: State, now: Now, id: Text) -> Stamp {
   claim if succeeds {
     result.at == now and result.revisions.get(id) == db.revision_of(Teammate(user), id)

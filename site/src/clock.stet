@@ -6,13 +6,14 @@ import ./time_report { TimeReport }
 
 var last_report: TimeReport? = none
 
+// `reported` is from `events.time`, or from the stamp that `server_time` was given.
 pub helper server_clock(reported: Moment) {
   pub var now = reported
 
   task tick {
     restart on reported
 
-    hear(reported)
+    take_report(reported)
     loop {
       if edit @last_report is some(report) { @now = report.advance(Clock.now(), Clock.monotonic()) }
       await sleep(1s)
@@ -20,10 +21,10 @@ pub helper server_clock(reported: Moment) {
   }
 }
 
-fn hear(reported: Moment) {
+fn take_report(reported: Moment) {
   (wall, steady) = (Clock.now(), Clock.monotonic())
   var report = @last_report else TimeReport { server: reported, wall, steady }
-  report.hear(reported, wall, steady)
+  report.catch_up(reported, wall, steady)
   @last_report = report
   if report.server - reported > 1s { ask_the_time(report) }
 }

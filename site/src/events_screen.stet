@@ -1,15 +1,14 @@
 // The first screen, which lists the events.
 import icons { Icon }
 import router
-import ../../share/field_log { FieldLog }
+import ../../share/field_log { FieldLog, LogTime }
 import ../../share/peak { Peak }
 import ../../src/account
 import ../../src/events
 import ../../src/sample
-import ./clock { server_clock }
 import ./event_forms { NewEventDialog }
 import ./event_layout { StageBadge }
-import ./hearing { server_stamps }
+import ./hearing { server_time }
 import ./layout { Shell }
 import ./range_bar { RangeBar }
 import ./times { period_text }
@@ -18,8 +17,7 @@ view EventsScreen(before: Text? = none) at "/" in Shell {
   live page = await Server.events.list(before)
   live is_editor = await Server.account.is_editor()
   live stamp = await Server.events.page_stamp(before)
-  live clock = server_clock(@stamp.at)
-  live stamps = server_stamps(@stamp)
+  live server = server_time(@stamp)
   var is_adding = false
 
   <title>"Events"</title>
@@ -48,12 +46,7 @@ view EventsScreen(before: Text? = none) at "/" in Shell {
     }
     <ul class="events">
       for i, summary in @page.summaries key summary.id {
-        <EventCard
-          summary={summary}
-          peak={@page.peaks[i]}
-          now={@clock.now}
-          heard={@stamps.last_heard(summary)}
-        />
+        <EventCard summary={summary} peak={@page.peaks[i]} time={@server.for_log(summary)}/>
       }
     </ul>
     <nav class="row" aria-label="More events">
@@ -66,18 +59,18 @@ view EventsScreen(before: Text? = none) at "/" in Shell {
   </main>
 }
 
-view EventCard(summary: FieldLog, peak: Peak?, now: Moment, heard: Moment?) {
+view EventCard(summary: FieldLog, peak: Peak?, time: LogTime) {
   <li>
     <a href="/events/{summary.id}" aria-label={summary.details.title}>
       <hgroup>
         <h2>{summary.details.title}</h2>
         <p class="row">{summary.details.place} <StageBadge stage={summary.stage}/></p>
       </hgroup>
-      if peak is some(found) and summary.is_period_over(now) {
+      if peak is some(found) and summary.is_period_over(time.now) {
         <p class="peak-label"><strong>"The peak"</strong>", from {period_text(found.period)}"</p>
-        <RangeBar finding={summary.peak_finding(found, now, heard)}/>
+        <RangeBar finding={summary.peak_finding(found, time)}/>
       } else {
-        <RangeBar finding={summary.current_finding(now)}/>
+        <RangeBar finding={summary.current_finding(time.now)}/>
       }
     </a>
   </li>

@@ -2,10 +2,9 @@
 import ../../src/account
 import ../../src/events
 import ./check_next { CheckNext }
-import ./clock { server_clock }
 import ./confirm_zones { ConfirmZones }
 import ./event_layout { EventLayout }
-import ./hearing { server_stamps }
+import ./hearing { server_time }
 import ./log_entries { LogEntries }
 import ./log_rows { rows_of }
 import ./peak_line { PeakLine }
@@ -19,14 +18,14 @@ view FieldScreen(id: Text) at "/events/{id}" in EventLayout {
   live log = await Server.events.one(id)
   live is_editor = await Server.account.is_editor()
   live stamp = await Server.events.stamp(id)
-  live clock = server_clock(@stamp.at)
-  live stamps = server_stamps(@stamp)
-  live now = @log.time(@clock.now)
+  live server = server_time(@stamp)
+  live time = @server.for_log(@log)
+  live now = @time.now
   live rows = rows_of(@log, @now)
 
-  <RangeBar finding={@log.current_finding(@clock.now)}/>
+  <RangeBar finding={@log.current_finding(@now)}/>
   if @log.period is some(period) {
-    <PeakLine log={@log} period={period} now={@now} heard={@stamps.last_heard(@log)}/>
+    <PeakLine log={@log} period={period} time={@time}/>
   }
   if @is_editor { <ConfirmZones log={@log}/> }
   if @log.stage is :open { <CheckNext log={@log} now={@now}/> }

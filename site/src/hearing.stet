@@ -1,13 +1,17 @@
-// When the page last heard from the server about a log. Hearing the time isn't enough, since that
-// comes by another query, and may get through when the log doesn't.
-import ../../share/field_log { FieldLog }
+// When the page last heard that its copy of a log was current. Knowing the time isn't enough, since
+// that comes by another query, and may get through when the log doesn't.
+import ../../share/field_log { FieldLog, LogTime }
 import ../../share/stamp { Stamp }
+import ./clock { server_clock }
 
 // The last time that the server gave for each event and revision. A stamp can get ahead of its log
 // just as the signal goes, and this keeps that from taking a verdict away.
 var stamped = Map<(Text, Int), Moment>()
 
-pub helper server_stamps(latest: Stamp) {
+// For a screen that gives verdicts. One that only needs the time uses `server_clock` by itself.
+pub helper server_time(latest: Stamp) {
+  live clock = server_clock(latest.at)
+
   task remember {
     restart on latest
 
@@ -16,17 +20,20 @@ pub helper server_stamps(latest: Stamp) {
     }
   }
 
-  // The latest time at which the server is known to have had nothing that this log lacks.
-  pub fn last_heard(log: FieldLog) -> Moment? {
-    var times = @stamped.filter((key, _) => key.0 == log.id and key.1 <= log.revision).values()
-
-    // The task hasn't run when a screen is first drawn.
-    if latest.revisions.get(log.id) is some(revision) and revision <= log.revision {
-      times.push(latest.at)
-    }
-
-    times.max()
+  pub fn for_log(log: FieldLog) -> LogTime {
+    LogTime { now: log.time(@clock.now), heard: last_heard(log, latest) }
   }
+}
+
+fn last_heard(log: FieldLog, latest: Stamp) -> Moment? {
+  // `remember` hasn't run when a screen is first drawn.
+  is_current = latest.revisions.get(log.id) is some(revision) and revision <= log.revision
+  var heard = if is_current { some(latest.at) } else { none }
+  for key, at in @stamped {
+    if key.0 == log.id and key.1 <= log.revision { heard = max(at, heard else at) }
+  }
+
+  heard
 }
 
 // For when the server's clock has been put back, so that its old stamps don't vouch for the future.

@@ -1,20 +1,20 @@
 // The period, its peak and the verdict on that, in one line.
-import ../../share/field_log { FieldLog }
+import ../../share/field_log { FieldLog, LogTime }
 import ../../share/period { Period }
 import ./range_bar { headline, reason }
 import ./times { period_text }
 
-pub view PeakLine(log: FieldLog, period: Period, now: Moment, heard: Moment?) {
+pub view PeakLine(log: FieldLog, period: Period, time: LogTime) {
   // This stops changing once the period is over, so the peak isn't then worked out at each tick.
-  live so_far = log.period_so_far(now)
+  live so_far = log.period_so_far(time.now)
   live peak = log.peak_in(@so_far)
 
   <p class="peak-line">
     "Peak from {period_text(log.peak_period() else period)}: "
     if @peak is some(found) {
-      finding = log.peak_finding(found, now, heard)
+      finding = log.peak_finding(found, time)
       <strong>
-        "{found.range.range_text()}{if log.is_period_over(now) { "" } else { " so far" }}. {headline(finding)}"
+        "{found.range.range_text()}{if log.is_period_over(time.now) { "" } else { " so far" }}. {headline(finding)}"
       </strong>
       " {reason(finding)}"
     } else {

@@ -1,5 +1,5 @@
 // The top of the report: the peak's bar, its finding and where its ends come from.
-import ../../share/field_log { FieldLog }
+import ../../share/field_log { FieldLog, LogTime }
 import ../../share/period { Period }
 import ./peak_ends { PeakEnds }
 import ./peak_line { no_peak_reason }
@@ -8,10 +8,10 @@ import ./range_bar { RangeBar }
 import ./statement { peak_statement }
 import ./times { period_text }
 
-pub view PeakReport(log: FieldLog, period: Period, now: Moment, heard: Moment?) {
-  live so_far = log.period_so_far(now)
+pub view PeakReport(log: FieldLog, period: Period, time: LogTime) {
+  live so_far = log.period_so_far(time.now)
   live peak = log.peak_in(@so_far)
-  live is_running = @so_far is not none and not log.is_period_over(now)
+  live is_running = @so_far is not none and not log.is_period_over(time.now)
 
   <div class="peak stack">
     <hgroup>
@@ -21,8 +21,8 @@ pub view PeakReport(log: FieldLog, period: Period, now: Moment, heard: Moment?) 
       <p>"From {period_text(log.peak_period() else period)}"</p>
     </hgroup>
     if @peak is some(found) {
-      <RangeBar finding={log.peak_finding(found, now, heard)}/>
-      if peak_statement(log, found, now, heard) is some(quoted) {
+      <RangeBar finding={log.peak_finding(found, time)}/>
+      if peak_statement(log, found, time) is some(quoted) {
         <Quote statement={quoted} button="Copy the peak's finding"/>
       }
       <PeakEnds log={log} peak={found}/>

@@ -4,10 +4,9 @@ import ../../share/density { Density }
 import ../../share/field_log { FieldLog }
 import ../../share/reading { recent_minutes }
 import ../../src/events
-import ./clock { server_clock }
 import ./dot_pattern { DotPattern }
 import ./event_layout { EventLayout }
-import ./hearing { server_stamps }
+import ./hearing { server_time }
 import ./history
 import ./peak_report { PeakReport }
 import ./quote { NoQuote, Quote }
@@ -19,10 +18,9 @@ import ./workings { Workings }
 view ReportScreen(id: Text) at "/events/{id}/report" in EventLayout {
   live log = await Server.events.one(id)
   live stamp = await Server.events.stamp(id)
-  live clock = server_clock(@stamp.at)
-  live stamps = server_stamps(@stamp)
-  live heard = @stamps.last_heard(@log)
-  live now = @log.time(@clock.now)
+  live server = server_time(@stamp)
+  live time = @server.for_log(@log)
+  live now = @time.now
   live points = history.points(@log, @now)
 
   // With no time picked, the report follows the latest.
@@ -30,7 +28,7 @@ view ReportScreen(id: Text) at "/events/{id}/report" in EventLayout {
   live chosen = @points.find_last_where(it => it.at <= (@picked else it.at)) else 0
 
   if @log.period is some(period) {
-    <PeakReport log={@log} period={period} now={@now} heard={@heard}/>
+    <PeakReport log={@log} period={period} time={@time}/>
   } else {
     <p class="muted">
       "To judge the claim against the crowd's peak, an editor can "
@@ -42,7 +40,7 @@ view ReportScreen(id: Text) at "/events/{id}/report" in EventLayout {
     at = min(@picked else point.at, @now)  // The chart may no longer have a point at that time.
     then = FieldLog { ..@log, readings: history.readings_until(@log.readings, at, @now) }.summary()
     finding = then.finding(at)
-    if @log.period is none { <MinuteFinding log={then} at={at} heard={@heard}/> }
+    if @log.period is none { <MinuteFinding log={then} at={at} heard={@time.heard}/> }
     <section class="stack">
       <hgroup>
         <h2>"The range over time"</h2>
@@ -59,7 +57,7 @@ view ReportScreen(id: Text) at "/events/{id}/report" in EventLayout {
         chosen={@chosen}
         on.choose={@picked = if value < @points.size - 1 { @points[value].at } else { none }}
       />
-      if @log.period is not none { <MinuteFinding log={then} at={at} heard={@heard}/> }
+      if @log.period is not none { <MinuteFinding log={then} at={at} heard={@time.heard}/> }
     </section>
     <section class="stack">
       <h2>"Workings at {locale.moment_time(at)}"</h2>

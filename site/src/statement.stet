@@ -1,6 +1,6 @@
 // A finding in words that can go into a story.
 import ../../share/event { EventDetails }
-import ../../share/field_log { FieldLog }
+import ../../share/field_log { FieldLog, LogTime }
 import ../../share/headcount { Headcount, Verdict }
 import ../../share/peak { Peak }
 import ../../share/reading { known_density, recent_minutes }
@@ -28,8 +28,8 @@ pub fn statement(log: FieldLog, at: Moment, heard: Moment?) -> Statement? {
   Statement(sentences, quoted, finding.range)
 }
 
-pub fn peak_statement(log: FieldLog, peak: Peak, now: Moment, heard: Moment?) -> Statement? {
-  finding = log.peak_finding(peak, now, heard)
+pub fn peak_statement(log: FieldLog, peak: Peak, time: LogTime) -> Statement? {
+  finding = log.peak_finding(peak, time)
   verdict = try finding.verdict()
   quoted = quoted_range(finding.range, finding.claimed)
   times = period_text(peak.period, with_offset: true)

@@ -20,7 +20,7 @@ pub fn TimeReport.advance(edit self, wall: Moment, steady: MonotonicTime) -> Mom
 
 // A reported time may have been held up by the network, or kept for Back. So it only shows that
 // it's at least that late.
-pub fn TimeReport.hear(edit self, reported: Moment, wall: Moment, steady: MonotonicTime) {
+pub fn TimeReport.catch_up(edit self, reported: Moment, wall: Moment, steady: MonotonicTime) {
   @server = max(@advance(wall, steady), reported)
 }
 

@@ -27,7 +27,7 @@ test "once a page has the server's time, no run of mishaps loses it" (steps: Lis
         if mishap is :no_signal { steady += length }
       }
       :clock_put_back => wall -= length
-      :late_report => report.hear(truth - length, wall, steady)
+      :late_report => report.catch_up(truth - length, wall, steady)
     }
 
     expect report.advance(wall, steady) == truth
