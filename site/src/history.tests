@@ -1,7 +1,7 @@
 import ../../share/estimate { minute, seen, square, withdrawn }
 import ../../share/event { EventDetails, Zoning }
 
-fn log_with(readings: [Reading]) -> FieldLog {
+pub fn log_with(readings: [Reading]) -> FieldLog {
   details = EventDetails { title: "Rally", place: "Square", claimant: "Union", claimed: 5_000 }
   FieldLog {
     id: "rally",

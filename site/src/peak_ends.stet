@@ -3,7 +3,7 @@ import locale
 import ../../share/field_log { FieldLog }
 import ../../share/headcount { End }
 import ../../share/peak { Peak }
-import ../../share/reading { taken_by }
+import ./past_log { log_behind_peak }
 import ./times { time_within }
 import ./workings { Workings }
 
@@ -33,7 +33,7 @@ pub view PeakEnds(log: FieldLog, peak: Peak) {
 }
 
 view WorkingsAt(log: FieldLog, end: End, at: Moment) {
-  live then = FieldLog { ..log, readings: taken_by(log.readings, at) }.summary()
+  live then = log_behind_peak(log, at)
 
   <h3>"The {end.name} end's workings, at {locale.moment_time(at, style: :medium)}"</h3>
   <Workings log={@then} at={at} label="The peak's workings"/>

@@ -4,7 +4,7 @@ import ../../share/field_log { FieldLog }
 import ../../share/period { Period }
 import ../../src/events
 import ./layout { Field }
-import ./peak_line { no_peak_reason }
+import ./peak_so_far { no_peak_reason }
 import ./times { period_text }
 
 pub view PeriodCard(log: FieldLog) {

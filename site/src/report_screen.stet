@@ -8,6 +8,7 @@ import ./dot_pattern { DotPattern }
 import ./event_layout { EventLayout }
 import ./hearing { server_time }
 import ./history
+import ./past_log { log_behind_chart }
 import ./peak_report { PeakReport }
 import ./quote { NoQuote, Quote }
 import ./scale { Scale }
@@ -38,7 +39,7 @@ view ReportScreen(id: Text) at "/events/{id}/report" in EventLayout {
   }
   if @points.get(@chosen) is some(point) {
     at = min(@picked else point.at, @now)  // The chart may no longer have a point at that time.
-    then = FieldLog { ..@log, readings: history.readings_until(@log.readings, at, @now) }.summary()
+    then = log_behind_chart(@log, at, @now)
     finding = then.finding(at)
     if @log.period is none { <MinuteFinding log={then} at={at} heard={@time.heard}/> }
     <section class="stack">
