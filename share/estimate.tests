@@ -1,18 +1,4 @@
-import ./zone { Area, ZoneDetails }
-
-pub fn minute(number: Int) -> Moment { Moment.epoch() + 1m * number }
-
-pub fn zone_of(id: Str, area: Area) -> Zone {
-  Zone { id, details: ZoneDetails { name: "A zone", area } }
-}
-
-pub fn seen(zone_id: Str, density: Density, at: Int) -> Reading {
-  Reading { id: "{zone_id}{at}", zone_id, density, taken_at: minute(at), checker: "Ann" }
-}
-
-pub fn withdrawn(entry: Reading) -> Reading { Reading { ..entry, withdrawn_at: entry.taken_at } }
-
-pub const square: List<Zone> = [zone_of("steps", 300), zone_of("lawn", 1_000)]
+import ./helpers { minute, seen, square, withdrawn, zone_of }
 
 fn range_at(at: Int, log: [Reading]) -> Text { total(square, log, minute(at)).range_text() }
 fn best_at(at: Int, log: [Reading]) -> Text? { best_to_check(square, log, minute(at))?.id }

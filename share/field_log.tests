@@ -1,5 +1,5 @@
-import ./estimate { minute, seen, square }
 import ./finding { Reason }
+import ./helpers { log_with, minute, seen, square }
 
 // The outcomes of the peak and of the report's finding for minute 20, on a page that last heard at
 // minute 10.
@@ -22,14 +22,12 @@ test "of several reasons for having no verdict, the first that applies is given"
     (false, Stage.open, true, 30, Reason.period_not_over, Reason.waiting_for_server),
     (false, Stage.open, true, 15, Reason.waiting_for_server, Reason.waiting_for_server),
   )
+  zones: List<Zone> = if has_zones { square } else { [] }
   log = FieldLog {
-    id: "rally",
-    details: EventDetails { title: "Rally", place: "Square", claimant: "Union", claimed: 5_000 },
+    ..log_with([seen("lawn", :loose, 0)]),
     stage,
     zoning: Zoning { is_paused },
-    zones: if has_zones { square } else { [] },
-    readings: [seen("lawn", :loose, 0)],
-    trips: [],
+    zones,
   }
 
   expect outcomes(log, period_end) == (:withheld(for_peak), :withheld(for_minute))

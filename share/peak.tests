@@ -1,5 +1,5 @@
 // The square has Steps of 300 m² and a Lawn of 1,000.
-import ./estimate { minute, seen, square, withdrawn }
+import ./helpers { minute, seen, square, withdrawn }
 import ./reading { known_density, taken_by }
 
 fn peak_of(start: Int, end: Int, log: [Reading]) -> Peak {

@@ -1,10 +1,11 @@
 import server/access_test { Customer }
 import server/scenarios { TestClient, anonymous, checkpoint }
 import server/two_worlds
-import ./account { joined, mailed_code, signed_in }
+import ./account
+import ./helpers/scene { Practice, Scene }
+import ./helpers/team { disable, invited, joined, last_change, mailed_code, signed_in }
 import ./main { play }
-import ./people { disable, invited, last_change }
-import ./scene { Practice, Scene }
+import ./people
 import ./readings
 import ./reset
 import ./trips

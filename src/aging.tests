@@ -3,15 +3,13 @@ import calls { Seen }
 import test_tabs { BrowserTab, css, wait }
 import server/scenarios { move_clock }
 import ../share/period { Period }
-import ./account { signed_in }
 import ./events
-import ./hearing { waiting }
+import ./helpers/scene { Scene }
+import ./helpers/screens { cuts_it_short, keeps_the_peak, range_on, waiting }
+import ./helpers/team { signed_in }
 import ./main { play, play_with_skew }
-import ./period_form { cuts_it_short, keeps_the_peak }
-import ./range { range_on }
-import ./sample
-import ./scene { Scene }
 import ./readings
+import ./sample
 
 with scenarios, test_tabs
 

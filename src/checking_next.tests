@@ -3,10 +3,10 @@ import calls { Seen }
 import test_tabs { BrowserTab, css, wait }
 import server/scenarios { move_clock }
 import ./events
+import ./helpers/scene { Scene }
+import ./helpers/screens { tap_pattern }
+import ./helpers/team { invited }
 import ./main { play }
-import ./people { invited }
-import ./recording { tap_pattern }
-import ./scene { Scene }
 import ./trips
 
 with scenarios, test_tabs

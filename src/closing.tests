@@ -4,12 +4,11 @@ import tasks
 import test_tabs { css, wait }
 import server/scenarios
 import ./events
+import ./helpers/scene { Practice, Scene }
+import ./helpers/screens { bar_on, tap_pattern }
+import ./helpers/team { invited }
 import ./main { play }
-import ./people { invited }
-import ./range { bar_on }
 import ./readings
-import ./recording { tap_pattern }
-import ./scene { Practice, Scene }
 
 with scenarios, test_tabs
 

@@ -1,11 +1,10 @@
 // What the screens show during a pause, and the button that ends it.
 import test_tabs { css, wait }
 import server/scenarios { kill, start }
+import ./helpers/scene { Practice }
+import ./helpers/screens { bar_on, check_zone }
+import ./helpers/team { invited }
 import ./main { play }
-import ./people { invited }
-import ./range { bar_on }
-import ./recording { check_zone }
-import ./scene { Practice }
 
 with scenarios, test_tabs
 

@@ -1,9 +1,8 @@
 import test_tabs { css, wait }
 import server/scenarios { anonymous }
-import ./account { joined, signed_in }
+import ./helpers/scene { Scene, rally }
+import ./helpers/team { invited, joined, signed_in }
 import ./main { play }
-import ./people { invited }
-import ./scene { Scene, rally }
 import ./zones
 
 test "the team sees an editor's event, and outsiders don't" with scenarios, test_tabs {

@@ -7,12 +7,10 @@ import time
 import server/scenarios { move_clock, set_disk_fault }
 import ../share/period { Period }
 import ./events
+import ./helpers/scene { Practice, Scene }
+import ./helpers/screens { bar_on, copied_finding, peak_line_on, waiting }
+import ./helpers/team { invited }
 import ./main { play }
-import ./peak_line { line_on }
-import ./peak_report { copied_finding }
-import ./people { invited }
-import ./range { bar_on }
-import ./scene { Practice, Scene }
 import ./readings
 
 with scenarios, test_tabs
@@ -30,10 +28,9 @@ fn address_of(screen: PeakScreen, id: Str) -> Text {
 // The peak's range, verdict and reason.
 fn peak_on(tab: BrowserTab, screen: PeakScreen) -> Text {
   if screen is not :field { return bar_on(tab) }
-  (line_on(tab).cut_text("2027: ").1 else "").replace("0. ", "0 ")
+  (peak_line_on(tab).cut_text("2027: ").1 else "").replace("0. ", "0 ")
 }
 
-pub const waiting = "No verdict yet. This page is waiting to hear from the server."
 const too_high = "10,440–17,000 Implausible. The claim is 3,000 above the range."
 const copy_peak = "Copy the peak's finding"
 

@@ -2,9 +2,11 @@
 import tasks
 import test_tabs { BrowserTab, css }
 import server/scenarios { checkpoint, kill, start }
-import ./account { mailed_code, signed_in }
+import ./helpers/team {
+  accept, disable, give_role, invited, last_change, mailed_code, send_link, signed_in,
+}
 import ./main { play }
-import ./people { accept, disable, give_role, invited, last_change, send_link }
+import ./people
 import ./roles { Role }
 
 with scenarios, test_tabs

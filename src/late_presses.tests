@@ -2,12 +2,14 @@
 import tasks
 import test_tabs { BrowserTab, css, wait }
 import server/scenarios { TestClient, kill, start }
-import ./account { joined, signed_in }
+import ./helpers/scene { Practice, Scene }
+import ./helpers/screens { peak_line_on }
+import ./helpers/team {
+  accept, disable, give_role, id_of, invited, joined, last_change, send_link, signed_in,
+}
 import ./main { play }
-import ./peak_line { line_on }
-import ./people { accept, disable, give_role, id_of, invited, last_change, send_link }
+import ./people
 import ./roles { Role }
-import ./scene { Practice, Scene }
 
 with scenarios, test_tabs
 
@@ -38,7 +40,7 @@ test "a held-up close doesn't undo a reopening" {
     expect tab.has_text(css("body"), "A colleague got there first.")
 
     practice.wait_until(16)
-    expect line_on(practice.editor.open_tab("/events/{practice.id}"))
+    expect peak_line_on(practice.editor.open_tab("/events/{practice.id}"))
       .starts_with("Peak from 9:05 AM to 9:15 AM on Mar 1, 2027: 15,840–22,400. Plausible.")
     tab.click("Close the log")
     tab.click("Close it")

@@ -1,12 +1,11 @@
 // What the log shows.
 import test_tabs { BrowserTab, css, wait }
 import server/scenarios
+import ./helpers/scene { Practice, Scene }
+import ./helpers/screens { editors_tab, range_on }
+import ./helpers/team { invited }
 import ./main { play }
-import ./people { invited }
-import ./period_form { editors_tab }
-import ./range { range_on }
 import ./readings
-import ./scene { Practice, Scene }
 
 with scenarios, test_tabs
 

@@ -1,6 +1,6 @@
 // Scenes run the real main on a simulated network, disk and clock.
 import server/scenarios
-import ./account { joined }  // so that stet eval has it
+import ./helpers/team { joined }  // so that stet eval has it
 
 // Put any settings that the server needs here, as in "LIMIT=5".
 fn run_server(server: concurrent fn() -> u8, scene: fn()) {

@@ -5,9 +5,9 @@ import server/scenarios { kill, start, wait }
 import ../share/event { EventDetails, Stage }
 import ../share/zone { Zone, ZoneDetails }
 import ./events
+import ./helpers/scene { Practice }
+import ./helpers/team { invited }
 import ./main { play }
-import ./people { invited }
-import ./scene { Practice }
 import ./zones
 
 with scenarios

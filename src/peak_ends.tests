@@ -2,13 +2,11 @@
 import test_tabs { BrowserTab, css, wait }
 import server/scenarios
 import ../share/density { Density }
+import ./helpers/scene { Practice, Scene, past_nine }
+import ./helpers/screens { bar_on, editors_tab, open_report, range_on }
+import ./helpers/team { invited }
 import ./main { play }
-import ./peak_report { open_report }
-import ./people { invited }
-import ./period_form { editors_tab }
-import ./range { bar_on, range_on }
 import ./readings
-import ./scene { Practice, Scene, past_nine }
 
 with scenarios, test_tabs
 

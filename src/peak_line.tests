@@ -2,14 +2,12 @@
 import test_tabs { BrowserTab, css, wait }
 import server/scenarios
 import ../share/density { Density }
+import ./helpers/scene { Practice, past_nine }
+import ./helpers/screens { bar_on, peak_line_on, range_on }
+import ./helpers/team { invited }
 import ./main { play }
-import ./people { invited }
-import ./range { bar_on, range_on }
-import ./scene { Practice, past_nine }
 
 with scenarios, test_tabs
-
-pub fn line_on(tab: BrowserTab) -> Text { tab.texts(css(".peak-line")).join(" | ") }
 
 const lead = "Peak from 9:05 AM to 9:15 AM on Mar 1, 2027:"
 const too_high = "10,440–17,000. Implausible. The claim is 3,000 above the range."
@@ -20,16 +18,17 @@ test "the line follows the period from before it begins until after the log is c
     practice = Practice.with_period()
     tab = invited("bo").0.open_tab("/events/{practice.id}")
     practice.wait_until(4, second: 30)
-    expect line_on(tab) == "{lead} The period hasn't begun."
+    expect peak_line_on(tab) == "{lead} The period hasn't begun."
     practice.wait_until(10)
-    expect line_on(tab) == "{lead} 10,440–17,000 so far. No verdict yet. The period isn't over."
+    expect peak_line_on(tab)
+      == "{lead} 10,440–17,000 so far. No verdict yet. The period isn't over."
     expect bar_on(tab) == "10,440–17,000 Implausible. The claim is 3,000 above the range."
     practice.wait_until(16)
-    expect line_on(tab) == "{lead} {too_high}"
+    expect peak_line_on(tab) == "{lead} {too_high}"
     practice.wait_until(40)
     practice.close()
     wait(3s)
-    expect range_on(tab) == "0–33,500" and line_on(tab) == "{lead} {too_high}"
+    expect range_on(tab) == "0–33,500" and peak_line_on(tab) == "{lead} {too_high}"
   })
 }
 
@@ -42,16 +41,17 @@ test "the peak so far rises with a reading, and gives the bar's reason during a 
     for density in [Density.packed, Density.loose] {
       _ = practice.record(practice.editor, "South Lawn", density)
       wait(3s)
-      expect line_on(tab) == "{lead} 15,840–22,400 so far. No verdict yet. The period isn't over."
+      expect peak_line_on(tab)
+        == "{lead} 15,840–22,400 so far. No verdict yet. The period isn't over."
     }
 
     practice.add_zone("Pond", 100)
     wait(3s)
-    expect line_on(tab)
+    expect peak_line_on(tab)
       == "{lead} 15,840–22,900 so far. No verdict yet. The editor is changing the zones."
     practice.set_period(none)
     wait(3s)
-    expect line_on(tab) == ""
+    expect peak_line_on(tab) == ""
   })
 }
 
@@ -69,6 +69,6 @@ test "closing the log cuts the period short, or leaves none of it" {
     practice.wait_until(12, second: 10)
     practice.close()
     practice.wait_until(each(13, 40))
-    expect line_on(practice.editor.open_tab("/events/{practice.id}")) == line
+    expect peak_line_on(practice.editor.open_tab("/events/{practice.id}")) == line
   })
 }

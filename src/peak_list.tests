@@ -2,10 +2,9 @@
 import test_tabs { BrowserTab, css, wait }
 import server/scenarios { kill, start }
 import ./events
+import ./helpers/scene { Practice, past_nine, rally }
+import ./helpers/screens { bar_on, peak_line_on, range_on }
 import ./main { play }
-import ./peak_line { line_on }
-import ./range { bar_on, range_on }
-import ./scene { Practice, past_nine, rally }
 
 with scenarios, test_tabs
 
@@ -28,7 +27,7 @@ test "every screen shows the same peak of a log that was closed late, also after
     expect bar_on(tab) == too_high
     expect label_on(tab) == "The peak, from 9:05 AM to 9:15 AM on Mar 1, 2027"
     tab.click("Save the Night Trams (practice)")
-    expect range_on(tab) == "0–33,500" and line_on(tab).contains("10,440–17,000. Implausible.")
+    expect range_on(tab) == "0–33,500" and peak_line_on(tab).contains("10,440–17,000. Implausible.")
     tab.click("Report")
     expect bar_on(tab) == too_high
   })

@@ -1,25 +1,15 @@
 // The report's bar and finding for the peak.
 import test_tabs { BrowserTab, css, wait }
 import server/scenarios
+import ./helpers/scene { Practice, past_nine }
+import ./helpers/screens {
+  bar_on, copied_finding, editors_tab, enter_period, open_report, range_on,
+}
 import ./main { play }
-import ./period_form { editors_tab, enter_period }
-import ./range { bar_on, range_on }
-import ./scene { Practice, past_nine }
 
 with scenarios, test_tabs
 
 const copy_button = "Copy the peak's finding"
-
-pub fn open_report(practice: Practice) -> BrowserTab {
-  practice.editor.open_tab("/events/{practice.id}/report")
-}
-
-pub fn copied_finding(tab: BrowserTab) -> Text {
-  tab.click(copy_button)
-  words = tab.copied() else ""
-  expect tab.texts(css(".peak .statement p")) == [copy words]
-  words
-}
 
 test "the report leads with the peak, and has its finding once the period is over" {
   set_time_limit(3m)

@@ -1,45 +1,10 @@
 import test_tabs { css, open_tab, wait }
-import server/scenarios { TestClient, anonymous, checkpoint }
-import ./account { join_by_form, mailed_code, signed_in }
+import server/scenarios { anonymous, checkpoint }
+import ./helpers/scene { Scene }
+import ./helpers/team { disable, invited, join_by_form, last_change, mailed_code, signed_in }
 import ./main { play }
 import ./people
 import ./reset
-import ./roles { Role }
-import ./scene { Scene }
-
-// Returns someone whom the editor has invited, and their account's id.
-pub fn invited(name: Str, role: Role = :checker) -> (TestClient, Text) {
-  editor = signed_in("editor")
-  accept(send_link(editor, name, role))
-  (signed_in(name), id_of(editor, name))
-}
-
-// Returns the code in their link.
-pub fn send_link(sender: TestClient, name: Str, role: Role = :checker) -> Text {
-  since = checkpoint()
-  sender.send(Server.people.invite(last_change(sender), name, "{name}@example.com", role))
-  mailed_code(name, since)
-}
-
-pub fn accept(code: Str) {
-  anonymous().send(Server.reset.set_password(code, "a-password"))
-}
-
-pub fn give_role(editor: TestClient, name: Str, role: Role) {
-  editor.send(Server.people.set_role(id_of(editor, name), last_change(editor), role))
-}
-
-pub fn disable(editor: TestClient, name: Str, is_disabled: Bool = true) {
-  editor.send(Server.people.set_disabled(id_of(editor, name), last_change(editor), is_disabled))
-}
-
-// What a People screen that's up to date would send as `seen`.
-pub fn last_change(editor: TestClient) -> Int { editor.send(Server.people.list()).last_change }
-
-pub fn id_of(staff: TestClient, name: Str) -> Text {
-  everyone = staff.send(Server.people.list()).people
-  copy (everyone.first_where(it => it.email == "{name}@example.com") else panic("not listed")).id
-}
 
 test "an editor invites another, demotes them, and disables them" with scenarios, test_tabs {
   play(() => {

@@ -2,11 +2,10 @@
 import calls { Seen }
 import tasks
 import server/scenarios { anonymous, kill, start }
-import ./account { joined }
 import ./events
+import ./helpers/scene { Practice, Scene, past_nine }
+import ./helpers/team { invited, joined }
 import ./main { play }
-import ./people { invited }
-import ./scene { Practice, Scene, past_nine }
 
 with scenarios
 

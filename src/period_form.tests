@@ -2,27 +2,13 @@
 import calls { Seen }
 import test_tabs { BrowserTab, css, open_blank_tab, wait }
 import server/scenarios
-import ./account { sign_in_by_form }
 import ./events
+import ./helpers/scene { Practice, past_nine }
+import ./helpers/screens { cuts_it_short, editors_tab, enter_period, keeps_the_peak }
+import ./helpers/team { invited }
 import ./main { play }
-import ./people { invited }
-import ./scene { Practice, past_nine }
 
 with scenarios, test_tabs
-
-pub fn enter_period(tab: BrowserTab, start: Str, end: Str) {
-  tab.type("Start", start)
-  tab.type("End", end)
-  tab.click("Save the period")
-}
-
-pub fn editors_tab(zone: Str, address: Str) -> BrowserTab {
-  tab = open_blank_tab()
-  tab.set_time_zone(zone)
-  tab.visit(address)
-  sign_in_by_form(tab, "editor", "a-password")
-  tab
-}
 
 test "an editor sets the period, moves its end and clears it" {
   play(() => {
@@ -124,9 +110,6 @@ test "the period is entered and shown in the device's time zone" {
     expect tab.has_text(css(".period"), shown) and tab.value("Start") == start
   })
 }
-
-pub const cuts_it_short = "Closing it before the period ends cuts the period short."
-pub const keeps_the_peak = "The period is over, so closing it won't change the peak."
 
 test "Set up's advice on closing follows the period, with no reload" {
   set_time_limit(3m)

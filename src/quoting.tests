@@ -5,15 +5,12 @@ import server/scenarios
 import ../share/density { Density }
 import ../share/event { Attendance, EventDetails, Stage }
 import ../share/zone { Area, ZoneDetails }
-import ./account { signed_in }
 import ./events
+import ./helpers/scene { Practice, rally }
+import ./helpers/screens { bar_on, copied_finding, open_report, peak_line_on, range_on }
+import ./helpers/team { invited, signed_in }
 import ./main { play }
-import ./peak_line { line_on }
-import ./peak_report { copied_finding, open_report }
-import ./people { invited }
-import ./range { bar_on, range_on }
 import ./readings
-import ./scene { Practice, past_nine, rally }
 import ./zones
 
 with scenarios, test_tabs
@@ -90,7 +87,7 @@ test "a closed log's finding is rounded but for its claim, and Field and the lis
     tab = practice.editor.open_tab("/")
     expect range_on(tab) == "15,840–22,400"
     tab.click("Save the Night Trams (practice)")
-    expect line_on(tab).contains("15,840–22,400. Plausible.")
+    expect peak_line_on(tab).contains("15,840–22,400. Plausible.")
     tab.click("Report")
     expect copied_finding(tab).contains(
       "between 15,000 and 23,000 people. The figure of 18,750 given by the Riders' Alliance lies inside that range"

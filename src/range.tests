@@ -5,16 +5,13 @@ import test_tabs { BrowserTab, css, wait }
 import server/scenarios
 import ../share/event { EventDetails }
 import ./events
+import ./helpers/scene { Practice, Scene, rally, steps_details }
+import ./helpers/screens { range_on, verdict_on }
+import ./helpers/team { invited }
 import ./main { play }
-import ./people { invited }
-import ./scene { Practice, Scene, rally, steps_details }
 import ./zones
 
 with scenarios, test_tabs
-
-pub fn range_on(tab: BrowserTab) -> Text { tab.texts(css(".range")).join(" | ") }
-fn verdict_on(tab: BrowserTab) -> Text { tab.texts(css(".verdict")).join(" | ") }
-pub fn bar_on(tab: BrowserTab) -> Text { "{range_on(tab)} {verdict_on(tab)}" }
 
 test "a colleague's readings narrow the range, and it widens again as each goes stale" {
   set_time_limit(3m)

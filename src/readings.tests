@@ -2,11 +2,10 @@
 import calls { Seen }
 import tasks
 import server/scenarios { TestClient, kill, move_clock, start, wait }
-import ./account { joined }
 import ./events
+import ./helpers/scene { Scene, rally, steps_details }
+import ./helpers/team { give_role, invited, joined }
 import ./main { play }
-import ./people { give_role, invited }
-import ./scene { Scene, rally, steps_details }
 import ./zones
 
 with scenarios

@@ -3,19 +3,12 @@ import calls { Seen }
 import test_tabs { BrowserTab, becomes_true, css, wait }
 import server/scenarios
 import ./events
+import ./helpers/scene { Practice, Scene }
+import ./helpers/screens { bar_on, check_zone, range_on, tap_pattern }
+import ./helpers/team { invited }
 import ./main { play, play_with_skew }
-import ./people { invited }
-import ./range { bar_on, range_on }
-import ./scene { Practice, Scene }
 
 with scenarios, test_tabs
-
-pub fn tap_pattern(tab: BrowserTab, label: Str) { tab.click(css(".patterns strong", text: label)) }
-
-pub fn check_zone(tab: BrowserTab, name: Str, label: Str) {
-  tab.click(css(".zones strong", text: name))
-  tap_pattern(tab, label)
-}
 
 test "a checker picks a zone and taps a pattern, and a second visit replaces the first" {
   set_time_limit(3m)

@@ -2,12 +2,12 @@ import calls { Edit, Seen }
 import test_tabs { BrowserTab, css, open_blank_tab, wait }
 import server/scenarios { move_clock }
 import ../share/event { EventDetails }
-import ./account { sign_in_by_form }
 import ./events
+import ./helpers/scene { Practice, Scene, rally }
+import ./helpers/screens { range_on }
+import ./helpers/team { sign_in_by_form }
 import ./main { play }
-import ./range { range_on }
 import ./readings
-import ./scene { Practice, Scene, rally }
 
 with scenarios, test_tabs
 

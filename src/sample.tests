@@ -1,9 +1,8 @@
 import test_tabs { css, wait }
 import server/scenarios
-import ./account { signed_in }
+import ./helpers/screens { range_on, tap_pattern }
+import ./helpers/team { signed_in }
 import ./main { play }
-import ./range { range_on }
-import ./recording { tap_pattern }
 
 test "one more reading settles the practice rally's claim" with scenarios, test_tabs {
   play(() => {

@@ -1,10 +1,9 @@
 // An editor's work, through the page.
 import test_tabs { BrowserTab, css }
 import server/scenarios
-import ./account { signed_in }
+import ./helpers/scene { Scene }
+import ./helpers/team { invited, signed_in }
 import ./main { play }
-import ./people { invited }
-import ./scene { Scene }
 
 with scenarios, test_tabs
 

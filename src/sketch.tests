@@ -2,8 +2,8 @@ import test_tabs { BrowserTab, css, wait }
 import server/scenarios
 import ../share/plot { Plot }
 import ./events
+import ./helpers/scene { Scene }
 import ./main { play }
-import ./scene { Scene }
 
 with scenarios, test_tabs
 

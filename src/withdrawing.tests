@@ -1,11 +1,10 @@
 // The message that follows a new reading, on a phone.
 import test_tabs { BoundingBox, BrowserTab, css, open_blank_tab, wait }
 import server/scenarios
-import ./account { sign_in_by_form }
+import ./helpers/scene { Practice }
+import ./helpers/screens { bar_on }
+import ./helpers/team { invited, sign_in_by_form }
 import ./main { play }
-import ./people { invited }
-import ./range { bar_on }
-import ./scene { Practice }
 
 with scenarios, test_tabs
 

@@ -1,9 +1,9 @@
 import tasks
 import server/scenarios
-import ./main { play }
-import ./people { invited }
-import ./scene { Scene, steps_details }
 import ./events
+import ./helpers/scene { Scene, steps_details }
+import ./helpers/team { invited }
+import ./main { play }
 
 with scenarios
 

@@ -1,18 +1,4 @@
-import ../../share/estimate { minute, seen, square, withdrawn }
-import ../../share/event { EventDetails, Zoning }
-
-pub fn log_with(readings: [Reading]) -> FieldLog {
-  details = EventDetails { title: "Rally", place: "Square", claimant: "Union", claimed: 5_000 }
-  FieldLog {
-    id: "rally",
-    details,
-    stage: :open,
-    zoning: Zoning {},
-    zones: square,
-    readings,
-    trips: [],
-  }
-}
+import ../../share/helpers { log_with, minute, seen, square, withdrawn }
 
 test "each minute counts the readings that had been taken by then, and still stand" {
   log = log_with([

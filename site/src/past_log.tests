@@ -1,6 +1,6 @@
-import ../../share/estimate { minute, seen }
+import ../../share/helpers { log_with, minute, seen }
 import ../../share/period { Period }
-import ./history { log_with, points }
+import ./history { points }
 
 test "after the server's clock is put back, each log adds up to the figure that it's behind" {
   (log, now) = (log_with([seen("lawn", :loose, 0), seen("lawn", :packed, 120)]), minute(5))

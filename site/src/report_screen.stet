@@ -41,7 +41,9 @@ view ReportScreen(id: Text) at "/events/{id}/report" in EventLayout {
     at = min(@picked else point.at, @now)  // The chart may no longer have a point at that time.
     then = log_behind_chart(@log, at, @now)
     finding = then.finding(at)
-    if @log.period is none { <MinuteFinding log={then} at={at} heard={@time.heard}/> }
+    if @log.period is none {
+      <MinuteFinding log={then} at={at} heard={@time.heard}/>
+    }
     <section class="stack">
       <hgroup>
         <h2>"The range over time"</h2>
@@ -58,7 +60,9 @@ view ReportScreen(id: Text) at "/events/{id}/report" in EventLayout {
         chosen={@chosen}
         on.choose={@picked = if value < @points.size - 1 { @points[value].at } else { none }}
       />
-      if @log.period is not none { <MinuteFinding log={then} at={at} heard={@time.heard}/> }
+      if @log.period is not none {
+        <MinuteFinding log={then} at={at} heard={@time.heard}/>
+      }
     </section>
     <section class="stack">
       <h2>"Workings at {locale.moment_time(at)}"</h2>

@@ -1,17 +1,16 @@
 // The event that most scenes start from.
 import calls { Edit, Seen }
 import server/scenarios { TestClient, wait }
-import ../share/density { Density }
-import ../share/event { Attendance, EventDetails, Name, Stage }
-import ../share/field_log { FieldLog }
-import ../share/period { Period }
-import ../share/zone { Area, Zone, ZoneDetails }
-import ./account { signed_in }
-import ./events
-import ./people { invited }
-import ./readings
-import ./sample
-import ./zones
+import ../../share/density { Density }
+import ../../share/event { Attendance, EventDetails, Name, Stage }
+import ../../share/field_log { FieldLog }
+import ../../share/period { Period }
+import ../../share/zone { Area, Zone, ZoneDetails }
+import ../events
+import ../readings
+import ../sample
+import ../zones
+import ./team { invited, signed_in }
 
 pub const rally = EventDetails {
   title: "Rally",
