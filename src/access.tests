@@ -2,7 +2,7 @@ import server/access_test { Customer }
 import server/scenarios { TestClient, anonymous, checkpoint }
 import server/two_worlds
 import ./account
-import ./helpers/scene { Practice, Scene }
+import ./helpers/scene { Scene }
 import ./helpers/team { disable, invited, joined, last_change, mailed_code, signed_in }
 import ./main { play }
 import ./people
@@ -31,9 +31,10 @@ test "only an editor can tell what a member's email address is" with scenarios {
   set_time_limit(5m)
   two_worlds.run(play, worlds => {
     (editor, (bo, _)) = (signed_in("editor"), invited("bo"))
-    Scene { id, lawn, .. } = Scene.set_up_by(editor)
-    bo.send(Server.trips.start(id, lawn))
-    bo.send(Server.readings.withdraw(id, bo.send(Server.readings.record(id, lawn, :dense))))
+    scene = Scene.set_up_by(editor)
+    lawn = scene.zone("Lawn").id
+    bo.send(Server.trips.start(scene.id, lawn))
+    bo.send(Server.readings.withdraw(scene.id, scene.record_as(bo, "Lawn", :dense)))
     _ = worlds.secretly_either(
       owner: editor,
       outsiders: [bo, anonymous()],
@@ -52,8 +53,9 @@ test "outsiders can't tell that there's an event, or what's in its log" with sce
     disable(editor, "max")
     var recording = Server.readings.record("no-event", "no-zone", :dense)
     _ = worlds.secretly(owner: editor, outsiders: [copy mal, anonymous()], () => {
-      Scene { id, lawn, .. } = Scene.set_up_by(editor)
-      recording = Server.readings.record(id, lawn, :dense, "By the oak")
+      scene = Scene.set_up_by(editor)
+      lawn = scene.zone("Lawn").id
+      recording = Server.readings.record(scene.id, lawn, :dense, "By the oak")
       editor.post_call(recording)
     })
 
@@ -86,7 +88,7 @@ test "a wrong password for a working account gets the same reply with an event a
   play(() => {
     guess = Server.account.sign_in("editor@example.com", "a-wrong-one")
     before = anonymous().post_call(guess)
-    _ = Practice.with_period()
+    _ = Scene.practice_with_period()
     after = anonymous().post_call(guess)
     expect after.status() == before.status() and after.body == before.body
     expect after.contains("Those details don't match an account.")
@@ -108,8 +110,8 @@ fn set_up_users(name: Str) -> Customer {
   expect signed_out.post("/_calls/sign_out", "").status() == 204
   (checker, _) = invited("checker-{name}")
   (leaver, leaver_id) = invited("left-{name}", :editor)
-  Scene { id, lawn, .. } = Scene.set_up_by(editor)
-  _ = checker.send(Server.readings.record(id, lawn, :dense))
+  scene = Scene.set_up_by(editor)
+  _ = scene.record_as(checker, "Lawn", :dense)
   Customer {
     people: [copy checker],
     staff: [copy editor],

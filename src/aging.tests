@@ -1,15 +1,10 @@
 // Every screen ages a reading by the server's time.
-import calls { Seen }
 import test_tabs { BrowserTab, css, wait }
 import server/scenarios { move_clock }
 import ../share/period { Period }
-import ./events
 import ./helpers/scene { Scene }
 import ./helpers/screens { cuts_it_short, keeps_the_peak, range_on, waiting }
-import ./helpers/team { signed_in }
 import ./main { play, play_with_skew }
-import ./readings
-import ./sample
 
 with scenarios, test_tabs
 
@@ -34,8 +29,8 @@ test "with no signal and a wrong clock, each screen still counts a reading for t
   (screen, skew) = (each(Screen.list, :field, :log, :report), each(3h, -3h))
   play_with_skew(skew, () => {
     scene = Scene()
-    expect skew - 1s < scene.editor.send(Server.events.time()) - Clock.now() <= skew
-    scene.record(scene.lawn, :loose)
+    expect skew - 1s < scene.now() - Clock.now() <= skew
+    scene.record("Lawn", :loose)
     wait(19m)
     tab = open_screen(scene, screen)
     tab.set_network(:offline)
@@ -50,7 +45,7 @@ test "putting a phone's clock back while it has no signal doesn't keep a reading
   set_time_limit(2m)
   play(() => {
     scene = Scene()
-    scene.record(scene.lawn, :loose)
+    scene.record("Lawn", :loose)
     wait(19m)
     tab = open_screen(scene, :field)
     tab.set_network(:offline)
@@ -65,7 +60,7 @@ test "putting a phone's clock back while it has no signal doesn't keep a reading
 test "an open screen follows the server's clock when that's put right" {
   play(() => {
     scene = Scene()
-    scene.record(scene.lawn, :loose)
+    scene.record("Lawn", :loose)
     tab = open_screen(scene, :field)
     move_clock(30m)
     wait(5s)
@@ -80,7 +75,7 @@ test "a late reply doesn't make a stale reading count again" {
   set_time_limit(2m)
   play(() => {
     scene = Scene()
-    scene.record(scene.lawn, :loose)
+    scene.record("Lawn", :loose)
     wait(19m + 50s)
     tab = open_screen(scene, :field)
     wait(3s)
@@ -99,7 +94,7 @@ test "a screen that opens after the server's clock is put back goes by the new t
     tab = open_screen(scene, :field)
     tab.click("Account")
     move_clock(-30m)
-    scene.record(scene.lawn, :loose)
+    scene.record("Lawn", :loose)
     tab.click("Events")
     tab.set_network(:offline)
     wait(5s)
@@ -111,7 +106,7 @@ test "going Back with no signal doesn't make a reading younger" {
   set_time_limit(2m)
   play(() => {
     scene = Scene()
-    scene.record(scene.lawn, :loose)
+    scene.record("Lawn", :loose)
     wait(18m)
     tab = open_screen(scene, :list)
     expect range_on(tab) == "1,000–7,000"
@@ -126,14 +121,13 @@ test "going Back with no signal doesn't make a reading younger" {
 test "a closed log's readings stay as old as they were, and have their real age once it reopens" {
   play(() => {
     scene = Scene()
-    Scene { editor, id, .. } = scene
-    scene.record(scene.lawn, :loose)
+    scene.record("Lawn", :loose)
     wait(7m + 5s)
-    editor.send(Server.events.close(id, Seen.of(0)))
+    scene.close()
     wait(1h)
     tab = open_screen(scene, :field)
     expect tab.is_visible("Loose · Editor, 7 min ago") and range_on(tab) == "1,000–7,000"
-    editor.send(Server.events.open(id, Seen.of(editor.send(Server.events.one(id)).stage)))
+    scene.reopen()
     wait(3s)
     expect tab.is_visible("Stale · was Loose 67 min ago") and range_on(tab) == "0–10,000"
   })
@@ -142,12 +136,10 @@ test "a closed log's readings stay as old as they were, and have their real age 
 test "with no signal, the sketch, the tiles and the advice go stale along with the bar" {
   set_time_limit(2m)
   play(() => {
-    editor = signed_in("editor")
-    id = editor.send(Server.sample.load())
-    lawn = editor.send(Server.events.one(id)).zones[5].id
-    _ = editor.send(Server.readings.record(id, lawn, :loose))
+    practice = Scene.practice()
+    practice.record("South Lawn", :loose)
     wait(19m)
-    tab = editor.open_tab("/events/{id}")
+    tab = practice.editor.open_tab("/events/{practice.id}")
     tab.set_network(:offline)
     expect tab.count(css(".crowd-unknown")) == 1 and tab.is_visible("Check next: Tram Stop")
     wait(65s)
@@ -162,16 +154,12 @@ test "with no signal and a wrong clock, each screen knows just when the period e
   (screen, skew) = (each(Screen.list, :field, :report), each(3h, -3h))
   play_with_skew(skew, () => {
     scene = Scene()
-    scene.record(scene.lawn, :tight)
-    start = scene.editor.send(Server.events.time()).round_up(1m)
-    scene.editor.send(Server.events.set_period(scene.id, Seen.of(0), Period {
-      start,
-      end: start + 5m,
-    }))
-
+    scene.record("Lawn", :tight)
+    start = scene.now().round_up(1m)
+    scene.set_period(Period { start, end: start + 5m })
     wait(2m)
-    scene.record(scene.lawn, :loose)
-    wait(start + 4m + 50s - scene.editor.send(Server.events.time()))
+    scene.record("Lawn", :loose)
+    wait(start + 4m + 50s - scene.now())
     tab = open_screen(scene, screen)
     tab.set_network(:offline)
     wait(8s)
@@ -187,10 +175,10 @@ test "with no signal and a wrong clock, each screen knows just when the period e
 test "with no signal and a wrong clock, Set up changes its advice just as the period ends" {
   set_time_limit(3m)
   play_with_skew(each(3h, -3h), () => {
-    Scene { editor, id, .. } = Scene()
-    start = editor.send(Server.events.time())
-    editor.send(Server.events.set_period(id, Seen.of(0), Period { start, end: start + 1m }))
-    tab = editor.open_tab("/events/{id}/set-up")
+    scene = Scene()
+    start = scene.now()
+    scene.set_period(Period { start, end: start + 1m })
+    tab = scene.editor.open_tab("/events/{scene.id}/set-up")
     tab.set_network(:offline)
     wait(58s)
     expect tab.is_visible(cuts_it_short)

@@ -2,7 +2,6 @@
 import calls { Seen }
 import test_tabs { BrowserTab, css, wait }
 import server/scenarios { move_clock }
-import ./events
 import ./helpers/scene { Scene }
 import ./helpers/screens { tap_pattern }
 import ./helpers/team { invited }
@@ -25,15 +24,15 @@ test "the page names the largest unknown zone, and then the one that goes stale 
       == ["Check next: Gate", "A reading would narrow the range by at least 2,800."]
 
     wait(10s)
-    scene.record(scene.steps, :packed)
-    scene.record(scene.gate, :empty)
+    scene.record("Steps", :packed)
+    scene.record("Gate", :empty)
     wait(5m + 10s)
     expect advice_on(tab) == [
       "Refresh next: Lawn",
       "Every zone has a recent reading. This one goes stale first, in 15 min.",
     ]
 
-    scene.editor.send(Server.events.close(scene.id, Seen.of(0)))
+    scene.close()
     wait(3s)
     expect advice_on(tab).is_empty() and tab.count(css(".zones a")) == 0
   })
@@ -42,9 +41,11 @@ test "the page names the largest unknown zone, and then the one that goes stale 
 test "while one checker heads for the best zone, the others are sent to the next best" {
   set_time_limit(2m)
   play(() => {
-    Scene { id, .. } = Scene()
-    (ann, bo) =
-      (invited("ann").0.open_tab("/events/{id}"), invited("bo").0.open_tab("/events/{id}"))
+    scene = Scene()
+    (ann, bo) = (
+      invited("ann").0.open_tab("/events/{scene.id}"),
+      invited("bo").0.open_tab("/events/{scene.id}"),
+    )
     ann.click("I'll go")
     wait(3s)
     expect ann.texts(css(".suggestion h2")) == ["Check next: Lawn"]
@@ -67,14 +68,16 @@ test "while one checker heads for the best zone, the others are sent to the next
 
 test "a checker can still cancel once a colleague gives up on a better zone" {
   play(() => {
-    Scene { editor, id, lawn, .. } = Scene()
+    scene = Scene()
+    Scene { editor, id } = scene
+    lawn = scene.zone("Lawn").id
     editor.send(Server.trips.start(id, lawn))
     tab = invited("ann").0.open_tab("/events/{id}")
     tab.click("I'll go")
     editor.send(Server.trips.cancel(id))
     wait(3s)
     tab.click("On my way")
-    expect editor.send(Server.events.one(id)).trips.is_empty()
+    expect scene.log().trips.is_empty()
   })
 }
 
@@ -83,8 +86,9 @@ test "wherever a checker is heading, their page says so once, whatever else it a
   (heading, read_count, has_rival) = (each(0..3), each(0, 1, 3), each(false, true))
   play(() => {
     scene = Scene()
-    zones = [scene.lawn, scene.gate, scene.steps]
-    for zone_id in zones[..read_count] { scene.record(zone_id, :loose) }
+    names: List<Text> = ["Lawn", "Gate", "Steps"]
+    zones = names.map(name => scene.zone(name).id)
+    for name in names[..read_count] { scene.record(name, :loose) }
     if has_rival {
       invited("ann").0.send(Server.trips.start(scene.id, zones[read_count % 3]))
     }
@@ -93,7 +97,6 @@ test "wherever a checker is heading, their page says so once, whatever else it a
 
     tab = scene.editor.open_tab("/events/{scene.id}")
     marked = tab.texts(css(".suggestion")).filter(it => it.contains("On my way"))
-    names: List<Text> = ["Lawn", "Gate", "Steps"]
     expect marked.size == 1 and marked[0].contains(names[heading])
   })
 }
@@ -101,13 +104,14 @@ test "wherever a checker is heading, their page says so once, whatever else it a
 test "a trip ends with its zone's reading, and can't start in a closed log" {
   play(() => {
     scene = Scene()
-    Scene { editor, id, lawn, gate, .. } = scene
+    Scene { editor, id } = scene
+    lawn = scene.zone("Lawn").id
     editor.send(Server.trips.start(id, lawn))
-    scene.record(gate, :loose)
-    expect editor.send(Server.events.one(id)).trips.size == 1
-    scene.record(lawn, :loose)
-    expect editor.send(Server.events.one(id)).trips.is_empty()
-    editor.send(Server.events.close(id, Seen.of(0)))
+    scene.record("Gate", :loose)
+    expect scene.log().trips.size == 1
+    scene.record("Lawn", :loose)
+    expect scene.log().trips.is_empty()
+    scene.close()
     expect editor.send(Server.trips.start(id, lawn)) fails e and e.message == "This log isn't open."
   })
 }
@@ -116,8 +120,8 @@ test "after the server's clock is put back, an hour-old trip and reading don't p
   play(() => {
     (scene, ann) = (Scene(), invited("ann").0)
     move_clock(2h)
-    scene.record(scene.lawn, :loose)
-    ann.send(Server.trips.start(scene.id, scene.lawn))
+    scene.record("Lawn", :loose)
+    ann.send(Server.trips.start(scene.id, scene.zone("Lawn").id))
     move_clock(-2h)
     wait(1h)
     tab = scene.editor.open_tab("/events/{scene.id}")

@@ -4,7 +4,7 @@ import tasks
 import test_tabs { css, wait }
 import server/scenarios
 import ./events
-import ./helpers/scene { Practice, Scene }
+import ./helpers/scene { Scene }
 import ./helpers/screens { bar_on, tap_pattern }
 import ./helpers/team { invited }
 import ./main { play }
@@ -17,21 +17,19 @@ const refusal = "This log is closed. Ask an editor to reopen it."
 test "a checker can't change a closed verdict until an editor reopens the log" {
   set_time_limit(2m)
   play(() => {
-    (ann, bo, practice) = (invited("ann").0, invited("bo").0, Practice())
-    Practice { editor, id } = practice
-    lawn = practice.zone("South Lawn").id
-    _ = bo.send(Server.readings.record(id, lawn, :loose))
-    anns = ann.send(Server.readings.record(id, lawn, :dense))
-    tab = ann.open_tab("/events/{id}")
+    (ann, bo, practice) = (invited("ann").0, invited("bo").0, Scene.practice())
+    _ = practice.record_as(bo, "South Lawn", :loose)
+    anns = practice.record_as(ann, "South Lawn", :dense)
+    tab = ann.open_tab("/events/{practice.id}")
     wait(2m)
-    editor.send(Server.events.close(id, Seen.of(0)))
+    practice.close()
     closed = practice.log()
-    expect ann.send(Server.readings.withdraw(id, anns)) fails e and e.message == refusal
+    expect ann.send(Server.readings.withdraw(practice.id, anns)) fails e and e.message == refusal
     wait(3m)
     expect practice.log() == closed and tab.count(css(".entries button")) == 0
     expect bar_on(tab) == "12,100–21,600 Plausible. The claim lies inside the range."
 
-    editor.send(Server.events.open(id, Seen.of(closed.stage)))
+    practice.reopen()
     wait(3s)
     tab.click("Withdraw your Dense reading of South Lawn")
     tab.click("Withdraw it")
@@ -44,16 +42,16 @@ test "a closed log's screen says how to withdraw, and keeps what was withdrawn b
   set_time_limit(2m)
   play(() => {
     scene = Scene()
-    Scene { editor, id, lawn, .. } = scene
-    editor.send(Server.readings.withdraw(id, editor.send(Server.readings.record(id, lawn, :dense))))
-    scene.record(scene.gate, :loose)
-    editor.send(Server.events.close(id, Seen.of(0)))
+    Scene { editor, id } = scene
+    editor.send(Server.readings.withdraw(id, scene.record_as(editor, "Lawn", :dense)))
+    scene.record("Gate", :loose)
+    scene.close()
     tab = editor.open_tab("/events/{id}/log")
     advice = "This log is closed. Withdrawing a reading needs an editor to reopen it."
     expect tab.is_visible(advice) and tab.count(css("tbody button")) == 0
     expect tab.texts(css("tbody .badge")) == ["Counting", "Withdrawn"]
 
-    editor.send(Server.events.open(id, Seen.of(editor.send(Server.events.one(id)).stage)))
+    scene.reopen()
     wait(3s)
     expect not tab.is_visible(advice) and tab.count(css("tbody button")) == 1
     expect tab.texts(css("tbody .badge")) == ["Counting", "Withdrawn"]
@@ -62,12 +60,13 @@ test "a closed log's screen says how to withdraw, and keeps what was withdrawn b
 
 test "a new reading's toast loses its button when the log is closed, on any screen" {
   play(() => {
-    Scene { editor, id, lawn, .. } = Scene()
-    tab = invited("ann").0.open_tab("/events/{id}/zones/{lawn}")
+    scene = Scene()
+    lawn = scene.zone("Lawn").id
+    tab = invited("ann").0.open_tab("/events/{scene.id}/zones/{lawn}")
     tap_pattern(tab, "Dense")
     tab.click(each("Field", "Events", "Account"))
     expect tab.is_visible("Withdraw")
-    editor.send(Server.events.close(id, Seen.of(0)))
+    scene.close()
     wait(2s)
     expect tab.is_visible("Lawn recorded as Dense.") and not tab.is_visible("Withdraw")
   })
@@ -75,11 +74,12 @@ test "a new reading's toast loses its button when the log is closed, on any scre
 
 test "a checker who presses a toast's button on a screen that's behind is told why not" {
   play(() => {
-    Scene { editor, id, lawn, .. } = Scene()
-    tab = invited("ann").0.open_tab("/events/{id}/zones/{lawn}")
+    scene = Scene()
+    lawn = scene.zone("Lawn").id
+    tab = invited("ann").0.open_tab("/events/{scene.id}/zones/{lawn}")
     tap_pattern(tab, "Dense")
     tab.set_network(:offline)
-    editor.send(Server.events.close(id, Seen.of(0)))
+    scene.close()
     wait(1s)
     tab.click("Withdraw")
     tab.click("Withdraw it")
@@ -92,12 +92,12 @@ test "a checker who presses a toast's button on a screen that's behind is told w
 test "a checker whose withdrawal is overtaken by the log's closing is told so" {
   play(() => {
     (scene, ann) = (Scene(), invited("ann").0)
-    _ = ann.send(Server.readings.record(scene.id, scene.lawn, :dense))
+    _ = scene.record_as(ann, "Lawn", :dense)
     tab = ann.open_tab("/events/{scene.id}")
     tab.set_network(:late_request(1s))
     tab.click("Withdraw your Dense reading of Lawn")
     tab.click("Withdraw it")
-    scene.editor.send(Server.events.close(scene.id, Seen.of(0)))
+    scene.close()
     wait(5s)
     expect tab.has_text(css("body"), refusal) and tab.count(css("del")) == 0
   })
@@ -106,17 +106,18 @@ test "a checker whose withdrawal is overtaken by the log's closing is told so" {
 test "a withdrawal that races the closing is either in the closing figures or refused" {
   play(() => {
     (scene, ann) = (Scene(), invited("ann").0)
-    Scene { editor, id, lawn, .. } = scene
-    taken = ann.send(Server.readings.record(id, lawn, :dense))
+    Scene { editor, id } = scene
+    taken = scene.record_as(ann, "Lawn", :dense)
+    closing = scene.closing()
     simulate(only: [], () => {
       replies = tasks.map_index(2, i => {
         if i == 0 { return ann.post_call(Server.readings.withdraw(id, taken)) }
-        _ = editor.post_call(Server.events.close(id, Seen.of(0)))
+        _ = editor.post_call(closing)
         editor.post_call(Server.events.one(id))
       })
 
       expect replies[1].body == editor.post_call(Server.events.one(id)).body
-      stands = editor.send(Server.events.one(id)).readings[0].withdrawn_at is none
+      stands = scene.log().readings[0].withdrawn_at is none
       expect stands == replies[0].contains(refusal)
     })
   })

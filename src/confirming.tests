@@ -1,7 +1,7 @@
 // What the screens show during a pause, and the button that ends it.
 import test_tabs { css, wait }
 import server/scenarios { kill, start }
-import ./helpers/scene { Practice }
+import ./helpers/scene { Scene }
 import ./helpers/screens { bar_on, check_zone }
 import ./helpers/team { invited }
 import ./main { play }
@@ -14,8 +14,8 @@ const paused = "No verdict yet. The editor is changing the zones."
 test "an editor splits a zone while a checker works on, and then confirms from either screen" {
   set_time_limit(2m)
   play(() => {
-    practice = Practice()
-    Practice { editor, id } = practice
+    practice = Scene.practice()
+    Scene { editor, id } = practice
     (desk, phone) = (editor.open_tab("/events/{id}"), invited("ann").0.open_tab("/events/{id}"))
     desk.click(each("Field", "Set up"))
     expect not desk.is_visible(button)
@@ -44,7 +44,7 @@ test "an editor splits a zone while a checker works on, and then confirms from e
 test "no screen gives a paused log a verdict, before or after a restart" {
   set_time_limit(3m)
   play(() => {
-    practice = Practice()
+    practice = Scene.practice()
     tab = practice.editor.open_tab("/events/{practice.id}/set-up")
     tab.click("Remove South Lawn")
     tab.click("Remove")
@@ -80,7 +80,7 @@ test "no screen gives a paused log a verdict, before or after a restart" {
 
 test "an editor can't confirm the zones until her screen shows a colleague's change" {
   play(() => {
-    practice = Practice()
+    practice = Scene.practice()
     practice.remove_zone("Tram Stop")
     tab = invited("eve", :editor).0.open_tab("/events/{practice.id}")
     tab.set_network(each(:offline, :late_request(1s)))

@@ -28,17 +28,17 @@ test "a log with no zones can't be opened" with scenarios {
 test "a closed log keeps its time, and a screen that's behind can't reopen it"
     with scenarios, test_tabs {
   play(() => {
-    Scene { editor, id, .. } = Scene()
-    editor.send(Server.events.close(id, Seen.of(0)))
-    closed = editor.send(Server.events.one(id)).stage
+    scene = Scene()
+    Scene { editor, id } = scene
+    scene.close()
+    closed = scene.log().stage
     wait(5m)
-    expect editor.send(Server.events.close(id, Seen.of(0))) fails e
-      and e.message == "This log isn't open."
+    expect scene.close() fails e and e.message == "This log isn't open."
     expect editor.send(Server.events.open(id, Seen.of(Stage.setting_up))) fails e
       and e.code == "changed_elsewhere"
     smaller = Server.events.update(id, Edit.of(rally, EventDetails { ..rally, claimed: 5 }))
     expect editor.send(smaller) fails e and e.message.starts_with("This log is closed.")
-    expect editor.send(Server.events.one(id)).stage == closed
+    expect scene.log().stage == closed
 
     editor.send(Server.events.open(id, Seen.of(closed)))
     expect editor.send(smaller).claimed == 5
@@ -47,21 +47,22 @@ test "a closed log keeps its time, and a screen that's behind can't reopen it"
 
 test "a log that was closed with no zones left can be reopened, and given some" with scenarios {
   play(() => {
-    Scene { editor, id, .. } = Scene()
-    removed = editor.send(Server.events.one(id)).zones
+    scene = Scene()
+    Scene { editor, id } = scene
+    removed = scene.log().zones
     for zone in removed {
       editor.send(Server.zones.remove(id, zone.id, Seen.of(zone.details)))
     }
 
-    revision = editor.send(Server.events.one(id)).zoning.revision
+    revision = scene.log().zoning.revision
     expect editor.send(Server.events.confirm_zones(id, Seen.of(revision))) fails e
       and e.message == "Add the zones before you confirm them."
-    editor.send(Server.events.close(id, Seen.of(0)))
+    scene.close()
 
-    editor.send(Server.events.open(id, Seen.of(editor.send(Server.events.one(id)).stage)))
-    expect editor.send(Server.events.one(id)).zoning.is_paused
+    scene.reopen()
+    expect scene.log().zoning.is_paused
     _ = editor.send(Server.zones.add(id, removed[0].details))
-    expect editor.send(Server.events.one(id)).area() == 300
+    expect scene.log().area() == 300
   })
 }
 

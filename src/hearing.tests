@@ -7,7 +7,7 @@ import time
 import server/scenarios { move_clock, set_disk_fault }
 import ../share/period { Period }
 import ./events
-import ./helpers/scene { Practice, Scene }
+import ./helpers/scene { Scene }
 import ./helpers/screens { bar_on, copied_finding, peak_line_on, waiting }
 import ./helpers/team { invited }
 import ./main { play }
@@ -46,13 +46,13 @@ test "a page with no signal waits to hear from the server before it judges the p
   set_time_limit(5m)
   screen = each(PeakScreen.list, :field, :report)
   play(() => {
-    (practice, bo) = (Practice.with_period(), invited("bo").0)
+    (practice, bo) = (Scene.practice_with_period(), invited("bo").0)
     practice.wait_until(6, second: 50)
     tab = practice.editor.open_tab(address_of(screen, practice.id))
     practice.wait_until(7)
     tab.set_network(:offline)
     practice.wait_until(8)
-    _ = practice.record(bo, "South Lawn", :packed)
+    _ = practice.record_as(bo, "South Lawn", :packed)
     practice.wait_until(16)
     expect peak_on(tab, screen) == "10,440–17,000 {waiting}"
     if screen is not :field { expect tab.count(css(".finding.unjudged")) == 1 }
@@ -76,7 +76,7 @@ test "a page with no signal waits to hear from the server before it judges the p
 test "a quiet log's peak is judged within five seconds, and stays so with no signal" {
   set_time_limit(3m)
   play(() => {
-    practice = Practice.with_period()
+    practice = Scene.practice_with_period()
     practice.wait_until(14)
     tab = practice.editor.open_tab(address_of(:report, practice.id))
     practice.wait_until(15, second: 5)
@@ -92,7 +92,7 @@ test "a quiet log's peak is judged within five seconds, and stays so with no sig
 test "a closed log's report never waits, and keeps both findings with no signal" {
   set_time_limit(3m)
   play(() => {
-    practice = Practice.with_period()
+    practice = Scene.practice_with_period()
     practice.wait_until(12)
     practice.close()
     tab = practice.editor.open_tab(address_of(:report, practice.id))
@@ -108,7 +108,7 @@ test "a closed log's report never waits, and keeps both findings with no signal"
 test "a page with no signal gives a pause as its reason, and not that it's waiting" {
   set_time_limit(3m)
   play(() => {
-    practice = Practice.with_period()
+    practice = Scene.practice_with_period()
     practice.wait_until(6)
     practice.edit_zone("Fountain", "Fountain", 1_000)
     tab = practice.editor.open_tab(address_of(:report, practice.id))
@@ -142,10 +142,10 @@ fn begin_outage(tab: BrowserTab, outage: Outage) {
 // A period of 20 seconds that's about to begin. Its peak is 1,000–7,000 if nothing more is
 // recorded.
 fn set_short_period(scene: Scene) -> Period {
-  scene.record(scene.lawn, :loose)
-  start = scene.editor.send(Server.events.time()) + 2s
+  scene.record("Lawn", :loose)
+  start = scene.now() + 2s
   period = Period { start, end: start + 20s }
-  scene.editor.send(Server.events.set_period(scene.id, Seen.of(0), period))
+  scene.set_period(period)
   period
 }
 
@@ -161,13 +161,13 @@ test "however a page loses touch, a peak that it judges has all of its period's 
   set_time_limit(5m)
   play(() => {
     scene = Scene()
-    Scene { editor, id, lawn, .. } = scene
+    Scene { editor, id } = scene
     start = set_short_period(scene).start
     tab = editor.open_tab(address_of(screen, id))
     for second in 0..=30 {
-      wait(start + 1s * second - editor.send(Server.events.time()))
+      wait(start + 1s * second - scene.now())
       if second == lost { begin_outage(tab, outage) }
-      if second == taken { scene.record(lawn, :packed) }
+      if second == taken { scene.record("Lawn", :packed) }
       if second == lost and outage is :offline_with_fast_clock {
         move_clock(1h)
         wait(1s)
@@ -192,7 +192,7 @@ test "a page that hears the time and not the log keeps the verdict it had, and g
     wait(lost)
     begin_outage(tab, :partial)
     wait(5s)
-    scene.record(scene.lawn, :packed)
+    scene.record("Lawn", :packed)
     wait(30s)
     expect tab.received_text().contains("{scene.id}\":8") and bar_on(tab) == "1,000–7,000 {words}"
   })
@@ -231,10 +231,11 @@ test "what a page heard while the server's clock was fast doesn't count once tha
 test "a stamp from while the period's last reading is being written doesn't bring a verdict" {
   play(() => {
     scene = Scene()
-    Scene { editor, id, lawn, .. } = scene
+    Scene { editor, id } = scene
+    lawn = scene.zone("Lawn").id
     end = set_short_period(scene).end
-    before = editor.send(Server.events.one(id))
-    wait(end - 100ms - editor.send(Server.events.time()))
+    before = scene.log()
+    wait(end - 100ms - scene.now())
     set_disk_fault(:slow(800ms))
     replies = tasks.map_index(2, i => {
       if i == 0 {

@@ -2,7 +2,7 @@
 import tasks
 import test_tabs { BrowserTab, css, wait }
 import server/scenarios { TestClient, kill, start }
-import ./helpers/scene { Practice, Scene }
+import ./helpers/scene { Scene }
 import ./helpers/screens { peak_line_on }
 import ./helpers/team {
   accept, disable, give_role, id_of, invited, joined, last_change, send_link, signed_in,
@@ -23,7 +23,7 @@ fn press_held_up(tab: BrowserTab, button: Str, delay: Duration) {
 test "a held-up close doesn't undo a reopening" {
   set_time_limit(3m)
   play(() => {
-    practice = Practice.with_period()
+    practice = Scene.practice_with_period()
     tab = invited("eve", :editor).0.open_tab("/events/{practice.id}/set-up")
     practice.wait_until(6)
     tab.click("Close the log")
@@ -34,7 +34,7 @@ test "a held-up close doesn't undo a reopening" {
     practice.reopen()
     practice.wait_until(9)
     expect practice.log().stage is :open
-    _ = practice.record(practice.editor, "South Lawn", :packed)
+    practice.record("South Lawn", :packed)
     tab.set_network(:ok)
     wait(20s)
     expect tab.has_text(css("body"), "A colleague got there first.")
@@ -73,7 +73,7 @@ type FewSteps = List<Meanwhile> where it.size <= 5
 test "a held-up close takes effect just if nobody has closed the log meanwhile" (steps: FewSteps) {
   set_time_limit(3m)
   play(() => {
-    practice = Practice()
+    practice = Scene.practice()
     tab = invited("eve", :editor).0.open_tab("/events/{practice.id}/set-up")
     tab.click("Close the log")
     press_held_up(tab, "Close it", 10s)
@@ -83,7 +83,7 @@ test "a held-up close takes effect just if nobody has closed the log meanwhile" 
       match step {
         :close => if not is_closed { practice.close() }
         :reopen => practice.reopen()
-        :record => if not is_closed { _ = practice.record(practice.editor, "Fountain", :loose) }
+        :record => if not is_closed { practice.record("Fountain", :loose) }
         :restart => {
           kill()
           start([])

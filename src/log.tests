@@ -1,7 +1,7 @@
 // What the log shows.
 import test_tabs { BrowserTab, css, wait }
 import server/scenarios
-import ./helpers/scene { Practice, Scene }
+import ./helpers/scene { Scene }
 import ./helpers/screens { editors_tab, range_on }
 import ./helpers/team { invited }
 import ./main { play }
@@ -22,10 +22,11 @@ fn download(tab: BrowserTab) -> List<Text> {
 test "the log lists readings newest first, and says which of them count" {
   play(() => {
     scene = Scene()
-    scene.record(scene.gate, :empty)
+    scene.record("Gate", :empty)
     wait(21m)
-    scene.record(scene.lawn, :loose)
-    _ = invited("ann").0.send(Server.readings.record(scene.id, scene.lawn, :tight, "=By the oak"))
+    scene.record("Lawn", :loose)
+    with_note = Server.readings.record(scene.id, scene.zone("Lawn").id, :tight, "=By the oak")
+    _ = invited("ann").0.send(with_note)
     tab = scene.editor.open_tab("/events/{scene.id}/log")
     expect column_on(tab, 1) == ["Lawn", "Lawn", "Gate"]
     expect column_on(tab, 2) == ["Mar 1, 9:21 AM", "Mar 1, 9:21 AM", "Mar 1, 9:00 AM"]
@@ -44,8 +45,8 @@ test "the log lists readings newest first, and says which of them count" {
 test "a checker withdraws their own reading, and everyone sees it struck through" {
   play(() => {
     (scene, ann) = (Scene(), invited("ann").0)
-    scene.record(scene.steps, :packed)
-    _ = ann.send(Server.readings.record(scene.id, scene.lawn, :loose))
+    scene.record("Steps", :packed)
+    _ = scene.record_as(ann, "Lawn", :loose)
     (phone, desk) =
       (ann.open_tab("/events/{scene.id}"), scene.editor.open_tab("/events/{scene.id}/log"))
     expect phone.is_visible("Withdraw your Loose reading of Lawn")
@@ -66,9 +67,9 @@ test "a checker withdraws their own reading, and everyone sees it struck through
 test "a withdrawn reading stays in the download, and the one before it is marked as counting" {
   play(() => {
     scene = Scene()
-    Scene { editor, id, lawn, .. } = scene
-    scene.record(lawn, :loose)
-    slip = editor.send(Server.readings.record(id, lawn, :packed))
+    Scene { editor, id } = scene
+    scene.record("Lawn", :loose)
+    slip = scene.record_as(editor, "Lawn", :packed)
     editor.send(Server.readings.withdraw(id, slip))
     tab = editor.open_tab("/events/{id}/log")
     expect column_on(tab, 6) == ["Withdrawn", "Counting"]
@@ -79,7 +80,7 @@ test "a withdrawn reading stays in the download, and the one before it is marked
 test "a search narrows the Log, in the device's time zone, and the download has it all in UTC" {
   set_time_limit(2m)
   play(() => {
-    practice = Practice.with_period()
+    practice = Scene.practice_with_period()
     tab = editors_tab("Asia/Kolkata", "/events/{practice.id}/log")
     tab.type(css("input[type=search]"), "Packed")
     wait(1s)
@@ -97,9 +98,9 @@ test "a search narrows the Log, in the device's time zone, and the download has 
 test "the field screen has the six newest readings" {
   play(() => {
     scene = Scene()
-    scene.record(scene.gate, :empty)
-    for _ in 0..5 { scene.record(scene.lawn, :loose) }
-    scene.record(scene.steps, :tight)
+    scene.record("Gate", :empty)
+    for _ in 0..5 { scene.record("Lawn", :loose) }
+    scene.record("Steps", :tight)
     tab = scene.editor.open_tab("/events/{scene.id}")
     expect tab.texts(css(".entries strong")).join(", ")
       == "Steps: Tight" + ", Lawn: Loose".repeat(5)

@@ -5,21 +5,21 @@ import server/scenarios { kill, start, wait }
 import ../share/event { EventDetails, Stage }
 import ../share/zone { Zone, ZoneDetails }
 import ./events
-import ./helpers/scene { Practice }
+import ./helpers/scene { Scene }
 import ./helpers/team { invited }
 import ./main { play }
 import ./zones
 
 with scenarios
 
-fn finding_of(practice: Practice) -> Text {
-  finding = practice.log().current_finding(practice.editor.send(Server.events.time()))
+fn finding_of(practice: Scene) -> Text {
+  finding = practice.log().current_finding(practice.now())
   "{finding.range.range_text()} {finding.verdict()?.name else "no verdict"}"
 }
 
 test "a new area pauses the verdict, even once it's put back, and a new name doesn't" {
   play(() => {
-    practice = Practice()
+    practice = Scene.practice()
     practice.edit_zone("Fountain", "Basin", 1_300)
     expect finding_of(practice) == "8,500–25,200 plausible"
     practice.edit_zone("Basin", "Basin", 1_000)
@@ -33,8 +33,8 @@ test "a new area pauses the verdict, even once it's put back, and a new name doe
 
 test "landmarks, the sketch, the claim and refused changes neither begin a pause nor end one" {
   play(() => {
-    (practice, is_paused) = (Practice(), each(false, true))
-    Practice { editor, id } = practice
+    (practice, is_paused) = (Scene.practice(), each(false, true))
+    Scene { editor, id } = practice
     if is_paused { practice.remove_zone("Tram Stop") }
     before = practice.log()
     Zone { id: fountain, details, .. } = practice.zone("Fountain")
@@ -46,19 +46,19 @@ test "landmarks, the sketch, the claim and refused changes neither begin a pause
     expect practice.add_zone("Fountain", 5) fails _
     expect practice.edit_zone("Fountain", "South Lawn", 5) fails _
     expect practice.remove_zone("Fountain") fails _
-    Practice().remove_zone("South Lawn")  // This is another event's.
+    Scene.practice().remove_zone("South Lawn")  // This is another event's.
     expect practice.log().zoning == before.zoning and before.zoning.is_paused == is_paused
   })
 }
 
 test "a pause outlasts a checker's word, closing, opening, waiting and a restart" {
   play(() => {
-    practice = Practice()
-    Practice { editor, id } = practice
+    practice = Scene.practice()
+    Scene { editor, id } = practice
     practice.remove_zone("South Lawn")
     confirming = Server.events.confirm_zones(id, Seen.of(practice.log().zoning.revision))
     expect invited("ann").0.send(confirming) fails e and e.message == "Only an editor can do that."
-    expect editor.send(Server.events.close(id, Seen.of(0))) fails e
+    expect practice.close() fails e
       and e.message == "Confirm the zones first, and then close the log."
     editor.send(Server.events.open(id, Seen.of(Stage.open)))
     wait(48h)
@@ -68,14 +68,14 @@ test "a pause outlasts a checker's word, closing, opening, waiting and a restart
 
     invited("eve", :editor).0.send(confirming)
     editor.send(confirming)
-    editor.send(Server.events.close(id, Seen.of(0)))
+    practice.close()
     expect finding_of(practice) == "0–24,500 plausible"
   })
 }
 
 test "a screen that missed a change to the zones can't confirm them, unless it was only a name" {
   play(() => {
-    practice = Practice()
+    practice = Scene.practice()
     practice.remove_zone("Tram Stop")
     for step in 0..4 {
       shown = practice.log()
@@ -102,15 +102,16 @@ test "a screen that missed a change to the zones can't confirm them, unless it w
 
 test "a removal that races a confirmation and a closing never gives a verdict on the rest" {
   play(() => {
-    (practice, eve, flo) = (Practice(), invited("eve", :editor).0, invited("flo", :editor).0)
-    Practice { editor, id } = practice
+    (practice, eve, flo) = (Scene.practice(), invited("eve", :editor).0, invited("flo", :editor).0)
+    Scene { editor, id } = practice
     practice.remove_zone("Tram Stop")
     (revision, lawn) = (practice.log().zoning.revision, practice.zone("South Lawn"))
+    closing = practice.closing()
     simulate(only: [], () => {
       _ = tasks.map_index(3, i => match i {
         0 => editor.post_call(Server.events.confirm_zones(id, Seen.of(revision)))
         1 => eve.post_call(Server.zones.remove(id, lawn.id, Seen.of(lawn.details)))
-        else => flo.post_call(Server.events.close(id, Seen.of(0)))
+        else => flo.post_call(closing)
       })
     })
 

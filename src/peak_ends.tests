@@ -2,7 +2,7 @@
 import test_tabs { BrowserTab, css, wait }
 import server/scenarios
 import ../share/density { Density }
-import ./helpers/scene { Practice, Scene, past_nine }
+import ./helpers/scene { Scene, past_nine }
 import ./helpers/screens { bar_on, editors_tab, open_report, range_on }
 import ./helpers/team { invited }
 import ./main { play }
@@ -23,14 +23,14 @@ fn column_sum(tab: BrowserTab, column: Int) -> Int {
 test "the peak is one instant's range, and not the sum of each zone's busiest reading" {
   set_time_limit(3m)
   play(() => {
-    (practice, (bo, _)) = (Practice.with_period(), invited("bo"))
+    (practice, (bo, _)) = (Scene.practice_with_period(), invited("bo"))
     for (minute, zone, density) in [
       (7, "Fountain", Density.loose),
       (9, "South Lawn", :dense),
       (12, "Stage Front", :sparse),
     ] {
       practice.wait_until(minute, second: 10)
-      _ = practice.record(bo, zone, density)
+      _ = practice.record_as(bo, zone, density)
     }
 
     practice.wait_until(16)
@@ -45,7 +45,7 @@ test "the peak is one instant's range, and not the sum of each zone's busiest re
         and tab.is_visible("The {end} end's workings, at 9:09:10 AM")
     }
 
-    _ = practice.record(bo, "South Lawn", :packed)
+    _ = practice.record_as(bo, "South Lawn", :packed)
     wait(3s)
     expect range_on(tab) == "10,940–17,500"
   })
@@ -54,11 +54,11 @@ test "the peak is one instant's range, and not the sum of each zone's busiest re
 test "a reading that stood for half a minute is in the peak until it's withdrawn" {
   set_time_limit(3m)
   play(() => {
-    (practice, (bo, _)) = (Practice.with_period(), invited("bo"))
+    (practice, (bo, _)) = (Scene.practice_with_period(), invited("bo"))
     practice.wait_until(8, second: 10)
-    packed = practice.record(bo, "South Lawn", :packed)
+    packed = practice.record_as(bo, "South Lawn", :packed)
     practice.wait_until(8, second: 40)
-    _ = practice.record(bo, "South Lawn", :loose)
+    _ = practice.record_as(bo, "South Lawn", :loose)
     practice.wait_until(40)
     practice.close()
     wait(24h)
@@ -83,7 +83,7 @@ test "the two ends can come from different times, which have dates if the period
     ("Pacific/Honolulu", 65, "11:05 PM on Feb 28, 2027", "11:24 PM on Feb 28, 2027"),
   )
   play(() => {
-    practice = Practice.with_period()
+    practice = Scene.practice_with_period()
     practice.set_period(past_nine(5, end))
     practice.wait_until(70)
     tab = editors_tab(zone, "/events/{practice.id}/report")
@@ -99,10 +99,9 @@ test "the two ends can come from different times, which have dates if the period
 
 test "a period in a log with no readings has a peak and workings too" {
   play(() => {
-    Scene { editor, id, .. } = Scene()
-    practice = Practice { editor, id }
-    practice.set_period(past_nine(-60, -30))
-    tab = open_report(practice)
+    scene = Scene()
+    scene.set_period(past_nine(-60, -30))
+    tab = open_report(scene)
     tab.click("Workings for the high end")
     expect bar_on(tab) == "0–10,000 Plausible. But no zone has a recent reading."
     expect sum_on(tab) == (0, 10_000)

@@ -2,7 +2,7 @@
 import test_tabs { BrowserTab, css, wait }
 import server/scenarios
 import ../share/density { Density }
-import ./helpers/scene { Practice, past_nine }
+import ./helpers/scene { Scene, past_nine }
 import ./helpers/screens { bar_on, peak_line_on, range_on }
 import ./helpers/team { invited }
 import ./main { play }
@@ -15,7 +15,7 @@ const too_high = "10,440–17,000. Implausible. The claim is 3,000 above the ran
 test "the line follows the period from before it begins until after the log is closed" {
   set_time_limit(3m)
   play(() => {
-    practice = Practice.with_period()
+    practice = Scene.practice_with_period()
     tab = invited("bo").0.open_tab("/events/{practice.id}")
     practice.wait_until(4, second: 30)
     expect peak_line_on(tab) == "{lead} The period hasn't begun."
@@ -35,11 +35,11 @@ test "the line follows the period from before it begins until after the log is c
 test "the peak so far rises with a reading, and gives the bar's reason during a pause" {
   set_time_limit(2m)
   play(() => {
-    practice = Practice.with_period()
+    practice = Scene.practice_with_period()
     practice.wait_until(8)
     tab = practice.editor.open_tab("/events/{practice.id}")
     for density in [Density.packed, Density.loose] {
-      _ = practice.record(practice.editor, "South Lawn", density)
+      practice.record("South Lawn", density)
       wait(3s)
       expect peak_line_on(tab)
         == "{lead} 15,840–22,400 so far. No verdict yet. The period isn't over."
@@ -64,7 +64,7 @@ test "closing the log cuts the period short, or leaves none of it" {
     ),
   )
   play(() => {
-    practice = Practice.with_period()
+    practice = Scene.practice_with_period()
     practice.set_period(past_nine(start, 30))
     practice.wait_until(12, second: 10)
     practice.close()

@@ -2,7 +2,7 @@
 import test_tabs { BrowserTab, css, wait }
 import server/scenarios { kill, start }
 import ./events
-import ./helpers/scene { Practice, past_nine, rally }
+import ./helpers/scene { Scene, past_nine, rally }
 import ./helpers/screens { bar_on, peak_line_on, range_on }
 import ./main { play }
 
@@ -15,7 +15,7 @@ const too_high = "10,440–17,000 Implausible. The claim is 3,000 above the rang
 test "every screen shows the same peak of a log that was closed late, also after a restart" {
   set_time_limit(3m)
   play(() => {
-    practice = Practice.with_period()
+    practice = Scene.practice_with_period()
     practice.wait_until(40)
     practice.close()
     if each(false, true) {
@@ -36,7 +36,7 @@ test "every screen shows the same peak of a log that was closed late, also after
 test "each event has its own peak, which is gray in a pause and goes when the period is cleared" {
   set_time_limit(2m)
   play(() => {
-    (practice, other) = (Practice.with_period(), Practice())
+    (practice, other) = (Scene.practice_with_period(), Scene.practice())
     other.set_period(past_nine(5, 15))
     practice.wait_until(22)
     tab = practice.editor.open_tab("/")
@@ -53,7 +53,7 @@ test "each event has its own peak, which is gray in a pause and goes when the pe
 test "a log that's closed early shows its shorter times, or else its closing bar" {
   (from, label) = each((5, "The peak, from 9:05 AM to 9:12 AM on Mar 1, 2027"), (20, ""))
   play(() => {
-    practice = Practice.with_period()
+    practice = Scene.practice_with_period()
     practice.set_period(past_nine(from, 30))
     practice.wait_until(12, second: 10)
     practice.close()
@@ -66,7 +66,7 @@ test "a log that's closed early shows its shorter times, or else its closing bar
 test "an older event's live bar gives way to its peak, with no reload" {
   set_time_limit(3m)
   play(() => {
-    practice = Practice.with_period()
+    practice = Scene.practice_with_period()
     for _ in 0..10 { _ = practice.editor.send(Server.events.add(rally)) }
     practice.wait_until(14)
     tab = practice.editor.open_tab("/")

@@ -1,7 +1,7 @@
 // The report's bar and finding for the peak.
 import test_tabs { BrowserTab, css, wait }
 import server/scenarios
-import ./helpers/scene { Practice, past_nine }
+import ./helpers/scene { Scene, past_nine }
 import ./helpers/screens {
   bar_on, copied_finding, editors_tab, enter_period, open_report, range_on,
 }
@@ -14,7 +14,7 @@ const copy_button = "Copy the peak's finding"
 test "the report leads with the peak, and has its finding once the period is over" {
   set_time_limit(3m)
   play(() => {
-    practice = Practice.with_period()
+    practice = Scene.practice_with_period()
     tab = open_report(practice)
     expect tab.is_visible("The period hasn't begun.") and range_on(tab) == ""
     practice.wait_until(10)
@@ -34,7 +34,7 @@ test "the report leads with the peak, and has its finding once the period is ove
 test "a gap in a zone's readings allows for packed, and the finding counts those zones" {
   set_time_limit(3m)
   play(() => {
-    practice = Practice.with_period()
+    practice = Scene.practice_with_period()
     practice.wait_until(22)
     tab = open_report(practice)
     practice.set_period(past_nine(5, 20))
@@ -63,7 +63,7 @@ test "a gap in a zone's readings allows for packed, and the finding counts those
 test "the finding has the shorter times of a log that was closed early, until it's reopened" {
   set_time_limit(3m)
   play(() => {
-    practice = Practice.with_period()
+    practice = Scene.practice_with_period()
     practice.set_period(past_nine(5, 30))
     practice.wait_until(12, second: 10)
     practice.close()
@@ -81,7 +81,7 @@ test "the finding has the shorter times of a log that was closed early, until it
 test "a pause takes away the peak's verdict, which then follows the new area and the claim" {
   set_time_limit(3m)
   play(() => {
-    practice = Practice.with_period()
+    practice = Scene.practice_with_period()
     practice.wait_until(16)
     practice.edit_zone("Fountain", "Fountain", 1_000)
     tab = open_report(practice)
@@ -109,7 +109,7 @@ test "a pause takes away the peak's verdict, which then follows the new area and
 test "each end of the period gets its own offset and date when either differs" {
   set_time_limit(3m)
   play(() => {
-    practice = Practice.with_period()
+    practice = Scene.practice_with_period()
     practice.wait_until(70)
     tab = editors_tab("Pacific/Honolulu", "/events/{practice.id}/set-up")
     enter_period(tab, "2027-02-28T23:05", "2027-03-01T00:05")
@@ -126,7 +126,7 @@ test "each end of the period gets its own offset and date when either differs" {
 test "the chart marks the period, and the method explains the peak" {
   set_time_limit(3m)
   play(() => {
-    practice = Practice.with_period()
+    practice = Scene.practice_with_period()
     practice.wait_until(19, second: 30)
     tab = open_report(practice)
     expect tab.screen().contains("doesn't count everyone who came and went")

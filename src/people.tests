@@ -71,7 +71,7 @@ test "a newcomer sees an event only while they're on the team" with scenarios, t
 test "the first editor puts her own name to her readings" with scenarios, test_tabs {
   play(() => {
     scene = Scene()
-    scene.record(scene.lawn, :dense)
+    scene.record("Lawn", :dense)
     tab = scene.editor.open_tab("/people")
     tab.click("Change editor@example.com")
     tab.click("Rename")

@@ -3,7 +3,7 @@ import calls { Seen }
 import tasks
 import server/scenarios { anonymous, kill, start }
 import ./events
-import ./helpers/scene { Practice, Scene, past_nine }
+import ./helpers/scene { Scene, past_nine }
 import ./helpers/team { invited, joined }
 import ./main { play }
 
@@ -11,7 +11,7 @@ with scenarios
 
 test "an event starts with no period, and changing that doesn't pause its verdict" {
   play(() => {
-    (practice, scene) = (Practice(), Scene())
+    (practice, scene) = (Scene.practice(), Scene())
     expect practice.log().period is none
     zoning = practice.log().zoning
     for period in [some(past_nine(5, 15)), some(past_nine(-900, -800)), none] {
@@ -19,22 +19,22 @@ test "an event starts with no period, and changing that doesn't pause its verdic
       kill()
       start([])
       expect practice.log().period == period and practice.log().zoning == zoning
-      expect scene.editor.send(Server.events.one(scene.id)).period is none
+      expect scene.log().period is none
     }
   })
 }
 
 test "only an editor changes the period, and not while the log is closed" {
   play(() => {
-    practice = Practice()
-    Practice { editor, id } = practice
+    practice = Scene.practice()
+    Scene { editor, id } = practice
     practice.set_period(past_nine(5, 15))
     seen = Seen.of(practice.log().period_revision)
     change = Server.events.set_period(id, seen, each(some(past_nine(5, 20)), none))
     expect invited("ann").0.send(change) fails e and e.message == "Only an editor can do that."
     expect joined("mal").send(change) fails e and e.kind is :forbidden
     expect anonymous().send(change) fails e and e.kind is :signed_out
-    editor.send(Server.events.close(id, Seen.of(0)))
+    practice.close()
     expect editor.send(change) fails e
       and e.message == "This log is closed. Reopen it to change that."
     expect practice.log().period == past_nine(5, 15)
@@ -43,7 +43,7 @@ test "only an editor changes the period, and not while the log is closed" {
 
 test "the server refuses a period that has no end, or doesn't end after its start" {
   play(() => {
-    practice = Practice()
+    practice = Scene.practice()
     practice.set_period(past_nine(5, 15))
     for (end, status) in [
       ("", 400),
@@ -61,7 +61,7 @@ test "the server refuses a period that has no end, or doesn't end after its star
 
 test "a screen that missed a change to the period can't change it, even if that was undone" {
   play(() => {
-    practice = Practice()
+    practice = Scene.practice()
     practice.set_period(past_nine(5, 15))
     seen = Seen.of(practice.log().period_revision)
     change = Server.events.set_period(practice.id, seen, each(some(past_nine(0, 30)), none))
@@ -76,7 +76,7 @@ test "a screen that missed a change to the period can't change it, even if that 
 
 test "of two editors who set the period at once, one is told that she missed the other's" {
   play(() => {
-    practice = Practice()
+    practice = Scene.practice()
     editors = [copy practice.editor, invited("eve", :editor).0]
     simulate(only: [], () => {
       replies = tasks.map_index(2, i => {

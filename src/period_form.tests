@@ -1,9 +1,7 @@
 // An editor sets the period on Set up.
-import calls { Seen }
 import test_tabs { BrowserTab, css, open_blank_tab, wait }
 import server/scenarios
-import ./events
-import ./helpers/scene { Practice, past_nine }
+import ./helpers/scene { Scene, past_nine }
 import ./helpers/screens { cuts_it_short, editors_tab, enter_period, keeps_the_peak }
 import ./helpers/team { invited }
 import ./main { play }
@@ -12,7 +10,7 @@ with scenarios, test_tabs
 
 test "an editor sets the period, moves its end and clears it" {
   play(() => {
-    practice = Practice()
+    practice = Scene.practice()
     tab = practice.editor.open_tab("/events/{practice.id}/set-up")
     expect not tab.is_visible("Clear the period")
     enter_period(tab, "2027-03-01T09:05", "2027-03-01T09:20")
@@ -28,7 +26,7 @@ test "an editor sets the period, moves its end and clears it" {
 
 test "a period with no end or no length is explained, and a closed log's can't be changed" {
   play(() => {
-    practice = Practice()
+    practice = Scene.practice()
     practice.set_period(past_nine(5, 15))
     tab = practice.editor.open_tab("/events/{practice.id}/set-up")
     enter_period(tab, "2027-03-01T09:15", "2027-03-01T09:15")
@@ -36,7 +34,7 @@ test "a period with no end or no length is explained, and a closed log's can't b
     enter_period(tab, "2027-03-01T09:10", "")
     expect tab.count(css(".period .field-error")) == 1
     expect practice.log().period == past_nine(5, 15)
-    practice.editor.send(Server.events.close(practice.id, Seen.of(0)))
+    practice.close()
     wait(3s)
     expect tab.count(css(".period :is(button, input)")) == 0
   })
@@ -44,7 +42,7 @@ test "a period with no end or no length is explained, and a closed log's can't b
 
 test "an editor is stopped once by a colleague's change, whether or not it has reached her screen" {
   play(() => {
-    practice = Practice()
+    practice = Scene.practice()
     practice.set_period(past_nine(5, 15))
     tab = invited("eve", :editor).0.open_tab("/events/{practice.id}/set-up")
     (button, is_behind) = (each("Save the period", "Clear the period"), each(false, true))
@@ -71,7 +69,7 @@ test "Set up says what closing the log has left of the period" {
     (20, "The log was closed before the period began."),
   )
   play(() => {
-    practice = Practice()
+    practice = Scene.practice()
     practice.set_period(past_nine(start, 30))
     practice.wait_until(12, second: 10)
     practice.close()
@@ -103,7 +101,7 @@ test "the period is entered and shown in the device's time zone" {
     ),
   )
   play(() => {
-    practice = Practice()
+    practice = Scene.practice()
     tab = editors_tab(zone, "/events/{practice.id}/set-up")
     enter_period(tab, start, end)
     expect practice.log().period.map(it => Text("{it.start} {it.end}")) == saved
@@ -114,7 +112,7 @@ test "the period is entered and shown in the device's time zone" {
 test "Set up's advice on closing follows the period, with no reload" {
   set_time_limit(3m)
   play(() => {
-    practice = Practice.with_period()
+    practice = Scene.practice_with_period()
     tab = practice.editor.open_tab("/events/{practice.id}/set-up")
     practice.wait_until(4, second: 30)
     expect tab.is_visible(cuts_it_short)
@@ -130,7 +128,7 @@ test "Set up's advice on closing follows the period, with no reload" {
 test "the period's end leaves what she's typing alone, and her question about closing too" {
   set_time_limit(3m)
   play(() => {
-    practice = Practice.with_period()
+    practice = Scene.practice_with_period()
     practice.wait_until(14, second: 50)
     tab = practice.editor.open_tab("/events/{practice.id}/set-up")
     tab.type("End", "2027-03-01T09:30")

@@ -6,7 +6,7 @@ import ../share/density { Density }
 import ../share/event { Attendance, EventDetails, Stage }
 import ../share/zone { Area, ZoneDetails }
 import ./events
-import ./helpers/scene { Practice, rally }
+import ./helpers/scene { Scene, rally }
 import ./helpers/screens { bar_on, copied_finding, open_report, peak_line_on, range_on }
 import ./helpers/team { invited, signed_in }
 import ./main { play }
@@ -40,7 +40,7 @@ fn report_on_one_zone(area: Area, density: Density, claimed: Attendance) -> Brow
 test "a minute's finding is rounded, the bar isn't, and the method says how" {
   set_time_limit(3m)
   play(() => {
-    practice = Practice()
+    practice = Scene.practice()
     practice.wait_until(2)
     tab = practice.editor.open_tab("/events/{practice.id}")
     expect range_on(tab) == "8,500–25,200"
@@ -55,7 +55,7 @@ test "a minute's finding is rounded, the bar isn't, and the method says how" {
 test "each finding rounds its own range, and the peak's bar and the workings stay exact" {
   set_time_limit(3m)
   play(() => {
-    practice = Practice.with_period()
+    practice = Scene.practice_with_period()
     practice.wait_until(22)
     tab = open_report(practice)
     expect bar_on(tab) == "10,440–17,000 Implausible. The claim is 3,000 above the range."
@@ -77,10 +77,10 @@ test "each finding rounds its own range, and the peak's bar and the workings sta
 test "a closed log's finding is rounded but for its claim, and Field and the list stay exact" {
   set_time_limit(3m)
   play(() => {
-    practice = Practice.with_period()
+    practice = Scene.practice_with_period()
     (bo, _) = invited("bo")
     practice.wait_until(8, second: 10)
-    _ = practice.record(bo, "South Lawn", :packed)
+    _ = practice.record_as(bo, "South Lawn", :packed)
     practice.set_claim(18_750)
     practice.wait_until(16)
     practice.close()
@@ -135,8 +135,8 @@ test "a small crowd and a huge one are both quoted to two figures" {
 test "neither finding quotes a range that holds a claim which it calls implausible" {
   set_time_limit(3m)
   play(() => {
-    practice = Practice.with_period()
-    _ = practice.record(practice.editor, "South Lawn", :packed)
+    practice = Scene.practice_with_period()
+    practice.record("South Lawn", :packed)
     practice.wait_until(16)
     tab = open_report(practice)
     for (claimed, ends, side, verdict) in [

@@ -5,7 +5,7 @@ import test_tabs { BrowserTab, css, wait }
 import server/scenarios
 import ../share/event { EventDetails }
 import ./events
-import ./helpers/scene { Practice, Scene, rally, steps_details }
+import ./helpers/scene { Scene, rally, steps_details }
 import ./helpers/screens { range_on, verdict_on }
 import ./helpers/team { invited }
 import ./main { play }
@@ -21,10 +21,10 @@ test "a colleague's readings narrow the range, and it widens again as each goes 
     expect range_on(tab) == "0–10,000"
       and verdict_on(tab) == "Plausible. But no zone has a recent reading."
 
-    scene.record(scene.lawn, :loose)
+    scene.record("Lawn", :loose)
     wait(2m)
     expect range_on(tab) == "1,000–7,000"
-    scene.record(scene.steps, :packed)
+    scene.record("Steps", :packed)
     wait(17m + 55s)
     expect range_on(tab) == "2,200–7,000"
       and verdict_on(tab) == "Implausible. The claim is 2,000 above the range."
@@ -39,7 +39,7 @@ test "a colleague's readings narrow the range, and it widens again as each goes 
 test "a phone that has lost its signal doesn't keep a stale verdict" {
   play(() => {
     scene = Scene()
-    scene.record(scene.lawn, :loose)
+    scene.record("Lawn", :loose)
     tab = scene.editor.open_tab("/events/{scene.id}")
     expect range_on(tab) == "1,000–7,000"
     tab.set_network(:offline)
@@ -51,7 +51,7 @@ test "a phone that has lost its signal doesn't keep a stale verdict" {
 test "a claim is only implausible outside the range, on either side" {
   play(() => {
     scene = Scene()
-    scene.record(scene.lawn, :loose)
+    scene.record("Lawn", :loose)
     tab = scene.editor.open_tab("/events/{scene.id}")
     var details = copy rally, verdicts = List<Text>()
     for claimed in [999, 1_000, 7_000, 7_001] {
@@ -75,8 +75,8 @@ test "a closed log keeps its finding, and one that's being set up has no verdict
   set_time_limit(3m)
   play(() => {
     scene = Scene()
-    scene.record(scene.lawn, :loose)
-    scene.editor.send(Server.events.close(scene.id, Seen.of(0)))
+    scene.record("Lawn", :loose)
+    scene.close()
     _ = scene.editor.send(
       Server.zones.add(scene.editor.send(Server.events.add(rally)), steps_details)
     )
@@ -97,7 +97,7 @@ test "the bar and the claim are drawn where the scale says" {
   set_time_limit(3m)
   play(() => {
     scene = Scene()
-    scene.record(scene.lawn, :loose)
+    scene.record("Lawn", :loose)
     tab = scene.editor.open_tab("/events/{scene.id}")
     expect tab.texts(css(".tick")) == ["0", "2,000", "4,000", "6,000", "8,000", "10,000"]
     (track, bar) = (tab.bounding_box(css(".track")), tab.bounding_box(css(".bar")))
@@ -124,7 +124,7 @@ test "the scale makes room for a claim that's more than the place can hold" {
 
 test "a bar that has no verdict is gray, and is blue again once it has one" {
   play(() => {
-    practice = Practice()
+    practice = Scene.practice()
     practice.remove_zone("Tram Stop")
     tab = practice.editor.open_tab("/events/{practice.id}")
     expect tab.count(css(".unjudged .bar")) == 1

@@ -18,9 +18,10 @@ fn log_of(viewer: TestClient, id: Str) -> List<Text> {
 
 test "only its own checker can withdraw a reading, and it stays in the log through a restart" {
   play(() => {
-    Scene { editor, id, lawn, .. } = Scene()
+    scene = Scene()
+    Scene { editor, id } = scene
     (ann, bo) = (invited("ann").0, invited("bo").0)
-    withdrawal = Server.readings.withdraw(id, ann.send(Server.readings.record(id, lawn, :dense)))
+    withdrawal = Server.readings.withdraw(id, scene.record_as(ann, "Lawn", :dense))
     for other in [copy bo, editor] {
       expect not other.send(Server.events.one(id)).readings[0].may_withdraw
       expect other.send(withdrawal) fails e
@@ -37,41 +38,43 @@ test "only its own checker can withdraw a reading, and it stays in the log throu
 
 test "withdrawing a reading again changes nothing" {
   play(() => {
-    Scene { editor, id, lawn, .. } = Scene()
-    withdrawal = Server.readings.withdraw(id, editor.send(Server.readings.record(id, lawn, :dense)))
+    scene = Scene()
+    Scene { editor, id } = scene
+    withdrawal = Server.readings.withdraw(id, scene.record_as(editor, "Lawn", :dense))
     editor.send(withdrawal)
-    first = editor.send(Server.events.one(id))
+    first = scene.log()
     wait(1m)
     editor.send(withdrawal)
-    expect editor.send(Server.events.one(id)) == first and not first.readings[0].may_withdraw
+    expect scene.log() == first and not first.readings[0].may_withdraw
   })
 }
 
 test "a new reading is the latest, even after a restart with the clock put back" {
   play(() => {
     scene = Scene()
-    scene.record(scene.lawn, :packed)
+    scene.record("Lawn", :packed)
     kill()
     move_clock(each(-30s, -10m, -48h))
     start([])
-    scene.record(scene.lawn, :loose)
-    log = scene.editor.send(Server.events.one(scene.id))
+    scene.record("Lawn", :loose)
+    log = scene.log()
     expect log.readings.map(entry => entry.density.name) == ["packed", "loose"]
     expect log.readings[1].taken_at < log.readings[0].taken_at
-    now = scene.editor.send(Server.events.time())
+    now = scene.now()
     expect log.current_finding(now).range.range_text() == "1,000–7,000"
   })
 }
 
 test "three checkers who read one zone at once are all logged, but its people count once" {
   play(() => {
-    Scene { editor, id, lawn, .. } = Scene()
+    scene = Scene()
+    recording = Server.readings.record(scene.id, scene.zone("Lawn").id, :dense)
     checkers = ["ann", "bo", "cy"].map(name => invited(name).0)
     simulate(only: [], () => {
-      _ = tasks.map_index(3, i => checkers[i].post_call(Server.readings.record(id, lawn, :dense)))
+      _ = tasks.map_index(3, i => checkers[i].post_call(recording))
     })
 
-    log = editor.send(Server.events.one(id))
+    log = scene.log()
     expect log.readings.map(entry => entry.checker).sorted() == ["ann", "bo", "cy"]
     expect log.finding(log.readings[2].taken_at).range.range_text() == "2,000–8,000"
   })
@@ -79,7 +82,9 @@ test "three checkers who read one zone at once are all logged, but its people co
 
 test "a reading is saved once, even if the server crashes or its disk fails" {
   play(() => {
-    Scene { editor, id, lawn, .. } = Scene()
+    scene = Scene()
+    Scene { editor, id } = scene
+    lawn = scene.zone("Lawn").id
     same_call = editor.with_header("idempotency-key", "first-reading")
     _ = simulate(() => same_call.post_call(Server.readings.record(id, lawn, :tight)))
     _ = same_call.send(Server.readings.record(id, lawn, :tight))
@@ -89,7 +94,9 @@ test "a reading is saved once, even if the server crashes or its disk fails" {
 
 test "a reading needs an open log, and one of that event's own zones" {
   play(() => {
-    Scene { editor, id, lawn, .. } = Scene()
+    scene = Scene()
+    Scene { editor, id } = scene
+    lawn = scene.zone("Lawn").id
     other = editor.send(Server.events.add(rally))
     other_steps = editor.send(Server.zones.add(other, steps_details))
     expect editor.send(Server.readings.record(other, other_steps, :dense)) fails e
@@ -97,8 +104,8 @@ test "a reading needs an open log, and one of that event's own zones" {
     expect editor.send(Server.readings.record(id, other_steps, :dense)) fails e
       and e.kind is :not_found
 
-    taken = editor.send(Server.readings.record(id, lawn, :dense))
-    editor.send(Server.events.close(id, Seen.of(0)))
+    taken = scene.record_as(editor, "Lawn", :dense)
+    scene.close()
     expect editor.send(Server.readings.record(id, lawn, :packed)) fails e
       and e.message == "This log has been closed, so your reading wasn't saved."
     expect editor.send(Server.readings.withdraw(id, taken)) fails e
@@ -109,10 +116,10 @@ test "a reading needs an open log, and one of that event's own zones" {
 
 test "a zone can't be removed once it has a reading, even a withdrawn one" {
   play(() => {
-    Scene { editor, id, steps, .. } = Scene()
-    editor.send(
-      Server.readings.withdraw(id, editor.send(Server.readings.record(id, steps, :dense)))
-    )
+    scene = Scene()
+    Scene { editor, id } = scene
+    steps = scene.zone("Steps").id
+    editor.send(Server.readings.withdraw(id, scene.record_as(editor, "Steps", :dense)))
     expect editor.send(Server.zones.remove(id, steps, Seen.of(steps_details))) fails e
       and e.message == "This zone has readings in the log, so it has to stay."
   })
@@ -120,9 +127,11 @@ test "a zone can't be removed once it has a reading, even a withdrawn one" {
 
 test "someone who is waiting, or was taken off the team, can't record or withdraw" {
   play(() => {
-    Scene { editor, id, lawn, .. } = Scene()
+    scene = Scene()
+    Scene { editor, id } = scene
+    lawn = scene.zone("Lawn").id
     (ann, _) = invited("ann")
-    taken = ann.send(Server.readings.record(id, lawn, :dense))
+    taken = scene.record_as(ann, "Lawn", :dense)
     give_role(editor, "ann", :waiting)
     for outsider in [ann, joined("mal")] {
       expect outsider.send(Server.events.one(id)) fails e and e.kind is :forbidden

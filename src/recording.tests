@@ -1,9 +1,7 @@
 // A checker's work, through the page.
-import calls { Seen }
 import test_tabs { BrowserTab, becomes_true, css, wait }
 import server/scenarios
-import ./events
-import ./helpers/scene { Practice, Scene }
+import ./helpers/scene { Scene }
 import ./helpers/screens { bar_on, check_zone, range_on, tap_pattern }
 import ./helpers/team { invited }
 import ./main { play, play_with_skew }
@@ -34,7 +32,9 @@ test "a checker picks a zone and taps a pattern, and a second visit replaces the
 
 test "each pattern has as many dots as its band puts in nine square meters" {
   play(() => {
-    Scene { editor, id, lawn, .. } = Scene()
+    scene = Scene()
+    Scene { editor, id } = scene
+    lawn = scene.zone("Lawn").id
     tab = editor.open_tab("/events/{id}/zones/{lawn}")
     counts = List.filled_by(6, i => tab.count(css(".patterns button:nth-child({i + 1}) circle")))
     expect counts == [1, 6, 14, 23, 32, 41]
@@ -44,7 +44,7 @@ test "each pattern has as many dots as its band puts in nine square meters" {
 test "a slip of the thumb can be withdrawn at once, and the colleague's reading counts again" {
   play(() => {
     scene = Scene()
-    scene.record(scene.lawn, :loose)
+    scene.record("Lawn", :loose)
     tab = invited("ann").0.open_tab("/events/{scene.id}")
     check_zone(tab, "Lawn", "Packed")
     expect tab.is_visible("Lawn recorded as Packed.") and range_on(tab) == "4,000–10,000"
@@ -58,21 +58,25 @@ test "a slip of the thumb can be withdrawn at once, and the colleague's reading 
 
 test "a reading and its note are saved once, whatever the network does" {
   play(() => {
-    Scene { editor, id, lawn, .. } = Scene()
+    scene = Scene()
+    Scene { editor, id } = scene
+    lawn = scene.zone("Lawn").id
     tab = editor.open_tab("/events/{id}/zones/{lawn}")
     tab.type("A note, before you tap (optional)", "By the oak")
     tab.set_network(each(:lost_request(1), :lost_reply(1), :repeat(5s)))
     tap_pattern(tab, "Dense")
     wait(45s)
-    expect editor.send(Server.events.one(id)).readings.map(it => it.note) == ["By the oak"]
+    expect scene.log().readings.map(it => it.note) == ["By the oak"]
     check_zone(tab, "Lawn", "Loose")
-    expect editor.send(Server.events.one(id)).readings.map(it => it.note) == ["By the oak", ""]
+    expect scene.log().readings.map(it => it.note) == ["By the oak", ""]
   })
 }
 
 test "with no signal, the checker is told, and the reading doesn't turn up later as a fresh one" {
   play(() => {
-    Scene { editor, id, lawn, .. } = Scene()
+    scene = Scene()
+    Scene { editor, id } = scene
+    lawn = scene.zone("Lawn").id
     tab = editor.open_tab("/events/{id}/zones/{lawn}")
     tab.set_network(:offline)
     tap_pattern(tab, "Dense")
@@ -80,19 +84,19 @@ test "with no signal, the checker is told, and the reading doesn't turn up later
     expect tab.has_text(css("body"), "The server can't be reached")
     tab.set_network(:ok)
     wait(1m)
-    expect editor.send(Server.events.one(id)).readings.is_empty()
+    expect scene.log().readings.is_empty()
   })
 }
 
 test "a tap that the network holds up for minutes doesn't replace a colleague's newer reading" {
   play(() => {
     scene = Scene()
-    tab = invited("ann").0.open_tab("/events/{scene.id}/zones/{scene.lawn}")
+    tab = invited("ann").0.open_tab("/events/{scene.id}/zones/{scene.zone("Lawn").id}")
     tab.set_network(:late_request(5m))
     tap_pattern(tab, "Sparse")
     tab.set_network(:offline)
     wait(4m)
-    scene.record(scene.lawn, :packed)
+    scene.record("Lawn", :packed)
     wait(2m)
     expect range_on(scene.editor.open_tab("/events/{scene.id}")) == "4,000–10,000"
   })
@@ -102,7 +106,9 @@ test "a tap has a minute to arrive, whatever the phone's clock says, and its che
   set_time_limit(2m)
   (skew, delay) = (each(3h, -3h), each(55s, 65s))
   play_with_skew(skew, () => {
-    Scene { editor, id, lawn, .. } = Scene()
+    scene = Scene()
+    Scene { editor, id } = scene
+    lawn = scene.zone("Lawn").id
     tab = editor.open_tab("/events/{id}/zones/{lawn}")
     wait(2m)
     tab.set_network(:late_request(delay))
@@ -113,17 +119,18 @@ test "a tap has a minute to arrive, whatever the phone's clock says, and its che
 
     (saved, news) = if delay < 1m { (1, "Lawn recorded as Dense.") } else { (0, "wasn't saved") }
     expect becomes_true(30s, () => tab.has_text(css("body"), news))
-    expect editor.send(Server.events.one(id)).readings.size == saved
+    expect scene.log().readings.size == saved
   })
 }
 
 test "a checker whose tap is overtaken by the log's closing is told so" {
   play(() => {
-    Scene { editor, id, lawn, .. } = Scene()
-    tab = invited("ann").0.open_tab("/events/{id}/zones/{lawn}")
+    scene = Scene()
+    lawn = scene.zone("Lawn").id
+    tab = invited("ann").0.open_tab("/events/{scene.id}/zones/{lawn}")
     tab.set_network(:late_request(1s))
     tap_pattern(tab, "Dense")
-    editor.send(Server.events.close(id, Seen.of(0)))
+    scene.close()
     wait(5s)
     expect tab.has_text(css("body"), "This log has been closed, so your reading wasn't saved.")
     expect tab.count(css(".patterns")) == 0
@@ -132,7 +139,7 @@ test "a checker whose tap is overtaken by the log's closing is told so" {
 
 test "a zone's patterns go when an editor removes it" {
   play(() => {
-    practice = Practice()
+    practice = Scene.practice()
     tab = invited("ann").0.open_tab("/events/{practice.id}/zones/{practice.zone("Tram Stop").id}")
     expect tab.count(css(".patterns button")) == 6
     practice.remove_zone("Tram Stop")
@@ -146,7 +153,7 @@ test "a zone's patterns go when an editor removes it" {
 
 test "a zone's patterns go when an editor closes the log, and the other screens say it's closed" {
   play(() => {
-    practice = Practice()
+    practice = Scene.practice()
     tab = invited("ann").0.open_tab("/events/{practice.id}/zones/{practice.zone("Tram Stop").id}")
     expect tab.count(css(".patterns button")) == 6
     practice.close()
@@ -165,7 +172,9 @@ test "a zone's patterns go when an editor closes the log, and the other screens 
 // A test can't read a page's colors, so this looks for the class that sets them.
 test "the page asks for the light look on a phone that's set to dark" {
   play(() => {
-    Scene { editor, id, lawn, .. } = Scene()
+    scene = Scene()
+    Scene { editor, id } = scene
+    lawn = scene.zone("Lawn").id
     tab = editor.open_tab("/events/{id}/zones/{lawn}")
     tab.set_dark_mode(true)
     expect tab.is_visible(css(".light .patterns"))

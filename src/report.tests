@@ -3,7 +3,7 @@ import test_tabs { BrowserTab, css, open_blank_tab, wait }
 import server/scenarios { move_clock }
 import ../share/event { EventDetails }
 import ./events
-import ./helpers/scene { Practice, Scene, rally }
+import ./helpers/scene { Scene, rally }
 import ./helpers/screens { range_on }
 import ./helpers/team { sign_in_by_form }
 import ./main { play }
@@ -17,11 +17,11 @@ test "the report gives the finding, its history and its workings, for any minute
     scene = Scene()
     tab = scene.editor.open_tab("/events/{scene.id}/report")
     expect tab.is_visible("The report begins with the first reading.")
-    scene.record(scene.lawn, :loose)
+    scene.record("Lawn", :loose)
     wait(5m)
-    scene.record(scene.lawn, :packed)
-    scene.record(scene.steps, :tight)
-    scene.record(scene.gate, :tight)
+    scene.record("Lawn", :packed)
+    scene.record("Steps", :tight)
+    scene.record("Gate", :tight)
     wait(3m + 5s)
     expect tab.texts(css(".statement p")) == [
       "At 9:08 AM (UTC) on Mar 1, 2027, our checkers put the crowd at Square between 7,000 and 9,000 people. The figure of 9,000 given by Union lies inside that range, so it can't be ruled out. Every zone had been checked in the previous 20 minutes.",
@@ -50,7 +50,7 @@ test "the history of a log that was left open ends when its last reading goes st
   set_time_limit(3m)
   play(() => {
     scene = Scene()
-    scene.record(scene.lawn, :loose)
+    scene.record("Lawn", :loose)
     wait(72h)
     tab = scene.editor.open_tab("/events/{scene.id}/report")
     expect tab.texts(css(".ends span")) == ["9:01 AM", "9:20 AM"]
@@ -63,12 +63,12 @@ test "a trial reading from days before doesn't hide the rally from its report" {
   set_time_limit(3m)
   play(() => {
     scene = Scene()
-    Scene { editor, id, gate, lawn, .. } = scene
-    trial = editor.send(Server.readings.record(id, gate, :packed))
+    Scene { editor, id } = scene
+    trial = scene.record_as(editor, "Gate", :packed)
     is_withdrawn = each(false, true)
     if is_withdrawn { editor.send(Server.readings.withdraw(id, trial)) }
     wait(120h + 20m)
-    scene.record(lawn, :loose)
+    scene.record("Lawn", :loose)
     wait(1h)
 
     tab = editor.open_tab("/events/{id}/report")
@@ -83,10 +83,10 @@ test "the finding stays at the time that was picked, as the chart's steps grow" 
   set_time_limit(3m)
   play(() => {
     scene = Scene()
-    scene.record(scene.lawn, :packed)
+    scene.record("Lawn", :packed)
     wait(1m + 5s)
     for _ in 0..12 {
-      scene.record(scene.lawn, :loose)
+      scene.record("Lawn", :loose)
       wait(14m + 54s)
     }
 
@@ -111,11 +111,11 @@ test "a withdrawn reading is left out of the chart, the finding and the workings
   set_time_limit(3m)
   play(() => {
     scene = Scene()
-    Scene { editor, id, lawn, .. } = scene
-    scene.record(lawn, :loose)
+    Scene { editor, id } = scene
+    scene.record("Lawn", :loose)
     wait(1m + 5s)
-    slip = editor.send(Server.readings.record(id, lawn, :packed))
-    stray = editor.send(Server.readings.record(id, scene.gate, :packed))
+    slip = scene.record_as(editor, "Lawn", :packed)
+    stray = scene.record_as(editor, "Gate", :packed)
     wait(2m)
     for mistake in [slip, stray] { editor.send(Server.readings.withdraw(id, mistake)) }
     wait(1m)
@@ -140,8 +140,9 @@ test "a withdrawn reading is left out of the chart, the finding and the workings
 
 test "there's no finding to quote once every reading has been withdrawn" {
   play(() => {
-    Scene { editor, id, lawn, .. } = Scene()
-    editor.send(Server.readings.withdraw(id, editor.send(Server.readings.record(id, lawn, :dense))))
+    scene = Scene()
+    Scene { editor, id } = scene
+    editor.send(Server.readings.withdraw(id, scene.record_as(editor, "Lawn", :dense)))
     tab = editor.open_tab("/events/{id}/report")
     expect tab.is_visible("Every reading has been withdrawn, so there's nothing to report.")
   })
@@ -151,7 +152,7 @@ test "the finding says which side of the range a claim is on, and the chart is r
   set_time_limit(3m)
   play(() => {
     scene = Scene()
-    scene.record(scene.lawn, :loose)
+    scene.record("Lawn", :loose)
     tab = scene.editor.open_tab("/events/{scene.id}/report")
     var details = copy rally
     for (claimed, words, red_columns) in [
@@ -173,9 +174,9 @@ test "the report agrees with the bar after the server's clock is put back" {
   set_time_limit(3m)
   play(() => {
     scene = Scene()
-    scene.record(scene.lawn, :loose)
+    scene.record("Lawn", :loose)
     move_clock(2h)
-    scene.record(scene.lawn, :packed)
+    scene.record("Lawn", :packed)
     move_clock(-2h)
     tab = scene.editor.open_tab("/events/{scene.id}")
     expect range_on(tab) == "0–10,000"
@@ -195,13 +196,13 @@ test "the finding names the device's offset from UTC at the time that it reports
     ("America/New_York", 19, "At 4:02 AM (UTC-5) on Mar 1, 2027,"),
   )
   play(() => {
-    Practice { editor, id } = Practice()
+    practice = Scene.practice()
     wait(2m)
-    editor.send(Server.events.close(id, Seen.of(0)))
+    practice.close()
     wait(24h * days_later)
     tab = open_blank_tab()
     tab.set_time_zone(zone)
-    tab.visit("/events/{id}/report")
+    tab.visit("/events/{practice.id}/report")
     sign_in_by_form(tab, "editor", "a-password")
     tab.click("Copy the finding")
     expect tab.copied()?.cut_text(" our checkers").0 == opening

@@ -37,7 +37,8 @@ test "an editor adds an event and its zones, and opens the log" {
 
 test "a mistake in a zone is explained, and what was typed stays" {
   play(() => {
-    Scene { editor, id, .. } = Scene()
+    scene = Scene()
+    Scene { editor, id } = scene
     tab = editor.open_tab("/events/{id}/set-up")
     add_zone(tab, "Pond", "0")
     expect tab.is_visible("Enter whole square meters, from 1 to 10,000,000.")
@@ -49,7 +50,8 @@ test "a mistake in a zone is explained, and what was typed stays" {
 
 test "an editor corrects an area and the claim, and then closes and reopens the log" {
   play(() => {
-    Scene { editor, id, .. } = Scene()
+    scene = Scene()
+    Scene { editor, id } = scene
     tab = editor.open_tab("/events/{id}/set-up")
     tab.click("Edit Steps")
     tab.type("Standing room, in m²", "450")
@@ -75,10 +77,10 @@ test "an editor corrects an area and the claim, and then closes and reopens the 
 
 test "a checker is offered none of that" {
   play(() => {
-    Scene { id, .. } = Scene()
+    scene = Scene()
     tab = invited("ann").0.open_tab("/")
     expect not tab.is_visible("New event") and not tab.is_visible("People")
-    tab.visit("/events/{id}/set-up")
+    tab.visit("/events/{scene.id}/set-up")
     expect tab.is_visible("Only an editor can set up an event.") and not tab.is_visible("Set up")
   })
 }

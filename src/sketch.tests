@@ -1,7 +1,6 @@
 import test_tabs { BrowserTab, css, wait }
 import server/scenarios
 import ../share/plot { Plot }
-import ./events
 import ./helpers/scene { Scene }
 import ./main { play }
 
@@ -17,7 +16,7 @@ test "an editor sketches zones side by side, and the sketch shows each one's cro
   set_time_limit(3m)
   play(() => {
     scene = Scene()
-    scene.record(scene.lawn, :dense)
+    scene.record("Lawn", :dense)
     tab = scene.editor.open_tab("/events/{scene.id}/set-up")
     draw(tab, "Lawn", "Row 6, column 2", "Row 3, column 8")
     draw(tab, "Gate", "Row 6, column 8", "Row 9, column 9")
@@ -49,9 +48,7 @@ test "rubbing a zone out of the sketch leaves it in the count" {
 }
 
 // Those of Steps, Lawn and Gate.
-fn plots_of(scene: Scene) -> List<Plot?> {
-  scene.editor.send(Server.events.one(scene.id)).zones.map(it => it.plot)
-}
+fn plots_of(scene: Scene) -> List<Plot?> { scene.log().zones.map(it => it.plot) }
 
 fn square(from: Int, to: Int) -> Plot { Plot { left: from, top: from, right: to, bottom: to } }
 

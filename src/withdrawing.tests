@@ -1,7 +1,7 @@
 // The message that follows a new reading, on a phone.
 import test_tabs { BoundingBox, BrowserTab, css, open_blank_tab, wait }
 import server/scenarios
-import ./helpers/scene { Practice }
+import ./helpers/scene { Scene }
 import ./helpers/screens { bar_on }
 import ./helpers/team { invited, sign_in_by_form }
 import ./main { play }
@@ -16,7 +16,7 @@ table Phone | width: Int | height: Int {
 }
 
 // Ann's Field screen.
-fn open_phone(practice: Practice, phone: Phone) -> BrowserTab {
+fn open_phone(practice: Scene, phone: Phone) -> BrowserTab {
   _ = invited("ann")
   tab = open_blank_tab(browser: "phone")
   tab.add_touch_screen()
@@ -50,8 +50,8 @@ test "a second tap where Packed was doesn't withdraw the reading" {
   set_time_limit(5m)
   (phone, gap) = (each(Phone.small, :medium, :wide, :tall), each(500ms, 2500ms))
   play(() => {
-    practice = Practice()
-    _ = practice.record(invited("bo").0, "South Lawn", :loose)
+    practice = Scene.practice()
+    _ = practice.record_as(invited("bo").0, "South Lawn", :loose)
     tab = open_phone(practice, phone)
     pick(tab, "South Lawn")
     spot = tab.bounding_box(word("Packed"))
@@ -81,7 +81,7 @@ test "the last reading's message doesn't cover the next zone's patterns" {
   set_time_limit(3m)
   phone = each(Phone.small, :medium, :wide, :tall)
   play(() => {
-    tab = open_phone(Practice(), phone)
+    tab = open_phone(Scene.practice(), phone)
     pick(tab, "South Lawn")
     tab.tap(word("Dense"))
     pick(tab, "Tram Stop")
@@ -101,7 +101,7 @@ test "whatever became of a reading, no message about it covers a pattern" {
   outcome =
     each(Outcome.saved, :saved_twice, :saved_then_closed, :unsent, :too_late, :not_withdrawn)
   play(() => {
-    practice = Practice()
+    practice = Scene.practice()
     tab = open_phone(practice, :small)
     pick(tab, "South Lawn")
     if outcome is :unsent { tab.set_network(:offline) }
@@ -154,7 +154,7 @@ test "whatever became of a reading, no message about it covers a pattern" {
 test "a checker is told that her reading was saved, even if Field is slow to come" {
   set_time_limit(2m)
   play(() => {
-    tab = open_phone(Practice(), :small)
+    tab = open_phone(Scene.practice(), :small)
     pick(tab, "South Lawn")
     tab.set_network(:lost_request(3), only: "/_calls/account/is_editor")
     tab.tap(word("Dense"))

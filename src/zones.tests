@@ -9,7 +9,8 @@ with scenarios
 
 test "two editors who add the same zone at once add it only once" {
   play(() => {
-    Scene { editor, id, .. } = Scene()
+    scene = Scene()
+    Scene { editor, id } = scene
     editors = [editor, invited("eve", :editor).0]
     ponds = [ZoneDetails { name: "Pond", area: 50 }, ZoneDetails { name: " POND ", area: 50 }]
     simulate(only: [], () => {
@@ -23,7 +24,9 @@ test "two editors who add the same zone at once add it only once" {
 
 test "a screen that's behind can't overwrite or remove a zone that has been remeasured" {
   play(() => {
-    Scene { editor, id, steps, .. } = Scene()
+    scene = Scene()
+    Scene { editor, id } = scene
+    steps = scene.zone("Steps").id
     remeasured = ZoneDetails { ..steps_details, area: 350 }
     _ = editor.send(Server.zones.update(id, steps, Edit.of(steps_details, remeasured)))
 
@@ -33,14 +36,16 @@ test "a screen that's behind can't overwrite or remove a zone that has been reme
     expect editor.send(Server.zones.remove(id, steps, Seen.of(steps_details))) fails e
       and e.code == "changed_elsewhere"
     editor.send(Server.zones.remove(id, steps, Seen.of(remeasured)))
-    expect editor.send(Server.events.one(id)).zones.map(it => it.details.area) == [1_000, 700]
+    expect scene.log().zones.map(it => it.details.area) == [1_000, 700]
   })
 }
 
 test "a closed log's zones can't change, and none is added to an event that doesn't exist" {
   play(() => {
-    Scene { editor, id, steps, .. } = Scene()
-    editor.send(Server.events.close(id, Seen.of(0)))
+    scene = Scene()
+    Scene { editor, id } = scene
+    steps = scene.zone("Steps").id
+    scene.close()
     pond = ZoneDetails { name: "Pond", area: 50 }
     expect editor.send(Server.zones.update(id, steps, Edit.of(steps_details, pond))) fails e
       and e.message.starts_with("This log is closed.")
@@ -55,7 +60,9 @@ test "a closed log's zones can't change, and none is added to an event that does
 
 test "a zone can't be renamed as another, though a different event's can have its name" {
   play(() => {
-    Scene { editor, id, steps, .. } = Scene()
+    scene = Scene()
+    Scene { editor, id } = scene
+    steps = scene.zone("Steps").id
     renaming = Edit.of(steps_details, ZoneDetails { ..steps_details, name: "lawn" })
     expect editor.send(Server.zones.update(id, steps, renaming)) fails e
       and e.message == "There's already a zone with that name."
@@ -65,7 +72,8 @@ test "a zone can't be renamed as another, though a different event's can have it
 
 test "a zone can't be entered twice by a slip of the space bar" {
   play(() => {
-    Scene { editor, id, .. } = Scene()
+    scene = Scene()
+    Scene { editor, id } = scene
     _ = editor.send(Server.zones.add(id, ZoneDetails { name: "Tram Stop", area: 700 }))
     again = Server.zones.add(id, ZoneDetails { name: "Tram  Stop", area: 700 })
     expect editor.send(again) fails e and e.message == "There's already a zone with that name."

@@ -1,13 +1,13 @@
 // Opening a screen, working it, and reading back what it shows.
 import test_tabs { BrowserTab, css, open_blank_tab }
-import ./scene { Practice }
+import ./scene { Scene }
 import ./team { sign_in_by_form }
 
 pub const waiting = "No verdict yet. This page is waiting to hear from the server."
 pub const cuts_it_short = "Closing it before the period ends cuts the period short."
 pub const keeps_the_peak = "The period is over, so closing it won't change the peak."
 
-pub fn open_report(practice: Practice) -> BrowserTab {
+pub fn open_report(practice: Scene) -> BrowserTab {
   practice.editor.open_tab("/events/{practice.id}/report")
 }
 
