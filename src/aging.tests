@@ -1,43 +1,33 @@
 // Every screen ages a reading by the server's time.
-import test_tabs { BrowserTab, css, wait }
+import test_tabs { css, wait }
 import server/scenarios { move_clock }
 import ../share/period { Period }
-import ./helpers/scene { Scene }
+import ./helpers/scene { Scene, Screen }
 import ./helpers/screens { cuts_it_short, keeps_the_peak, range_on, waiting }
 import ./main { play, play_with_skew }
 
 with scenarios, test_tabs
 
-// What each screen says while the Lawn's reading is recent, and once it's stale.
-table Screen | target: Str    | recent: Str       | stale: Str {
-  list       | ".range"       | "1,000–7,000"     | "0–10,000"
-  field      | ".range"       | "1,000–7,000"     | "0–10,000"
-  log        | "tbody .badge" | "Counting"        | "Stale"
-  report     | ".statement p" | "1,000 and 7,000" | "between 0 and 10,000"
-}
-
-fn open_screen(scene: Scene, screen: Screen) -> BrowserTab {
-  match screen {
-    :list => scene.editor.open_tab("/")
-    :field => scene.editor.open_tab("/events/{scene.id}")
-    :log | :report => scene.editor.open_tab("/events/{scene.id}/{screen.name}")
-  }
-}
-
 test "with no signal and a wrong clock, each screen still counts a reading for twenty minutes" {
   set_time_limit(5m)
-  (screen, skew) = (each(Screen.list, :field, :log, :report), each(3h, -3h))
+  (screen, target, recent, stale) = each(
+    (Screen.list, ".range", "1,000–7,000", "0–10,000"),
+    (Screen.field, ".range", "1,000–7,000", "0–10,000"),
+    (Screen.log, "tbody .badge", "Counting", "Stale"),
+    (Screen.report, ".statement p", "1,000 and 7,000", "between 0 and 10,000"),
+  )
+  skew = each(3h, -3h)
   play_with_skew(skew, () => {
     scene = Scene()
     expect skew - 1s < scene.now() - Clock.now() <= skew
     scene.record("Lawn", :loose)
     wait(19m)
-    tab = open_screen(scene, screen)
+    tab = scene.open_screen(screen)
     tab.set_network(:offline)
     wait(55s)
-    expect tab.has_text(css(screen.target), screen.recent)
+    expect tab.has_text(css(target), recent)
     wait(10s)
-    expect tab.has_text(css(screen.target), screen.stale)
+    expect tab.has_text(css(target), stale)
   })
 }
 
@@ -47,7 +37,7 @@ test "putting a phone's clock back while it has no signal doesn't keep a reading
     scene = Scene()
     scene.record("Lawn", :loose)
     wait(19m)
-    tab = open_screen(scene, :field)
+    tab = scene.open_screen(:field)
     tab.set_network(:offline)
     move_clock(-10m)
     wait(55s)
@@ -61,7 +51,7 @@ test "an open screen follows the server's clock when that's put right" {
   play(() => {
     scene = Scene()
     scene.record("Lawn", :loose)
-    tab = open_screen(scene, :field)
+    tab = scene.open_screen(:field)
     move_clock(30m)
     wait(5s)
     expect tab.is_visible("Stale · was Loose 30 min ago")
@@ -77,7 +67,7 @@ test "a late reply doesn't make a stale reading count again" {
     scene = Scene()
     scene.record("Lawn", :loose)
     wait(19m + 50s)
-    tab = open_screen(scene, :field)
+    tab = scene.open_screen(:field)
     wait(3s)
     tab.set_network(:late_reply(20s), only: "/_calls/live")
     wait(10s)
@@ -91,7 +81,7 @@ test "a late reply doesn't make a stale reading count again" {
 test "a screen that opens after the server's clock is put back goes by the new time" {
   play(() => {
     scene = Scene()
-    tab = open_screen(scene, :field)
+    tab = scene.open_screen(:field)
     tab.click("Account")
     move_clock(-30m)
     scene.record("Lawn", :loose)
@@ -108,7 +98,7 @@ test "going Back with no signal doesn't make a reading younger" {
     scene = Scene()
     scene.record("Lawn", :loose)
     wait(18m)
-    tab = open_screen(scene, :list)
+    tab = scene.open_screen(:list)
     expect range_on(tab) == "1,000–7,000"
     tab.click("Rally")
     tab.set_network(:offline)
@@ -125,7 +115,7 @@ test "a closed log's readings stay as old as they were, and have their real age 
     wait(7m + 5s)
     scene.close()
     wait(1h)
-    tab = open_screen(scene, :field)
+    tab = scene.open_screen(:field)
     expect tab.is_visible("Loose · Editor, 7 min ago") and range_on(tab) == "1,000–7,000"
     scene.reopen()
     wait(3s)
@@ -139,7 +129,7 @@ test "with no signal, the sketch, the tiles and the advice go stale along with t
     practice = Scene.practice()
     practice.record("South Lawn", :loose)
     wait(19m)
-    tab = practice.editor.open_tab("/events/{practice.id}")
+    tab = practice.open_screen(:field)
     tab.set_network(:offline)
     expect tab.count(css(".crowd-unknown")) == 1 and tab.is_visible("Check next: Tram Stop")
     wait(65s)
@@ -160,7 +150,7 @@ test "with no signal and a wrong clock, each screen knows just when the period e
     wait(2m)
     scene.record("Lawn", :loose)
     wait(start + 4m + 50s - scene.now())
-    tab = open_screen(scene, screen)
+    tab = scene.open_screen(screen)
     tab.set_network(:offline)
     wait(8s)
     expect not tab.screen().contains("Plausible.") and not tab.screen().contains(waiting)
@@ -178,7 +168,7 @@ test "with no signal and a wrong clock, Set up changes its advice just as the pe
     scene = Scene()
     start = scene.now()
     scene.set_period(Period { start, end: start + 1m })
-    tab = scene.editor.open_tab("/events/{scene.id}/set-up")
+    tab = scene.open_screen(:set_up)
     tab.set_network(:offline)
     wait(58s)
     expect tab.is_visible(cuts_it_short)

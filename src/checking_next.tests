@@ -1,5 +1,4 @@
 // Where the page sends checkers.
-import calls { Seen }
 import test_tabs { BrowserTab, css, wait }
 import server/scenarios { move_clock }
 import ./helpers/scene { Scene }
@@ -15,7 +14,7 @@ fn advice_on(tab: BrowserTab) -> List<Text> { tab.texts(css(".suggestion h2, .su
 test "the page names the largest unknown zone, and then the one that goes stale first" {
   play(() => {
     scene = Scene()
-    tab = scene.editor.open_tab("/events/{scene.id}")
+    tab = scene.open_screen(:field)
     expect advice_on(tab)
       == ["Check next: Lawn", "A reading would narrow the range by at least 4,000."]
     tab.click("Record Lawn")
@@ -43,8 +42,8 @@ test "while one checker heads for the best zone, the others are sent to the next
   play(() => {
     scene = Scene()
     (ann, bo) = (
-      invited("ann").0.open_tab("/events/{scene.id}"),
-      invited("bo").0.open_tab("/events/{scene.id}"),
+      invited("ann").0.open_tab(scene.address(:field)),
+      invited("bo").0.open_tab(scene.address(:field)),
     )
     ann.click("I'll go")
     wait(3s)
@@ -72,7 +71,7 @@ test "a checker can still cancel once a colleague gives up on a better zone" {
     Scene { editor, id } = scene
     lawn = scene.zone("Lawn").id
     editor.send(Server.trips.start(id, lawn))
-    tab = invited("ann").0.open_tab("/events/{id}")
+    tab = invited("ann").0.open_tab(scene.address(:field))
     tab.click("I'll go")
     editor.send(Server.trips.cancel(id))
     wait(3s)
@@ -95,7 +94,7 @@ test "wherever a checker is heading, their page says so once, whatever else it a
 
     scene.editor.send(Server.trips.start(scene.id, zones[heading]))
 
-    tab = scene.editor.open_tab("/events/{scene.id}")
+    tab = scene.open_screen(:field)
     marked = tab.texts(css(".suggestion")).filter(it => it.contains("On my way"))
     expect marked.size == 1 and marked[0].contains(names[heading])
   })
@@ -124,7 +123,7 @@ test "after the server's clock is put back, an hour-old trip and reading don't p
     ann.send(Server.trips.start(scene.id, scene.zone("Lawn").id))
     move_clock(-2h)
     wait(1h)
-    tab = scene.editor.open_tab("/events/{scene.id}")
+    tab = scene.open_screen(:field)
     expect advice_on(tab)
       == ["Check next: Lawn", "A reading would narrow the range by at least 4,000."]
     expect tab.is_visible("Stale · was Loose at an unknown time")

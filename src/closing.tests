@@ -1,5 +1,4 @@
 // A closed log takes no withdrawal.
-import calls { Seen }
 import tasks
 import test_tabs { css, wait }
 import server/scenarios
@@ -20,7 +19,7 @@ test "a checker can't change a closed verdict until an editor reopens the log" {
     (ann, bo, practice) = (invited("ann").0, invited("bo").0, Scene.practice())
     _ = practice.record_as(bo, "South Lawn", :loose)
     anns = practice.record_as(ann, "South Lawn", :dense)
-    tab = ann.open_tab("/events/{practice.id}")
+    tab = ann.open_tab(practice.address(:field))
     wait(2m)
     practice.close()
     closed = practice.log()
@@ -46,7 +45,7 @@ test "a closed log's screen says how to withdraw, and keeps what was withdrawn b
     editor.send(Server.readings.withdraw(id, scene.record_as(editor, "Lawn", :dense)))
     scene.record("Gate", :loose)
     scene.close()
-    tab = editor.open_tab("/events/{id}/log")
+    tab = scene.open_screen(:log)
     advice = "This log is closed. Withdrawing a reading needs an editor to reopen it."
     expect tab.is_visible(advice) and tab.count(css("tbody button")) == 0
     expect tab.texts(css("tbody .badge")) == ["Counting", "Withdrawn"]
@@ -61,8 +60,7 @@ test "a closed log's screen says how to withdraw, and keeps what was withdrawn b
 test "a new reading's toast loses its button when the log is closed, on any screen" {
   play(() => {
     scene = Scene()
-    lawn = scene.zone("Lawn").id
-    tab = invited("ann").0.open_tab("/events/{scene.id}/zones/{lawn}")
+    tab = invited("ann").0.open_tab(scene.zone_address("Lawn"))
     tap_pattern(tab, "Dense")
     tab.click(each("Field", "Events", "Account"))
     expect tab.is_visible("Withdraw")
@@ -75,8 +73,7 @@ test "a new reading's toast loses its button when the log is closed, on any scre
 test "a checker who presses a toast's button on a screen that's behind is told why not" {
   play(() => {
     scene = Scene()
-    lawn = scene.zone("Lawn").id
-    tab = invited("ann").0.open_tab("/events/{scene.id}/zones/{lawn}")
+    tab = invited("ann").0.open_tab(scene.zone_address("Lawn"))
     tap_pattern(tab, "Dense")
     tab.set_network(:offline)
     scene.close()
@@ -93,7 +90,7 @@ test "a checker whose withdrawal is overtaken by the log's closing is told so" {
   play(() => {
     (scene, ann) = (Scene(), invited("ann").0)
     _ = scene.record_as(ann, "Lawn", :dense)
-    tab = ann.open_tab("/events/{scene.id}")
+    tab = ann.open_tab(scene.address(:field))
     tab.set_network(:late_request(1s))
     tab.click("Withdraw your Dense reading of Lawn")
     tab.click("Withdraw it")

@@ -15,8 +15,8 @@ test "an editor splits a zone while a checker works on, and then confirms from e
   set_time_limit(2m)
   play(() => {
     practice = Scene.practice()
-    Scene { editor, id } = practice
-    (desk, phone) = (editor.open_tab("/events/{id}"), invited("ann").0.open_tab("/events/{id}"))
+    (desk, phone) =
+      (practice.open_screen(:field), invited("ann").0.open_tab(practice.address(:field)))
     desk.click(each("Field", "Set up"))
     expect not desk.is_visible(button)
     practice.remove_zone("South Lawn")
@@ -45,7 +45,7 @@ test "no screen gives a paused log a verdict, before or after a restart" {
   set_time_limit(3m)
   play(() => {
     practice = Scene.practice()
-    tab = practice.editor.open_tab("/events/{practice.id}/set-up")
+    tab = practice.open_screen(:set_up)
     tab.click("Remove South Lawn")
     tab.click("Remove")
     tab.click("Close the log")
@@ -57,7 +57,7 @@ test "no screen gives a paused log a verdict, before or after a restart" {
       start([])
     }
 
-    for address in [Text("/"), "/events/{practice.id}"] {
+    for address in [Text("/"), practice.address(:field)] {
       tab.visit(address)
       expect bar_on(tab) == "8,500–16,200 {paused}" and tab.count(css(".implausible")) == 0
     }
@@ -82,7 +82,7 @@ test "an editor can't confirm the zones until her screen shows a colleague's cha
   play(() => {
     practice = Scene.practice()
     practice.remove_zone("Tram Stop")
-    tab = invited("eve", :editor).0.open_tab("/events/{practice.id}")
+    tab = invited("eve", :editor).0.open_tab(practice.address(:field))
     tab.set_network(each(:offline, :late_request(1s)))
     tab.click(button)
     practice.remove_zone("South Lawn")

@@ -1,5 +1,4 @@
 // A page only judges what it has heard from the server.
-import calls { Seen }
 import tasks
 import test_server
 import test_tabs { BrowserTab, css, wait }
@@ -7,32 +6,27 @@ import time
 import server/scenarios { move_clock, set_disk_fault }
 import ../share/period { Period }
 import ./events
-import ./helpers/scene { Scene }
-import ./helpers/screens { bar_on, copied_finding, peak_line_on, waiting }
+import ./helpers/scene { Scene, Screen }
+import ./helpers/screens { Quote, bar_on, copied, peak_line_on, range_on, verdict_on, waiting }
 import ./helpers/team { invited }
 import ./main { play }
 import ./readings
 
 with scenarios, test_tabs
 
-type PeakScreen = list | field | report
+type PeakScreen = Screen where it is :list | :field | :report
 
-fn address_of(screen: PeakScreen, id: Str) -> Text {
-  match screen {
-    :list => "/"
-    :field => "/events/{id}"
-    :report => "/events/{id}/report"
-  }
-}
+// The peak's range, and its verdict with the reason.
+fn peak_on(tab: BrowserTab, screen: PeakScreen) -> (Text, Text) {
+  if screen is not :field { return (range_on(tab), verdict_on(tab)) }
 
-// The peak's range, verdict and reason.
-fn peak_on(tab: BrowserTab, screen: PeakScreen) -> Text {
-  if screen is not :field { return bar_on(tab) }
-  (peak_line_on(tab).cut_text("2027: ").1 else "").replace("0. ", "0 ")
+  // Field's line reads "Peak from TIMES: RANGE. VERDICT".
+  line = peak_line_on(tab)
+  (range, verdict) = (line.cut_text(": ").1 else "").cut_text(". ")
+  (range, verdict else "")
 }
 
 const too_high = "10,440–17,000 Implausible. The claim is 3,000 above the range."
-const copy_peak = "Copy the peak's finding"
 
 // The chart's first column is for 9:01.
 fn finding_at(tab: BrowserTab, minute: Int) -> Text {
@@ -44,30 +38,30 @@ fn finding_at(tab: BrowserTab, minute: Int) -> Text {
 
 test "a page with no signal waits to hear from the server before it judges the peak" {
   set_time_limit(5m)
-  screen = each(PeakScreen.list, :field, :report)
+  screen = each(Screen.list, :field, :report)
   play(() => {
     (practice, bo) = (Scene.practice_with_period(), invited("bo").0)
     practice.wait_until(6, second: 50)
-    tab = practice.editor.open_tab(address_of(screen, practice.id))
+    tab = practice.open_screen(screen)
     practice.wait_until(7)
     tab.set_network(:offline)
     practice.wait_until(8)
     _ = practice.record_as(bo, "South Lawn", :packed)
     practice.wait_until(16)
-    expect peak_on(tab, screen) == "10,440–17,000 {waiting}"
+    expect peak_on(tab, screen) == ("10,440–17,000", waiting)
     if screen is not :field { expect tab.count(css(".finding.unjudged")) == 1 }
     if screen is :field { expect bar_on(tab) == too_high }
     if screen is :report {
-      expect not tab.is_visible(copy_peak) and tab.count(css("rect.unjudged")) == 0
+      expect not tab.is_visible(Quote.peak.button) and tab.count(css("rect.unjudged")) == 0
       expect finding_at(tab, 12) == waiting and finding_at(tab, 9) == waiting
       expect finding_at(tab, 6).starts_with("At 9:06") and finding_at(tab, 7).starts_with("At 9:07")
     }
 
     tab.set_network(:ok)
     wait(5s)
-    expect peak_on(tab, screen) == "15,840–22,400 Plausible. The claim lies inside the range."
+    expect peak_on(tab, screen) == ("15,840–22,400", "Plausible. The claim lies inside the range.")
     if screen is :report {
-      expect tab.is_visible(copy_peak) and finding_at(tab, 6).contains("10,000 and 17,000")
+      expect tab.is_visible(Quote.peak.button) and finding_at(tab, 6).contains("10,000 and 17,000")
       expect finding_at(tab, 12).contains("15,000 and 23,000")
     }
   })
@@ -78,13 +72,13 @@ test "a quiet log's peak is judged within five seconds, and stays so with no sig
   play(() => {
     practice = Scene.practice_with_period()
     practice.wait_until(14)
-    tab = practice.editor.open_tab(address_of(:report, practice.id))
+    tab = practice.open_screen(:report)
     practice.wait_until(15, second: 5)
     expect bar_on(tab) == too_high
     practice.wait_until(16)
     tab.set_network(:offline)
     practice.wait_until(40)
-    expect bar_on(tab) == too_high and tab.is_visible(copy_peak)
+    expect bar_on(tab) == too_high and tab.is_visible(Quote.peak.button)
     expect tab.texts(css(".minute .statement")) == [waiting]
   })
 }
@@ -95,13 +89,12 @@ test "a closed log's report never waits, and keeps both findings with no signal"
     practice = Scene.practice_with_period()
     practice.wait_until(12)
     practice.close()
-    tab = practice.editor.open_tab(address_of(:report, practice.id))
+    tab = practice.open_screen(:report)
     tab.set_network(:offline)
     practice.wait_until(40)
     expect bar_on(tab) == too_high
-    expect copied_finding(tab).starts_with("From 9:05 AM to 9:12 AM (UTC) on Mar 1, 2027,")
-    tab.click("Copy the finding")
-    expect tab.copied()?.starts_with("At 9:12 AM (UTC) on Mar 1, 2027,") == true
+    expect copied(tab, :peak).starts_with("From 9:05 AM to 9:12 AM (UTC) on Mar 1, 2027,")
+    expect copied(tab, :minute).starts_with("At 9:12 AM (UTC) on Mar 1, 2027,")
   })
 }
 
@@ -111,7 +104,7 @@ test "a page with no signal gives a pause as its reason, and not that it's waiti
     practice = Scene.practice_with_period()
     practice.wait_until(6)
     practice.edit_zone("Fountain", "Fountain", 1_000)
-    tab = practice.editor.open_tab(address_of(:report, practice.id))
+    tab = practice.open_screen(:report)
     practice.wait_until(7)
     tab.set_network(:offline)
     practice.wait_until(8)
@@ -134,13 +127,12 @@ fn begin_outage(tab: BrowserTab, outage: Outage) {
     :offline | :offline_with_fast_clock => tab.set_network(:offline)
     :silent => tab.set_network(all, only: "/_calls/", optional: true)
 
-    // This loses /live and /list, so the list goes on hearing the time, but can't get its logs.
+    // This loses /live and /list, so the list goes on getting the time, but not its logs.
     :partial => tab.set_network(all, only: "/li", optional: true)
   }
 }
 
-// A period of 20 seconds that's about to begin. Its peak is 1,000–7,000 if nothing more is
-// recorded.
+// A period of 20 seconds that's about to begin.
 fn set_short_period(scene: Scene) -> Period {
   scene.record("Lawn", :loose)
   start = scene.now() + 2s
@@ -148,6 +140,10 @@ fn set_short_period(scene: Scene) -> Period {
   scene.set_period(period)
   period
 }
+
+// Its peak if nothing more is recorded, and if the Lawn is then found packed.
+const loose_peak: (Text, Text) = ("1,000–7,000", "Implausible. The claim is 2,000 above the range.")
+const packed_peak: (Text, Text) = ("4,000–10,000", "Plausible. The claim lies inside the range.")
 
 // Since the start of that period.
 type Seconds = Int where 0 <= it <= 30
@@ -161,9 +157,8 @@ test "however a page loses touch, a peak that it judges has all of its period's 
   set_time_limit(5m)
   play(() => {
     scene = Scene()
-    Scene { editor, id } = scene
     start = set_short_period(scene).start
-    tab = editor.open_tab(address_of(screen, id))
+    tab = scene.open_screen(screen)
     for second in 0..=30 {
       wait(start + 1s * second - scene.now())
       if second == lost { begin_outage(tab, outage) }
@@ -175,9 +170,9 @@ test "however a page loses touch, a peak that it judges has all of its period's 
       }
 
       if second <= 20 { continue }
-      truth = if taken < 20 { "4,000–10,000 Plausible." } else { "1,000–7,000 Implausible." }
+      truth = if taken < 20 { packed_peak } else { loose_peak }
       shown = peak_on(tab, screen)
-      expect shown.starts_with(truth) or (shown.ends_with(waiting) and min(second, lost) < 25)
+      expect shown == truth or (shown.1 == waiting and min(second, lost) < 25)
     }
   })
 }
@@ -188,13 +183,16 @@ test "a page that hears the time and not the log keeps the verdict it had, and g
   play(() => {
     scene = Scene()
     _ = set_short_period(scene)
-    tab = scene.editor.open_tab("/")
+    tab = scene.open_screen(:list)
     wait(lost)
     begin_outage(tab, :partial)
     wait(5s)
     scene.record("Lawn", :packed)
     wait(30s)
-    expect tab.received_text().contains("{scene.id}\":8") and bar_on(tab) == "1,000–7,000 {words}"
+
+    // A stamp has told it of that reading's revision, but the list that has the reading was lost.
+    expect tab.received_text().contains("{scene.id}\":{scene.log().revision}")
+    expect bar_on(tab) == "1,000–7,000 {words}"
   })
 }
 
@@ -202,13 +200,13 @@ test "going Back with no signal takes no verdict away" {
   play(() => {
     scene = Scene()
     _ = set_short_period(scene)
-    tab = scene.editor.open_tab(address_of(:field, scene.id))
+    tab = scene.open_screen(:field)
     tab.click("Report")
     wait(30s)
     tab.set_network(:offline)
     tab.back()
     wait(5s)
-    expect peak_on(tab, :field).starts_with("1,000–7,000 Implausible.")
+    expect peak_on(tab, :field) == loose_peak
   })
 }
 
@@ -216,7 +214,7 @@ test "what a page heard while the server's clock was fast doesn't count once tha
   play(() => {
     scene = Scene()
     _ = set_short_period(scene)
-    tab = scene.editor.open_tab(address_of(:field, scene.id))
+    tab = scene.open_screen(:field)
     for jump in [1h, -1h] {
       move_clock(jump)
       wait(5s)
@@ -224,7 +222,7 @@ test "what a page heard while the server's clock was fast doesn't count once tha
 
     tab.set_network(:offline)
     wait(20s)
-    expect peak_on(tab, :field) == "1,000–7,000 {waiting}"
+    expect peak_on(tab, :field) == ("1,000–7,000", waiting)
   })
 }
 

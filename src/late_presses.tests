@@ -24,7 +24,7 @@ test "a held-up close doesn't undo a reopening" {
   set_time_limit(3m)
   play(() => {
     practice = Scene.practice_with_period()
-    tab = invited("eve", :editor).0.open_tab("/events/{practice.id}/set-up")
+    tab = invited("eve", :editor).0.open_tab(practice.address(:set_up))
     practice.wait_until(6)
     tab.click("Close the log")
     press_held_up(tab, "Close it", 2m)
@@ -40,7 +40,7 @@ test "a held-up close doesn't undo a reopening" {
     expect tab.has_text(css("body"), "A colleague got there first.")
 
     practice.wait_until(16)
-    expect peak_line_on(practice.editor.open_tab("/events/{practice.id}"))
+    expect peak_line_on(practice.open_screen(:field))
       .starts_with("Peak from 9:05 AM to 9:15 AM on Mar 1, 2027: 15,840–22,400. Plausible.")
     tab.click("Close the log")
     tab.click("Close it")
@@ -59,7 +59,7 @@ test "a held-up Let in doesn't undo taking her off the team, and isn't stopped b
     give_role(scene.editor, if is_about_ann { "ann" } else { "bo" }, :checker)
     if is_about_ann { give_role(scene.editor, "ann", :waiting) }
     wait(3m)
-    expect ann.open_tab("/events/{scene.id}").received_text().contains("Rally") != is_about_ann
+    expect ann.open_tab(scene.address(:field)).received_text().contains("Rally") != is_about_ann
     tab.set_network(:ok)
     wait(20s)
     expect tab.has_text(css("body"), "A colleague got there first.") == is_about_ann
@@ -74,7 +74,7 @@ test "a held-up close takes effect just if nobody has closed the log meanwhile" 
   set_time_limit(3m)
   play(() => {
     practice = Scene.practice()
-    tab = invited("eve", :editor).0.open_tab("/events/{practice.id}/set-up")
+    tab = invited("eve", :editor).0.open_tab(practice.address(:set_up))
     tab.click("Close the log")
     press_held_up(tab, "Close it", 10s)
     var was_closed = false

@@ -2,7 +2,7 @@
 import test_tabs { BrowserTab, css, wait }
 import server/scenarios
 import ./helpers/scene { Scene }
-import ./helpers/screens { editors_tab, range_on }
+import ./helpers/screens { range_on }
 import ./helpers/team { invited }
 import ./main { play }
 import ./readings
@@ -27,7 +27,7 @@ test "the log lists readings newest first, and says which of them count" {
     scene.record("Lawn", :loose)
     with_note = Server.readings.record(scene.id, scene.zone("Lawn").id, :tight, "=By the oak")
     _ = invited("ann").0.send(with_note)
-    tab = scene.editor.open_tab("/events/{scene.id}/log")
+    tab = scene.open_screen(:log)
     expect column_on(tab, 1) == ["Lawn", "Lawn", "Gate"]
     expect column_on(tab, 2) == ["Mar 1, 9:21 AM", "Mar 1, 9:21 AM", "Mar 1, 9:00 AM"]
     expect column_on(tab, 3) == ["Tight, 3–4 per m²", "Loose, 1–2 per m²", "Empty, 0–0.2 per m²"]
@@ -47,8 +47,7 @@ test "a checker withdraws their own reading, and everyone sees it struck through
     (scene, ann) = (Scene(), invited("ann").0)
     scene.record("Steps", :packed)
     _ = scene.record_as(ann, "Lawn", :loose)
-    (phone, desk) =
-      (ann.open_tab("/events/{scene.id}"), scene.editor.open_tab("/events/{scene.id}/log"))
+    (phone, desk) = (ann.open_tab(scene.address(:field)), scene.open_screen(:log))
     expect phone.is_visible("Withdraw your Loose reading of Lawn")
       and phone.count(css(".entries button")) == 1
     expect desk.is_visible("Withdraw your Packed reading of Steps")
@@ -71,7 +70,7 @@ test "a withdrawn reading stays in the download, and the one before it is marked
     scene.record("Lawn", :loose)
     slip = scene.record_as(editor, "Lawn", :packed)
     editor.send(Server.readings.withdraw(id, slip))
-    tab = editor.open_tab("/events/{id}/log")
+    tab = scene.open_screen(:log)
     expect column_on(tab, 6) == ["Withdrawn", "Counting"]
     expect download(tab) == ["Lawn,Packed,4–5,Editor,,Withdrawn", "Lawn,Loose,1–2,Editor,,Counting"]
   })
@@ -81,7 +80,7 @@ test "a search narrows the Log, in the device's time zone, and the download has 
   set_time_limit(2m)
   play(() => {
     practice = Scene.practice_with_period()
-    tab = editors_tab("Asia/Kolkata", "/events/{practice.id}/log")
+    tab = practice.open_screen_in("Asia/Kolkata", :log)
     tab.type(css("input[type=search]"), "Packed")
     wait(1s)
     expect column_on(tab, 1) == ["Hall Steps"] and column_on(tab, 2) == ["Mar 1, 2:30 PM"]
@@ -101,7 +100,7 @@ test "the field screen has the six newest readings" {
     scene.record("Gate", :empty)
     for _ in 0..5 { scene.record("Lawn", :loose) }
     scene.record("Steps", :tight)
-    tab = scene.editor.open_tab("/events/{scene.id}")
+    tab = scene.open_screen(:field)
     expect tab.texts(css(".entries strong")).join(", ")
       == "Steps: Tight" + ", Lawn: Loose".repeat(5)
     tab.click("See all 7 readings")

@@ -3,7 +3,7 @@ import test_tabs { BrowserTab, css, wait }
 import server/scenarios
 import ../share/density { Density }
 import ./helpers/scene { Scene, past_nine }
-import ./helpers/screens { bar_on, editors_tab, open_report, range_on }
+import ./helpers/screens { bar_on, range_on }
 import ./helpers/team { invited }
 import ./main { play }
 import ./readings
@@ -34,7 +34,7 @@ test "the peak is one instant's range, and not the sum of each zone's busiest re
     }
 
     practice.wait_until(16)
-    tab = bo.open_tab("/events/{practice.id}")
+    tab = bo.open_tab(practice.address(:field))
     expect range_on(tab) == "8,420–14,800"
     tab.click("Report")
     expect ends_on(tab)
@@ -62,7 +62,7 @@ test "a reading that stood for half a minute is in the peak until it's withdrawn
     practice.wait_until(40)
     practice.close()
     wait(24h)
-    tab = open_report(practice)
+    tab = practice.open_screen(:report)
     tab.click("Workings for the low end")
     expect bar_on(tab) == "15,840–22,400 Plausible. The claim lies inside the range."
     expect tab.has_text(css(".peak tbody"), "Packed (4–5 per m²), bo at 9:08 AM")
@@ -86,7 +86,7 @@ test "the two ends can come from different times, which have dates if the period
     practice = Scene.practice_with_period()
     practice.set_period(past_nine(5, end))
     practice.wait_until(70)
-    tab = editors_tab(zone, "/events/{practice.id}/report")
+    tab = practice.open_screen_in(zone, :report)
     (low_then, high) = if end == 21 { (1_940, 25_300) } else { (0, 33_500) }
     expect ends_on(tab)
       == "The low end, 10,440, is from {low_time}. The high end, {high.with_commas()}, is from {high_time}."
@@ -101,7 +101,7 @@ test "a period in a log with no readings has a peak and workings too" {
   play(() => {
     scene = Scene()
     scene.set_period(past_nine(-60, -30))
-    tab = open_report(scene)
+    tab = scene.open_screen(:report)
     tab.click("Workings for the high end")
     expect bar_on(tab) == "0–10,000 Plausible. But no zone has a recent reading."
     expect sum_on(tab) == (0, 10_000)

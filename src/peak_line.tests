@@ -1,5 +1,5 @@
 // The Field screen's line for the peak.
-import test_tabs { BrowserTab, css, wait }
+import test_tabs { wait }
 import server/scenarios
 import ../share/density { Density }
 import ./helpers/scene { Scene, past_nine }
@@ -16,7 +16,7 @@ test "the line follows the period from before it begins until after the log is c
   set_time_limit(3m)
   play(() => {
     practice = Scene.practice_with_period()
-    tab = invited("bo").0.open_tab("/events/{practice.id}")
+    tab = invited("bo").0.open_tab(practice.address(:field))
     practice.wait_until(4, second: 30)
     expect peak_line_on(tab) == "{lead} The period hasn't begun."
     practice.wait_until(10)
@@ -37,7 +37,7 @@ test "the peak so far rises with a reading, and gives the bar's reason during a 
   play(() => {
     practice = Scene.practice_with_period()
     practice.wait_until(8)
-    tab = practice.editor.open_tab("/events/{practice.id}")
+    tab = practice.open_screen(:field)
     for density in [Density.packed, Density.loose] {
       practice.record("South Lawn", density)
       wait(3s)
@@ -69,6 +69,6 @@ test "closing the log cuts the period short, or leaves none of it" {
     practice.wait_until(12, second: 10)
     practice.close()
     practice.wait_until(each(13, 40))
-    expect peak_line_on(practice.editor.open_tab("/events/{practice.id}")) == line
+    expect peak_line_on(practice.open_screen(:field)) == line
   })
 }

@@ -23,7 +23,7 @@ test "every screen shows the same peak of a log that was closed late, also after
       start([])
     }
 
-    tab = practice.editor.open_tab("/")
+    tab = practice.open_screen(:list)
     expect bar_on(tab) == too_high
     expect label_on(tab) == "The peak, from 9:05 AM to 9:15 AM on Mar 1, 2027"
     tab.click("Save the Night Trams (practice)")
@@ -39,7 +39,7 @@ test "each event has its own peak, which is gray in a pause and goes when the pe
     (practice, other) = (Scene.practice_with_period(), Scene.practice())
     other.set_period(past_nine(5, 15))
     practice.wait_until(22)
-    tab = practice.editor.open_tab("/")
+    tab = practice.open_screen(:list)
     expect range_on(tab) == "8,500–25,200 | 10,440–17,000"
     practice.set_period(none)
     other.remove_zone("Tram Stop")
@@ -58,7 +58,7 @@ test "a log that's closed early shows its shorter times, or else its closing bar
     practice.wait_until(12, second: 10)
     practice.close()
     practice.wait_until(40)
-    tab = practice.editor.open_tab("/")
+    tab = practice.open_screen(:list)
     expect bar_on(tab) == too_high and label_on(tab) == label
   })
 }
@@ -69,7 +69,7 @@ test "an older event's live bar gives way to its peak, with no reload" {
     practice = Scene.practice_with_period()
     for _ in 0..10 { _ = practice.editor.send(Server.events.add(rally)) }
     practice.wait_until(14)
-    tab = practice.editor.open_tab("/")
+    tab = practice.open_screen(:list)
     tab.click("Older events")
     expect tab.texts(css("li h2")) == ["Save the Night Trams (practice)"]
     expect bar_on(tab) == too_high and label_on(tab) == ""

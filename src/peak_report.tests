@@ -1,29 +1,25 @@
 // The report's bar and finding for the peak.
-import test_tabs { BrowserTab, css, wait }
+import test_tabs { css, wait }
 import server/scenarios
 import ./helpers/scene { Scene, past_nine }
-import ./helpers/screens {
-  bar_on, copied_finding, editors_tab, enter_period, open_report, range_on,
-}
+import ./helpers/screens { Quote, bar_on, copied, enter_period, range_on }
 import ./main { play }
 
 with scenarios, test_tabs
-
-const copy_button = "Copy the peak's finding"
 
 test "the report leads with the peak, and has its finding once the period is over" {
   set_time_limit(3m)
   play(() => {
     practice = Scene.practice_with_period()
-    tab = open_report(practice)
+    tab = practice.open_screen(:report)
     expect tab.is_visible("The period hasn't begun.") and range_on(tab) == ""
     practice.wait_until(10)
     expect bar_on(tab) == "10,440–17,000 No verdict yet. The period isn't over."
     expect tab.is_visible("The peak so far") and tab.count(css(".unjudged .bar")) == 1
-    expect not tab.is_visible(copy_button) and tab.is_visible("Copy the finding")
+    expect not tab.is_visible(Quote.peak.button) and tab.is_visible("Copy the finding")
     practice.wait_until(16)
     expect bar_on(tab) == "10,440–17,000 Implausible. The claim is 3,000 above the range."
-    expect copied_finding(tab)
+    expect copied(tab, :peak)
       == "From 9:05 AM to 9:15 AM (UTC) on Mar 1, 2027, our checkers put the peak crowd at Harbor Square, Port Alder between 10,000 and 17,000 people. The figure of 20,000 given by the Riders' Alliance lies above that whole range, so it's implausible for that period. Every zone had a recent reading throughout."
     expect tab.texts(css("h2"))[..2] == ["The peak", "The range over time"]
     expect tab.has_text(css("section .minute"), "our checkers put the crowd at")
@@ -36,7 +32,7 @@ test "a gap in a zone's readings allows for packed, and the finding counts those
   play(() => {
     practice = Scene.practice_with_period()
     practice.wait_until(22)
-    tab = open_report(practice)
+    tab = practice.open_screen(:report)
     practice.set_period(past_nine(5, 20))
     wait(3s)
     expect bar_on(tab) == "10,440–17,000 Implausible. The claim is 3,000 above the range."
@@ -46,7 +42,7 @@ test "a gap in a zone's readings allows for packed, and the finding counts those
       practice.set_period(period)
       wait(3s)
       expect range_on(tab) == range
-      expect copied_finding(tab).ends_with(
+      expect copied(tab, :peak).ends_with(
         "lies inside that range, so it can't be ruled out. We allowed for anything from empty to packed in {gaps} of 7 zones, at the times when they had no recent reading."
       )
     }
@@ -68,13 +64,13 @@ test "the finding has the shorter times of a log that was closed early, until it
     practice.wait_until(12, second: 10)
     practice.close()
     practice.wait_until(40)
-    tab = open_report(practice)
+    tab = practice.open_screen(:report)
     expect bar_on(tab).starts_with("10,440–17,000 Implausible.")
-    expect copied_finding(tab).starts_with("From 9:05 AM to 9:12 AM (UTC) on")
+    expect copied(tab, :peak).starts_with("From 9:05 AM to 9:12 AM (UTC) on")
     practice.reopen()
     wait(3s)
     expect bar_on(tab) == "10,440–33,500 Plausible. The claim lies inside the range."
-    expect copied_finding(tab).starts_with("From 9:05 AM to 9:30 AM (UTC) on")
+    expect copied(tab, :peak).starts_with("From 9:05 AM to 9:30 AM (UTC) on")
   })
 }
 
@@ -84,7 +80,7 @@ test "a pause takes away the peak's verdict, which then follows the new area and
     practice = Scene.practice_with_period()
     practice.wait_until(16)
     practice.edit_zone("Fountain", "Fountain", 1_000)
-    tab = open_report(practice)
+    tab = practice.open_screen(:report)
     expect bar_on(tab) == "9,840–16,100 No verdict yet. The editor is changing the zones."
     expect tab.count(css(".unjudged .bar")) == 1 and tab.count(css(".statement button")) == 0
     expect not tab.screen().contains("lausible")
@@ -101,7 +97,7 @@ test "a pause takes away the peak's verdict, which then follows the new area and
     ] {
       practice.set_claim(claimed)
       wait(3s)
-      expect bar_on(tab) == "9,840–16,100 {verdict}" and copied_finding(tab).contains(words)
+      expect bar_on(tab) == "9,840–16,100 {verdict}" and copied(tab, :peak).contains(words)
     }
   })
 }
@@ -111,14 +107,14 @@ test "each end of the period gets its own offset and date when either differs" {
   play(() => {
     practice = Scene.practice_with_period()
     practice.wait_until(70)
-    tab = editors_tab("Pacific/Honolulu", "/events/{practice.id}/set-up")
+    tab = practice.open_screen_in("Pacific/Honolulu", :set_up)
     enter_period(tab, "2027-02-28T23:05", "2027-03-01T00:05")
     tab.click("Report")
     expect range_on(tab) == "10,440–33,500"
-    expect copied_finding(tab).starts_with(
+    expect copied(tab, :peak).starts_with(
       "From 11:05 PM (UTC-10) on Feb 28, 2027 to 12:05 AM (UTC-10) on Mar 1, 2027, our checkers"
     )
-    expect copied_finding(open_report(practice))
+    expect copied(practice.open_screen(:report), :peak)
       .starts_with("From 9:05 AM to 10:05 AM (UTC) on Mar 1, 2027, our checkers")
   })
 }
@@ -128,7 +124,7 @@ test "the chart marks the period, and the method explains the peak" {
   play(() => {
     practice = Scene.practice_with_period()
     practice.wait_until(19, second: 30)
-    tab = open_report(practice)
+    tab = practice.open_screen(:report)
     expect tab.screen().contains("doesn't count everyone who came and went")
     expect tab.is_visible("Dashed lines mark the period, 9:05 AM to 9:15 AM on Mar 1, 2027.")
 

@@ -51,7 +51,7 @@ test "an editor can disable another, even the first, but not themselves" with sc
 test "a newcomer sees an event only while they're on the team" with scenarios, test_tabs {
   play(() => {
     scene = Scene()
-    tab = open_tab("/events/{scene.id}")
+    tab = open_tab(scene.address(:field))
     join_by_form(tab, "ann")
     expect tab.is_visible("An editor has to let you in before you can see the log.")
     expect not tab.received_text().contains("Rally")
@@ -77,7 +77,7 @@ test "the first editor puts her own name to her readings" with scenarios, test_t
     tab.click("Rename")
     tab.type("The name to show for editor@example.com", "Maren")
     tab.click("Save")
-    tab.visit("/events/{scene.id}")
+    tab.visit(scene.address(:field))
     expect tab.is_visible("Dense · Maren, just now")
   })
 }

@@ -27,15 +27,14 @@ test "an event starts with no period, and changing that doesn't pause its verdic
 test "only an editor changes the period, and not while the log is closed" {
   play(() => {
     practice = Scene.practice()
-    Scene { editor, id } = practice
     practice.set_period(past_nine(5, 15))
     seen = Seen.of(practice.log().period_revision)
-    change = Server.events.set_period(id, seen, each(some(past_nine(5, 20)), none))
+    change = Server.events.set_period(practice.id, seen, each(some(past_nine(5, 20)), none))
     expect invited("ann").0.send(change) fails e and e.message == "Only an editor can do that."
     expect joined("mal").send(change) fails e and e.kind is :forbidden
     expect anonymous().send(change) fails e and e.kind is :signed_out
     practice.close()
-    expect editor.send(change) fails e
+    expect practice.editor.send(change) fails e
       and e.message == "This log is closed. Reopen it to change that."
     expect practice.log().period == past_nine(5, 15)
   })

@@ -1,8 +1,8 @@
 // An editor sets the period on Set up.
-import test_tabs { BrowserTab, css, open_blank_tab, wait }
+import test_tabs { css, wait }
 import server/scenarios
 import ./helpers/scene { Scene, past_nine }
-import ./helpers/screens { cuts_it_short, editors_tab, enter_period, keeps_the_peak }
+import ./helpers/screens { cuts_it_short, enter_period, keeps_the_peak }
 import ./helpers/team { invited }
 import ./main { play }
 
@@ -11,7 +11,7 @@ with scenarios, test_tabs
 test "an editor sets the period, moves its end and clears it" {
   play(() => {
     practice = Scene.practice()
-    tab = practice.editor.open_tab("/events/{practice.id}/set-up")
+    tab = practice.open_screen(:set_up)
     expect not tab.is_visible("Clear the period")
     enter_period(tab, "2027-03-01T09:05", "2027-03-01T09:20")
     expect practice.log().period == past_nine(5, 20)
@@ -28,7 +28,7 @@ test "a period with no end or no length is explained, and a closed log's can't b
   play(() => {
     practice = Scene.practice()
     practice.set_period(past_nine(5, 15))
-    tab = practice.editor.open_tab("/events/{practice.id}/set-up")
+    tab = practice.open_screen(:set_up)
     enter_period(tab, "2027-03-01T09:15", "2027-03-01T09:15")
     expect tab.has_text(css(".period"), "The end has to be after the start.")
     enter_period(tab, "2027-03-01T09:10", "")
@@ -44,7 +44,7 @@ test "an editor is stopped once by a colleague's change, whether or not it has r
   play(() => {
     practice = Scene.practice()
     practice.set_period(past_nine(5, 15))
-    tab = invited("eve", :editor).0.open_tab("/events/{practice.id}/set-up")
+    tab = invited("eve", :editor).0.open_tab(practice.address(:set_up))
     (button, is_behind) = (each("Save the period", "Clear the period"), each(false, true))
     tab.type("End", "2027-03-01T09:30")
     if is_behind { tab.set_network(:offline) }
@@ -73,7 +73,7 @@ test "Set up says what closing the log has left of the period" {
     practice.set_period(past_nine(start, 30))
     practice.wait_until(12, second: 10)
     practice.close()
-    tab = practice.editor.open_tab("/events/{practice.id}/set-up")
+    tab = practice.open_screen(:set_up)
     expect tab.is_visible(words)
     practice.reopen()
     wait(3s)
@@ -102,7 +102,7 @@ test "the period is entered and shown in the device's time zone" {
   )
   play(() => {
     practice = Scene.practice()
-    tab = editors_tab(zone, "/events/{practice.id}/set-up")
+    tab = practice.open_screen_in(zone, :set_up)
     enter_period(tab, start, end)
     expect practice.log().period.map(it => Text("{it.start} {it.end}")) == saved
     expect tab.has_text(css(".period"), shown) and tab.value("Start") == start
@@ -113,7 +113,7 @@ test "Set up's advice on closing follows the period, with no reload" {
   set_time_limit(3m)
   play(() => {
     practice = Scene.practice_with_period()
-    tab = practice.editor.open_tab("/events/{practice.id}/set-up")
+    tab = practice.open_screen(:set_up)
     practice.wait_until(4, second: 30)
     expect tab.is_visible(cuts_it_short)
     practice.wait_until(10)
@@ -130,7 +130,7 @@ test "the period's end leaves what she's typing alone, and her question about cl
   play(() => {
     practice = Scene.practice_with_period()
     practice.wait_until(14, second: 50)
-    tab = practice.editor.open_tab("/events/{practice.id}/set-up")
+    tab = practice.open_screen(:set_up)
     tab.type("End", "2027-03-01T09:30")
     tab.click("Close the log")
     practice.wait_until(15, second: 10)

@@ -1,7 +1,7 @@
 // What the bar shows. The scene has Steps of 300 m², a Lawn of 1,000 and a Gate of 700, and the
 // claim is 9,000.
-import calls { Edit, Seen }
-import test_tabs { BrowserTab, css, wait }
+import calls { Edit }
+import test_tabs { css, wait }
 import server/scenarios
 import ../share/event { EventDetails }
 import ./events
@@ -17,7 +17,7 @@ test "a colleague's readings narrow the range, and it widens again as each goes 
   set_time_limit(3m)
   play(() => {
     scene = Scene()
-    tab = invited("ann").0.open_tab("/events/{scene.id}")
+    tab = invited("ann").0.open_tab(scene.address(:field))
     expect range_on(tab) == "0–10,000"
       and verdict_on(tab) == "Plausible. But no zone has a recent reading."
 
@@ -40,7 +40,7 @@ test "a phone that has lost its signal doesn't keep a stale verdict" {
   play(() => {
     scene = Scene()
     scene.record("Lawn", :loose)
-    tab = scene.editor.open_tab("/events/{scene.id}")
+    tab = scene.open_screen(:field)
     expect range_on(tab) == "1,000–7,000"
     tab.set_network(:offline)
     wait(20m + 5s)
@@ -52,7 +52,7 @@ test "a claim is only implausible outside the range, on either side" {
   play(() => {
     scene = Scene()
     scene.record("Lawn", :loose)
-    tab = scene.editor.open_tab("/events/{scene.id}")
+    tab = scene.open_screen(:field)
     var details = copy rally, verdicts = List<Text>()
     for claimed in [999, 1_000, 7_000, 7_001] {
       change = Edit.of(details, EventDetails { ..rally, claimed })
@@ -81,10 +81,10 @@ test "a closed log keeps its finding, and one that's being set up has no verdict
       Server.zones.add(scene.editor.send(Server.events.add(rally)), steps_details)
     )
     wait(48h)
-    tab = scene.editor.open_tab("/")
+    tab = scene.open_screen(:list)
     expect range_on(tab) == "0–1,500 | 1,000–7,000"
     expect tab.texts(css(".verdict strong")) == ["No verdict yet.", "Implausible."]
-    tab.visit("/events/{scene.id}")
+    tab.visit(scene.address(:field))
     expect range_on(tab) == "1,000–7,000"
     tab.click("Log")
     expect tab.texts(css("tbody .badge")) == ["Counting"]
@@ -98,7 +98,7 @@ test "the bar and the claim are drawn where the scale says" {
   play(() => {
     scene = Scene()
     scene.record("Lawn", :loose)
-    tab = scene.editor.open_tab("/events/{scene.id}")
+    tab = scene.open_screen(:field)
     expect tab.texts(css(".tick")) == ["0", "2,000", "4,000", "6,000", "8,000", "10,000"]
     (track, bar) = (tab.bounding_box(css(".track")), tab.bounding_box(css(".bar")))
     (mark, tick) = (tab.bounding_box(css(".claim")), tab.bounding_box(css(".tick", text: "6,000")))
@@ -114,7 +114,7 @@ test "the scale makes room for a claim that's more than the place can hold" {
     scene = Scene()
     boast = Edit.of(rally, EventDetails { ..rally, claimed: 45_000 })
     _ = scene.editor.send(Server.events.update(scene.id, boast))
-    tab = scene.editor.open_tab("/events/{scene.id}")
+    tab = scene.open_screen(:field)
     expect verdict_on(tab) == "Implausible. The claim is 35,000 above the range."
     expect tab.texts(css(".tick")) == ["0", "10,000", "20,000", "30,000", "40,000"]
     (track, mark) = (tab.bounding_box(css(".track")), tab.bounding_box(css(".claim")))
@@ -126,7 +126,7 @@ test "a bar that has no verdict is gray, and is blue again once it has one" {
   play(() => {
     practice = Scene.practice()
     practice.remove_zone("Tram Stop")
-    tab = practice.editor.open_tab("/events/{practice.id}")
+    tab = practice.open_screen(:field)
     expect tab.count(css(".unjudged .bar")) == 1
     practice.confirm(practice.log())
     wait(3s)

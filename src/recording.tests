@@ -1,5 +1,5 @@
 // A checker's work, through the page.
-import test_tabs { BrowserTab, becomes_true, css, wait }
+import test_tabs { becomes_true, css, wait }
 import server/scenarios
 import ./helpers/scene { Scene }
 import ./helpers/screens { bar_on, check_zone, range_on, tap_pattern }
@@ -12,7 +12,7 @@ test "a checker picks a zone and taps a pattern, and a second visit replaces the
   set_time_limit(3m)
   play(() => {
     scene = Scene()
-    tab = invited("ann").0.open_tab("/events/{scene.id}")
+    tab = invited("ann").0.open_tab(scene.address(:field))
     check_zone(tab, "Steps", "Packed")
     wait(15m)
     check_zone(tab, "Lawn", "Tight")
@@ -33,9 +33,7 @@ test "a checker picks a zone and taps a pattern, and a second visit replaces the
 test "each pattern has as many dots as its band puts in nine square meters" {
   play(() => {
     scene = Scene()
-    Scene { editor, id } = scene
-    lawn = scene.zone("Lawn").id
-    tab = editor.open_tab("/events/{id}/zones/{lawn}")
+    tab = scene.editor.open_tab(scene.zone_address("Lawn"))
     counts = List.filled_by(6, i => tab.count(css(".patterns button:nth-child({i + 1}) circle")))
     expect counts == [1, 6, 14, 23, 32, 41]
   })
@@ -45,7 +43,7 @@ test "a slip of the thumb can be withdrawn at once, and the colleague's reading 
   play(() => {
     scene = Scene()
     scene.record("Lawn", :loose)
-    tab = invited("ann").0.open_tab("/events/{scene.id}")
+    tab = invited("ann").0.open_tab(scene.address(:field))
     check_zone(tab, "Lawn", "Packed")
     expect tab.is_visible("Lawn recorded as Packed.") and range_on(tab) == "4,000–10,000"
     wait(1s)
@@ -59,9 +57,7 @@ test "a slip of the thumb can be withdrawn at once, and the colleague's reading 
 test "a reading and its note are saved once, whatever the network does" {
   play(() => {
     scene = Scene()
-    Scene { editor, id } = scene
-    lawn = scene.zone("Lawn").id
-    tab = editor.open_tab("/events/{id}/zones/{lawn}")
+    tab = scene.editor.open_tab(scene.zone_address("Lawn"))
     tab.type("A note, before you tap (optional)", "By the oak")
     tab.set_network(each(:lost_request(1), :lost_reply(1), :repeat(5s)))
     tap_pattern(tab, "Dense")
@@ -75,9 +71,7 @@ test "a reading and its note are saved once, whatever the network does" {
 test "with no signal, the checker is told, and the reading doesn't turn up later as a fresh one" {
   play(() => {
     scene = Scene()
-    Scene { editor, id } = scene
-    lawn = scene.zone("Lawn").id
-    tab = editor.open_tab("/events/{id}/zones/{lawn}")
+    tab = scene.editor.open_tab(scene.zone_address("Lawn"))
     tab.set_network(:offline)
     tap_pattern(tab, "Dense")
     wait(1m)
@@ -91,14 +85,14 @@ test "with no signal, the checker is told, and the reading doesn't turn up later
 test "a tap that the network holds up for minutes doesn't replace a colleague's newer reading" {
   play(() => {
     scene = Scene()
-    tab = invited("ann").0.open_tab("/events/{scene.id}/zones/{scene.zone("Lawn").id}")
+    tab = invited("ann").0.open_tab(scene.zone_address("Lawn"))
     tab.set_network(:late_request(5m))
     tap_pattern(tab, "Sparse")
     tab.set_network(:offline)
     wait(4m)
     scene.record("Lawn", :packed)
     wait(2m)
-    expect range_on(scene.editor.open_tab("/events/{scene.id}")) == "4,000–10,000"
+    expect range_on(scene.open_screen(:field)) == "4,000–10,000"
   })
 }
 
@@ -107,9 +101,7 @@ test "a tap has a minute to arrive, whatever the phone's clock says, and its che
   (skew, delay) = (each(3h, -3h), each(55s, 65s))
   play_with_skew(skew, () => {
     scene = Scene()
-    Scene { editor, id } = scene
-    lawn = scene.zone("Lawn").id
-    tab = editor.open_tab("/events/{id}/zones/{lawn}")
+    tab = scene.editor.open_tab(scene.zone_address("Lawn"))
     wait(2m)
     tab.set_network(:late_request(delay))
     tap_pattern(tab, "Dense")
@@ -126,8 +118,7 @@ test "a tap has a minute to arrive, whatever the phone's clock says, and its che
 test "a checker whose tap is overtaken by the log's closing is told so" {
   play(() => {
     scene = Scene()
-    lawn = scene.zone("Lawn").id
-    tab = invited("ann").0.open_tab("/events/{scene.id}/zones/{lawn}")
+    tab = invited("ann").0.open_tab(scene.zone_address("Lawn"))
     tab.set_network(:late_request(1s))
     tap_pattern(tab, "Dense")
     scene.close()
@@ -140,7 +131,7 @@ test "a checker whose tap is overtaken by the log's closing is told so" {
 test "a zone's patterns go when an editor removes it" {
   play(() => {
     practice = Scene.practice()
-    tab = invited("ann").0.open_tab("/events/{practice.id}/zones/{practice.zone("Tram Stop").id}")
+    tab = invited("ann").0.open_tab(practice.zone_address("Tram Stop"))
     expect tab.count(css(".patterns button")) == 6
     practice.remove_zone("Tram Stop")
     wait(3s)
@@ -154,7 +145,7 @@ test "a zone's patterns go when an editor removes it" {
 test "a zone's patterns go when an editor closes the log, and the other screens say it's closed" {
   play(() => {
     practice = Scene.practice()
-    tab = invited("ann").0.open_tab("/events/{practice.id}/zones/{practice.zone("Tram Stop").id}")
+    tab = invited("ann").0.open_tab(practice.zone_address("Tram Stop"))
     expect tab.count(css(".patterns button")) == 6
     practice.close()
     wait(3s)
@@ -173,9 +164,7 @@ test "a zone's patterns go when an editor closes the log, and the other screens 
 test "the page asks for the light look on a phone that's set to dark" {
   play(() => {
     scene = Scene()
-    Scene { editor, id } = scene
-    lawn = scene.zone("Lawn").id
-    tab = editor.open_tab("/events/{id}/zones/{lawn}")
+    tab = scene.editor.open_tab(scene.zone_address("Lawn"))
     tab.set_dark_mode(true)
     expect tab.is_visible(css(".light .patterns"))
   })

@@ -1,11 +1,10 @@
-import calls { Edit, Seen }
-import test_tabs { BrowserTab, css, open_blank_tab, wait }
+import calls { Edit }
+import test_tabs { BrowserTab, css, wait }
 import server/scenarios { move_clock }
 import ../share/event { EventDetails }
 import ./events
 import ./helpers/scene { Scene, rally }
 import ./helpers/screens { range_on }
-import ./helpers/team { sign_in_by_form }
 import ./main { play }
 import ./readings
 
@@ -15,7 +14,7 @@ test "the report gives the finding, its history and its workings, for any minute
   set_time_limit(3m)
   play(() => {
     scene = Scene()
-    tab = scene.editor.open_tab("/events/{scene.id}/report")
+    tab = scene.open_screen(:report)
     expect tab.is_visible("The report begins with the first reading.")
     scene.record("Lawn", :loose)
     wait(5m)
@@ -52,7 +51,7 @@ test "the history of a log that was left open ends when its last reading goes st
     scene = Scene()
     scene.record("Lawn", :loose)
     wait(72h)
-    tab = scene.editor.open_tab("/events/{scene.id}/report")
+    tab = scene.open_screen(:report)
     expect tab.texts(css(".ends span")) == ["9:01 AM", "9:20 AM"]
     expect tab.has_text(css(".statement p"), "in 3 of 3 zones")
     expect tab.texts(css("tbody tr > :nth-child(2)"))[1] == "None recent (0–5 per m²)"
@@ -71,7 +70,7 @@ test "a trial reading from days before doesn't hide the rally from its report" {
     scene.record("Lawn", :loose)
     wait(1h)
 
-    tab = editor.open_tab("/events/{id}/report")
+    tab = scene.open_screen(:report)
     expect tab.count(css("rect.implausible")) == 20
     ends = tab.texts(css(".ends span")).join(" to ")
     expect ends
@@ -90,7 +89,7 @@ test "the finding stays at the time that was picked, as the chart's steps grow" 
       wait(14m + 54s)
     }
 
-    tab = scene.editor.open_tab("/events/{scene.id}/report")
+    tab = scene.open_screen(:report)
     tab.type("Time of the finding", "1")
     expect tab.has_text(css(".statement p"), "At 9:02 AM") and tab.count(css(".chart rect")) == 180
     picked = tab.texts(css(".statement p"))
@@ -120,7 +119,7 @@ test "a withdrawn reading is left out of the chart, the finding and the workings
     for mistake in [slip, stray] { editor.send(Server.readings.withdraw(id, mistake)) }
     wait(1m)
 
-    tab = editor.open_tab("/events/{id}/report")
+    tab = scene.open_screen(:report)
     expect heights_on(tab) == List.filled(5, 50.0) and tab.count(css("rect.implausible")) == 5
 
     // At 9:02, they hadn't been withdrawn yet.
@@ -143,7 +142,7 @@ test "there's no finding to quote once every reading has been withdrawn" {
     scene = Scene()
     Scene { editor, id } = scene
     editor.send(Server.readings.withdraw(id, scene.record_as(editor, "Lawn", :dense)))
-    tab = editor.open_tab("/events/{id}/report")
+    tab = scene.open_screen(:report)
     expect tab.is_visible("Every reading has been withdrawn, so there's nothing to report.")
   })
 }
@@ -153,7 +152,7 @@ test "the finding says which side of the range a claim is on, and the chart is r
   play(() => {
     scene = Scene()
     scene.record("Lawn", :loose)
-    tab = scene.editor.open_tab("/events/{scene.id}/report")
+    tab = scene.open_screen(:report)
     var details = copy rally
     for (claimed, words, red_columns) in [
       (999, "999 given by Union lies below that whole range, so it's implausible", 1),
@@ -178,7 +177,7 @@ test "the report agrees with the bar after the server's clock is put back" {
     move_clock(2h)
     scene.record("Lawn", :packed)
     move_clock(-2h)
-    tab = scene.editor.open_tab("/events/{scene.id}")
+    tab = scene.open_screen(:field)
     expect range_on(tab) == "0–10,000"
     tab.click("Report")
     expect tab.has_text(css(".statement p"), "between 0 and 10,000 people")
@@ -200,10 +199,7 @@ test "the finding names the device's offset from UTC at the time that it reports
     wait(2m)
     practice.close()
     wait(24h * days_later)
-    tab = open_blank_tab()
-    tab.set_time_zone(zone)
-    tab.visit("/events/{practice.id}/report")
-    sign_in_by_form(tab, "editor", "a-password")
+    tab = practice.open_screen_in(zone, :report)
     tab.click("Copy the finding")
     expect tab.copied()?.cut_text(" our checkers").0 == opening
     expect tab.has_text(css(".statement p"), opening)

@@ -1,5 +1,6 @@
 import test_tabs { css, wait }
 import server/scenarios
+import ./helpers/scene { Scene }
 import ./helpers/screens { range_on, tap_pattern }
 import ./helpers/team { signed_in }
 import ./main { play }
@@ -34,9 +35,7 @@ test "the list of events doesn't keep a stale verdict with no signal" with scena
 test "every screen fits a phone, which shows all six patterns at once" with scenarios, test_tabs {
   set_time_limit(2m)
   play(() => {
-    editor = signed_in("editor")
-    id = editor.send(Server.sample.load())
-    tab = editor.open_tab("/events/{id}")
+    tab = Scene.practice().open_screen(:field)
     tab.resize(360, 680)
     for screen in ["Log", "Report", "Set up", "Field"] {
       tab.click(screen)

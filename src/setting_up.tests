@@ -38,8 +38,7 @@ test "an editor adds an event and its zones, and opens the log" {
 test "a mistake in a zone is explained, and what was typed stays" {
   play(() => {
     scene = Scene()
-    Scene { editor, id } = scene
-    tab = editor.open_tab("/events/{id}/set-up")
+    tab = scene.open_screen(:set_up)
     add_zone(tab, "Pond", "0")
     expect tab.is_visible("Enter whole square meters, from 1 to 10,000,000.")
     add_zone(tab, "lawn", "50")
@@ -51,8 +50,7 @@ test "a mistake in a zone is explained, and what was typed stays" {
 test "an editor corrects an area and the claim, and then closes and reopens the log" {
   play(() => {
     scene = Scene()
-    Scene { editor, id } = scene
-    tab = editor.open_tab("/events/{id}/set-up")
+    tab = scene.open_screen(:set_up)
     tab.click("Edit Steps")
     tab.type("Standing room, in m²", "450")
     tab.click("Save")
@@ -80,7 +78,7 @@ test "a checker is offered none of that" {
     scene = Scene()
     tab = invited("ann").0.open_tab("/")
     expect not tab.is_visible("New event") and not tab.is_visible("People")
-    tab.visit("/events/{scene.id}/set-up")
+    tab.visit(scene.address(:set_up))
     expect tab.is_visible("Only an editor can set up an event.") and not tab.is_visible("Set up")
   })
 }

@@ -17,7 +17,7 @@ test "an editor sketches zones side by side, and the sketch shows each one's cro
   play(() => {
     scene = Scene()
     scene.record("Lawn", :dense)
-    tab = scene.editor.open_tab("/events/{scene.id}/set-up")
+    tab = scene.open_screen(:set_up)
     draw(tab, "Lawn", "Row 6, column 2", "Row 3, column 8")
     draw(tab, "Gate", "Row 6, column 8", "Row 9, column 9")
     expect tab.has_text(css("body"), "That would cover part of Lawn.")
@@ -39,7 +39,7 @@ test "an editor sketches zones side by side, and the sketch shows each one's cro
 test "rubbing a zone out of the sketch leaves it in the count" {
   play(() => {
     scene = Scene()
-    tab = scene.editor.open_tab("/events/{scene.id}/set-up")
+    tab = scene.open_screen(:set_up)
     draw(tab, "Lawn", "Row 1, column 1", "Row 2, column 2")
     expect tab.count(css(".patch")) == 1
     tab.click("Rub it out")
@@ -55,7 +55,7 @@ fn square(from: Int, to: Int) -> Plot { Plot { left: from, top: from, right: to,
 test "a rectangle that's tapped while another is being saved goes to its own zone" {
   play(() => {
     scene = Scene()
-    tab = scene.editor.open_tab("/events/{scene.id}/set-up")
+    tab = scene.open_screen(:set_up)
     tab.set_network(:late_request(8s))
     draw(tab, "Steps", "Row 1, column 1", "Row 2, column 2")
     draw(tab, "Lawn", "Row 4, column 4", "Row 5, column 5")
@@ -74,7 +74,7 @@ test "whatever the network does, each zone ends up where it was last tapped twic
   set_time_limit(3m)
   play(() => {
     scene = Scene()
-    tab = scene.editor.open_tab("/events/{scene.id}/set-up")
+    tab = scene.open_screen(:set_up)
     draw(tab, "Gate", "Row 7, column 7", "Row 9, column 9")
     tab.set_network(:offline)
     draw(tab, "Steps", "Row 1, column 1", "Row 3, column 3")
@@ -111,7 +111,7 @@ test "whatever the network does, each zone ends up where it was last tapped twic
 test "rectangles that are waiting their turn are still saved if she leaves the screen" {
   play(() => {
     scene = Scene()
-    tab = scene.editor.open_tab("/events/{scene.id}/set-up")
+    tab = scene.open_screen(:set_up)
     tab.set_network(:late_request(8s))
     draw(tab, "Steps", "Row 1, column 1", "Row 2, column 2")
     draw(tab, "Lawn", "Row 4, column 4", "Row 5, column 5")

@@ -21,7 +21,7 @@ fn open_phone(practice: Scene, phone: Phone) -> BrowserTab {
   tab = open_blank_tab(browser: "phone")
   tab.add_touch_screen()
   tab.resize(phone.width, phone.height)
-  tab.visit("/events/{practice.id}")
+  tab.visit(practice.address(:field))
   sign_in_by_form(tab, "ann", "a-password")
   tab
 }

@@ -1,5 +1,6 @@
-// The event that a scene starts from, and what its editor does to it.
+// The event that a scene starts from, what its editor does to it, and its screens.
 import calls { Edit, ExportCall, Seen }
+import test_tabs { BrowserTab, open_blank_tab }
 import server/scenarios { TestClient, wait }
 import ../../share/density { Density }
 import ../../share/event { Attendance, EventDetails, Name, Stage }
@@ -10,7 +11,7 @@ import ../events
 import ../readings
 import ../sample
 import ../zones
-import ./team { invited, signed_in }
+import ./team { invited, sign_in_by_form, signed_in }
 
 pub const rally = EventDetails {
   title: "Rally",
@@ -125,3 +126,29 @@ pub fn Scene.closing(self) -> ExportCall<()> {
 
 pub fn Scene.close(self) { @editor.send(@closing()) }
 pub fn Scene.reopen(self) { @editor.send(Server.events.open(@id, Seen.of(@log().stage))) }
+
+pub type Screen = list | field | log | report | set_up
+
+pub fn Scene.address(self, screen: Screen) -> Text {
+  match screen {
+    :list => "/"
+    :field => "/events/{@id}"
+    :log => "/events/{@id}/log"
+    :report => "/events/{@id}/report"
+    :set_up => "/events/{@id}/set-up"
+  }
+}
+
+// The screen with that zone's patterns.
+pub fn Scene.zone_address(self, name: Str) -> Text { "/events/{@id}/zones/{@zone(name).id}" }
+
+// These two open it as the editor.
+pub fn Scene.open_screen(self, screen: Screen) -> BrowserTab { @editor.open_tab(@address(screen)) }
+
+pub fn Scene.open_screen_in(self, time_zone: Str, screen: Screen) -> BrowserTab {
+  tab = open_blank_tab()
+  tab.set_time_zone(time_zone)
+  tab.visit(@address(screen))
+  sign_in_by_form(tab, "editor", "a-password")
+  tab
+}

@@ -1,23 +1,9 @@
-// Opening a screen, working it, and reading back what it shows.
-import test_tabs { BrowserTab, css, open_blank_tab }
-import ./scene { Scene }
-import ./team { sign_in_by_form }
+// Working a screen, and reading back what it shows.
+import test_tabs { BrowserTab, css }
 
 pub const waiting = "No verdict yet. This page is waiting to hear from the server."
 pub const cuts_it_short = "Closing it before the period ends cuts the period short."
 pub const keeps_the_peak = "The period is over, so closing it won't change the peak."
-
-pub fn open_report(practice: Scene) -> BrowserTab {
-  practice.editor.open_tab("/events/{practice.id}/report")
-}
-
-pub fn editors_tab(zone: Str, address: Str) -> BrowserTab {
-  tab = open_blank_tab()
-  tab.set_time_zone(zone)
-  tab.visit(address)
-  sign_in_by_form(tab, "editor", "a-password")
-  tab
-}
 
 pub fn enter_period(tab: BrowserTab, start: Str, end: Str) {
   tab.type("Start", start)
@@ -38,9 +24,16 @@ pub fn bar_on(tab: BrowserTab) -> Text { "{range_on(tab)} {verdict_on(tab)}" }
 
 pub fn peak_line_on(tab: BrowserTab) -> Text { tab.texts(css(".peak-line")).join(" | ") }
 
-pub fn copied_finding(tab: BrowserTab) -> Text {
-  tab.click("Copy the peak's finding")
+// The report's two findings.
+pub table Quote | part: Str | button: Str {
+  peak          | ".peak"   | "Copy the peak's finding"
+  minute        | ".minute" | "Copy the finding"
+}
+
+// Copies a finding, which has to be just the one that's shown.
+pub fn copied(tab: BrowserTab, quote: Quote) -> Text {
+  tab.click(quote.button)
   words = tab.copied() else ""
-  expect tab.texts(css(".peak .statement p")) == [copy words]
+  expect tab.texts(css("{quote.part} .statement p")) == [copy words]
   words
 }
