@@ -1,8 +1,12 @@
 // What the server saves. The tables are private to this module and its parts: access.stet hands out
-// rows, changes.stet saves them, and rules.stet has what no change may do.
+// rows, changes.stet saves them, and rules.stet and each topic's rules say what no change may do.
 part access
 part changes
+part event_rules
+part people_rules
+part reading_rules
 part rules
+part zone_rules
 
 import calls
 import unicode
