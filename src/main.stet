@@ -11,9 +11,10 @@ import server/config
 import server/earlier_pages
 import server/http
 import server/saved_state
-import ./log_claims
+import ./closing_claims
 import ./people
 import ./privacy
+import ./reading_claims
 import ./routes
 import ./state { database }
 import ./verdict_claims

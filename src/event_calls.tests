@@ -1,7 +1,7 @@
 import server/scenarios { served_routes }
 import ./main { play }
 
-test "the proof leaves out no export, apart from those for accounts" with scenarios {
+test "the proofs leave out no export, apart from those for accounts" with scenarios {
   play(() => {
     served =
       served_routes().filter_map(((_, path)) => path.strip_prefix("/_calls/")?.replace("/", "_"))

@@ -1,6 +1,5 @@
 // Ties the count's rules to the routes, from a checker's call to the log that a colleague is sent.
 // Nothing calls these functions. `stet prove` shows that each is true, whatever has been saved.
-import calls { Seen }
 import server/backend { Tx, User }
 import ../share/density { Density }
 import ../share/reading { known_density, latest }
@@ -69,16 +68,4 @@ pub fn a_withdrawn_reading_stays_but_never_counts(
   not before.is_closed()
     and log.readings.any(entry => entry.id == id and entry.withdrawn_at is not none)
     and latest(log.readings, zone_id)?.id != id
-}
-
-// A closed log takes no other change from an editor, so refusing this would lock it for good.
-pub fn a_closed_log_can_be_reopened(edit db: State, editor: User, id: Text) -> Bool fails nothing {
-  require editor.role >= 5
-  claim result
-
-  before = events.one(editor, db, id) catch _ { return true }
-  if not before.is_closed() { return true }
-  events.open(editor, edit db, id, Seen.of(before.stage)) catch _ { return false }
-  log = events.one(editor, db, id) catch _ { return false }
-  log.stage is :open
 }
