@@ -3,6 +3,7 @@ part judging
 part peak_period
 part waiting
 
+import json { Json }
 import ./estimate
 import ./event { EventDetails, Stage, Zoning }
 import ./finding { Finding, Outcome }
@@ -13,9 +14,10 @@ import ./reading { Reading, latest }
 import ./trip { Trip }
 import ./zone { Zone }
 
+// src/state.stet explains the revisions and `reopenings`.
 pub data FieldLog {
   id: Text,
-  revision: Int = 0,
+  log_revision: Int = 0,
   details: EventDetails,
   stage: Stage,
   zoning: Zoning,
@@ -26,6 +28,9 @@ pub data FieldLog {
   readings: List<Reading>,
   trips: List<Trip>,
 }
+
+// Open tabs know it by its first name.
+pub FieldLog is Json { log_revision as "revision" }
 
 pub fn FieldLog.is_closed(self) -> Bool { @stage is :closed(_) }
 pub fn FieldLog.area(self) -> Int { @zones.sum(it => it.details.area) }
@@ -54,7 +59,7 @@ pub fn FieldLog.summary(self) -> FieldLog {
   readings = @zones.filter_map(zone => latest(@readings, zone.id))
   FieldLog {
     id: @id,
-    revision: @revision,
+    log_revision: @log_revision,
     details: @details,
     stage: @stage,
     zoning: @zoning,

@@ -1,4 +1,8 @@
 // The server's word on how its logs stood at one time.
+import json { Json }
 
-// `revisions` has each log's, by its event's id.
-pub data Stamp { at: Moment, revisions: Map<Text, Int> }
+// `log_revisions` is by event id.
+pub data Stamp { at: Moment, log_revisions: Map<Text, Int> }
+
+// Open tabs know it by its first name.
+pub Stamp is Json { log_revisions as "revisions" }

@@ -40,8 +40,10 @@ pub fn State.event(self, _: Teammate, id: Str) -> Event {
   @events.get(id) else fail calls.not_found("There's no such event.")
 }
 
-pub fn State.revision_of(self, _: Teammate, id: Str) -> Int { @revision(id) }
-fn State.revision(self, id: Str) -> Int { @revisions.get(id) else 0 }
+pub fn State.log_revision(self, _: Teammate, id: Str) -> Int { @unguarded_log_revision(id) }
+
+// For the changes and their rules, which have no Teammate to show.
+fn State.unguarded_log_revision(self, id: Str) -> Int { @log_revisions.get(id) else 0 }
 
 // An event's zones and their ids, in the order that they were added.
 pub fn State.zones_of(self, _: Teammate, event_id: Str) -> List<(Text, Zone)> {
@@ -101,8 +103,11 @@ pub fn State.invited_by(self, _: Staff, sender_id: Str) -> List<Text> {
   @senders.all().to_list().filter(row => row.1 == sender_id).map(row => row.0)
 }
 
-pub fn State.latest_access_change(self, _: Staff) -> Int { @last_access_change }
+pub fn State.roster_revision(self, _: Staff) -> Int { @roster_revision }
 
-pub fn State.access_change_of(self, _: Staff, email: Str) -> Int {
-  @access_changes.get(unicode.name_key(email)) else 0
+pub fn State.access_revision(self, _: Staff, email: Str) -> Int {
+  @access_revisions.get(address_key(email)) else 0
 }
+
+// The same for each way of writing an email address.
+fn address_key(email: Str) -> Text { unicode.name_key(email) }

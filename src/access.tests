@@ -3,7 +3,7 @@ import server/scenarios { TestClient, anonymous, checkpoint }
 import server/two_worlds
 import ./account
 import ./helpers/scene { Scene }
-import ./helpers/team { disable, invited, joined, last_change, mailed_code, signed_in }
+import ./helpers/team { disable, invited, joined, roster_revision, mailed_code, signed_in }
 import ./main { play }
 import ./people
 import ./readings
@@ -125,7 +125,10 @@ fn set_up_users(name: Str) -> Customer {
       (checker, only_for_editors),
     ],
     leavers: [
-      (leaver, editor.new_call(Server.people.set_disabled(leaver_id, last_change(editor), true))),
+      (
+        leaver,
+        editor.new_call(Server.people.set_disabled(leaver_id, roster_revision(editor), true)),
+      ),
     ],
   }
 }

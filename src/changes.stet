@@ -1,16 +1,16 @@
 // The only ways to change State's private tables.
 part of state
 
-fn State.revise(edit self, id: Str) { @revisions.put(id, @revision(id) + 1) }
+fn State.revise_log(edit self, id: Str) { @log_revisions.put(id, @unguarded_log_revision(id) + 1) }
 
 fn State.put_event(edit self, id: Str, saved: Event) {
   @events.put(id, saved)
-  @revise(id)
+  @revise_log(id)
 }
 
 pub fn State.add_event(edit self, _: Editor, id: Str, details: EventDetails) {
   @events.insert(id, Event { details })
-  @revise(id)
+  @revise_log(id)
 }
 
 pub fn State.set_details(edit self, editor: Editor, id: Str, details: EventDetails) {
@@ -41,14 +41,14 @@ pub fn State.put_zone(edit self, editor: Editor, event_id: Str, id: Str, saved: 
 
   if @zones.get((event_id, id))?.details.area != saved.details.area { @pause(editor, event_id) }
   @zones.put((event_id, id), saved)
-  @revise(event_id)
+  @revise_log(event_id)
 }
 
 // A log that's being set up has no verdict to pause.
 fn State.pause(edit self, editor: Editor, id: Str) {
   saved = @event(editor.teammate, id)
   if saved.stage is not :open { return }
-  zoning = Zoning { revision: saved.zoning.revision + 1, is_paused: true }
+  zoning = Zoning { zones_revision: saved.zoning.zones_revision + 1, is_paused: true }
   @put_event(id, Event { ..saved, zoning })
 }
 
@@ -59,7 +59,7 @@ pub fn State.end_pause(edit self, editor: Editor, id: Str) {
 }
 
 // Names that read the same have the same key, whatever their case, spacing or invisible marks.
-fn name_key(name: Str) -> Text {
+fn zone_name_key(name: Str) -> Text {
   visible = unicode.split_where(name, unicode.is_default_ignorable).join("")
   unicode.name_key(unicode.words(visible).join(" "))
 }
@@ -69,11 +69,11 @@ fn State.is_name_taken(self, key: (Text, Text), name: Str) -> Bool {
   claim result == any id: Text {
     id != key.1
       and @zones.row((key.0, id)) is some(other)
-      and name_key(other.details.name) == name_key(name)
+      and zone_name_key(other.details.name) == zone_name_key(name)
   }
 
-  wanted = name_key(name)
-  @other_zones(key).any(other => name_key(other.details.name) == wanted)
+  wanted = zone_name_key(name)
+  @other_zones(key).any(other => zone_name_key(other.details.name) == wanted)
 }
 
 fn State.zone_under(self, key: (Text, Text), drawn: Plot) -> Zone? {
@@ -106,7 +106,7 @@ pub fn State.remove_zone(edit self, editor: Editor, event_id: Str, id: Str) {
 
   @pause(editor, event_id)
   @zones.remove((event_id, id))
-  @revise(event_id)
+  @revise_log(event_id)
 }
 
 fn State.has_readings(self, zone_key: (Text, Text)) -> Bool {
@@ -134,7 +134,7 @@ pub fn State.add_reading(edit self, checker: Teammate, event_id: Str, id: Str, r
   _ = @zone(checker, event_id, reading.zone_id)
   if not @would_come_last(event_id, id) { panic("each new id sorts after the earlier ones") }
   @readings.insert((event_id, id), reading)
-  @revise(event_id)
+  @revise_log(event_id)
   if @trips.get((event_id, checker.id))?.zone_id == reading.zone_id { @end_trip(checker, event_id) }
 }
 
@@ -146,7 +146,7 @@ pub fn State.withdraw_reading(edit self, checker: Teammate, event_id: Str, id: S
 
   if reading.withdrawn_at is none {
     @readings.put((event_id, id), Reading { ..reading, withdrawn_at: now })
-    @revise(event_id)
+    @revise_log(event_id)
   }
 }
 
@@ -166,7 +166,7 @@ pub fn State.set_sender(edit self, sender: Staff, invited_id: Str) {
 
 pub fn State.forget_sender(edit self, _: Staff, invited_id: Str) { @senders.remove(invited_id) }
 
-pub fn State.count_access_change(edit self, _: Staff, email: Str) {
-  @last_access_change += 1
-  @access_changes.put(unicode.name_key(email), @last_access_change)
+pub fn State.revise_access(edit self, _: Staff, email: Str) {
+  @roster_revision += 1
+  @access_revisions.put(address_key(email), @roster_revision)
 }

@@ -21,7 +21,7 @@ pub fn any_call(route: Route, user: User, edit db: State, edit tx: Tx, sent: Arg
       and now.reopenings
         == was.reopenings + (if was.stage is :closed(_) and now.stage is :open { 1 } else { 0 })
       and if was.stage is :open and now.stage is not :open {
-        route is :events_close and user.role >= 5 and sent.seen_revision.value == was.reopenings
+        route is :events_close and user.role >= 5 and sent.seen_reopenings.value == was.reopenings
       }
   }
 

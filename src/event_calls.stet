@@ -46,7 +46,9 @@ pub data Arguments {
   event_edit: Edit<EventDetails>,
   period: Period?,
   seen_stage: Seen<Stage>,
-  seen_revision: Seen<Int>,
+  seen_period_revision: Seen<Int>,
+  seen_zones_revision: Seen<Int>,
+  seen_reopenings: Seen<Int>,
   zone: ZoneDetails,
   zone_edit: Edit<ZoneDetails>,
   seen_zone: Seen<ZoneDetails>,
@@ -67,10 +69,10 @@ pub fn call(route: Route, user: User, edit db: State, edit tx: Tx, sent: Argumen
     :events_add => _ = events.add(user, edit db, edit tx, sent.event)
     :events_update => _ = events.update(user, edit db, event_id, sent.event_edit)
     :events_set_period =>
-      events.set_period(user, edit db, event_id, sent.seen_revision, sent.period)
+      events.set_period(user, edit db, event_id, sent.seen_period_revision, sent.period)
     :events_open => events.open(user, edit db, event_id, sent.seen_stage)
-    :events_confirm_zones => events.confirm_zones(user, edit db, event_id, sent.seen_revision)
-    :events_close => events.close(user, edit db, edit tx, event_id, sent.seen_revision)
+    :events_confirm_zones => events.confirm_zones(user, edit db, event_id, sent.seen_zones_revision)
+    :events_close => events.close(user, edit db, edit tx, event_id, sent.seen_reopenings)
     :zones_add => _ = zones.add(user, edit db, edit tx, event_id, sent.zone)
     :zones_update => _ = zones.update(user, edit db, event_id, id, sent.zone_edit)
     :zones_remove => zones.remove(user, edit db, event_id, id, sent.seen_zone)

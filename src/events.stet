@@ -64,7 +64,7 @@ export query time(user: User, now: Now) -> Moment {
 // log is still current, without sending that again.
 export query stamp(user: User, db: State, now: Now, id: Text) -> Stamp {
   claim if succeeds {
-    result.at == now and result.revisions.get(id) == db.revision_of(Teammate(user), id)
+    result.at == now and result.log_revisions.get(id) == db.log_revision(Teammate(user), id)
   }
 
   stamp_of(db, Teammate(user), now, [id])
@@ -76,7 +76,7 @@ export query page_stamp(user: User, db: State, now: Now, before: Text? = none) -
 }
 
 fn stamp_of(db: State, viewer: Teammate, now: Moment, ids: [Text]) -> Stamp {
-  Stamp { at: now, revisions: Map.of(ids, id => (id, db.revision_of(viewer, id))) }
+  Stamp { at: now, log_revisions: Map.of(ids, id => (id, db.log_revision(viewer, id))) }
 }
 
 export query one(user: User, db: State, id: Text) -> FieldLog {
@@ -92,7 +92,7 @@ fn field_log_of(db: State, viewer: Teammate, id: Str) -> FieldLog {
   spec readings = db.readings_of(viewer, id)
   claim if succeeds {
     db.saved_event(id) is some(row)
-      and result.revision == db.revision_of(viewer, id)
+      and result.log_revision == db.log_revision(viewer, id)
       and result.details == row.details
       and result.stage == row.stage
       and result.zoning == row.zoning
@@ -119,7 +119,7 @@ fn field_log_of(db: State, viewer: Teammate, id: Str) -> FieldLog {
   saved = db.event(viewer, id)
   FieldLog {
     id,
-    revision: db.revision_of(viewer, id),
+    log_revision: db.log_revision(viewer, id),
     details: saved.details,
     stage: saved.stage,
     zoning: saved.zoning,
@@ -194,8 +194,8 @@ export mutation update(
 // Sets the period that the claim is about, or clears it. `seen` is its revision on her screen.
 export mutation set_period(user: User, edit db: State, id: Text, seen: Seen<Int>, period: Period?) {
   editor = Editor(user)
-  revision = db.event(editor.teammate, id).period_revision
-  seen.check_unchanged(revision, "A colleague has changed the period. Check it, and try again.")
+  current = db.event(editor.teammate, id).period_revision
+  seen.check_unchanged(current, "A colleague has changed the period. Check it, and try again.")
   db.set_period(editor, id, period)
 }
 
@@ -214,8 +214,8 @@ export mutation open(user: User, edit db: State, id: Text, seen: Seen<Stage>) {
 // An editor says that the zones cover the place. `seen` is their revision on her screen.
 export mutation confirm_zones(user: User, edit db: State, id: Text, seen: Seen<Int>) {
   editor = Editor(user)
-  revision = db.event(editor.teammate, id).zoning.revision
-  seen.check_unchanged(revision, "The zones have changed. Check them, and confirm again.")
+  current = db.event(editor.teammate, id).zoning.zones_revision
+  seen.check_unchanged(current, "The zones have changed. Check them, and confirm again.")
   if db.zones_of(editor.teammate, id).is_empty() {
     fail calls.invalid("Add the zones before you confirm them.")
   }

@@ -54,8 +54,7 @@ test "a log that was closed with no zones left can be reopened, and given some" 
       editor.send(Server.zones.remove(id, zone.id, Seen.of(zone.details)))
     }
 
-    revision = scene.log().zoning.revision
-    expect editor.send(Server.events.confirm_zones(id, Seen.of(revision))) fails e
+    expect scene.confirm(scene.log()) fails e
       and e.message == "Add the zones before you confirm them."
     scene.close()
 

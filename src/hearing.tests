@@ -191,7 +191,7 @@ test "a page that hears the time and not the log keeps the verdict it had, and g
     wait(30s)
 
     // A stamp has told it of that reading's revision, but the list that has the reading was lost.
-    expect tab.received_text().contains("{scene.id}\":{scene.log().revision}")
+    expect tab.received_text().contains("{scene.id}\":{scene.log().log_revision}")
     expect bar_on(tab) == "1,000–7,000 {words}"
   })
 }
@@ -244,7 +244,7 @@ test "a stamp from while the period's last reading is being written doesn't brin
       editor.post_call(Server.events.stamp(id))
     })
 
-    expect replies[1].int_at("revisions.{id}") == before.revision
+    expect replies[1].int_at("revisions.{id}") == before.log_revision
     heard = time.parse(replies[1].text_at("at"))
     expect heard is some(at) and at > end and not before.has_whole_period(at)
   })

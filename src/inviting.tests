@@ -3,7 +3,7 @@ import tasks
 import test_tabs { BrowserTab, css }
 import server/scenarios { checkpoint, kill, start }
 import ./helpers/team {
-  accept, disable, give_role, invited, last_change, mailed_code, send_link, signed_in,
+  accept, disable, give_role, invited, roster_revision, mailed_code, send_link, signed_in,
 }
 import ./main { play }
 import ./people
@@ -143,7 +143,7 @@ test "an invitation is canceled even if it has been disabled, and its address is
 test "an invitation that races its sender's removal doesn't outlive it" {
   play(() => {
     (editor, (eve, eve_id)) = (signed_in("editor"), invited("eve", :editor))
-    seen = last_change(editor)
+    seen = roster_revision(editor)
     removal = each(
       Server.people.set_disabled(eve_id, seen, true),
       Server.people.set_role(eve_id, seen, :checker),

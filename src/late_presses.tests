@@ -5,7 +5,7 @@ import server/scenarios { TestClient, kill, start }
 import ./helpers/scene { Scene }
 import ./helpers/screens { peak_line_on }
 import ./helpers/team {
-  accept, disable, give_role, id_of, invited, joined, last_change, send_link, signed_in,
+  accept, disable, give_role, id_of, invited, joined, roster_revision, send_link, signed_in,
 }
 import ./main { play }
 import ./people
@@ -225,7 +225,7 @@ test "a press isn't taken for a colleague's when its reply is lost" {
 test "of two editors who decide at once from the same screen, just one does" {
   play(() => {
     ((eve, _), editor, _) = (invited("eve", :editor), signed_in("editor"), invited("ann"))
-    (id, seen) = (id_of(editor, "ann"), last_change(editor))
+    (id, seen) = (id_of(editor, "ann"), roster_revision(editor))
     simulate(only: [], () => {
       replies = tasks.map_index(2, i => match i {
         0 => eve.post_call(Server.people.set_role(id, seen, :editor))

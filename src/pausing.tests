@@ -56,7 +56,7 @@ test "a pause outlasts a checker's word, closing, opening, waiting and a restart
     practice = Scene.practice()
     Scene { editor, id } = practice
     practice.remove_zone("South Lawn")
-    confirming = Server.events.confirm_zones(id, Seen.of(practice.log().zoning.revision))
+    confirming = Server.events.confirm_zones(id, Seen.of(practice.log().zoning.zones_revision))
     expect invited("ann").0.send(confirming) fails e and e.message == "Only an editor can do that."
     expect practice.close() fails e
       and e.message == "Confirm the zones first, and then close the log."
@@ -105,11 +105,11 @@ test "a removal that races a confirmation and a closing never gives a verdict on
     (practice, eve, flo) = (Scene.practice(), invited("eve", :editor).0, invited("flo", :editor).0)
     Scene { editor, id } = practice
     practice.remove_zone("Tram Stop")
-    (revision, lawn) = (practice.log().zoning.revision, practice.zone("South Lawn"))
+    (seen, lawn) = (Seen.of(practice.log().zoning.zones_revision), practice.zone("South Lawn"))
     closing = practice.closing()
     simulate(only: [], () => {
       _ = tasks.map_index(3, i => match i {
-        0 => editor.post_call(Server.events.confirm_zones(id, Seen.of(revision)))
+        0 => editor.post_call(Server.events.confirm_zones(id, seen))
         1 => eve.post_call(Server.zones.remove(id, lawn.id, Seen.of(lawn.details)))
         else => flo.post_call(closing)
       })

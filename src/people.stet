@@ -4,6 +4,7 @@
 // Nothing here sets a password or an address, since whoever can do that can sign in as anyone, and
 // read what's private to them. People choose their own passwords, by a link that's mailed to them.
 import calls
+import json { Json }
 import server/backend { After, Staff, Tx }
 import server/members { Member }
 import server/password_reset
@@ -35,12 +36,16 @@ pub data Person {
   is_invited: Bool,
   is_disabled: Bool,
   may_change: Bool,
-  last_change: Int,
+  access_revision: Int,
 }
 
-// Changes to people's access are numbered. A press passes the last that its screen had, of that
-// person's or of everyone's, as `seen`.
-pub data Roster { people: List<Person>, last_change: Int }
+// A press passes its person's `access_revision` as `seen`. An invitation may be to someone who
+// isn't listed, so it passes the `roster_revision`. state.stet explains both.
+pub data Roster { people: List<Person>, roster_revision: Int }
+
+// Open tabs know them by their first name.
+pub Person is Json { access_revision as "last_change" }
+pub Roster is Json { roster_revision as "last_change" }
 
 export query list(staff: Staff) -> Roster {
   db = database.state()  // This comes first, so that its numbers are never ahead of the members.
@@ -52,10 +57,10 @@ export query list(staff: Staff) -> Roster {
     is_invited: member.invited,
     is_disabled: member.disabled,
     may_change: member.id != staff.id,
-    last_change: db.access_change_of(staff, member.name),
+    access_revision: db.access_revision(staff, member.name),
   })
 
-  Roster { people, last_change: db.latest_access_change(staff) }
+  Roster { people, roster_revision: db.roster_revision(staff) }
 }
 
 // Adds a member, and mails them a link. Until they've used it, inviting them again sends a new one.
@@ -93,7 +98,7 @@ fn cancel_invitation(staff: Staff, edit db: State, edit tx: Tx, member: Member) 
   members.withdraw_invitation(edit tx, member.id, members.as_staff(staff), database)
   db.names.remove(member.id)
   db.forget_sender(staff, member.id)
-  db.count_access_change(staff, member.name)
+  db.revise_access(staff, member.name)
 }
 
 // Otherwise an editor who has lost her place could come back by inviting another address of hers.
@@ -115,7 +120,7 @@ export mutation set_role(
   member = member_with(tx, id)
   check_unchanged(staff, db, member.name, seen)
   members.set_role(edit tx, id, role.rank(), members.as_staff(staff), database)
-  if member.role != role.rank() { db.count_access_change(staff, member.name) }
+  if member.role != role.rank() { db.revise_access(staff, member.name) }
   if role is not :editor { cancel_invitations_from(staff, edit db, edit tx, id) }
 }
 
@@ -130,7 +135,7 @@ export mutation set_disabled(
 ) {
   member = member_with(tx, id)
   check_unchanged(staff, db, member.name, seen)
-  if member.disabled != is_disabled { db.count_access_change(staff, member.name) }
+  if member.disabled != is_disabled { db.revise_access(staff, member.name) }
   if is_disabled {
     members.disable(edit tx, id, members.as_staff(staff), database)
     cancel_invitations_from(staff, edit db, edit tx, id)
@@ -145,7 +150,7 @@ fn member_with(tx: Tx, id: Str) -> Member {
 
 // A press that the network held up mustn't undo a later decision, even one that has been undone.
 fn check_unchanged(staff: Staff, db: State, email: Str, seen: Int) {
-  if db.access_change_of(staff, email) > seen { fail calls.invalid(overtaken) }
+  if db.access_revision(staff, email) > seen { fail calls.invalid(overtaken) }
 }
 
 // Only an editor can change a name, so that no checker can take a colleague's once they're let in.

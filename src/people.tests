@@ -1,7 +1,7 @@
 import test_tabs { css, open_tab, wait }
 import server/scenarios { anonymous, checkpoint }
 import ./helpers/scene { Scene }
-import ./helpers/team { disable, invited, join_by_form, last_change, mailed_code, signed_in }
+import ./helpers/team { disable, invited, join_by_form, roster_revision, mailed_code, signed_in }
 import ./main { play }
 import ./people
 import ./reset
@@ -30,7 +30,7 @@ test "an editor invites another, demotes them, and disables them" with scenarios
 test "a checker can't invite anyone, promote themselves or disable a colleague" with scenarios {
   play(() => {
     ((ann, ann_id), (_, bo_id)) = (invited("ann"), invited("bo"))
-    seen = last_change(signed_in("editor"))
+    seen = roster_revision(signed_in("editor"))
     inviting = Server.people.invite(seen, "cy", "cy@example.com", :checker)
     expect ann.send(inviting) fails e and e.kind is :forbidden
     expect ann.send(Server.people.set_role(ann_id, seen, :editor)) fails e and e.kind is :forbidden

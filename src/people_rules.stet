@@ -15,9 +15,9 @@ fn keep_people_rules(before: State, after: State, edit tx: Tx) {
     tx.keeps_rule("only an editor sends or cancels an invitation", same_senders or is_by_editor(tx))
   proved require kept_senders
 
-  are_numbered = after.last_access_change >= before.last_access_change
-    and after.access_changes.all_changes(before.access_changes, (_, _, now) => {
-      now is some(number) and before.last_access_change < number <= after.last_access_change
+  are_numbered = after.roster_revision >= before.roster_revision
+    and after.access_revisions.all_changes(before.access_revisions, (_, _, now) => {
+      now is some(number) and before.roster_revision < number <= after.roster_revision
     })
 
   kept_numbers =

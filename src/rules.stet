@@ -12,11 +12,11 @@ pub State is saved_state.Stored {
     State {
       names: _,
       senders: _,
-      last_access_change: _,
-      access_changes: _,
+      roster_revision: _,
+      access_revisions: _,
       events,
       zones,
-      revisions,
+      log_revisions,
       readings,
       trips: _,
     } = after
@@ -31,7 +31,10 @@ pub State is saved_state.Stored {
     are_revised = events.all_changes(before.events, (id, _, _) => after.is_revised(before, id))
       and zones.all_changes(before.zones, (key, _, _) => after.is_revised(before, key.0))
       and readings.all_changes(before.readings, (key, _, _) => after.is_revised(before, key.0))
-      and revisions.all_changes(before.revisions, (id, _, _) => after.is_revised(before, id))
+      and log_revisions.all_changes(
+        before.log_revisions,
+        (id, _, _) => after.is_revised(before, id),
+      )
     kept_revisions =
       tx.keeps_rule("a log's revision goes up with each change, and never down", are_revised)
     proved require kept_revisions
@@ -44,11 +47,13 @@ fn is_made_by(tx: Tx, checker_id: Str) -> Bool {
   checker_id == tx.user_id and tx.role >= Role.checker.rank()
 }
 
-fn State.is_revised(self, before: State, id: Str) -> Bool { @revision(id) > before.revision(id) }
+fn State.is_revised(self, before: State, id: Str) -> Bool {
+  @unguarded_log_revision(id) > before.unguarded_log_revision(id)
+}
 
 // An invariant, for a change that adds rows in a loop.
 pub spec fn State.has_only_revised(self, before: State, event_id: Text) -> Bool {
   @is_revised(before, event_id) and every id: Text {
-    id == event_id or @revisions.row(id) == before.revisions.row(id)
+    id == event_id or @log_revisions.row(id) == before.log_revisions.row(id)
   }
 }

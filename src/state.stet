@@ -24,16 +24,23 @@ import ./roles { Role }
 pub type UserName = Text
   where not it.is_blank() and it.char_count() <= 100, "Enter a name of up to 100 characters."
 
+// Five counters tell whether a screen is behind. Each only goes up, so that a screen can't miss a
+// change that has been undone.
+// - `log_revision` rises with any change to an event, its zones or its readings. A page compares
+//   its copy's with a Stamp's, to learn whether that has everything.
+// - `zones_revision` rises when an open log's zone is added, removed or resized. Confirming the
+//   zones is refused unless her screen had the latest.
+// - `period_revision` does the same for changing the period.
+// - `reopenings` does the same for closing the log.
+// - `roster_revision` rises with any change to anyone's access, and that person's `access_revision`
+//   is set to it. Changing their access is refused if that's later than what her screen had.
+
 pub data Event {
   details: EventDetails,
   stage: Stage = :setting_up,
   zoning: Zoning = Zoning {},
   period: Period? = none,
-
-  // This goes up with each change to the period, so a screen can't miss one that was undone.
   period_revision: Int = 0,
-
-  // By this, a close that was pressed before a reopening can't undo it.
   reopenings: Int = 0,
 }
 
@@ -64,24 +71,25 @@ pub type State {
 
   // Who last sent each invitation, by the invited account's id. An older release didn't save this.
   senders: store.Table<Text, Text> = store.Table(),
+  roster_revision: Int = 0,
 
-  // Each change to anyone's access gets the next number. The table has each person's latest, by
-  // their address, so that it outlasts a canceled invitation.
-  last_access_change: Int = 0,
-  access_changes: store.Table<Text, Int> = store.Table(),
+  // By email address, so that each outlasts a canceled invitation.
+  access_revisions: store.Table<Text, Int> = store.Table(),
   events: store.Table<Text, Event> = store.Table(),
   zones: store.Table<(Text, Text), Zone> = store.Table(),  // by event and id
-
-  // By event. This goes up with each change to it, its zones or its readings, so a page can tell
-  // whether its copy has everything.
-  revisions: store.Table<Text, Int> = store.Table(),
+  log_revisions: store.Table<Text, Int> = store.Table(),   // by event
 
   // By event and id. Each id sorts after the earlier ones, so a walk gives the log in order.
   readings: store.Table<(Text, Text), Reading, store.InMemory, ReadingIndexes> = store.Table(),
   trips: store.Table<(Text, Text), Trip> = store.Table(),  // by event and checker
 }
 
-pub State is store.Tables
+// These were first saved under other names.
+pub State is store.Tables {
+  roster_revision as "last_access_change"
+  access_revisions as "access_changes"
+  log_revisions as "revisions"
+}
 
 pub const database = saved_state.Database<State>.new()
 

@@ -20,7 +20,7 @@ const anns = Reading {
 
 const withdrawn = Reading { ..anns, withdrawn_at: Moment.epoch() }
 
-const paused = Zoning { revision: 1, is_paused: true }
+const paused = Zoning { zones_revision: 1, is_paused: true }
 
 const five_past = Moment.epoch() + 5m
 
@@ -28,8 +28,8 @@ const five_past = Moment.epoch() + 5m
 fn sample_state() -> State {
   var sample = State {}
   sample.names.insert("bo", "Bo")
-  sample.last_access_change = 3
-  sample.access_changes.insert("bo", 3)
+  sample.roster_revision = 3
+  sample.access_revisions.insert("bo", 3)
   sample.events.insert("rally", Event { details: rally, stage: :open })
   sample.events.insert("vigil", Event { details: rally, stage: :closed(Moment.epoch()) })
   for event_id in ["rally", "vigil"] {
@@ -37,7 +37,7 @@ fn sample_state() -> State {
     sample.zones.insert((event_id, "unread"), pond)
   }
 
-  sample.revisions.insert("rally", 7)
+  sample.log_revisions.insert("rally", 7)
   sample.readings.insert(("rally", "1"), anns)
   sample.readings.insert(("rally", "2"), withdrawn)
   sample.readings.insert(("vigil", "1"), anns)
@@ -54,7 +54,7 @@ table role_of(user_id: Str) -> Role {
 fn is_allowed(user_id: Str, make_edit: fn(edit State), now: Moment = Moment.epoch()) -> Bool {
   before = sample_state()
   var after = copy before
-  for id in ["rally", "vigil", "new"] { after.revise(id) }
+  for id in ["rally", "vigil", "new"] { after.revise_log(id) }
   var tx = saved_state.fake_tx(user_id, now, role_of(user_id).rank())
   make_edit(edit after)
   saved_state.run_rules(before, after, edit tx)
@@ -88,12 +88,12 @@ test "only an editor sends or cancels an invitation" {
 test "a change of access gets a new number, and is never forgotten" {
   (last, number) = (each(2, 3, 4), each(3, 4, 5))
   expect is_allowed("edna", db => {
-    db.last_access_change = last
-    db.access_changes.put("cy", number)
+    db.roster_revision = last
+    db.access_revisions.put("cy", number)
   }) == (last == 4 and number == 4)
 
-  expect is_allowed("edna", db => { db.last_access_change = last }) == (last >= 3)
-  expect not is_allowed("edna", db => db.access_changes.remove("bo"))
+  expect is_allowed("edna", db => { db.roster_revision = last }) == (last >= 3)
+  expect not is_allowed("edna", db => db.access_revisions.remove("bo"))
 }
 
 test "only an editor sets up an event" {
@@ -111,7 +111,7 @@ test "only an editor sets up zones" {
 }
 
 test "adding, removing or resizing a zone pauses an open log" {
-  zoning = Zoning { revision: each(0, 1), is_paused: each(false, true) }
+  zoning = Zoning { zones_revision: each(0, 1), is_paused: each(false, true) }
   larger = Zone { details: ZoneDetails { ..a_zone.details, area: 101 } }
   expect may_rezone("edna", db => db.zones.put(("rally", "new"), gate), zoning: zoning)
     == (zoning == paused)
@@ -232,7 +232,7 @@ test "a zone that has readings is never removed" {
 test "a log's revision goes up with each change, and never down" {
   (change, revision) = (each(0..5), each(6, 7, 8))
   expect is_allowed(if change == 3 { "ann" } else { "edna" }, db => {
-    db.revisions.put("rally", revision)
+    db.log_revisions.put("rally", revision)
     match change {
       0 => db.events.put("rally", Event { details: rally, stage: :closed(Moment.epoch()) })
       1 => db.zones.put(("rally", "unread"), Zone { ..pond, plot: none })

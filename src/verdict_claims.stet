@@ -14,11 +14,11 @@ pub fn any_call(route: Route, user: User, edit db: State, edit tx: Tx, sent: Arg
   claim if succeeds and (old db).saved_event(id) is some(was) {
     db.saved_event(id) is some(now)
       and if was.stage is :open and not has_same_areas(old db, db, id) {
-        now.zoning.is_paused and now.zoning.revision > was.zoning.revision
+        now.zoning.is_paused and now.zoning.zones_revision > was.zoning.zones_revision
       } else if route is :events_confirm_zones and sent.event_id == id {
         user.role >= 5
-          and sent.seen_revision.value == was.zoning.revision
-          and now.zoning.revision == was.zoning.revision
+          and sent.seen_zones_revision.value == was.zoning.zones_revision
+          and now.zoning.zones_revision == was.zoning.zones_revision
           and not now.zoning.is_paused
       } else {
         now.zoning == was.zoning
@@ -35,7 +35,7 @@ pub fn any_call(route: Route, user: User, edit db: State, edit tx: Tx, sent: Arg
     db.saved_event(id) is some(now)
       and if route is :events_set_period and sent.event_id == id {
         user.role >= 5
-          and sent.seen_revision.value == was.period_revision
+          and sent.seen_period_revision.value == was.period_revision
           and now.period == sent.period
           and now.period_revision
             == was.period_revision + (if now.period == was.period { 0 } else { 1 })
@@ -66,7 +66,7 @@ pub fn confirming_brings_back_the_verdict(
 
   shown = events.one(editor, db, id) catch _ { return true }
   if shown.stage is not :open { return true }
-  events.confirm_zones(editor, edit db, id, Seen.of(shown.zoning.revision)) catch _ {
+  events.confirm_zones(editor, edit db, id, Seen.of(shown.zoning.zones_revision)) catch _ {
     return shown.zones.is_empty()
   }
 

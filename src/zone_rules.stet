@@ -39,7 +39,8 @@ fn keep_zone_rules(before: State, after: State, edit tx: Tx) {
 fn is_paused_afresh(before: State, after: State, id: Str) -> Bool {
   was = before.events.get(id) else return true
   now = after.events.get(id) else return false
-  was.stage is not :open or (now.zoning.is_paused and now.zoning.revision > was.zoning.revision)
+  was.stage is not :open
+    or (now.zoning.is_paused and now.zoning.zones_revision > was.zoning.zones_revision)
 }
 
 // An invariant, for a change that adds rows in a loop.
@@ -48,7 +49,7 @@ pub spec fn State.has_new_zones_apart(self, before: State) -> Bool {
     if @zones.row(key) is some(zone) and before.zones.row(key) != zone {
       every id: Text {
         if id != key.1 and @zones.row((key.0, id)) is some(other) {
-          name_key(other.details.name) != name_key(zone.details.name)
+          zone_name_key(other.details.name) != zone_name_key(zone.details.name)
             and not (zone.plot is some(drawn)
               and other.plot is some(there)
               and there.overlaps(drawn))

@@ -5,7 +5,7 @@ import ../../src/events
 
 pub view ConfirmZones(log: FieldLog) {
   // allow(unchecked-edit): she may confirm a colleague's change as soon as her screen shows it.
-  live seen = Seen.of(log.zoning.revision)
+  live seen = Seen.of(log.zoning.zones_revision)
 
   if log.zoning.is_paused and not log.is_closed() {
     <div class="card row">

@@ -15,7 +15,7 @@ pub helper server_time(latest: Stamp) {
   task remember {
     restart on latest
 
-    for id, revision in latest.revisions {
+    for id, revision in latest.log_revisions {
       @stamped[(id, revision)] = max(latest.at, @stamped.get((id, revision)) else latest.at)
     }
   }
@@ -27,10 +27,10 @@ pub helper server_time(latest: Stamp) {
 
 fn last_heard(log: FieldLog, latest: Stamp) -> Moment? {
   // `remember` hasn't run when a screen is first drawn.
-  is_current = latest.revisions.get(log.id) is some(revision) and revision <= log.revision
+  is_current = latest.log_revisions.get(log.id) is some(revision) and revision <= log.log_revision
   var heard = if is_current { some(latest.at) } else { none }
   for key, at in @stamped {
-    if key.0 == log.id and key.1 <= log.revision { heard = max(at, heard else at) }
+    if key.0 == log.id and key.1 <= log.log_revision { heard = max(at, heard else at) }
   }
 
   heard

@@ -25,7 +25,7 @@ view PeopleScreen() at "/people" in Shell {
         </ul>
       </section>
       <section class="stack">
-        <h2>"Invite a colleague"</h2><InvitationForm seen={@roster.last_change}/>
+        <h2>"Invite a colleague"</h2><InvitationForm seen={@roster.roster_revision}/>
       </section>
     </div>
   </main>
@@ -77,21 +77,21 @@ view PersonRow(person: Person) {
 
 fn set_role(person: Person, role: Role) {
   await send_press(
-    () => await Server.people.set_role(person.id, person.last_change, role),
+    () => await Server.people.set_role(person.id, person.access_revision, role),
     () => await has_changed(person),
   )
 }
 
 fn set_disabled(person: Person, is_disabled: Bool) {
   await send_press(
-    () => await Server.people.set_disabled(person.id, person.last_change, is_disabled),
+    () => await Server.people.set_disabled(person.id, person.access_revision, is_disabled),
     () => await has_changed(person),
   )
 }
 
 fn has_changed(shown: Person) -> Bool {
   roster = await Server.people.list()
-  roster.people.first_where(it => it.id == shown.id)?.last_change != shown.last_change
+  roster.people.first_where(it => it.id == shown.id)?.access_revision != shown.access_revision
 }
 
 fn standing(person: Person) -> Text {

@@ -107,7 +107,7 @@ pub fn Scene.remove_zone(self, name: Str) {
 
 // Confirms the zones from a screen that shows this log.
 pub fn Scene.confirm(self, shown: FieldLog) {
-  @editor.send(Server.events.confirm_zones(@id, Seen.of(shown.zoning.revision)))
+  @editor.send(Server.events.confirm_zones(@id, Seen.of(shown.zoning.zones_revision)))
 }
 
 pub fn Scene.set_period(self, period: Period?) {

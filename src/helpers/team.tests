@@ -69,7 +69,7 @@ pub fn invited(name: Str, role: Role = :checker) -> (TestClient, Text) {
 // Returns the code in their link.
 pub fn send_link(sender: TestClient, name: Str, role: Role = :checker) -> Text {
   since = checkpoint()
-  sender.send(Server.people.invite(last_change(sender), name, "{name}@example.com", role))
+  sender.send(Server.people.invite(roster_revision(sender), name, "{name}@example.com", role))
   mailed_code(name, since)
 }
 
@@ -78,15 +78,17 @@ pub fn accept(code: Str) {
 }
 
 pub fn give_role(editor: TestClient, name: Str, role: Role) {
-  editor.send(Server.people.set_role(id_of(editor, name), last_change(editor), role))
+  editor.send(Server.people.set_role(id_of(editor, name), roster_revision(editor), role))
 }
 
 pub fn disable(editor: TestClient, name: Str, is_disabled: Bool = true) {
-  editor.send(Server.people.set_disabled(id_of(editor, name), last_change(editor), is_disabled))
+  editor.send(Server.people.set_disabled(id_of(editor, name), roster_revision(editor), is_disabled))
 }
 
 // What a People screen that's up to date would send as `seen`.
-pub fn last_change(editor: TestClient) -> Int { editor.send(Server.people.list()).last_change }
+pub fn roster_revision(editor: TestClient) -> Int {
+  editor.send(Server.people.list()).roster_revision
+}
 
 pub fn id_of(staff: TestClient, name: Str) -> Text {
   everyone = staff.send(Server.people.list()).people
