@@ -82,7 +82,7 @@ None.
 - Before the period there's no peak, and while it runs there's the peak so far. Closing a log early cuts its period short there, which may leave no peak. Reopening restores the whole period.
 - The report leads with the peak, and names the earliest time that reaches each end. The workings for an end follow that end if it moves. Field has a line for the peak, and the list of events shows it in place of the live bar once the period is over.
 - The peak's finding counts each zone that lacked a recent reading at any instant of the period.
-- A finding rounds its low end down and its high end up. An end that already has two significant figures stays, as does any under 100. If either changed, a line under the finding gives the exact range.
+- A finding doesn't round an end that's under 100. If it has rounded either end, a line under it gives the exact range.
 - The report's history and the peak are worked out afresh from today's zones, claim and standing readings. So correcting an area, adding a zone or withdrawing a reading changes the past too.
 - The report's chart has the minutes in which a standing reading was recent, and one for each lull between them. Past three hours of those, it has every few. It marks the period in whole columns, so a moment that sets the peak may not show. A time that's been picked stays picked.
 

@@ -1,11 +1,13 @@
 import test_tabs { css, wait }
 import server/scenarios
 import ./helpers/scene { Scene }
-import ./helpers/screens { range_on, tap_pattern }
+import ./helpers/screens { copied, range_on, tap_pattern }
 import ./helpers/team { signed_in }
 import ./main { play }
 
+// This is README.md's example.
 test "one more reading settles the practice rally's claim" with scenarios, test_tabs {
+  set_time_limit(2m)
   play(() => {
     tab = signed_in("editor").open_tab("/")
     tab.click("Load a practice event")
@@ -13,6 +15,10 @@ test "one more reading settles the practice rally's claim" with scenarios, test_
     tab.click("Record South Lawn")
     tap_pattern(tab, "Loose")
     expect range_on(tab) == "10,300–19,800" and tab.is_visible("Implausible.")
+    wait(2m)
+    tab.click("Report")
+    expect copied(tab, :minute)
+      == "At 9:02 AM (UTC) on Mar 1, 2027, our checkers put the crowd at Harbor Square, Port Alder between 10,000 and 19,800 people. The figure of 20,000 given by the Riders' Alliance lies above that whole range, so it's implausible for that time. We allowed for anything from empty to packed in 1 of 7 zones, which had no reading in the previous 20 minutes."
   })
 }
 
