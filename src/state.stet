@@ -28,12 +28,12 @@ pub type UserName = Text
 // change that has been undone.
 // - `log_revision` rises with any change to an event, its zones or its readings. A page compares
 //   its copy's with a Stamp's, to learn whether that has everything.
-// - `zones_revision` rises when an open log's zone is added, removed or resized. Confirming the
-//   zones is refused unless her screen had the latest.
-// - `period_revision` does the same for changing the period.
-// - `reopenings` does the same for closing the log.
+// - `zones_revision` rises when an open log's zone is added, removed or resized. An editor can only
+//   confirm the zones if her screen had the latest.
+// - `period_revision` rises when the period changes, and she needs the latest to change it again.
+// - `reopenings` rises when a closed log is reopened, and she needs the latest to close it.
 // - `roster_revision` rises with any change to anyone's access, and that person's `access_revision`
-//   is set to it. Changing their access is refused if that's later than what her screen had.
+//   is set to it. She can't change someone's access if theirs is later than what her screen had.
 
 pub data Event {
   details: EventDetails,
